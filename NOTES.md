@@ -1,0 +1,48 @@
+# Notes
+
+## Open questions
+The brief is silent on these. Each says what the app does until the owner decides otherwise.
+
+- **How many votes approve a purchase?** More than half of the trustees who may vote on it, and never fewer than two, so that nobody spends alone. A purchase that fewer than two trustees may vote on can't be approved.
+- **Who is "everyone"?** Everyone who has been invited and has signed in. The public sees nothing.
+- **Can a purchase have two purposes?** No. One that serves two is proposed as two purchases.
+- **What if the bill isn't what was approved?** A smaller one can be paid, which frees the rest. A larger one is refused, and the difference needs a purchase of its own.
+- **What if a bill is marked as paid by mistake, or is refunded?** It stays paid, since its sources are fixed. The treasurer records the money that came back as a gift with the same purposes.
+- **May a treasurer pay a bill that they benefit from?** Yes, since a chapel often has only one. They can't vote on it.
+
+## Rules that always hold
+### Money
+- No gift is used outside its purposes.
+- No gift is used beyond its amount.
+- An approved purchase is covered to the penny, until it's paid or cancelled.
+- A purchase is called unaffordable only if no rearrangement of the unpaid ones covers it.
+- A paid bill never changes, and nor do its sources.
+- No bill is paid without approval, or for more than was approved.
+
+### Votes
+- A trustee who is named as benefiting from a purchase can't vote on it, and a name is never taken off.
+- Only trustees vote, each in their own name, and once.
+- A purchase is approved only with enough votes, and those were cast for it as it now stands.
+
+### Who may see and do what
+One person can hold several of these, as a treasurer who is also a trustee does.
+
+| Who | May |
+|-|-|
+| A visitor | Sign in, and nothing else |
+| Any member | See every gift, purchase, vote, minute and statement |
+| A trustee | Propose a purchase, amend or withdraw their own while it's open, vote, comment, and declare that they benefit |
+| A treasurer | Keep the purposes, record and correct gifts, see who gave them, comment, name a trustee as benefiting, mark bills as paid, and withdraw or cancel any unpaid purchase |
+| An admin | Invite people, see their email addresses, rename or disable them, and appoint trustees, treasurers and admins |
+
+- Only a treasurer sees a gift's confidential note of who gave it.
+- The minute book is only added to, and nobody writes in it under another's name.
+
+## Other rules that a user would notice
+- A proposal holds no money until it's approved. Two may each be affordable when both together aren't.
+- The gifts with the fewest purposes are used first, and of those the oldest, so that general funds are kept for last.
+- A purchase is declined once half of those who may vote on it are against.
+- A vote can be changed until the purchase is decided. Amending a purchase clears its votes.
+- Only a trustee's own press decides a purchase. If it has the votes but not the money, it stays open, and a trustee confirms it once the money is there.
+- An open purchase counts only the votes of those who are trustees now.
+- Money is in pounds, and dates are those of the UK.
