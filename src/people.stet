@@ -10,6 +10,7 @@ import server/members
 import server/password_reset
 import ../share/office { Office }
 import ./account_mail
+import ./minutes
 import ./roles { Role }
 import ./state { database, Person, State }
 
@@ -85,20 +86,33 @@ Invitation is backend.Change {
       name: @name,
       offices: db.people.get(member.id)?.offices else [],
     })
+
+    minutes.write(edit db, edit tx, "invited {@name}.")
   }
 }
 
 // Removes someone who hasn't accepted, which ends their link and frees their address.
 export mutation withdraw(admin: Staff, edit db: State, edit tx: Tx, id: Text) {
   members.withdraw_invitation(edit tx, id, members.as_staff(admin), database)
+  minutes.write(edit db, edit tx, "withdrew the invitation to {db.name_of(id)}.")
   db.people.remove(id)
 }
 
-export mutation rename(_: Staff, edit db: State, id: Text, name: Edit<UserName>) -> UserName {
-  var person = saved_person(db, id)
-  person.name = name.over(person.name)
-  db.people.put(id, person)
-  person.name
+export mutation rename(
+  _: Staff,
+  edit db: State,
+  edit tx: Tx,
+  id: Text,
+  change: Edit<UserName>,
+) -> UserName {
+  person = saved_person(db, id)
+  name = change.over(person.name)
+  if name != person.name {
+    db.people.put(id, Person { ..person, name })
+    minutes.write(edit db, edit tx, "changed the name {person.name} to {name}.")
+  }
+
+  name
 }
 
 export mutation set_office(
@@ -113,13 +127,20 @@ export mutation set_office(
     fail calls.invalid("Their account is disabled. Enable it before you give them an office.")
   }
 
-  change_office(edit db, id, office, is_held)
+  change_office(edit db, edit tx, id, office, is_held)
 }
 
-fn change_office(edit db: State, id: Str, office: Office, is_held: Bool) {
+fn change_office(edit db: State, edit tx: Tx, id: Str, office: Office, is_held: Bool) {
   var person = saved_person(db, id)
   if person.offices.has(office) == is_held { return }
-  if is_held { person.offices.push(office) } else { person.offices.retain(it => it != office) }
+  if is_held {
+    person.offices.push(office)
+    minutes.write(edit db, edit tx, "made {person.name} a {office.name}.")
+  } else {
+    person.offices.retain(it => it != office)
+    minutes.write(edit db, edit tx, "took {person.name} off the list of {office.name}s.")
+  }
+
   db.people.put(id, person)
 }
 
@@ -138,7 +159,7 @@ export mutation set_disabled(
 ) {
   if is_disabled {
     members.disable(edit tx, id, members.as_staff(admin), database)
-    for office in Office.all { change_office(edit db, id, office, false) }
+    for office in Office.all { change_office(edit db, edit tx, id, office, false) }
   } else {
     members.enable(edit tx, id, members.as_staff(admin), database)
   }

@@ -4,6 +4,7 @@ import server/members
 import server/saved_state
 import server/store
 import ../share/office { Office }
+import ./minute { Minute, MinuteIndexes }
 import ./roles { Role }
 
 // A form shows the message that follows each `where`.
@@ -14,6 +15,7 @@ pub data Person { name: UserName, offices: List<Office> = [] }
 
 pub type State {
   pub people: store.Table<Text, Person> = store.Table(),  // by account id
+  pub minutes: store.Table<Text, Minute, store.InMemory, MinuteIndexes> = store.Table(),
 }
 
 pub State is store.Tables
@@ -48,13 +50,25 @@ pub State is saved_state.Stored {
   // This runs after every change, whichever mutation made it. If a rule is broken, nothing is
   // saved. state.tests breaks each one on purpose.
   fn rules(before: State, after: State, edit tx: saved_state.Tx) {
-    State { people } = after
+    State { people, minutes } = after
 
-    is_admin = tx.role >= Role.admin.rank()
-    kept_people = tx.keeps_rule(
-      "only an admin names people or gives them an office",
-      people.all_changes(before.people, (_, _, _) => is_admin),
-    )
+    // The first admin writes their own row as the server starts.
+    people_by_admin = people.all_changes(before.people, (id, was, now) => {
+      tx.role >= Role.admin.rank()
+        or (id == tx.user_id and was is none and now?.offices.is_empty() == true)
+    })
+
+    kept_people =
+      tx.keeps_rule("only an admin renames people or gives them an office", people_by_admin)
     proved require kept_people
+
+    kept_minutes = tx.keeps_rule(
+      "the minute book is only added to, by each person in their own name",
+      minutes.all_changes(
+        before.minutes,
+        (_, was, now) => was is none and now?.author_id == tx.user_id,
+      ),
+    )
+    proved require kept_minutes
   }
 }

@@ -10,6 +10,7 @@ fn chapel() -> State {
 
   db.people.put("tess", Person { name: "Tess", offices: [:treasurer] })
   db.people.put("max", Person { name: "Max" })
+  db.minutes.put("first", Minute { at: Moment.epoch(), author_id: "ann", text: "spoke." })
   db
 }
 
@@ -22,9 +23,18 @@ fn is_allowed(user_id: Str, role: Role = :member, make_edit: fn(edit State)) -> 
   tx.broken_rule is none
 }
 
-test "only an admin names people or gives them an office" {
+test "only an admin renames people or gives them an office" {
   promoted = Person { name: "Max", offices: [:trustee] }
   expect is_allowed("root", :admin, db => db.people.put("max", promoted))
   expect not is_allowed(each("max", "ann", "tess"), db => db.people.put("max", promoted))
+  expect not is_allowed("new", db => db.people.put("new", promoted))
   expect not is_allowed("ann", db => db.people.remove("bo"))
+}
+
+test "the minute book is only added to, by each person in their own name" {
+  minute = Minute { at: Moment.epoch(), author_id: "ann", text: "said more." }
+  expect is_allowed("ann", db => db.minutes.put("second", minute))
+  expect not is_allowed("bo", db => db.minutes.put("second", minute))
+  expect not is_allowed("ann", :admin, db => db.minutes.put("first", minute))
+  expect not is_allowed("ann", :admin, db => db.minutes.remove("first"))
 }

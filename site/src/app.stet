@@ -4,6 +4,7 @@ import calls { CallError }
 import site
 import ./account_screen
 import ./layout { Doorway }
+import ./minutes_screen
 import ./overview_screen
 import ./people_screen
 import ./reset_screens

@@ -1,0 +1,39 @@
+// Writing in the minute book, and reading it back.
+import server/backend { Tx, User }
+import ./minute { Minute, Subject }
+import ./state { State }
+
+const page_size = 40
+
+pub data Entry {
+  key id: Text,
+  at: Moment,
+  author: Text,
+  text: Text,
+  subject: Subject?,
+  is_comment: Bool,
+}
+
+// `next` is what to pass as `before` for the following page, if there is one.
+pub data EntryPage { entries: List<Entry>, next: Text? }
+
+pub fn write(edit db: State, edit tx: Tx, text: Str, subjects: List<Subject> = []) {
+  db.minutes.insert(tx.new_id(), Minute { at: tx.now, author_id: tx.user_id, text, subjects })
+}
+
+export query newest(_: User, db: State, before: Text?) -> EntryPage {
+  newest_first = db.minutes.all().reversed()
+  page = newest_first.page(before else "", page_size, (id, saved) => entry(db, id, saved))
+  EntryPage { entries: page.items, next: page.next }
+}
+
+fn entry(db: State, id: Str, saved: Minute) -> Entry {
+  Entry {
+    id,
+    at: saved.at,
+    author: db.name_of(saved.author_id),
+    text: saved.text,
+    subject: saved.subjects.first(),
+    is_comment: saved.is_comment,
+  }
+}

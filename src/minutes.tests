@@ -1,0 +1,32 @@
+import test_tabs { css }
+import server/scenarios
+import ./account { signed_in }
+import ./main { play }
+import ./people { id_of, joined }
+
+test "any member can read who was given an office, newest first" with scenarios, test_tabs {
+  play(() => {
+    (max, _) = (joined("Max"), joined("Ann", [:trustee]))
+    signed_in("admin").send(Server.people.set_disabled(id_of("Ann"), true))
+    expect max.open_tab("/minutes").texts(css(".minutes p")) == [
+      "Admin took Ann off the list of trustees.",
+      "Admin made Ann a trustee.",
+      "Admin invited Ann.",
+      "Admin invited Max.",
+    ]
+  })
+}
+
+test "the second page starts where the first one ends" with scenarios {
+  play(() => {
+    (max, admin, id) = (joined("Max"), signed_in("admin"), id_of("Max"))
+    for turn in 0..page_size {
+      admin.send(Server.people.set_office(id, :trustee, turn % 2 == 0))
+    }
+
+    first = max.send(Server.minutes.newest(none))
+    second = max.send(Server.minutes.newest(first.next))
+    expect first.entries.size == page_size and second.next is none
+    expect second.entries.map(it => it.text) == ["invited Max."]
+  })
+}
