@@ -1,0 +1,22 @@
+// What money may be spent on.
+
+// A purpose goes by its name, such as "Roof". It's never renamed, since that would change what
+// people gave for.
+pub type Purpose = Text
+  where not it.is_blank() and it.char_count() <= 40, "Name a purpose in up to 40 characters."
+
+pub type Purposes = List<Purpose> where not it.is_empty(), "Choose at least one purpose."
+
+// The purposes that a gift allows.
+pub type Scope = only(Purposes) | anything
+
+pub fn Scope.allows(self, purpose: Str) -> Bool {
+  // The search, its check and the store's rules all call this, so it has a claim of its own.
+  claim result
+    == (self is :anything or (self is :only(named) and any one in named { one == purpose }))
+
+  match self {
+    :only(purposes) => purposes.any(it => it == purpose)
+    :anything => true
+  }
+}
