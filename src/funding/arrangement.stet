@@ -12,13 +12,13 @@ pub data Need { pence: Size, purpose: Purpose }
 pub type Shares = List<List<Int>>
 
 // Whether no fund is used outside its purposes or beyond its amount, and no need gets too much.
-pub fn is_allowed(funds: [Fund], needs: [Need], shares: [List<Int>]) -> Bool {
+pub spec fn is_allowed(funds: [Fund], needs: [Need], shares: [List<Int>]) -> Bool {
   shares.size == needs.size
     and (every n, row in shares { suits(funds, needs[n], row) })
-    and (every f, fund in funds { shares.sum(row => row[f]) <= fund.pence })
+    and (every f, fund in funds { column_total(shares, f) <= fund.pence })
 }
 
-fn suits(funds: [Fund], need: Need, row: [Int]) -> Bool {
+spec fn suits(funds: [Fund], need: Need, row: [Int]) -> Bool {
   row.size == funds.size
     and (every f, share in row {
       share == 0 or (share > 0 and funds[f].scope.allows(need.purpose))
@@ -26,7 +26,14 @@ fn suits(funds: [Fund], need: Need, row: [Int]) -> Bool {
     and row.sum() <= need.pence
 }
 
-pub fn total(shares: [List<Int>]) -> Int { shares.sum(row => row.sum()) }
+spec fn column_total(shares: [List<Int>], f: Int) -> Int { shares.sum(row => row.get(f) else 0) }
+
+pub spec fn total(shares: [List<Int>]) -> Int { shares.sum(row => row.sum()) }
+
+// Whether every need is met in full.
+pub spec fn covers(needs: [Need], shares: [List<Int>]) -> Bool {
+  every n, need in needs { shares.get(n)?.sum() == need.pence }
+}
 
 // Whether this fund could pay for any of these purposes.
 pub fn Fund.serves(self, purposes: [Purpose]) -> Bool {
@@ -35,7 +42,7 @@ pub fn Fund.serves(self, purposes: [Purpose]) -> Bool {
 
 // A limit on what any arrangement can pay. The needs for the `tight` purposes get no more than the
 // funds that serve those purposes hold, and each other need gets no more than it asks for.
-pub fn ceiling(funds: [Fund], needs: [Need], tight: [Purpose]) -> Int {
+pub spec fn ceiling(funds: [Fund], needs: [Need], tight: [Purpose]) -> Int {
   funds.sum(fund => fund.limit(tight)) + needs.sum(need => need.limit(tight))
 }
 
@@ -45,6 +52,62 @@ fn Fund.limit(self, tight: [Purpose]) -> Size {
 
 fn Need.limit(self, tight: [Purpose]) -> Size {
   if tight.has(@purpose) { 0 } else { @pence }
+}
+
+// The check that's run on each answer: it's allowed, and it reaches the ceiling.
+pub fn is_best(funds: [Fund], needs: [Need], tight: [Purpose], shares: [List<Int>]) -> Bool {
+  claim result
+    == (is_allowed(funds, needs, shares) and total(shares) == ceiling(funds, needs, tight))
+
+  if shares.size != needs.size { return false }
+  for n, row in shares {
+    invariant every done in 0..n { suits(funds, needs[done], shares[done]) }
+    if not row_passes(funds, needs[n], row) { return false }
+  }
+
+  for f, fund in funds {
+    if drawn_from(shares, f) > fund.pence { return false }
+  }
+
+  limit = funds.sum(fund => fund.limit(tight)) + needs.sum(need => need.limit(tight))
+  shares.sum(row => row.sum()) == limit
+}
+
+fn drawn_from(shares: [List<Int>], f: Int) -> Int {
+  claim result == column_total(shares, f)
+
+  shares.sum(row => row.get(f) else 0)
+}
+
+fn row_passes(funds: [Fund], need: Need, row: [Int]) -> Bool {
+  claim result == suits(funds, need, row)
+
+  if row.size != funds.size { return false }
+  for f, share in row {
+    if share < 0 or (share > 0 and not funds[f].scope.allows(need.purpose)) { return false }
+  }
+
+  row.sum() <= need.pence
+}
+
+// ## Proofs
+
+pub proof fn paying_as_much_covers(
+  funds: [Fund],
+  needs: [Need],
+  full: [List<Int>],
+  shares: [List<Int>],
+) {
+  require is_allowed(funds, needs, full), covers(needs, full)
+  require is_allowed(funds, needs, shares), total(shares) >= total(full)
+  claim covers(needs, shares)
+
+  prove every n in 0..needs.size { shares[n].sum() <= full[n].sum() }
+  prove every count in 0..=needs.size {
+    total(shares[..count]) <= total(full[..count]) and every n in 0..count {
+      total(full[..count]) - total(shares[..count]) >= full[n].sum() - shares[n].sum()
+    }
+  }
 }
 
 pub proof fn nothing_beats_the_ceiling(

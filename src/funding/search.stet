@@ -1,0 +1,134 @@
+// Finds which funds pay for which needs. It's the augmenting-path method for a maximum flow: when a
+// need's own funds run out, other needs are moved to make room for it.
+import ../../share/scope { Purpose }
+import ./arrangement { covers, Fund, is_allowed, is_best, Need, Shares, total }
+
+// `tight` is the purposes whose funds ran out, which explains any need that's left short.
+pub data Arrangement { shares: Shares, tight: List<Purpose> }
+
+// Earlier needs are served first, and each takes from the earliest funds that it can.
+pub fn arrange(funds: [Fund], needs: [Need]) -> Arrangement {
+  claim is_allowed(funds, needs, result.shares)
+
+  // No other way of using the funds pays a penny more.
+  claim every other: Shares {
+    if is_allowed(funds, needs, other) { total(other) <= total(result.shares) }
+  }
+
+  // Nobody is told that the money isn't there when it is.
+  claim every other: Shares {
+    if is_allowed(funds, needs, other) and covers(needs, other) { covers(needs, result.shares) }
+  }
+
+  var search = Search(funds, needs)
+  for n, need in needs { search.fill(n, need) }
+  (shares, tight) = (search.shares, search.tight)
+
+  // The search isn't proved, so its answer is checked on every call.
+  if not is_best(funds, needs, tight, shares) { panic("the search's answer failed its check") }
+
+  prove every other: Shares {
+    if is_allowed(funds, needs, other) { total(other) <= total(shares) }
+  } by {
+    arrangement.nothing_beats_the_ceiling(funds, needs, tight, other)
+  }
+
+  prove every other: Shares {
+    if is_allowed(funds, needs, other) and covers(needs, other) { covers(needs, shares) }
+  } by {
+    arrangement.paying_as_much_covers(funds, needs, other, shares)
+  }
+
+  Arrangement { shares, tight }
+}
+
+type Search {
+  purposes: List<Purpose>,  // by need
+  usable: List<List<Int>>,  // By need, the funds that may pay for it.
+  spare: List<Int>,         // by fund
+  shares: Shares,
+  tight: List<Purpose> = [],
+}
+
+// A need that the search has reached. Each but the first could hand some of a fund over to one that
+// was reached earlier, if it found that money elsewhere.
+type Visit { need: Int, handover: Handover? = none }
+type Handover { fund: Int, to_visit: Int }
+
+fn Search.new(funds: [Fund], needs: [Need]) -> Search {
+  Search {
+    purposes: needs.map(need => need.purpose),
+    usable: needs.map(need => usable_funds(funds, need)),
+    spare: funds.map(fund => Int(fund.pence)),
+    shares: needs.map(_ => List.filled(funds.size, 0)),
+  }
+}
+
+fn usable_funds(funds: [Fund], need: Need) -> List<Int> {
+  var usable = List<Int>()
+  for f, fund in funds {
+    if fund.scope.allows(need.purpose) { usable.push(f) }
+  }
+
+  usable
+}
+
+fn Search.fill(edit self, n: Int, need: Need) {
+  var wanted: Int = need.pence
+  while wanted > 0 {
+    (visits, spare_fund) = @look_for_room(n)
+    fund = spare_fund else return @mark_tight(visits)
+    wanted -= @pass_along(visits, fund, wanted)
+  }
+}
+
+// Searches outward from a need, nearest first, so that few others are moved. If it finds a fund
+// with money to spare, the last visit is to a need which can use that.
+fn Search.look_for_room(self, n: Int) -> (List<Visit>, Int?) {
+  var visits: List<Visit> = [Visit { need: n }], at = 0
+  while at < visits.size {
+    usable = @usable[visits[at].need]
+    if usable.first_where(fund => @spare[fund] > 0) is some(fund) {
+      visits.truncate(at + 1)
+      return (visits, fund)
+    }
+
+    for other, row in @shares {
+      if visits.any(visit => visit.need == other) { continue }
+      fund = usable.first_where(it => row[it] > 0) else continue
+      visits.push(Visit { need: other, handover: Handover { fund, to_visit: at } })
+    }
+
+    at += 1
+  }
+
+  (visits, none)
+}
+
+// Gives the last visit money from `spare_fund`, and has each need on the way back to the first hand
+// over as much. Returns how much that was.
+fn Search.pass_along(edit self, visits: [Visit], spare_fund: Int, wanted: Int) -> Int {
+  var amount = min(wanted, @spare[spare_fund]), at = visits.size - 1
+  while visits[at].handover is some(handover) {
+    amount = min(amount, @shares[visits[at].need][handover.fund])
+    at = handover.to_visit
+  }
+
+  at = visits.size - 1
+  @spare[spare_fund] -= amount
+  @shares[visits[at].need][spare_fund] += amount
+  while visits[at].handover is some(handover) {
+    @shares[visits[at].need][handover.fund] -= amount
+    at = handover.to_visit
+    @shares[visits[at].need][handover.fund] += amount
+  }
+
+  amount
+}
+
+fn Search.mark_tight(edit self, visits: [Visit]) {
+  for visit in visits {
+    purpose = @purposes[visit.need]
+    if not @tight.has(purpose) { @tight.push(purpose) }
+  }
+}

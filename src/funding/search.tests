@@ -1,0 +1,74 @@
+import ../../share/scope { Purposes, Scope }
+
+fn fund(pence: Size, purposes: Purposes) -> Fund { Fund { pence, scope: :only(purposes) } }
+fn need(pence: Size, purpose: Purpose) -> Need { Need { pence, purpose } }
+
+test "a need takes from the earliest funds that allow it" {
+  funds = [fund(50, ["Music"]), fund(30, ["Roof"]), Fund { pence: 100, scope: :anything }]
+  expect arrange(funds, [need(70, "Roof")]).shares == [[0, 30, 40]]
+}
+
+test "two needs move along to make room for a third, and no further than they must" {
+  funds = [fund(100, ["Children", "Music"]), fund(100, ["Music", "Roof"]), fund(100, ["Roof"])]
+  needs = [need(100, "Music"), need(100, "Roof"), need(60, "Children")]
+  expect arrange(funds, needs).shares == [[40, 60, 0], [0, 40, 60], [60, 0, 0]]
+}
+
+test "a need that's left short names the purposes whose funds ran out" {
+  funds = [fund(100, ["Children", "Music"]), fund(500, ["Roof"])]
+  found = arrange(funds, [need(70, "Music"), need(10, "Roof"), need(50, "Children")])
+  expect found.shares == [[70, 0], [0, 10], [30, 0]]
+  expect found.tight == ["Children", "Music"]
+}
+
+test "there may be no funds, or no needs" {
+  expect arrange([], [need(5, "Roof")]).tight == ["Roof"]
+  expect arrange([fund(5, ["Roof"])], []).shares.is_empty()
+}
+
+// A few purposes and small amounts, so that needs compete. A mask has a bit for each purpose.
+const names: List<Purpose> = ["Roof", "Music", "Children", "Mission"]
+type Mask = Int where 0 <= it < 16
+type Pence = Int where 0 <= it <= 12
+type Which = Int where 0 <= it < 4
+
+fn in_mask(mask: Int, which: Int) -> Bool { ((mask >> which) & 1) == 1 }
+
+fn scope_of(mask: Mask) -> Scope {
+  chosen = [0, 1, 2, 3].filter(which => in_mask(mask, which)).map(which => names[which])
+  if Purposes.of(chosen) is some(purposes) { :only(purposes) } else { :anything }
+}
+
+// By Hall's theorem, what can't be paid is the most by which any set of purposes asks for more than
+// its gifts hold.
+fn unpayable(gifts: [(Pence, Mask)], bills: [(Pence, Which)]) -> Int {
+  var worst = 0
+  for set in 0..16 {
+    asked = bills.filter(it => in_mask(set, it.1)).sum(it => it.0)
+    held = gifts.filter(it => it.1 == 0 or (it.1 & set) != 0).sum(it => it.0)
+    worst = max(worst, asked - held)
+  }
+
+  worst
+}
+
+test "each need in turn gets all that it can without taking from an earlier one" (
+  gifts: List<(Pence, Mask)>,
+  bills: List<(Pence, Which)>,
+) {
+  funds = gifts.map(it => Fund { pence: it.0, scope: scope_of(it.1) })
+  shares = arrange(funds, bills.map(it => need(it.0, names[it.1]))).shares
+  for count in 0..=bills.size {
+    expect shares[..count].sum(row => row.sum())
+      == bills[..count].sum(it => it.0) - unpayable(gifts, bills[..count])
+  }
+}
+
+test "the check refuses a fund that's misused, overdrawn or left idle, and a need that's overpaid" {
+  (funds, needs) = ([fund(10, ["Roof"]), fund(10, ["Music"])], [need(8, "Roof"), need(8, "Roof")])
+  expect is_best(funds, needs, ["Roof"], [[8, 0], [2, 0]])
+  expect not is_best(funds, needs, ["Roof"], [[8, 0], [1, 1]])
+  expect not is_best(funds, needs, [], [[8, 0], [8, 0]])
+  expect not is_best(funds, needs, ["Roof"], [[8, 0], [1, 0]])
+  expect not is_best(funds, needs, ["Roof"], [[9, 0], [1, 0]])
+}
