@@ -1,16 +1,39 @@
-// Who may do what. Exports ask these functions, and don't test the user themselves.
+// Who may do what. Exports ask these functions, and don't test the user themselves. Anyone who has
+// signed in may read the book.
+import calls
 import server/backend { User }
 import ../share/office { Office }
 import ./roles
 import ./state { State }
 
-// What the page needs to know to offer someone the right screens.
-pub data Viewer { name: Text, offices: List<Office>, is_admin: Bool }
+pub type Action = keep_purposes
+
+table may(office: Office, action: Action) -> Bool {
+  :treasurer | :keep_purposes => true
+  _          | _              => false
+}
+
+table refusal(action: Action) -> Str {
+  :keep_purposes => "Only a treasurer can change the purposes."
+}
+
+fn is_permitted(db: State, user: User, action: Action) -> Bool {
+  (db.holds(user.id, :trustee) and may(:trustee, action))
+    or (db.holds(user.id, :treasurer) and may(:treasurer, action))
+}
+
+pub fn permit(db: State, user: User, action: Action) {
+  if not is_permitted(db, user, action) { fail calls.forbidden(refusal(action)) }
+}
+
+// What the page needs to know to offer someone just what the server would allow.
+pub data Viewer { name: Text, offices: List<Office>, may: List<Action>, is_admin: Bool }
 
 pub fn viewer(db: State, user: User) -> Viewer {
   Viewer {
     name: db.name_of(user.id),
     offices: Office.all.filter(office => db.holds(user.id, office)),
+    may: Action.all.filter(action => is_permitted(db, user, action)),
     is_admin: roles.with_rank(user.role) is :admin,
   }
 }

@@ -29,7 +29,9 @@ test "only an admin can tell what a member's email address is" with scenarios {
 
 // Each list names what may be used, so that a route that's added later is refused.
 const open_to_visitors = "/_calls/account/sign_in /_calls/reset/* /_calls/session /_calls/sign_out"
-const open_to_members = "{open_to_visitors} /_calls/account/* /_calls/minutes/newest"
+
+const open_to_members =
+  "{open_to_visitors} /_calls/account/* /_calls/minutes/newest /_calls/purposes/names"
 
 // This is called for each of two users, on one server.
 fn set_up_users(name: Str) -> Customer {
@@ -39,7 +41,7 @@ fn set_up_users(name: Str) -> Customer {
   admin.send(Server.people.invite("mistake-{name}", "mistake-{name}@example.com"))
   admin.send(Server.people.withdraw(id_of("mistake-{name}")))
   Customer {
-    people: [admin, copy member],
+    people: [joined("treasurer-{name}", [:treasurer]), admin, copy member],
     refused: [
       (leaver, "/_calls/* except {open_to_visitors}"),
       (member, "/_calls/* except {open_to_members}"),

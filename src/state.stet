@@ -1,9 +1,11 @@
 // What the server saves. Rows are held in memory, and each change is synced to a log on disk before
 // the reply is sent.
+import unicode
 import server/members
 import server/saved_state
 import server/store
 import ../share/office { Office }
+import ../share/scope { Purpose }
 import ./minute { Minute, MinuteIndexes }
 import ./roles { Role }
 
@@ -14,7 +16,8 @@ pub type UserName = Text
 pub data Person { name: UserName, offices: List<Office> = [] }
 
 pub type State {
-  pub people: store.Table<Text, Person> = store.Table(),  // by account id
+  pub people: store.Table<Text, Person> = store.Table(),     // by account id
+  pub purposes: store.Table<Text, Purpose> = store.Table(),  // by unicode.name_key
   pub minutes: store.Table<Text, Minute, store.InMemory, MinuteIndexes> = store.Table(),
 }
 
@@ -42,6 +45,10 @@ pub fn State.name_of(self, person_id: Str) -> Text {
   @people.get(person_id)?.name else "Someone who never joined"
 }
 
+pub fn State.has_purpose(self, purpose: Str) -> Bool {
+  @purposes.get(unicode.name_key(purpose)) is some(saved) and saved == purpose
+}
+
 pub State is saved_state.Stored {
   keeps_members = true
   keeps_jobs = true
@@ -50,7 +57,7 @@ pub State is saved_state.Stored {
   // This runs after every change, whichever mutation made it. If a rule is broken, nothing is
   // saved. state.tests breaks each one on purpose.
   fn rules(before: State, after: State, edit tx: saved_state.Tx) {
-    State { people, minutes } = after
+    State { people, purposes, minutes } = after
 
     // The first admin writes their own row as the server starts.
     people_by_admin = people.all_changes(before.people, (id, was, now) => {
@@ -61,6 +68,13 @@ pub State is saved_state.Stored {
     kept_people =
       tx.keeps_rule("only an admin renames people or gives them an office", people_by_admin)
     proved require kept_people
+
+    is_treasurer = before.holds(tx.user_id, :treasurer)
+    kept_purposes = tx.keeps_rule(
+      "only a treasurer changes the purposes",
+      purposes.all_changes(before.purposes, (_, _, _) => is_treasurer),
+    )
+    proved require kept_purposes
 
     kept_minutes = tx.keeps_rule(
       "the minute book is only added to, by each person in their own name",

@@ -38,3 +38,8 @@ test "the minute book is only added to, by each person in their own name" {
   expect not is_allowed("ann", :admin, db => db.minutes.put("first", minute))
   expect not is_allowed("ann", :admin, db => db.minutes.remove("first"))
 }
+
+test "only a treasurer changes the purposes" {
+  expect is_allowed("tess", db => db.purposes.put("bells", "Bells"))
+  expect not is_allowed(each("ann", "max"), :admin, db => db.purposes.put("bells", "Bells"))
+}

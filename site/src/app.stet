@@ -7,6 +7,7 @@ import ./layout { Doorway }
 import ./minutes_screen
 import ./overview_screen
 import ./people_screen
+import ./purposes_screen
 import ./reset_screens
 import ./sign_in { SignInForm }
 

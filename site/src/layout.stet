@@ -35,6 +35,9 @@ pub view Shell(children: view()) in Layout {
       <a class="brand" href="/"><Icon name={icons.church}/>"Spending Book"</a>
       <nav>
         <a href="/" aria-current={current("")}><Icon name={icons.house}/>"Overview"</a>
+        <a href="/purposes" aria-current={current("purposes")}>
+          <Icon name={icons.tags}/>"Purposes"
+        </a>
         <a href="/minutes" aria-current={current("minutes")}>
           <Icon name={icons.scroll_text}/>"Minutes"
         </a>

@@ -62,6 +62,7 @@ pub fn is_best(funds: [Fund], needs: [Need], tight: [Purpose], shares: [List<Int
   if shares.size != needs.size { return false }
   for n, row in shares {
     invariant every done in 0..n { suits(funds, needs[done], shares[done]) }
+
     if not row_passes(funds, needs[n], row) { return false }
   }
 
