@@ -1,4 +1,5 @@
 // What money may be spent on.
+import ./wording { listing }
 
 // A purpose goes by its name, such as "Roof". It's never renamed, since that would change what
 // people gave for.
@@ -18,5 +19,13 @@ pub fn Scope.allows(self, purpose: Str) -> Bool {
   match self {
     :only(purposes) => purposes.any(it => it == purpose)
     :anything => true
+  }
+}
+
+// This follows "for", as in "for Music or Children".
+pub fn Scope.describe(self) -> Text {
+  match self {
+    :only(purposes) => listing(purposes.map(it => Text(it)), "or")
+    :anything => "any purpose"
   }
 }

@@ -10,6 +10,10 @@
 
 .brand { font-family: var(--font-heading) }
 .short { max-width: 30rem }
+.long { max-width: 42rem }
+.choices { display: flex; flex-wrap: wrap; gap: 0.5rem 1.25rem; align-items: center }
+.written { white-space: pre-line; overflow-wrap: anywhere }
+h1 { overflow-wrap: anywhere }
 
 /* Signing in */
 .sign-in { width: 100%; max-width: 26rem; margin-inline: auto }

@@ -2,19 +2,21 @@
 // signed in may read the book.
 import calls
 import server/backend { User }
+import ../share/gift { Gift }
 import ../share/office { Office }
 import ./roles
 import ./state { State }
 
-pub type Action = keep_purposes
+pub type Action = keep_purposes | keep_gifts
 
 table may(office: Office, action: Action) -> Bool {
-  :treasurer | :keep_purposes => true
-  _          | _              => false
+  :treasurer | :keep_purposes or :keep_gifts => true
+  _          | _                             => false
 }
 
 table refusal(action: Action) -> Str {
   :keep_purposes => "Only a treasurer can change the purposes."
+  :keep_gifts    => "Only a treasurer can record or change a gift."
 }
 
 fn is_permitted(db: State, user: User, action: Action) -> Bool {
@@ -35,5 +37,15 @@ pub fn viewer(db: State, user: User) -> Viewer {
     offices: Office.all.filter(office => db.holds(user.id, office)),
     may: Action.all.filter(action => is_permitted(db, user, action)),
     is_admin: roles.with_rank(user.role) is :admin,
+  }
+}
+
+pub fn gift(db: State, id: Str) -> Gift {
+  db.gifts.get(id)?.details else fail calls.not_found("That gift isn't in the book.")
+}
+
+pub fn check_purpose(db: State, purpose: Str) {
+  if not db.has_purpose(purpose) {
+    fail calls.invalid("{purpose} isn't on the list of purposes.")
   }
 }

@@ -30,8 +30,10 @@ test "only an admin can tell what a member's email address is" with scenarios {
 // Each list names what may be used, so that a route that's added later is refused.
 const open_to_visitors = "/_calls/account/sign_in /_calls/reset/* /_calls/session /_calls/sign_out"
 
-const open_to_members =
-  "{open_to_visitors} /_calls/account/* /_calls/minutes/newest /_calls/purposes/names"
+const open_to_members = """
+  {open_to_visitors} /_calls/account/* /_calls/minutes/newest /_calls/purposes/names
+  /_calls/gifts/list /_calls/gifts/one
+  """
 
 // This is called for each of two users, on one server.
 fn set_up_users(name: Str) -> Customer {

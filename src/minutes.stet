@@ -27,6 +27,13 @@ export query newest(_: User, db: State, before: Text?) -> EntryPage {
   EntryPage { entries: page.items, next: page.next }
 }
 
+// The entries about one gift or purchase, oldest first.
+pub fn about(db: State, subject_id: Str) -> List<Entry> {
+  db.minutes
+    .all_with_key(it => it.subject, subject_id)
+    .map(row => entry(db, row.key(), row.value()))
+}
+
 fn entry(db: State, id: Str, saved: Minute) -> Entry {
   Entry {
     id,

@@ -24,6 +24,14 @@ export mutation add(user: User, edit db: State, edit tx: Tx, name: Purpose) {
 export mutation remove(user: User, edit db: State, edit tx: Tx, purpose: Purpose) {
   access.permit(db, user, :keep_purposes)
   if not db.has_purpose(purpose) { return }
+  if is_in_use(db, purpose) {
+    fail calls.invalid("{purpose} is in use, so it has to stay.")
+  }
+
   db.purposes.remove(unicode.name_key(purpose))
   minutes.write(edit db, edit tx, "removed the purpose {purpose}.")
+}
+
+fn is_in_use(db: State, purpose: Purpose) -> Bool {
+  db.gifts.all().values().any(gift => gift.details.scope is :only(named) and named.has(purpose))
 }

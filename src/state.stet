@@ -4,6 +4,7 @@ import unicode
 import server/members
 import server/saved_state
 import server/store
+import ../share/gift { Gift }
 import ../share/office { Office }
 import ../share/scope { Purpose }
 import ./minute { Minute, MinuteIndexes }
@@ -15,9 +16,12 @@ pub type UserName = Text
 
 pub data Person { name: UserName, offices: List<Office> = [] }
 
+pub data SavedGift { details: Gift }
+
 pub type State {
   pub people: store.Table<Text, Person> = store.Table(),     // by account id
   pub purposes: store.Table<Text, Purpose> = store.Table(),  // by unicode.name_key
+  pub gifts: store.Table<Text, SavedGift> = store.Table(),
   pub minutes: store.Table<Text, Minute, store.InMemory, MinuteIndexes> = store.Table(),
 }
 
@@ -57,7 +61,7 @@ pub State is saved_state.Stored {
   // This runs after every change, whichever mutation made it. If a rule is broken, nothing is
   // saved. state.tests breaks each one on purpose.
   fn rules(before: State, after: State, edit tx: saved_state.Tx) {
-    State { people, purposes, minutes } = after
+    State { people, purposes, gifts, minutes } = after
 
     // The first admin writes their own row as the server starts.
     people_by_admin = people.all_changes(before.people, (id, was, now) => {
@@ -70,11 +74,12 @@ pub State is saved_state.Stored {
     proved require kept_people
 
     is_treasurer = before.holds(tx.user_id, :treasurer)
-    kept_purposes = tx.keeps_rule(
-      "only a treasurer changes the purposes",
-      purposes.all_changes(before.purposes, (_, _, _) => is_treasurer),
+    kept_gifts = tx.keeps_rule(
+      "only a treasurer changes the purposes and the gifts",
+      purposes.all_changes(before.purposes, (_, _, _) => is_treasurer)
+        and gifts.all_changes(before.gifts, (_, _, _) => is_treasurer),
     )
-    proved require kept_purposes
+    proved require kept_gifts
 
     kept_minutes = tx.keeps_rule(
       "the minute book is only added to, by each person in their own name",

@@ -1,5 +1,6 @@
 // These tests break each rule in `State.rules` on purpose. The mutations never do, so nothing else
 // would notice if a rule were weakened or removed.
+import ./scenes { gift_of }
 
 // Ann, Bo and Cy are trustees, Tess is the treasurer, and Max is only a member.
 fn chapel() -> State {
@@ -39,7 +40,10 @@ test "the minute book is only added to, by each person in their own name" {
   expect not is_allowed("ann", :admin, db => db.minutes.remove("first"))
 }
 
-test "only a treasurer changes the purposes" {
+test "only a treasurer changes the purposes and the gifts" {
+  legacy = SavedGift { details: gift_of("Legacy", 500, []) }
+  expect is_allowed("tess", db => db.gifts.put("legacy", legacy))
+  expect not is_allowed("ann", :admin, db => db.gifts.put("legacy", legacy))
   expect is_allowed("tess", db => db.purposes.put("bells", "Bells"))
   expect not is_allowed(each("ann", "max"), :admin, db => db.purposes.put("bells", "Bells"))
 }

@@ -3,6 +3,9 @@
 import calls { CallError }
 import site
 import ./account_screen
+import ./gift_form
+import ./gift_screen
+import ./gifts_screen
 import ./layout { Doorway }
 import ./minutes_screen
 import ./overview_screen

@@ -10,6 +10,18 @@ pub view Field(label: Str, hint: Str = "", ...input) {
   </div>
 }
 
+pub view MoneyField(label: Str, ...input) {
+  <div>
+    <label>
+      {label}
+      <span class="input">
+        <span aria-hidden="true">"£"</span>
+        <input inputmode="decimal" autocomplete="off" required .../>
+      </span>
+    </label>
+  </div>
+}
+
 pub view FormDialog(title: Str, on.close, children: view()) {
   <dialog.Dialog aria-label={title} on.close={on.close()}>
     <div class="stack">

@@ -1,7 +1,7 @@
 // A run of entries from the minute book.
 import avatar { Avatar }
-import locale
 import ../../src/minutes { Entry }
+import ./dates
 
 pub view MinuteList(entries: List<Entry>) {
   if entries.is_empty() { <p class="empty">"Nothing has happened yet."</p> }
@@ -11,7 +11,7 @@ pub view MinuteList(entries: List<Entry>) {
         <Avatar name={entry.author}/>
         <div>
           <p><strong>{entry.author}</strong>" {entry.text}"</p>
-          <small class="muted">{locale.date_time(entry.at, zone: "Europe/London")}</small>
+          <small class="muted">{dates.day_and_time(entry.at)}</small>
         </div>
       </li>
     }

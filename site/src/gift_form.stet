@@ -1,0 +1,68 @@
+// The screen where the treasurer records a gift.
+import editing { Draft }
+import router
+import ../../share/gift { Gift }
+import ../../src/gifts
+import ../../src/purposes
+import ./dates
+import ./fields { Field, FormButtons, MoneyField }
+import ./layout { Shell }
+
+view NewGift() at "/gifts/new" in Shell {
+  live names = await Server.purposes.names()
+  var today = dates.today()
+  var draft = Draft<Gift>.blank().preset((edit new) => new.received_on.set(@today))
+
+  <title>"Record a gift"</title>
+  <h1>"Record a gift"</h1>
+  <form
+    class="card long"
+    edits={edit @draft}
+    key={1}
+    on.submit={
+      id = await Server.gifts.record(form)
+      router.replace("/gifts/{id}")
+    }
+  >
+    <GiftFields gift={edit @draft} purposes={@names}/>
+    <FormButtons submit="Record gift" on.cancel={router.push("/gifts")}/>
+  </form>
+}
+
+view GiftFields(edit gift: Draft<Gift>, purposes: List<Text>) {
+  <Field
+    label="Name of the gift"
+    hint="Everyone sees this, so only name the giver if they're happy to be named."
+    value={edit @gift.title}
+    required
+    autofocus
+  />
+  <div class="columns">
+    <MoneyField label="Amount" value={edit @gift.amount}/>
+    <Field label="Received on" type="date" value={edit @gift.received_on} required/>
+  </div>
+  <fieldset>
+    <legend>"What may it be spent on?"</legend>
+    <label><input type="radio" value="anything" checked={edit @gift.scope}/>"Any purpose"</label>
+    <label>
+      <input type="radio" value="only" checked={edit @gift.scope}/>"Only certain purposes"
+    </label>
+    if @gift.scope.only.is_on() {
+      <div class="choices">
+        for purpose in purposes {
+          <label>
+            <input type="checkbox" value={purpose} checked={edit @gift.scope.only}/>{purpose}
+          </label>
+        }
+        <a href="/purposes">"Add a purpose"</a>
+      </div>
+    }
+  </fieldset>
+  <label>
+    "Notes"
+    <textarea
+      value={edit @gift.note}
+      placeholder="The giver's wishes, in their own words"
+    ></textarea>
+  </label>
+}
