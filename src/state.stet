@@ -7,8 +7,11 @@ import server/store
 import ../share/gift { Gift }
 import ../share/office { Office }
 import ../share/scope { Purpose }
+import ../share/tally { Verdict }
 import ./minute { Minute, MinuteIndexes }
+import ./purchase { Purchase, PurchaseIndexes }
 import ./roles { Role }
+import ./purchase_rules
 
 // A form shows the message that follows each `where`.
 pub type UserName = Text
@@ -22,6 +25,7 @@ pub type State {
   pub people: store.Table<Text, Person> = store.Table(),     // by account id
   pub purposes: store.Table<Text, Purpose> = store.Table(),  // by unicode.name_key
   pub gifts: store.Table<Text, SavedGift> = store.Table(),
+  pub purchases: store.Table<Text, Purchase, store.InMemory, PurchaseIndexes> = store.Table(),
   pub minutes: store.Table<Text, Minute, store.InMemory, MinuteIndexes> = store.Table(),
 }
 
@@ -53,6 +57,29 @@ pub fn State.has_purpose(self, purpose: Str) -> Bool {
   @purposes.get(unicode.name_key(purpose)) is some(saved) and saved == purpose
 }
 
+pub fn State.may_vote(self, person_id: Str, purchase: Purchase) -> Bool {
+  claim result
+    == (@holds(person_id, :trustee) and every id in purchase.beneficiaries { id != person_id })
+
+  @holds(person_id, :trustee) and not purchase.beneficiaries.has(person_id)
+}
+
+// The ids of those who may vote on it today.
+pub fn State.voters(self, purchase: Purchase) -> List<Text> {
+  @people.all().keys().filter(id => @may_vote(id, purchase))
+}
+
+pub fn State.verdict(self, purchase: Purchase) -> Verdict {
+  purchase.tally(@voters(purchase)).verdict()
+}
+
+fn State.respects_gift(self, id: Str) -> Bool {
+  users = @purchases.all_with_key(it => it.gift, id).values()
+  gift = @gifts.get(id)?.details else return users.is_empty()
+  users.all(it => gift.scope.allows(it.proposal.purpose))
+    and users.sum(it => it.drawn_from(id)) <= gift.amount
+}
+
 pub State is saved_state.Stored {
   keeps_members = true
   keeps_jobs = true
@@ -61,7 +88,7 @@ pub State is saved_state.Stored {
   // This runs after every change, whichever mutation made it. If a rule is broken, nothing is
   // saved. state.tests breaks each one on purpose.
   fn rules(before: State, after: State, edit tx: saved_state.Tx) {
-    State { people, purposes, gifts, minutes } = after
+    State { people, purposes, gifts, purchases: _, minutes } = after
 
     // The first admin writes their own row as the server starts.
     people_by_admin = people.all_changes(before.people, (id, was, now) => {
@@ -89,5 +116,24 @@ pub State is saved_state.Stored {
       ),
     )
     proved require kept_minutes
+
+    purchase_rules.hold(before, after, edit tx)
+  }
+
+  // These are tested at each change, and on all the rows when a new release starts.
+  fn invariants(before: State, after: State, edit checks: saved_state.Checks) {
+    covered = after.purchases.all_changes(before.purchases, (_, _, now) => {
+      now is not some(purchase) or purchase.sources.sum(it => it.amount) == purchase.due()
+    })
+
+    checks.guard_rule("a purchase's sources add up to what it costs", covered)
+
+    // A gift can be wronged by a change to it, or to a purchase that draws on it.
+    respected = after.gifts.all_changes(before.gifts, (id, _, _) => after.respects_gift(id))
+      and after.purchases.all_changes(before.purchases, (_, _, now) => {
+        now is not some(purchase) or purchase.sources.all(it => after.respects_gift(it.gift_id))
+      })
+
+    checks.guard_rule("no gift is used outside its purposes or beyond its amount", respected)
   }
 }

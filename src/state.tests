@@ -3,7 +3,7 @@
 import ./scenes { gift_of }
 
 // Ann, Bo and Cy are trustees, Tess is the treasurer, and Max is only a member.
-fn chapel() -> State {
+pub fn chapel() -> State {
   var db = State {}
   for id in ["ann", "bo", "cy"] {
     db.people.put(id, Person { name: "A trustee", offices: [:trustee] })
@@ -17,11 +17,19 @@ fn chapel() -> State {
 
 // Returns whether the rules let `user_id` make this edit.
 fn is_allowed(user_id: Str, role: Role = :member, make_edit: fn(edit State)) -> Bool {
-  before = chapel()
+  broken_rule(chapel(), user_id, role, make_edit) is none
+}
+
+pub fn broken_rule(
+  before: State,
+  user_id: Str,
+  role: Role = :member,
+  make_edit: fn(edit State),
+) -> Text? {
   var after = copy before, tx = saved_state.fake_tx(user_id, Moment.epoch(), role.rank())
   make_edit(edit after)
   saved_state.run_rules(before, after, edit tx)
-  tx.broken_rule is none
+  tx.broken_rule.map(it => "{it.text()}")
 }
 
 test "only an admin renames people or gives them an office" {

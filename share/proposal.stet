@@ -1,0 +1,24 @@
+// What the server and the page both know of a purchase.
+import time
+import ./money { Amount }
+import ./scope { Purpose }
+import ./wording { Note, Title }
+
+// What the trustees vote on.
+pub data Proposal { title: Title, purpose: Purpose, cost: Amount, reason: Note = "" }
+
+pub table Stage | label: Str {
+  open          | "Voting"
+  approved      | "Approved"
+  paid          | "Paid"
+  declined      | "Declined"
+  withdrawn     | "Withdrawn"
+}
+
+pub table Choice | label: Str {
+  in_favour      | "in favour"
+  against        | "against"
+}
+
+pub type Reference = Text where it.char_count() <= 60, "Keep this to 60 characters."
+pub data Payment { amount: Amount, paid_on: time.Date, reference: Reference = "" }

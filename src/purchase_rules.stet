@@ -1,0 +1,93 @@
+// How a saved purchase may change. `State.rules` holds every change to these. In each, `db` is as
+// it was before the change, and `by` is who is making it.
+import server/saved_state { Tx }
+import ./purchase { Purchase }
+import ./state { State }
+
+pub inline fn hold(before: State, after: State, edit tx: Tx) {
+  by = copy tx.user_id
+
+  kept_proposers = tx.keeps_rule(
+    "a purchase starts as a trustee's own proposal, and is never removed",
+    after.purchases.all_changes(before.purchases, (_, was, now) => {
+      now is some(saved) and (was is not none or is_fair_proposal(before, by, saved))
+    }),
+  )
+  proved require kept_proposers
+
+  kept_closed = tx.keeps_rule(
+    "a purchase that's paid, declined or withdrawn never changes, and nor do its sources",
+    after.purchases.all_old_rows(before.purchases, was => was.stage is :open | :approved),
+  )
+  proved require kept_closed
+
+  kept_beneficiaries = tx.keeps_rule(
+    "someone who is named as benefiting stays named",
+    all_edits(before, after, (was, now) => keeps_beneficiaries(was, now)),
+  )
+  proved require kept_beneficiaries
+
+  kept_votes = tx.keeps_rule(
+    "a vote is a trustee's own, on the proposal as it stands, and never a beneficiary's",
+    all_edits(before, after, (was, now) => keeps_votes(before, by, was, now)),
+  )
+  proved require kept_votes
+
+  kept_proposals = tx.keeps_rule(
+    "only its proposer amends a proposal, and only while it's open",
+    all_edits(before, after, (was, now) => keeps_proposal(by, was, now)),
+  )
+  proved require kept_proposals
+
+  kept_steps = tx.keeps_rule(
+    "only the votes approve a purchase, and only a treasurer pays it, for no more than that",
+    all_edits(before, after, (was, now) => is_fair_step(before, by, was, now)),
+  )
+  proved require kept_steps
+}
+
+// Tests each purchase that was edited.
+inline fn all_edits(before: State, after: State, rule: fn(Purchase, Purchase) -> Bool) -> Bool {
+  after.purchases.all_changes(before.purchases, (_, old_row, new_row) => {
+    if (old_row, new_row) is (some(was), some(now)) { rule(was, now) } else { true }
+  })
+}
+
+fn is_fair_proposal(db: State, by: Str, added: Purchase) -> Bool {
+  db.holds(by, :trustee)
+    and added.proposer_id == by
+    and added.stage is :open
+    and added.votes.size == 0
+}
+
+fn keeps_beneficiaries(was: Purchase, now: Purchase) -> Bool {
+  was.beneficiaries.all(id => now.beneficiaries.has(id))
+}
+
+// A vote is only cast by its owner, while they may vote. It only goes if the proposal is amended or
+// they're named as benefiting.
+fn keeps_votes(db: State, by: Str, was: Purchase, now: Purchase) -> Bool {
+  if now.proposal != was.proposal { return now.votes.size == 0 }
+  may_cast = was.stage is :open and db.may_vote(by, now)
+  now.votes.all((id, choice) => was.votes.get(id) == choice or (id == by and may_cast))
+    and was.votes.all((id, _) => now.votes.has(id) or now.beneficiaries.has(id))
+}
+
+fn keeps_proposal(by: Str, was: Purchase, now: Purchase) -> Bool {
+  now.proposer_id == was.proposer_id
+    and (now.proposal == was.proposal
+      or (by == was.proposer_id and was.stage is :open and now.stage is :open))
+}
+
+fn is_fair_step(db: State, by: Str, was: Purchase, now: Purchase) -> Bool {
+  is_treasurer = db.holds(by, :treasurer)
+  match (was.stage, now.stage) {
+    (:open, :approved) => db.may_vote(by, now) and db.verdict(now) is :carried
+    (:open, :declined) => db.may_vote(by, now) and db.verdict(now) is :lost
+    (:open, :withdrawn) => is_treasurer or by == was.proposer_id
+    (:approved, :withdrawn) => is_treasurer
+    (:approved, :paid) =>
+      is_treasurer and now.payment is some(bill) and bill.amount <= was.proposal.cost
+    (from, to) => from == to
+  }
+}

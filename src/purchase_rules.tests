@@ -1,0 +1,112 @@
+// These break each rule about purchases on purpose, and check that it's that rule which objects.
+import ../share/money { Amount }
+import ../share/proposal { Choice, Payment, Proposal }
+import ./purchase { Source }
+import ./scenes { day, gift_of }
+import ./state { broken_rule, chapel, SavedGift }
+
+const slates = Proposal { title: "Slates", purpose: "Roof", cost: 60 }
+
+// Ann proposed it, and these trustees are in favour.
+fn proposed(supporters: [Text] = []) -> Purchase {
+  votes = Map.of(supporters, id => (id, Choice.in_favour))
+  Purchase { proposal: slates, proposer_id: "ann", proposed_at: Moment.epoch(), votes }
+}
+
+fn from(gift_id: Str, amount: Amount) -> List<Source> { [Source { gift_id, amount }] }
+
+fn approved(supporters: [Text] = ["ann", "bo"]) -> Purchase {
+  Purchase { ..proposed(supporters), stage: :approved, sources: from("roof", 60) }
+}
+
+fn paid(amount: Amount) -> Purchase {
+  payment = Payment { amount, paid_on: day("2027-03-01") }
+  Purchase { ..approved(), stage: :paid, payment, sources: from("roof", amount) }
+}
+
+fn book_with(purchase: Purchase?) -> State {
+  var db = chapel()
+  db.gifts.put("roof", SavedGift { details: gift_of("Roof appeal", 100, ["Roof"]) })
+  db.gifts.put("music", SavedGift { details: gift_of("Organ recital", 100, ["Music"]) })
+  db.gifts.put("general", SavedGift { details: gift_of("Collections", 100, []) })
+  if purchase is some(it) { db.purchases.put("slates", it) }
+  db
+}
+
+// The name of the rule that stops this change, or "" if none does.
+fn objection(by: Str, was: Purchase?, now: Purchase) -> Text {
+  broken_rule(book_with(was), by, db => db.purchases.put("slates", now)) else ""
+}
+
+test "a purchase starts as a trustee's own proposal, and is never removed" {
+  expect objection("ann", none, proposed()) == ""
+  expect objection("bo", none, proposed()).contains("own proposal")
+  expect objection("max", none, Purchase { ..proposed(), proposer_id: "max" })
+    .contains("own proposal")
+  expect objection("ann", none, each(proposed(["bo"]), approved([]))).contains("own proposal")
+  expect broken_rule(book_with(proposed()), "ann", db => db.purchases.remove("slates")) is not none
+}
+
+test "an unpaid purchase's sources can move, but a paid one's can't" {
+  expect objection("bo", approved(), Purchase { ..approved(), sources: from("general", 60) }) == ""
+  moved = Purchase { ..paid(60), sources: from("general", 60) }
+  expect objection("tess", paid(60), moved).contains("never changes")
+}
+
+test "a beneficiary stays named, and can't vote" {
+  named = Purchase { ..proposed(), beneficiaries: ["bo"] }
+  expect objection("bo", proposed(["bo"]), named) == ""
+  expect objection("bo", named, proposed(each([], ["bo"]))).contains("stays named")
+}
+
+test "a vote is a trustee's own" {
+  expect objection("bo", proposed(), proposed(["bo"])) == ""
+  expect objection("ann", proposed(), proposed(["bo"])).contains("a vote is")
+  expect objection("tess", proposed(), proposed(["tess"])).contains("a vote is")
+  expect objection("ann", proposed(["bo"]), proposed()).contains("a vote is")
+  expect objection("cy", approved(), approved(["ann", "bo", "cy"])).contains("a vote is")
+}
+
+test "only its proposer amends a proposal, which clears its votes" {
+  dearer = Purchase { ..proposed(), proposal: Proposal { ..slates, cost: 90 } }
+  expect objection("ann", proposed(["bo"]), dearer) == ""
+  expect objection("bo", proposed(), dearer).contains("only its proposer")
+  kept_votes = Purchase { ..dearer, votes: proposed(["bo"]).votes }
+  expect objection("ann", proposed(["bo"]), kept_votes).contains("as it stands")
+}
+
+test "only the votes approve a purchase, and only a treasurer pays it, for no more than that" {
+  expect objection("bo", proposed(["ann"]), approved()) == ""
+  expect objection("tess", approved(), paid(each(60, 59))) == ""
+  expect objection("ann", proposed(), approved(["ann"])).contains("only the votes")
+  expect objection("ann", proposed(["max"]), approved(["max", "ann"])).contains("only the votes")
+  expect objection("ann", proposed(), Purchase { ..proposed(), stage: :declined })
+    .contains("only the votes")
+  expect objection("bo", proposed(), Purchase { ..proposed(), stage: :withdrawn })
+    .contains("only the votes")
+  expect objection("tess", proposed(["ann", "bo"]), paid(60)).contains("only the votes")
+  expect objection("ann", approved(), paid(60)).contains("only a treasurer")
+  expect objection("tess", approved(), paid(60.01)).contains("no more than")
+}
+
+test "no gift is used outside its purposes or beyond its amount" {
+  misused = Purchase { ..approved(), sources: from(each("music", "missing"), 60) }
+  expect objection("bo", approved(), misused).contains("no gift")
+  expect objection("bo", approved(), Purchase { ..approved(), sources: from("roof", 59) })
+    .contains("add up")
+
+  var db = book_with(proposed(["ann"]))
+  db.purchases.put("gutters", paid(40.01))
+  expect (broken_rule(db, "bo", it => it.purchases.put("slates", approved())) else "").contains(
+    "no gift"
+  )
+}
+
+test "a gift can't be changed under a purchase that draws on it" {
+  changed = SavedGift {
+    details: each(gift_of("Less", 59.99, ["Roof"]), gift_of("Other", 100, ["Music"])),
+  }
+
+  expect broken_rule(book_with(paid(60)), "tess", db => db.gifts.put("roof", changed)) is not none
+  expect broken_rule(book_with(paid(60)), "tess", db => db.gifts.remove("roof")) is not none
+}
