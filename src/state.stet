@@ -6,12 +6,13 @@ import server/saved_state
 import server/store
 import ../share/gift { Gift }
 import ../share/office { Office }
+import ../share/proposal { Stage }
 import ../share/scope { Purpose }
 import ../share/tally { Verdict }
 import ./minute { Minute, MinuteIndexes }
 import ./purchase { Purchase, PurchaseIndexes }
-import ./roles { Role }
 import ./purchase_rules
+import ./roles { Role }
 
 // A form shows the message that follows each `where`.
 pub type UserName = Text
@@ -55,6 +56,11 @@ pub fn State.name_of(self, person_id: Str) -> Text {
 
 pub fn State.has_purpose(self, purpose: Str) -> Bool {
   @purposes.get(unicode.name_key(purpose)) is some(saved) and saved == purpose
+}
+
+// By id, in the order that they were proposed.
+pub fn State.purchases_at(self, stage: Stage) -> Map<Text, Purchase> {
+  @purchases.all_with_key(it => it.stage, stage.name).to_map()
 }
 
 pub fn State.may_vote(self, person_id: Str, purchase: Purchase) -> Bool {

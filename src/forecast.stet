@@ -1,0 +1,64 @@
+// What approving a purchase would do, as it's explained to the trustees before they vote.
+import ../share/money { Pounds }
+import ./book { Book, Commitment }
+import ./purchase { Source }
+
+// An amount that belongs to a gift or a purchase, which `id` names.
+pub data Line { key id: Text, title: Text, amount: Pounds }
+
+// An unpaid purchase would take less from some gifts, and as much more from others.
+pub data Move { key purchase_id: Text, title: Text, from: List<Line>, to: List<Line> }
+
+// Why no rearrangement helps: only `gifts` may pay for these purposes, and `rivals`, which are
+// already approved, can be paid from nothing else.
+pub data Shortage { short_by: Pounds, purposes: List<Text>, gifts: List<Line>, rivals: List<Line> }
+
+pub data Cover { sources: List<Line>, moves: List<Move> }
+pub type Forecast = covered(Cover) | short(Shortage)
+
+pub fn forecast(book: Book, wanted: Commitment) -> Forecast {
+  after = book.adding(wanted)
+  if after.shortfall() > 0 { return :short(shortage(book, after)) }
+  sources = after.newest().sources.map(it => gift_line(book, it.gift_id, it.amount))
+  :covered(Cover { sources, moves: moves(book, after) })
+}
+
+fn shortage(book: Book, after: Book) -> Shortage {
+  gifts = book.pots.filter(pot => after.tight.any(purpose => pot.scope.allows(purpose)))
+  rivals = book.commitments.filter(it => after.tight.has(it.purpose))
+  Shortage {
+    short_by: after.shortfall(),
+    purposes: after.tight.map(it => Text(it)),
+    gifts: gifts.map(pot => Line { id: pot.gift_id, title: pot.title, amount: pot.left }),
+    rivals: rivals.map(it => Line { id: it.purchase_id, title: it.title, amount: it.cost }),
+  }
+}
+
+// How the sources differ for each purchase that's in both books.
+pub fn moves(before: Book, after: Book) -> List<Move> {
+  var found = List<Move>()
+  for was in before.commitments {
+    now = after.commitments.first_where(it => it.purchase_id == was.purchase_id) else continue
+    from = excess(before, was.sources, over: now.sources)
+    to = excess(after, now.sources, over: was.sources)
+    if not from.is_empty() {
+      found.push(Move { purchase_id: was.purchase_id, title: was.title, from, to })
+    }
+  }
+
+  found
+}
+
+fn excess(book: Book, sources: [Source], over: [Source]) -> List<Line> {
+  var lines = List<Line>()
+  for source in sources {
+    more = source.amount - over.filter(it => it.gift_id == source.gift_id).sum(it => it.amount)
+    if more > 0 { lines.push(gift_line(book, source.gift_id, more)) }
+  }
+
+  lines
+}
+
+fn gift_line(book: Book, gift_id: Str, amount: Pounds) -> Line {
+  Line { id: gift_id, title: book.title_of(gift_id), amount }
+}
