@@ -13,7 +13,16 @@
 .long { max-width: 42rem }
 .choices { display: flex; flex-wrap: wrap; gap: 0.5rem 1.25rem; align-items: center }
 .written { white-space: pre-line; overflow-wrap: anywhere }
+.pair { --column-width: 11rem; --gap: 1rem }
+.tight { --gap: 0.35rem }
+.cost { color: var(--foreground) }
+.two-up { display: grid; grid-template-columns: repeat(auto-fit, minmax(min(22rem, 100%), 1fr)); gap: 1.25rem; align-items: start }
 h1 { overflow-wrap: anywhere }
+
+/* A sum of money in stripes, each of which grows by its share. */
+.bar { display: flex; gap: 2px; height: 0.875rem; overflow: hidden; border-radius: 0.25rem; background: var(--card) }
+.bar > span { flex-basis: 0; min-width: 3px }
+.swatch { display: inline-block; flex: none; width: 0.7rem; height: 0.7rem; border-radius: 0.2rem }
 
 /* Signing in */
 .sign-in { width: 100%; max-width: 26rem; margin-inline: auto }

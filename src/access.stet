@@ -4,19 +4,22 @@ import calls
 import server/backend { User }
 import ../share/gift { Gift }
 import ../share/office { Office }
+import ./purchase { Purchase }
 import ./roles
 import ./state { State }
 
-pub type Action = keep_purposes | keep_gifts
+pub type Action = keep_purposes | keep_gifts | propose
 
 table may(office: Office, action: Action) -> Bool {
   :treasurer | :keep_purposes or :keep_gifts => true
+  :trustee   | :propose                      => true
   _          | _                             => false
 }
 
 table refusal(action: Action) -> Str {
   :keep_purposes => "Only a treasurer can change the purposes."
   :keep_gifts    => "Only a treasurer can record or change a gift."
+  :propose       => "Only a trustee can propose a purchase."
 }
 
 fn is_permitted(db: State, user: User, action: Action) -> Bool {
@@ -42,6 +45,10 @@ pub fn viewer(db: State, user: User) -> Viewer {
 
 pub fn gift(db: State, id: Str) -> Gift {
   db.gifts.get(id)?.details else fail calls.not_found("That gift isn't in the book.")
+}
+
+pub fn purchase(db: State, id: Str) -> Purchase {
+  db.purchases.get(id) else fail calls.not_found("That purchase isn't in the book.")
 }
 
 pub fn check_purpose(db: State, purpose: Str) {

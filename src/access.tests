@@ -1,9 +1,12 @@
 import server/access_test { Customer }
-import server/scenarios { anonymous }
+import server/scenarios { TestClient, anonymous }
 import server/two_worlds
 import ./account { signed_in }
 import ./main { play }
 import ./people { id_of, joined }
+import ./proposals
+import ./purposes
+import ./scenes { give, propose }
 
 // The whole chapel shares one book, so this is about who is refused. It finds each export by
 // itself, and so covers any that's added later.
@@ -18,6 +21,7 @@ test "only an admin can tell what a member's email address is" with scenarios {
   set_time_limit(5m)
   two_worlds.run(play, worlds => {
     (admin, bo) = (signed_in("admin"), joined("Bo", [:trustee, :treasurer]))
+    use_the_book(bo)
     _ = worlds.secretly_either(
       owner: admin,
       outsiders: [bo, anonymous()],
@@ -27,12 +31,21 @@ test "only an admin can tell what a member's email address is" with scenarios {
   })
 }
 
+// The tests copy these calls, whose arguments they couldn't have made up.
+fn use_the_book(officer: TestClient) {
+  officer.send(Server.purposes.add("Roof")) catch _ {}  // It may be there already.
+  _ = give(officer, "Roof appeal", 500, ["Roof"])
+  _ = officer.send(Server.proposals.preview("Roof", 100))
+  _ = propose(officer, "Slates", 100, "Roof")
+}
+
 // Each list names what may be used, so that a route that's added later is refused.
 const open_to_visitors = "/_calls/account/sign_in /_calls/reset/* /_calls/session /_calls/sign_out"
 
 const open_to_members = """
   {open_to_visitors} /_calls/account/* /_calls/minutes/newest /_calls/purposes/names
-  /_calls/gifts/list /_calls/gifts/one
+  /_calls/gifts/list /_calls/gifts/one /_calls/purchases/list /_calls/purchases/one
+  /_calls/proposals/trustees /_calls/proposals/preview
   """
 
 // This is called for each of two users, on one server.
@@ -43,7 +56,7 @@ fn set_up_users(name: Str) -> Customer {
   admin.send(Server.people.invite("mistake-{name}", "mistake-{name}@example.com"))
   admin.send(Server.people.withdraw(id_of("mistake-{name}")))
   Customer {
-    people: [joined("treasurer-{name}", [:treasurer]), admin, copy member],
+    people: [joined("treasurer-{name}", [:trustee, :treasurer]), admin, copy member],
     refused: [
       (leaver, "/_calls/* except {open_to_visitors}"),
       (member, "/_calls/* except {open_to_members}"),

@@ -34,4 +34,5 @@ export mutation remove(user: User, edit db: State, edit tx: Tx, purpose: Purpose
 
 fn is_in_use(db: State, purpose: Purpose) -> Bool {
   db.gifts.all().values().any(gift => gift.details.scope is :only(named) and named.has(purpose))
+    or db.purchases.all().values().any(it => it.proposal.purpose == purpose)
 }

@@ -6,6 +6,8 @@ import ./account_mail
 import ./gifts
 import ./minutes
 import ./people
+import ./proposals
+import ./purchases
 import ./purposes
 import ./reset
 import ./state { database }
@@ -23,6 +25,8 @@ pub fn add(edit router: backend.Router) {
   gifts.add_routes(edit router)
   minutes.add_routes(edit router)
   people.add_routes(edit router)
+  proposals.add_routes(edit router)
+  purchases.add_routes(edit router)
   purposes.add_routes(edit router)
   reset.add_routes(edit router)
   backend.add_sign_out(edit router, database)

@@ -3,10 +3,12 @@ import time
 import server/scenarios { TestClient }
 import ../share/gift { Gift }
 import ../share/money { Amount }
+import ../share/proposal { Proposal }
 import ../share/scope { Purpose, Purposes, Scope }
 import ../share/wording { Title }
 import ./gifts
 import ./people { joined }
+import ./proposals
 import ./purposes
 
 pub fn day(text: Str) -> time.Date { time.Date.parse(text) else panic("that's not a date") }
@@ -37,4 +39,14 @@ pub fn give(
   on: Str = "2027-02-01",
 ) -> Text {
   tess.send(Server.gifts.record(gift_of(title, amount, allowed, on)))
+}
+
+pub fn propose(
+  trustee: TestClient,
+  title: Title,
+  cost: Amount,
+  purpose: Purpose,
+  beneficiaries: List<Text> = [],
+) -> Text {
+  trustee.send(Server.proposals.propose(Proposal { title, purpose, cost }, beneficiaries))
 }

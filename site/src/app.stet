@@ -10,6 +10,9 @@ import ./layout { Doorway }
 import ./minutes_screen
 import ./overview_screen
 import ./people_screen
+import ./proposal_form
+import ./purchase_screen
+import ./purchases_screen
 import ./purposes_screen
 import ./reset_screens
 import ./sign_in { SignInForm }

@@ -37,7 +37,7 @@ view GiftFields(edit gift: Draft<Gift>, purposes: List<Text>) {
     required
     autofocus
   />
-  <div class="columns">
+  <div class="columns pair">
     <MoneyField label="Amount" value={edit @gift.amount}/>
     <Field label="Received on" type="date" value={edit @gift.received_on} required/>
   </div>

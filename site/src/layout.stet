@@ -35,6 +35,9 @@ pub view Shell(children: view()) in Layout {
       <a class="brand" href="/"><Icon name={icons.church}/>"Spending Book"</a>
       <nav>
         <a href="/" aria-current={current("")}><Icon name={icons.house}/>"Overview"</a>
+        <a href="/purchases" aria-current={current("purchases")}>
+          <Icon name={icons.receipt_pound_sterling}/>"Purchases"
+        </a>
         <a href="/gifts" aria-current={current("gifts")}><Icon name={icons.hand_heart}/>"Gifts"</a>
         <a href="/purposes" aria-current={current("purposes")}>
           <Icon name={icons.tags}/>"Purposes"

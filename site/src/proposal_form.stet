@@ -1,0 +1,109 @@
+// The screen where a trustee proposes a purchase, and sees as they type how it could be paid for.
+import editing { Draft }
+import router
+import text_search
+import widgets/combobox { MultiSelect, Option }
+import ../../share/money { Amount }
+import ../../share/proposal { Proposal }
+import ../../share/scope { Purpose }
+import ../../src/proposals { Trustee }
+import ../../src/purposes
+import ./fields { Field, FormButtons, MoneyField }
+import ./funding { ForecastPanel }
+import ./layout { Shell }
+
+view NewPurchase() at "/purchases/new" in Shell {
+  live names = await Server.purposes.names()
+  live trustees = await Server.proposals.trustees()
+  var draft = Draft<Proposal>.blank()
+
+  <title>"Propose a purchase"</title>
+  <h1>"Propose a purchase"</h1>
+  <div class="two-up">
+    <form
+      class="card"
+      edits={edit @draft}
+      key={1}
+      on.submit={
+        id = await Server.proposals.propose(form)
+        router.replace("/purchases/{id}")
+      }
+    >
+      <ProposalFields proposal={edit @draft} purposes={@names}/>
+      <Beneficiaries trustees={@trustees}/>
+      <FormButtons submit="Put it to the trustees" on.cancel={router.push("/purchases")}/>
+    </form>
+    <Preview purpose={@draft.purpose.value()} cost={@draft.cost.value()}/>
+  </div>
+}
+
+view ProposalFields(edit proposal: Draft<Proposal>, purposes: List<Purpose>) {
+  <Field label="What would be bought?" value={edit @proposal.title} required autofocus/>
+  <div class="columns pair">
+    <div>
+      <label>
+        "Purpose"
+        <select value={edit @proposal.purpose} required>
+          <option value="">"Choose…"</option>
+          for purpose in purposes { <option value={purpose}>{purpose}</option> }
+        </select>
+      </label>
+      if purposes.is_empty() {
+        <small class="muted">"Ask the treasurer to add a purpose first."</small>
+      }
+    </div>
+    <MoneyField label="Cost" value={edit @proposal.cost}/>
+  </div>
+  <label>
+    "Why is it needed?"
+    <textarea
+      value={edit @proposal.reason}
+      placeholder="Who would supply it, and any other quotes"
+    ></textarea>
+  </label>
+}
+
+view Beneficiaries(trustees: List<Trustee>) {
+  var chosen = List<Option>()
+  var search = ""
+  live options = trustees
+    .filter(it => text_search.contains(it.name, @search))
+    .map(it => Option { value: it.id, label: it.name })
+
+  <div class="stack tight">
+    <label for="beneficiaries">"Trustees who would benefit"</label>
+    <MultiSelect
+      id="beneficiaries"
+      name="beneficiaries"
+      placeholder={if @chosen.is_empty() { "Nobody" } else { "" }}
+      chosen={@chosen}
+      options={@options}
+      on.search={@search = value}
+      on.change={@chosen = value}
+    />
+    <small class="muted">
+      "Name any whose family or business would gain, including yourself. They can't vote on it."
+    </small>
+  </div>
+}
+
+view Preview(purpose: Purpose?, cost: Amount?) {
+  <aside class="card stack" aria-live="polite">
+    <h2>"Can we pay for it?"</h2>
+    if (purpose, cost) is (some(chosen), some(amount)) {
+      <Answer purpose={chosen} cost={amount}/>
+    } else {
+      <p class="muted">"Choose a purpose and enter the cost, to see which gifts could pay."</p>
+    }
+  </aside>
+}
+
+view Answer(purpose: Purpose, cost: Amount) {
+  live answer = Server.proposals.preview(purpose, cost)
+
+  if @answer is some(forecast) {
+    <ForecastPanel forecast={forecast}/>
+  } else {
+    <p class="muted">"Working it out…"</p>
+  }
+}

@@ -1,0 +1,50 @@
+// One purchase: what it is, where its money comes from, and how it was decided.
+import locale
+import ../../share/money { pounds }
+import ../../src/purchases { PurchasePage }
+import ./funding { ForecastPanel, Sources }
+import ./layout { Shell }
+import ./minute_list { MinuteList }
+import ./stage_badge { StageBadge }
+
+view PurchaseScreen(id: Text) at "/purchases/{id}" in Shell {
+  live page = await Server.purchases.one(id)
+  live proposal = @page.proposal
+
+  <title>{@proposal.title}</title>
+  <header>
+    <hgroup>
+      <h1>{@proposal.title}</h1>
+      <p>
+        <StageBadge stage={@page.stage}/>
+        <strong class="cost">" {pounds(@proposal.cost)} for {@proposal.purpose}"</strong>
+        ", proposed by {@page.proposer} on {locale.date(@page.proposed_on, :long)}"
+      </p>
+    </hgroup>
+  </header>
+  if not @proposal.reason.is_blank() {
+    <blockquote class="written">{@proposal.reason}</blockquote>
+  }
+  <div class="two-up">
+    <Money page={@page}/>
+  </div>
+  <section>
+    <h2>"History"</h2>
+    <MinuteList entries={@page.history}/>
+  </section>
+}
+
+view Money(page: PurchasePage) {
+  <article class="card stack money">
+    <h2>"The money"</h2>
+    if page.forecast is some(forecast) {
+      <ForecastPanel forecast={forecast}/>
+      <small class="muted">"Nothing is set aside until it's approved."</small>
+    } else if page.stage is :approved {
+      <p>"This is set aside. Until the bill is paid, it may move to other gifts that allow it."</p>
+      <Sources lines={page.sources}/>
+    } else {
+      <p class="muted">"No gift was used."</p>
+    }
+  </article>
+}

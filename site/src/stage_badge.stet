@@ -1,0 +1,10 @@
+import ../../share/proposal { Stage }
+
+table tone(stage: Stage) -> Literal {
+  :open                   => "primary"
+  :approved               => "warning"
+  :paid                   => "success"
+  :declined or :withdrawn => ""
+}
+
+pub view StageBadge(stage: Stage) { <span class="badge {tone(stage)}">{stage.label}</span> }
