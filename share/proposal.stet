@@ -15,9 +15,9 @@ pub table Stage | label: Str {
   withdrawn     | "Withdrawn"
 }
 
-pub table Choice | label: Str {
-  in_favour      | "in favour"
-  against        | "against"
+pub table Choice | label: Str  | preposition: Str {
+  in_favour      | "in favour" | "in favour of"
+  against        | "against"   | "against"
 }
 
 pub type Reference = Text where it.char_count() <= 60, "Keep this to 60 characters."

@@ -4,6 +4,7 @@ import calls
 import server/backend { User }
 import ../share/gift { Gift }
 import ../share/office { Office }
+import ../share/proposal { Stage }
 import ./purchase { Purchase }
 import ./roles
 import ./state { State }
@@ -55,4 +56,41 @@ pub fn check_purpose(db: State, purpose: Str) {
   if not db.has_purpose(purpose) {
     fail calls.invalid("{purpose} isn't on the list of purposes.")
   }
+}
+
+// ## What may be done to a purchase
+
+pub type Step = vote
+
+// Returns why `user` may not take this step, or none if they may. A purchase's screen asks this
+// too, so it offers only what the server would allow.
+pub fn step_refusal(db: State, user: User, saved: Purchase, step: Step) -> Str? {
+  claim if step is :vote {
+    (result is none)
+      == (saved.stage is :open
+        and db.holds(user.id, :trustee)
+        and not saved.beneficiaries.has(user.id))
+  }
+
+  if saved.stage is not :open { return wrong_stage(saved.stage) }
+  if not db.holds(user.id, :trustee) { return "Only a trustee can vote." }
+  if saved.beneficiaries.has(user.id) {
+    return "You're named as benefiting from this, so you can't vote on it."
+  }
+
+  none
+}
+
+table wrong_stage(stage: Stage) -> Str {
+  :open      => "This hasn't been approved yet."
+  :approved  => "This has already been approved."
+  :paid      => "This has already been paid."
+  :declined  => "This has been declined."
+  :withdrawn => "This has been withdrawn."
+}
+
+pub fn purchase_to(db: State, user: User, id: Str, step: Step) -> Purchase {
+  saved = purchase(db, id)
+  if step_refusal(db, user, saved, step) is some(reason) { fail calls.forbidden(reason) }
+  saved
 }

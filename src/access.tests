@@ -1,27 +1,28 @@
 import server/access_test { Customer }
 import server/scenarios { TestClient, anonymous }
 import server/two_worlds
+import ../share/scope { Purpose }
 import ./account { signed_in }
 import ./main { play }
 import ./people { id_of, joined }
 import ./proposals
 import ./purposes
-import ./scenes { give, propose }
+import ./scenes { give, motion, propose, vote }
+import ./votes
 
 // The whole chapel shares one book, so this is about who is refused. It finds each export by
 // itself, and so covers any that's added later.
 test "each route refuses those who may not use it" with scenarios {
   set_time_limit(5m)
-  access_test.run(play, set_up_users, [:shared("/*")])
+  access_test.run(play_with_officers, set_up_users, [:shared("/*")])
 }
 
 // This plays a scene twice, changing only a secret, and fails if any route then sends an outsider
 // something different.
 test "only an admin can tell what a member's email address is" with scenarios {
   set_time_limit(5m)
-  two_worlds.run(play, worlds => {
-    (admin, bo) = (signed_in("admin"), joined("Bo", [:trustee, :treasurer]))
-    use_the_book(bo)
+  two_worlds.run(play_with_officers, worlds => {
+    (admin, bo) = (signed_in("admin"), busy_officer("bo"))
     _ = worlds.secretly_either(
       owner: admin,
       outsiders: [bo, anonymous()],
@@ -31,12 +32,28 @@ test "only an admin can tell what a member's email address is" with scenarios {
   })
 }
 
+fn play_with_officers(scene: fn()) {
+  play(() => {
+    _ = (joined("officer", [:trustee, :treasurer]), joined("colleague", [:trustee]))
+    scene()
+  })
+}
+
 // The tests copy these calls, whose arguments they couldn't have made up.
-fn use_the_book(officer: TestClient) {
-  officer.send(Server.purposes.add("Roof")) catch _ {}  // It may be there already.
-  _ = give(officer, "Roof appeal", 500, ["Roof"])
-  _ = officer.send(Server.proposals.preview("Roof", 100))
-  _ = propose(officer, "Slates", 100, "Roof")
+fn busy_officer(name: Str) -> TestClient {
+  (officer, colleague) = (signed_in("officer"), signed_in("colleague"))
+  purpose = Purpose.of("For {name}") else panic("that's short enough")
+  officer.send(Server.purposes.add(purpose))
+  _ = officer.send(Server.proposals.preview(purpose, 100))
+
+  id = propose(officer, "Slates", 100, purpose)
+  vote(officer, id)
+  vote(colleague, id)
+  _ = give(officer, "Roof appeal", 500, [purpose])
+  officer.send(Server.votes.confirm(motion(officer, id)))
+  vote(officer, propose(officer, "Gutters", 100, purpose))
+  _ = propose(officer, "Ladder", 100, purpose, [id_of("officer"), id_of("colleague")])
+  officer
 }
 
 // Each list names what may be used, so that a route that's added later is refused.
@@ -56,7 +73,7 @@ fn set_up_users(name: Str) -> Customer {
   admin.send(Server.people.invite("mistake-{name}", "mistake-{name}@example.com"))
   admin.send(Server.people.withdraw(id_of("mistake-{name}")))
   Customer {
-    people: [joined("treasurer-{name}", [:trustee, :treasurer]), admin, copy member],
+    people: [busy_officer(name), admin, copy member],
     refused: [
       (leaver, "/_calls/* except {open_to_visitors}"),
       (member, "/_calls/* except {open_to_members}"),

@@ -9,14 +9,18 @@ pub fn Subject.id(self) -> Str {
   }
 }
 
-// Unless it's a comment, `text` goes on from its author's name, as in "made Ann a trustee". It's
-// worded when it's written, so that it still says what happened after a name or an amount changes.
+// An act's text goes on from its author's name, as in "made Ann a trustee". An outcome is what
+// followed from one, as when a vote approves a purchase.
+pub type Kind = act | outcome
+
+// It's worded when it's written, so that it still says what happened after a name or an amount
+// changes.
 pub data Minute {
   at: Moment,
   author_id: Text,
   text: Text,
   subjects: List<Subject> = [],  // The main one is first.
-  is_comment: Bool = false,
+  kind: Kind = :act,
 }
 
 pub data MinuteIndexes { subject: store.Index<Text> }

@@ -1,24 +1,23 @@
 // Writing in the minute book, and reading it back.
 import server/backend { Tx, User }
-import ./minute { Minute, Subject }
+import ./minute { Kind, Minute, Subject }
 import ./state { State }
 
 const page_size = 40
 
-pub data Entry {
-  key id: Text,
-  at: Moment,
-  author: Text,
-  text: Text,
-  subject: Subject?,
-  is_comment: Bool,
-}
+pub data Entry { key id: Text, at: Moment, author: Text, text: Text, subject: Subject?, kind: Kind }
 
 // `next` is what to pass as `before` for the following page, if there is one.
 pub data EntryPage { entries: List<Entry>, next: Text? }
 
-pub fn write(edit db: State, edit tx: Tx, text: Str, subjects: List<Subject> = []) {
-  db.minutes.insert(tx.new_id(), Minute { at: tx.now, author_id: tx.user_id, text, subjects })
+pub fn write(
+  edit db: State,
+  edit tx: Tx,
+  text: Str,
+  subjects: List<Subject> = [],
+  kind: Kind = :act,
+) {
+  db.minutes.insert(tx.new_id(), Minute { at: tx.now, author_id: tx.user_id, text, subjects, kind })
 }
 
 export query newest(_: User, db: State, before: Text?) -> EntryPage {
@@ -41,6 +40,6 @@ fn entry(db: State, id: Str, saved: Minute) -> Entry {
     author: db.name_of(saved.author_id),
     text: saved.text,
     subject: saved.subjects.first(),
-    is_comment: saved.is_comment,
+    kind: saved.kind,
   }
 }

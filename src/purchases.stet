@@ -4,13 +4,14 @@ import time
 import server/backend { User }
 import ../share/money { Pounds }
 import ../share/proposal { Proposal, Stage }
-import ./access
+import ./access { Step }
+import ./ballot { Ballot }
 import ./book { Book, Commitment }
 import ./calendar
 import ./forecast { Forecast, forecast, Line }
-import ./minutes
 import ./minutes { Entry }
 import ./purchase { Purchase }
+import ./sources
 import ./state { State }
 
 pub data PurchaseRow {
@@ -55,10 +56,13 @@ pub data PurchasePage {
   proposed_on: time.Date,
   forecast: Forecast?,  // while it's open
   sources: List<Line>,  // once it's approved
+  ballot: Ballot,
+  may: List<Step>,
+  why_no_vote: Text?,
   history: List<Entry>,
 }
 
-export query one(_: User, db: State, id: Text) -> PurchasePage {
+export query one(user: User, db: State, id: Text) -> PurchasePage {
   purchase = access.purchase(db, id)
   book = Book.of(db)
   PurchasePage {
@@ -72,15 +76,10 @@ export query one(_: User, db: State, id: Text) -> PurchasePage {
     } else {
       none
     },
-    sources: source_lines(db, purchase),
+    sources: sources.lines(db, purchase),
+    ballot: Ballot.of(db, purchase, user.id),
+    may: Step.all.filter(step => access.step_refusal(db, user, purchase, step) is none),
+    why_no_vote: access.step_refusal(db, user, purchase, :vote).map(it => Text(it)),
     history: minutes.about(db, id),
   }
-}
-
-fn source_lines(db: State, purchase: Purchase) -> List<Line> {
-  purchase.sources.map(it => Line {
-    id: it.gift_id,
-    title: access.gift(db, it.gift_id).title,
-    amount: it.amount,
-  })
 }

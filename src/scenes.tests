@@ -1,15 +1,19 @@
 // The steps that scenes share. A scene starts on Monday 1 March 2027.
+import calls { Seen }
 import time
 import server/scenarios { TestClient }
 import ../share/gift { Gift }
 import ../share/money { Amount }
-import ../share/proposal { Proposal }
+import ../share/proposal { Choice, Proposal, Stage }
 import ../share/scope { Purpose, Purposes, Scope }
 import ../share/wording { Title }
 import ./gifts
 import ./people { joined }
 import ./proposals
+import ./purchases
 import ./purposes
+import ./sources
+import ./votes { Motion }
 
 pub fn day(text: Str) -> time.Date { time.Date.parse(text) else panic("that's not a date") }
 
@@ -49,4 +53,40 @@ pub fn propose(
   beneficiaries: List<Text> = [],
 ) -> Text {
   trustee.send(Server.proposals.propose(Proposal { title, purpose, cost }, beneficiaries))
+}
+
+pub fn trustees() -> (TestClient, TestClient, TestClient) {
+  (joined("Ann", [:trustee]), joined("Bo", [:trustee]), joined("Cy", [:trustee]))
+}
+
+// The purchase as this person would see it now.
+pub fn motion(person: TestClient, id: Text) -> Seen<Motion> {
+  Seen.of(Motion { id, proposal: person.send(Server.purchases.one(id)).proposal })
+}
+
+pub fn vote(trustee: TestClient, id: Text, choice: Choice = :in_favour) {
+  trustee.send(Server.votes.cast(motion(trustee, id), choice))
+}
+
+// Two of the three trustees vote for it.
+pub fn approved(
+  first: TestClient,
+  second: TestClient,
+  title: Title,
+  cost: Amount,
+  purpose: Purpose,
+) -> Text {
+  id = propose(first, title, cost, purpose)
+  vote(first, id)
+  vote(second, id)
+  expect stage_of(first, id) is :approved
+  id
+}
+
+pub fn stage_of(person: TestClient, id: Text) -> Stage {
+  person.send(Server.purchases.one(id)).stage
+}
+
+pub fn sources_of(person: TestClient, id: Text) -> Text {
+  sources.describe(person.send(Server.purchases.one(id)).sources)
 }

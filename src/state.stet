@@ -72,7 +72,13 @@ pub fn State.may_vote(self, person_id: Str, purchase: Purchase) -> Bool {
 
 // The ids of those who may vote on it today.
 pub fn State.voters(self, purchase: Purchase) -> List<Text> {
-  @people.all().keys().filter(id => @may_vote(id, purchase))
+  trustees_except(@people, purchase.beneficiaries)
+}
+
+fn trustees_except(people: store.Table<Text, Person>, left_out: [Text]) -> List<Text> {
+  people.all()
+    .keys()
+    .filter(id => people.get(id)?.offices.has(:trustee) == true and not left_out.has(id))
 }
 
 pub fn State.verdict(self, purchase: Purchase) -> Verdict {

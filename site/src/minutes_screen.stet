@@ -11,7 +11,7 @@ view MinutesScreen(before: Text? = none) at "/minutes" in Shell {
     <h1>"Minute book"</h1>
     <p>"Who did what, and when. Nothing here can be changed or removed."</p>
   </hgroup>
-  <MinuteList entries={@page.entries}/>
+  <MinuteList entries={@page.entries} has_links={true}/>
   <div class="row">
     if before is not none { <a href="/minutes">"Newest entries"</a> }
     if @page.next is some(next) {

@@ -6,6 +6,7 @@ import ./funding { ForecastPanel, Sources }
 import ./layout { Shell }
 import ./minute_list { MinuteList }
 import ./stage_badge { StageBadge }
+import ./vote_card { VoteCard }
 
 view PurchaseScreen(id: Text) at "/purchases/{id}" in Shell {
   live page = await Server.purchases.one(id)
@@ -27,6 +28,7 @@ view PurchaseScreen(id: Text) at "/purchases/{id}" in Shell {
   }
   <div class="two-up">
     <Money page={@page}/>
+    <VoteCard page={@page}/>
   </div>
   <section>
     <h2>"History"</h2>

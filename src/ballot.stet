@@ -1,0 +1,29 @@
+// Who has voted which way on a purchase, as everyone sees it.
+import ../share/proposal { Choice }
+import ../share/tally { Tally }
+import ./purchase { Purchase }
+import ./state { State }
+
+pub type Position = voted(Choice) | silent | benefits
+pub data Seat { key person_id: Text, name: Text, position: Position }
+pub data Ballot { tally: Tally, seats: List<Seat>, own_choice: Choice? }
+
+pub fn Ballot.of(db: State, purchase: Purchase, viewer_id: Str) -> Ballot {
+  voters = purchase.decision?.voters else db.voters(purchase)
+  seats = (voters + purchase.beneficiaries).map(id => Seat {
+    person_id: id,
+    name: db.name_of(id),
+    position: position(purchase, id),
+  })
+
+  Ballot {
+    tally: purchase.tally(voters),
+    seats: seats.sorted_by(it => it.name),
+    own_choice: purchase.votes.get(viewer_id),
+  }
+}
+
+fn position(purchase: Purchase, person_id: Text) -> Position {
+  if purchase.beneficiaries.has(person_id) { return :benefits }
+  if purchase.votes.get(person_id) is some(choice) { :voted(choice) } else { :silent }
+}

@@ -1,0 +1,93 @@
+// Voting on a purchase, and deciding it.
+import calls { Seen }
+import server/backend { Tx, User }
+import ../share/money { pounds }
+import ../share/proposal { Choice, Proposal }
+import ./access
+import ./book { Book, Commitment }
+import ./minutes
+import ./purchase { Decision, Purchase }
+import ./sources
+import ./state { State }
+
+// What a trustee had in front of them. If it has been amended since, their press is refused.
+pub data Motion { id: Text, proposal: Proposal }
+
+export mutation cast(user: User, edit db: State, edit tx: Tx, seen: Seen<Motion>, choice: Choice) {
+  id = seen.value.id
+  var purchase = access.purchase_to(db, user, id, :vote)
+  seen.check_unchanged(Motion { id, proposal: purchase.proposal })
+  if purchase.votes.get(user.id) != choice {
+    purchase.votes[user.id] = choice
+    minutes.write(edit db, edit tx, "voted {choice.preposition} “{purchase.proposal.title}”.", [
+      :purchase(id),
+    ])
+  }
+
+  decide(edit db, edit tx, id, purchase)
+}
+
+// For a purchase whose votes were enough before the money was there, or have become enough because
+// fewer trustees may vote.
+export mutation confirm(user: User, edit db: State, edit tx: Tx, seen: Seen<Motion>) {
+  id = seen.value.id
+  purchase = access.purchase_to(db, user, id, :vote)
+  seen.check_unchanged(Motion { id, proposal: purchase.proposal })
+  verdict = db.verdict(purchase)
+  if verdict is :undecided {
+    fail calls.invalid("The vote has changed, and isn't decided yet.")
+  }
+
+  short_by = Book.of(db).adding(Commitment(id, purchase.proposal)).shortfall()
+  if verdict is :carried and short_by > 0 {
+    fail calls.invalid("It can't be approved while it's {pounds(short_by)} short.")
+  }
+
+  minutes.write(edit db, edit tx, "confirmed the vote on “{purchase.proposal.title}”.", [
+    :purchase(id),
+  ])
+  decide(edit db, edit tx, id, purchase)
+}
+
+// Saves an open purchase, and closes its vote if that's now settled.
+fn decide(edit db: State, edit tx: Tx, id: Str, purchase: Purchase) {
+  decision = Decision { at: tx.now, voters: db.voters(purchase) }
+  match db.verdict(purchase) {
+    :undecided => db.purchases.put(id, purchase)
+    :carried => approve_if_affordable(edit db, edit tx, id, purchase, decision)
+    :lost => {
+      db.purchases.put(id, Purchase { ..purchase, stage: :declined, decision })
+      minutes.write(
+        edit db,
+        edit tx,
+        "{result(purchase, "declined", decision)}.",
+        [:purchase(id)],
+        kind: :outcome,
+      )
+    }
+  }
+}
+
+fn approve_if_affordable(
+  edit db: State,
+  edit tx: Tx,
+  id: Str,
+  purchase: Purchase,
+  decision: Decision,
+) {
+  before = Book.of(db)
+  after = before.adding(Commitment(id, purchase.proposal))
+  if after.shortfall() > 0 { return db.purchases.put(id, purchase) }
+
+  approved = Purchase { ..purchase, stage: :approved, decision, sources: after.newest().sources }
+  gifts = sources.lines(db, approved)
+  text = "{result(purchase, "approved", decision)}. It sets aside {sources.describe(gifts)}."
+  minutes.write(edit db, edit tx, text, sources.subjects(id, gifts), kind: :outcome)
+  sources.save(edit db, edit tx, before, after, "to make room for “{purchase.proposal.title}”")
+  db.purchases.put(id, approved)
+}
+
+fn result(purchase: Purchase, outcome: Str, decision: Decision) -> Text {
+  tally = purchase.tally(decision.voters)
+  "“{purchase.proposal.title}” was {outcome}, with {tally.in_favour} in favour and {tally.against} against"
+}
