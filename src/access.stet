@@ -60,25 +60,36 @@ pub fn check_purpose(db: State, purpose: Str) {
 
 // ## What may be done to a purchase
 
-pub type Step = vote
+pub type Step = vote | pay
 
 // Returns why `user` may not take this step, or none if they may. A purchase's screen asks this
 // too, so it offers only what the server would allow.
 pub fn step_refusal(db: State, user: User, saved: Purchase, step: Step) -> Str? {
+  // The store's rules would all hold if everything were refused, so these say just who is let
+  // through.
   claim if step is :vote {
-    (result is none)
-      == (saved.stage is :open
-        and db.holds(user.id, :trustee)
-        and not saved.beneficiaries.has(user.id))
+    (result is none) == (saved.stage is :open and db.may_vote(user.id, saved))
   }
 
-  if saved.stage is not :open { return wrong_stage(saved.stage) }
-  if not db.holds(user.id, :trustee) { return "Only a trustee can vote." }
-  if saved.beneficiaries.has(user.id) {
-    return "You're named as benefiting from this, so you can't vote on it."
+  claim if step is :pay {
+    (result is none) == (saved.stage is :approved and db.holds(user.id, :treasurer))
   }
 
-  none
+  if not is_in_time(step, saved.stage) { return wrong_stage(saved.stage) }
+  (is_trustee, is_treasurer) = (db.holds(user.id, :trustee), db.holds(user.id, :treasurer))
+  benefits = saved.beneficiaries.has(user.id)
+  match step {
+    :vote if not is_trustee => "Only a trustee can vote."
+    :vote if benefits => "You're named as benefiting from this, so you can't vote on it."
+    :pay if not is_treasurer => "Only a treasurer can mark a bill as paid."
+    else => none
+  }
+}
+
+table is_in_time(step: Step, stage: Stage) -> Bool {
+  :vote | :open     => true
+  :pay  | :approved => true
+  _     | _         => false
 }
 
 table wrong_stage(stage: Stage) -> Str {

@@ -3,11 +3,12 @@ import server/scenarios { TestClient, anonymous }
 import server/two_worlds
 import ../share/scope { Purpose }
 import ./account { signed_in }
+import ./bills
 import ./main { play }
 import ./people { id_of, joined }
 import ./proposals
 import ./purposes
-import ./scenes { give, motion, propose, vote }
+import ./scenes { approved, give, motion, pay, propose, vote }
 import ./votes
 
 // The whole chapel shares one book, so this is about who is refused. It finds each export by
@@ -51,6 +52,9 @@ fn busy_officer(name: Str) -> TestClient {
   vote(colleague, id)
   _ = give(officer, "Roof appeal", 500, [purpose])
   officer.send(Server.votes.confirm(motion(officer, id)))
+  _ = officer.send(Server.bills.preview(id, 100))
+  pay(officer, id, 100)
+  _ = approved(officer, colleague, "Lead", 100, purpose)
   vote(officer, propose(officer, "Gutters", 100, purpose))
   _ = propose(officer, "Ladder", 100, purpose, [id_of("officer"), id_of("colleague")])
   officer

@@ -6,7 +6,7 @@ import ../share/proposal { Proposal }
 import ../share/scope { Purpose, Scope }
 import ./funding/arrangement { Fund, Need }
 import ./funding/search
-import ./purchase { Source }
+import ./purchase { amount_from, Source }
 import ./state { State }
 
 // A gift, less the bills that it has paid.
@@ -25,6 +25,11 @@ pub fn Commitment.new(purchase_id: Str, proposal: Proposal) -> Commitment {
 }
 
 pub fn Commitment.shortfall(self) -> Pounds { @cost - @sources.sum(it => it.amount) }
+
+// What each open proposal would commit the chapel to.
+pub fn open_proposals(db: State) -> List<Commitment> {
+  db.purchases_at(:open).map((id, purchase) => Commitment(id, purchase.proposal))
+}
 
 // Pots are in the order that they're used, and commitments in the order that they were approved.
 // `tight` is the purposes that ran out of money when it was last rearranged.
@@ -88,6 +93,12 @@ fn Book.sources_for(self, shares: [Int]) -> List<Source> {
 // The book as it would be if this were approved. It's the last of the commitments.
 pub fn Book.adding(self, wanted: Commitment) -> Book {
   Book { ..self, commitments: @commitments + [wanted] }.rearranged()
+}
+
+// The book as it would be if this commitment were paid from these sources.
+pub fn Book.paying(self, purchase_id: Str, used: [Source]) -> Book {
+  pots = @pots.map(pot => Pot { ..pot, left: pot.left - amount_from(used, pot.gift_id) })
+  Book { pots, commitments: @commitments.filter(it => it.purchase_id != purchase_id) }.rearranged()
 }
 
 pub fn Book.newest(self) -> Commitment { @commitments.last() else panic("one has been added") }

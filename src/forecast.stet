@@ -1,7 +1,7 @@
 // What approving a purchase would do, as it's explained to the trustees before they vote.
 import ../share/money { Pounds }
 import ./book { Book, Commitment }
-import ./purchase { Source }
+import ./purchase { amount_from, Source }
 
 // An amount that belongs to a gift or a purchase, which `id` names.
 pub data Line { key id: Text, title: Text, amount: Pounds }
@@ -13,14 +13,30 @@ pub data Move { key purchase_id: Text, title: Text, from: List<Line>, to: List<L
 // already approved, can be paid from nothing else.
 pub data Shortage { short_by: Pounds, purposes: List<Text>, gifts: List<Line>, rivals: List<Line> }
 
-pub data Cover { sources: List<Line>, moves: List<Move> }
+// `squeezed` is the other open proposals that could then no longer be afforded.
+pub data Cover { sources: List<Line>, moves: List<Move>, squeezed: List<Line> = [] }
+
 pub type Forecast = covered(Cover) | short(Shortage)
 
-pub fn forecast(book: Book, wanted: Commitment) -> Forecast {
+pub fn forecast(book: Book, wanted: Commitment, proposals: [Commitment] = []) -> Forecast {
   after = book.adding(wanted)
   if after.shortfall() > 0 { return :short(shortage(book, after)) }
   sources = after.newest().sources.map(it => gift_line(book, it.gift_id, it.amount))
-  :covered(Cover { sources, moves: moves(book, after) })
+  others = proposals.filter(it => it.purchase_id != wanted.purchase_id)
+  :covered(Cover { sources, moves: moves(book, after), squeezed: squeezed(book, after, others) })
+}
+
+// The proposals that can be afforded in one book but not in the next, each with its shortfall.
+pub fn squeezed(before: Book, after: Book, proposals: [Commitment]) -> List<Line> {
+  var lines = List<Line>()
+  for proposal in proposals {
+    short_by = after.adding(proposal).shortfall()
+    if short_by > 0 and before.adding(proposal).shortfall() == 0 {
+      lines.push(Line { id: proposal.purchase_id, title: proposal.title, amount: short_by })
+    }
+  }
+
+  lines
 }
 
 fn shortage(book: Book, after: Book) -> Shortage {
@@ -52,7 +68,7 @@ pub fn moves(before: Book, after: Book) -> List<Move> {
 fn excess(book: Book, sources: [Source], over: [Source]) -> List<Line> {
   var lines = List<Line>()
   for source in sources {
-    more = source.amount - over.filter(it => it.gift_id == source.gift_id).sum(it => it.amount)
+    more = source.amount - amount_from(over, source.gift_id)
     if more > 0 { lines.push(gift_line(book, source.gift_id, more)) }
   }
 

@@ -6,6 +6,10 @@ import ../share/tally { Tally }
 
 pub data Source { gift_id: Text, amount: Amount }
 
+pub fn amount_from(sources: [Source], gift_id: Str) -> Pounds {
+  sources.filter(it => it.gift_id == gift_id).sum(it => it.amount)
+}
+
 // `voters` is who could vote at the time, so that the result still adds up after trustees change.
 pub data Decision { at: Moment, voters: List<Text> }
 
@@ -28,10 +32,6 @@ pub fn Purchase.due(self) -> Pounds {
     :paid => @payment?.amount else @proposal.cost
     :open | :declined | :withdrawn => 0
   }
-}
-
-pub fn Purchase.drawn_from(self, gift_id: Str) -> Pounds {
-  @sources.filter(it => it.gift_id == gift_id).sum(it => it.amount)
 }
 
 pub fn Purchase.tally(self, voters: [Text]) -> Tally {

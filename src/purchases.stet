@@ -3,10 +3,10 @@ import fields
 import time
 import server/backend { User }
 import ../share/money { Pounds }
-import ../share/proposal { Proposal, Stage }
+import ../share/proposal { Payment, Proposal, Stage }
 import ./access { Step }
 import ./ballot { Ballot }
-import ./book { Book, Commitment }
+import ./book { Book, Commitment, open_proposals }
 import ./calendar
 import ./forecast { Forecast, forecast, Line }
 import ./minutes { Entry }
@@ -56,6 +56,7 @@ pub data PurchasePage {
   proposed_on: time.Date,
   forecast: Forecast?,  // while it's open
   sources: List<Line>,  // once it's approved
+  payment: Payment?,
   ballot: Ballot,
   may: List<Step>,
   why_no_vote: Text?,
@@ -64,7 +65,6 @@ pub data PurchasePage {
 
 export query one(user: User, db: State, id: Text) -> PurchasePage {
   purchase = access.purchase(db, id)
-  book = Book.of(db)
   PurchasePage {
     id,
     proposal: purchase.proposal,
@@ -72,11 +72,12 @@ export query one(user: User, db: State, id: Text) -> PurchasePage {
     proposer: db.name_of(purchase.proposer_id),
     proposed_on: calendar.date_at(purchase.proposed_at),
     forecast: if purchase.stage is :open {
-      forecast(book, Commitment(id, purchase.proposal))
+      forecast(Book.of(db), Commitment(id, purchase.proposal), open_proposals(db))
     } else {
       none
     },
-    sources: sources.lines(db, purchase),
+    sources: sources.lines(db, purchase.sources),
+    payment: purchase.payment,
     ballot: Ballot.of(db, purchase, user.id),
     may: Step.all.filter(step => access.step_refusal(db, user, purchase, step) is none),
     why_no_vote: access.step_refusal(db, user, purchase, :vote).map(it => Text(it)),

@@ -4,9 +4,10 @@ import time
 import server/scenarios { TestClient }
 import ../share/gift { Gift }
 import ../share/money { Amount }
-import ../share/proposal { Choice, Proposal, Stage }
+import ../share/proposal { Choice, Payment, Proposal, Stage }
 import ../share/scope { Purpose, Purposes, Scope }
 import ../share/wording { Title }
+import ./bills { Bill }
 import ./gifts
 import ./people { joined }
 import ./proposals
@@ -89,4 +90,13 @@ pub fn stage_of(person: TestClient, id: Text) -> Stage {
 
 pub fn sources_of(person: TestClient, id: Text) -> Text {
   sources.describe(person.send(Server.purchases.one(id)).sources)
+}
+
+// The bill as this person would see it now.
+pub fn bill(person: TestClient, id: Text) -> Seen<Bill> {
+  Seen.of(Bill { id, sources: person.send(Server.purchases.one(id)).sources })
+}
+
+pub fn pay(tess: TestClient, id: Text, amount: Amount, on: Str = "2027-03-01") {
+  tess.send(Server.bills.pay(bill(tess, id), Payment { amount, paid_on: day(on) }))
 }

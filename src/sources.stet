@@ -7,7 +7,7 @@ import ./book { Book }
 import ./forecast { Line }
 import ./minute { Subject }
 import ./minutes
-import ./purchase { Purchase }
+import ./purchase { Purchase, Source }
 import ./state { State }
 
 // Gives each unpaid purchase its sources in `after`, and minutes those that differ from `before`.
@@ -33,8 +33,8 @@ pub fn save(edit db: State, edit tx: Tx, before: Book, after: Book, why: Str) {
   }
 }
 
-pub fn lines(db: State, purchase: Purchase) -> List<Line> {
-  purchase.sources.map(source => {
+pub fn lines(db: State, sources: [Source]) -> List<Line> {
+  sources.map(source => {
     gift = db.gifts.get(source.gift_id) else panic("a gift stays while it's a source")
     Line { id: source.gift_id, title: gift.details.title, amount: source.amount }
   })

@@ -10,7 +10,7 @@ import ../share/proposal { Stage }
 import ../share/scope { Purpose }
 import ../share/tally { Verdict }
 import ./minute { Minute, MinuteIndexes }
-import ./purchase { Purchase, PurchaseIndexes }
+import ./purchase { amount_from, Purchase, PurchaseIndexes }
 import ./purchase_rules
 import ./roles { Role }
 
@@ -89,7 +89,7 @@ fn State.respects_gift(self, id: Str) -> Bool {
   users = @purchases.all_with_key(it => it.gift, id).values()
   gift = @gifts.get(id)?.details else return users.is_empty()
   users.all(it => gift.scope.allows(it.proposal.purpose))
-    and users.sum(it => it.drawn_from(id)) <= gift.amount
+    and users.sum(it => amount_from(it.sources, id)) <= gift.amount
 }
 
 pub State is saved_state.Stored {

@@ -80,7 +80,7 @@ fn approve_if_affordable(
   if after.shortfall() > 0 { return db.purchases.put(id, purchase) }
 
   approved = Purchase { ..purchase, stage: :approved, decision, sources: after.newest().sources }
-  gifts = sources.lines(db, approved)
+  gifts = sources.lines(db, approved.sources)
   text = "{result(purchase, "approved", decision)}. It sets aside {sources.describe(gifts)}."
   minutes.write(edit db, edit tx, text, sources.subjects(id, gifts), kind: :outcome)
   sources.save(edit db, edit tx, before, after, "to make room for “{purchase.proposal.title}”")

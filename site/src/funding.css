@@ -14,3 +14,5 @@ h3 { font: 600 0.875rem var(--font-sans); color: var(--muted-foreground) }
 .stripe-2 { background: light-dark(#35657d, #7fb3cc) }
 .stripe-3 { background: light-dark(#6f8f55, #a3c487) }
 .stripe-4 { background: light-dark(#7a5a8c, #bb9dcc) }
+
+.plain-list { margin: 0.25rem 0 0; padding: 0; list-style: none }

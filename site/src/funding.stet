@@ -32,6 +32,25 @@ view Covered(cover: Cover) {
       }
     </ul>
   }
+  <Squeezed cause="Approving this" proposals={cover.squeezed}/>
+}
+
+pub view Squeezed(cause: Str, proposals: List<Line>) {
+  if not proposals.is_empty() {
+    <div class="alert warning squeezed">
+      <div>
+        <strong>"{cause} takes money that another proposal needs."</strong>
+        <ul class="plain-list">
+          for line in proposals {
+            <li>
+              <a href="/purchases/{line.id}">{line.title}</a>
+              " would be {pounds(line.amount)} short."
+            </li>
+          }
+        </ul>
+      </div>
+    </div>
+  }
 }
 
 fn amounts(lines: [Line]) -> Text {

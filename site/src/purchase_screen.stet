@@ -5,6 +5,7 @@ import ../../src/purchases { PurchasePage }
 import ./funding { ForecastPanel, Sources }
 import ./layout { Shell }
 import ./minute_list { MinuteList }
+import ./pay_dialog { PayButton }
 import ./stage_badge { StageBadge }
 import ./vote_card { VoteCard }
 
@@ -44,6 +45,14 @@ view Money(page: PurchasePage) {
       <small class="muted">"Nothing is set aside until it's approved."</small>
     } else if page.stage is :approved {
       <p>"This is set aside. Until the bill is paid, it may move to other gifts that allow it."</p>
+      <Sources lines={page.sources}/>
+      if page.may.has(:pay) { <PayButton page={page}/> }
+    } else if page.payment is some(payment) {
+      <p>
+        "{pounds(payment.amount)} was paid on {locale.date(payment.paid_on, :long)}"
+        if not payment.reference.is_blank() { ", with the reference {payment.reference}" }
+        ". Its sources are fixed."
+      </p>
       <Sources lines={page.sources}/>
     } else {
       <p class="muted">"No gift was used."</p>
