@@ -60,7 +60,7 @@ pub fn check_purpose(db: State, purpose: Str) {
 
 // ## What may be done to a purchase
 
-pub type Step = vote | pay
+pub type Step = vote | name_beneficiary | pay
 
 // Returns why `user` may not take this step, or none if they may. A purchase's screen asks this
 // too, so it offers only what the server would allow.
@@ -81,15 +81,16 @@ pub fn step_refusal(db: State, user: User, saved: Purchase, step: Step) -> Str? 
   match step {
     :vote if not is_trustee => "Only a trustee can vote."
     :vote if benefits => "You're named as benefiting from this, so you can't vote on it."
+    :name_beneficiary if not is_treasurer => "Only a treasurer can name someone else as benefiting."
     :pay if not is_treasurer => "Only a treasurer can mark a bill as paid."
     else => none
   }
 }
 
 table is_in_time(step: Step, stage: Stage) -> Bool {
-  :vote | :open     => true
-  :pay  | :approved => true
-  _     | _         => false
+  :vote or :name_beneficiary | :open     => true
+  :pay                       | :approved => true
+  _                          | _         => false
 }
 
 table wrong_stage(stage: Stage) -> Str {

@@ -56,6 +56,9 @@ fn busy_officer(name: Str) -> TestClient {
   pay(officer, id, 100)
   _ = approved(officer, colleague, "Lead", 100, purpose)
   vote(officer, propose(officer, "Gutters", 100, purpose))
+  paint = propose(officer, "Paint", 100, purpose)
+  officer.send(Server.votes.name_beneficiary(paint, id_of("colleague")))
+  officer.send(Server.votes.declare_interest(paint))
   _ = propose(officer, "Ladder", 100, purpose, [id_of("officer"), id_of("colleague")])
   officer
 }

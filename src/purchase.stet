@@ -34,6 +34,13 @@ pub fn Purchase.due(self) -> Pounds {
   }
 }
 
+// The purchase with one more person named as benefiting, and without any vote of theirs.
+pub fn Purchase.benefiting(self, person_id: Text) -> Purchase {
+  var votes = copy @votes
+  _ = votes.swap_remove(person_id)
+  Purchase { ..self, beneficiaries: @beneficiaries + [person_id], votes }
+}
+
 pub fn Purchase.tally(self, voters: [Text]) -> Tally {
   Tally {
     voters: voters.size,

@@ -22,8 +22,8 @@ pub inline fn hold(before: State, after: State, edit tx: Tx) {
   proved require kept_closed
 
   kept_beneficiaries = tx.keeps_rule(
-    "someone who is named as benefiting stays named",
-    all_edits(before, after, (was, now) => keeps_beneficiaries(was, now)),
+    "only they or a treasurer can name someone later as benefiting, and they stay named",
+    all_edits(before, after, (was, now) => keeps_beneficiaries(before, by, was, now)),
   )
   proved require kept_beneficiaries
 
@@ -60,8 +60,11 @@ fn is_fair_proposal(db: State, by: Str, added: Purchase) -> Bool {
     and added.votes.size == 0
 }
 
-fn keeps_beneficiaries(was: Purchase, now: Purchase) -> Bool {
+fn keeps_beneficiaries(db: State, by: Str, was: Purchase, now: Purchase) -> Bool {
   was.beneficiaries.all(id => now.beneficiaries.has(id))
+    and now.beneficiaries.all(
+      id => was.beneficiaries.has(id) or id == by or db.holds(by, :treasurer)
+    )
 }
 
 // A vote is only cast by its owner, while they may vote. It only goes if the proposal is amended or

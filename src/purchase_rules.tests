@@ -56,7 +56,9 @@ test "an unpaid purchase's sources can move, but a paid one's can't" {
 test "a beneficiary stays named, and can't vote" {
   named = Purchase { ..proposed(), beneficiaries: ["bo"] }
   expect objection("bo", proposed(["bo"]), named) == ""
-  expect objection("bo", named, proposed(each([], ["bo"]))).contains("stays named")
+  expect objection("bo", named, proposed(each([], ["bo"]))).contains("stay named")
+  expect objection("tess", proposed(), named) == ""
+  expect objection("ann", proposed(), named).contains("only they or a treasurer")
 }
 
 test "a vote is a trustee's own" {

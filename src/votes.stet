@@ -49,6 +49,30 @@ export mutation confirm(user: User, edit db: State, edit tx: Tx, seen: Seen<Moti
   decide(edit db, edit tx, id, purchase)
 }
 
+export mutation declare_interest(user: User, edit db: State, edit tx: Tx, id: Text) {
+  purchase = access.purchase_to(db, user, id, :vote)
+  db.purchases.put(id, purchase.benefiting(user.id))
+  text = "declared an interest in “{purchase.proposal.title}”, and so has no vote on it."
+  minutes.write(edit db, edit tx, text, [:purchase(id)])
+}
+
+export mutation name_beneficiary(
+  user: User,
+  edit db: State,
+  edit tx: Tx,
+  id: Text,
+  person_id: Text,
+) {
+  purchase = access.purchase_to(db, user, id, :name_beneficiary)
+  if not db.may_vote(person_id, purchase) {
+    fail calls.invalid("They already have no vote on this.")
+  }
+
+  db.purchases.put(id, purchase.benefiting(person_id))
+  text = "named {db.name_of(person_id)} as benefiting from “{purchase.proposal.title}”."
+  minutes.write(edit db, edit tx, text, [:purchase(id)])
+}
+
 // Saves an open purchase, and closes its vote if that's now settled.
 fn decide(edit db: State, edit tx: Tx, id: Str, purchase: Purchase) {
   decision = Decision { at: tx.now, voters: db.voters(purchase) }

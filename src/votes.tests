@@ -1,6 +1,6 @@
 import tasks
 import test_tabs { css }
-import server/scenarios { becomes_true, kill, start }
+import server/scenarios { becomes_true, kill, start, wait }
 import ./account { signed_in }
 import ./main { play }
 import ./people { id_of, joined }
@@ -127,5 +127,47 @@ test "when two deciding votes race for the same money, one purchase gets it" {
       expect rows.count(it => it.stage is :approved) == 1
         and rows.count(it => it.short_by == 40) == 1
     })
+  })
+}
+
+test "a trustee who declares an interest, or is named by the treasurer, loses their vote"
+    with test_tabs {
+  play(() => {
+    (tess, (ann, bo, cy)) = (treasurer(), trustees())
+    _ = give(tess, "Collections", 500, [])
+    id = propose(ann, "Slates", 300, "Roof")
+    tab = bo.open_tab("/purchases/{id}")
+    tab.click("Vote in favour")
+    tab.click("I would benefit from this")
+    tab.click("Declare my interest")
+    expect tab.texts(css(".standing"))
+      == ["0 in favour, 0 against. It needs 2 of the 2 who may vote."]
+    expect not tab.is_visible("Vote in favour")
+
+    vote(ann, id)
+    expect cy.send(Server.votes.name_beneficiary(id, id_of("Ann"))) fails e and e.kind is :forbidden
+    office = tess.open_tab("/purchases/{id}")
+    office.click("Name a trustee who benefits")
+    office.type("Trustee", "Ann")
+    office.click("Name them")
+    expect office.texts(css(".standing"))
+      == ["0 in favour, 0 against. It can't pass until at least two trustees may vote on it."]
+  })
+}
+
+test "a vote that's overtaken by its trustee being named is refused" with test_tabs {
+  play(() => {
+    (tess, (ann, bo, _)) = (treasurer(), trustees())
+    _ = give(tess, "Collections", 500, [])
+    id = propose(ann, "Slates", 300, "Roof")
+    vote(ann, id)
+    tab = bo.open_tab("/purchases/{id}")
+    tab.set_network(:late_request(5s))
+    tab.click("Vote in favour")
+    tess.send(Server.votes.name_beneficiary(id, id_of("Bo")))
+    tab.set_network(:ok)
+    wait(20s)
+    expect tab.has_text(css("body"), "You're named as benefiting")
+    expect stage_of(ann, id) is :open
   })
 }

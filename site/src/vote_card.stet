@@ -6,6 +6,7 @@ import ../../share/tally { Tally }
 import ../../src/ballot { Seat }
 import ../../src/purchases { PurchasePage }
 import ../../src/votes { Motion }
+import ./interests { InterestButtons }
 
 pub view VoteCard(page: PurchasePage) {
   live decision = calls.deciding_on(Motion { id: page.id, proposal: page.proposal })
@@ -44,6 +45,7 @@ pub view VoteCard(page: PurchasePage) {
     } else if @is_open and page.why_no_vote is some(reason) {
       <small class="muted">{reason}</small>
     }
+    <InterestButtons page={page}/>
   </article>
 }
 
