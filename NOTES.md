@@ -14,7 +14,7 @@ The brief is silent on these. Each says what the app does until the owner decide
 ### Money
 - No gift is used outside its purposes.
 - No gift is used beyond its amount.
-- An approved purchase is covered to the penny, until it's paid or cancelled.
+- An approved purchase is covered to the penny, until it's paid or withdrawn.
 - A purchase is called unaffordable only if no rearrangement of the unpaid ones covers it.
 - A paid bill never changes, and nor do its sources.
 - No bill is paid without approval, or for more than was approved.
@@ -32,7 +32,7 @@ One person can hold several of these, as a treasurer who is also a trustee does.
 | A visitor | Sign in, and nothing else |
 | Any member | See every gift, purchase, vote, minute and statement |
 | A trustee | Propose a purchase, amend or withdraw their own while it's open, vote, comment, and declare that they benefit |
-| A treasurer | Keep the purposes, record and correct gifts, see who gave them, comment, name a trustee as benefiting, mark bills as paid, and withdraw or cancel any unpaid purchase |
+| A treasurer | Keep the purposes, record and correct gifts, see who gave them, comment, name a trustee as benefiting, mark bills as paid, and withdraw any unpaid purchase |
 | An admin | Invite people, see their email addresses, rename or disable them, and appoint trustees, treasurers and admins |
 
 - Only a treasurer sees a gift's confidential note of who gave it.

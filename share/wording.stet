@@ -5,6 +5,10 @@ pub type Title = Text
 
 pub type Note = Text where it.char_count() <= 2_000, "Keep this to 2,000 characters."
 
+pub type Remark = Text
+  where not it.is_blank() and it.char_count() <= 2_000,
+    "Write something, in up to 2,000 characters."
+
 pub fn listing(items: [Text], joining_word: Str) -> Text {
   last = items.last() else return ""
   if items.size == 1 { last } else { "{items[..items.size - 1].join(", ")} {joining_word} {last}" }

@@ -60,7 +60,7 @@ pub fn check_purpose(db: State, purpose: Str) {
 
 // ## What may be done to a purchase
 
-pub type Step = vote | name_beneficiary | pay
+pub type Step = vote | name_beneficiary | amend | withdraw | pay | comment
 
 // Returns why `user` may not take this step, or none if they may. A purchase's screen asks this
 // too, so it offers only what the server would allow.
@@ -77,20 +77,28 @@ pub fn step_refusal(db: State, user: User, saved: Purchase, step: Step) -> Str? 
 
   if not is_in_time(step, saved.stage) { return wrong_stage(saved.stage) }
   (is_trustee, is_treasurer) = (db.holds(user.id, :trustee), db.holds(user.id, :treasurer))
+  is_proposer = is_trustee and saved.proposer_id == user.id
   benefits = saved.beneficiaries.has(user.id)
   match step {
     :vote if not is_trustee => "Only a trustee can vote."
     :vote if benefits => "You're named as benefiting from this, so you can't vote on it."
     :name_beneficiary if not is_treasurer => "Only a treasurer can name someone else as benefiting."
+    :amend if not is_proposer => "Only the trustee who proposed this can amend it."
+    :withdraw if not is_treasurer and saved.stage is :approved =>
+      "Only a treasurer can withdraw a purchase once it's approved."
+    :withdraw if not is_treasurer and not is_proposer =>
+      "Only its proposer or a treasurer can withdraw this."
+    :comment if not is_trustee and not is_treasurer => "Only trustees and treasurers can comment."
     :pay if not is_treasurer => "Only a treasurer can mark a bill as paid."
     else => none
   }
 }
 
 table is_in_time(step: Step, stage: Stage) -> Bool {
-  :vote or :name_beneficiary | :open     => true
-  :pay                       | :approved => true
-  _                          | _         => false
+  :comment          | _                                     => true
+  :vote or :name_beneficiary or :amend or :withdraw | :open => true
+  :pay or :withdraw | :approved                             => true
+  _                 | _                                     => false
 }
 
 table wrong_stage(stage: Stage) -> Str {

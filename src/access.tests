@@ -1,3 +1,4 @@
+import calls { Edit, Seen }
 import server/access_test { Customer }
 import server/scenarios { TestClient, anonymous }
 import server/two_worlds
@@ -6,7 +7,7 @@ import ./account { signed_in }
 import ./bills
 import ./main { play }
 import ./people { id_of, joined }
-import ./proposals
+import ./proposals { Withdrawal }
 import ./purposes
 import ./scenes { approved, give, motion, pay, propose, vote }
 import ./votes
@@ -59,6 +60,9 @@ fn busy_officer(name: Str) -> TestClient {
   paint = propose(officer, "Paint", 100, purpose)
   officer.send(Server.votes.name_beneficiary(paint, id_of("colleague")))
   officer.send(Server.votes.declare_interest(paint))
+  terms = motion(officer, paint).value.proposal
+  _ = officer.send(Server.proposals.amend(paint, Edit.of(terms, terms)))
+  officer.send(Server.proposals.withdraw(Seen.of(Withdrawal { id: paint, stage: :open }), "No."))
   _ = propose(officer, "Ladder", 100, purpose, [id_of("officer"), id_of("colleague")])
   officer
 }

@@ -11,7 +11,7 @@ pub fn Subject.id(self) -> Str {
 
 // An act's text goes on from its author's name, as in "made Ann a trustee". An outcome is what
 // followed from one, as when a vote approves a purchase.
-pub type Kind = act | outcome
+pub type Kind = act | outcome | comment
 
 // It's worded when it's written, so that it still says what happened after a name or an amount
 // changes.

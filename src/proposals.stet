@@ -1,15 +1,16 @@
-// Proposing a purchase.
-import calls
+// Proposing a purchase, and amending, withdrawing or discussing it.
+import calls { Edit, Seen }
 import server/backend { Tx, User }
 import ../share/money { Amount, pounds }
-import ../share/proposal { Proposal }
+import ../share/proposal { Proposal, Stage }
 import ../share/scope { Purpose }
-import ../share/wording { listing }
+import ../share/wording { listing, Remark }
 import ./access
 import ./book { Book, Commitment }
 import ./forecast { Forecast, forecast }
 import ./minutes
 import ./purchase { Purchase }
+import ./sources
 import ./state { State }
 
 pub data Trustee { key id: Text, name: Text }
@@ -52,6 +53,58 @@ export mutation propose(
   interest = if named.is_empty() { "" } else { " It would benefit {names}." }
   minutes.write(edit db, edit tx, "proposed {describe(proposal)}.{interest}", [:purchase(id)])
   id
+}
+
+// Trustees voted on what it said before, so its votes start again.
+export mutation amend(
+  user: User,
+  edit db: State,
+  edit tx: Tx,
+  id: Text,
+  change: Edit<Proposal>,
+) -> Proposal {
+  purchase = access.purchase_to(db, user, id, :amend)
+  proposal = change.over(purchase.proposal)
+  if proposal == purchase.proposal { return proposal }
+  access.check_purpose(db, proposal.purpose)
+  db.purchases.put(id, Purchase { ..purchase, proposal, votes: Map() })
+
+  (was, now) = (describe(purchase.proposal), describe(proposal))
+  what = if was == now { "the reasons for {was}" } else { "{was}, to {now}" }
+  minutes.write(edit db, edit tx, "amended {what}. The vote starts again.", [:purchase(id)])
+  proposal
+}
+
+// Someone who meant to withdraw an open proposal is asked again if it has just been approved.
+pub data Withdrawal { id: Text, stage: Stage }
+
+export mutation withdraw(
+  user: User,
+  edit db: State,
+  edit tx: Tx,
+  seen: Seen<Withdrawal>,
+  reason: Remark,
+) {
+  id = seen.value.id
+  purchase = access.purchase_to(db, user, id, :withdraw)
+  seen.check_unchanged(Withdrawal { id, stage: purchase.stage })
+  before = Book.of(db)
+  db.purchases.put(id, Purchase { ..purchase, stage: :withdrawn, sources: [] })
+
+  (title, freed) = (purchase.proposal.title, sources.lines(db, purchase.sources))
+  minutes.write(edit db, edit tx, "withdrew “{title}”: {reason}", sources.subjects(id, freed))
+  sources.save(
+    edit db,
+    edit tx,
+    before,
+    Book.of(db).rearranged(),
+    "now that “{title}” is withdrawn",
+  )
+}
+
+export mutation comment(user: User, edit db: State, edit tx: Tx, id: Text, remark: Remark) {
+  _ = access.purchase_to(db, user, id, :comment)
+  minutes.write(edit db, edit tx, remark, [:purchase(id)], kind: :comment)
 }
 
 fn describe(proposal: Proposal) -> Text {

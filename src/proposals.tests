@@ -4,7 +4,8 @@ import ./main { play }
 import ./people { joined }
 import ./purchases
 import ./purposes
-import ./scenes { give, propose, treasurer }
+import ./scenes { approved, give, motion, propose, sources_of, stage_of, treasurer, trustees, vote }
+import ./votes
 
 with scenarios
 
@@ -59,5 +60,80 @@ test "a proposal needs a trustee, a listed purpose and real people" {
 
     _ = propose(ann, "Slates", 5, "Roof")
     expect tess.send(Server.purposes.remove("Roof")) fails e and e.message.contains("in use")
+  })
+}
+
+test "amending clears the votes, and a vote on the old proposal is refused" with test_tabs {
+  play(() => {
+    (tess, (ann, bo, cy)) = (treasurer(), trustees())
+    _ = give(tess, "Collections", 9000, [])
+    id = propose(ann, "Slates", 80, "Roof")
+    vote(bo, id)
+    stale = motion(cy, id)
+    expect bo.send(
+      Server.proposals.amend(id, Edit.of(stale.value.proposal, stale.value.proposal))
+    ) fails e and e.message == "Only the trustee who proposed this can amend it."
+
+    tab = ann.open_tab("/purchases/{id}")
+    tab.click("Amend")
+    tab.type("Cost", "8000")
+    tab.click("Save")
+    expect tab.has_text(css(".standing"), "0 in favour")
+    expect tab.texts(css(".minutes p")).last()
+      == "Ann amended “Slates”, £80.00 for Roof, to “Slates”, £8,000.00 for Roof. The vote starts again."
+    expect cy.send(Server.votes.cast(stale, :in_favour)) fails e
+      and e.message.contains("changed since")
+  })
+}
+
+test "withdrawing an approved purchase frees its money for another" with test_tabs {
+  play(() => {
+    (tess, (ann, bo, _)) = (treasurer(), trustees())
+    _ = [give(tess, "Collections", 100, []), give(tess, "Roof appeal", 100, ["Roof"])]
+    (slates, lead) =
+      (approved(ann, bo, "Slates", 100, "Roof"), approved(ann, bo, "Lead", 70, "Roof"))
+    expect sources_of(ann, lead) == "£70.00 from Collections"
+    expect ann.send(
+      Server.proposals.withdraw(Seen.of(Withdrawal { id: slates, stage: :approved }), "No")
+    ) fails e and e.message.contains("Only a treasurer")
+    expect tess.send(
+      Server.proposals.withdraw(Seen.of(Withdrawal { id: slates, stage: :open }), "No")
+    ) fails e and e.message.contains("changed since")
+
+    tab = tess.open_tab("/purchases/{slates}")
+    tab.click("Withdraw")
+    tab.type("Reason", "The roofer retired.")
+    tab.click("Withdraw it")
+    expect tab.is_visible("Withdrawn") and tab.is_visible("No gift was used.")
+    expect sources_of(ann, lead) == "£70.00 from Roof appeal"
+  })
+}
+
+test "a trustee withdraws their own open proposal, but not another's" {
+  play(() => {
+    (_, (ann, bo, _)) = (treasurer(), trustees())
+    id = propose(ann, "Slates", 80, "Roof")
+    withdrawing = Server.proposals.withdraw(Seen.of(Withdrawal { id, stage: :open }), "Too dear.")
+    expect bo.send(withdrawing) fails e and e.kind is :forbidden
+    ann.send(withdrawing)
+    expect stage_of(ann, id) is :withdrawn
+    expect vote(bo, id) fails e and e.message == "This has been withdrawn."
+  })
+}
+
+test "a trustee comments, and a member only reads that" with test_tabs {
+  play(() => {
+    (_, ann, max) = (treasurer(), joined("Ann", [:trustee]), joined("Max"))
+    id = propose(ann, "Slates", 80, "Roof")
+    tab = ann.open_tab("/purchases/{id}")
+    tab.type("Your comment", "It drips on the organ.")
+    tab.click("Add comment")
+    reader = max.open_tab("/purchases/{id}")
+    expect reader.texts(css(".minutes q")) == ["It drips on the organ."]
+    for button in ["Add comment", "Withdraw", "Amend", "Vote against"] {
+      expect not reader.is_visible(button)
+    }
+
+    expect max.send(Server.proposals.comment(id, "Hear, hear.")) fails e and e.kind is :forbidden
   })
 }

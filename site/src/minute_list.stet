@@ -19,6 +19,9 @@ pub view MinuteList(entries: List<Entry>, has_links: Bool = false) {
         <div>
           match entry.kind {
             :act => <p><strong>{entry.author}</strong>" {entry.text}"</p>
+            :comment => <p>
+              <strong>{entry.author}</strong>" wrote: " <q class="written">{entry.text}</q>
+            </p>
             :outcome => <p>{entry.text}</p>
           }
           <small class="muted">

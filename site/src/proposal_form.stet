@@ -1,4 +1,5 @@
-// The screen where a trustee proposes a purchase, and sees as they type how it could be paid for.
+// The screens where a trustee proposes or amends a purchase, and sees as they type how it could be
+// paid for.
 import editing { Draft }
 import router
 import text_search
@@ -7,6 +8,7 @@ import ../../share/money { Amount }
 import ../../share/proposal { Proposal }
 import ../../share/scope { Purpose }
 import ../../src/proposals { Trustee }
+import ../../src/purchases
 import ../../src/purposes
 import ./fields { Field, FormButtons, MoneyField }
 import ./funding { ForecastPanel }
@@ -32,6 +34,31 @@ view NewPurchase() at "/purchases/new" in Shell {
       <ProposalFields proposal={edit @draft} purposes={@names}/>
       <Beneficiaries trustees={@trustees}/>
       <FormButtons submit="Put it to the trustees" on.cancel={router.push("/purchases")}/>
+    </form>
+    <Preview purpose={@draft.purpose.value()} cost={@draft.cost.value()}/>
+  </div>
+}
+
+view AmendPurchase(id: Text) at "/purchases/{id}/amend" in Shell {
+  live names = await Server.purposes.names()
+  live page = await Server.purchases.one(id)
+  var draft = Draft.of(@page.proposal)
+
+  <title>"Amend a proposal"</title>
+  <h1>"Amend a proposal"</h1>
+  <div class="two-up">
+    <form
+      class="card"
+      edits={edit @draft}
+      key={id}
+      on.submit={
+        await Server.proposals.amend(id, form)
+        router.replace("/purchases/{id}")
+      }
+    >
+      <ProposalFields proposal={edit @draft} purposes={@names}/>
+      <p class="muted">"Any change clears the votes that have been cast."</p>
+      <FormButtons submit="Save" on.cancel={router.push("/purchases/{id}")}/>
     </form>
     <Preview purpose={@draft.purpose.value()} cost={@draft.cost.value()}/>
   </div>

@@ -6,6 +6,7 @@ import ./funding { ForecastPanel, Sources }
 import ./layout { Shell }
 import ./minute_list { MinuteList }
 import ./pay_dialog { PayButton }
+import ./purchase_actions { CommentForm, PurchaseButtons }
 import ./stage_badge { StageBadge }
 import ./vote_card { VoteCard }
 
@@ -23,6 +24,7 @@ view PurchaseScreen(id: Text) at "/purchases/{id}" in Shell {
         ", proposed by {@page.proposer} on {locale.date(@page.proposed_on, :long)}"
       </p>
     </hgroup>
+    <PurchaseButtons page={@page}/>
   </header>
   if not @proposal.reason.is_blank() {
     <blockquote class="written">{@proposal.reason}</blockquote>
@@ -34,6 +36,7 @@ view PurchaseScreen(id: Text) at "/purchases/{id}" in Shell {
   <section>
     <h2>"History"</h2>
     <MinuteList entries={@page.history}/>
+    if @page.may.has(:comment) { <CommentForm id={id}/> }
   </section>
 }
 
