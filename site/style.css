@@ -23,6 +23,11 @@ h1 { overflow-wrap: anywhere }
 .bar { display: flex; gap: 2px; height: 0.875rem; overflow: hidden; border-radius: 0.25rem; background: var(--card) }
 .bar > span { flex-basis: 0; min-width: 3px }
 .swatch { display: inline-block; flex: none; width: 0.7rem; height: 0.7rem; border-radius: 0.2rem }
+.spent { background: light-dark(#6b625d, #a39a94) }
+.set-aside { background: light-dark(#d9a437, #e2b85c) }
+.free { background: light-dark(#5d8a5a, #8dbb89) }
+.gift-name { min-width: 11rem; padding-block: 0.25rem }
+.gift-name .bar { height: 0.3rem; max-width: 11rem; margin-top: 0.35rem }
 
 /* Signing in */
 .sign-in { width: 100%; max-width: 26rem; margin-inline: auto }

@@ -2,8 +2,9 @@ import test_tabs { css, wait }
 import server/scenarios
 import ./main { play }
 import ./people { joined }
-import ./scenes { gift_of, give, treasurer }
 import ./purposes
+import ./sample { busy_chapel }
+import ./scenes { gift_of, give, treasurer }
 
 with scenarios
 
@@ -24,8 +25,9 @@ test "the treasurer records a gift, and a member sees it" with test_tabs {
       == ["Tess recorded the gift “Harvest supper”, £1,250.50 for Music or Roof."]
 
     reader = joined("Max").open_tab("/gifts")
-    expect reader.texts(css("tbody td"))
-      == ["Harvest supper", "1 Mar 2027", "Music or Roof", "£1,250.50"]
+    expect reader.texts(css("tbody td")) == [
+      "Harvest supper", "1 Mar 2027", "Music or Roof", "£1,250.50", "£0.00", "£0.00", "£1,250.50",
+    ]
     expect not reader.is_visible("Record a gift")
   })
 }
@@ -60,5 +62,24 @@ test "a gift is recorded once, whatever the network does" with test_tabs {
     tab.click("Record gift")
     wait(45s)
     expect tess.send(Server.gifts.list()).map(it => it.purposes) == ["any purpose"]
+  })
+}
+
+test "a member sees what became of each gift" with test_tabs {
+  play(() => {
+    tab = busy_chapel().max.open_tab("/gifts")
+    expect tab.texts(css("tbody td:first-child"))
+      == ["February collections", "Roof appeal", "Spring concert", "Legacy of Edith Pugh"]
+    expect tab.texts(css("tbody td:nth-child(5)")) == ["£0.00", "£3,150.50", "£0.00", "£180.00"]
+    expect tab.texts(css("tbody td:nth-child(6)")) == ["£0.00", "£900.00", "£0.00", "£1,400.00"]
+    expect tab.texts(css("tbody td:nth-child(7)")) == ["£350.25", "£149.50", "£600.00", "£420.00"]
+
+    tab.click("Roof appeal")
+    expect tab.texts(css(".stats dd")) == ["£4,200.00", "£3,150.50", "£900.00", "£149.50"]
+    expect tab.texts(css(".uses a, .uses .badge, .uses .number"))
+      == ["Re-slate the vestry", "Paid", "£3,150.50", "New gutters", "Approved", "£900.00"]
+    for (stripe, pence) in [("spent", 315050), ("set-aside", 90000), ("free", 14950)] {
+      expect (tab.attribute(css(".bar .{stripe}"), "style") else "").contains("flex-grow: {pence}")
+    }
   })
 }

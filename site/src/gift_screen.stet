@@ -1,9 +1,12 @@
 // One gift, and what became of it.
 import locale
 import ../../share/money { pounds }
+import ../../src/balances { Use }
 import ../../src/gifts
+import ./balance { BalanceFigures }
 import ./layout { Shell }
 import ./minute_list { MinuteList }
+import ./stage_badge { StageBadge }
 
 view GiftScreen(id: Text) at "/gifts/{id}" in Shell {
   live page = await Server.gifts.one(id)
@@ -19,8 +22,29 @@ view GiftScreen(id: Text) at "/gifts/{id}" in Shell {
     </hgroup>
   </header>
   if not @gift.note.is_blank() { <blockquote class="written">{@gift.note}</blockquote> }
+  <BalanceFigures balance={@page.balance}/>
+  <section>
+    <h2>"What became of it"</h2>
+    if @page.uses.is_empty() { <p class="empty">"None of it has been used yet."</p> }
+    <ul class="list uses">
+      for use in @page.uses { <UseRow use={use}/> }
+    </ul>
+  </section>
   <section>
     <h2>"History"</h2>
     <MinuteList entries={@page.history}/>
   </section>
+}
+
+view UseRow(use: Use) {
+  <li>
+    <div>
+      <a href="/purchases/{use.purchase_id}">{use.title}</a>
+      <small>
+        if use.paid_on is some(day) { "{use.purpose}, paid on {locale.date(day, :long)}" } else { "{use.purpose}, and may yet move to another gift" }
+      </small>
+    </div>
+    <StageBadge stage={use.stage}/>
+    <strong class="number">{pounds(use.amount)}</strong>
+  </li>
 }

@@ -1,9 +1,11 @@
 // Every gift, in a table.
 import locale
 import extra/data_table { DataTable }
+import ../../share/gift { Balance }
 import ../../share/money { pounds }
 import ../../src/account
-import ../../src/gifts
+import ../../src/gifts { GiftRow }
+import ./balance { BalanceBar }
 import ./layout { Shell }
 
 view GiftsScreen() at "/gifts" in Shell {
@@ -14,6 +16,9 @@ view GiftsScreen() at "/gifts" in Shell {
     data_table.column("received_on", "Received"),
     data_table.column("purposes", "Given for", filter: true, cell_class: "wrap"),
     data_table.column("given", "Given"),
+    data_table.column("spent", "Spent"),
+    data_table.column("set_aside", "Set aside"),
+    data_table.column("free", "Free"),
   ]
   live table = data_table.table(@rows, it => it.id, @columns, default_sort: "-received_on")
 
@@ -30,11 +35,21 @@ view GiftsScreen() at "/gifts" in Shell {
   <DataTable table={@table} label="Gifts" empty="No gifts have been recorded yet.">
     view cell(row, field) {
       match field {
-        "title" => <a class="row-link" href="/gifts/{row.id}">{row.title}</a>
+        "title" => <Name row={row}/>
         "received_on" => "{locale.date(row.received_on)}"
         "purposes" => "{row.purposes}"
-        else => "{pounds(row.given)}"
+        "given" => "{pounds(row.given)}"
+        "spent" => "{pounds(row.spent)}"
+        "set_aside" => "{pounds(row.set_aside)}"
+        else => <strong>{pounds(row.free)}</strong>
       }
     }
   </DataTable>
+}
+
+view Name(row: GiftRow) {
+  <div class="gift-name">
+    <a class="row-link" href="/gifts/{row.id}">{row.title}</a>
+    <BalanceBar balance={Balance { given: row.given, spent: row.spent, set_aside: row.set_aside }}/>
+  </div>
 }

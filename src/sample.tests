@@ -1,0 +1,31 @@
+// A small chapel's book, for the scenes that read figures back, and for screenshots.
+import server/scenarios { TestClient }
+import ./people { id_of, joined }
+import ./proposals
+import ./scenes { approved, give, pay, propose, treasurer, trustees, vote }
+
+pub data Chapel { tess: TestClient, ann: TestClient, bo: TestClient, cy: TestClient, max: TestClient }
+
+//                    Given      Spent  Set aside      Free
+// Edith Pugh      2,000.00     180.00   1,400.00    420.00  Children or Music
+// Spring concert    600.00       0.00       0.00    600.00  Music or Roof
+// Roof appeal     4,200.00   3,150.50     900.00    149.50  Roof
+// Collections       350.25       0.00       0.00    350.25  any purpose
+pub fn busy_chapel() -> Chapel {
+  (tess, (ann, bo, cy), max) = (treasurer(), trustees(), joined("Max"))
+  _ = give(tess, "Legacy of Edith Pugh", 2000, ["Music", "Children"], on: "2026-03-14")
+  _ = give(tess, "Spring concert", 600, ["Music", "Roof"], on: "2026-08-31")
+  _ = give(tess, "Roof appeal", 4200, ["Roof"], on: "2026-09-01")
+  _ = give(tess, "February collections", 350.25, [], on: "2027-02-28")
+
+  pay(tess, approved(ann, bo, "Re-slate the vestry", 3200, "Roof"), 3150.50)
+  pay(tess, approved(bo, cy, "Holiday club crafts", 180, "Children"), 180)
+  _ = approved(cy, ann, "Overhaul the organ blower", 1400, "Music")
+  _ = approved(ann, bo, "New gutters", 900, "Roof")
+
+  room = propose(bo, "Furnish the Sunday school room", 950, "Children", [id_of("Cy")])
+  vote(bo, room)
+  bo.send(Server.proposals.comment(room, "Cy's brother gave the lowest of three quotes."))
+  _ = propose(cy, "Digital piano", 1800, "Music")
+  Chapel { tess, ann, bo, cy, max }
+}
