@@ -41,6 +41,10 @@ One person can hold several of these, as a treasurer who is also a trustee does.
 ## Other rules that a user would notice
 - A proposal holds no money until it's approved. Two may each be affordable when both together aren't.
 - The gifts with the fewest purposes are used first, and of those the oldest, so that general funds are kept for last.
+- Unpaid purchases move by themselves to a narrower gift when one arrives or is freed.
+- A gift can be corrected or removed only if its paid bills still stand and every approved purchase is still covered.
+- A bill can't be dated before its approval, and neither a bill nor a gift can be dated in the future.
+- A purpose is never renamed, and stays once a gift or a purchase names it.
 - A purchase is declined once half of those who may vote on it are against.
 - A vote can be changed until the purchase is decided. Amending a purchase clears its votes.
 - Only a trustee's own press decides a purchase. If it has the votes but not the money, it stays open, and a trustee confirms it once the money is there.

@@ -5,11 +5,12 @@ import server/two_worlds
 import ../share/scope { Purpose }
 import ./account { signed_in }
 import ./bills
+import ./gift_records { ShownGift }
 import ./main { play }
 import ./people { id_of, joined }
 import ./proposals { Withdrawal }
 import ./purposes
-import ./scenes { approved, give, motion, pay, propose, vote }
+import ./scenes { approved, gift_of, give, motion, pay, propose, vote }
 import ./votes
 
 // The whole chapel shares one book, so this is about who is refused. It finds each export by
@@ -57,6 +58,10 @@ fn busy_officer(name: Str) -> TestClient {
   pay(officer, id, 100)
   _ = approved(officer, colleague, "Lead", 100, purpose)
   vote(officer, propose(officer, "Gutters", 100, purpose))
+  (slip, slip_id) = (gift_of("Slip", 5, []), give(officer, "Slip", 5, []))
+  _ = officer.send(Server.gift_records.correct(slip_id, Edit.of(slip, slip)))
+  officer.send(Server.gift_records.remove(Seen.of(ShownGift { id: slip_id, gift: slip })))
+
   paint = propose(officer, "Paint", 100, purpose)
   officer.send(Server.votes.name_beneficiary(paint, id_of("colleague")))
   officer.send(Server.votes.declare_interest(paint))

@@ -9,11 +9,18 @@ import ./state { State }
 // By gift id.
 pub fn of_each_gift(db: State) -> Map<Text, Balance> {
   var balances = Map<Text, Balance>()
-  for row in db.gifts.all() { balances[row.key()] = Balance { given: row.value().details.amount } }
+  for row in db.gifts.all() {
+    balances[row.key()] = Balance { given: row.value().details.amount }
+  }
+
   for purchase in db.purchases.all().values() {
     for source in purchase.sources {
       edit balance = balances.get_or_insert(source.gift_id, Balance {})
-      if purchase.stage is :paid { balance.spent += source.amount } else { balance.set_aside += source.amount }
+      if purchase.stage is :paid {
+        balance.spent += source.amount
+      } else {
+        balance.set_aside += source.amount
+      }
     }
   }
 

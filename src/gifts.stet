@@ -1,16 +1,13 @@
-// Recording gifts, and seeing what became of each.
-import calls
+// Reading the gifts, and what became of each.
 import fields
 import time
-import server/backend { Tx, User }
+import server/backend { User }
 import ../share/gift { Balance, Gift }
-import ../share/money { Pounds, pounds }
-import ../share/scope { Purposes }
+import ../share/money { Pounds }
 import ./access
 import ./balances { Use }
-import ./calendar
 import ./minutes { Entry }
-import ./state { SavedGift, State }
+import ./state { State }
 
 pub data GiftRow {
   key id: Text,
@@ -54,32 +51,4 @@ export query one(_: User, db: State, id: Text) -> GiftPage {
     uses,
     history: minutes.about(db, id),
   }
-}
-
-export mutation record(user: User, edit db: State, edit tx: Tx, gift: Gift) -> Text {
-  access.permit(db, user, :keep_gifts)
-  saved = checked(db, gift, tx.now)
-  id = tx.new_id()
-  db.gifts.insert(id, SavedGift { details: saved })
-  minutes.write(edit db, edit tx, "recorded the gift {describe(saved)}.", [:gift(id)])
-  id
-}
-
-// Returns the gift as it's to be saved, with each of its purposes once and in the usual order.
-fn checked(db: State, gift: Gift, now: Moment) -> Gift {
-  if gift.received_on > calendar.date_at(now) {
-    fail calls.invalid(
-      "Record a gift once it has arrived. That date is still to come.",
-      field: "received_on",
-    )
-  }
-
-  :only(chosen) = gift.scope else return gift
-  for purpose in chosen { access.check_purpose(db, purpose) }
-  in_order = db.purposes.all().values().filter(it => chosen.has(it))
-  Gift { ..gift, scope: :only(Purposes.of(in_order) else panic("each was just found")) }
-}
-
-fn describe(gift: Gift) -> Text {
-  "“{gift.title}”, {pounds(gift.amount)} for {gift.scope.describe()}"
 }

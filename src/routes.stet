@@ -4,6 +4,7 @@ import server/http
 import ./account
 import ./account_mail
 import ./bills
+import ./gift_records
 import ./gifts
 import ./minutes
 import ./people
@@ -25,6 +26,7 @@ pub fn config() -> http.Config {
 pub fn add(edit router: backend.Router) {
   account.add_routes(edit router)
   bills.add_routes(edit router)
+  gift_records.add_routes(edit router)
   gifts.add_routes(edit router)
   minutes.add_routes(edit router)
   people.add_routes(edit router)

@@ -4,7 +4,13 @@ import ./people { id_of, joined }
 import ./proposals
 import ./scenes { approved, give, pay, propose, treasurer, trustees, vote }
 
-pub data Chapel { tess: TestClient, ann: TestClient, bo: TestClient, cy: TestClient, max: TestClient }
+pub data Chapel {
+  tess: TestClient,
+  ann: TestClient,
+  bo: TestClient,
+  cy: TestClient,
+  max: TestClient,
+}
 
 //                    Given      Spent  Set aside      Free
 // Edith Pugh      2,000.00     180.00   1,400.00    420.00  Children or Music

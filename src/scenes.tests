@@ -8,7 +8,7 @@ import ../share/proposal { Choice, Payment, Proposal, Stage }
 import ../share/scope { Purpose, Purposes, Scope }
 import ../share/wording { Title }
 import ./bills { Bill }
-import ./gifts
+import ./gift_records
 import ./people { joined }
 import ./proposals
 import ./purchases
@@ -43,7 +43,7 @@ pub fn give(
   allowed: List<Purpose>,
   on: Str = "2027-02-01",
 ) -> Text {
-  tess.send(Server.gifts.record(gift_of(title, amount, allowed, on)))
+  tess.send(Server.gift_records.record(gift_of(title, amount, allowed, on)))
 }
 
 pub fn propose(

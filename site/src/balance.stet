@@ -6,7 +6,10 @@ pub view BalanceFigures(balance: Balance) {
   <dl class="stats">
     <div><dt>"Given"</dt><dd>{pounds(balance.given)}</dd></div>
     <div><dt><span class="swatch spent"></span>" Spent"</dt><dd>{pounds(balance.spent)}</dd></div>
-    <div><dt><span class="swatch set-aside"></span>" Set aside"</dt><dd>{pounds(balance.set_aside)}</dd></div>
+    <div>
+      <dt><span class="swatch set-aside"></span>" Set aside"</dt>
+      <dd>{pounds(balance.set_aside)}</dd>
+    </div>
     <div><dt><span class="swatch free"></span>" Free"</dt><dd>{pounds(balance.free())}</dd></div>
   </dl>
   if balance.given > 0 { <BalanceBar balance={balance}/> }
@@ -21,5 +24,7 @@ pub view BalanceBar(balance: Balance) {
 }
 
 view Stripe(kind: Literal, amount: Pounds) {
-  if amount > 0 { <span class={kind} style.flex-grow="{amount.units}"></span> }
+  if amount > 0 {
+    <span class={kind} style.flex-grow="{amount.units}"></span>
+  }
 }

@@ -1,7 +1,8 @@
-// The screen where the treasurer records a gift.
+// The screens where the treasurer records or corrects a gift.
 import editing { Draft }
 import router
 import ../../share/gift { Gift }
+import ../../src/gift_records
 import ../../src/gifts
 import ../../src/purposes
 import ./dates
@@ -20,12 +21,36 @@ view NewGift() at "/gifts/new" in Shell {
     edits={edit @draft}
     key={1}
     on.submit={
-      id = await Server.gifts.record(form)
+      id = await Server.gift_records.record(form)
       router.replace("/gifts/{id}")
     }
   >
     <GiftFields gift={edit @draft} purposes={@names}/>
     <FormButtons submit="Record gift" on.cancel={router.push("/gifts")}/>
+  </form>
+}
+
+view CorrectGift(id: Text) at "/gifts/{id}/correct" in Shell {
+  live names = await Server.purposes.names()
+  live page = await Server.gifts.one(id)
+  var draft = Draft.of(@page.gift)
+
+  <title>"Correct a gift"</title>
+  <hgroup>
+    <h1>"Correct a gift"</h1>
+    <p>"Its purposes are the giver's to choose. Any change goes in the minute book."</p>
+  </hgroup>
+  <form
+    class="card long"
+    edits={edit @draft}
+    key={id}
+    on.submit={
+      await Server.gift_records.correct(id, form)
+      router.replace("/gifts/{id}")
+    }
+  >
+    <GiftFields gift={edit @draft} purposes={@names}/>
+    <FormButtons submit="Save" on.cancel={router.push("/gifts/{id}")}/>
   </form>
 }
 

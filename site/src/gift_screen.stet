@@ -1,14 +1,17 @@
 // One gift, and what became of it.
 import locale
 import ../../share/money { pounds }
+import ../../src/account
 import ../../src/balances { Use }
 import ../../src/gifts
 import ./balance { BalanceFigures }
+import ./gift_actions { GiftButtons }
 import ./layout { Shell }
 import ./minute_list { MinuteList }
 import ./stage_badge { StageBadge }
 
 view GiftScreen(id: Text) at "/gifts/{id}" in Shell {
+  live me = await Server.account.me()
   live page = await Server.gifts.one(id)
   live gift = @page.gift
 
@@ -20,6 +23,7 @@ view GiftScreen(id: Text) at "/gifts/{id}" in Shell {
         "{pounds(@gift.amount)} for {@gift.scope.describe()}, received on {locale.date(@gift.received_on, :long)}"
       </p>
     </hgroup>
+    if @me.may.has(:keep_gifts) { <GiftButtons page={@page}/> }
   </header>
   if not @gift.note.is_blank() { <blockquote class="written">{@gift.note}</blockquote> }
   <BalanceFigures balance={@page.balance}/>
@@ -41,7 +45,11 @@ view UseRow(use: Use) {
     <div>
       <a href="/purchases/{use.purchase_id}">{use.title}</a>
       <small>
-        if use.paid_on is some(day) { "{use.purpose}, paid on {locale.date(day, :long)}" } else { "{use.purpose}, and may yet move to another gift" }
+        if use.paid_on is some(day) {
+          "{use.purpose}, paid on {locale.date(day, :long)}"
+        } else {
+          "{use.purpose}, and may yet move to another gift"
+        }
       </small>
     </div>
     <StageBadge stage={use.stage}/>

@@ -1,0 +1,128 @@
+// The treasurer's work on gifts: recording one, and putting a mistake right.
+import calls { Edit, Seen }
+import server/backend { Tx, User }
+import ../share/gift { Gift }
+import ../share/money { pounds }
+import ../share/scope { Purposes }
+import ../share/wording { listing }
+import ./access
+import ./balances
+import ./book { Book }
+import ./calendar
+import ./minutes
+import ./sources
+import ./state { SavedGift, State }
+
+export mutation record(user: User, edit db: State, edit tx: Tx, gift: Gift) -> Text {
+  access.permit(db, user, :keep_gifts)
+  saved = checked(db, gift, tx.now)
+  id = tx.new_id()
+  before = Book.of(db)
+  db.gifts.insert(id, SavedGift { details: saved })
+  minutes.write(edit db, edit tx, "recorded the gift {describe(saved)}.", [:gift(id)])
+  rearrange(edit db, edit tx, before, "now that “{saved.title}” has been given")
+  id
+}
+
+export mutation correct(
+  user: User,
+  edit db: State,
+  edit tx: Tx,
+  id: Text,
+  change: Edit<Gift>,
+) -> Gift {
+  access.permit(db, user, :keep_gifts)
+  was = access.gift(db, id)
+  now = checked(db, change.over(was), tx.now)
+  if now == was { return now }
+  check_paid_bills(db, id, now)
+
+  before = Book.of(db)
+  db.gifts.put(id, SavedGift { details: now })
+  minutes.write(edit db, edit tx, "corrected the gift “{was.title}”: {differences(was, now)}.", [
+    :gift(id),
+  ])
+  rearrange(edit db, edit tx, before, "now that “{now.title}” has been corrected")
+  now
+}
+
+pub data ShownGift { id: Text, gift: Gift }
+
+export mutation remove(user: User, edit db: State, edit tx: Tx, seen: Seen<ShownGift>) {
+  access.permit(db, user, :keep_gifts)
+  id = seen.value.id
+  gift = access.gift(db, id)
+  seen.check_unchanged(ShownGift { id, gift })
+  if balances.uses_of(db, id).first_where(it => it.stage is :paid) is some(bill) {
+    fail calls.invalid("This gift has paid for “{bill.title}”, so it has to stay.")
+  }
+
+  before = Book.of(db)
+  db.gifts.remove(id)
+  minutes.write(edit db, edit tx, "removed the gift {describe(gift)}.")
+  rearrange(edit db, edit tx, before, "now that “{gift.title}” has been removed")
+}
+
+// A paid bill's sources are fixed, so the gift has to go on allowing for each.
+fn check_paid_bills(db: State, id: Str, gift: Gift) {
+  bills = balances.uses_of(db, id).filter(it => it.stage is :paid)
+  spent = bills.sum(it => it.amount)
+  if gift.amount < spent {
+    fail calls.invalid("{pounds(spent)} of this gift has already been spent.", field: "amount")
+  }
+
+  if bills.first_where(it => not gift.scope.allows(it.purpose)) is some(bill) {
+    fail calls.invalid("This gift has paid for “{bill.title}”, so it has to allow {bill.purpose}.")
+  }
+}
+
+// Follows a change to the gifts. Failing here undoes that change.
+fn rearrange(edit db: State, edit tx: Tx, before: Book, why: Str) {
+  after = Book.of(db).rearranged()
+  if after.shortfall() > 0 {
+    titles = after.commitments.filter(it => after.tight.has(it.purpose)).map(it => "“{it.title}”")
+    fail calls.invalid(
+      "That would leave the chapel {pounds(after.shortfall())} short of what's approved for {listing(titles, "and")}. Withdraw a purchase first."
+    )
+  }
+
+  sources.save(edit db, edit tx, before, after, why)
+}
+
+// Returns the gift as it's to be saved, with each of its purposes once and in the usual order.
+fn checked(db: State, gift: Gift, now: Moment) -> Gift {
+  if gift.received_on > calendar.date_at(now) {
+    fail calls.invalid(
+      "Record a gift once it has arrived. That date is still to come.",
+      field: "received_on",
+    )
+  }
+
+  :only(chosen) = gift.scope else return gift
+  for purpose in chosen { access.check_purpose(db, purpose) }
+  in_order = db.purposes.all().values().filter(it => chosen.has(it))
+  Gift { ..gift, scope: :only(Purposes.of(in_order) else panic("each was just found")) }
+}
+
+fn describe(gift: Gift) -> Text {
+  "“{gift.title}”, {pounds(gift.amount)} for {gift.scope.describe()}"
+}
+
+fn differences(was: Gift, now: Gift) -> Text {
+  var changes = List<Text>()
+  if now.title != was.title { changes.push("it's now called “{now.title}”") }
+  if now.amount != was.amount {
+    changes.push("it's {pounds(now.amount)}, not {pounds(was.amount)}")
+  }
+
+  if now.scope != was.scope {
+    changes.push("it's for {now.scope.describe()}, not {was.scope.describe()}")
+  }
+
+  if now.received_on != was.received_on {
+    changes.push("it came on {now.received_on}, not {was.received_on}")
+  }
+
+  if now.note != was.note { changes.push("its notes have changed") }
+  changes.join("; ")
+}

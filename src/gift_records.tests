@@ -1,0 +1,82 @@
+import test_tabs { css }
+import server/scenarios { TestClient }
+import ./gifts
+import ./main { play }
+import ./scenes { approved, gift_of, give, pay, sources_of, treasurer, trustees }
+
+with scenarios
+
+fn correct_to(tess: TestClient, id: Text, gift: Gift) {
+  was = tess.send(Server.gifts.one(id)).gift
+  _ = tess.send(Server.gift_records.correct(id, Edit.of(was, gift)))
+}
+
+fn remove_as(person: TestClient, id: Text) {
+  gift = person.send(Server.gifts.one(id)).gift
+  person.send(Server.gift_records.remove(Seen.of(ShownGift { id, gift })))
+}
+
+test "a new gift takes over an unpaid purchase from general funds, but not a paid one" {
+  play(() => {
+    (tess, (ann, bo, _)) = (treasurer(), trustees())
+    _ = give(tess, "Collections", 500, [])
+    (slates, lead) =
+      (approved(ann, bo, "Slates", 100, "Roof"), approved(ann, bo, "Lead", 70, "Roof"))
+    pay(tess, slates, 100)
+    _ = give(tess, "Roof appeal", 1000, ["Roof"])
+    expect sources_of(ann, slates) == "£100.00 from Collections"
+    expect sources_of(ann, lead) == "£70.00 from Roof appeal"
+  })
+}
+
+test "a correction moves unpaid purchases, and is refused if they'd be left short" with test_tabs {
+  play(() => {
+    (tess, (ann, bo, _)) = (treasurer(), trustees())
+    (appeal, _) = (give(tess, "Roof appeal", 1000, ["Roof"]), give(tess, "Collections", 50, []))
+    slates = approved(ann, bo, "Slates", 120, "Roof")
+    expect not ann.open_tab("/gifts/{appeal}").is_visible("Correct")
+
+    tab = tess.open_tab("/gifts/{appeal}")
+    tab.click("Correct")
+    tab.type("Amount", "60")
+    tab.click("Save")
+    expect tab.has_text(css("form"), "£10.00 short of what's approved for “Slates”")
+    expect sources_of(ann, slates) == "£120.00 from Roof appeal"
+
+    tab.type("Amount", "100")
+    tab.click("Save")
+    expect sources_of(ann, slates) == "£100.00 from Roof appeal and £20.00 from Collections"
+    expect tab.is_visible("Tess corrected the gift “Roof appeal”: it's £100.00, not £1,000.00.")
+  })
+}
+
+test "a gift can't be corrected or removed from under a paid bill" {
+  play(() => {
+    (tess, (ann, bo, _)) = (treasurer(), trustees())
+    (appeal, _) = (give(tess, "Appeal", 1000, ["Roof"]), give(tess, "Collections", 5000, []))
+    pay(tess, approved(ann, bo, "Slates", 120, "Roof"), 120)
+    expect correct_to(tess, appeal, gift_of("Appeal", 119.99, ["Roof"])) fails e
+      and e.message == "£120.00 of this gift has already been spent."
+    expect correct_to(tess, appeal, gift_of("Appeal", 1000, ["Music"])) fails e
+      and e.message.contains("has to allow Roof")
+    expect remove_as(tess, appeal) fails e and e.message.contains("has to stay")
+    correct_to(tess, appeal, gift_of("Appeal", 120, ["Roof", "Music"]))
+  })
+}
+
+test "only the treasurer removes a gift, and its unpaid purchases go elsewhere" with test_tabs {
+  play(() => {
+    (tess, (ann, bo, _)) = (treasurer(), trustees())
+    (slip, other) = (give(tess, "Slip", 100, ["Roof"]), give(tess, "Collections", 100, []))
+    slates = approved(ann, bo, "Slates", 80, "Roof")
+    expect remove_as(ann, slip) fails e and e.kind is :forbidden
+    expect correct_to(ann, slip, gift_of("Slip", 900, [])) fails e and e.kind is :forbidden
+
+    tab = tess.open_tab("/gifts/{slip}")
+    tab.click("Remove")
+    tab.click("Remove it")
+    expect tab.address() == "/gifts"
+    expect sources_of(ann, slates) == "£80.00 from Collections"
+    expect remove_as(tess, other) fails e and e.message.contains("£80.00 short")
+  })
+}
