@@ -38,6 +38,7 @@ test "only an admin can tell what a member's email address is" with scenarios {
 fn play_with_officers(scene: fn()) {
   play(() => {
     _ = (joined("officer", [:trustee, :treasurer]), joined("colleague", [:trustee]))
+    signed_in("officer").send(Server.purposes.add("Bells"))
     scene()
   })
 }
@@ -58,7 +59,7 @@ fn busy_officer(name: Str) -> TestClient {
   pay(officer, id, 100)
   _ = approved(officer, colleague, "Lead", 100, purpose)
   vote(officer, propose(officer, "Gutters", 100, purpose))
-  (slip, slip_id) = (gift_of("Slip", 5, []), give(officer, "Slip", 5, []))
+  (slip, slip_id) = (gift_of("Slip", 5, ["Bells", purpose]), give(officer, "Slip", 5, ["Bells", purpose]))
   _ = officer.send(Server.gift_records.correct(slip_id, Edit.of(slip, slip)))
   officer.send(Server.gift_records.remove(Seen.of(ShownGift { id: slip_id, gift: slip })))
 
@@ -76,7 +77,7 @@ fn busy_officer(name: Str) -> TestClient {
 const open_to_visitors = "/_calls/account/sign_in /_calls/reset/* /_calls/session /_calls/sign_out"
 
 const open_to_members = """
-  {open_to_visitors} /_calls/account/* /_calls/minutes/newest /_calls/purposes/names
+  {open_to_visitors} /_calls/account/* /_calls/minutes/newest /_calls/purposes/names /_calls/purposes/summaries
   /_calls/gifts/list /_calls/gifts/one /_calls/purchases/list /_calls/purchases/one
   /_calls/proposals/trustees /_calls/proposals/preview
   """

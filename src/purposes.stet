@@ -2,12 +2,36 @@
 import calls
 import unicode
 import server/backend { Tx, User }
+import ../share/money { Pounds }
 import ../share/scope { Purpose }
 import ./access
+import ./book { Book }
 import ./minutes
 import ./state { State }
 
 export query names(_: User, db: State) -> List<Purpose> { db.purposes.all().values() }
+
+// `available` is the most that a new purchase could cost. Purposes share gifts, so it doesn't add
+// up across them.
+pub data Summary {
+  key name: Purpose,
+  available: Pounds,
+  set_aside: Pounds,
+  spent: Pounds,
+  is_in_use: Bool,
+}
+
+export query summaries(_: User, db: State) -> List<Summary> {
+  (book, used) = (Book.of(db), in_use(db))
+  bills = db.purchases_at(:paid).values()
+  db.purposes.all().values().map(name => Summary {
+    name,
+    available: book.available_for(name),
+    set_aside: book.commitments.filter(it => it.purpose == name).sum(it => it.cost),
+    spent: bills.filter(it => it.proposal.purpose == name).sum(it => it.due()),
+    is_in_use: used.has(name),
+  })
+}
 
 export mutation add(user: User, edit db: State, edit tx: Tx, name: Purpose) {
   access.permit(db, user, :keep_purposes)
@@ -24,7 +48,7 @@ export mutation add(user: User, edit db: State, edit tx: Tx, name: Purpose) {
 export mutation remove(user: User, edit db: State, edit tx: Tx, purpose: Purpose) {
   access.permit(db, user, :keep_purposes)
   if not db.has_purpose(purpose) { return }
-  if is_in_use(db, purpose) {
+  if in_use(db).has(purpose) {
     fail calls.invalid("{purpose} is in use, so it has to stay.")
   }
 
@@ -32,7 +56,13 @@ export mutation remove(user: User, edit db: State, edit tx: Tx, purpose: Purpose
   minutes.write(edit db, edit tx, "removed the purpose {purpose}.")
 }
 
-fn is_in_use(db: State, purpose: Purpose) -> Bool {
-  db.gifts.all().values().any(gift => gift.details.scope is :only(named) and named.has(purpose))
-    or db.purchases.all().values().any(it => it.proposal.purpose == purpose)
+// The purposes that a gift or a purchase names.
+fn in_use(db: State) -> Set<Purpose> {
+  var used = Set.of(db.purchases.all().map(row => row.value().proposal.purpose))
+  for gift in db.gifts.all().values() {
+    :only(named) = gift.details.scope else continue
+    for purpose in named { used.add(purpose) }
+  }
+
+  used
 }
