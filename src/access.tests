@@ -59,7 +59,8 @@ fn busy_officer(name: Str) -> TestClient {
   pay(officer, id, 100)
   _ = approved(officer, colleague, "Lead", 100, purpose)
   vote(officer, propose(officer, "Gutters", 100, purpose))
-  (slip, slip_id) = (gift_of("Slip", 5, ["Bells", purpose]), give(officer, "Slip", 5, ["Bells", purpose]))
+  (slip, slip_id) =
+    (gift_of("Slip", 5, ["Bells", purpose]), give(officer, "Slip", 5, ["Bells", purpose]))
   _ = officer.send(Server.gift_records.correct(slip_id, Edit.of(slip, slip)))
   officer.send(Server.gift_records.remove(Seen.of(ShownGift { id: slip_id, gift: slip })))
 
@@ -79,7 +80,7 @@ const open_to_visitors = "/_calls/account/sign_in /_calls/reset/* /_calls/sessio
 const open_to_members = """
   {open_to_visitors} /_calls/account/* /_calls/minutes/newest /_calls/purposes/names /_calls/purposes/summaries
   /_calls/gifts/list /_calls/gifts/one /_calls/purchases/list /_calls/purchases/one
-  /_calls/proposals/trustees /_calls/proposals/preview
+  /_calls/proposals/trustees /_calls/proposals/preview /_calls/overview/get
   """
 
 // This is called for each of two users, on one server.

@@ -26,6 +26,10 @@ export query newest(_: User, db: State, before: Text?) -> EntryPage {
   EntryPage { entries: page.items, next: page.next }
 }
 
+pub fn latest(db: State, count: Size) -> List<Entry> {
+  db.minutes.all().reversed().limit(count).map(row => entry(db, row.key(), row.value()))
+}
+
 // The entries about one gift or purchase, oldest first.
 pub fn about(db: State, subject_id: Str) -> List<Entry> {
   db.minutes

@@ -7,6 +7,7 @@ import ./bills
 import ./gift_records
 import ./gifts
 import ./minutes
+import ./overview
 import ./people
 import ./proposals
 import ./purchases
@@ -29,6 +30,7 @@ pub fn add(edit router: backend.Router) {
   gift_records.add_routes(edit router)
   gifts.add_routes(edit router)
   minutes.add_routes(edit router)
+  overview.add_routes(edit router)
   people.add_routes(edit router)
   proposals.add_routes(edit router)
   purchases.add_routes(edit router)
