@@ -40,7 +40,7 @@ One person can hold several of these, as a treasurer who is also a trustee does.
 
 ## Other rules that a user would notice
 - A proposal holds no money until it's approved. Two may each be affordable when both together aren't.
-- The gifts with the fewest purposes are used first, and of those the oldest, so that general funds are kept for last.
+- The gifts with the fewest purposes are used first, and of those the oldest, so that general funds are kept for last. Unpaid purchases are moved if that spares a broader gift.
 - Unpaid purchases move by themselves to a narrower gift when one arrives or is freed.
 - A gift can be corrected or removed only if its paid bills still stand and every approved purchase is still covered.
 - A bill can't be dated before its approval, and neither a bill nor a gift can be dated in the future.

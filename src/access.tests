@@ -62,7 +62,9 @@ fn busy_officer(name: Str) -> TestClient {
   (slip, slip_id) =
     (gift_of("Slip", 5, ["Bells", purpose]), give(officer, "Slip", 5, ["Bells", purpose]))
   _ = officer.send(Server.gift_records.correct(slip_id, Edit.of(slip, slip)))
-  officer.send(Server.gift_records.remove(Seen.of(ShownGift { id: slip_id, gift: slip })))
+  widened =
+    officer.send(Server.gift_records.correct(slip_id, Edit.of(slip, gift_of("Slip", 5, []))))
+  officer.send(Server.gift_records.remove(Seen.of(ShownGift { id: slip_id, gift: widened })))
 
   paint = propose(officer, "Paint", 100, purpose)
   officer.send(Server.votes.name_beneficiary(paint, id_of("colleague")))

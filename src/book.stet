@@ -1,6 +1,5 @@
 // The money that's still in play: what's left of each gift, and the approved purchases that are yet
 // to be paid. It's a plain value, so it can answer "what if?" without saving anything.
-import ../share/gift { Gift }
 import ../share/money { Pounds }
 import ../share/proposal { Proposal }
 import ../share/scope { Purpose, Scope }
@@ -42,7 +41,7 @@ pub fn Book.of(db: State) -> Book {
   }
 
   var gifts = db.gifts.all().map(row => (row.key(), row.value().details))
-  gifts.sort_by(((_, gift)) => (breadth(gift), gift.received_on))
+  gifts.sort_by(((_, gift)) => (gift.scope.breadth(), gift.received_on))
   pots = gifts.map(((id, gift)) => Pot {
     gift_id: id,
     title: gift.title,
@@ -59,11 +58,6 @@ pub fn Book.of(db: State) -> Book {
       sources: it.sources,
     }),
   }
-}
-
-// A gift that allows more is more use later, so it's kept for last.
-fn breadth(gift: Gift) -> Int {
-  if gift.scope is :only(purposes) { purposes.size } else { Int.max_value() }
 }
 
 // Works out every commitment's sources afresh. If they can't all be covered, the later ones go

@@ -19,7 +19,9 @@ view OverviewScreen() at "/" in Shell {
       <p>{greeting(@me, @book.votes.count(it => it.awaits_you))}</p>
     </hgroup>
     if @me.may.has(:keep_gifts) { <a class="button" href="/gifts/new">"Record a gift"</a> }
-    if @me.may.has(:propose) { <a class="button primary" href="/purchases/new">"Propose a purchase"</a> }
+    if @me.may.has(:propose) {
+      <a class="button primary" href="/purchases/new">"Propose a purchase"</a>
+    }
   </header>
   if not @book.chores.is_empty() { <Chores left={@book.chores} me={@me}/> }
   <BalanceFigures balance={@book.balance}/>
@@ -56,10 +58,26 @@ view Chores(left: List<Chore>, me: Viewer) {
       for chore in left {
         <li>
           match chore {
-            :appoint_treasurer => <Task to="/people" is_yours={me.is_admin} text="An admin appoints a treasurer"/>
-            :appoint_trustees => <Task to="/people" is_yours={me.is_admin} text="An admin appoints at least two trustees"/>
-            :add_purposes => <Task to="/purposes" is_yours={me.may.has(:keep_purposes)} text="The treasurer lists the purposes that people give for"/>
-            :record_gift => <Task to="/gifts/new" is_yours={me.may.has(:keep_gifts)} text="The treasurer records what's left of each gift"/>
+            :appoint_treasurer => <Task
+              to="/people"
+              is_yours={me.is_admin}
+              text="An admin appoints a treasurer"
+            />
+            :appoint_trustees => <Task
+              to="/people"
+              is_yours={me.is_admin}
+              text="An admin appoints at least two trustees"
+            />
+            :add_purposes => <Task
+              to="/purposes"
+              is_yours={me.may.has(:keep_purposes)}
+              text="The treasurer lists the purposes that people give for"
+            />
+            :record_gift => <Task
+              to="/gifts/new"
+              is_yours={me.may.has(:keep_gifts)}
+              text="The treasurer records what's left of each gift"
+            />
           }
         </li>
       }
@@ -116,7 +134,9 @@ view Available(summaries: List<Summary>, free: Pounds) {
       }
     </ul>
     if not summaries.is_empty() {
-      <small class="muted">"Each is the most for that purpose alone, since one gift may allow several."</small>
+      <small class="muted">
+        "Each is the most for that purpose alone, since one gift may allow several."
+      </small>
     }
   </section>
 }

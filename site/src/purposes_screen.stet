@@ -16,7 +16,9 @@ view PurposesScreen() at "/purposes" in Shell {
   <title>"Purposes"</title>
   <hgroup>
     <h1>"Purposes"</h1>
-    <p>"What gifts are given for. One gift may allow several, so spending on one can leave less for another."</p>
+    <p>
+      "What gifts are given for. One gift may allow several, so spending on one can leave less for another."
+    </p>
   </hgroup>
   if @may_keep { <NewPurposeForm existing={@summaries.map(it => it.name)}/> }
   if @summaries.is_empty() {
@@ -36,7 +38,13 @@ view PurposeCard(summary: Summary, may_keep: Bool) {
       <div><dt>"Spent"</dt><dd>{pounds(summary.spent)}</dd></div>
     </dl>
     if may_keep and not summary.is_in_use {
-      <button class="link" aria-label="Remove {summary.name}" on.click={await Server.purposes.remove(summary.name)}>"Remove"</button>
+      <button
+        class="link"
+        aria-label="Remove {summary.name}"
+        on.click={await Server.purposes.remove(summary.name)}
+      >
+        "Remove"
+      </button>
     }
   </li>
 }

@@ -6,7 +6,8 @@ import ./arrangement { covers, Fund, is_allowed, is_best, Need, Shares, total }
 // `tight` is the purposes whose funds ran out, which explains any need that's left short.
 pub data Arrangement { shares: Shares, tight: List<Purpose> }
 
-// Earlier needs are served first, and each takes from the earliest funds that it can.
+// Earlier needs are served first. The narrowest funds are used first, even if other needs have to
+// move for that, and of those the earliest.
 pub fn arrange(funds: [Fund], needs: [Need]) -> Arrangement {
   claim is_allowed(funds, needs, result.shares)
 
@@ -46,6 +47,7 @@ type Search {
   purposes: List<Purpose>,  // by need
   usable: List<List<Int>>,  // By need, the funds that may pay for it.
   spare: List<Int>,         // by fund
+  breadths: List<Int>,      // by fund
   shares: Shares,
   tight: List<Purpose> = [],
 }
@@ -55,11 +57,15 @@ type Search {
 type Visit { need: Int, handover: Handover? = none }
 type Handover { fund: Int, to_visit: Int }
 
+// A fund with money to spare, and the visit to a need that can use it.
+type Room { fund: Int, visit: Int }
+
 fn Search.new(funds: [Fund], needs: [Need]) -> Search {
   Search {
     purposes: needs.map(need => need.purpose),
     usable: needs.map(need => usable_funds(funds, need)),
     spare: funds.map(fund => Int(fund.pence)),
+    breadths: funds.map(fund => fund.scope.breadth()),
     shares: needs.map(_ => List.filled(funds.size, 0)),
   }
 }
@@ -76,47 +82,52 @@ fn usable_funds(funds: [Fund], need: Need) -> List<Int> {
 fn Search.fill(edit self, n: Int, need: Need) {
   var wanted: Int = need.pence
   while wanted > 0 {
-    (visits, spare_fund) = @look_for_room(n)
-    fund = spare_fund else return @mark_tight(visits)
-    wanted -= @pass_along(visits, fund, wanted)
+    (visits, found) = @look_for_room(n)
+    room = found else return @mark_tight(visits)
+    wanted -= @pass_along(visits, room, wanted)
   }
 }
 
-// Searches outward from a need, nearest first, so that few others are moved. If it finds a fund
-// with money to spare, the last visit is to a need which can use that.
-fn Search.look_for_room(self, n: Int) -> (List<Visit>, Int?) {
-  var visits: List<Visit> = [Visit { need: n }], at = 0
+// Searches outward from a need for the narrowest fund that has money to spare. Of those it takes
+// the nearest, so that few other needs are moved.
+fn Search.look_for_room(self, n: Int) -> (List<Visit>, Room?) {
+  var visits: List<Visit> = [Visit { need: n }], best: Room? = none, at = 0
+  var is_reached = List.filled_by(@shares.size, need => need == n)
+  var is_tried = List.filled(@spare.size, false)
   while at < visits.size {
-    usable = @usable[visits[at].need]
-    if usable.first_where(fund => @spare[fund] > 0) is some(fund) {
-      visits.truncate(at + 1)
-      return (visits, fund)
-    }
-
-    for other, row in @shares {
-      if visits.any(visit => visit.need == other) { continue }
-      fund = usable.first_where(it => row[it] > 0) else continue
-      visits.push(Visit { need: other, handover: Handover { fund, to_visit: at } })
+    for fund in @usable[visits[at].need] {
+      if is_tried[fund] { continue }
+      is_tried[fund] = true
+      if @is_better(fund, than: best) { best = Room { fund, visit: at } }
+      for other, row in @shares {
+        if row[fund] == 0 or is_reached[other] { continue }
+        is_reached[other] = true
+        visits.push(Visit { need: other, handover: Handover { fund, to_visit: at } })
+      }
     }
 
     at += 1
   }
 
-  (visits, none)
+  (visits, best)
 }
 
-// Gives the last visit money from `spare_fund`, and has each need on the way back to the first hand
-// over as much. Returns how much that was.
-fn Search.pass_along(edit self, visits: [Visit], spare_fund: Int, wanted: Int) -> Int {
-  var amount = min(wanted, @spare[spare_fund]), at = visits.size - 1
+fn Search.is_better(self, fund: Int, than: Room?) -> Bool {
+  @spare[fund] > 0 and (than is not some(room) or @breadths[fund] < @breadths[room.fund])
+}
+
+// Uses the room, and has each need on the way back to the first hand over as much. Returns how much
+// that was.
+fn Search.pass_along(edit self, visits: [Visit], room: Room, wanted: Int) -> Int {
+  var amount = min(wanted, @spare[room.fund]), at = room.visit
   while visits[at].handover is some(handover) {
     amount = min(amount, @shares[visits[at].need][handover.fund])
     at = handover.to_visit
   }
 
-  at = visits.size - 1
-  @spare[spare_fund] -= amount
-  @shares[visits[at].need][spare_fund] += amount
+  at = room.visit
+  @spare[room.fund] -= amount
+  @shares[visits[at].need][room.fund] += amount
   while visits[at].handover is some(handover) {
     @shares[visits[at].need][handover.fund] -= amount
     at = handover.to_visit

@@ -9,9 +9,23 @@ test "a need takes from the earliest funds that allow it" {
 }
 
 test "two needs move along to make room for a third, and no further than they must" {
-  funds = [fund(100, ["Children", "Music"]), fund(100, ["Music", "Roof"]), fund(100, ["Roof"])]
+  funds = [
+    fund(100, ["Children", "Music"]),
+    fund(100, ["Music", "Roof"]),
+    fund(100, ["Roof", "Bells"]),
+  ]
   needs = [need(100, "Music"), need(100, "Roof"), need(60, "Children")]
   expect arrange(funds, needs).shares == [[40, 60, 0], [0, 40, 60], [60, 0, 0]]
+}
+
+test "a need moves to an earmarked fund, so that general funds are kept" {
+  funds = [
+    fund(100, ["Children", "Music"]),
+    fund(100, ["Music", "Roof"]),
+    Fund { pence: 100, scope: :anything },
+  ]
+  expect arrange(funds, [need(100, "Music"), need(60, "Children")]).shares
+    == [[40, 60, 0], [60, 0, 0]]
 }
 
 test "a need that's left short names the purposes whose funds ran out" {
@@ -61,6 +75,24 @@ test "each need in turn gets all that it can without taking from an earlier one"
   for count in 0..=bills.size {
     expect shares[..count].sum(row => row.sum())
       == bills[..count].sum(it => it.0) - unpayable(gifts, bills[..count])
+  }
+}
+
+test "a broader fund only pays what the narrower ones can't" (
+  gifts: List<(Pence, Mask)>,
+  bills: List<(Pence, Which)>,
+) {
+  funds = gifts.map(it => Fund { pence: it.0, scope: scope_of(it.1) })
+  shares = arrange(funds, bills.map(it => need(it.0, names[it.1]))).shares
+  served = List.filled_by(bills.size, n => (Pence(shares[n].sum()), bills[n].1))
+  for most in 1..=4 {
+    var narrow = List<(Pence, Mask)>(), from_broader = 0
+    for f, gift in gifts {
+      is_narrow = gift.1 != 0 and [0, 1, 2, 3].count(which => in_mask(gift.1, which)) <= most
+      if is_narrow { narrow.push(gift) } else { from_broader += shares.sum(row => row[f]) }
+    }
+
+    expect from_broader == unpayable(narrow, served)
   }
 }
 
