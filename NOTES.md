@@ -49,4 +49,5 @@ One person can hold several of these, as a treasurer who is also a trustee does.
 - A vote can be changed until the purchase is decided. Amending a purchase clears its votes.
 - Only a trustee's own press decides a purchase. If it has the votes but not the money, it stays open, and a trustee confirms it once the money is there.
 - An open purchase counts only the votes of those who are trustees now.
+- A statement's year runs from 1 September, and counts a bill on the day that it was paid. If a bill is marked late and draws on a gift that came after the year's end, that gift is carried forward below zero.
 - Money is in pounds, and dates are those of the UK.

@@ -17,6 +17,7 @@
 .tight { --gap: 0.35rem }
 .cost { color: var(--foreground) }
 .two-up { display: grid; grid-template-columns: repeat(auto-fit, minmax(min(22rem, 100%), 1fr)); gap: 1.25rem; align-items: start }
+@media print { .screen-only { display: none } }
 h1 { overflow-wrap: anywhere }
 
 /* A sum of money in stripes, each of which grows by its share. */

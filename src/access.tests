@@ -11,6 +11,7 @@ import ./people { id_of, joined }
 import ./proposals { Withdrawal }
 import ./purposes
 import ./scenes { approved, gift_of, give, motion, pay, propose, vote }
+import ./statement
 import ./votes
 
 // The whole chapel shares one book, so this is about who is refused. It finds each export by
@@ -66,6 +67,7 @@ fn busy_officer(name: Str) -> TestClient {
     officer.send(Server.gift_records.correct(slip_id, Edit.of(slip, gift_of("Slip", 5, []))))
   officer.send(Server.gift_records.remove(Seen.of(ShownGift { id: slip_id, gift: widened })))
 
+  _ = officer.send(Server.statement.for_year(2026))
   paint = propose(officer, "Paint", 100, purpose)
   officer.send(Server.votes.name_beneficiary(paint, id_of("colleague")))
   officer.send(Server.votes.declare_interest(paint))
@@ -83,6 +85,7 @@ const open_to_members = """
   {open_to_visitors} /_calls/account/* /_calls/minutes/newest /_calls/purposes/names /_calls/purposes/summaries
   /_calls/gifts/list /_calls/gifts/one /_calls/purchases/list /_calls/purchases/one
   /_calls/proposals/trustees /_calls/proposals/preview /_calls/overview/get
+  /_calls/statement/for_year
   """
 
 // This is called for each of two users, on one server.

@@ -14,6 +14,7 @@ import ./purchases
 import ./purposes
 import ./reset
 import ./state { database }
+import ./statement
 import ./votes
 
 // To keep one user from filling the server, add `calls_per_tenant` (`stet doc OVERLOAD`).
@@ -36,6 +37,7 @@ pub fn add(edit router: backend.Router) {
   purchases.add_routes(edit router)
   purposes.add_routes(edit router)
   reset.add_routes(edit router)
+  statement.add_routes(edit router)
   votes.add_routes(edit router)
   backend.add_sign_out(edit router, database)
   router.background(() => account_mail.send_links(database))

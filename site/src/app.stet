@@ -16,6 +16,7 @@ import ./purchases_screen
 import ./purposes_screen
 import ./reset_screens
 import ./sign_in { SignInForm }
+import ./statement_screen
 
 const config = site.Config { language: "en-GB" }
 

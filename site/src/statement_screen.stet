@@ -1,0 +1,108 @@
+// The year's statement, to read, print or download.
+import browser
+import csv
+import icons { Icon }
+import locale
+import router
+import extra/data_table
+import ../../share/money { Pounds, pounds }
+import ../../src/statement { GiftYear, PaidBill, Statement }
+import ./layout { Shell }
+
+view StatementScreen(year: Int? = none) at "/statement" in Shell {
+  live report = await Server.statement.for_year(year)
+  live gifts = @report.gifts
+
+  <title>"Statement for {year_name(@report.year)}"</title>
+  <header>
+    <hgroup>
+      <h1>"Statement of gifts"</h1>
+      <p>"For the year from 1 September {@report.year} to 31 August {@report.year + 1}"</p>
+    </hgroup>
+    <div class="row screen-only">
+      <select aria-label="Year" value={@report.year} on.change={router.push("/statement?year={value}")}>
+        for choice in @report.years { <option value={choice}>{year_name(choice)}</option> }
+      </select>
+      <button on.click={download(@report)}><Icon name={icons.download}/>"Spreadsheet"</button>
+      <button on.click={Window.print()}><Icon name={icons.printer}/>"Print"</button>
+    </div>
+  </header>
+  <dl class="stats">
+    <div><dt>"Brought forward"</dt><dd>{pounds(@gifts.sum(it => it.brought_forward))}</dd></div>
+    <div><dt>"Received"</dt><dd>{pounds(@gifts.sum(it => it.received))}</dd></div>
+    <div><dt>"Spent"</dt><dd>{pounds(@gifts.sum(it => it.spent))}</dd></div>
+    <div><dt>"Carried forward"</dt><dd>{pounds(@gifts.sum(it => it.carried_forward))}</dd></div>
+  </dl>
+  <section class="by-gift"><h2>"Gift by gift"</h2><GiftTable gifts={@gifts}/></section>
+  <section class="by-bill"><h2>"Bills paid"</h2><BillTable bills={@report.bills}/></section>
+}
+
+fn year_name(year: Int) -> Text { "{year}–{((year + 1) % 100).zero_pad(2)}" }
+
+view GiftTable(gifts: List<GiftYear>) {
+  live columns = [
+    data_table.column("title", "Gift", cell_class: "wrap"),
+    data_table.column("purposes", "Given for", cell_class: "wrap"),
+    data_table.column("brought_forward", "Brought forward"),
+    data_table.column("received", "Received"),
+    data_table.column("spent", "Spent"),
+    data_table.column("carried_forward", "Carried forward"),
+  ]
+  live table = data_table.table(gifts, it => it.id, @columns, is_paged: false)
+
+  <data_table.Table table={@table} label="Gifts" empty="The chapel held no gifts in this year.">
+    view cell(gift, field) {
+      match field {
+        "title" => <a class="row-link" href="/gifts/{gift.id}">{gift.title}</a>
+        "purposes" => "{gift.purposes}"
+        "brought_forward" => "{or_dash(gift.brought_forward)}"
+        "received" => "{or_dash(gift.received)}"
+        "spent" => "{or_dash(gift.spent)}"
+        else => <strong>{pounds(gift.carried_forward)}</strong>
+      }
+    }
+  </data_table.Table>
+}
+
+fn or_dash(amount: Pounds) -> Text { if amount == 0 { "–" } else { pounds(amount) } }
+
+view BillTable(bills: List<PaidBill>) {
+  live columns = [
+    data_table.column("title", "Purchase", cell_class: "wrap"),
+    data_table.column("paid_on", "Paid on"),
+    data_table.column("purpose", "Purpose"),
+    data_table.column("reference", "Reference"),
+    data_table.column("sources", "Paid with", sortable: false, cell_class: "wrap"),
+    data_table.column("amount", "Amount"),
+  ]
+  live table = data_table.table(bills, it => it.id, @columns, is_paged: false)
+
+  <data_table.Table table={@table} label="Bills" empty="No bills were paid in this year.">
+    view cell(bill, field) {
+      match field {
+        "title" => <a class="row-link" href="/purchases/{bill.id}">{bill.title}</a>
+        "paid_on" => "{locale.date(bill.paid_on)}"
+        "amount" => <strong>{pounds(bill.amount)}</strong>
+        else => "{@table.cell_text(bill, field)}"
+      }
+    }
+  </data_table.Table>
+}
+
+fn download(report: Statement) {
+  var sheet = csv.Writer.for_people(',')
+  sheet.write_row(["Gift", "Given for", "Brought forward", "Received", "Spent", "Carried forward"])
+  for gift in report.gifts {
+    figures = [gift.brought_forward, gift.received, gift.spent, gift.carried_forward]
+    sheet.write_row([gift.title, gift.purposes] + figures.map(it => "{it}"))
+  }
+
+  sheet.write_row(["", "", "", "", "", ""])
+  sheet.write_row(["Purchase", "Paid on", "Purpose", "Reference", "Paid with", "Amount"])
+  for bill in report.bills {
+    sheet.write_row([bill.title, "{bill.paid_on}", bill.purpose, bill.reference, bill.sources, "{bill.amount}"])
+  }
+
+  // Excel needs the mark at the start to read a pound sign.
+  Files.download(File(["\u{feff}{sheet.take_text()}"], "statement-{report.year}.csv"))
+}

@@ -1,0 +1,102 @@
+// The year's statement of each gift, for the church council and the independent examiner.
+import calls
+import fields
+import time
+import server/backend { Now, User }
+import ../share/money { Pounds }
+import ./calendar
+import ./sources
+import ./state { State }
+
+pub data GiftYear {
+  key id: Text,
+  title: Text,
+  purposes: Text,
+  brought_forward: Pounds = 0,
+  received: Pounds = 0,
+  spent: Pounds = 0,
+  carried_forward: Pounds = 0,
+}
+
+pub GiftYear is fields.Fields
+
+pub data PaidBill {
+  key id: Text,
+  paid_on: time.Date,
+  title: Text,
+  purpose: Text,
+  reference: Text,
+  sources: Text,
+  amount: Pounds,
+}
+
+pub PaidBill is fields.Fields
+
+// A year goes by the calendar year that it starts in. `years` is those that have a statement.
+pub data Statement { year: Int, years: List<Int>, gifts: List<GiftYear>, bills: List<PaidBill> }
+
+export query for_year(_: User, db: State, now: Now, wanted: Int?) -> Statement {
+  this_year = calendar.year_of(calendar.date_at(now))
+  (year, years) = (wanted else this_year, years_in_use(db, this_year))
+  if not years.has(year) {
+    fail calls.not_found("Nothing was given or spent in that year.")
+  }
+
+  Statement { year, years, gifts: gifts_in(db, year), bills: bills_in(db, year) }
+}
+
+// The newest is first.
+fn years_in_use(db: State, this_year: Int) -> List<Int> {
+  received = db.gifts.all().map(row => row.value().details.received_on)
+  paid = db.purchases_at(:paid).values().filter_map(bill => bill.payment?.paid_on)
+  var years: List<Int> = [this_year]
+  for day in received + paid {
+    if not years.has(calendar.year_of(day)) { years.push(calendar.year_of(day)) }
+  }
+
+  years.sorted().reversed()
+}
+
+// Leaves out a gift that was used up before the year, or came after it.
+fn gifts_in(db: State, year: Int) -> List<GiftYear> {
+  var gifts = Map<Text, GiftYear>()
+  for id, saved in db.gifts.all().to_map() {
+    gift = saved.details
+    var line = GiftYear { id, title: gift.title, purposes: gift.scope.describe() }
+    received_in = calendar.year_of(gift.received_on)
+    if received_in < year { line.brought_forward = gift.amount }
+    if received_in == year { line.received = gift.amount }
+    gifts[id] = line
+  }
+
+  for _, bill in db.purchases_at(:paid) {
+    paid_in = calendar.year_of(bill.payment?.paid_on else panic("a paid bill has a payment"))
+    for source in bill.sources {
+      edit line = gifts.get(source.gift_id) else panic("a gift stays while it's a source")
+      if paid_in < year { line.brought_forward -= source.amount }
+      if paid_in == year { line.spent += source.amount }
+    }
+  }
+
+  active = gifts.values().filter(it => it.brought_forward != 0 or it.received != 0 or it.spent != 0)
+  active.map(it => GiftYear { ..it, carried_forward: it.brought_forward + it.received - it.spent })
+}
+
+fn bills_in(db: State, year: Int) -> List<PaidBill> {
+  var bills = List<PaidBill>()
+  for id, bill in db.purchases_at(:paid) {
+    payment = bill.payment else panic("a paid bill has a payment")
+    if calendar.year_of(payment.paid_on) != year { continue }
+    bills.push(PaidBill {
+      id,
+      paid_on: payment.paid_on,
+      title: bill.proposal.title,
+      purpose: bill.proposal.purpose,
+      reference: payment.reference,
+      sources: sources.describe(sources.lines(db, bill.sources)),
+      amount: payment.amount,
+    })
+  }
+
+  bills.sorted_by(it => it.paid_on)
+}

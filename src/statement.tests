@@ -1,0 +1,49 @@
+import test_tabs { css }
+import server/scenarios { wait }
+import ./account { signed_in }
+import ./main { play }
+import ./sample { busy_chapel }
+import ./scenes { approved, give, pay, treasurer, trustees }
+
+with scenarios
+
+test "the statement splits the gifts at 1 September, and leaves out what's only set aside"
+    with test_tabs {
+  play(() => {
+    tab = busy_chapel().max.open_tab("/statement")
+    expect tab.texts(css(".stats dd")) == ["£2,600.00", "£4,550.25", "£3,330.50", "£3,819.75"]
+    expect tab.texts(css(".by-gift tbody tr:has(a) td")).chunks(6).map(row => row.join(" | ")) == [
+      "Legacy of Edith Pugh | Children or Music | £2,000.00 | – | £180.00 | £1,820.00",
+      "Spring concert | Music or Roof | £600.00 | – | – | £600.00",
+      "Roof appeal | Roof | – | £4,200.00 | £3,150.50 | £1,049.50",
+      "February collections | any purpose | – | £350.25 | – | £350.25",
+    ]
+    expect tab.texts(css(".by-bill a, .by-bill strong"))
+      == ["Re-slate the vestry", "£3,150.50", "Holiday club crafts", "£180.00"]
+
+    tab.click("Spreadsheet")
+    sheet = tab.downloads()[0].text()
+    expect sheet.contains("Roof appeal,Roof,0.00,4200.00,3150.50,1049.50")
+    expect sheet.contains(
+      "Holiday club crafts,2027-03-01,Children,,£180.00 from Legacy of Edith Pugh,180.00"
+    )
+
+    tab.type("Year", "2025–26")
+    expect tab.texts(css(".stats dd")) == ["£0.00", "£2,600.00", "£0.00", "£2,600.00"]
+    expect tab.is_visible("No bills were paid in this year.")
+  })
+}
+
+test "a new year brings forward what's left, and drops the gifts that are used up" {
+  play(() => {
+    (tess, (ann, bo, _)) = (treasurer(), trustees())
+    _ = [give(tess, "Roof appeal", 100, ["Roof"]), give(tess, "Collections", 100, [])]
+    pay(tess, approved(ann, bo, "Slates", 130, "Roof"), 130)
+    wait(24h * 184)
+    report = signed_in("tess").send(Server.statement.for_year(none))
+    expect report.years == [2027, 2026] and report.bills.is_empty()
+    expect report.gifts.map(it => "{it.title} {it.brought_forward} {it.spent}")
+      == ["Collections 70.00 0.00"]
+    expect signed_in("tess").send(Server.statement.for_year(1999)) fails e and e.kind is :not_found
+  })
+}
