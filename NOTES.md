@@ -35,7 +35,7 @@ One person can hold several of these, as a treasurer who is also a trustee does.
 | A treasurer | Keep the purposes, record and correct gifts, see who gave them, comment, name a trustee as benefiting, mark bills as paid, and withdraw any unpaid purchase |
 | An admin | Invite people, see their email addresses, rename or disable them, and appoint trustees, treasurers and admins |
 
-- Only a treasurer sees a gift's confidential note of who gave it.
+- Only a treasurer sees a gift's confidential note of who gave it. An admin could make themselves one, which the minute book would show.
 - The minute book is only added to, and nobody writes in it under another's name.
 
 ## Other rules that a user would notice

@@ -18,6 +18,7 @@
 .cost { color: var(--foreground) }
 .two-up { display: grid; grid-template-columns: repeat(auto-fit, minmax(min(22rem, 100%), 1fr)); gap: 1.25rem; align-items: start }
 @media print { .screen-only { display: none } }
+main > .columns { --column-width: 20rem }
 h1 { overflow-wrap: anywhere }
 
 /* A sum of money in stripes, each of which grows by its share. */

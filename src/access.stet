@@ -2,9 +2,11 @@
 // signed in may read the book.
 import calls
 import server/backend { User }
+import server/private_rows
 import ../share/gift { Gift }
 import ../share/office { Office }
 import ../share/proposal { Stage }
+import ../share/wording { Note }
 import ./purchase { Purchase }
 import ./roles
 import ./state { State }
@@ -46,6 +48,19 @@ pub fn viewer(db: State, user: User) -> Viewer {
 
 pub fn gift(db: State, id: Str) -> Gift {
   db.gifts.get(id)?.details else fail calls.not_found("That gift isn't in the book.")
+}
+
+// This is the only way to look inside a note of who gave a gift.
+pub fn giver(db: State, user: User, gift_id: Str) -> Note {
+  claim if succeeds { db.holds(user.id, :treasurer) }
+
+  if not db.holds(user.id, :treasurer) {
+    fail calls.forbidden("Only a treasurer can see who gave a gift.")
+  }
+
+  _ = gift(db, gift_id)
+  stored = db.givers.get(gift_id) else return ""
+  stored.read(private_rows.read_as(stored.owner))?.note else panic("that's its owner")
 }
 
 pub fn purchase(db: State, id: Str) -> Purchase {

@@ -6,6 +6,7 @@ import ../share/scope { Purpose }
 import ./account { signed_in }
 import ./bills
 import ./gift_records { ShownGift }
+import ./givers
 import ./main { play }
 import ./people { id_of, joined }
 import ./proposals { Withdrawal }
@@ -32,6 +33,22 @@ test "only an admin can tell what a member's email address is" with scenarios {
       outsiders: [bo, anonymous()],
       () => admin.post_call(Server.people.invite("Ann", "ann@example.com")),
       () => admin.post_call(Server.people.invite("Ann", "amy@example.com")),
+    )
+  })
+}
+
+test "a trustee can't tell who gave a gift" with scenarios {
+  set_time_limit(5m)
+  two_worlds.run(play_with_officers, worlds => {
+    (officer, ann) = (signed_in("officer"), signed_in("colleague"))
+    id = give(officer, "A friend", 500, ["Bells"])
+    _ = ann.send(Server.proposals.preview("Bells", 5))
+    vote(ann, propose(ann, "Ropes", 5, "Bells"))
+    _ = worlds.secretly_either(
+      owner: officer,
+      outsiders: [ann],
+      () => officer.post_call(Server.givers.set_note(id, Edit.of("", "Mr Lumb"))),
+      () => officer.post_call(Server.givers.set_note(id, Edit.of("", "Miss Holroyd"))),
     )
   })
 }

@@ -59,6 +59,7 @@ export mutation remove(user: User, edit db: State, edit tx: Tx, seen: Seen<Shown
 
   before = Book.of(db)
   db.gifts.remove(id)
+  db.givers.remove(id)
   minutes.write(edit db, edit tx, "removed the gift {describe(gift)}.")
   rearrange(edit db, edit tx, before, "now that “{gift.title}” has been removed")
 }

@@ -6,6 +6,7 @@ import ./account_mail
 import ./bills
 import ./gift_records
 import ./gifts
+import ./givers
 import ./minutes
 import ./overview
 import ./people
@@ -30,6 +31,7 @@ pub fn add(edit router: backend.Router) {
   bills.add_routes(edit router)
   gift_records.add_routes(edit router)
   gifts.add_routes(edit router)
+  givers.add_routes(edit router)
   minutes.add_routes(edit router)
   overview.add_routes(edit router)
   people.add_routes(edit router)

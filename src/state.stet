@@ -2,6 +2,7 @@
 // the reply is sent.
 import unicode
 import server/members
+import server/private_rows { Private }
 import server/saved_state
 import server/store
 import ../share/gift { Gift }
@@ -9,6 +10,7 @@ import ../share/office { Office }
 import ../share/proposal { Stage }
 import ../share/scope { Purpose }
 import ../share/tally { Verdict }
+import ../share/wording { Note }
 import ./minute { Minute, MinuteIndexes }
 import ./purchase { amount_from, Purchase, PurchaseIndexes }
 import ./purchase_rules
@@ -22,10 +24,13 @@ pub data Person { name: UserName, offices: List<Office> = [] }
 
 pub data SavedGift { details: Gift }
 
+pub data Giver { note: Note }
+
 pub type State {
   pub people: store.Table<Text, Person> = store.Table(),     // by account id
   pub purposes: store.Table<Text, Purpose> = store.Table(),  // by unicode.name_key
   pub gifts: store.Table<Text, SavedGift> = store.Table(),
+  pub givers: store.Table<Text, Private<Giver>> = store.Table(),  // by gift id
   pub purchases: store.Table<Text, Purchase, store.InMemory, PurchaseIndexes> = store.Table(),
   pub minutes: store.Table<Text, Minute, store.InMemory, MinuteIndexes> = store.Table(),
 }
@@ -100,7 +105,7 @@ pub State is saved_state.Stored {
   // This runs after every change, whichever mutation made it. If a rule is broken, nothing is
   // saved. state.tests breaks each one on purpose.
   fn rules(before: State, after: State, edit tx: saved_state.Tx) {
-    State { people, purposes, gifts, purchases: _, minutes } = after
+    State { people, purposes, gifts, givers, purchases: _, minutes } = after
 
     // The first admin writes their own row as the server starts.
     people_by_admin = people.all_changes(before.people, (id, was, now) => {
@@ -116,7 +121,8 @@ pub State is saved_state.Stored {
     kept_gifts = tx.keeps_rule(
       "only a treasurer changes the purposes and the gifts",
       purposes.all_changes(before.purposes, (_, _, _) => is_treasurer)
-        and gifts.all_changes(before.gifts, (_, _, _) => is_treasurer),
+        and gifts.all_changes(before.gifts, (_, _, _) => is_treasurer)
+        and givers.all_changes(before.givers, (_, _, _) => is_treasurer),
     )
     proved require kept_gifts
 

@@ -49,6 +49,8 @@ test "the minute book is only added to, by each person in their own name" {
 }
 
 test "only a treasurer changes the purposes and the gifts" {
+  giver = Private("treasurers", Giver { note: "Edith" })
+  expect not is_allowed("ann", :admin, db => db.givers.put("legacy", giver))
   legacy = SavedGift { details: gift_of("Legacy", 500, []) }
   expect is_allowed("tess", db => db.gifts.put("legacy", legacy))
   expect not is_allowed("ann", :admin, db => db.gifts.put("legacy", legacy))

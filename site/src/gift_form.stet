@@ -57,7 +57,7 @@ view CorrectGift(id: Text) at "/gifts/{id}/correct" in Shell {
 view GiftFields(edit gift: Draft<Gift>, purposes: List<Text>) {
   <Field
     label="Name of the gift"
-    hint="Everyone sees this, so only name the giver if they're happy to be named."
+    hint="Everyone sees this and the notes. Once it's recorded, you can note the giver's name in private."
     value={edit @gift.title}
     required
     autofocus

@@ -6,6 +6,7 @@ import ../../src/balances { Use }
 import ../../src/gifts
 import ./balance { BalanceFigures }
 import ./gift_actions { GiftButtons }
+import ./giver_note { GiverNote }
 import ./layout { Shell }
 import ./minute_list { MinuteList }
 import ./stage_badge { StageBadge }
@@ -34,10 +35,13 @@ view GiftScreen(id: Text) at "/gifts/{id}" in Shell {
       for use in @page.uses { <UseRow use={use}/> }
     </ul>
   </section>
-  <section>
-    <h2>"History"</h2>
-    <MinuteList entries={@page.history}/>
-  </section>
+  <div class="columns">
+    <section>
+      <h2>"History"</h2>
+      <MinuteList entries={@page.history}/>
+    </section>
+    if @me.offices.has(:treasurer) { <GiverNote gift_id={id}/> }
+  </div>
 }
 
 view UseRow(use: Use) {

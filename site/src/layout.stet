@@ -42,7 +42,9 @@ pub view Shell(children: view()) in Layout {
         <a href="/purposes" aria-current={current("purposes")}>
           <Icon name={icons.tags}/>"Purposes"
         </a>
-        <a href="/statement" aria-current={current("statement")}><Icon name={icons.file_spreadsheet}/>"Statement"</a>
+        <a href="/statement" aria-current={current("statement")}>
+          <Icon name={icons.file_spreadsheet}/>"Statement"
+        </a>
         <a href="/minutes" aria-current={current("minutes")}>
           <Icon name={icons.scroll_text}/>"Minutes"
         </a>

@@ -20,7 +20,11 @@ view StatementScreen(year: Int? = none) at "/statement" in Shell {
       <p>"For the year from 1 September {@report.year} to 31 August {@report.year + 1}"</p>
     </hgroup>
     <div class="row screen-only">
-      <select aria-label="Year" value={@report.year} on.change={router.push("/statement?year={value}")}>
+      <select
+        aria-label="Year"
+        value={@report.year}
+        on.change={router.push("/statement?year={value}")}
+      >
         for choice in @report.years { <option value={choice}>{year_name(choice)}</option> }
       </select>
       <button on.click={download(@report)}><Icon name={icons.download}/>"Spreadsheet"</button>
@@ -64,7 +68,9 @@ view GiftTable(gifts: List<GiftYear>) {
   </data_table.Table>
 }
 
-fn or_dash(amount: Pounds) -> Text { if amount == 0 { "–" } else { pounds(amount) } }
+fn or_dash(amount: Pounds) -> Text {
+  if amount == 0 { "–" } else { pounds(amount) }
+}
 
 view BillTable(bills: List<PaidBill>) {
   live columns = [
@@ -100,7 +106,14 @@ fn download(report: Statement) {
   sheet.write_row(["", "", "", "", "", ""])
   sheet.write_row(["Purchase", "Paid on", "Purpose", "Reference", "Paid with", "Amount"])
   for bill in report.bills {
-    sheet.write_row([bill.title, "{bill.paid_on}", bill.purpose, bill.reference, bill.sources, "{bill.amount}"])
+    sheet.write_row([
+      bill.title,
+      "{bill.paid_on}",
+      bill.purpose,
+      bill.reference,
+      bill.sources,
+      "{bill.amount}",
+    ])
   }
 
   // Excel needs the mark at the start to read a pound sign.
