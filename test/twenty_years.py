@@ -1,0 +1,97 @@
+#!/usr/bin/env python3
+"""Fills the built server with twenty years of a busy chapel, and reads back its heaviest screens."""
+import json, os, random, re, subprocess, tempfile, time, urllib.error, urllib.request, uuid
+
+URL, PASSWORD = os.environ["URL"], "a-long-enough-password"
+PURPOSES = ["Roof", "Music", "Children", "Mission", "Flowers", "Heating", "Garden", "Youth"]
+GIFTS, PAID, UNPAID, OPEN = 1200, 600, 30, 15
+
+
+def new_browser():
+    opener = urllib.request.build_opener(urllib.request.HTTPCookieProcessor(), urllib.request.ProxyHandler({}))
+
+    def call(export, **arguments):
+        headers = {"content-type": "application/json", "origin": URL, "idempotency-key": str(uuid.uuid4())}
+        request = urllib.request.Request(f"{URL}/_calls/{export}", json.dumps(arguments).encode(), headers)
+        try:
+            return json.loads(opener.open(request, timeout=60).read() or "null")
+        except urllib.error.HTTPError as error:
+            raise SystemExit(f"{export}: {error.code} {error.read()}")
+
+    return call
+
+
+def wait_for(log, pattern):
+    for _ in range(300):
+        if found := re.search(pattern, open(log).read()):
+            return found
+        time.sleep(0.1)
+    raise SystemExit(f"the server never logged {pattern}: {open(log).read()}")
+
+
+def appoint_officers(log):
+    tess, ann = new_browser(), new_browser()
+    tess("account/sign_in", email="tess@example.com", password=PASSWORD)
+    tess("people/invite", name="Ann", email="ann@example.com")
+    ann("reset/set_password", code=wait_for(log, r"/reset#([\w.-]+)")[1], password=PASSWORD)
+    ann("account/sign_in", email="ann@example.com", password=PASSWORD)
+    for person in tess("people/list"):
+        for office in ["trustee", "treasurer"]:
+            tess("people/set_office", id=person["id"], office=office, is_held=True)
+    return tess, ann
+
+
+def fill(tess, ann):
+    """Returns what was given, spent and set aside."""
+    chance, given, spent, set_aside = random.Random(1), 0, 0, 0
+    for name in PURPOSES:
+        tess("purposes/add", name=name)
+    for number in range(GIFTS):
+        allowed = chance.sample(PURPOSES, chance.randrange(4))
+        amount = chance.randrange(20, 400)
+        given += amount
+        tess("gift_records/record", gift={
+            "title": f"Gift {number}", "amount": amount, "received_on": f"{2005 + number // 60}-06-01",
+            "scope": {"only": allowed} if allowed else "anything",
+        })
+    for number in range(PAID + UNPAID + OPEN):
+        proposal = {"title": f"Purchase {number}", "purpose": chance.choice(PURPOSES), "cost": chance.randrange(20, 500)}
+        id = ann("proposals/propose", proposal=proposal, beneficiaries=[])
+        if number >= PAID + UNPAID:
+            continue
+        for trustee in [tess, ann]:
+            trustee("votes/cast", seen={"id": id, "proposal": proposal}, choice="in_favour")
+        if number >= PAID:
+            set_aside += proposal["cost"]
+            continue
+        page = tess("purchases/one", id=id)
+        payment = {"amount": proposal["cost"], "paid_on": page["proposed_on"]}
+        tess("bills/pay", seen={"id": id, "sources": page["sources"]}, payment=payment)
+        spent += proposal["cost"]
+    return {"given": given, "spent": spent, "set_aside": set_aside}
+
+
+def read_back(member, expected):
+    overview = member("overview/get")
+    assert overview["balance"] == expected, (overview["balance"], expected)
+    screens = {
+        "overview/get": {}, "purposes/summaries": {}, "gifts/list": {}, "purchases/list": {},
+        "purchases/one": {"id": overview["votes"][0]["id"]}, "statement/for_year": {},
+    }
+    for export, arguments in screens.items():
+        start = time.monotonic()
+        member(export, **arguments)
+        print(f"{export}: {(time.monotonic() - start) * 1000:.0f} ms")
+
+
+with tempfile.TemporaryDirectory() as folder:
+    log = f"{folder}/log"
+    settings = {"DATA": f"{folder}/data", "SMTP": "log", "ADMIN_EMAIL": "tess@example.com", "ADMIN_PASSWORD": PASSWORD}
+    server = subprocess.Popen([os.environ["PROGRAM"]], env=os.environ | settings, stdout=open(log, "w"), stderr=subprocess.STDOUT)
+    try:
+        wait_for(log, "listening")
+        tess, ann = appoint_officers(log)
+        read_back(ann, fill(tess, ann))
+    finally:
+        server.terminate()
+        server.wait()
