@@ -1,25 +1,39 @@
 @import "stet/look";
 
-/* The deep red of a Methodist hymn book, on warm paper. */
-@palette { color: #8c2332; gray: warm }
+/* Welsh slate blue on warm paper. Red is kept for money that's short. */
+@palette { color: #2b4c7e; gray: warm }
 
 :root {
   --font-size: 16px;
   --font-heading: "Iowan Old Style", "Palatino Linotype", Palatino, Georgia, serif;
 }
 
-.brand { font-family: var(--font-heading) }
+h1, h2, .brand { font-family: var(--font-heading) }
+h1, h2 { overflow-wrap: anywhere }
+h2 { font-size: 1.3rem }
+section > :is(h2, header) { margin-bottom: 0.9rem }
+main > hgroup { margin-bottom: 1.5rem }
+.own-account { color: inherit; text-decoration: none }
+
+/* Layout */
+main > .columns { --column-width: 20rem }
+.two-up {
+  display: grid;
+  grid-template-columns: repeat(auto-fit, minmax(min(22rem, 100%), 1fr));
+  gap: 1.25rem;
+  align-items: start;
+}
 .short { max-width: 30rem }
 .long { max-width: 42rem }
-.choices { display: flex; flex-wrap: wrap; gap: 0.5rem 1.25rem; align-items: center }
-.written { white-space: pre-line; overflow-wrap: anywhere }
 .pair { --column-width: 11rem; --gap: 1rem }
 .tight { --gap: 0.35rem }
-.cost { color: var(--foreground) }
-.two-up { display: grid; grid-template-columns: repeat(auto-fit, minmax(min(22rem, 100%), 1fr)); gap: 1.25rem; align-items: start }
 @media print { .screen-only { display: none } }
-main > .columns { --column-width: 20rem }
-h1 { overflow-wrap: anywhere }
+
+/* Text and forms */
+.choices { display: flex; flex-wrap: wrap; gap: 0.5rem 1.25rem; align-items: center; padding-inline-start: 1.75rem }
+.written { white-space: pre-line; overflow-wrap: anywhere }
+.cost { color: var(--foreground) }
+.minutes + form { margin-top: 1.5rem }
 
 /* A sum of money in stripes, each of which grows by its share. */
 .bar { display: flex; gap: 2px; height: 0.875rem; overflow: hidden; border-radius: 0.25rem; background: var(--card) }

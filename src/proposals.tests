@@ -137,3 +137,15 @@ test "a trustee comments, and a member only reads that" with test_tabs {
     expect max.send(Server.proposals.comment(id, "Hear, hear.")) fails e and e.kind is :forbidden
   })
 }
+
+test "a shortage is explained by a sum that adds up, however many gifts there are" with test_tabs {
+  play(() => {
+    (tess, (ann, bo, _)) = (treasurer(), trustees())
+    for _ in 0..9 { _ = give(tess, "Collection", 10, []) }
+    _ = approved(ann, bo, "Hymn books", 25, "Music")
+    tab = ann.open_tab("/purchases/{propose(ann, "Slates", 80, "Roof")}")
+    expect tab.is_visible("This is £15.00 short, however the gifts are arranged.")
+    expect tab.texts(css(".money .number"))[5..] == ["£10.00", "£30.00", "−£25.00", "£65.00"]
+    expect tab.has_text(css(".money"), "3 more gifts")
+  })
+}

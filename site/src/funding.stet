@@ -60,6 +60,9 @@ fn amounts(lines: [Line]) -> Text {
 view Short(shortage: Shortage) {
   live room = total(shortage.gifts) - total(shortage.rivals)
 
+  // Years of weekly collections would bury the answer.
+  live listed = if shortage.gifts.size > 8 { 6 } else { shortage.gifts.size }
+
   <p class="verdict danger">
     <Icon name={icons.circle_alert}/>
     "This is {pounds(shortage.short_by)} short, however the gifts are arranged."
@@ -69,10 +72,16 @@ view Short(shortage: Shortage) {
   } else {
     <h3>"Left in the gifts that allow {listing(shortage.purposes, "or")}"</h3>
     <ul class="lines">
-      for line in shortage.gifts {
+      for line in shortage.gifts[..@listed] {
         <li>
           <a href="/gifts/{line.id}">{line.title}</a>
           <span class="number">{pounds(line.amount)}</span>
+        </li>
+      }
+      if @listed < shortage.gifts.size {
+        <li>
+          "{shortage.gifts.size - @listed} more gifts"
+          <span class="number">{pounds(total(shortage.gifts[@listed..]))}</span>
         </li>
       }
     </ul>

@@ -33,7 +33,7 @@ view NoteForm(gift_id: Text, note: Note) {
     ></textarea>
     <div class="row">
       <button>"Save note"</button>
-      <small class="row tight muted"><Icon name={icons.lock}/>"Only treasurers see this."</small>
+      <small class="muted"><Icon name={icons.lock}/>" Only treasurers see this."</small>
     </div>
   </form>
 }

@@ -53,7 +53,7 @@ pub view Shell(children: view()) in Layout {
         }
       </nav>
       <div class="row">
-        <a class="row" href="/account" aria-label="Your account">
+        <a class="row own-account" href="/account" aria-label="Your account">
           <Avatar name={@me.name}/>
           <span class="wide-only">{@me.name}</span>
         </a>

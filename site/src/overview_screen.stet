@@ -26,7 +26,7 @@ view OverviewScreen() at "/" in Shell {
   if not @book.chores.is_empty() { <Chores left={@book.chores} me={@me}/> }
   <BalanceFigures balance={@book.balance}/>
   <div class="columns">
-    <section class="wide">
+    <section class="agenda">
       <h2>"Before the trustees"</h2>
       if @book.votes.is_empty() { <p class="empty">"There's nothing to vote on."</p> }
       <ul class="list votes">
@@ -100,7 +100,7 @@ view VoteRow(vote: OpenVote) {
         if vote.awaits_you { <span class="badge primary">"Needs your vote"</span> }
         if vote.short_by > 0 {
           <span class="badge danger">"{pounds(vote.short_by)} short"</span>
-        } else if vote.tally.verdict() is :carried {
+        } else if vote.tally.verdict() is not :undecided {
           <span class="badge warning">"Ready to confirm"</span>
         } else {
           <span class="badge success">"Affordable"</span>

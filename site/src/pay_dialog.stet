@@ -20,7 +20,7 @@ pub view PayButton(page: PurchasePage) {
 
   <button class="primary" on.click={open()}>"Mark as paid"</button>
   if @is_open {
-    <FormDialog title="Pay for {page.proposal.title}" on.close={@is_open = false}>
+    <FormDialog title="The bill for “{page.proposal.title}”" on.close={@is_open = false}>
       <form on.submit={await Server.bills.pay(@decision.seen, form)}>
         <div class="columns pair">
           <MoneyField label="Amount paid" name="amount" value={edit @amount}/>

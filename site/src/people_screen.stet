@@ -12,9 +12,9 @@ view PeopleScreen() at "/people" in Shell {
   live everyone = await Server.people.list()
   live columns = [
     data_table.column("name", "Name"),
-    data_table.column("trustee", "Trustee", has_data: false),
-    data_table.column("treasurer", "Treasurer", has_data: false),
-    data_table.column("admin", "Admin", has_data: false),
+    data_table.column("trustee", "Trustee", width: 120, has_data: false),
+    data_table.column("treasurer", "Treasurer", width: 120, has_data: false),
+    data_table.column("admin", "Admin", width: 120, has_data: false),
     data_table.actions_column("Actions", width: 190),
   ]
   live table =
@@ -47,7 +47,7 @@ view PeopleScreen() at "/people" in Shell {
 }
 
 view Name(account: Account) {
-  <div>
+  <div class="person">
     <strong>"{account.name} "</strong>
     if account.standing is :invited { <span class="badge warning">"Invited"</span> }
     if account.standing is :disabled { <span class="badge">"Disabled"</span> }

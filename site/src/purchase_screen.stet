@@ -41,7 +41,7 @@ view PurchaseScreen(id: Text) at "/purchases/{id}" in Shell {
 }
 
 view Money(page: PurchasePage) {
-  <article class="card stack money">
+  <div class="card stack money">
     <h2>"The money"</h2>
     if page.forecast is some(forecast) {
       <ForecastPanel forecast={forecast}/>
@@ -60,5 +60,5 @@ view Money(page: PurchasePage) {
     } else {
       <p class="muted">"No gift was used."</p>
     }
-  </article>
+  </div>
 }

@@ -2,6 +2,7 @@
   display: grid;
   grid-template-columns: repeat(auto-fill, minmax(min(19rem, 100%), 1fr));
   gap: 1rem;
+  margin-top: 1.5rem;
   padding: 0;
   list-style: none;
 }

@@ -47,10 +47,10 @@ view GiftTable(gifts: List<GiftYear>) {
   live columns = [
     data_table.column("title", "Gift", cell_class: "wrap"),
     data_table.column("purposes", "Given for", cell_class: "wrap"),
-    data_table.column("brought_forward", "Brought forward"),
-    data_table.column("received", "Received"),
-    data_table.column("spent", "Spent"),
-    data_table.column("carried_forward", "Carried forward"),
+    data_table.column("brought_forward", "Brought forward", width: 160),
+    data_table.column("received", "Received", width: 125),
+    data_table.column("spent", "Spent", width: 125),
+    data_table.column("carried_forward", "Carried forward", width: 160),
   ]
   live table = data_table.table(gifts, it => it.id, @columns, is_paged: false)
 
@@ -75,11 +75,11 @@ fn or_dash(amount: Pounds) -> Text {
 view BillTable(bills: List<PaidBill>) {
   live columns = [
     data_table.column("title", "Purchase", cell_class: "wrap"),
-    data_table.column("paid_on", "Paid on"),
-    data_table.column("purpose", "Purpose"),
-    data_table.column("reference", "Reference"),
+    data_table.column("paid_on", "Paid on", width: 130),
+    data_table.column("purpose", "Purpose", width: 130),
+    data_table.column("reference", "Reference", width: 120),
     data_table.column("sources", "Paid with", sortable: false, cell_class: "wrap"),
-    data_table.column("amount", "Amount"),
+    data_table.column("amount", "Amount", width: 120),
   ]
   live table = data_table.table(bills, it => it.id, @columns, is_paged: false)
 

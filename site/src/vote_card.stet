@@ -15,7 +15,7 @@ pub view VoteCard(page: PurchasePage) {
   live is_short = page.forecast is some(:short(_))
   live is_ready = @tally.verdict() is :lost or (@tally.verdict() is :carried and not @is_short)
 
-  <article class="card stack vote">
+  <div class="card stack vote">
     <h2>"The vote"</h2>
     <p class="standing">
       <strong>"{@tally.in_favour} in favour, {@tally.against} against."</strong>
@@ -46,7 +46,7 @@ pub view VoteCard(page: PurchasePage) {
       <small class="muted">{reason}</small>
     }
     <InterestButtons page={page}/>
-  </article>
+  </div>
 }
 
 fn outlook(tally: Tally, is_short: Bool) -> Text {
