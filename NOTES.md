@@ -8,6 +8,7 @@ The brief is silent on these. Each says what the app does until the owner decide
 - **Can a purchase have two purposes?** No. One that serves two is proposed as two purchases.
 - **What if the bill isn't what was approved?** A smaller one can be paid, which frees the rest. A larger one is refused, and the difference needs a purchase of its own.
 - **What if a bill is marked as paid by mistake, or is refunded?** It stays paid, since its sources are fixed. The treasurer records the money that came back as a gift with the same purposes.
+- **Who checks the officers?** Everyone, by reading the minute book. An admin can change who the trustees are during a vote, and a treasurer can widen a gift's purposes or name a trustee as benefiting, each without a second person.
 - **May a treasurer pay a bill that they benefit from?** Yes, since a chapel often has only one. They can't vote on it.
 
 ## Rules that always hold
@@ -48,6 +49,8 @@ One person can hold several of these, as a treasurer who is also a trustee does.
 - A purchase is declined once half of those who may vote on it are against.
 - A vote can be changed until the purchase is decided. Amending a purchase clears its votes.
 - Only a trustee's own press decides a purchase. If it has the votes but not the money, it stays open, and a trustee confirms it once the money is there.
+- An invitation can't be withdrawn while its person is named as benefiting from an open purchase.
+- Disabling someone takes away their offices.
 - An open purchase counts only the votes of those who are trustees now.
 - A statement's year runs from 1 September, and counts a bill on the day that it was paid. If a bill is marked late and draws on a gift that came after the year's end, that gift is carried forward below zero.
 - Money is in pounds, and dates are those of the UK.

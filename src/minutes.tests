@@ -7,9 +7,11 @@ import ./people { id_of, joined }
 test "any member can read who was given an office, newest first" with scenarios, test_tabs {
   play(() => {
     (max, _) = (joined("Max"), joined("Ann", [:trustee]))
+    signed_in("admin").send(Server.people.set_role(id_of("Ann"), :admin))
     signed_in("admin").send(Server.people.set_disabled(id_of("Ann"), true))
     expect max.open_tab("/minutes").texts(css(".minutes p")) == [
       "Admin took Ann off the list of trustees.",
+      "Admin made Ann an admin.",
       "Admin made Ann a trustee.",
       "Admin invited Ann.",
       "Admin invited Max.",

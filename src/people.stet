@@ -93,6 +93,13 @@ Invitation is backend.Change {
 
 // Removes someone who hasn't accepted, which ends their link and frees their address.
 export mutation withdraw(admin: Staff, edit db: State, edit tx: Tx, id: Text) {
+  // Invited again, they'd have a new account, which wouldn't be named and so could vote.
+  if db.purchases_at(:open).values().first_where(it => it.beneficiaries.has(id)) is some(purchase) {
+    fail calls.invalid(
+      "They're named as benefiting from “{purchase.proposal.title}”. Remove them once that's decided."
+    )
+  }
+
   members.withdraw_invitation(edit tx, id, members.as_staff(admin), database)
   minutes.write(edit db, edit tx, "withdrew the invitation to {db.name_of(id)}.")
   db.people.remove(id)
@@ -144,8 +151,17 @@ fn change_office(edit db: State, edit tx: Tx, id: Str, office: Office, is_held: 
   db.people.put(id, person)
 }
 
-export mutation set_role(admin: Staff, edit _db: State, edit tx: Tx, id: Text, role: Role) {
+export mutation set_role(admin: Staff, edit db: State, edit tx: Tx, id: Text, role: Role) {
+  if tx.members.get(id)?.role == role.rank() { return }
   members.set_role(edit tx, id, role.rank(), members.as_staff(admin), database)
+  name = db.name_of(id)
+  text = if role is :admin {
+    "made {name} an admin."
+  } else {
+    "took {name} off the list of admins."
+  }
+
+  minutes.write(edit db, edit tx, text)
 }
 
 // For someone who has left. They're signed out, and lose their offices so that no vote waits for

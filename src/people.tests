@@ -4,6 +4,7 @@ import ./account { mailed_code, signed_in }
 import ./main { play }
 import ./people
 import ./reset
+import ./scenes { propose, treasurer }
 
 // Returns someone whom the admin has invited and given these offices.
 pub fn joined(name: Str, offices: [Office] = []) -> TestClient {
@@ -73,5 +74,15 @@ test "an admin can disable another, even the first, but not themselves" with sce
     ann.send(Server.people.set_disabled(first_id, true))
     expect first.send(Server.people.list()) fails e and e.kind is :signed_out
     expect ann.send(Server.people.set_disabled(ann_id, true)) fails e and e.kind is :forbidden
+  })
+}
+
+test "someone can't shed being named as benefiting by being invited afresh" with scenarios {
+  play(() => {
+    (admin, _, ann) = (signed_in("admin"), treasurer(), joined("Ann", [:trustee]))
+    admin.send(Server.people.invite("Bo", "bo@example.com"))
+    _ = propose(ann, "Slates", 80, "Roof", [id_of("Bo")])
+    expect admin.send(Server.people.withdraw(id_of("Bo"))) fails e
+      and e.message.contains("named as benefiting")
   })
 }

@@ -77,6 +77,8 @@ pub fn State.may_vote(self, person_id: Str, purchase: Purchase) -> Bool {
 
 // The ids of those who may vote on it today.
 pub fn State.voters(self, purchase: Purchase) -> List<Text> {
+  claim every id: Text { result.has(id) == @may_vote(id, purchase) }
+
   trustees_except(@people, purchase.beneficiaries)
 }
 
