@@ -46,6 +46,7 @@ main > .columns { --column-width: 20rem }
 .gift-name .bar { height: 0.3rem; max-width: 11rem; margin-top: 0.35rem }
 
 /* Signing in */
+.doorway { padding: 10vh 1rem 2rem }
 .sign-in { width: 100%; max-width: 26rem; margin-inline: auto }
 .sign-in hgroup { text-align: center }
 .sign-in hgroup svg { width: 3rem; height: 3rem; margin-inline: auto; color: var(--primary-text) }

@@ -21,7 +21,7 @@ view Layout(children: view()) {
 }
 
 // Goes around the screens that need no account.
-pub view Doorway(children: view()) in Layout { <main class="flow narrow">children()</main> }
+pub view Doorway(children: view()) in Layout { <main class="flow narrow doorway">children()</main> }
 
 // Goes around the book itself.
 pub view Shell(children: view()) in Layout {
@@ -52,7 +52,7 @@ pub view Shell(children: view()) in Layout {
           <a href="/people" aria-current={current("people")}><Icon name={icons.users}/>"People"</a>
         }
       </nav>
-      <div class="row">
+      <div class="row screen-only">
         <a class="row own-account" href="/account" aria-label="Your account">
           <Avatar name={@me.name}/>
           <span class="wide-only">{@me.name}</span>
