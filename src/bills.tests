@@ -28,6 +28,8 @@ test "a smaller bill is paid from the narrowest gifts, and frees the rest" with 
       == ["£130.00 was paid on 1 March 2027, with the reference 100231. Its sources are fixed."]
     expect sources_of(ann, id) == "£100.00 from Roof appeal and £30.00 from Collections"
     _ = approved(ann, bo, "Piano", 170, "Music")
+    tab.click("Purchases")
+    expect tab.texts(css("tbody td:last-child")) == ["£170.00", "£130.00"]
   })
 }
 

@@ -25,6 +25,12 @@ test "a trustee sees which gifts could pay as they type, and proposes it" with t
     tab.type("Cost", "620")
     expect tab.texts(css(".lines li > :not(.swatch)"))
       == ["Roof appeal", "£500.00", "Collections", "£120.00"]
+    for (stripe, pence) in [(0, 50000), (1, 12000)] {
+      expect (tab.attribute(css(".bar .stripe-{stripe}"), "style") else "").contains(
+        "flex-grow: {pence}"
+      )
+    }
+
     tab.type("Trustees who would benefit", "b")
     tab.click(role(:option, "Bo"))
     tab.click("Put it to the trustees")
