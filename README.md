@@ -12,7 +12,7 @@ NOTES.md has the rules, who may do what, and the questions that the brief left o
 **Proved for every change that the server can make** (src/state.stet and src/purchase_rules.stet):
 - A paid bill never changes, and nor do its sources. Only a treasurer pays one, after its approval, and for no more than was approved.
 - Only a trustee who isn't named as benefiting casts a vote, and only in their own name. A name is never taken off, and amending a proposal clears its votes.
-- A purchase is approved only if its tally has at least two in favour, and more than half of those who may vote. Counting the votes into that tally is only tested.
+- A purchase is approved only if at least two different trustees are in favour, and they're more than half of those who may vote. Each person is counted once, and only while they may vote.
 - Only a treasurer changes gifts and purposes, and only an admin gives out offices. The minute book is only added to.
 
 Also proved: only a treasurer can open a note of who gave a gift.

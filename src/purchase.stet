@@ -42,6 +42,10 @@ pub fn Purchase.benefiting(self, person_id: Text) -> Purchase {
 }
 
 pub fn Purchase.tally(self, voters: [Text]) -> Tally {
+  claim result.voters == voters.size
+  claim result.in_favour == voters.count(id => @votes.has(id) and @votes[id] is :in_favour)
+  claim result.against == voters.count(id => @votes.has(id) and @votes[id] is :against)
+
   Tally {
     voters: voters.size,
     in_favour: voters.count(id => @votes.get(id) is some(:in_favour)),

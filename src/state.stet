@@ -7,7 +7,7 @@ import server/saved_state
 import server/store
 import ../share/gift { Gift }
 import ../share/office { Office }
-import ../share/proposal { Stage }
+import ../share/proposal { Choice, Stage }
 import ../share/scope { Purpose }
 import ../share/tally { Verdict }
 import ../share/wording { Note }
@@ -78,6 +78,8 @@ pub fn State.may_vote(self, person_id: Str, purchase: Purchase) -> Bool {
 // The ids of those who may vote on it today.
 pub fn State.voters(self, purchase: Purchase) -> List<Text> {
   claim every id: Text { result.has(id) == @may_vote(id, purchase) }
+  claim result.all_distinct(id => id)
+  claim result == @ids().filter(id => @may_vote(id, purchase))
 
   trustees_except(@people, purchase.beneficiaries)
 }
@@ -88,8 +90,49 @@ fn trustees_except(people: store.Table<Text, Person>, left_out: [Text]) -> List<
     .filter(id => people.get(id)?.offices.has(:trustee) == true and not left_out.has(id))
 }
 
+spec fn State.ids(self) -> List<Text> { @people.entries().map(((id, _)) => id) }
+
+// How many people may vote on it.
+spec fn State.electors(self, purchase: Purchase) -> Int {
+  @ids().count(id => @may_vote(id, purchase))
+}
+
+// How many of them have made this choice.
+spec fn State.votes_for(self, purchase: Purchase, choice: Choice) -> Int {
+  @ids().count(id => @has_chosen(id, purchase, choice))
+}
+
+spec fn State.has_chosen(self, person_id: Text, purchase: Purchase, choice: Choice) -> Bool {
+  @may_vote(person_id, purchase) and purchase.votes.get(person_id) == some(choice)
+}
+
+// The store's rule of approval and the mutations both call this, so its claims count afresh.
 pub fn State.verdict(self, purchase: Purchase) -> Verdict {
-  purchase.tally(@voters(purchase)).verdict()
+  spec in_favour = @votes_for(purchase, :in_favour)
+  spec against = @votes_for(purchase, :against)
+  claim (result is :carried) == (in_favour * 2 > @electors(purchase) and in_favour >= 2)
+  claim (result is :lost) == (against * 2 >= @electors(purchase) and against >= 1)
+
+  // Nobody spends alone, nor with the help of someone who benefits or isn't a trustee.
+  claim if result is :carried {
+    every one: Text {
+      any other: Text { other != one and @has_chosen(other, purchase, :in_favour) }
+    }
+  }
+
+  voters = @voters(purchase)
+  prove every choice: Choice {
+    voters.count(id => purchase.votes.get(id) == some(choice)) == @votes_for(purchase, choice)
+  }
+
+  spec backers = voters.filter(id => purchase.votes.get(id) == some(:in_favour))
+  prove if backers.size >= 2 {
+    backers[0] != backers[1]
+      and @has_chosen(backers[0], purchase, :in_favour)
+      and @has_chosen(backers[1], purchase, :in_favour)
+  }
+
+  purchase.tally(voters).verdict()
 }
 
 fn State.respects_gift(self, id: Str) -> Bool {
