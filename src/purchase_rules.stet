@@ -1,11 +1,11 @@
 // How a saved purchase may change. `State.rules` holds every change to these. In each, `db` is as
 // it was before the change, and `by` is who is making it.
 import server/saved_state { Tx }
-import ./purchase { Purchase }
+import ./purchase { Decision, Purchase }
 import ./state { State }
 
 pub inline fn hold(before: State, after: State, edit tx: Tx) {
-  by = copy tx.user_id
+  (by, at) = (copy tx.user_id, tx.now)
 
   kept_proposers = tx.keeps_rule(
     "a purchase starts as a trustee's own proposal, and is never removed",
@@ -44,6 +44,12 @@ pub inline fn hold(before: State, after: State, edit tx: Tx) {
     all_edits(before, after, (was, now) => is_fair_step(before, by, was, now)),
   )
   proved require kept_steps
+
+  kept_decisions = tx.keeps_rule(
+    "a decision records its time and its voters, and then stands with its votes",
+    all_edits(before, after, (was, now) => keeps_decision(before, at, was, now)),
+  )
+  proved require kept_decisions
 }
 
 // Tests each purchase that was edited.
@@ -58,6 +64,7 @@ fn is_fair_proposal(db: State, by: Str, added: Purchase) -> Bool {
     and added.proposer_id == by
     and added.stage is :open
     and added.votes.size == 0
+    and added.decision is none
 }
 
 fn keeps_beneficiaries(db: State, by: Str, was: Purchase, now: Purchase) -> Bool {
@@ -92,5 +99,16 @@ fn is_fair_step(db: State, by: Str, was: Purchase, now: Purchase) -> Bool {
     (:approved, :paid) =>
       is_treasurer and now.payment is some(bill) and bill.amount <= was.proposal.cost
     (from, to) => from == to
+  }
+}
+
+// The ballot of a closed vote is drawn from these three, and a bill's earliest date from the time.
+fn keeps_decision(db: State, at: Moment, was: Purchase, now: Purchase) -> Bool {
+  match (was.stage, now.stage) {
+    (:open, :approved | :declined) => now.decision == Decision { at, voters: db.voters(now) }
+    (:open, _) => now.decision == was.decision
+    _ => now.decision == was.decision
+      and now.votes == was.votes
+      and now.beneficiaries == was.beneficiaries
   }
 }

@@ -15,8 +15,15 @@ fn proposed(supporters: [Text] = []) -> Purchase {
 
 fn from(gift_id: Str, amount: Amount) -> List<Source> { [Source { gift_id, amount }] }
 
+const decided = Decision { at: Moment.epoch(), voters: ["ann", "bo", "cy"] }
+
 fn approved(supporters: [Text] = ["ann", "bo"]) -> Purchase {
-  Purchase { ..proposed(supporters), stage: :approved, sources: from("roof", 60) }
+  Purchase {
+    ..proposed(supporters),
+    stage: :approved,
+    decision: decided,
+    sources: from("roof", 60),
+  }
 }
 
 fn paid(amount: Amount) -> Purchase {
@@ -89,6 +96,39 @@ test "only the votes approve a purchase, and only a treasurer pays it, for no mo
   expect objection("tess", proposed(["ann", "bo"]), paid(60)).contains("only the votes")
   expect objection("ann", approved(), paid(60)).contains("only a treasurer")
   expect objection("tess", approved(), paid(60.01)).contains("no more than")
+}
+
+const misrecorded: List<Decision?> = [
+  none,
+  Decision { ..decided, at: Moment.epoch() + 1ms },
+  Decision { ..decided, voters: ["ann", "bo"] },
+  Decision { ..decided, voters: ["ann", "bo", "cy", "max"] },
+]
+
+test "a decision records when it was made, and who could vote" {
+  opposed = Purchase { ..proposed(), votes: Map.of(["ann", "bo"], id => (id, Choice.against)) }
+  declined = Purchase { ..opposed, stage: :declined, decision: decided }
+  expect objection("bo", opposed, declined) == ""
+  for decision in misrecorded {
+    expect objection("bo", proposed(["ann"]), Purchase { ..approved(), decision })
+      .contains("a decision")
+    expect objection("bo", opposed, Purchase { ..declined, decision }).contains("a decision")
+  }
+
+  early = Purchase { ..proposed(), decision: decided }
+  expect objection("ann", proposed(), early).contains("a decision")
+  expect objection("ann", none, early).contains("own proposal")
+}
+
+test "a decision stands while its purchase is approved, and as it's paid or withdrawn" {
+  next = each(approved(), paid(60), Purchase { ..approved(), stage: :withdrawn, sources: [] })
+  expect objection("tess", approved(), next) == ""
+  for decision in misrecorded {
+    expect objection("tess", approved(), Purchase { ..next, decision }).contains("a decision")
+  }
+
+  // Naming someone now would take away a vote that it was approved by, or add a seat.
+  expect objection("tess", approved(), next.benefiting(each("bo", "cy"))).contains("a decision")
 }
 
 test "no gift is used outside its purposes or beyond its amount" {
