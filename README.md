@@ -14,6 +14,7 @@ NOTES.md has the rules, who may do what, and the questions that the brief left o
 - Only a trustee who isn't named as benefiting casts a vote, and only in their own name. A name is never taken off, and amending a proposal clears its votes.
 - A purchase is approved only if at least two different trustees are in favour, and they're more than half of those who may vote. Each person is counted once, and only while they may vote.
 - A decision records when it was made and who could vote. From then on those never change, and nor do its votes or who is named as benefiting.
+- A purpose is never renamed, and stays while a gift or a purchase names it. They only name purposes that are on the list.
 - Only a treasurer changes gifts and purposes, and only an admin gives out offices. The minute book is only added to.
 
 Also proved: only a treasurer can open a note of who gave a gift.

@@ -22,6 +22,11 @@ pub fn Scope.allows(self, purpose: Str) -> Bool {
   }
 }
 
+// A gift for anything names no purposes.
+pub fn Scope.named(self) -> List<Purpose> {
+  if self is :only(purposes) { purposes } else { [] }
+}
+
 // A gift that allows more is more use later, so the broadest are kept for last.
 pub fn Scope.breadth(self) -> Int {
   if self is :only(purposes) { purposes.size } else { Int.max_value() }

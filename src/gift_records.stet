@@ -92,6 +92,17 @@ fn rearrange(edit db: State, edit tx: Tx, before: Book, why: Str) {
 
 // Returns the gift as it's to be saved, with each of its purposes once and in the usual order.
 fn checked(db: State, gift: Gift, now: Moment) -> Gift {
+  // Tidying never widens or narrows what was given.
+  claim if succeeds {
+    result == Gift { ..gift, scope: result.scope } and every purpose in result.scope.named() {
+      gift.scope.named().has(purpose) and db.has_purpose(purpose)
+    }
+  }
+
+  claim if succeeds {
+    every purpose in gift.scope.named() { result.scope.named().has(purpose) }
+  }
+
   if gift.received_on > calendar.date_at(now) {
     fail calls.invalid(
       "Record a gift once it has arrived. That date is still to come.",

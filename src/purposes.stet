@@ -22,7 +22,7 @@ pub data Summary {
 }
 
 export query summaries(_: User, db: State) -> List<Summary> {
-  (book, used) = (Book.of(db), in_use(db))
+  (book, used) = (Book.of(db), db.purposes_in_use())
   bills = db.purchases_at(:paid).values()
   db.purposes.all().values().map(name => Summary {
     name,
@@ -48,21 +48,10 @@ export mutation add(user: User, edit db: State, edit tx: Tx, name: Purpose) {
 export mutation remove(user: User, edit db: State, edit tx: Tx, purpose: Purpose) {
   access.permit(db, user, :keep_purposes)
   if not db.has_purpose(purpose) { return }
-  if in_use(db).has(purpose) {
+  if db.purposes_in_use().has(purpose) {
     fail calls.invalid("{purpose} is in use, so it has to stay.")
   }
 
   db.purposes.remove(unicode.name_key(purpose))
   minutes.write(edit db, edit tx, "removed the purpose {purpose}.")
-}
-
-// The purposes that a gift or a purchase names.
-fn in_use(db: State) -> Set<Purpose> {
-  var used = Set.of(db.purchases.all().map(row => row.value().proposal.purpose))
-  for gift in db.gifts.all().values() {
-    :only(named) = gift.details.scope else continue
-    for purpose in named { used.add(purpose) }
-  }
-
-  used
 }

@@ -63,6 +63,18 @@ pub fn State.has_purpose(self, purpose: Str) -> Bool {
   @purposes.get(unicode.name_key(purpose)) is some(saved) and saved == purpose
 }
 
+// The purposes that a gift or a purchase names.
+pub fn State.purposes_in_use(self) -> Set<Purpose> {
+  claim every purpose: Purpose {
+    result.has(purpose)
+      == ((any (_, purchase) in @purchases.entries() { purchase.proposal.purpose == purpose })
+        or any (_, gift) in @gifts.entries() { gift.details.scope.named().has(purpose) })
+  }
+
+  bought = @purchases.all().values().map(it => it.proposal.purpose)
+  Set.of(bought + @gifts.all().values().flat_map(it => it.details.scope.named()))
+}
+
 // By id, in the order that they were proposed.
 pub fn State.purchases_at(self, stage: Stage) -> Map<Text, Purchase> {
   @purchases.all_with_key(it => it.stage, stage.name).to_map()
@@ -171,6 +183,12 @@ pub State is saved_state.Stored {
     )
     proved require kept_gifts
 
+    kept_names = tx.keeps_rule(
+      "a purpose is never renamed",
+      purposes.all_changes(before.purposes, (_, was, now) => was is none or now is none),
+    )
+    proved require kept_names
+
     kept_minutes = tx.keeps_rule(
       "the minute book is only added to, by each person in their own name",
       minutes.all_changes(
@@ -185,6 +203,27 @@ pub State is saved_state.Stored {
 
   // These are tested at each change, and on all the rows when a new release starts.
   fn invariants(before: State, after: State, edit checks: saved_state.Checks) {
+    kept_used = checks.keeps_rule(
+      "a purpose stays while a gift or a purchase names it",
+      after.purposes.all_old_rows(before.purposes, was => not after.purposes_in_use().has(was)),
+    )
+    proved require kept_used
+
+    kept_listed = checks.keeps_rule(
+      "gifts and purchases only name purposes that are on the list",
+      after.gifts.all_new_values(
+        before.gifts,
+        gift => gift.details.scope,
+        scope => scope.named().all(purpose => after.has_purpose(purpose)),
+      )
+        and after.purchases.all_new_values(
+          before.purchases,
+          purchase => purchase.proposal.purpose,
+          purpose => after.has_purpose(purpose),
+        ),
+    )
+    proved require kept_listed
+
     covered = after.purchases.all_changes(before.purchases, (_, _, now) => {
       now is not some(purchase) or purchase.sources.sum(it => it.amount) == purchase.due()
     })

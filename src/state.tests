@@ -1,5 +1,6 @@
 // These tests break each rule in `State.rules` on purpose. The mutations never do, so nothing else
 // would notice if a rule were weakened or removed.
+import ../share/proposal { Proposal }
 import ./scenes { gift_of }
 
 // Ann, Bo and Cy are trustees, Tess is the treasurer, and Max is only a member.
@@ -12,6 +13,8 @@ pub fn chapel() -> State {
   db.people.put("tess", Person { name: "Tess", offices: [:treasurer] })
   db.people.put("max", Person { name: "Max" })
   db.minutes.put("first", Minute { at: Moment.epoch(), author_id: "ann", text: "spoke." })
+  db.purposes.put("roof", "Roof")
+  db.purposes.put("music", "Music")
   db
 }
 
@@ -56,4 +59,36 @@ test "only a treasurer changes the purposes and the gifts" {
   expect not is_allowed("ann", :admin, db => db.gifts.put("legacy", legacy))
   expect is_allowed("tess", db => db.purposes.put("bells", "Bells"))
   expect not is_allowed(each("ann", "max"), :admin, db => db.purposes.put("bells", "Bells"))
+}
+
+fn proposal_for(purpose: Purpose) -> Purchase {
+  proposal = Proposal { title: "Something", purpose, cost: 5 }
+  Purchase { proposal, proposer_id: "ann", proposed_at: Moment.epoch() }
+}
+
+test "a purpose is never renamed, even if only its capitals change" {
+  renamed = broken_rule(chapel(), "tess", db => db.purposes.put("roof", each("ROOF", "Tower")))
+  expect renamed == "a purpose is never renamed"
+}
+
+test "a purpose stays while a gift or a purchase names it, even one that's withdrawn" {
+  var db = chapel()
+  db.gifts.put("general", SavedGift { details: gift_of("Collections", 5, []) })
+  expect broken_rule(db, "tess", it => it.purposes.remove("roof")) is none
+
+  if each(true, false) {
+    db.gifts.put("concert", SavedGift { details: gift_of("Concert", 5, ["Music", "Roof"]) })
+  } else {
+    db.purchases.put("slates", Purchase { ..proposal_for("Roof"), stage: each(:open, :withdrawn) })
+  }
+
+  expect broken_rule(db, "tess", it => it.purposes.remove("roof"))
+    == "a purpose stays while a gift or a purchase names it"
+}
+
+test "gifts and purchases only name purposes that are on the list" {
+  (purpose, is_listed) = each(("Roof", true), ("ROOF", false), ("Tower", false))
+  gift = SavedGift { details: gift_of("Concert", 5, ["Music", purpose]) }
+  expect is_allowed("tess", db => db.gifts.put("concert", gift)) == is_listed
+  expect is_allowed("ann", db => db.purchases.put("slates", proposal_for(purpose))) == is_listed
 }
