@@ -6,7 +6,18 @@ import ../share/tally { Tally }
 
 pub data Source { gift_id: Text, amount: Amount }
 
+pub spec fn total_pence(sources: [Source]) -> Int { sources.sum(it => it.amount.units) }
+
+pub spec fn pence_from(sources: [Source], gift_id: Str) -> Int {
+  claim result >= 0
+  claim (result > 0) == any source in sources { source.gift_id == gift_id }
+
+  sources.sum(it => if it.gift_id == gift_id { it.amount.units } else { 0 })
+}
+
 pub fn amount_from(sources: [Source], gift_id: Str) -> Pounds {
+  claim result.units == pence_from(sources, gift_id)
+
   sources.filter(it => it.gift_id == gift_id).sum(it => it.amount)
 }
 
@@ -27,11 +38,19 @@ pub data Purchase {
 
 // What its sources have to add up to.
 pub fn Purchase.due(self) -> Pounds {
+  claim if @stage is :approved { result == @proposal.cost }
+  claim if @stage is :paid and @payment is some(bill) { result == bill.amount }
+  claim (result == 0) == (@stage is not :approved and @stage is not :paid)
+
   match @stage {
     :approved => @proposal.cost
     :paid => @payment?.amount else @proposal.cost
     :open | :declined | :withdrawn => 0
   }
+}
+
+pub spec fn Purchase.draws_on(self, gift_id: Str) -> Bool {
+  any source in @sources { source.gift_id == gift_id }
 }
 
 // The purchase with one more person named as benefiting, and without any vote of theirs.
@@ -57,6 +76,14 @@ pub data PurchaseIndexes { stage: store.Index<Text>, gift: store.Index<Text> }
 
 pub PurchaseIndexes is store.Indexes<Text, Purchase> {
   fn add_keys(edit self, _id: Text, purchase: Purchase) {
+    claim every key: Text {
+      @stage.has(key) == ((old @stage).has(key) or key == purchase.stage.name)
+    }
+
+    claim every key: Text {
+      @gift.has(key) == ((old @gift).has(key) or purchase.draws_on(key))
+    }
+
     @stage.add(purchase.stage.name)
     for source in purchase.sources { @gift.add(source.gift_id) }
   }

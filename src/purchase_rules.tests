@@ -144,6 +144,22 @@ test "no gift is used outside its purposes or beyond its amount" {
   )
 }
 
+test "a gift can be used to its last penny, by one purchase that names it twice" {
+  twice = Purchase { ..approved(), sources: from("roof", 25) + from("roof", 35) }
+  for (earlier, fits) in [(paid(40), true), (paid(40.01), false)] {
+    var db = book_with(approved())
+    db.purchases.put("gutters", earlier)
+    expect (broken_rule(db, "bo", it => it.purchases.put("slates", twice)) is none) == fits
+  }
+}
+
+test "a purchase that isn't approved holds no money" {
+  expect objection("ann", none, Purchase { ..proposed(), sources: from("roof", 60) })
+    .contains("add up")
+  expect objection("tess", approved(), Purchase { ..approved(), stage: :withdrawn })
+    .contains("add up")
+}
+
 test "a gift can't be changed under a purchase that draws on it" {
   changed = SavedGift {
     details: each(gift_of("Less", 59.99, ["Roof"]), gift_of("Other", 100, ["Music"])),

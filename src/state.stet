@@ -12,7 +12,8 @@ import ../share/scope { Purpose }
 import ../share/tally { Verdict }
 import ../share/wording { Note }
 import ./minute { Minute, MinuteIndexes }
-import ./purchase { amount_from, Purchase, PurchaseIndexes }
+import ./money_rules
+import ./purchase { Purchase, PurchaseIndexes }
 import ./purchase_rules
 import ./roles { Role }
 
@@ -147,13 +148,6 @@ pub fn State.verdict(self, purchase: Purchase) -> Verdict {
   purchase.tally(voters).verdict()
 }
 
-fn State.respects_gift(self, id: Str) -> Bool {
-  users = @purchases.all_with_key(it => it.gift, id).values()
-  gift = @gifts.get(id)?.details else return users.is_empty()
-  users.all(it => gift.scope.allows(it.proposal.purpose))
-    and users.sum(it => amount_from(it.sources, id)) <= gift.amount
-}
-
 pub State is saved_state.Stored {
   keeps_members = true
   keeps_jobs = true
@@ -224,18 +218,6 @@ pub State is saved_state.Stored {
     )
     proved require kept_listed
 
-    covered = after.purchases.all_changes(before.purchases, (_, _, now) => {
-      now is not some(purchase) or purchase.sources.sum(it => it.amount) == purchase.due()
-    })
-
-    checks.guard_rule("a purchase's sources add up to what it costs", covered)
-
-    // A gift can be wronged by a change to it, or to a purchase that draws on it.
-    respected = after.gifts.all_changes(before.gifts, (id, _, _) => after.respects_gift(id))
-      and after.purchases.all_changes(before.purchases, (_, _, now) => {
-        now is not some(purchase) or purchase.sources.all(it => after.respects_gift(it.gift_id))
-      })
-
-    checks.guard_rule("no gift is used outside its purposes or beyond its amount", respected)
+    money_rules.check(before, after, edit checks)
   }
 }
