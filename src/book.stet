@@ -5,8 +5,10 @@ import ../share/proposal { Proposal }
 import ../share/scope { Purpose, Scope }
 import ./funding/arrangement { Fund, Need }
 import ./funding/search
-import ./purchase { amount_from, Source }
+import ./money_rules { given, spent }
+import ./purchase { amount_from, pence_from, Source }
 import ./state { State }
+import ./sums
 
 // A gift, less the bills that it has paid.
 pub data Pot { gift_id: Text, title: Text, scope: Scope, left: Pounds }
@@ -32,32 +34,123 @@ pub fn open_proposals(db: State) -> List<Commitment> {
 
 // Pots are in the order that they're used, and commitments in the order that they were approved.
 // `tight` is the purposes that ran out of money when it was last rearranged.
-pub data Book { pots: List<Pot>, commitments: List<Commitment>, tight: List<Purpose> = [] }
+pub type Book {
+  pub readonly pots: List<Pot>,
+  pub readonly commitments: List<Commitment>,
+  pub readonly tight: List<Purpose> = [],
+}
+  claim @pots.all_distinct(pot => pot.gift_id)
+
+// Each gift that has anything left is a pot, with its own purposes, and there are no others.
+pub spec fn are_pots_of(db: State, pots: [Pot]) -> Bool {
+  (every pot in pots {
+    db.gifts.row(pot.gift_id)?.details.scope == pot.scope
+      and pot.left.units == given(db, pot.gift_id) - spent(db, pot.gift_id)
+  })
+    and every id: Text {
+      db.gifts.row(id) is none
+        or given(db, id) == spent(db, id)
+        or any pot in pots { pot.gift_id == id }
+    }
+}
+
+// Each approved purchase is there once, as it was approved, and there are no others.
+pub spec fn are_commitments_of(db: State, commitments: [Commitment]) -> Bool {
+  commitments.all_distinct(it => it.purchase_id)
+    and (every it in commitments {
+      db.purchases.row(it.purchase_id) is some(saved)
+        and saved.stage is :approved
+        and saved.proposal.purpose == it.purpose
+        and saved.proposal.cost == it.cost
+    })
+    and every id: Text {
+      db.purchases.row(id)?.stage != :approved or any it in commitments { it.purchase_id == id }
+    }
+}
 
 pub fn Book.of(db: State) -> Book {
-  var spent = Map<Text, Pounds>()
-  for _, bill in db.purchases_at(:paid) {
-    for source in bill.sources { spent.get_or_insert(source.gift_id, 0) += source.amount }
+  claim are_pots_of(db, result.pots) and are_commitments_of(db, result.commitments)
+
+  Book { pots: pots_of(db), commitments: commitments_of(db) }
+}
+
+fn pots_of(db: State) -> List<Pot> {
+  claim are_pots_of(db, result) and result.all_distinct(pot => pot.gift_id)
+
+  paid_out = spent_from_each(db)
+  var gifts = db.gifts.all().to_list()
+  gifts.sort_by(((_, it)) => (it.details.scope.breadth(), it.details.received_on))
+  prove gifts.all_distinct(it => it.0)
+  prove every (id, it) in gifts { identical(db.gifts.row(id), some(it)) }
+  prove every id: Text {
+    db.gifts.row(id) is none or any it in gifts { it.0 == id }
   }
 
-  var gifts = db.gifts.all().map(row => (row.key(), row.value().details))
-  gifts.sort_by(((_, gift)) => (gift.scope.breadth(), gift.received_on))
-  pots = gifts.map(((id, gift)) => Pot {
+  pots = gifts.map(((id, it)) => Pot {
     gift_id: id,
-    title: gift.title,
-    scope: gift.scope,
-    left: gift.amount - (spent.get(id) else 0),
+    title: it.details.title,
+    scope: it.details.scope,
+    left: it.details.amount - (paid_out.get(id) else 0),
   })
+
+  prove pots.all_distinct(it => it.gift_id)
+  prove every pot in pots { db.gifts.row(pot.gift_id)?.details.scope == pot.scope }
+  prove every pot in pots {
+    pot.left.units == given(db, pot.gift_id) - spent(db, pot.gift_id)
+  }
+
+  prove every id: Text {
+    db.gifts.row(id) is none or any it in pots { it.gift_id == id }
+  }
+
+  pots.filter(pot => pot.left != 0)
+}
+
+// By gift id.
+fn spent_from_each(db: State) -> Map<Text, Pounds> {
+  claim every id: Text { (result.get(id) else 0).units == spent(db, id) }
+
+  bills = db.purchases_at(:paid).map((id, bill) => (id, bill))
+  var totals = Map<Text, Pounds>()
+  for done, (_, bill) in bills {
+    invariant every id: Text {
+      (totals.get(id) else 0).units == bills[..done].sum(it => pence_from(it.1.sources, id))
+    }
+
+    for at, source in bill.sources {
+      invariant every id: Text {
+        (totals.get(id) else 0).units
+          == bills[..done].sum(it => pence_from(it.1.sources, id))
+            + pence_from(bill.sources[..at], id)
+      }
+
+      totals.get_or_insert(source.gift_id, 0) += source.amount
+    }
+  }
+
+  prove every id: Text {
+    bills.sum(it => pence_from(it.1.sources, id)) == spent(db, id)
+  } by {
+    sums.equal(
+      bills,
+      it => it.0,
+      it => pence_from(it.1.sources, id),
+      db.purchases.entries(),
+      it => it.0,
+      it => if it.1.stage is :paid { pence_from(it.1.sources, id) } else { 0 },
+    )
+  }
+
+  totals
+}
+
+fn commitments_of(db: State) -> List<Commitment> {
+  claim are_commitments_of(db, result)
+  claim every it in result { db.purchases.row(it.purchase_id)?.sources == it.sources }
 
   var unpaid = db.purchases_at(:approved).map((id, purchase) => (id, purchase))
   unpaid.sort_by(((_, purchase)) => purchase.decision?.at else purchase.proposed_at)
-  Book {
-    pots: pots.filter(pot => pot.left != 0),
-    commitments: unpaid.map(((id, it)) => Commitment {
-      ..Commitment(id, it.proposal),
-      sources: it.sources,
-    }),
-  }
+  unpaid.map(((id, it)) => Commitment { ..Commitment(id, it.proposal), sources: it.sources })
 }
 
 // Works out every commitment's sources afresh. If they can't all be covered, the later ones go

@@ -14,6 +14,12 @@ pub spec fn drawn(db: State, gift_id: Text) -> Int {
   db.purchases.entries().sum(((_, purchase)) => pence_from(purchase.sources, gift_id))
 }
 
+// The part of that which is fixed for good.
+pub spec fn spent(db: State, gift_id: Text) -> Int {
+  db.purchases.entries()
+    .sum(((_, it)) => if it.stage is :paid { pence_from(it.sources, gift_id) } else { 0 })
+}
+
 pub spec fn may_pay_for(db: State, gift_id: Text, purpose: Text) -> Bool {
   db.gifts.row(gift_id) is some(gift) and gift.details.scope.allows(purpose)
 }

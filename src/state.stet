@@ -78,6 +78,13 @@ pub fn State.purposes_in_use(self) -> Set<Purpose> {
 
 // By id, in the order that they were proposed.
 pub fn State.purchases_at(self, stage: Stage) -> Map<Text, Purchase> {
+  claim every id: Text {
+    identical(
+      result.get(id),
+      if @purchases.row(id)?.stage == stage { @purchases.row(id) } else { none },
+    )
+  }
+
   @purchases.all_with_key(it => it.stage, stage.name).to_map()
 }
 
