@@ -1,12 +1,14 @@
 // The money that's still in play: what's left of each gift, and the approved purchases that are yet
 // to be paid. It's a plain value, so it can answer "what if?" without saving anything.
+part proofs/book
+
 import ../share/money { Pounds }
 import ../share/proposal { Proposal }
 import ../share/scope { Purpose, Scope }
 import ./funding/arrangement { Fund, Need }
 import ./funding/search
 import ./money_rules { given, spent }
-import ./purchase { amount_from, pence_from, Source }
+import ./purchase { amount_from, pence_from, Source, total_pence }
 import ./state { State }
 import ./sums
 
@@ -25,7 +27,11 @@ pub fn Commitment.new(purchase_id: Str, proposal: Proposal) -> Commitment {
   Commitment { purchase_id, title: proposal.title, purpose: proposal.purpose, cost: proposal.cost }
 }
 
-pub fn Commitment.shortfall(self) -> Pounds { @cost - @sources.sum(it => it.amount) }
+pub fn Commitment.shortfall(self) -> Pounds {
+  claim result.units == @cost.units - total_pence(@sources)
+
+  @cost - @sources.sum(it => it.amount)
+}
 
 // What each open proposal would commit the chapel to.
 pub fn open_proposals(db: State) -> List<Commitment> {
@@ -153,22 +159,102 @@ fn commitments_of(db: State) -> List<Commitment> {
   unpaid.map(((id, it)) => Commitment { ..Commitment(id, it.proposal), sources: it.sources })
 }
 
+// A plan is the same commitments in the same order, with any sources at all.
+pub spec fn is_plan_for(commitments: [Commitment], plan: [Commitment]) -> Bool {
+  plan.size == commitments.size and every n, it in commitments {
+    plan[n].purchase_id == it.purchase_id
+      and plan[n].purpose == it.purpose
+      and plan[n].cost == it.cost
+  }
+}
+
+// No pot is used outside its purposes or beyond what's left of it, and nothing is overpaid.
+pub spec fn is_within(pots: [Pot], plan: [Commitment]) -> Bool {
+  (every it in plan { total_pence(it.sources) <= it.cost.units and suits(pots, it) })
+    and every pot in pots { set_aside(plan, pot.gift_id) <= pot.left.units }
+}
+
+pub spec fn suits(pots: [Pot], it: Commitment) -> Bool {
+  every source in it.sources {
+    any pot in pots {
+      pot.gift_id == source.gift_id and pot.scope.allows(it.purpose)
+    }
+  }
+}
+
+pub spec fn set_aside(plan: [Commitment], gift_id: Text) -> Int {
+  plan.sum(it => pence_from(it.sources, gift_id))
+}
+
+pub spec fn pence_short(plan: [Commitment]) -> Int {
+  plan.sum(it => it.cost.units - total_pence(it.sources))
+}
+
+// How much more these purposes ask for than all the pots that could pay for them hold.
+pub spec fn overrun(pots: [Pot], commitments: [Commitment], purposes: [Purpose]) -> Int {
+  commitments.sum(it => if purposes.has(it.purpose) { it.cost.units } else { 0 })
+    - pots.sum(pot => if purposes.any(it => pot.scope.allows(it)) { pot.left.units } else { 0 })
+}
+
+// `book` has these pots, and a plan for these commitments that no other betters by a penny.
+pub spec fn is_best_for(pots: [Pot], commitments: [Commitment], book: Book) -> Bool {
+  identical(book.pots, pots)
+    and is_plan_for(commitments, book.commitments)
+    and is_within(pots, book.commitments)
+    and pence_short(book.commitments) == overrun(pots, commitments, book.tight)
+    and every other: List<Commitment> {
+      if is_plan_for(commitments, other) and is_within(pots, other) {
+        pence_short(book.commitments) <= pence_short(other)
+      }
+    }
+}
+
 // Works out every commitment's sources afresh. If they can't all be covered, the later ones go
 // short.
 pub fn Book.rearranged(self) -> Book {
-  found = search.arrange(
-    @pots.map(pot => Fund { pence: pot.left.units, scope: pot.scope }),
-    @commitments.map(it => Need { pence: it.cost.units, purpose: it.purpose }),
-  )
+  claim is_best_for(@pots, @commitments, result)
 
-  var book = Book { ..self, tight: found.tight }
-  for n, row in found.shares { book.commitments[n].sources = @sources_for(row) }
-  book
+  funds = @pots.map(pot => Fund { pence: pot.left.units, scope: pot.scope })
+  needs = @commitments.map(it => Need { pence: it.cost.units, purpose: it.purpose })
+  found = search.arrange(funds, needs)
+  var plan = List<Commitment>()
+  for n, it in @commitments {
+    invariant is_plan_for(@commitments[..n], plan)
+    invariant every done, made in plan { is_row_of(@pots, made.sources, found.shares[done]) }
+
+    plan.push(Commitment { ..it, sources: @sources_for(found.shares[n]) })
+  }
+
+  proof reads_back(@pots, plan, funds, needs, found.shares)
+  proof ceiling_is_overrun(@pots, @commitments, funds, needs, found.tight)
+  prove plan.sum(it => it.cost.units) == @commitments.sum(it => it.cost.units)
+  prove pence_short(plan) == overrun(@pots, @commitments, found.tight)
+  prove every other: List<Commitment> {
+    if is_plan_for(@commitments, other) and is_within(@pots, other) {
+      pence_short(plan) <= pence_short(other)
+    }
+  } by {
+    overrun_is_short(@pots, @commitments, other, found.tight)
+  }
+
+  Book { pots: @pots, commitments: plan, tight: found.tight }
 }
 
 fn Book.sources_for(self, shares: [Int]) -> List<Source> {
+  proved require shares.size == @pots.size and every pence in shares { pence >= 0 }
+  claim is_row_of(@pots, result, shares)
+
   var sources = List<Source>()
   for f, pence in shares {
+    invariant total_pence(sources) == shares[..f].sum()
+    invariant every at, pot in @pots {
+      pence_from(sources, pot.gift_id) == if at < f { shares[at] } else { 0 }
+    }
+
+    invariant every source in sources {
+      any pot in @pots { pot.gift_id == source.gift_id }
+    }
+
     if pence > 0 {
       sources.push(Source { gift_id: @pots[f].gift_id, amount: Pounds.units(pence) })
     }
@@ -190,7 +276,11 @@ pub fn Book.paying(self, purchase_id: Str, used: [Source]) -> Book {
 
 pub fn Book.newest(self) -> Commitment { @commitments.last() else panic("one has been added") }
 
-pub fn Book.shortfall(self) -> Pounds { @commitments.sum(it => it.shortfall()) }
+pub fn Book.shortfall(self) -> Pounds {
+  claim result.units == pence_short(@commitments)
+
+  @commitments.sum(it => it.shortfall())
+}
 
 // The most that one more purchase for this purpose could cost.
 pub fn Book.available_for(self, purpose: Purpose) -> Pounds {

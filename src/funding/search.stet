@@ -1,7 +1,7 @@
 // Finds which funds pay for which needs. It's the augmenting-path method for a maximum flow: when a
 // need's own funds run out, other needs are moved to make room for it.
 import ../../share/scope { Purpose }
-import ./arrangement { covers, Fund, is_allowed, is_best, Need, Shares, total }
+import ./arrangement { ceiling, covers, Fund, is_allowed, is_best, Need, Shares, total }
 
 // `tight` is the purposes whose funds ran out, which explains any need that's left short.
 pub data Arrangement { shares: Shares, tight: List<Purpose> }
@@ -10,6 +10,9 @@ pub data Arrangement { shares: Shares, tight: List<Purpose> }
 // move for that, and of those the earliest.
 pub fn arrange(funds: [Fund], needs: [Need]) -> Arrangement {
   claim is_allowed(funds, needs, result.shares)
+
+  // It pays all that the purposes which ran out allow, so those explain any shortfall exactly.
+  claim total(result.shares) == ceiling(funds, needs, result.tight)
 
   // No other way of using the funds pays a penny more.
   claim every other: Shares {

@@ -1,0 +1,123 @@
+// Lemmas for book.stet. They go between the book's sources and the search's table of shares.
+part of book
+
+// These are the search's funds and needs for these pots and commitments.
+spec fn stand_for(funds: [Fund], needs: [Need], pots: [Pot], plan: [Commitment]) -> Bool {
+  funds.size == pots.size
+    and needs.size == plan.size
+    and (every f, pot in pots {
+      funds[f].pence == pot.left.units and identical(funds[f].scope, pot.scope)
+    })
+    and every n, it in plan {
+      needs[n].pence == it.cost.units and needs[n].purpose == it.purpose
+    }
+}
+
+// These sources take just what this row of shares does.
+spec fn is_row_of(pots: [Pot], sources: [Source], row: [Int]) -> Bool {
+  row.size == pots.size
+    and total_pence(sources) == row.sum()
+    and (every f, pot in pots { pence_from(sources, pot.gift_id) == row[f] })
+    and every source in sources {
+      any pot in pots { pot.gift_id == source.gift_id }
+    }
+}
+
+proof fn reads_back(
+  pots: [Pot],
+  plan: [Commitment],
+  funds: [Fund],
+  needs: [Need],
+  shares: [List<Int>],
+) {
+  require stand_for(funds, needs, pots, plan), arrangement.is_allowed(funds, needs, shares)
+  require every n, it in plan { is_row_of(pots, it.sources, shares[n]) }
+  claim is_within(pots, plan)
+  claim pence_short(plan) == plan.sum(it => it.cost.units) - arrangement.total(shares)
+
+  prove every it in plan { total_pence(it.sources) <= it.cost.units }
+  prove every it in plan {
+    every pot in pots {
+      pence_from(it.sources, pot.gift_id) == 0 or pot.scope.allows(it.purpose)
+    }
+  }
+
+  prove every it in plan { suits(pots, it) }
+  prove every f, pot in pots {
+    set_aside(plan, pot.gift_id) == shares.sum(row => row.get(f) else 0)
+  }
+
+  prove plan.sum(it => total_pence(it.sources)) == arrangement.total(shares)
+}
+
+proof fn ceiling_is_overrun(
+  pots: [Pot],
+  plan: [Commitment],
+  funds: [Fund],
+  needs: [Need],
+  tight: [Purpose],
+) {
+  require stand_for(funds, needs, pots, plan)
+  claim plan.sum(it => it.cost.units) - arrangement.ceiling(funds, needs, tight)
+    == overrun(pots, plan, tight)
+}
+
+// Whatever the plan, it's short by at least what any set of purposes overruns.
+pub proof fn overrun_is_short(
+  pots: [Pot],
+  commitments: [Commitment],
+  plan: [Commitment],
+  purposes: [Purpose],
+) {
+  require is_plan_for(commitments, plan), is_within(pots, plan)
+  claim overrun(pots, commitments, purposes) <= pence_short(plan)
+
+  prove commitments.sum(it => if purposes.has(it.purpose) { it.cost.units } else { 0 })
+    == plan.sum(it => if purposes.has(it.purpose) { it.cost.units } else { 0 })
+
+  // Add up what's taken from the pots that serve them, first by commitment and then by pot.
+  spec serving = pots.filter(pot => purposes.any(it => pot.scope.allows(it)))
+  sum_by_rows_or_columns(
+    plan,
+    serving,
+    (it, pot) => pence_from(it.sources, pot.gift_id),
+    it => taken_from(serving, it.sources),
+    pot => set_aside(plan, pot.gift_id),
+  )
+  prove serving.sum(pot => set_aside(plan, pot.gift_id)) <= serving.sum(pot => pot.left.units)
+  prove every it in plan {
+    (if purposes.has(it.purpose) { it.cost.units } else { 0 })
+      <= taken_from(serving, it.sources) + it.cost.units - total_pence(it.sources)
+  } by {
+    if purposes.has(it.purpose) { all_taken_from(serving, it.sources) }
+  }
+
+  prove plan.sum(it => if purposes.has(it.purpose) { it.cost.units } else { 0 })
+    <= plan.sum(it => taken_from(serving, it.sources)) + pence_short(plan)
+}
+
+spec fn taken_from(pots: [Pot], sources: [Source]) -> Int {
+  claim result >= 0
+
+  pots.sum(pot => pence_from(sources, pot.gift_id))
+}
+
+proof fn all_taken_from(pots: [Pot], sources: [Source]) {
+  require every source in sources {
+    any pot in pots { pot.gift_id == source.gift_id }
+  }
+
+  claim total_pence(sources) <= taken_from(pots, sources)
+
+  sum_by_rows_or_columns(
+    sources,
+    pots,
+    (source, pot) => if source.gift_id == pot.gift_id { source.amount.units } else { 0 },
+    source => pots.sum(pot => if source.gift_id == pot.gift_id { source.amount.units } else { 0 }),
+    pot => pence_from(sources, pot.gift_id),
+  )
+  prove every source in sources {
+    source.amount.units
+      <= pots.sum(pot => if source.gift_id == pot.gift_id { source.amount.units } else { 0 })
+  }
+}
