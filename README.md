@@ -21,7 +21,7 @@ Also proved: only a treasurer can open a note of who gave a gift.
 
 **Checked on every call,** so that a bug would give an error and save nothing:
 - No gift is used outside its purposes or beyond its amount, and the sources of an approved or paid purchase add up to the penny. The store checks this before it saves any change.
-- A purchase is called unaffordable only if no rearrangement covers it. The search (src/funding/) checks its own answer, and it's proved that if an answer passes, no other use of the same gifts pays a penny more. That the search always finds such an answer is only tested. So is giving it the right gifts and purchases, and reading its answer back, for which generated histories are compared with a plain model.
+- A purchase is called unaffordable only if no rearrangement covers it. The search (src/funding/) checks its own answer, and it's proved that if an answer passes, a trustee is told that a purchase is short just when no rearrangement of the saved gifts and purchases covers it. That the search always finds such an answer is only tested.
 
 **Only tested:** that whatever is allowed gets saved, that general funds are used last, every figure and sentence on the screens, the statement, the dates, and who may read the book. The tests also cover stale screens, racing votes, lost replies and a restart. test/twenty_years.py runs 1,200 gifts and 645 purchases through the built server.
 

@@ -24,6 +24,8 @@ pub data Commitment {
 }
 
 pub fn Commitment.new(purchase_id: Str, proposal: Proposal) -> Commitment {
+  claim result.purpose == proposal.purpose and result.cost == proposal.cost
+
   Commitment { purchase_id, title: proposal.title, purpose: proposal.purpose, cost: proposal.cost }
 }
 
@@ -263,9 +265,38 @@ fn Book.sources_for(self, shares: [Int]) -> List<Source> {
   sources
 }
 
+// Whether some rearrangement of the unpaid purchases covers them all, and this one too.
+pub spec fn Book.can_afford(self, wanted: Commitment) -> Bool {
+  any plan: List<Commitment> {
+    is_plan_for(@commitments + [wanted], plan) and covers(@pots, plan)
+  }
+}
+
+pub spec fn covers(pots: [Pot], plan: [Commitment]) -> Bool {
+  is_within(pots, plan) and every it in plan { total_pence(it.sources) == it.cost.units }
+}
+
 // The book as it would be if this were approved. It's the last of the commitments.
 pub fn Book.adding(self, wanted: Commitment) -> Book {
-  Book { ..self, commitments: @commitments + [wanted] }.rearranged()
+  claim is_best_for(@pots, @commitments + [wanted], result)
+  claim pence_short(result.commitments) >= 0
+  claim (pence_short(result.commitments) == 0) == @can_afford(wanted)
+
+  after = Book { ..self, commitments: @commitments + [wanted] }.rearranged()
+  prove every plan: List<Commitment> {
+    if is_within(@pots, plan) {
+      pence_short(plan) >= 0 and (pence_short(plan) == 0) == covers(@pots, plan)
+    }
+  }
+
+  after
+}
+
+// How much more money this would need, after any rearranging.
+pub fn Book.short_by(self, wanted: Commitment) -> Pounds {
+  claim result >= 0 and (result == 0) == @can_afford(wanted)
+
+  @adding(wanted).shortfall()
 }
 
 // The book as it would be if this commitment were paid from these sources.
@@ -284,9 +315,36 @@ pub fn Book.shortfall(self) -> Pounds {
 
 // The most that one more purchase for this purpose could cost.
 pub fn Book.available_for(self, purpose: Purpose) -> Pounds {
+  // Whatever `adding` would make of a purchase, it's covered just if it costs no more than this.
+  claim every wanted: Commitment {
+    every after: Book {
+      if covers(@pots, @commitments)
+          and wanted.purpose == purpose
+          and wanted.cost > 0
+          and is_best_for(@pots, @commitments + [wanted], after) {
+        (pence_short(after.commitments) == 0) == (wanted.cost <= result)
+      }
+    }
+  }
+
   everything = @pots.sum(pot => pot.left)
-  everything
-    - @adding(Commitment { purchase_id: "", title: "", purpose, cost: everything }).shortfall()
+  greedy = Commitment { purchase_id: "", title: "", purpose, cost: everything }
+  drained = @adding(greedy)
+  most = everything - drained.shortfall()
+  prove every wanted: Commitment {
+    every after: Book {
+      if covers(@pots, @commitments)
+          and wanted.purpose == purpose
+          and wanted.cost > 0
+          and is_best_for(@pots, @commitments + [wanted], after) {
+        (pence_short(after.commitments) == 0) == (wanted.cost <= most)
+      }
+    }
+  } by {
+    fits_what_is_left(self, greedy, drained, wanted, after)
+  }
+
+  most
 }
 
 pub fn Book.title_of(self, gift_id: Str) -> Text {

@@ -1,10 +1,14 @@
 // What approving a purchase would do, as it's explained to the trustees before they vote.
 import ../share/money { Pounds }
-import ./book { Book, Commitment }
+import ./book {
+  Book, Commitment, covers, is_plan_for, is_within, overrun, overrun_is_short, pence_short,
+}
 import ./purchase { amount_from, Source }
 
 // An amount that belongs to a gift or a purchase, which `id` names.
 pub data Line { key id: Text, title: Text, amount: Pounds }
+
+spec fn total(lines: [Line]) -> Int { lines.sum(it => it.amount.units) }
 
 // An unpaid purchase would take less from some gifts, and as much more from others.
 pub data Move { key purchase_id: Text, title: Text, from: List<Line>, to: List<Line> }
@@ -19,7 +23,33 @@ pub data Cover { sources: List<Line>, moves: List<Move>, squeezed: List<Line> = 
 pub type Forecast = covered(Cover) | short(Shortage)
 
 pub fn forecast(book: Book, wanted: Commitment, proposals: [Commitment] = []) -> Forecast {
+  claim (result is :covered(_)) == book.can_afford(wanted)
+
+  // The gifts that are shown may pay for it, and add up to its cost.
+  claim if result is :covered(cover) {
+    total(cover.sources) == wanted.cost.units and every line in cover.sources {
+      any pot in book.pots { pot.gift_id == line.id and pot.scope.allows(wanted.purpose) }
+    }
+  }
+
+  // No rearrangement would be less short, and the figures that explain it add up.
+  claim if result is :short(why) {
+    every plan: List<Commitment> {
+      if is_plan_for(book.commitments + [wanted], plan) and is_within(book.pots, plan) {
+        0 < why.short_by.units <= pence_short(plan)
+      }
+    }
+  }
+
+  claim if result is :short(why) and covers(book.pots, book.commitments) {
+    why.short_by.units == wanted.cost.units + total(why.rivals) - total(why.gifts)
+  }
+
   after = book.adding(wanted)
+  proof if covers(book.pots, book.commitments) {
+    overrun_is_short(book.pots, book.commitments, book.commitments, after.tight)
+  }
+
   if after.shortfall() > 0 { return :short(shortage(book, after)) }
   sources = after.newest().sources.map(it => gift_line(book, it.gift_id, it.amount))
   others = proposals.filter(it => it.purchase_id != wanted.purchase_id)
@@ -28,10 +58,15 @@ pub fn forecast(book: Book, wanted: Commitment, proposals: [Commitment] = []) ->
 
 // The proposals that can be afforded in one book but not in the next, each with its shortfall.
 pub fn squeezed(before: Book, after: Book, proposals: [Commitment]) -> List<Line> {
+  claim result.map(it => it.id)
+    == proposals
+      .filter(it => before.can_afford(it) and not after.can_afford(it))
+      .map(it => it.purchase_id)
+
   var lines = List<Line>()
   for proposal in proposals {
-    short_by = after.adding(proposal).shortfall()
-    if short_by > 0 and before.adding(proposal).shortfall() == 0 {
+    short_by = after.short_by(proposal)
+    if short_by > 0 and before.short_by(proposal) == 0 {
       lines.push(Line { id: proposal.purchase_id, title: proposal.title, amount: short_by })
     }
   }
@@ -40,6 +75,10 @@ pub fn squeezed(before: Book, after: Book, proposals: [Commitment]) -> List<Line
 }
 
 fn shortage(book: Book, after: Book) -> Shortage {
+  claim result.short_by.units == pence_short(after.commitments)
+  claim total(result.rivals) - total(result.gifts)
+    == overrun(book.pots, book.commitments, after.tight)
+
   gifts = book.pots.filter(pot => after.tight.any(purpose => pot.scope.allows(purpose)))
   rivals = book.commitments.filter(it => after.tight.has(it.purpose))
   Shortage {

@@ -53,11 +53,15 @@ export query get(user: User, db: State) -> Overview {
 }
 
 fn open_votes(db: State, book: Book, viewer_id: Str) -> List<OpenVote> {
+  claim every vote in result {
+    (vote.short_by == 0) == book.can_afford(Commitment(vote.id, vote.proposal))
+  }
+
   db.purchases_at(:open).map((id, purchase) => OpenVote {
     id,
     proposal: purchase.proposal,
     tally: purchase.tally(db.voters(purchase)),
-    short_by: book.adding(Commitment(id, purchase.proposal)).shortfall(),
+    short_by: book.short_by(Commitment(id, purchase.proposal)),
     awaits_you: db.may_vote(viewer_id, purchase) and not purchase.votes.has(viewer_id),
   })
 }

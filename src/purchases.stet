@@ -32,6 +32,9 @@ export query list(_: User, db: State) -> List<PurchaseRow> {
 }
 
 fn summary(book: Book, id: Str, purchase: Purchase) -> PurchaseRow {
+  claim (result.short_by > 0)
+    == (purchase.stage is :open and not book.can_afford(Commitment(id, purchase.proposal)))
+
   proposal = purchase.proposal
   PurchaseRow {
     id,
@@ -40,11 +43,7 @@ fn summary(book: Book, id: Str, purchase: Purchase) -> PurchaseRow {
     proposed_on: calendar.date_at(purchase.proposed_at),
     stage: purchase.stage,
     amount: purchase.payment?.amount else proposal.cost,
-    short_by: if purchase.stage is :open {
-      book.adding(Commitment(id, proposal)).shortfall()
-    } else {
-      0
-    },
+    short_by: if purchase.stage is :open { book.short_by(Commitment(id, proposal)) } else { 0 },
   }
 }
 
@@ -64,6 +63,11 @@ pub data PurchasePage {
 }
 
 export query one(user: User, db: State, id: Text) -> PurchasePage {
+  claim if succeeds and result.stage is :open {
+    (result.forecast is some(:covered(_)))
+      == Book.of(db).can_afford(Commitment(id, result.proposal))
+  }
+
   purchase = access.purchase(db, id)
   PurchasePage {
     id,

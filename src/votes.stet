@@ -38,7 +38,7 @@ export mutation confirm(user: User, edit db: State, edit tx: Tx, seen: Seen<Moti
     fail calls.invalid("The vote has changed, and isn't decided yet.")
   }
 
-  short_by = Book.of(db).adding(Commitment(id, purchase.proposal)).shortfall()
+  short_by = Book.of(db).short_by(Commitment(id, purchase.proposal))
   if verdict is :carried and short_by > 0 {
     fail calls.invalid("It can't be approved while it's {pounds(short_by)} short.")
   }

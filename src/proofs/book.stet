@@ -121,3 +121,33 @@ proof fn all_taken_from(pots: [Pot], sources: [Source]) {
       <= pots.sum(pot => if source.gift_id == pot.gift_id { source.amount.units } else { 0 })
   }
 }
+
+// Asking for everything shows what any purchase for the same purpose could have.
+proof fn fits_what_is_left(
+  book: Book,
+  greedy: Commitment,
+  drained: Book,
+  wanted: Commitment,
+  after: Book,
+) {
+  require covers(book.pots, book.commitments), wanted.purpose == greedy.purpose, wanted.cost > 0
+  require greedy.cost.units == book.pots.sum(pot => pot.left.units)
+  require is_best_for(book.pots, book.commitments + [greedy], drained)
+  require is_best_for(book.pots, book.commitments + [wanted], after)
+  claim (pence_short(after.commitments) == 0)
+    == (wanted.cost.units <= greedy.cost.units - pence_short(drained.commitments))
+
+  // Each answer is bound by the purposes that ran out in the other.
+  overrun_is_short(book.pots, book.commitments, book.commitments, after.tight)
+  overrun_is_short(book.pots, book.commitments + [greedy], drained.commitments, after.tight)
+  overrun_is_short(book.pots, book.commitments, book.commitments, drained.tight)
+  overrun_is_short(book.pots, book.commitments + [wanted], after.commitments, drained.tight)
+
+  // And nothing can cost more than everything.
+  overrun_is_short(book.pots, book.commitments + [wanted], after.commitments, [wanted.purpose])
+  prove every pot in book.pots { pot.left.units >= 0 }
+  prove overrun(book.pots, book.commitments, [wanted.purpose]) >= -greedy.cost.units
+  prove pence_short(book.commitments) == 0
+    and pence_short(after.commitments) >= 0
+    and pence_short(drained.commitments) >= 0
+}
