@@ -9,7 +9,8 @@ Open the address that it prints, and sign in. Under People, invite the others, a
 NOTES.md has the rules, who may do what, and the questions that the brief left open.
 
 ## How sure each rule is
-**Proved for every change that the server can make** (src/state.stet and src/purchase_rules.stet):
+**Proved for every change that the server can make** (src/state.stet, src/money_rules.stet and src/purchase_rules.stet):
+- No gift is used outside its purposes or beyond its amount, and the sources of an approved or paid purchase add up to the penny. The store also checks this before it saves any change.
 - A paid bill never changes, and nor do its sources. Only a treasurer pays one, after its approval, and for no more than was approved.
 - Only a trustee who isn't named as benefiting casts a vote, and only in their own name. A name is never taken off, and amending a proposal clears its votes.
 - A purchase is approved only if at least two different trustees are in favour, and they're more than half of those who may vote. Each person is counted once, and only while they may vote.
@@ -20,7 +21,6 @@ NOTES.md has the rules, who may do what, and the questions that the brief left o
 Also proved: only a treasurer can open a note of who gave a gift.
 
 **Checked on every call,** so that a bug would give an error and save nothing:
-- No gift is used outside its purposes or beyond its amount, and the sources of an approved or paid purchase add up to the penny. The store checks this before it saves any change.
 - A purchase is called unaffordable only if no rearrangement covers it. The search (src/funding/) checks its own answer, and it's proved that if an answer passes, a trustee is told that a purchase is short just when no rearrangement of the saved gifts and purchases covers it. That the search always finds such an answer is only tested.
 
 **Only tested:** that whatever is allowed gets saved, that general funds are used last, every figure and sentence on the screens, the statement, the dates, and who may read the book. The tests also cover stale screens, racing votes, lost replies and a restart. test/twenty_years.py runs 1,200 gifts and 645 purchases through the built server.

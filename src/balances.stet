@@ -3,8 +3,10 @@ import time
 import ../share/gift { Balance }
 import ../share/money { Pounds }
 import ../share/proposal { Stage }
-import ./purchase { amount_from }
+import ./money_rules
+import ./purchase { amount_from, pence_from }
 import ./state { State }
+import ./sums
 
 // By gift id.
 pub fn of_each_gift(db: State) -> Map<Text, Balance> {
@@ -37,8 +39,24 @@ pub data Use {
   amount: Pounds,
 }
 
+pub spec fn is_use(db: State, gift_id: Str, it: Use) -> Bool {
+  db.purchases.row(it.purchase_id) is some(purchase)
+    and purchase.draws_on(gift_id)
+    and it.stage == purchase.stage
+    and it.purpose == purchase.proposal.purpose
+    and it.amount.units == pence_from(purchase.sources, gift_id)
+}
+
 // The paid ones come first, in the order that they were paid.
 pub fn uses_of(db: State, gift_id: Str) -> List<Use> {
+  claim result.all_distinct(it => it.purchase_id)
+  claim every it in result { is_use(db, gift_id, it) }
+  claim every id: Text {
+    if db.purchases.row(id) is some(purchase) and purchase.draws_on(gift_id) {
+      any it in result { it.purchase_id == id }
+    }
+  }
+
   uses = db.purchases.all_with_key(it => it.gift, gift_id).to_map().map((id, purchase) => Use {
     purchase_id: id,
     title: purchase.proposal.title,
@@ -49,6 +67,28 @@ pub fn uses_of(db: State, gift_id: Str) -> List<Use> {
   })
 
   uses.sorted_by(it => (it.paid_on is none, it.paid_on.map(day => "{day}") else ""))
+}
+
+// The uses that are fixed for good.
+pub fn bills_of(db: State, gift_id: Str) -> List<Use> {
+  claim result.sum(it => it.amount.units) == money_rules.spent(db, gift_id)
+  claim every it in result { it.stage is :paid and is_use(db, gift_id, it) }
+  claim every id: Text {
+    if db.purchases.row(id) is some(bill) and bill.stage is :paid and bill.draws_on(gift_id) {
+      any it in result { it.purchase_id == id }
+    }
+  }
+
+  bills = uses_of(db, gift_id).filter(it => it.stage is :paid)
+  proof sums.equal(
+    bills,
+    it => it.purchase_id,
+    it => it.amount.units,
+    db.purchases.entries(),
+    it => it.0,
+    it => if it.1.stage is :paid { pence_from(it.1.sources, gift_id) } else { 0 },
+  )
+  bills
 }
 
 pub fn of_gift(given: Pounds, uses: [Use]) -> Balance {

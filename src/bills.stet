@@ -8,7 +8,8 @@ import ./book { Book, open_proposals }
 import ./calendar
 import ./forecast { Line }
 import ./minutes
-import ./purchase { Purchase, Source }
+import ./money_rules { is_sound }
+import ./purchase { pence_from, Purchase, Source, total_pence }
 import ./sources
 import ./state { State }
 
@@ -29,6 +30,8 @@ export query preview(user: User, db: State, id: Text, amount: Amount) -> Outlook
 }
 
 export mutation pay(user: User, edit db: State, edit tx: Tx, seen: Seen<Bill>, payment: Payment) {
+  claim if succeeds and is_sound(old db) { is_sound(db) }
+
   id = seen.value.id
   purchase = access.purchase_to(db, user, id, :pay)
   seen.check_unchanged(Bill { id, sources: sources.lines(db, purchase.sources) })
@@ -41,7 +44,7 @@ export mutation pay(user: User, edit db: State, edit tx: Tx, seen: Seen<Bill>, p
   (title, gifts) = (purchase.proposal.title, sources.lines(db, used))
   text = "marked “{title}” as paid, with {sources.describe(gifts)}."
   minutes.write(edit db, edit tx, text, sources.subjects(id, sources.lines(db, purchase.sources)))
-  sources.save(edit db, edit tx, before, before.paying(id, used), "now that “{title}” is paid")
+  sources.use_what_is_freed(edit db, edit tx, before, "now that “{title}” is paid")
 }
 
 fn check_payment(purchase: Purchase, payment: Payment, now: Moment) {
@@ -65,8 +68,16 @@ fn check_payment(purchase: Purchase, payment: Payment, now: Moment) {
 // A bill that's less than was approved takes its first sources, so that the gifts with the most
 // purposes get their money back.
 fn first_part(set_aside: [Source], amount: Pounds) -> List<Source> {
+  proved require amount > 0
+  claim total_pence(result) == min(amount.units, total_pence(set_aside))
+  claim every id: Text { pence_from(result, id) <= pence_from(set_aside, id) }
+
   var used = List<Source>(), wanted = amount
-  for source in set_aside {
+  for at, source in set_aside {
+    invariant total_pence(used) == min(amount.units, total_pence(set_aside[..at]))
+    invariant wanted.units == amount.units - total_pence(used)
+    invariant every id: Text { pence_from(used, id) <= pence_from(set_aside[..at], id) }
+
     part = Amount.of(min(wanted, source.amount)) else break
     used.push(Source { ..source, amount: part })
     wanted -= part

@@ -7,7 +7,7 @@ import ../share/proposal { Proposal }
 import ../share/scope { Purpose, Scope }
 import ./funding/arrangement { Fund, Need }
 import ./funding/search
-import ./money_rules { given, spent }
+import ./money_rules { are_bills_sound, given, is_funded, is_sound, spent }
 import ./purchase { amount_from, pence_from, Source, total_pence }
 import ./state { State }
 import ./sums
@@ -76,10 +76,19 @@ pub spec fn are_commitments_of(db: State, commitments: [Commitment]) -> Bool {
     }
 }
 
+pub spec fn are_saved(db: State, commitments: [Commitment]) -> Bool {
+  every it in commitments {
+    db.purchases.row(it.purchase_id) is some(saved) and identical(saved.sources, it.sources)
+  }
+}
+
 pub fn Book.of(db: State) -> Book {
   claim are_pots_of(db, result.pots) and are_commitments_of(db, result.commitments)
+  claim is_sound(db) == (are_bills_sound(db) and covers(result.pots, result.commitments))
 
-  Book { pots: pots_of(db), commitments: commitments_of(db) }
+  (pots, commitments) = (pots_of(db), commitments_of(db))
+  proof is_sound_if_covered(db, pots, commitments)
+  Book { pots, commitments }
 }
 
 fn pots_of(db: State) -> List<Pot> {
@@ -154,7 +163,7 @@ fn spent_from_each(db: State) -> Map<Text, Pounds> {
 
 fn commitments_of(db: State) -> List<Commitment> {
   claim are_commitments_of(db, result)
-  claim every it in result { db.purchases.row(it.purchase_id)?.sources == it.sources }
+  claim are_saved(db, result)
 
   var unpaid = db.purchases_at(:approved).map((id, purchase) => (id, purchase))
   unpaid.sort_by(((_, purchase)) => purchase.decision?.at else purchase.proposed_at)

@@ -7,13 +7,16 @@ import ../share/scope { Purposes }
 import ../share/wording { listing }
 import ./access
 import ./balances
-import ./book { Book }
+import ./book { Book, nothing_short_covers }
 import ./calendar
 import ./minutes
+import ./money_rules { are_bills_sound, is_sound }
 import ./sources
 import ./state { SavedGift, State }
 
 export mutation record(user: User, edit db: State, edit tx: Tx, gift: Gift) -> Text {
+  claim if succeeds and is_sound(old db) { is_sound(db) }
+
   access.permit(db, user, :keep_gifts)
   saved = checked(db, gift, tx.now)
   id = tx.new_id()
@@ -31,6 +34,8 @@ export mutation correct(
   id: Text,
   change: Edit<Gift>,
 ) -> Gift {
+  claim if succeeds and is_sound(old db) { is_sound(db) }
+
   access.permit(db, user, :keep_gifts)
   was = access.gift(db, id)
   now = checked(db, change.over(was), tx.now)
@@ -49,11 +54,13 @@ export mutation correct(
 pub data ShownGift { id: Text, gift: Gift }
 
 export mutation remove(user: User, edit db: State, edit tx: Tx, seen: Seen<ShownGift>) {
+  claim if succeeds and is_sound(old db) { is_sound(db) }
+
   access.permit(db, user, :keep_gifts)
   id = seen.value.id
   gift = access.gift(db, id)
   seen.check_unchanged(ShownGift { id, gift })
-  if balances.uses_of(db, id).first_where(it => it.stage is :paid) is some(bill) {
+  if balances.bills_of(db, id).first() is some(bill) {
     fail calls.invalid("This gift has paid for “{bill.title}”, so it has to stay.")
   }
 
@@ -66,7 +73,14 @@ export mutation remove(user: User, edit db: State, edit tx: Tx, seen: Seen<Shown
 
 // A paid bill's sources are fixed, so the gift has to go on allowing for each.
 fn check_paid_bills(db: State, id: Str, gift: Gift) {
-  bills = balances.uses_of(db, id).filter(it => it.stage is :paid)
+  claim succeeds
+    == (money_rules.spent(db, id) <= gift.amount.units and every key: Text {
+      if db.purchases.row(key) is some(bill) and bill.stage is :paid and bill.draws_on(id) {
+        gift.scope.allows(bill.proposal.purpose)
+      }
+    })
+
+  bills = balances.bills_of(db, id)
   spent = bills.sum(it => it.amount)
   if gift.amount < spent {
     fail calls.invalid("{pounds(spent)} of this gift has already been spent.", field: "amount")
@@ -79,7 +93,10 @@ fn check_paid_bills(db: State, id: Str, gift: Gift) {
 
 // Follows a change to the gifts. Failing here undoes that change.
 fn rearrange(edit db: State, edit tx: Tx, before: Book, why: Str) {
+  claim if succeeds and are_bills_sound(old db) { is_sound(db) }
+
   after = Book.of(db).rearranged()
+  proof nothing_short_covers(after.pots, after.commitments)
   if after.shortfall() > 0 {
     titles = after.commitments.filter(it => after.tight.has(it.purpose)).map(it => "“{it.title}”")
     fail calls.invalid(

@@ -5,6 +5,28 @@ import ./purchase { amount_from, pence_from, Purchase, total_pence }
 import ./state { State }
 import ./sums
 
+// No gift is used beyond its amount or outside its purposes, and every purchase is covered exactly.
+pub spec fn is_sound(db: State) -> Bool {
+  (every gift_id: Text { drawn(db, gift_id) <= given(db, gift_id) }) and every id: Text {
+    if db.purchases.row(id) is some(purchase) { is_funded(db, purchase) }
+  }
+}
+
+// The same, leaving out the approved purchases, whose sources may be about to move.
+pub spec fn are_bills_sound(db: State) -> Bool {
+  (every gift_id: Text { spent(db, gift_id) <= given(db, gift_id) }) and every id: Text {
+    if db.purchases.row(id) is some(purchase) and purchase.stage is not :approved {
+      is_funded(db, purchase)
+    }
+  }
+}
+
+pub spec fn is_funded(db: State, purchase: Purchase) -> Bool {
+  is_covered(purchase) and every source in purchase.sources {
+    may_pay_for(db, source.gift_id, purchase.proposal.purpose)
+  }
+}
+
 // A gift that isn't in the book has nothing to give.
 pub spec fn given(db: State, gift_id: Text) -> Int {
   db.gifts.row(gift_id)?.details.amount.units else 0
@@ -28,6 +50,8 @@ spec fn is_covered(purchase: Purchase) -> Bool {
   total_pence(purchase.sources) == purchase.due().units
 }
 
+pub proof fn a_new_book_is_sound() { claim is_sound(State {}) }
+
 // This only reads the rows that a change could have wronged.
 pub inline fn check(before: State, after: State, edit checks: Checks) {
   covered = after.purchases.all_changes(before.purchases, (_, _, now) => {
@@ -43,6 +67,37 @@ pub inline fn check(before: State, after: State, edit checks: Checks) {
     })
 
   checks.guard_rule("no gift is used outside its purposes or beyond its amount", respected)
+
+  // A start has no rows before it, and the proof of each mutation begins from what this finds.
+  is_start = before.gifts.size() == 0 and before.purchases.size() == 0
+  checks.guard_rule("the saved rows keep to the gifts", not is_start or are_all_sound(after))
+  proved require if is_sound(before) and checks.have_passed() { is_sound(after) }
+}
+
+fn are_all_sound(db: State) -> Bool {
+  claim result == is_sound(db)
+
+  purchases = db.purchases.all().values()
+  for purchase in purchases {
+    if not adds_up(purchase) or not purchase.sources.all(it => db.gifts.has(it.gift_id)) {
+      return false
+    }
+  }
+
+  gift_ids = db.gifts.all().keys()
+  for done, id in gift_ids {
+    invariant every earlier in gift_ids[..done] { is_respected(db, earlier) }
+
+    if not respects_gift(db, id) { return false }
+  }
+
+  prove every (_, it) in db.purchases.entries() {
+    is_covered(it) and every source in it.sources { db.gifts.row(source.gift_id) is not none }
+  }
+
+  prove every id: Text { db.gifts.row(id) is none or is_respected(db, id) }
+  prove every id: Text { db.gifts.row(id) is not none or drawn(db, id) == 0 }
+  true
 }
 
 fn adds_up(purchase: Purchase) -> Bool {
@@ -51,12 +106,15 @@ fn adds_up(purchase: Purchase) -> Bool {
   purchase.sources.sum(it => it.amount) == purchase.due()
 }
 
-// The claim goes by every purchase in the table, so it would notice one that the index missed.
+// This goes by every purchase in the table, so it would notice one that the index missed.
+spec fn is_respected(db: State, gift_id: Text) -> Bool {
+  drawn(db, gift_id) <= given(db, gift_id) and every (_, purchase) in db.purchases.entries() {
+    if purchase.draws_on(gift_id) { may_pay_for(db, gift_id, purchase.proposal.purpose) }
+  }
+}
+
 fn respects_gift(db: State, id: Str) -> Bool {
-  claim result
-    == (drawn(db, id) <= given(db, id) and every (_, purchase) in db.purchases.entries() {
-      if purchase.draws_on(id) { may_pay_for(db, id, purchase.proposal.purpose) }
-    })
+  claim result == is_respected(db, id)
 
   users = db.purchases.all_with_key(it => it.gift, id).to_list()
   proof sums.equal(

@@ -9,6 +9,7 @@ import ./access
 import ./book { Book, Commitment }
 import ./forecast { Forecast, forecast }
 import ./minutes
+import ./money_rules { is_sound }
 import ./purchase { Purchase }
 import ./sources
 import ./state { State }
@@ -90,6 +91,8 @@ export mutation withdraw(
   seen: Seen<Withdrawal>,
   reason: Remark,
 ) {
+  claim if succeeds and is_sound(old db) { is_sound(db) }
+
   id = seen.value.id
   purchase = access.purchase_to(db, user, id, :withdraw)
   seen.check_unchanged(Withdrawal { id, stage: purchase.stage })
@@ -98,13 +101,7 @@ export mutation withdraw(
 
   (title, freed) = (purchase.proposal.title, sources.lines(db, purchase.sources))
   minutes.write(edit db, edit tx, "withdrew “{title}”: {reason}", sources.subjects(id, freed))
-  sources.save(
-    edit db,
-    edit tx,
-    before,
-    Book.of(db).rearranged(),
-    "now that “{title}” is withdrawn",
-  )
+  sources.use_what_is_freed(edit db, edit tx, before, "now that “{title}” is withdrawn")
 }
 
 export mutation comment(user: User, edit db: State, edit tx: Tx, id: Text, remark: Remark) {

@@ -3,25 +3,42 @@
 import server/backend { Tx }
 import ../share/money { pounds }
 import ../share/wording { listing }
-import ./book { Book }
+import ./book {
+  are_commitments_of, are_pots_of, are_saved, Book, covers, is_sound_if_covered,
+  nothing_short_covers,
+}
+import ./money_rules { are_bills_sound, is_sound, spent }
 import ./forecast { Line }
 import ./minute { Subject }
 import ./minutes
-import ./purchase { Purchase, Source }
+import ./purchase { pence_from, Purchase, Source }
 import ./state { State }
+import ./sums
 
 // Gives each unpaid purchase its sources in `after`, and minutes those that differ from `before`.
 // `why` ends each minute, as in "to make room for “Toys”".
 pub fn save(edit db: State, edit tx: Tx, before: Book, after: Book, why: Str) {
-  for commitment in after.commitments {
-    saved = db.purchases.get(commitment.purchase_id) else panic("the book came from these rows")
+  proved require are_pots_of(db, after.pots) and are_commitments_of(db, after.commitments)
+  claim if are_bills_sound(old db) and covers(after.pots, after.commitments) { is_sound(db) }
+  claim only_unpaid_moved(old db, db) and only_adds_minutes(old db, db, tx.user_id)
 
-    // One that's being approved is its caller's to save.
-    if saved.stage is not :approved { continue }
+  spec start = db
+  for done, commitment in after.commitments {
+    invariant identical(db.gifts, start.gifts)
+    invariant are_saved(db, after.commitments[..done])
+    invariant only_unpaid_moved(start, db)
+
+    saved = db.purchases.get(commitment.purchase_id) else panic("the book came from these rows")
     db.purchases.put(commitment.purchase_id, Purchase { ..saved, sources: commitment.sources })
   }
 
+  proof moving_keeps_the_bills(start, db)
+  proof is_sound_if_covered(db, after.pots, after.commitments)
+  spec moved = db
   for move in forecast.moves(before, after) {
+    invariant identical(db.gifts, moved.gifts) and identical(db.purchases, moved.purchases)
+    invariant only_adds_minutes(start, db, tx.user_id)
+
     text = "“{move.title}” now takes {describe(move.to)}, in place of {describe(move.from)}, {why}."
     minutes.write(
       edit db,
@@ -31,6 +48,18 @@ pub fn save(edit db: State, edit tx: Tx, before: Book, after: Book, why: Str) {
       kind: :outcome,
     )
   }
+}
+
+// Follows a payment or a withdrawal, which can only free money.
+pub fn use_what_is_freed(edit db: State, edit tx: Tx, before: Book, why: Str) {
+  claim if is_sound(old db) { is_sound(db) }
+  claim only_unpaid_moved(old db, db) and only_adds_minutes(old db, db, tx.user_id)
+
+  current = Book.of(db)
+  after = current.rearranged()
+  proof nothing_short_covers(current.pots, current.commitments)
+  proof nothing_short_covers(after.pots, after.commitments)
+  save(edit db, edit tx, before, after, why)
 }
 
 pub fn lines(db: State, sources: [Source]) -> List<Line> {
@@ -47,4 +76,41 @@ pub fn describe(gifts: [Line]) -> Text {
 // A minute about a purchase's money is in the history of its gifts too.
 pub fn subjects(purchase_id: Str, gifts: [Line]) -> List<Subject> {
   [Subject.purchase(purchase_id)] + gifts.map(it => Subject.gift(it.id))
+}
+
+// ## Proofs
+
+spec fn only_unpaid_moved(before: State, after: State) -> Bool {
+  after.purchases.has_same_origin(before.purchases) and every id: Text {
+    if before.purchases.row(id) is some(was) and was.stage is :approved {
+      after.purchases.row(id) is some(now)
+        and identical(now, Purchase { ..was, sources: now.sources })
+    } else {
+      identical(after.purchases.row(id), before.purchases.row(id))
+    }
+  }
+}
+
+spec fn only_adds_minutes(before: State, after: State, author_id: Str) -> Bool {
+  after.minutes.has_same_origin(before.minutes) and every id: Text {
+    identical(after.minutes.row(id), before.minutes.row(id))
+      or (before.minutes.row(id) is none and after.minutes.row(id)?.author_id == author_id)
+  }
+}
+
+proof fn moving_keeps_the_bills(before: State, after: State) {
+  require only_unpaid_moved(before, after), identical(after.gifts, before.gifts)
+  claim every id: Text { spent(after, id) == spent(before, id) }
+  claim are_bills_sound(after) == are_bills_sound(before)
+
+  prove every id: Text { spent(after, id) == spent(before, id) } by {
+    sums.equal(
+      after.purchases.entries(),
+      it => it.0,
+      it => if it.1.stage is :paid { pence_from(it.1.sources, id) } else { 0 },
+      before.purchases.entries(),
+      it => it.0,
+      it => if it.1.stage is :paid { pence_from(it.1.sources, id) } else { 0 },
+    )
+  }
 }

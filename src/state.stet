@@ -200,6 +200,11 @@ pub State is saved_state.Stored {
     proved require kept_minutes
 
     purchase_rules.hold(before, after, edit tx)
+
+    // No mutation can trip the guards in money_rules.check.
+    if not tx.skips_proof {
+      proved require if money_rules.is_sound(before) { money_rules.is_sound(after) }
+    }
   }
 
   // These are tested at each change, and on all the rows when a new release starts.

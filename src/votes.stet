@@ -4,7 +4,7 @@ import server/backend { Tx, User }
 import ../share/money { pounds }
 import ../share/proposal { Choice, Proposal }
 import ./access
-import ./book { Book, Commitment }
+import ./book { approving_keeps_the_book, Book, Commitment, nothing_short_covers }
 import ./minutes
 import ./purchase { Decision, Purchase }
 import ./sources
@@ -75,6 +75,8 @@ export mutation name_beneficiary(
 
 // Saves an open purchase, and closes its vote if that's now settled.
 fn decide(edit db: State, edit tx: Tx, id: Str, purchase: Purchase) {
+  proved require db.purchases.row(id)?.stage == :open
+
   decision = Decision { at: tx.now, voters: db.voters(purchase) }
   match db.verdict(purchase) {
     :undecided => db.purchases.put(id, purchase)
@@ -99,6 +101,9 @@ fn approve_if_affordable(
   purchase: Purchase,
   decision: Decision,
 ) {
+  proved require db.purchases.row(id)?.stage == :open
+
+  spec start = db
   before = Book.of(db)
   after = before.adding(Commitment(id, purchase.proposal))
   if after.shortfall() > 0 { return db.purchases.put(id, purchase) }
@@ -107,8 +112,10 @@ fn approve_if_affordable(
   gifts = sources.lines(db, approved.sources)
   text = "{result(purchase, "approved", decision)}. It sets aside {sources.describe(gifts)}."
   minutes.write(edit db, edit tx, text, sources.subjects(id, gifts), kind: :outcome)
-  sources.save(edit db, edit tx, before, after, "to make room for “{purchase.proposal.title}”")
   db.purchases.put(id, approved)
+  proof nothing_short_covers(after.pots, after.commitments)
+  proof approving_keeps_the_book(start, db, id, before, after)
+  sources.save(edit db, edit tx, before, after, "to make room for “{purchase.proposal.title}”")
 }
 
 fn result(purchase: Purchase, outcome: Str, decision: Decision) -> Text {

@@ -151,3 +151,86 @@ proof fn fits_what_is_left(
     and pence_short(after.commitments) >= 0
     and pence_short(drained.commitments) >= 0
 }
+
+// What the store's rule says of the rows is what `covers` says of their book.
+pub proof fn is_sound_if_covered(db: State, pots: [Pot], plan: [Commitment]) {
+  require are_pots_of(db, pots), are_commitments_of(db, plan), are_saved(db, plan)
+  claim is_sound(db) == (are_bills_sound(db) and covers(pots, plan))
+
+  prove every id: Text { 0 <= spent(db, id) <= money_rules.drawn(db, id) }
+  prove if is_sound(db) { are_bills_sound(db) }
+
+  if not are_bills_sound(db) { return }
+  prove every id: Text {
+    money_rules.drawn(db, id) == spent(db, id) + set_aside(plan, id)
+  } by {
+    is_spent_or_set_aside(db, plan, id)
+  }
+
+  prove every it in plan {
+    every source in it.sources { set_aside(plan, source.gift_id) > 0 }
+  }
+
+  if is_sound(db) {
+    prove every it in plan { total_pence(it.sources) == it.cost.units }
+    prove every it in plan { suits(pots, it) }
+    prove covers(pots, plan)
+  }
+
+  if covers(pots, plan) {
+    prove every id: Text {
+      set_aside(plan, id) <= 0 or any pot in pots { pot.gift_id == id }
+    }
+
+    prove every id: Text { money_rules.drawn(db, id) <= given(db, id) }
+    prove every it in plan {
+      db.purchases.row(it.purchase_id) is some(saved) and is_funded(db, saved)
+    }
+
+    prove is_sound(db)
+  }
+}
+
+proof fn is_spent_or_set_aside(db: State, plan: [Commitment], gift_id: Text) {
+  require are_commitments_of(db, plan), are_saved(db, plan), are_bills_sound(db)
+  claim money_rules.drawn(db, gift_id) == spent(db, gift_id) + set_aside(plan, gift_id)
+
+  prove every (_, it) in db.purchases.entries() {
+    it.stage is :approved | :paid or pence_from(it.sources, gift_id) == 0
+  }
+
+  sums.equal(
+    plan,
+    it => it.purchase_id,
+    it => pence_from(it.sources, gift_id),
+    db.purchases.entries(),
+    it => it.0,
+    it => if it.1.stage is :approved { pence_from(it.1.sources, gift_id) } else { 0 },
+  )
+}
+
+pub proof fn nothing_short_covers(pots: [Pot], plan: [Commitment]) {
+  claim if is_within(pots, plan) {
+    pence_short(plan) >= 0 and (pence_short(plan) == 0) == covers(pots, plan)
+  }
+}
+
+// Once a purchase is saved as approved, the book that it was added to is the book of the new rows.
+pub proof fn approving_keeps_the_book(was: State, now: State, id: Text, before: Book, after: Book) {
+  require are_pots_of(was, before.pots), are_commitments_of(was, before.commitments)
+  require identical(now.gifts, was.gifts), now.purchases.differs_only_at(was.purchases, id)
+  require was.purchases.row(id)?.stage == :open, identical(after.pots, before.pots)
+  require now.purchases.row(id) is some(saved)
+    and saved.stage is :approved
+    and is_plan_for(before.commitments + [Commitment(id, saved.proposal)], after.commitments)
+  claim are_pots_of(now, after.pots) and are_commitments_of(now, after.commitments)
+  claim if are_bills_sound(was) { are_bills_sound(now) }
+
+  prove every gift_id: Text { spent(now, gift_id) == spent(was, gift_id) }
+  prove every n, it in before.commitments {
+    after.commitments[n].purchase_id == it.purchase_id and it.purchase_id != id
+  }
+
+  prove after.commitments[before.commitments.size].purchase_id == id
+  prove after.commitments.all_distinct(it => it.purchase_id)
+}
