@@ -1,144 +1,248 @@
-// Plays generated histories against the real server, beside a model that knows nothing of its
-// search.
+// Plays histories against the real server, beside the plain model in model.tests.
 import calls { Edit, Seen }
 import server/scenarios { TestClient }
+import ../share/gift { Gift }
 import ../share/money { Amount }
-import ./forecast { Line }
-import ./gift_records
+import ../share/proposal { Choice, Stage }
+import ./account { signed_in }
+import ./gift_records { ShownGift }
 import ./gifts
 import ./main { play }
+import ./model { allows, drawn, Mask, Model, ModelGift, ModelPurchase, Which, Who }
+import ./people { id_of, joined }
 import ./proposals { Withdrawal }
 import ./purchases
 import ./purposes
-import ./scenes { gift_of, give, pay, propose, stage_of, treasurer, trustees, vote }
+import ./scenes { gift_of, motion, pay, propose, treasurer }
+import ./votes
 
 const names: List<Purpose> = ["Children", "Music", "Roof"]
 
-// A gift's mask has a bit for each purpose, and 0 is for any. A pick chooses among the rows so far.
-type Mask = Int where 0 <= it < 8
-type Which = Int where 0 <= it < 3
+// A pick chooses among the rows that an event could apply to.
 type Small = Int where 1 <= it <= 9
 type Pick = Int where 0 <= it < 6
 
 type Event =
   | give(Small, Mask)
   | correct(Pick, Small, Mask)
-  | buy(Small, Which)
+  | remove(Pick)
+  | propose(Small, Which)
+  | buy(Small, Which)  // It's proposed, and the trustees vote for it.
+  | vote(Pick, Who, Choice)
+  | confirm(Pick, Who)
+  | name_beneficiary(Pick, Who)
+  | appoint_or_dismiss(Who)
   | pay(Pick, Small)
   | withdraw(Pick)
 
-data ModelGift { id: Text, amount: Amount, mask: Mask }
-data ModelPurchase { id: Text, cost: Amount, which: Which, sources: List<Line> = [] }
-
-data Model {
-  gifts: List<ModelGift> = [],
-  unpaid: List<ModelPurchase> = [],
-  paid: List<ModelPurchase> = [],
-}
+// `members` and `ids` go by Who.
+type Run { model: Model, tess: TestClient, members: List<TestClient>, ids: List<Text> }
 
 fn money(count: Small) -> Amount { Pounds.units(count * 101) }
-fn allows(mask: Int, which: Int) -> Bool { mask == 0 or ((mask >> which) & 1) == 1 }
 
-fn purposes_in(mask: Mask) -> List<Purpose> {
-  [0, 1, 2].filter(it => mask != 0 and allows(mask, it)).map(it => names[it])
+fn details(gift: ModelGift) -> Gift {
+  named = [0, 1, 2].filter(it => gift.mask != 0 and allows(gift.mask, it))
+  gift_of("Gift", gift.amount, named.map(it => names[it]))
 }
 
-fn drawn(purchases: [ModelPurchase], gift: ModelGift) -> Pounds {
-  purchases.flat_map(it => it.sources).filter(it => it.id == gift.id).sum(it => it.amount)
+// Returns the model as it ends up.
+fn play_history(events: [Event]) -> Model {
+  (tess, trustees) = (treasurer(), Who.all.filter(it => it is not :di))
+  members = Who.all.map(who => joined(who.name, if trustees.has(who) { [:trustee] } else { [] }))
+  var run = Run { model: Model { trustees }, tess, members, ids: Who.all.map(it => id_of(it.name)) }
+  for event in events {
+    run.apply(event)
+    run.compare()
+  }
+
+  run.model
 }
 
-// By Hall's theorem, this is what's spare in the tightest set of purposes that has `which` in it.
-fn Model.room_for(self, which: Which) -> Pounds {
-  spare = [1, 2, 3, 4, 5, 6, 7].filter(set => allows(set, which)).map(set => {
-    usable = @gifts.filter(it => it.mask == 0 or (it.mask & set) != 0)
-    usable.sum(it => it.amount - drawn(@paid, it))
-      - @unpaid.filter(it => allows(set, it.which)).sum(it => it.cost)
-  })
+// ## Events
 
-  spare.min() else panic("some set has it")
-}
-
-fn Model.is_sound(self) -> Bool {
-  [0, 1, 2].all(which => @room_for(which) >= 0) and @gifts.all(gift => {
-    drawn(@paid, gift) <= gift.amount
-      and @paid.all(it => allows(gift.mask, it.which) or drawn([it], gift) == 0)
-  })
-}
-
-fn Model.apply(edit self, event: Event, tess: TestClient, ann: TestClient, bo: TestClient) {
+fn Run.apply(edit self, event: Event) {
   match event {
-    :give(count, mask) => {
-      id = give(tess, "Gift", money(count), purposes_in(mask))
-      @gifts.push(ModelGift { id, amount: money(count), mask })
+    :give(count, mask) => @give(ModelGift { id: "", amount: money(count), mask })
+    :correct(pick, count, mask) if pick < @model.gifts.size =>
+      @correct(pick, ModelGift { ..@model.gifts[pick], amount: money(count), mask })
+    :remove(pick) if pick < @model.gifts.size => @remove(pick)
+    :propose(count, which) => _ = @propose(money(count), which)
+    :buy(count, which) => if @propose(money(count), which) is some(at) {
+      for who in copy @model.trustees { @vote(at, who, :in_favour) }
     }
-    :correct(pick, count, mask) if pick < @gifts.size => {
-      var wanted = copy self
-      wanted.gifts[pick] = ModelGift { id: @gifts[pick].id, amount: money(count), mask }
-      was = gift_of("Gift", @gifts[pick].amount, purposes_in(@gifts[pick].mask))
-      change = Edit.of(was, gift_of("Gift", money(count), purposes_in(mask)))
-      reply = tess.post_call(Server.gift_records.correct(@gifts[pick].id, change))
-      expect reply.status() == if wanted.is_sound() { 200 } else { 400 }
-      if wanted.is_sound() { @gifts = wanted.gifts }
+    :vote(pick, who, choice) => if @find(pick, [:open]) is some(at) { @vote(at, who, choice) }
+    :confirm(pick, who) => if @find(pick, [:open]) is some(at) { @confirm(at, who) }
+    :name_beneficiary(pick, who) => if @find(pick, [:open]) is some(at) {
+      @name_beneficiary(at, who)
     }
-    :buy(count, which) => {
-      id = propose(ann, "Purchase", money(count), names[which])
-      vote(ann, id)
-      vote(bo, id)
-      fits = money(count) <= @room_for(which)
-      expect (stage_of(ann, id) is :approved) == fits
-      if fits {
-        @unpaid.push(ModelPurchase { id, cost: money(count), which })
-      }
-    }
-    :pay(pick, count) if not @unpaid.is_empty() => {
-      bill = @unpaid.remove(pick % @unpaid.size)
-      cost = min(bill.cost, money(count))
-      pay(tess, bill.id, cost)
-      @paid.push(ModelPurchase {
-        ..bill,
-        cost,
-        sources: tess.send(Server.purchases.one(bill.id)).sources,
-      })
-    }
-    :withdraw(pick) if not @unpaid.is_empty() => {
-      id = @unpaid.remove(pick % @unpaid.size).id
-      tess.send(Server.proposals.withdraw(Seen.of(Withdrawal { id, stage: :approved }), "No"))
-    }
-    else => {}
+    :appoint_or_dismiss(who) => @appoint_or_dismiss(who)
+    :pay(pick, count) => if @find(pick, [:approved]) is some(at) { @pay(at, money(count)) }
+    :withdraw(pick) => if @find(pick, [:approved, :open]) is some(at) { @withdraw(at) }
+    :correct(..) | :remove(_) => {}
   }
 }
 
-fn Model.compare(self, reader: TestClient) {
-  expect reader.send(Server.purposes.summaries()).map(it => it.available)
-    == [0, 1, 2].map(it => @room_for(it))
+fn Run.find(self, pick: Pick, stages: [Stage]) -> Int? {
+  places = List
+    .filled_by(@model.purchases.size, at => at)
+    .filter(at => stages.has(@model.purchases[at].stage))
+  if places.is_empty() { none } else { places[pick % places.size] }
+}
 
-  shown = (@paid + @unpaid).map(it => ModelPurchase {
-    ..it,
-    sources: reader.send(Server.purchases.one(it.id)).sources,
-  })
+fn Run.give(edit self, gift: ModelGift) {
+  @model.gifts.push(ModelGift { ..gift, id: @tess.send(Server.gift_records.record(details(gift))) })
+}
 
-  expect shown[..@paid.size] == @paid
-  expect shown.all(purchase => purchase.sources.sum(it => it.amount) == purchase.cost)
+fn Run.correct(edit self, at: Int, gift: ModelGift) {
+  var wanted = copy @model
+  wanted.gifts[at] = gift
+  change = Edit.of(details(@model.gifts[at]), details(gift))
+  @change_gifts(wanted, @tess.post_call(Server.gift_records.correct(gift.id, change)).status())
+}
 
-  rows = reader.send(Server.gifts.list())
-  for gift in @gifts {
-    expect shown.all(it => allows(gift.mask, it.which) or drawn([it], gift) == 0)
-    expect drawn(shown, gift) <= gift.amount
-    expect rows.first_where(it => it.id == gift.id)?.free == gift.amount - drawn(shown, gift)
+fn Run.remove(edit self, at: Int) {
+  var wanted = copy @model
+  gift = wanted.gifts.remove(at)
+  seen = Seen.of(ShownGift { id: gift.id, gift: details(gift) })
+  @change_gifts(wanted, @tess.post_call(Server.gift_records.remove(seen)).status())
+}
+
+fn Run.change_gifts(edit self, wanted: Model, status: Int) {
+  expect status == if wanted.is_sound() { 200 } else { 400 }
+  if wanted.is_sound() { @model = wanted }
+}
+
+// Returns its place among the purchases, unless there's no trustee to propose it.
+fn Run.propose(edit self, cost: Amount, which: Which) -> Int? {
+  id = propose(@members[Int(try @model.trustees.first())], "Purchase", cost, names[which])
+  @model.purchases.push(ModelPurchase { id, cost, which })
+  @model.purchases.size - 1
+}
+
+fn Run.may_vote(self, at: Int, who: Who) -> Bool {
+  @model.purchases[at].stage is :open and @model.voters(@model.purchases[at]).has(who)
+}
+
+fn Run.vote(edit self, at: Int, who: Who, choice: Choice) {
+  seen = motion(@tess, @model.purchases[at].id)
+  status = @members[Int(who)].post_call(Server.votes.cast(seen, choice)).status()
+  expect status == if @may_vote(at, who) { 200 } else { 403 }
+  if not @may_vote(at, who) { return }
+  @model.purchases[at].votes.retain(it => it.0 != who)
+  @model.purchases[at].votes.push((who, choice))
+  @decide(at)
+}
+
+fn Run.confirm(edit self, at: Int, who: Who) {
+  purchase = copy @model.purchases[at]
+  status = @members[Int(who)].post_call(Server.votes.confirm(motion(@tess, purchase.id))).status()
+  if not @may_vote(at, who) {
+    expect status == 403
+  } else {
+    expect status == if @model.outcome(purchase) is :open { 400 } else { 200 }
+    @decide(at)
   }
 }
+
+fn Run.decide(edit self, at: Int) {
+  purchase = copy @model.purchases[at]
+  stage = @model.outcome(purchase)
+  if stage is :open { return }
+  @model.purchases[at] = ModelPurchase { ..purchase, stage, decided_by: @model.voters(purchase) }
+}
+
+fn Run.name_beneficiary(edit self, at: Int, who: Who) {
+  naming = Server.votes.name_beneficiary(@model.purchases[at].id, @ids[Int(who)])
+  expect @tess.post_call(naming).status() == if @may_vote(at, who) { 200 } else { 400 }
+  if @may_vote(at, who) { @model.purchases[at].named.push(who) }
+}
+
+fn Run.appoint_or_dismiss(edit self, who: Who) {
+  is_held = not @model.trustees.has(who)
+  signed_in("admin").send(Server.people.set_office(@ids[Int(who)], :trustee, is_held))
+  if is_held { @model.trustees.push(who) } else { @model.trustees.retain(it => it != who) }
+}
+
+fn Run.pay(edit self, at: Int, most: Amount) {
+  bill = copy @model.purchases[at]
+  cost = min(bill.cost, most)
+  pay(@tess, bill.id, cost)
+  sources = @tess.send(Server.purchases.one(bill.id)).sources
+  @model.purchases[at] = ModelPurchase { ..bill, stage: :paid, cost, sources }
+}
+
+fn Run.withdraw(edit self, at: Int) {
+  edit purchase = @model.purchases[at]
+  seen = Seen.of(Withdrawal { id: purchase.id, stage: purchase.stage })
+  @tess.send(Server.proposals.withdraw(seen, "No"))
+  (purchase.stage, purchase.sources) = (:withdrawn, [])
+}
+
+// ## What a member is shown
+
+fn Run.compare(edit self) {
+  for at, purchase in copy @model.purchases {
+    page = @tess.send(Server.purchases.one(purchase.id))
+    expect page.stage == purchase.stage
+    expect page.ballot.tally.voters == @model.voters(purchase).size
+    expect page.ballot.tally.in_favour == @model.count(purchase, :in_favour)
+    expect page.ballot.tally.against == @model.count(purchase, :against)
+
+    // Only an unpaid purchase's sources may move.
+    if purchase.stage is :approved { @model.purchases[at].sources = page.sources }
+    expect page.sources == @model.purchases[at].sources
+  }
+
+  @compare_gifts()
+}
+
+fn Run.compare_gifts(self) {
+  unpaid = @model.at(:approved)
+  expect @model.keeps_limits(@model.at(:paid) + unpaid)
+  expect @model.gifts.filter(it => it.mask == 0).sum(it => drawn(unpaid, it))
+    == @model.needs_of_general_funds()
+  expect @tess.send(Server.gifts.list()).reversed().map(it => (it.id, it.free))
+    == @model.gifts.map(it => (it.id, @model.left(it) - drawn(unpaid, it)))
+  expect @tess.send(Server.purposes.summaries()).map(it => it.available)
+    == [0, 1, 2].map(it => @model.room_for(it))
+}
+
+// ## Histories
+
+with scenarios
 
 test "whatever happens, gifts keep their limits, paid bills stay put, and what fits is approved" (
   first_gifts: [(Small, Mask); 3],
-  events: [Event; 14],
-) with scenarios {
+  first_buys: [(Small, Which); 3],
+  events: [Event; 20],
+) {
   set_time_limit(5m)
+  opening =
+    first_gifts.map(it => Event.give(it.0, it.1)) + first_buys.map(it => Event.buy(it.0, it.1))
+  play(() => { _ = play_history(opening + events) })
+}
+
+// A generated history seldom lines up as many events as these need.
+test "a vote waits for money, and is decided by those who may vote when it comes" {
   play(() => {
-    (tess, (ann, bo, _)) = (treasurer(), trustees())
-    var model = Model {}
-    for event in first_gifts.map(it => Event.give(it.0, it.1)) + events {
-      model.apply(event, tess, ann, bo)
-      model.compare(ann)
-    }
+    model = play_history([
+      :buy(5, 2), :buy(5, 1), :buy(1, 0),
+      :confirm(0, :ann),
+      :give(5, 0),
+      :confirm(0, :di),
+      :confirm(0, :ann),
+      :confirm(0, :ann),
+      :remove(0),
+      :give(6, 4),
+      :give(1, 1),
+      :appoint_or_dismiss(:di), :appoint_or_dismiss(:bo), :name_beneficiary(0, :cy),
+      :confirm(0, :ann),
+      :vote(0, :di, :against),
+      :remove(0),
+      :confirm(0, :di),
+      :appoint_or_dismiss(:ann),
+    ])
+    expect model.purchases.map(it => it.stage) == [:approved, :declined, :approved]
+    expect model.gifts.map(it => it.mask) == [4, 1]
   })
 }

@@ -1,0 +1,91 @@
+// A slow, plain model of the chapel, for book.tests. It's written from SPEC.md and NOTES.md, and
+// calls none of the server's code.
+import ../share/money { Amount, Pounds }
+import ../share/proposal { Choice, Stage }
+import ./forecast { Line }
+
+// There are three purposes. A gift's mask has a bit for each, and 0 is for any.
+pub type Mask = Int where 0 <= it < 8
+pub type Which = Int where 0 <= it < 3
+pub type Who = ann | bo | cy | di
+
+pub data ModelGift { id: Text, amount: Amount, mask: Mask }
+
+// The model doesn't choose sources. It's told them, and judges them.
+pub data ModelPurchase {
+  id: Text,
+  cost: Amount,  // what was paid, once it has been
+  which: Which,
+  stage: Stage = :open,
+  votes: List<(Who, Choice)> = [],
+  named: List<Who> = [],
+  decided_by: List<Who>? = none,
+  sources: List<Line> = [],
+}
+
+pub data Model {
+  trustees: List<Who>,
+  gifts: List<ModelGift> = [],
+  purchases: List<ModelPurchase> = [],
+}
+
+pub fn allows(mask: Int, which: Int) -> Bool { mask == 0 or ((mask >> which) & 1) == 1 }
+
+pub fn drawn(purchases: [ModelPurchase], gift: ModelGift) -> Pounds {
+  purchases.flat_map(it => it.sources).filter(it => it.id == gift.id).sum(it => it.amount)
+}
+
+pub fn Model.at(self, stage: Stage) -> List<ModelPurchase> { @purchases.filter(it => it.stage == stage) }
+
+pub fn Model.left(self, gift: ModelGift) -> Pounds { gift.amount - drawn(@at(:paid), gift) }
+
+// What the gifts that serve a set of purposes hold, less what's approved for those purposes.
+fn Model.spare(self, set: Int, gifts: [ModelGift]) -> Pounds {
+  gifts.filter(it => it.mask == 0 or (it.mask & set) != 0).sum(it => @left(it))
+    - @at(:approved).filter(it => allows(set, it.which)).sum(it => it.cost)
+}
+
+const sets: List<Int> = [1, 2, 3, 4, 5, 6, 7]
+
+// By Hall's theorem, this is what's spare in the tightest set of purposes that has `which` in it.
+pub fn Model.room_for(self, which: Which) -> Pounds {
+  sets.filter(set => allows(set, which)).map(set => @spare(set, @gifts)).min() else panic("some set has it")
+}
+
+pub fn Model.short_by(self, wanted: ModelPurchase) -> Pounds { max(0, wanted.cost - @room_for(wanted.which)) }
+
+// What the earmarked gifts can't pay of the approved purchases, however they're arranged.
+pub fn Model.needs_of_general_funds(self) -> Pounds {
+  earmarked = @gifts.filter(it => it.mask != 0)
+  max(0, sets.map(set => -@spare(set, earmarked)).max() else panic("there are sets"))
+}
+
+// Whether these purchases' sources are gifts that allow them, and overdraw none.
+pub fn Model.keeps_limits(self, purchases: [ModelPurchase]) -> Bool {
+  @gifts.all(gift => drawn(purchases, gift) <= gift.amount) and purchases.all(purchase => {
+    purchase.sources.sum(it => it.amount) == purchase.cost and purchase.sources.all(source => {
+      source.amount > 0 and @gifts.any(it => it.id == source.id and allows(it.mask, purchase.which))
+    })
+  })
+}
+
+// Whether the paid bills stand, and every approved purchase can be covered.
+pub fn Model.is_sound(self) -> Bool {
+  @keeps_limits(@at(:paid)) and [0, 1, 2].all(which => @room_for(which) >= 0)
+}
+
+pub fn Model.voters(self, purchase: ModelPurchase) -> List<Who> {
+  purchase.decided_by else @trustees.filter(it => not purchase.named.has(it))
+}
+
+pub fn Model.count(self, purchase: ModelPurchase, choice: Choice) -> Int {
+  @voters(purchase).count(who => purchase.votes.has((who, choice)))
+}
+
+// The stage that an open purchase moves to when a trustee presses a button.
+pub fn Model.outcome(self, purchase: ModelPurchase) -> Stage {
+  (in_favour, against) = (@count(purchase, :in_favour), @count(purchase, :against))
+  others = @voters(purchase).size - in_favour
+  if in_favour >= 2 and in_favour > others and @short_by(purchase) == 0 { return :approved }
+  if against > 0 and against >= @voters(purchase).size - against { :declined } else { :open }
+}
