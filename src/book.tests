@@ -5,10 +5,13 @@ import ../share/gift { Gift }
 import ../share/money { Amount }
 import ../share/proposal { Choice, Stage }
 import ./account { signed_in }
+import ./bills
+import ./forecast { Cover, Forecast, Line, Shortage }
 import ./gift_records { ShownGift }
 import ./gifts
 import ./main { play }
 import ./model { allows, drawn, Mask, Model, ModelGift, ModelPurchase, Which, Who }
+import ./overview
 import ./people { id_of, joined }
 import ./proposals { Withdrawal }
 import ./purchases
@@ -36,7 +39,13 @@ type Event =
   | withdraw(Pick)
 
 // `members` and `ids` go by Who.
-type Run { model: Model, tess: TestClient, members: List<TestClient>, ids: List<Text> }
+type Run {
+  model: Model,
+  tess: TestClient,
+  members: List<TestClient>,
+  ids: List<Text>,
+  covers: Map<Text, Cover> = Map(),  // by purchase, as they were last forecast
+}
 
 fn money(count: Small) -> Amount { Pounds.units(count * 101) }
 
@@ -68,6 +77,7 @@ fn Run.apply(edit self, event: Event) {
     :remove(pick) if pick < @model.gifts.size => @remove(pick)
     :propose(count, which) => _ = @propose(money(count), which)
     :buy(count, which) => if @propose(money(count), which) is some(at) {
+      @compare()
       for who in copy @model.trustees { @vote(at, who, :in_favour) }
     }
     :vote(pick, who, choice) => if @find(pick, [:open]) is some(at) { @vote(at, who, choice) }
@@ -149,6 +159,13 @@ fn Run.decide(edit self, at: Int) {
   stage = @model.outcome(purchase)
   if stage is :open { return }
   @model.purchases[at] = ModelPurchase { ..purchase, stage, decided_by: @model.voters(purchase) }
+  if stage is :declined { return }
+
+  // The approval does just what the trustees were told that it would.
+  cover = @covers.get(purchase.id) else panic("it was forecast to be short")
+  for it in @model.following(purchase.id, cover) {
+    expect amounts(@tess.send(Server.purchases.one(it.id)).sources) == amounts(it.sources)
+  }
 }
 
 fn Run.name_beneficiary(edit self, at: Int, who: Who) {
@@ -166,9 +183,13 @@ fn Run.appoint_or_dismiss(edit self, who: Who) {
 fn Run.pay(edit self, at: Int, most: Amount) {
   bill = copy @model.purchases[at]
   cost = min(bill.cost, most)
+  (before, outlook) = (copy @model, @tess.send(Server.bills.preview(bill.id, cost)))
   pay(@tess, bill.id, cost)
-  sources = @tess.send(Server.purchases.one(bill.id)).sources
-  @model.purchases[at] = ModelPurchase { ..bill, stage: :paid, cost, sources }
+  @model.purchases[at] = ModelPurchase { ..bill, stage: :paid, cost, sources: outlook.sources }
+  expect amounts(outlook.squeezed) == before.squeezed_by(@model)
+  expect outlook.sources.all(
+    used => bill.sources.any(it => it.id == used.id and used.amount <= it.amount)
+  )
 }
 
 fn Run.withdraw(edit self, at: Int) {
@@ -181,6 +202,7 @@ fn Run.withdraw(edit self, at: Int) {
 // ## What a member is shown
 
 fn Run.compare(edit self) {
+  var forecasts = List<(ModelPurchase, Forecast)>()
   for at, purchase in copy @model.purchases {
     page = @tess.send(Server.purchases.one(purchase.id))
     expect page.stage == purchase.stage
@@ -191,10 +213,71 @@ fn Run.compare(edit self) {
     // Only an unpaid purchase's sources may move.
     if purchase.stage is :approved { @model.purchases[at].sources = page.sources }
     expect page.sources == @model.purchases[at].sources
+    expect (page.forecast is none) == (purchase.stage is not :open)
+    if page.forecast is some(forecast) { forecasts.push((purchase, forecast)) }
   }
 
   @compare_gifts()
+  @compare_lists()
+  @covers.clear()
+  for (wanted, forecast) in forecasts {
+    match forecast {
+      :short(shortage) => @compare_shortage(wanted, shortage)
+      :covered(cover) => {
+        @compare_cover(wanted, cover)
+        @covers[wanted.id] = cover
+      }
+    }
+  }
 }
+
+fn Run.compare_lists(self) {
+  shortfalls = @model.at(:open).map(it => (it.id, @model.short_by(it)))
+  expect @tess.send(Server.overview.get()).votes.map(it => (it.id, it.short_by)) == shortfalls
+  expect @tess.send(Server.purchases.list())
+      .reversed()
+      .filter(it => it.short_by != 0)
+      .map(it => (it.id, it.short_by))
+    == shortfalls.filter(it => it.1 != 0)
+}
+
+fn Run.compare_shortage(self, wanted: ModelPurchase, shortage: Shortage) {
+  expect shortage.short_by == @model.short_by(wanted) and shortage.short_by > 0
+
+  // It lists every gift that could pay for the purposes that it names, and all that's approved for
+  // them.
+  tight = [0, 1, 2].filter(it => shortage.purposes.has(names[it]))
+  gifts =
+    @model.gifts.filter(gift => @model.left(gift) > 0 and tight.any(it => allows(gift.mask, it)))
+  rivals = @model.at(:approved).filter(it => tight.has(it.which))
+  expect tight.has(wanted.which) and tight.size == shortage.purposes.size
+  expect amounts(shortage.gifts) == gifts.map(it => (it.id, @model.left(it)))
+  expect amounts(shortage.rivals) == rivals.map(it => (it.id, it.cost))
+
+  // The page calls this the most that it could cost.
+  expect shortage.gifts.sum(it => it.amount) - shortage.rivals.sum(it => it.amount)
+    == @model.room_for(wanted.which)
+}
+
+fn Run.compare_cover(self, wanted: ModelPurchase, cover: Cover) {
+  expect @model.short_by(wanted) == 0
+  var after = copy @model
+  for edit it in after.purchases {
+    if it.id == wanted.id { it.stage = :approved }
+  }
+
+  expect after.keeps_limits(after.at(:paid) + after.following(wanted.id, cover))
+  expect amounts(cover.squeezed) == @model.squeezed_by(after)
+
+  // Each move is of an unpaid purchase, and from some gifts to others.
+  for move in cover.moves {
+    expect @model.at(:approved).any(it => it.id == move.purchase_id)
+    expect not move.from.is_empty() and move.from.all(from => move.to.all(it => it.id != from.id))
+  }
+}
+
+// In the order of their ids, which is the order in which they were made.
+fn amounts(lines: [Line]) -> List<(Text, Pounds)> { lines.map(it => (it.id, it.amount)).sorted() }
 
 fn Run.compare_gifts(self) {
   unpaid = @model.at(:approved)
@@ -244,5 +327,20 @@ test "a vote waits for money, and is decided by those who may vote when it comes
     ])
     expect model.purchases.map(it => it.stage) == [:approved, :declined, :approved]
     expect model.gifts.map(it => it.mask) == [4, 1]
+  })
+}
+
+// The first gift is for Children or Music, and the second for Music or Roof.
+test "a forecast moves an unpaid purchase, squeezes a proposal, and explains a shortage" {
+  play(() => {
+    model = play_history([
+      :give(6, 3), :give(4, 6),
+      :buy(5, 1),
+      :propose(4, 0), :propose(3, 2), :propose(6, 0), :propose(1, 0),
+      :vote(0, :ann, :in_favour), :vote(0, :bo, :in_favour),
+      :pay(0, 5),
+    ])
+    expect model.purchases.map(it => it.stage) == [:paid, :approved, :open, :open, :open]
+    expect model.purchases[0].sources.map(it => it.amount) == [2.02, 3.03]
   })
 }

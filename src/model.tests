@@ -2,7 +2,7 @@
 // calls none of the server's code.
 import ../share/money { Amount, Pounds }
 import ../share/proposal { Choice, Stage }
-import ./forecast { Line }
+import ./forecast { Cover, Line }
 
 // There are three purposes. A gift's mask has a bit for each, and 0 is for any.
 pub type Mask = Int where 0 <= it < 8
@@ -14,7 +14,7 @@ pub data ModelGift { id: Text, amount: Amount, mask: Mask }
 // The model doesn't choose sources. It's told them, and judges them.
 pub data ModelPurchase {
   id: Text,
-  cost: Amount,  // what was paid, once it has been
+  cost: Pounds,  // what was paid, once it has been
   which: Which,
   stage: Stage = :open,
   votes: List<(Who, Choice)> = [],
@@ -31,8 +31,12 @@ pub data Model {
 
 pub fn allows(mask: Int, which: Int) -> Bool { mask == 0 or ((mask >> which) & 1) == 1 }
 
+fn share(lines: [Line], gift: ModelGift) -> Pounds {
+  lines.filter(it => it.id == gift.id).sum(it => it.amount)
+}
+
 pub fn drawn(purchases: [ModelPurchase], gift: ModelGift) -> Pounds {
-  purchases.flat_map(it => it.sources).filter(it => it.id == gift.id).sum(it => it.amount)
+  purchases.sum(it => share(it.sources, gift))
 }
 
 pub fn Model.at(self, stage: Stage) -> List<ModelPurchase> { @purchases.filter(it => it.stage == stage) }
@@ -53,6 +57,26 @@ pub fn Model.room_for(self, which: Which) -> Pounds {
 }
 
 pub fn Model.short_by(self, wanted: ModelPurchase) -> Pounds { max(0, wanted.cost - @room_for(wanted.which)) }
+
+// The open proposals that fit now but wouldn't afterwards, and how short each would be.
+pub fn Model.squeezed_by(self, after: Model) -> List<(Text, Pounds)> {
+  fitting = after.at(:open).filter(it => @short_by(it) == 0)
+  fitting.map(it => (it.id, after.short_by(it))).filter(it => it.1 > 0)
+}
+
+// The approved purchases, with the sources that this forecast for one of them says they'd have.
+pub fn Model.following(self, id: Text, cover: Cover) -> List<ModelPurchase> {
+  @at(:approved).map(purchase => {
+    if purchase.id == id { return ModelPurchase { ..purchase, sources: cover.sources } }
+    moves = cover.moves.filter(it => it.purchase_id == purchase.id)
+    sources = @gifts.map(gift => {
+      gained = moves.sum(it => share(it.to, gift) - share(it.from, gift))
+      Line { id: gift.id, title: "Gift", amount: share(purchase.sources, gift) + gained }
+    })
+
+    ModelPurchase { ..purchase, sources: sources.filter(it => it.amount != 0) }
+  })
+}
 
 // What the earmarked gifts can't pay of the approved purchases, however they're arranged.
 pub fn Model.needs_of_general_funds(self) -> Pounds {
