@@ -1,6 +1,7 @@
 // Plays histories against the real server, beside the plain model in model.tests.
 import calls { Edit, Seen }
-import server/scenarios { TestClient }
+import time
+import server/scenarios { TestClient, wait }
 import ../share/gift { Gift }
 import ../share/money { Amount }
 import ../share/proposal { Choice, Stage }
@@ -10,13 +11,14 @@ import ./forecast { Cover, Forecast, Line, Shortage }
 import ./gift_records { ShownGift }
 import ./gifts
 import ./main { play }
-import ./model { allows, drawn, Mask, Model, ModelGift, ModelPurchase, Which, Who }
+import ./model { allows, drawn, is_in, Mask, Model, ModelGift, ModelPurchase, Which, Who }
 import ./overview
 import ./people { id_of, joined }
 import ./proposals { Withdrawal }
 import ./purchases
 import ./purposes
-import ./scenes { gift_of, motion, pay, propose, treasurer }
+import ./scenes { day, gift_of, motion, pay, propose, treasurer }
+import ./statement
 import ./votes
 
 const names: List<Purpose> = ["Children", "Music", "Roof"]
@@ -36,7 +38,9 @@ type Event =
   | name_beneficiary(Pick, Who)
   | appoint_or_dismiss(Who)
   | pay(Pick, Small)
+  | mark_late(Pick, Small)  // The bill is dated on the day that it was approved.
   | withdraw(Pick)
+  | wait_half_a_year
 
 // `members` and `ids` go by Who.
 type Run {
@@ -51,14 +55,20 @@ fn money(count: Small) -> Amount { Pounds.units(count * 101) }
 
 fn details(gift: ModelGift) -> Gift {
   named = [0, 1, 2].filter(it => gift.mask != 0 and allows(gift.mask, it))
-  gift_of("Gift", gift.amount, named.map(it => names[it]))
+  gift_of("Gift", gift.amount, named.map(it => names[it]), on: "{gift.received_on}")
 }
 
 // Returns the model as it ends up.
 fn play_history(events: [Event]) -> Model {
   (tess, trustees) = (treasurer(), Who.all.filter(it => it is not :di))
   members = Who.all.map(who => joined(who.name, if trustees.has(who) { [:trustee] } else { [] }))
-  var run = Run { model: Model { trustees }, tess, members, ids: Who.all.map(it => id_of(it.name)) }
+  var run = Run {
+    model: Model { today: day("2027-03-01"), trustees },
+    tess,
+    members,
+    ids: Who.all.map(it => id_of(it.name)),
+  }
+
   for event in events {
     run.apply(event)
     run.compare()
@@ -71,7 +81,8 @@ fn play_history(events: [Event]) -> Model {
 
 fn Run.apply(edit self, event: Event) {
   match event {
-    :give(count, mask) => @give(ModelGift { id: "", amount: money(count), mask })
+    :give(count, mask) =>
+      @give(ModelGift { id: "", amount: money(count), mask, received_on: @model.today })
     :correct(pick, count, mask) if pick < @model.gifts.size =>
       @correct(pick, ModelGift { ..@model.gifts[pick], amount: money(count), mask })
     :remove(pick) if pick < @model.gifts.size => @remove(pick)
@@ -86,8 +97,14 @@ fn Run.apply(edit self, event: Event) {
       @name_beneficiary(at, who)
     }
     :appoint_or_dismiss(who) => @appoint_or_dismiss(who)
-    :pay(pick, count) => if @find(pick, [:approved]) is some(at) { @pay(at, money(count)) }
+    :pay(pick, count) => if @find(pick, [:approved]) is some(at) {
+      @pay(at, money(count), @model.today)
+    }
+    :mark_late(pick, count) => if @find(pick, [:approved]) is some(at) {
+      @pay(at, money(count), @model.purchases[at].decided_on else panic("it's approved"))
+    }
     :withdraw(pick) => if @find(pick, [:approved, :open]) is some(at) { @withdraw(at) }
+    :wait_half_a_year => @wait_half_a_year()
     :correct(..) | :remove(_) => {}
   }
 }
@@ -158,7 +175,13 @@ fn Run.decide(edit self, at: Int) {
   purchase = copy @model.purchases[at]
   stage = @model.outcome(purchase)
   if stage is :open { return }
-  @model.purchases[at] = ModelPurchase { ..purchase, stage, decided_by: @model.voters(purchase) }
+  @model.purchases[at] = ModelPurchase {
+    ..purchase,
+    stage,
+    decided_by: @model.voters(purchase),
+    decided_on: @model.today,
+  }
+
   if stage is :declined { return }
 
   // The approval does just what the trustees were told that it would.
@@ -180,12 +203,19 @@ fn Run.appoint_or_dismiss(edit self, who: Who) {
   if is_held { @model.trustees.push(who) } else { @model.trustees.retain(it => it != who) }
 }
 
-fn Run.pay(edit self, at: Int, most: Amount) {
+fn Run.pay(edit self, at: Int, most: Amount, paid_on: time.Date) {
   bill = copy @model.purchases[at]
   cost = min(bill.cost, most)
   (before, outlook) = (copy @model, @tess.send(Server.bills.preview(bill.id, cost)))
-  pay(@tess, bill.id, cost)
-  @model.purchases[at] = ModelPurchase { ..bill, stage: :paid, cost, sources: outlook.sources }
+  pay(@tess, bill.id, cost, on: "{paid_on}")
+  @model.purchases[at] = ModelPurchase {
+    ..bill,
+    stage: :paid,
+    cost,
+    paid_on,
+    sources: outlook.sources,
+  }
+
   expect amounts(outlook.squeezed) == before.squeezed_by(@model)
   expect outlook.sources.all(
     used => bill.sources.any(it => it.id == used.id and used.amount <= it.amount)
@@ -197,6 +227,13 @@ fn Run.withdraw(edit self, at: Int) {
   seen = Seen.of(Withdrawal { id: purchase.id, stage: purchase.stage })
   @tess.send(Server.proposals.withdraw(seen, "No"))
   (purchase.stage, purchase.sources) = (:withdrawn, [])
+}
+
+// The first wait ends on 1 September, the first day of a statement's year.
+fn Run.wait_half_a_year(edit self) {
+  wait(24h * 184)
+  @model.today = @model.today.plus_days(184) else panic("that's in the calendar")
+  (@tess, @members) = (signed_in("tess"), Who.all.map(who => signed_in(who.name)))
 }
 
 // ## What a member is shown
@@ -219,6 +256,7 @@ fn Run.compare(edit self) {
 
   @compare_gifts()
   @compare_lists()
+  @compare_statements()
   @covers.clear()
   for (wanted, forecast) in forecasts {
     match forecast {
@@ -239,6 +277,33 @@ fn Run.compare_lists(self) {
       .filter(it => it.short_by != 0)
       .map(it => (it.id, it.short_by))
     == shortfalls.filter(it => it.1 != 0)
+}
+
+fn Run.compare_statements(self) {
+  days = [@model.today]
+    + @model.gifts.map(it => it.received_on)
+    + @model.purchases.filter_map(it => it.paid_on)
+  years = List.filled_by(20, n => 2045 - n).filter(year => days.any(it => is_in(it, year)))
+  expect @tess.send(Server.statement.for_year(none)).year == years[0]
+  for year in years {
+    (shown, bills) = (@tess.send(Server.statement.for_year(year)), @model.bills_in(year))
+    expect shown.years == years
+    expect shown.bills.map(it => (it.id, Pounds(it.amount))).sorted()
+      == bills.map(it => (it.id, it.cost))
+    expect shown.bills.map(it => it.paid_on) == bills.filter_map(it => it.paid_on).sorted()
+
+    lines = @model.gifts.map(gift => {
+      received: Pounds = if is_in(gift.received_on, year) { gift.amount } else { 0 }
+      (
+        gift.id,
+        [@model.opening(gift, year), received, drawn(bills, gift), @model.opening(gift, year + 1)],
+      )
+    })
+
+    expect shown.gifts.map(
+      it => (it.id, [it.brought_forward, it.received, it.spent, it.carried_forward])
+    ) == lines.filter(line => line.1.any(it => it != 0))
+  }
 }
 
 fn Run.compare_shortage(self, wanted: ModelPurchase, shortage: Shortage) {
@@ -342,5 +407,17 @@ test "a forecast moves an unpaid purchase, squeezes a proposal, and explains a s
     ])
     expect model.purchases.map(it => it.stage) == [:paid, :approved, :open, :open, :open]
     expect model.purchases[0].sources.map(it => it.amount) == [2.02, 3.03]
+  })
+}
+
+test "a bill that's marked two years late draws on a gift that came since" {
+  play(() => {
+    model = play_history([
+      :give(9, 0), :buy(5, 2), :buy(2, 1),
+      :wait_half_a_year, :pay(1, 2), :wait_half_a_year, :wait_half_a_year,
+      :give(3, 4), :mark_late(0, 4),
+    ])
+    expect [2026, 2027, 2028, 2029].map(year => model.opening(model.gifts[1], year))
+      == [0, -3.03, -3.03, 0]
   })
 }

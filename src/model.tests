@@ -1,5 +1,6 @@
 // A slow, plain model of the chapel, for book.tests. It's written from SPEC.md and NOTES.md, and
 // calls none of the server's code.
+import time
 import ../share/money { Amount, Pounds }
 import ../share/proposal { Choice, Stage }
 import ./forecast { Cover, Line }
@@ -9,7 +10,7 @@ pub type Mask = Int where 0 <= it < 8
 pub type Which = Int where 0 <= it < 3
 pub type Who = ann | bo | cy | di
 
-pub data ModelGift { id: Text, amount: Amount, mask: Mask }
+pub data ModelGift { id: Text, amount: Amount, mask: Mask, received_on: time.Date }
 
 // The model doesn't choose sources. It's told them, and judges them.
 pub data ModelPurchase {
@@ -20,10 +21,13 @@ pub data ModelPurchase {
   votes: List<(Who, Choice)> = [],
   named: List<Who> = [],
   decided_by: List<Who>? = none,
+  decided_on: time.Date? = none,
+  paid_on: time.Date? = none,
   sources: List<Line> = [],
 }
 
 pub data Model {
+  today: time.Date,
   trustees: List<Who>,
   gifts: List<ModelGift> = [],
   purchases: List<ModelPurchase> = [],
@@ -112,4 +116,19 @@ pub fn Model.outcome(self, purchase: ModelPurchase) -> Stage {
   others = @voters(purchase).size - in_favour
   if in_favour >= 2 and in_favour > others and @short_by(purchase) == 0 { return :approved }
   if against > 0 and against >= @voters(purchase).size - against { :declined } else { :open }
+}
+
+// Whether this day comes before the statement's year that starts in `year`.
+pub fn is_before(day: time.Date, year: Int) -> Bool { "{day}" < "{year}-09-01" }
+
+pub fn is_in(day: time.Date, year: Int) -> Bool { is_before(day, year + 1) and not is_before(day, year) }
+
+pub fn Model.bills_in(self, year: Int) -> List<ModelPurchase> {
+  @purchases.filter(it => it.paid_on is some(day) and is_in(day, year))
+}
+
+// What was left of a gift as this year began, going by the dates on the gift and on the bills.
+pub fn Model.opening(self, gift: ModelGift, year: Int) -> Pounds {
+  earlier = @purchases.filter(it => it.paid_on is some(day) and is_before(day, year))
+  (if is_before(gift.received_on, year) { gift.amount } else { 0 }) - drawn(earlier, gift)
 }
