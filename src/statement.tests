@@ -1,4 +1,4 @@
-import test_tabs { css }
+import test_tabs { BrowserTab, css }
 import server/scenarios { wait }
 import ./account { signed_in }
 import ./main { play }
@@ -7,12 +7,16 @@ import ./scenes { approved, give, pay, treasurer, trustees }
 
 with scenarios
 
+fn gift_rows(tab: BrowserTab) -> List<Text> {
+  tab.texts(css(".by-gift tbody tr:has(a) td")).chunks(6).map(row => row.join(" | "))
+}
+
 test "the statement splits the gifts at 1 September, and leaves out what's only set aside"
     with test_tabs {
   play(() => {
     tab = busy_chapel().max.open_tab("/statement")
     expect tab.texts(css(".stats dd")) == ["£2,600.00", "£4,550.25", "£3,330.50", "£3,819.75"]
-    expect tab.texts(css(".by-gift tbody tr:has(a) td")).chunks(6).map(row => row.join(" | ")) == [
+    expect gift_rows(tab) == [
       "Legacy of Edith Pugh | Children or Music | £2,000.00 | – | £180.00 | £1,820.00",
       "Spring concert | Music or Roof | £600.00 | – | – | £600.00",
       "Roof appeal | Roof | – | £4,200.00 | £3,150.50 | £1,049.50",
@@ -45,5 +49,44 @@ test "a new year brings forward what's left, and drops the gifts that are used u
     expect report.gifts.map(it => "{it.title} {it.brought_forward} {it.spent}")
       == ["Collections 70.00 0.00"]
     expect signed_in("tess").send(Server.statement.for_year(1999)) fails e and e.kind is :not_found
+  })
+}
+
+// Both are approved in March, from the collections. In September the slates move to a new gift, and
+// only then are they marked as paid on 31 August. The lead is paid on the new year's first day.
+test "a bill that's marked after its year has ended counts in that year, and can overdraw a later gift"
+    with test_tabs {
+  play(() => {
+    (tess, (ann, bo, _)) = (treasurer(), trustees())
+    _ = give(tess, "Collections", 200, [])
+    (slates, lead) =
+      (approved(ann, bo, "Slates", 100, "Roof"), approved(ann, bo, "Lead", 7, "Roof"))
+    wait(24h * 190)
+    later = signed_in("tess")
+    _ = give(later, "Harvest appeal", 60, ["Roof"], on: "2027-09-05")
+    pay(later, slates, 100, on: "2027-08-31")
+    pay(later, lead, 7, on: "2027-09-01")
+
+    tab = later.open_tab("/statement?year=2026")
+    expect gift_rows(tab) == [
+      "Collections | any purpose | – | £200.00 | £40.00 | £160.00",
+      "Harvest appeal | Roof | – | – | £60.00 | -£60.00",
+    ]
+    expect tab.texts(css(".stats dd")) == ["£0.00", "£200.00", "£100.00", "£100.00"]
+    expect tab.texts(css(".by-bill a")) == ["Slates"]
+    tab.click("Spreadsheet")
+
+    // A row that has a minus sign is quoted, and a spreadsheet still reads its numbers.
+    expect tab.downloads()[0]
+      .text()
+      .contains(`"Harvest appeal","Roof","0.00","0.00","60.00","-60.00"`)
+
+    tab.type("Year", "2027–28")
+    expect gift_rows(tab) == [
+      "Collections | any purpose | £160.00 | – | £7.00 | £153.00",
+      "Harvest appeal | Roof | -£60.00 | £60.00 | – | £0.00",
+    ]
+    expect tab.texts(css(".stats dd")) == ["£100.00", "£60.00", "£7.00", "£153.00"]
+    expect tab.texts(css(".by-bill a")) == ["Lead"]
   })
 }
