@@ -53,6 +53,24 @@ test "a trustee can't tell who gave a gift" with scenarios {
   })
 }
 
+test "a trustee can't tell whether a gift has a note of who gave it" with scenarios {
+  set_time_limit(5m)
+  two_worlds.run(play_with_officers, worlds => {
+    (officer, ann) = (signed_in("officer"), signed_in("colleague"))
+    id = give(officer, "A friend", 500, ["Bells"])
+    _ = ann.send(Server.proposals.preview("Bells", 5))
+    vote(ann, propose(ann, "Ropes", 5, "Bells"))
+    _ = worlds.secretly(
+      owner: officer,
+      outsiders: [ann],
+      () => officer.post_call(Server.givers.set_note(id, Edit.of("", "Mr Lumb"))),
+    )
+
+    // If this were compared with the saved note before it was refused, that would tell her.
+    _ = ann.post_call(Server.givers.set_note(id, Edit.of("", "A guess")))
+  })
+}
+
 fn play_with_officers(scene: fn()) {
   play(() => {
     _ = (joined("officer", [:trustee, :treasurer]), joined("colleague", [:trustee]))

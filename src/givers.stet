@@ -10,6 +10,10 @@ import ./state { Giver, State }
 export query note(user: User, db: State, gift_id: Text) -> Note { access.giver(db, user, gift_id) }
 
 export mutation set_note(user: User, edit db: State, gift_id: Text, change: Edit<Note>) -> Note {
+  // The note is copied nowhere that others can read.
+  claim identical(db, State { ..old db, givers: db.givers })
+  claim if succeeds { db.holds(user.id, :treasurer) }
+
   text = change.over(access.giver(db, user, gift_id))
   db.givers.put(gift_id, Private("treasurers", Giver { note: text }))
   text

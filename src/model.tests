@@ -43,7 +43,9 @@ pub fn drawn(purchases: [ModelPurchase], gift: ModelGift) -> Pounds {
   purchases.sum(it => share(it.sources, gift))
 }
 
-pub fn Model.at(self, stage: Stage) -> List<ModelPurchase> { @purchases.filter(it => it.stage == stage) }
+pub fn Model.at(self, stage: Stage) -> List<ModelPurchase> {
+  @purchases.filter(it => it.stage == stage)
+}
 
 pub fn Model.left(self, gift: ModelGift) -> Pounds { gift.amount - drawn(@at(:paid), gift) }
 
@@ -57,10 +59,13 @@ const sets: List<Int> = [1, 2, 3, 4, 5, 6, 7]
 
 // By Hall's theorem, this is what's spare in the tightest set of purposes that has `which` in it.
 pub fn Model.room_for(self, which: Which) -> Pounds {
-  sets.filter(set => allows(set, which)).map(set => @spare(set, @gifts)).min() else panic("some set has it")
+  sets.filter(set => allows(set, which)).map(set => @spare(set, @gifts)).min()
+    else panic("some set has it")
 }
 
-pub fn Model.short_by(self, wanted: ModelPurchase) -> Pounds { max(0, wanted.cost - @room_for(wanted.which)) }
+pub fn Model.short_by(self, wanted: ModelPurchase) -> Pounds {
+  max(0, wanted.cost - @room_for(wanted.which))
+}
 
 // The open proposals that fit now but wouldn't afterwards, and how short each would be.
 pub fn Model.squeezed_by(self, after: Model) -> List<(Text, Pounds)> {
@@ -121,7 +126,9 @@ pub fn Model.outcome(self, purchase: ModelPurchase) -> Stage {
 // Whether this day comes before the statement's year that starts in `year`.
 pub fn is_before(day: time.Date, year: Int) -> Bool { "{day}" < "{year}-09-01" }
 
-pub fn is_in(day: time.Date, year: Int) -> Bool { is_before(day, year + 1) and not is_before(day, year) }
+pub fn is_in(day: time.Date, year: Int) -> Bool {
+  is_before(day, year + 1) and not is_before(day, year)
+}
 
 pub fn Model.bills_in(self, year: Int) -> List<ModelPurchase> {
   @purchases.filter(it => it.paid_on is some(day) and is_in(day, year))
