@@ -24,6 +24,10 @@ pub fn Scope.allows(self, purpose: Str) -> Bool {
 
 // A gift for anything names no purposes.
 pub fn Scope.named(self) -> List<Purpose> {
+  claim every purpose: Purpose {
+    result.has(purpose) == (self is :only(_) and @allows(purpose))
+  }
+
   if self is :only(purposes) { purposes } else { [] }
 }
 

@@ -32,6 +32,10 @@ pub data Overview {
 }
 
 export query get(user: User, db: State) -> Overview {
+  claim succeeds and every vote in result.votes {
+    (vote.short_by == 0) == Book.of(db).can_afford(Commitment(vote.id, vote.proposal))
+  }
+
   book = Book.of(db)
   gifts = balances.of_each_gift(db).values()
   Overview {

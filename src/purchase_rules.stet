@@ -65,6 +65,7 @@ fn is_fair_proposal(db: State, by: Str, added: Purchase) -> Bool {
     and added.stage is :open
     and added.votes.size == 0
     and added.decision is none
+    and added.payment is none
 }
 
 fn keeps_beneficiaries(db: State, by: Str, was: Purchase, now: Purchase) -> Bool {
@@ -90,6 +91,7 @@ fn keeps_proposal(by: Str, was: Purchase, now: Purchase) -> Bool {
 }
 
 fn is_fair_step(db: State, by: Str, was: Purchase, now: Purchase) -> Bool {
+  if now.stage is not :paid and now.payment != was.payment { return false }
   is_treasurer = db.holds(by, :treasurer)
   match (was.stage, now.stage) {
     (:open, :approved) => db.may_vote(by, now) and db.verdict(now) is :carried

@@ -105,6 +105,13 @@ const misrecorded: List<Decision?> = [
   Decision { ..decided, voters: ["ann", "bo", "cy", "max"] },
 ]
 
+test "a purchase has no payment until it's paid" {
+  payment = paid(60).payment
+  expect objection("ann", none, Purchase { ..proposed(), payment }).contains("own proposal")
+  expect objection("tess", approved(), Purchase { ..approved(), payment })
+    .contains("only a treasurer pays")
+}
+
 test "a decision records when it was made, and who could vote" {
   opposed = Purchase { ..proposed(), votes: Map.of(["ann", "bo"], id => (id, Choice.against)) }
   declined = Purchase { ..opposed, stage: :declined, decision: decided }

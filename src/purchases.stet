@@ -27,13 +27,21 @@ pub data PurchaseRow {
 pub PurchaseRow is fields.Fields
 
 export query list(_: User, db: State) -> List<PurchaseRow> {
+  claim succeeds and every row in result {
+    db.purchases.row(row.id) is some(saved) and is_told_right(Book.of(db), saved, row)
+  }
+
   book = Book.of(db)
-  db.purchases.all().reversed().map(row => summary(book, row.key(), row.value()))
+  db.purchases.all().reversed().to_list().map(((id, purchase)) => summary(book, id, purchase))
+}
+
+spec fn is_told_right(book: Book, purchase: Purchase, row: PurchaseRow) -> Bool {
+  (row.short_by > 0)
+    == (purchase.stage is :open and not book.can_afford(Commitment(row.id, purchase.proposal)))
 }
 
 fn summary(book: Book, id: Str, purchase: Purchase) -> PurchaseRow {
-  claim (result.short_by > 0)
-    == (purchase.stage is :open and not book.can_afford(Commitment(id, purchase.proposal)))
+  claim result.id == id and is_told_right(book, purchase, result)
 
   proposal = purchase.proposal
   PurchaseRow {

@@ -61,6 +61,10 @@ pub fn State.name_of(self, person_id: Str) -> Text {
 }
 
 pub fn State.has_purpose(self, purpose: Str) -> Bool {
+  claim if result {
+    any (_, saved) in @purposes.entries() { saved == purpose }
+  }
+
   @purposes.get(unicode.name_key(purpose)) is some(saved) and saved == purpose
 }
 
