@@ -395,6 +395,23 @@ test "a vote waits for money, and is decided by those who may vote when it comes
   })
 }
 
+test "a vote that's lost once there are fewer voters is confirmed without the money" {
+  play(() => {
+    model = play_history([
+      :propose(5, 2), :vote(0, :ann, :against), :appoint_or_dismiss(:cy), :confirm(0, :bo),
+    ])
+    expect model.purchases.map(it => it.stage) == [:declined]
+  })
+}
+
+test "an unpaid purchase leaves general funds when a withdrawal or a smaller bill frees a gift" {
+  play(() => {
+    freeing: Event = each(:withdraw(0), :pay(0, 1))
+    model = play_history([:give(5, 4), :give(9, 0), :buy(5, 2), :buy(3, 2), freeing])
+    expect model.purchases[1].sources.map(it => it.id) == [model.gifts[0].id]
+  })
+}
+
 // The first gift is for Children or Music, and the second for Music or Roof.
 test "a forecast moves an unpaid purchase, squeezes a proposal, and explains a shortage" {
   play(() => {
