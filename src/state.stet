@@ -234,6 +234,19 @@ pub State is saved_state.Stored {
     )
     proved require kept_listed
 
+    kept_givers = checks.keeps_rule(
+      "a note of who gave a gift goes when the gift does",
+      after.gifts.all_changes(
+        before.gifts,
+        (id, _, now) => now is not none or not after.givers.has(id),
+      )
+        and after.givers.all_changes(
+          before.givers,
+          (id, _, now) => now is none or after.gifts.has(id),
+        ),
+    )
+    proved require kept_givers
+
     money_rules.check(before, after, edit checks)
   }
 }

@@ -92,3 +92,15 @@ test "gifts and purchases only name purposes that are on the list" {
   expect is_allowed("tess", db => db.gifts.put("concert", gift)) == is_listed
   expect is_allowed("ann", db => db.purchases.put("slates", proposal_for(purpose))) == is_listed
 }
+
+test "a note of who gave a gift goes when the gift does" {
+  giver = Private("treasurers", Giver { note: "Edith" })
+  expect not is_allowed("tess", db => db.givers.put("legacy", giver))
+
+  var db = chapel()
+  db.gifts.put("legacy", SavedGift { details: gift_of("Legacy", 500, []) })
+  expect broken_rule(db, "tess", it => it.givers.put("legacy", giver)) is none
+  db.givers.put("legacy", giver)
+  expect broken_rule(db, "tess", it => it.gifts.remove("legacy"))
+    == "a note of who gave a gift goes when the gift does"
+}
