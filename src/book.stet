@@ -1,5 +1,6 @@
 // The money that's still in play: what's left of each gift, and the approved purchases that are yet
 // to be paid. It's a plain value, so it can answer "what if?" without saving anything.
+part plans
 part proofs/book
 
 import ../share/money { Pounds }
@@ -48,39 +49,6 @@ pub type Book {
   pub readonly tight: List<Purpose> = [],
 }
   claim @pots.all_distinct(pot => pot.gift_id)
-
-// Each gift that has anything left is a pot, with its own purposes, and there are no others.
-pub spec fn are_pots_of(db: State, pots: [Pot]) -> Bool {
-  (every pot in pots {
-    db.gifts.row(pot.gift_id)?.details.scope == pot.scope
-      and pot.left.units == given(db, pot.gift_id) - spent(db, pot.gift_id)
-  })
-    and every id: Text {
-      db.gifts.row(id) is none
-        or given(db, id) == spent(db, id)
-        or any pot in pots { pot.gift_id == id }
-    }
-}
-
-// Each approved purchase is there once, as it was approved, and there are no others.
-pub spec fn are_commitments_of(db: State, commitments: [Commitment]) -> Bool {
-  commitments.all_distinct(it => it.purchase_id)
-    and (every it in commitments {
-      db.purchases.row(it.purchase_id) is some(saved)
-        and saved.stage is :approved
-        and saved.proposal.purpose == it.purpose
-        and saved.proposal.cost == it.cost
-    })
-    and every id: Text {
-      db.purchases.row(id)?.stage != :approved or any it in commitments { it.purchase_id == id }
-    }
-}
-
-pub spec fn are_saved(db: State, commitments: [Commitment]) -> Bool {
-  every it in commitments {
-    db.purchases.row(it.purchase_id) is some(saved) and identical(saved.sources, it.sources)
-  }
-}
 
 pub fn Book.of(db: State) -> Book {
   claim are_pots_of(db, result.pots) and are_commitments_of(db, result.commitments)
@@ -170,56 +138,6 @@ fn commitments_of(db: State) -> List<Commitment> {
   unpaid.map(((id, it)) => Commitment { ..Commitment(id, it.proposal), sources: it.sources })
 }
 
-// A plan is the same commitments in the same order, with any sources at all.
-pub spec fn is_plan_for(commitments: [Commitment], plan: [Commitment]) -> Bool {
-  plan.size == commitments.size and every n, it in commitments {
-    plan[n].purchase_id == it.purchase_id
-      and plan[n].purpose == it.purpose
-      and plan[n].cost == it.cost
-  }
-}
-
-// No pot is used outside its purposes or beyond what's left of it, and nothing is overpaid.
-pub spec fn is_within(pots: [Pot], plan: [Commitment]) -> Bool {
-  (every it in plan { total_pence(it.sources) <= it.cost.units and suits(pots, it) })
-    and every pot in pots { set_aside(plan, pot.gift_id) <= pot.left.units }
-}
-
-pub spec fn suits(pots: [Pot], it: Commitment) -> Bool {
-  every source in it.sources {
-    any pot in pots {
-      pot.gift_id == source.gift_id and pot.scope.allows(it.purpose)
-    }
-  }
-}
-
-pub spec fn set_aside(plan: [Commitment], gift_id: Text) -> Int {
-  plan.sum(it => pence_from(it.sources, gift_id))
-}
-
-pub spec fn pence_short(plan: [Commitment]) -> Int {
-  plan.sum(it => it.cost.units - total_pence(it.sources))
-}
-
-// How much more these purposes ask for than all the pots that could pay for them hold.
-pub spec fn overrun(pots: [Pot], commitments: [Commitment], purposes: [Purpose]) -> Int {
-  commitments.sum(it => if purposes.has(it.purpose) { it.cost.units } else { 0 })
-    - pots.sum(pot => if purposes.any(it => pot.scope.allows(it)) { pot.left.units } else { 0 })
-}
-
-// `book` has these pots, and a plan for these commitments that no other betters by a penny.
-pub spec fn is_best_for(pots: [Pot], commitments: [Commitment], book: Book) -> Bool {
-  identical(book.pots, pots)
-    and is_plan_for(commitments, book.commitments)
-    and is_within(pots, book.commitments)
-    and pence_short(book.commitments) == overrun(pots, commitments, book.tight)
-    and every other: List<Commitment> {
-      if is_plan_for(commitments, other) and is_within(pots, other) {
-        pence_short(book.commitments) <= pence_short(other)
-      }
-    }
-}
-
 // Works out every commitment's sources afresh. If they can't all be covered, the later ones go
 // short.
 pub fn Book.rearranged(self) -> Book {
@@ -274,17 +192,6 @@ fn Book.sources_for(self, shares: [Int]) -> List<Source> {
   sources
 }
 
-// Whether some rearrangement of the unpaid purchases covers them all, and this one too.
-pub spec fn Book.can_afford(self, wanted: Commitment) -> Bool {
-  any plan: List<Commitment> {
-    is_plan_for(@commitments + [wanted], plan) and covers(@pots, plan)
-  }
-}
-
-pub spec fn covers(pots: [Pot], plan: [Commitment]) -> Bool {
-  is_within(pots, plan) and every it in plan { total_pence(it.sources) == it.cost.units }
-}
-
 // The book as it would be if this were approved. It's the last of the commitments.
 pub fn Book.adding(self, wanted: Commitment) -> Book {
   claim is_best_for(@pots, @commitments + [wanted], result)
@@ -293,11 +200,10 @@ pub fn Book.adding(self, wanted: Commitment) -> Book {
 
   after = Book { ..self, commitments: @commitments + [wanted] }.rearranged()
   prove every plan: List<Commitment> {
-    if is_within(@pots, plan) {
-      pence_short(plan) >= 0 and (pence_short(plan) == 0) == covers(@pots, plan)
-    }
+    if covers(@pots, plan) { pence_short(plan) == 0 }
   }
 
+  proof nothing_short_covers(@pots, after.commitments)
   after
 }
 

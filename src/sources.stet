@@ -7,10 +7,10 @@ import ./book {
   are_commitments_of, are_pots_of, are_saved, Book, covers, is_sound_if_covered,
   nothing_short_covers,
 }
-import ./money_rules { are_bills_sound, is_sound, spent }
 import ./forecast { Line }
 import ./minute { Subject }
 import ./minutes
+import ./money_rules { are_bills_sound, is_sound, spent }
 import ./purchase { pence_from, Purchase, Source }
 import ./state { State }
 import ./sums
@@ -20,6 +20,7 @@ import ./sums
 pub fn save(edit db: State, edit tx: Tx, before: Book, after: Book, why: Str) {
   proved require are_pots_of(db, after.pots) and are_commitments_of(db, after.commitments)
   claim if are_bills_sound(old db) and covers(after.pots, after.commitments) { is_sound(db) }
+  claim are_saved(db, after.commitments)
   claim only_unpaid_moved(old db, db) and only_adds_minutes(old db, db, tx.user_id)
 
   spec start = db
