@@ -52,7 +52,8 @@ spec fn is_covered(purchase: Purchase) -> Bool {
 
 pub proof fn a_new_book_is_sound() { claim is_sound(State {}) }
 
-// This only reads the rows that a change could have wronged.
+// Every mutation is proved to keep the rows sound (State.rules), so the first two guards are a
+// second line of defence. They only read the rows that a change could have wronged.
 pub inline fn check(before: State, after: State, edit checks: Checks) {
   covered = after.purchases.all_changes(before.purchases, (_, _, now) => {
     now is not some(purchase) or adds_up(purchase)
@@ -67,11 +68,19 @@ pub inline fn check(before: State, after: State, edit checks: Checks) {
     })
 
   checks.guard_rule("no gift is used outside its purposes or beyond its amount", respected)
-
-  // A start has no rows before it, and the proof of each mutation begins from what this finds.
-  is_start = before.gifts.size() == 0 and before.purchases.size() == 0
-  checks.guard_rule("the saved rows keep to the gifts", not is_start or are_all_sound(after))
+  check_start(before, after, edit checks)
   proved require if is_sound(before) and checks.have_passed() { is_sound(after) }
+}
+
+// Those proofs begin from sound rows, so a start tests them all. It has no rows before it.
+fn check_start(before: State, after: State, edit checks: Checks) {
+  claim if before.purchases.size() == 0 and checks.have_passed() { is_sound(after) }
+  claim if checks.have_passed() { (old checks).have_passed() }
+
+  checks.guard_rule(
+    "the saved rows keep to the gifts",
+    before.purchases.size() > 0 or are_all_sound(after),
+  )
 }
 
 fn are_all_sound(db: State) -> Bool {
