@@ -19,11 +19,13 @@ The brief is silent on these. Each says what the app does until the owner decide
 - A purchase is called unaffordable only if no rearrangement of the unpaid ones covers it.
 - A paid bill never changes, and nor do its sources.
 - No bill is paid without approval, or for more than was approved.
+- A purpose is never renamed, and stays while a gift or a purchase names it.
 
 ### Votes
 - A trustee who is named as benefiting from a purchase can't vote on it, and a name is never taken off.
 - Only trustees vote, each in their own name, and once.
 - A purchase is approved only with enough votes, and those were cast for it as it now stands.
+- Once a vote has closed, its time, its voters, its votes and who is named as benefiting never change.
 
 ### Who may see and do what
 One person can hold several of these, as a treasurer who is also a trustee does.
@@ -36,7 +38,7 @@ One person can hold several of these, as a treasurer who is also a trustee does.
 | A treasurer | Keep the purposes, record and correct gifts, see who gave them, comment, name a trustee as benefiting, mark bills as paid, and withdraw any unpaid purchase |
 | An admin | Invite people, see their email addresses, rename or disable them, and appoint trustees, treasurers and admins |
 
-- Only a treasurer sees a gift's confidential note of who gave it. An admin could make themselves one, which the minute book would show.
+- Only a treasurer sees a gift's confidential note of who gave it. An admin could make themselves one, which the minute book would show. The note goes when its gift is removed.
 - The minute book is only added to, and nobody writes in it under another's name.
 
 ## Other rules that a user would notice
@@ -45,7 +47,6 @@ One person can hold several of these, as a treasurer who is also a trustee does.
 - Unpaid purchases move by themselves to a narrower gift when one arrives or is freed.
 - A gift can be corrected or removed only if its paid bills still stand and every approved purchase is still covered.
 - A bill can't be dated before its approval, and neither a bill nor a gift can be dated in the future.
-- A purpose is never renamed, and stays once a gift or a purchase names it.
 - A purchase is declined once half of those who may vote on it are against.
 - A vote can be changed until the purchase is decided. Amending a purchase clears its votes.
 - Only a trustee's own press decides a purchase. If it has the votes but not the money, it stays open, and a trustee confirms it once the money is there.

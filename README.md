@@ -9,8 +9,10 @@ Open the address that it prints, and sign in. Under People, invite the others, a
 NOTES.md has the rules, who may do what, and the questions that the brief left open.
 
 ## How sure each rule is
-**Proved for every change that the server can make** (src/state.stet, src/money_rules.stet and src/purchase_rules.stet):
-- No gift is used outside its purposes or beyond its amount, and the sources of an approved or paid purchase add up to the penny. The store also checks this before it saves any change.
+The proofs take Stet's store on trust, and say nothing of a call that panics, which gives an error and saves nothing. They end at the server's reply, so what the page makes of it is only tested.
+
+**Proved for every change that the server can make** (src/state.stet, src/money_rules.stet and src/purchase_rules.stet). The store also checks each of these before it saves a change, and no change may skip its proof.
+- No gift is used outside its purposes or beyond its amount. The sources of an approved or paid purchase add up to the penny, and no other purchase has any. This is proved from rows that already keep it, so a new release tests all the saved rows as it starts, and that test is proved to miss nothing.
 - A paid bill never changes, and nor do its sources. Only a treasurer pays one, after its approval, and for no more than was approved.
 - Only a trustee who isn't named as benefiting casts a vote, and only in their own name. A name is never taken off, and amending a proposal clears its votes.
 - A purchase is approved only if at least two different trustees are in favour, and they're more than half of those who may vote. Each person is counted once, and only while they may vote.
@@ -18,19 +20,24 @@ NOTES.md has the rules, who may do what, and the questions that the brief left o
 - A purpose is never renamed, and stays while a gift or a purchase names it. They only name purposes that are on the list.
 - Only a treasurer changes gifts and purposes, and only an admin gives out offices. The minute book is only added to.
 
-Also proved: only a treasurer can open a note of who gave a gift.
+**Proved of what a member is told, given a check that's made on every call.** The search (src/funding/) isn't proved. It checks its own answer, and gives an error if that fails. That it always finds an answer which passes is only tested. src/plans.stet says what "affordable" means.
+- The proposal form, a purchase's page, the list and the overview call a purchase short just when no rearrangement of the unpaid ones covers it. The proof runs from the saved gifts and purchases to the reply.
+- In a forecast, no rearrangement would be less short than it says, and the totals that explain a shortage add up to it. The gifts that it offers allow the purchase, and add up to its cost. Which lines it lists for a shortage, and its moves, are only tested.
+- The most that a purpose could spend is worked out to the penny, and a warning names just those proposals that fit in one book and not in the next. Handing those two the right purpose, proposals and books is only tested.
 
-**Checked on every call,** so that a bug would give an error and save nothing:
-- A purchase is called unaffordable only if no rearrangement covers it. The search (src/funding/) checks its own answer, and it's proved that if an answer passes, a trustee is told that a purchase is short just when no rearrangement of the saved gifts and purchases covers it. That the search always finds such an answer is only tested.
+**Proved of the note of who gave a gift** (src/privacy.stet): only a treasurer can open or write one, saving it changes nothing else, and it goes when its gift does. For anyone else, no reply or refusal of a query that's listed there depends on a note, or on whether there is one. That's every query but the admin's list of people. That list, the mutations' replies, and that only an admin sees email addresses are only tested, by playing scenes with and without the secret.
 
-**Only tested:** that whatever is allowed gets saved, that general funds are used last, every figure and sentence on the screens, the statement, the dates, and who may read the book. The tests also cover stale screens, racing votes, lost replies and a restart. test/twenty_years.py runs 1,200 gifts and 645 purchases through the built server.
+**Only tested:** that whatever is allowed gets saved, that a purchase with the votes and the money is approved, that narrower gifts are used first, the other figures and sentences on the screens, the statement, the dates, and who may read the book.
+- src/book.tests plays generated histories of gifts, votes, changes of trustees and bills over several years. After each event it compares the stages, tallies, sources, forecasts and every year's statement with the plain model in src/model.tests.
+- Other tests break each of the store's rules on purpose, and cover stale screens, racing votes, lost replies and a restart.
+- test/twenty_years.py runs 1,200 gifts and 645 purchases through the built server.
 
 ## The code
     stet test                                                   # needs Node 22.15 or later, and Chromium
     stet prove --thorough && stet test --thorough --scripts     # before a change lands
     stet accept                                                 # after a saved type changes
 
-- src/ is the server. Start at state.stet for the data, access.stet for who may do what, and book.stet for the money.
+- src/ is the server. Start at state.stet for the data, access.stet for who may do what, and book.stet for the money. Its longer lemmas are in src/proofs/.
 - site/ is the page, with a file for each screen, and share/ is what both use.
 - package.stet limits what the server and the page can reach.
 
