@@ -23,7 +23,9 @@ The proofs take Stet's store on trust, and say nothing of a call that panics, wh
 **Proved of what a member is told, given a check that's made on every call.** The search (src/funding/) isn't proved. It checks its own answer, and gives an error if that fails. That it always finds an answer which passes is only tested. src/plans.stet says what "affordable" means.
 - The proposal form, a purchase's page, the list and the overview call a purchase short just when no rearrangement of the unpaid ones covers it. The proof runs from the saved gifts and purchases to the reply.
 - In a forecast, no rearrangement would be less short than it says, and the totals that explain a shortage add up to it. The gifts that it offers allow the purchase, and add up to its cost. Which lines it lists for a shortage, and its moves, are only tested.
-- The most that a purpose could spend is worked out to the penny, and a warning names just those proposals that fit in one book and not in the next. Handing those two the right purpose, proposals and books is only tested.
+- The most that a purpose could spend is worked out to the penny, and a warning names just those proposals that fit in one book and not in the next.
+
+The last two are proved of the functions that work those figures out. That each screen hands them the right purpose, proposals and books is only tested.
 
 **Proved of the note of who gave a gift** (src/privacy.stet): only a treasurer can open or write one, saving it changes nothing else, and it goes when its gift does. For anyone else, no reply or refusal of a query that's listed there depends on a note, or on whether there is one. That's every query but the admin's list of people. That list, the mutations' replies, and that only an admin sees email addresses are only tested, by playing scenes with and without the secret.
 

@@ -33,7 +33,8 @@ pub data Overview {
 
 export query get(user: User, db: State) -> Overview {
   claim succeeds and every vote in result.votes {
-    (vote.short_by == 0) == Book.of(db).can_afford(Commitment(vote.id, vote.proposal))
+    db.purchases.row(vote.id)?.proposal == vote.proposal
+      and (vote.short_by == 0) == Book.of(db).can_afford(Commitment(vote.id, vote.proposal))
   }
 
   book = Book.of(db)
@@ -57,6 +58,7 @@ export query get(user: User, db: State) -> Overview {
 }
 
 fn open_votes(db: State, book: Book, viewer_id: Str) -> List<OpenVote> {
+  claim every vote in result { db.purchases.row(vote.id)?.proposal == vote.proposal }
   claim every vote in result {
     (vote.short_by == 0) == book.can_afford(Commitment(vote.id, vote.proposal))
   }

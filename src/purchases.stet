@@ -71,9 +71,9 @@ pub data PurchasePage {
 }
 
 export query one(user: User, db: State, id: Text) -> PurchasePage {
-  claim if succeeds and result.stage is :open {
-    (result.forecast is some(:covered(_)))
-      == Book.of(db).can_afford(Commitment(id, result.proposal))
+  claim if succeeds and db.purchases.row(id) is some(saved) and saved.stage is :open {
+    result.forecast is some(told)
+      and (told is :covered(_)) == Book.of(db).can_afford(Commitment(id, saved.proposal))
   }
 
   purchase = access.purchase(db, id)
