@@ -1,4 +1,4 @@
-import test_tabs { css, role }
+import test_tabs { BrowserTab, css, role }
 import server/scenarios
 import ./main { play }
 import ./people { joined }
@@ -37,6 +37,25 @@ test "a trustee sees which gifts could pay as they type, and proposes it" with t
     expect tab.is_visible("The gifts can pay for this.")
     expect tab.texts(css(".minutes p"))
       == ["Ann proposed “Slates”, £620.00 for Roof. It would benefit Bo."]
+  })
+}
+
+fn fill_in_slates(tab: BrowserTab) {
+  tab.type("What would be bought?", "Slates")
+  tab.type("Purpose", "Roof")
+  tab.type("Cost", "300")
+}
+
+test "a trustee who is entered as benefiting just before the form is sent has no vote"
+    with test_tabs {
+  play(() => {
+    (_, (ann, bo, _)) = (treasurer(), trustees())
+    tab = ann.open_tab("/purchases/new")
+    fill_in_slates(tab)
+    tab.type("Trustees who would benefit", "Bo")
+    tab.click("Put it to the trustees")
+    expect vote(bo, ann.send(Server.purchases.list())[0].id) fails e
+      and e.message.contains("named as benefiting")
   })
 }
 
