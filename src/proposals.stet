@@ -40,6 +40,13 @@ export mutation propose(
   proposal: Proposal,
   beneficiaries: List<Text>,
 ) -> Text {
+  // The store's rules only keep from voting those whose names were saved.
+  claim if succeeds {
+    db.purchases.row(result) is some(saved)
+      and saved.proposal == proposal
+      and every id: Text { saved.beneficiaries.has(id) == beneficiaries.has(id) }
+  }
+
   access.permit(db, user, :propose)
   access.check_purpose(db, proposal.purpose)
   if not beneficiaries.all(id => db.people.has(id)) {

@@ -46,16 +46,45 @@ fn fill_in_slates(tab: BrowserTab) {
   tab.type("Cost", "300")
 }
 
+fn enter_as_benefiting(tab: BrowserTab, name: Str) { tab.type("Trustees who would benefit", name) }
+
 test "a trustee who is entered as benefiting just before the form is sent has no vote"
     with test_tabs {
   play(() => {
     (_, (ann, bo, _)) = (treasurer(), trustees())
     tab = ann.open_tab("/purchases/new")
     fill_in_slates(tab)
-    tab.type("Trustees who would benefit", "Bo")
+    enter_as_benefiting(tab, "Bo")
     tab.click("Put it to the trustees")
     expect vote(bo, ann.send(Server.purchases.list())[0].id) fails e
       and e.message.contains("named as benefiting")
+  })
+}
+
+type Detour = straight_on | reload | look_at_a_gift
+
+test "the ballot names just those whom the proposer entered, whatever they did before sending it"
+    with test_tabs {
+  set_time_limit(2m)
+  play(() => {
+    (tess, (ann, _, _)) = (treasurer(), trustees())
+    _ = give(tess, "Roof appeal", 500, ["Roof"])
+    tab = ann.open_tab("/purchases/new")
+    fill_in_slates(tab)
+    named: List<Text> = each([], ["Ann"], ["Cy"], ["Ann", "Bo", "Cy"])
+    for name in named { enter_as_benefiting(tab, name) }
+    match each(Detour.all) {
+      :straight_on => {}
+      :reload => tab.reload()
+      :look_at_a_gift => {
+        tab.click("Roof appeal")
+        tab.back()
+      }
+    }
+
+    tab.click("Put it to the trustees")
+    expect tab.texts(css(".seats li:has(.warning) .name")) == named
+    expect tab.texts(css("h1, .cost")) == ["Slates", "£300.00 for Roof"]
   })
 }
 

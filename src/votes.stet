@@ -50,6 +50,8 @@ export mutation confirm(user: User, edit db: State, edit tx: Tx, seen: Seen<Moti
 }
 
 export mutation declare_interest(user: User, edit db: State, edit tx: Tx, id: Text) {
+  claim if succeeds { db.purchases.row(id)?.beneficiaries.has(user.id) == true }
+
   purchase = access.purchase_to(db, user, id, :vote)
   db.purchases.put(id, purchase.benefiting(user.id))
   text = "declared an interest in “{purchase.proposal.title}”, and so has no vote on it."
@@ -63,6 +65,8 @@ export mutation name_beneficiary(
   id: Text,
   person_id: Text,
 ) {
+  claim if succeeds { db.purchases.row(id)?.beneficiaries.has(person_id) == true }
+
   purchase = access.purchase_to(db, user, id, :name_beneficiary)
   if not db.may_vote(person_id, purchase) {
     fail calls.invalid("They already have no vote on this.")
