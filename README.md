@@ -14,7 +14,7 @@ The proofs take Stet's store on trust, and say nothing of a call that panics, wh
 **Proved for every change that the server can make** (src/state.stet, src/money_rules.stet and src/purchase_rules.stet). The store also checks each of these before it saves a change, and no change may skip its proof.
 - No gift is used outside its purposes or beyond its amount. The sources of an approved or paid purchase add up to the penny, and no other purchase has any. This is proved from rows that already keep it, so a new release tests all the saved rows as it starts, and that test is proved to miss nothing.
 - A paid bill never changes, and nor do its sources. Only a treasurer pays one, after its approval, and for no more than was approved.
-- Only a trustee who isn't named as benefiting casts a vote, and only in their own name. A name is never taken off, and amending a proposal clears its votes.
+- Only a trustee who isn't named as benefiting casts a vote, and only in their own name. Each name that the server is sent is saved, a name is never taken off, and amending a proposal clears its votes.
 - A purchase is approved only if at least two different trustees are in favour, and they're more than half of those who may vote. Each person is counted once, and only while they may vote.
 - A decision records when it was made and who could vote. From then on those never change, and nor do its votes or who is named as benefiting.
 - A purpose is never renamed, and stays while a gift or a purchase names it. They only name purposes that are on the list.
@@ -43,7 +43,7 @@ The last two are proved of the functions that work those figures out. That each 
 - site/ is the page, with a file for each screen, and share/ is what both use.
 - package.stet limits what the server and the page can reach.
 
-The page uses Stet's look, data tables, dialogs, toasts, icons, avatars and MultiSelect. Two parts were left. A gift's purposes are checkboxes and not a MultiSelect, since there are few and the treasurer should see those that aren't ticked. Purchases are narrowed by the table's Status filter and not by tabs, so that one search covers them all.
+The page uses Stet's look, data tables, dialogs, toasts, icons and avatars. Two parts were left. A gift's purposes and the trustees who would benefit are checkboxes and not a MultiSelect. There are few of each, those that aren't ticked should be seen too, and a MultiSelect leaves out a name that's typed but not picked. Purchases are narrowed by the table's Status filter and not by tabs, so that one search covers them all.
 
 ## Putting it online
 Stet's pages are experimental. For a hosting service, run `stet release --verify --target x86_64-linux-gnu` and then `stet deploy docker`, which adds a Dockerfile and out/backup. Ship everything in out/, and give it these settings. `stet doc DEPLOY BACKUPS` has the rest.

@@ -26,11 +26,11 @@ main > .columns { --column-width: 20rem }
 .short { max-width: 30rem }
 .long { max-width: 42rem }
 .pair { --column-width: 11rem; --gap: 1rem }
-.tight { --gap: 0.35rem }
 @media print { .screen-only { display: none } }
 
 /* Text and forms */
-.choices { display: flex; flex-wrap: wrap; gap: 0.5rem 1.25rem; align-items: center; padding-inline-start: 1.75rem }
+.choices { display: flex; flex-wrap: wrap; gap: 0.5rem 1.25rem; align-items: center }
+label + .choices { padding-inline-start: 1.75rem }
 .written { white-space: pre-line; overflow-wrap: anywhere }
 .cost { color: var(--foreground) }
 .minutes + form { margin-top: 1.5rem }

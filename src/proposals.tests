@@ -1,4 +1,4 @@
-import test_tabs { BrowserTab, css, role }
+import test_tabs { BrowserTab, css }
 import server/scenarios
 import ./main { play }
 import ./people { joined }
@@ -31,8 +31,7 @@ test "a trustee sees which gifts could pay as they type, and proposes it" with t
       )
     }
 
-    tab.type("Trustees who would benefit", "b")
-    tab.click(role(:option, "Bo"))
+    tab.click("Bo")
     tab.click("Put it to the trustees")
     expect tab.is_visible("The gifts can pay for this.")
     expect tab.texts(css(".minutes p"))
@@ -54,7 +53,7 @@ test "a trustee who is entered as benefiting just before the form is sent has no
     (_, (ann, bo, _)) = (treasurer(), trustees())
     tab = ann.open_tab("/purchases/new")
     fill_in_slates(tab)
-    enter_as_benefiting(tab, "Bo")
+    tab.click("Bo")
     tab.click("Put it to the trustees")
     expect vote(bo, ann.send(Server.purchases.list())[0].id) fails e
       and e.message.contains("named as benefiting")
@@ -72,7 +71,7 @@ test "the ballot names just those whom the proposer entered, whatever they did b
     tab = ann.open_tab("/purchases/new")
     fill_in_slates(tab)
     named: List<Text> = each([], ["Ann"], ["Cy"], ["Ann", "Bo", "Cy"])
-    for name in named { enter_as_benefiting(tab, name) }
+    for name in named { tab.click(name) }
     match each(Detour.all) {
       :straight_on => {}
       :reload => tab.reload()

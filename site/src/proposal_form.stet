@@ -2,8 +2,6 @@
 // paid for.
 import editing { Draft }
 import router
-import text_search
-import widgets/combobox { MultiSelect, Option }
 import ../../share/money { Amount }
 import ../../share/proposal { Proposal }
 import ../../share/scope { Purpose }
@@ -90,28 +88,19 @@ view ProposalFields(edit proposal: Draft<Proposal>, purposes: List<Purpose>) {
   </label>
 }
 
+// A tick is either there or not, so no name can be half entered as the form is sent.
 view Beneficiaries(trustees: List<Trustee>) {
-  var chosen = List<Option>()
-  var search = ""
-  live options = trustees
-    .filter(it => text_search.contains(it.name, @search))
-    .map(it => Option { value: it.id, label: it.name })
-
-  <div class="stack tight">
-    <label for="beneficiaries">"Trustees who would benefit"</label>
-    <MultiSelect
-      id="beneficiaries"
-      name="beneficiaries"
-      placeholder={if @chosen.is_empty() { "Nobody" } else { "" }}
-      chosen={@chosen}
-      options={@options}
-      on.search={@search = value}
-      on.change={@chosen = value}
-    />
+  <fieldset>
+    <legend>"Trustees who would benefit"</legend>
+    <div class="choices">
+      for trustee in trustees {
+        <label><input type="checkbox" name="beneficiaries" value={trustee.id}/>{trustee.name}</label>
+      }
+    </div>
     <small class="muted">
-      "Name any whose family or business would gain, including yourself. They can't vote on it."
+      "Tick any whose family or business would gain, including yourself. They can't vote on it."
     </small>
-  </div>
+  </fieldset>
 }
 
 view Preview(purpose: Purpose?, cost: Amount?) {
