@@ -4,6 +4,7 @@ import server/scenarios { becomes_true, kill, start, wait }
 import ./account { signed_in }
 import ./main { play }
 import ./people { id_of, joined }
+import ./proposals { Withdrawal }
 import ./purchases
 import ./scenes { approved, give, motion, propose, sources_of, stage_of, treasurer, trustees, vote }
 
@@ -110,6 +111,19 @@ test "a former trustee's vote stops counting, but not in a vote that has closed"
     vote(bo, piano)
     expect stage_of(cy, piano) is :open
     expect cy.send(Server.purchases.one(slates)).ballot.tally.in_favour == 2
+  })
+}
+
+test "a withdrawn proposal's ballot stays as it was when the trustees change" with test_tabs {
+  play(() => {
+    (tess, (ann, bo, _)) = (treasurer(), trustees())
+    id = propose(ann, "Slates", 80, "Roof")
+    vote(bo, id, :against)
+    ann.send(Server.proposals.withdraw(Seen.of(Withdrawal { id, stage: :open }), "Too dear."))
+    signed_in("admin").send(Server.people.set_office(id_of("Bo"), :trustee, false))
+    _ = joined("Di", [:trustee])
+    expect tess.open_tab("/purchases/{id}").texts(css(".standing, .seats li"))
+      == ["0 in favour, 1 against.", "Ann Didn't vote", "Bo Against", "Cy Didn't vote"]
   })
 }
 
