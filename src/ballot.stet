@@ -23,6 +23,13 @@ pub fn Ballot.of(db: State, purchase: Purchase, viewer_id: Str) -> Ballot {
   }
 }
 
+// Whoever the trustees are today, a vote that has closed shows the same count.
+pub proof fn a_closed_vote_stands(one: State, other: State, purchase: Purchase, viewer_id: Str) {
+  claim if purchase.stage is not :open {
+    Ballot.of(one, purchase, viewer_id).tally == Ballot.of(other, purchase, viewer_id).tally
+  }
+}
+
 fn position(purchase: Purchase, person_id: Text) -> Position {
   if purchase.beneficiaries.has(person_id) { return :benefits }
   if purchase.votes.get(person_id) is some(choice) { :voted(choice) } else { :silent }

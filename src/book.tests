@@ -223,10 +223,11 @@ fn Run.pay(edit self, at: Int, most: Amount, paid_on: time.Date) {
 }
 
 fn Run.withdraw(edit self, at: Int) {
+  voters = @model.voters(@model.purchases[at])
   edit purchase = @model.purchases[at]
   seen = Seen.of(Withdrawal { id: purchase.id, stage: purchase.stage })
   @tess.send(Server.proposals.withdraw(seen, "No"))
-  (purchase.stage, purchase.sources) = (:withdrawn, [])
+  (purchase.stage, purchase.sources, purchase.decided_by) = (:withdrawn, [], voters)
 }
 
 // The first wait ends on 1 September, the first day of a statement's year.

@@ -107,8 +107,8 @@ fn is_fair_step(db: State, by: Str, was: Purchase, now: Purchase) -> Bool {
 // The ballot of a closed vote is drawn from these three, and a bill's earliest date from the time.
 fn keeps_decision(db: State, at: Moment, was: Purchase, now: Purchase) -> Bool {
   match (was.stage, now.stage) {
-    (:open, :approved | :declined) => now.decision == Decision { at, voters: db.voters(now) }
-    (:open, _) => now.decision == was.decision
+    (:open, :open) => now.decision == was.decision
+    (:open, _) => now.decision == Decision { at, voters: db.voters(now) }
     _ => now.decision == was.decision
       and now.votes == was.votes
       and now.beneficiaries == was.beneficiaries

@@ -115,11 +115,14 @@ test "a purchase has no payment until it's paid" {
 test "a decision records when it was made, and who could vote" {
   opposed = Purchase { ..proposed(), votes: Map.of(["ann", "bo"], id => (id, Choice.against)) }
   declined = Purchase { ..opposed, stage: :declined, decision: decided }
+  withdrawn = Purchase { ..declined, stage: :withdrawn }
   expect objection("bo", opposed, declined) == ""
+  expect objection("ann", opposed, withdrawn) == ""
   for decision in misrecorded {
     expect objection("bo", proposed(["ann"]), Purchase { ..approved(), decision })
       .contains("a decision")
     expect objection("bo", opposed, Purchase { ..declined, decision }).contains("a decision")
+    expect objection("ann", opposed, Purchase { ..withdrawn, decision }).contains("a decision")
   }
 
   early = Purchase { ..proposed(), decision: decided }
