@@ -16,7 +16,7 @@ The proofs take Stet's store on trust, and say nothing of a call that panics, wh
 - A paid bill never changes, and nor do its sources. Only a treasurer pays one, after its approval, and for no more than was approved.
 - Only a trustee who isn't named as benefiting casts a vote, and only in their own name. Each name that the server is sent is saved, a name is never taken off, and amending a proposal clears its votes.
 - A purchase is approved only if at least two different trustees are in favour, and they're more than half of those who may vote. Each person is counted once, and only while they may vote.
-- A decision records when it was made and who could vote. From then on those never change, and nor do its votes or who is named as benefiting.
+- When a proposal is approved, declined or withdrawn, the book records the time and who could vote. From then on those never change, and nor do its votes or who is named as benefiting. The count that's shown for it doesn't depend on who the trustees are today.
 - A purpose is never renamed, and stays while a gift or a purchase names it. They only name purposes that are on the list.
 - Only a treasurer changes gifts and purposes, and only an admin gives out offices. The minute book is only added to.
 

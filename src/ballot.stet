@@ -9,7 +9,13 @@ pub data Seat { key person_id: Text, name: Text, position: Position }
 pub data Ballot { tally: Tally, seats: List<Seat>, own_choice: Choice? }
 
 pub fn Ballot.of(db: State, purchase: Purchase, viewer_id: Str) -> Ballot {
-  voters = purchase.decision?.voters else db.voters(purchase)
+  // An earlier release saved no decision with a withdrawn proposal, so only its votes are known.
+  voters = if purchase.stage is :open {
+    db.voters(purchase)
+  } else {
+    purchase.decision?.voters else purchase.votes.keys()
+  }
+
   seats = (voters + purchase.beneficiaries).map(id => Seat {
     person_id: id,
     name: db.name_of(id),

@@ -10,7 +10,7 @@ import ./book { Book, Commitment }
 import ./forecast { Forecast, forecast }
 import ./minutes
 import ./money_rules { is_sound }
-import ./purchase { Purchase }
+import ./purchase { Decision, Purchase }
 import ./sources
 import ./state { State }
 
@@ -104,7 +104,13 @@ export mutation withdraw(
   purchase = access.purchase_to(db, user, id, :withdraw)
   seen.check_unchanged(Withdrawal { id, stage: purchase.stage })
   before = Book.of(db)
-  db.purchases.put(id, Purchase { ..purchase, stage: :withdrawn, sources: [] })
+  decision = if purchase.stage is :open {
+    some(Decision { at: tx.now, voters: db.voters(purchase) })
+  } else {
+    purchase.decision
+  }
+
+  db.purchases.put(id, Purchase { ..purchase, stage: :withdrawn, decision, sources: [] })
 
   (title, freed) = (purchase.proposal.title, sources.lines(db, purchase.sources))
   minutes.write(edit db, edit tx, "withdrew “{title}”: {reason}", sources.subjects(id, freed))

@@ -21,7 +21,8 @@ pub fn amount_from(sources: [Source], gift_id: Str) -> Pounds {
   sources.filter(it => it.gift_id == gift_id).sum(it => it.amount)
 }
 
-// `voters` is who could vote at the time, so that the result still adds up after trustees change.
+// How a vote closed, even if that was by a withdrawal. `voters` is who could vote at the time, so
+// that the result still adds up after trustees change.
 pub data Decision { at: Moment, voters: List<Text> }
 
 pub data Purchase {

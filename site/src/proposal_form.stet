@@ -94,7 +94,9 @@ view Beneficiaries(trustees: List<Trustee>) {
     <legend>"Trustees who would benefit"</legend>
     <div class="choices">
       for trustee in trustees {
-        <label><input type="checkbox" name="beneficiaries" value={trustee.id}/>{trustee.name}</label>
+        <label>
+          <input type="checkbox" name="beneficiaries" value={trustee.id}/>{trustee.name}
+        </label>
       }
     </div>
     <small class="muted">
