@@ -1,5 +1,5 @@
 import test_tabs { css }
-import server/scenarios { TestClient }
+import server/scenarios { TestClient, wait }
 import ./gifts
 import ./main { play }
 import ./scenes { approved, gift_of, give, pay, sources_of, treasurer, trustees }
@@ -61,6 +61,18 @@ test "a gift can't be corrected or removed from under a paid bill" {
       and e.message.contains("has to allow Roof")
     expect remove_as(tess, appeal) fails e and e.message.contains("has to stay")
     correct_to(tess, appeal, gift_of("Appeal", 120, ["Roof", "Music"]))
+  })
+}
+
+test "a gift can't be dated after a bill that it has paid" {
+  play(() => {
+    (tess, (ann, bo, _)) = (treasurer(), trustees())
+    appeal = give(tess, "Appeal", 1000, ["Roof"])
+    pay(tess, approved(ann, bo, "Slates", 120, "Roof"), 120)
+    wait(24h)
+    expect correct_to(tess, appeal, gift_of("Appeal", 1000, ["Roof"], on: "2027-03-02")) fails e
+      and e.message == "This gift paid for “Slates” on 2027-03-01, so it had arrived by then."
+    correct_to(tess, appeal, gift_of("Appeal", 1000, ["Roof"], on: "2027-03-01"))
   })
 }
 

@@ -54,7 +54,7 @@ test "a new year brings forward what's left, and drops the gifts that are used u
 
 // Both are approved in March, from the collections. In September the slates move to a new gift, and
 // only then are they marked as paid on 31 August. The lead is paid on the new year's first day.
-test "a bill that's marked after its year has ended counts in that year, and can overdraw a later gift"
+test "a bill that's marked after its year has ended counts in that year, and uses no later gift"
     with test_tabs {
   play(() => {
     (tess, (ann, bo, _)) = (treasurer(), trustees())
@@ -68,23 +68,14 @@ test "a bill that's marked after its year has ended counts in that year, and can
     pay(later, lead, 7, on: "2027-09-01")
 
     tab = later.open_tab("/statement?year=2026")
-    expect gift_rows(tab) == [
-      "Collections | any purpose | – | £200.00 | £40.00 | £160.00",
-      "Harvest appeal | Roof | – | – | £60.00 | -£60.00",
-    ]
+    expect gift_rows(tab) == ["Collections | any purpose | – | £200.00 | £100.00 | £100.00"]
     expect tab.texts(css(".stats dd")) == ["£0.00", "£200.00", "£100.00", "£100.00"]
     expect tab.texts(css(".by-bill a")) == ["Slates"]
-    tab.click("Spreadsheet")
-
-    // A row that has a minus sign is quoted, and a spreadsheet still reads its numbers.
-    expect tab.downloads()[0]
-      .text()
-      .contains(`"Harvest appeal","Roof","0.00","0.00","60.00","-60.00"`)
 
     tab.type("Year", "2027–28")
     expect gift_rows(tab) == [
-      "Collections | any purpose | £160.00 | – | £7.00 | £153.00",
-      "Harvest appeal | Roof | -£60.00 | £60.00 | – | £0.00",
+      "Collections | any purpose | £100.00 | – | £7.00 | £93.00",
+      "Harvest appeal | Roof | – | £60.00 | – | £60.00",
     ]
     expect tab.texts(css(".stats dd")) == ["£100.00", "£60.00", "£7.00", "£153.00"]
     expect tab.texts(css(".by-bill a")) == ["Lead"]
