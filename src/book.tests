@@ -4,7 +4,7 @@ import time
 import server/scenarios { TestClient, wait }
 import ../share/gift { Gift }
 import ../share/money { Amount }
-import ../share/proposal { Choice, Stage }
+import ../share/proposal { Choice, Payment, Stage }
 import ./account { signed_in }
 import ./bills
 import ./forecast { Cover, Forecast, Line, Shortage }
@@ -17,7 +17,7 @@ import ./people { id_of, joined }
 import ./proposals { Withdrawal }
 import ./purchases
 import ./purposes
-import ./scenes { day, gift_of, motion, pay, propose, treasurer }
+import ./scenes { bill, day, gift_of, motion, propose, treasurer }
 import ./statement
 import ./votes
 
@@ -30,6 +30,7 @@ type Pick = Int where 0 <= it < 6
 type Event =
   | give(Small, Mask)
   | correct(Pick, Small, Mask)
+  | redate(Pick)  // The gift is said to have come today.
   | remove(Pick)
   | propose(Small, Which)
   | buy(Small, Which)  // It's proposed, and the trustees vote for it.
@@ -85,6 +86,8 @@ fn Run.apply(edit self, event: Event) {
       @give(ModelGift { id: "", amount: money(count), mask, received_on: @model.today })
     :correct(pick, count, mask) if pick < @model.gifts.size =>
       @correct(pick, ModelGift { ..@model.gifts[pick], amount: money(count), mask })
+    :redate(pick) if pick < @model.gifts.size =>
+      @correct(pick, ModelGift { ..@model.gifts[pick], received_on: @model.today })
     :remove(pick) if pick < @model.gifts.size => @remove(pick)
     :propose(count, which) => _ = @propose(money(count), which)
     :buy(count, which) => if @propose(money(count), which) is some(at) {
@@ -105,7 +108,7 @@ fn Run.apply(edit self, event: Event) {
     }
     :withdraw(pick) => if @find(pick, [:approved, :open]) is some(at) { @withdraw(at) }
     :wait_half_a_year => @wait_half_a_year()
-    :correct(..) | :remove(_) => {}
+    :correct(..) | :redate(_) | :remove(_) => {}
   }
 }
 
@@ -204,22 +207,24 @@ fn Run.appoint_or_dismiss(edit self, who: Who) {
 }
 
 fn Run.pay(edit self, at: Int, most: Amount, paid_on: time.Date) {
-  bill = copy @model.purchases[at]
-  cost = min(bill.cost, most)
-  (before, outlook) = (copy @model, @tess.send(Server.bills.preview(bill.id, cost)))
-  pay(@tess, bill.id, cost, on: "{paid_on}")
-  @model.purchases[at] = ModelPurchase {
-    ..bill,
-    stage: :paid,
-    cost,
-    paid_on,
-    sources: outlook.sources,
-  }
+  (before, unpaid) = (copy @model, copy @model.purchases[at])
+  cost = min(unpaid.cost, most)
+  paid = ModelPurchase { ..unpaid, stage: :paid, cost, paid_on }
+  outlook = @tess.send(Server.bills.preview(paid.id, cost))
+  paying = Server.bills.pay(bill(@tess, paid.id), Payment { amount: cost, paid_on })
+  expect @tess.post_call(paying).status() == if before.can_pay(paid) { 200 } else { 400 }
+  if not before.can_pay(paid) { return }
 
+  @model.purchases[at] = ModelPurchase { ..paid, sources: outlook.sources }
   expect amounts(outlook.squeezed) == before.squeezed_by(@model)
-  expect outlook.sources.all(
-    used => bill.sources.any(it => it.id == used.id and used.amount <= it.amount)
-  )
+
+  // It's paid with what was set aside for it, unless some of that came after its date.
+  set_aside = @model.gifts.filter(gift => drawn([unpaid], gift) > 0)
+  if set_aside.all(gift => gift.received_on <= paid_on) {
+    expect outlook.sources.all(
+      used => unpaid.sources.any(it => it.id == used.id and used.amount <= it.amount)
+    )
+  }
 }
 
 fn Run.withdraw(edit self, at: Int) {
@@ -289,6 +294,7 @@ fn Run.compare_statements(self) {
   for year in years {
     (shown, bills) = (@tess.send(Server.statement.for_year(year)), @model.bills_in(year))
     expect shown.years == years
+    expect shown.gifts.all(it => it.brought_forward >= 0 and it.carried_forward >= 0)
     expect shown.bills.map(it => (it.id, Pounds(it.amount))).sorted()
       == bills.map(it => (it.id, it.cost))
     expect shown.bills.map(it => it.paid_on) == bills.filter_map(it => it.paid_on).sorted()
@@ -428,7 +434,7 @@ test "a forecast moves an unpaid purchase, squeezes a proposal, and explains a s
   })
 }
 
-test "a bill that's marked two years late draws on a gift that came since" {
+test "a bill that's marked two years late takes nothing from a gift that came since" {
   play(() => {
     model = play_history([
       :give(9, 0), :buy(5, 2), :buy(2, 1),
@@ -436,6 +442,22 @@ test "a bill that's marked two years late draws on a gift that came since" {
       :give(3, 4), :mark_late(0, 4),
     ])
     expect [2026, 2027, 2028, 2029].map(year => model.opening(model.gifts[1], year))
-      == [0, -3.03, -3.03, 0]
+      == [0, 0, 0, 3.03]
+  })
+}
+
+test "whatever has happened since its date, a bill is paid just if the gifts of that day allow" (
+  gifts: [(Small, Mask); 4],
+  buys: [(Small, Which); 5],
+  bills: [(Pick, Small); 3],
+  redated: Pick,
+) {
+  set_time_limit(5m)
+  giving = gifts.map(it => Event.give(it.0, it.1))
+  buying = buys.map(it => Event.buy(it.0, it.1))
+  spring = [Event.give(9, 0)] + giving[..2] + buying[..3]
+  autumn = giving[2..] + buying[3..] + bills.map(it => Event.mark_late(it.0, it.1))
+  play(() => {
+    _ = play_history(spring + [Event.wait_half_a_year] + autumn + [Event.redate(redated)])
   })
 }

@@ -35,6 +35,11 @@ pub data Model {
 
 pub fn allows(mask: Int, which: Int) -> Bool { mask == 0 or ((mask >> which) & 1) == 1 }
 
+pub fn could_pay(gift: ModelGift, purchase: ModelPurchase) -> Bool {
+  allows(gift.mask, purchase.which)
+    and (purchase.paid_on is not some(day) or gift.received_on <= day)
+}
+
 fn share(lines: [Line], gift: ModelGift) -> Pounds {
   lines.filter(it => it.id == gift.id).sum(it => it.amount)
 }
@@ -67,6 +72,17 @@ pub fn Model.short_by(self, wanted: ModelPurchase) -> Pounds {
   max(0, wanted.cost - @room_for(wanted.which))
 }
 
+// Whether this bill can be paid on its date, and leave the other approved purchases covered. It's
+// Hall's theorem again, for the bill together with each set of purposes.
+pub fn Model.can_pay(self, bill: ModelPurchase) -> Bool {
+  others = @at(:approved).filter(it => it.id != bill.id)
+  (sets + [0]).all(set => {
+    rivals = others.filter(it => ((set >> it.which) & 1) == 1)
+    usable = @gifts.filter(gift => (rivals + [bill]).any(it => could_pay(gift, it)))
+    usable.sum(it => @left(it)) >= bill.cost + rivals.sum(it => it.cost)
+  })
+}
+
 // The open proposals that fit now but wouldn't afterwards, and how short each would be.
 pub fn Model.squeezed_by(self, after: Model) -> List<(Text, Pounds)> {
   fitting = after.at(:open).filter(it => @short_by(it) == 0)
@@ -93,11 +109,11 @@ pub fn Model.needs_of_general_funds(self) -> Pounds {
   max(0, sets.map(set => -@spare(set, earmarked)).max() else panic("there are sets"))
 }
 
-// Whether these purchases' sources are gifts that allow them, and overdraw none.
+// Whether these purchases' sources are gifts that allow them and came in time, and overdraw none.
 pub fn Model.keeps_limits(self, purchases: [ModelPurchase]) -> Bool {
   @gifts.all(gift => drawn(purchases, gift) <= gift.amount) and purchases.all(purchase => {
     purchase.sources.sum(it => it.amount) == purchase.cost and purchase.sources.all(source => {
-      source.amount > 0 and @gifts.any(it => it.id == source.id and allows(it.mask, purchase.which))
+      source.amount > 0 and @gifts.any(it => it.id == source.id and could_pay(it, purchase))
     })
   })
 }

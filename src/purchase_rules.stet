@@ -50,6 +50,30 @@ pub inline fn hold(before: State, after: State, edit tx: Tx) {
     all_edits(before, after, (was, now) => keeps_decision(before, at, was, now)),
   )
   proved require kept_decisions
+
+  // An earlier release saved bills that break this, so it's only asked of a bill as it's paid and
+  // of a gift whose date is put later.
+  kept_dates = tx.keeps_rule(
+    "a bill is only paid from gifts that had arrived by its date",
+    all_edits(before, after, (_, now) => {
+      now.sources.all(it => came_in_time(after, it.gift_id, now))
+    })
+      and after.gifts.all_changes(before.gifts, (id, was, now) => {
+        (was, now) is not (some(earlier), some(later))
+          or later.details.received_on <= earlier.details.received_on
+          or after.purchases
+            .all_with_key(it => it.gift, id)
+            .values()
+            .all(it => came_in_time(after, id, it))
+      }),
+  )
+  proved require kept_dates
+}
+
+fn came_in_time(db: State, gift_id: Str, purchase: Purchase) -> Bool {
+  purchase.stage is not :paid
+    or purchase.payment is not some(bill)
+    or db.had_arrived(gift_id, bill.paid_on)
 }
 
 // Tests each purchase that was edited.

@@ -1,6 +1,7 @@
 // These break each rule about purchases on purpose, and check that it's that rule which objects.
 import ../share/money { Amount }
 import ../share/proposal { Choice, Payment, Proposal }
+import ../share/wording { Title }
 import ./purchase { Source }
 import ./scenes { day, gift_of }
 import ./state { broken_rule, chapel, SavedGift }
@@ -168,6 +169,35 @@ test "a purchase that isn't approved holds no money" {
     .contains("add up")
   expect objection("tess", approved(), Purchase { ..approved(), stage: :withdrawn })
     .contains("add up")
+}
+
+fn roof_appeal(on: Str, title: Title = "Roof appeal") -> SavedGift {
+  SavedGift { details: gift_of(title, 100, ["Roof"], on) }
+}
+
+test "a bill is only paid from gifts that had arrived by its date" {
+  (date, is_in_time) = each(("2027-03-01", true), ("2027-03-02", false))
+  expected = if is_in_time {
+    ""
+  } else {
+    "a bill is only paid from gifts that had arrived by its date"
+  }
+
+  redating = broken_rule(book_with(paid(60)), "tess", it => it.gifts.put("roof", roof_appeal(date)))
+  expect (redating else "") == expected
+
+  var db = book_with(approved())
+  expect broken_rule(db, "tess", it => it.gifts.put("roof", roof_appeal(date))) is none
+  db.gifts.put("roof", roof_appeal(date))
+  expect (broken_rule(db, "tess", it => it.purchases.put("slates", paid(60))) else "") == expected
+}
+
+test "a gift that an earlier release dated after its bill can be corrected, but not put later" {
+  var db = book_with(paid(60))
+  db.gifts.put("roof", roof_appeal("2027-03-05"))
+  (date, is_allowed) = each(("2027-03-04", true), ("2027-03-05", true), ("2027-03-06", false))
+  renamed = roof_appeal(date, title: "Slate fund")
+  expect (broken_rule(db, "tess", it => it.gifts.put("roof", renamed)) is none) == is_allowed
 }
 
 test "a gift can't be changed under a purchase that draws on it" {

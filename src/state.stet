@@ -1,5 +1,6 @@
 // What the server saves. Rows are held in memory, and each change is synced to a log on disk before
 // the reply is sent.
+import time
 import unicode
 import server/members
 import server/private_rows { Private }
@@ -66,6 +67,12 @@ pub fn State.has_purpose(self, purpose: Str) -> Bool {
   }
 
   @purposes.get(unicode.name_key(purpose)) is some(saved) and saved == purpose
+}
+
+pub fn State.had_arrived(self, gift_id: Str, by: time.Date) -> Bool {
+  claim result == (@gifts.row(gift_id) is some(gift) and gift.details.received_on <= by)
+
+  @gifts.get(gift_id) is some(gift) and gift.details.received_on <= by
 }
 
 // The purposes that a gift or a purchase names.
