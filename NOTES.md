@@ -7,6 +7,7 @@ The brief is silent on these. Each says what the app does until the owner decide
 - **Who is "everyone"?** Everyone who has been invited and has signed in. The public sees nothing.
 - **Can a purchase have two purposes?** No. One that serves two is proposed as two purchases.
 - **What if the bill isn't what was approved?** A smaller one can be paid, which frees the rest. A larger one is refused, and the difference needs a purchase of its own.
+- **What if a bill is marked late, and the gifts of its day have since been spent or promised?** That date is refused, and the treasurer has to give one by which enough had arrived. The alternative is to let a later gift repay an earlier one, which the statement would have to show as a transfer.
 - **What if a bill is marked as paid by mistake, or is refunded?** It stays paid, since its sources are fixed. The treasurer records the money that came back as a gift with the same purposes.
 - **Who checks the officers?** Everyone, by reading the minute book. An admin can change who the trustees are during a vote, and a treasurer can widen a gift's purposes or name a trustee as benefiting, each without a second person.
 - **May a treasurer pay a bill that they benefit from?** Yes, since a chapel often has only one. They can't vote on it.
@@ -18,6 +19,7 @@ The brief is silent on these. Each says what the app does until the owner decide
 - An approved purchase is covered to the penny, until it's paid or withdrawn.
 - A purchase is called unaffordable only if no rearrangement of the unpaid ones covers it.
 - A paid bill never changes, and nor do its sources.
+- A bill is only paid from gifts that had arrived by its date.
 - No bill is paid without approval, or for more than was approved.
 - A purpose is never renamed, and stays while a gift or a purchase names it.
 
@@ -47,11 +49,12 @@ One person can hold several of these, as a treasurer who is also a trustee does.
 - Unpaid purchases move by themselves to a narrower gift when one arrives or is freed.
 - A gift can be corrected or removed only if its paid bills still stand and every approved purchase is still covered.
 - A bill can't be dated before its approval, and neither a bill nor a gift can be dated in the future.
+- If a purchase has moved to a gift that came after its bill's date, the bill goes back to earlier gifts as it's marked as paid, and unpaid purchases move to make room. A bill that an earlier release paid from a later gift stays so, and can show that gift below zero in a statement.
 - A purchase is declined once half of those who may vote on it are against.
 - A vote can be changed until the purchase is decided. Amending a purchase clears its votes.
 - Only a trustee's own press decides a purchase. If it has the votes but not the money, it stays open, and a trustee confirms it once the money is there.
 - An invitation can't be withdrawn while its person is named as benefiting from an open purchase.
 - Disabling someone takes away their offices.
 - An open purchase counts only the votes of those who are trustees now.
-- A statement's year runs from 1 September, and counts a bill on the day that it was paid. If a bill is marked late and draws on a gift that came after the year's end, that gift is carried forward below zero.
+- A statement's year runs from 1 September, and counts a bill on the day that it was paid.
 - Money is in pounds, and dates are those of the UK.

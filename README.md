@@ -14,6 +14,7 @@ The proofs take Stet's store on trust, and say nothing of a call that panics, wh
 **Proved for every change that the server can make** (src/state.stet, src/money_rules.stet and src/purchase_rules.stet). The store also checks each of these before it saves a change, and no change may skip its proof.
 - No gift is used outside its purposes or beyond its amount. The sources of an approved or paid purchase add up to the penny, and no other purchase has any. This is proved from rows that already keep it, so a new release tests all the saved rows as it starts, and that test is proved to miss nothing.
 - A paid bill never changes, and nor do its sources. Only a treasurer pays one, after its approval, and for no more than was approved.
+- A bill is only paid from gifts that had arrived by its date, and a gift's date is never put later than a bill that it has paid. For a bill that's marked late, the search's choice of earlier gifts is checked on every call, and so is that any payment or withdrawal leaves enough for the unpaid purchases. That a late bill is only refused when no choice would do is only tested.
 - Only a trustee who isn't named as benefiting casts a vote, and only in their own name. Each name that the server is sent is saved, a name is never taken off, and amending a proposal clears its votes.
 - A purchase is approved only if at least two different trustees are in favour, and they're more than half of those who may vote. Each person is counted once, and only while they may vote.
 - When a proposal is approved, declined or withdrawn, the book records the time and who could vote. From then on those never change, and nor do its votes or who is named as benefiting. The count that's shown for it doesn't depend on who the trustees are today.
@@ -29,7 +30,7 @@ The last two are proved of the functions that work those figures out. That each 
 
 **Proved of the note of who gave a gift** (src/privacy.stet): only a treasurer can open or write one, saving it changes nothing else, and it goes when its gift does. For anyone else, no reply or refusal of a query that's listed there depends on a note, or on whether there is one. That's every query but the admin's list of people. That list, the mutations' replies, and that only an admin sees email addresses are only tested, by playing scenes with and without the secret.
 
-**Only tested:** that whatever is allowed gets saved, that a purchase with the votes and the money is approved, that narrower gifts are used first, the other figures and sentences on the screens, the statement, the dates, and who may read the book.
+**Only tested:** that whatever is allowed gets saved, that a purchase with the votes and the money is approved, that narrower gifts are used first, the other figures and sentences on the screens, the statement, the other dates, and who may read the book.
 - src/book.tests plays generated histories of gifts, votes, changes of trustees and bills over several years. After each event it compares the stages, tallies, sources, forecasts and every year's statement with the plain model in src/model.tests.
 - Other tests break each of the store's rules on purpose, and cover stale screens, racing votes, lost replies and a restart.
 - test/twenty_years.py runs 1,200 gifts and 645 purchases through the built server.

@@ -11,7 +11,7 @@ import ./main { play }
 import ./people { id_of, joined }
 import ./proposals { Withdrawal }
 import ./purposes
-import ./scenes { approved, gift_of, give, motion, pay, propose, vote }
+import ./scenes { approved, day, gift_of, give, motion, pay, propose, vote }
 import ./statement
 import ./votes
 
@@ -91,7 +91,7 @@ fn busy_officer(name: Str) -> TestClient {
   vote(colleague, id)
   _ = give(officer, "Roof appeal", 500, [purpose])
   officer.send(Server.votes.confirm(motion(officer, id)))
-  _ = officer.send(Server.bills.preview(id, 100))
+  _ = officer.send(Server.bills.preview(id, 100, day("2027-03-01")))
   pay(officer, id, 100)
   _ = approved(officer, colleague, "Lead", 100, purpose)
   vote(officer, propose(officer, "Gutters", 100, purpose))

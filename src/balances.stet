@@ -44,6 +44,7 @@ pub spec fn is_use(db: State, gift_id: Str, it: Use) -> Bool {
     and purchase.draws_on(gift_id)
     and it.stage == purchase.stage
     and it.purpose == purchase.proposal.purpose
+    and it.paid_on == purchase.payment?.paid_on
     and it.amount.units == pence_from(purchase.sources, gift_id)
 }
 

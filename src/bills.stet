@@ -1,27 +1,36 @@
 // Paying an approved purchase, which fixes its sources for good.
 import calls { Seen }
+import time
 import server/backend { Tx, User }
 import ../share/money { Amount, Pounds, pounds }
 import ../share/proposal { Payment }
 import ./access
-import ./book { Book, open_proposals }
+import ./book { Book, Commitment, open_proposals }
 import ./calendar
 import ./forecast { Line }
 import ./minutes
-import ./money_rules { is_sound }
+import ./money_rules { given, is_sound, may_pay_for, spent }
 import ./purchase { pence_from, Purchase, Source, total_pence }
 import ./sources
 import ./state { State }
 
-// What the treasurer had in front of them. If the sources have moved since, they're asked again.
+// What the treasurer had in front of them. If what's set aside has moved since, they're asked
+// again.
 pub data Bill { id: Text, sources: List<Line> }
 
 // `squeezed` is the open proposals that could no longer be afforded, and by how much.
 pub data Outlook { sources: List<Line>, squeezed: List<Line> }
 
-export query preview(user: User, db: State, id: Text, amount: Amount) -> Outlook {
+// It's none if too little had arrived by that date.
+export query preview(
+  user: User,
+  db: State,
+  id: Text,
+  amount: Amount,
+  paid_on: time.Date,
+) -> Outlook? {
   purchase = access.purchase_to(db, user, id, :pay)
-  used = first_part(purchase.sources, amount)
+  used = try sources_on(db, id, purchase, amount, paid_on)
   book = Book.of(db)
   Outlook {
     sources: sources.lines(db, used),
@@ -37,13 +46,16 @@ export mutation pay(user: User, edit db: State, edit tx: Tx, seen: Seen<Bill>, p
   seen.check_unchanged(Bill { id, sources: sources.lines(db, purchase.sources) })
   check_payment(purchase, payment, tx.now)
 
-  used = first_part(purchase.sources, payment.amount)
+  used = sources_on(db, id, purchase, payment.amount, payment.paid_on)
+    else fail calls.invalid(too_early(db, purchase), field: "paid_on")
+
   before = Book.of(db)
   db.purchases.put(id, Purchase { ..purchase, stage: :paid, payment, sources: used })
 
   (title, gifts) = (purchase.proposal.title, sources.lines(db, used))
   text = "marked “{title}” as paid, with {sources.describe(gifts)}."
-  minutes.write(edit db, edit tx, text, sources.subjects(id, sources.lines(db, purchase.sources)))
+  freed = sources.lines(db, purchase.sources).filter(line => gifts.all(it => it.id != line.id))
+  minutes.write(edit db, edit tx, text, sources.subjects(id, gifts + freed))
   sources.use_what_is_freed(edit db, edit tx, before, "now that “{title}” is paid")
 }
 
@@ -63,6 +75,41 @@ fn check_payment(purchase: Purchase, payment: Payment, now: Moment) {
   if purchase.decision is some(decision) and payment.paid_on < calendar.date_at(decision.at) {
     fail calls.invalid("That's before the trustees approved it.", field: "paid_on")
   }
+}
+
+// A purchase can move to a new gift after its cheque is written and before it's marked as paid. Its
+// bill then goes back to the gifts that had arrived by its date, if there's room in those.
+fn sources_on(
+  db: State,
+  id: Text,
+  purchase: Purchase,
+  amount: Amount,
+  day: time.Date,
+) -> List<Source>? {
+  proved require identical(db.purchases.row(id), some(purchase)) and purchase.stage is :approved
+  claim if result is some(used) {
+    every source in used { db.had_arrived(source.gift_id, by: day) }
+  }
+
+  claim if result is some(used) and is_sound(db) and amount <= purchase.proposal.cost {
+    total_pence(used) == amount.units
+      and (every source in used { may_pay_for(db, source.gift_id, purchase.proposal.purpose) })
+      and every gift_id: Text {
+        spent(db, gift_id) + pence_from(used, gift_id) <= given(db, gift_id)
+      }
+  }
+
+  arrived = Set.of(db.gifts.all().keys().filter(it => db.had_arrived(it, by: day)))
+  set_aside = first_part(purchase.sources, amount)
+  if set_aside.all(it => arrived.has(it.gift_id)) { return set_aside }
+  Book.of(db)
+    .sources_among(arrived, Commitment { ..Commitment(id, purchase.proposal), cost: amount })
+}
+
+fn too_early(db: State, purchase: Purchase) -> Text {
+  gifts = purchase.sources.map(it => access.gift(db, it.gift_id))
+  last = gifts.max_by(it => it.received_on) else panic("an approved purchase has sources")
+  "Too little had arrived by then to pay this and cover the other purchases. “{last.title}” came on {last.received_on}."
 }
 
 // A bill that's less than was approved takes its first sources, so that the gifts with the most

@@ -1,5 +1,6 @@
 import test_tabs { css }
 import server/scenarios { TestClient, becomes_true, wait }
+import ./gifts
 import ./main { play }
 import ./scenes {
   approved, bill, day, give, pay, propose, sources_of, stage_of, treasurer, trustees, vote,
@@ -86,6 +87,35 @@ test "a bill is paid once, by the treasurer, between its approval and today" {
     expect pay(tess, hymns, 80, on: "2027-03-04") fails e and e.message.contains("still to come")
     pay(tess, hymns, 80, on: "2027-03-03")
     expect pay(tess, hymns, 80) fails e and e.message == "This has already been paid."
+  })
+}
+
+test "a bill that's marked late shows the gifts of its day, and is refused if those are taken"
+    with test_tabs {
+  play(() => {
+    (tess, (ann, bo, _)) = (treasurer(), trustees())
+    collections = give(tess, "Collections", 100, [])
+    slates = approved(ann, bo, "Slates", 80, "Roof")
+    wait(48h)
+    _ = give(tess, "Roof appeal", 80, ["Roof"], on: "2027-03-03")
+    _ = approved(ann, bo, "Piano", 30, "Music")
+
+    tab = tess.open_tab("/purchases/{slates}")
+    tab.click("Mark as paid")
+    expect tab.texts(css("dialog .lines a")) == ["Roof appeal"]
+    tab.type("Paid on", "2027-03-02")
+    expect tab.is_visible("The gifts that had arrived by that date can't pay this.")
+    tab.click("Record the payment")
+    expect tab.is_visible(
+      "Too little had arrived by then to pay this and cover the other purchases. “Roof appeal” came on 2027-03-03."
+    )
+
+    tab.type("Amount paid", "70")
+    expect tab.texts(css("dialog .lines a")) == ["Collections"]
+    tab.click("Record the payment")
+    expect sources_of(ann, slates) == "£70.00 from Collections"
+    expect ann.send(Server.gifts.one(collections)).history.last()?.text
+      == "marked “Slates” as paid, with £70.00 from Collections."
   })
 }
 

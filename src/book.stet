@@ -16,6 +16,8 @@ import ./sums
 // A gift, less the bills that it has paid.
 pub data Pot { gift_id: Text, title: Text, scope: Scope, left: Pounds }
 
+fn Pot.fund(self) -> Fund { Fund { pence: @left.units, scope: @scope } }
+
 pub data Commitment {
   purchase_id: Text,
   title: Text,
@@ -29,6 +31,8 @@ pub fn Commitment.new(purchase_id: Str, proposal: Proposal) -> Commitment {
 
   Commitment { purchase_id, title: proposal.title, purpose: proposal.purpose, cost: proposal.cost }
 }
+
+fn Commitment.need(self) -> Need { Need { pence: @cost.units, purpose: @purpose } }
 
 pub fn Commitment.shortfall(self) -> Pounds {
   claim result.units == @cost.units - total_pence(@sources)
@@ -143,8 +147,7 @@ fn commitments_of(db: State) -> List<Commitment> {
 pub fn Book.rearranged(self) -> Book {
   claim is_best_for(@pots, @commitments, result)
 
-  funds = @pots.map(pot => Fund { pence: pot.left.units, scope: pot.scope })
-  needs = @commitments.map(it => Need { pence: it.cost.units, purpose: it.purpose })
+  (funds, needs) = (@pots.map(pot => pot.fund()), @commitments.map(it => it.need()))
   found = search.arrange(funds, needs)
   var plan = List<Commitment>()
   for n, it in @commitments {
@@ -212,6 +215,23 @@ pub fn Book.short_by(self, wanted: Commitment) -> Pounds {
   claim result >= 0 and (result == 0) == @can_afford(wanted)
 
   @adding(wanted).shortfall()
+}
+
+// Sources for one commitment's bill from just these gifts, which leave enough for the others.
+pub fn Book.sources_among(self, gift_ids: Set<Text>, bill: Commitment) -> List<Source>? {
+  claim if result is some(used) {
+    total_pence(used) == bill.cost.units
+      and (every pot in @pots { pence_from(used, pot.gift_id) <= pot.left.units })
+      and every source in used {
+        gift_ids.has(source.gift_id) and any pot in @pots {
+          pot.gift_id == source.gift_id and pot.scope.allows(bill.purpose)
+        }
+      }
+  }
+
+  (funds, is_open) = (@pots.map(pot => pot.fund()), @pots.map(pot => gift_ids.has(pot.gift_id)))
+  others = @commitments.filter(it => it.purchase_id != bill.purchase_id).map(it => it.need())
+  @sources_for(try search.shares_among(funds, is_open, bill.need(), others))
 }
 
 // The book as it would be if this commitment were paid from these sources.

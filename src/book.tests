@@ -210,10 +210,11 @@ fn Run.pay(edit self, at: Int, most: Amount, paid_on: time.Date) {
   (before, unpaid) = (copy @model, copy @model.purchases[at])
   cost = min(unpaid.cost, most)
   paid = ModelPurchase { ..unpaid, stage: :paid, cost, paid_on }
-  outlook = @tess.send(Server.bills.preview(paid.id, cost))
+  preview = @tess.send(Server.bills.preview(paid.id, cost, paid_on))
+  expect (preview is not none) == before.can_pay(paid)
   paying = Server.bills.pay(bill(@tess, paid.id), Payment { amount: cost, paid_on })
   expect @tess.post_call(paying).status() == if before.can_pay(paid) { 200 } else { 400 }
-  if not before.can_pay(paid) { return }
+  outlook = preview else return
 
   @model.purchases[at] = ModelPurchase { ..paid, sources: outlook.sources }
   expect amounts(outlook.squeezed) == before.squeezed_by(@model)

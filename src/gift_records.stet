@@ -1,5 +1,6 @@
 // The treasurer's work on gifts: recording one, and putting a mistake right.
 import calls { Edit, Seen }
+import time
 import server/backend { Tx, User }
 import ../share/gift { Gift }
 import ../share/money { pounds }
@@ -41,6 +42,7 @@ export mutation correct(
   now = checked(db, change.over(was), tx.now)
   if now == was { return now }
   check_paid_bills(db, id, now)
+  if now.received_on > was.received_on { check_came_in_time(db, id, now.received_on) }
 
   before = Book.of(db)
   db.gifts.put(id, SavedGift { details: now })
@@ -88,6 +90,23 @@ fn check_paid_bills(db: State, id: Str, gift: Gift) {
 
   if bills.first_where(it => not gift.scope.allows(it.purpose)) is some(bill) {
     fail calls.invalid("This gift has paid for “{bill.title}”, so it has to allow {bill.purpose}.")
+  }
+}
+
+fn check_came_in_time(db: State, id: Str, received_on: time.Date) {
+  claim succeeds == every key: Text {
+    if db.purchases.row(key) is some(bill) and bill.stage is :paid and bill.draws_on(id) {
+      bill.payment is not some(payment) or received_on <= payment.paid_on
+    }
+  }
+
+  for bill in balances.bills_of(db, id) {
+    if bill.paid_on is some(day) and day < received_on {
+      fail calls.invalid(
+        "This gift paid for “{bill.title}” on {day}, so it had arrived by then.",
+        field: "received_on",
+      )
+    }
   }
 }
 

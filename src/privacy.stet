@@ -1,5 +1,6 @@
 // Proves that the treasurer's note of who gave a gift makes no difference to anyone else's screens.
 // Nothing calls this code.
+import time
 import server/backend { Now, User }
 import server/private_rows { Private }
 import ../share/money { Amount }
@@ -19,7 +20,7 @@ import ./statement
 // Every query that's given the State. Add a case for each new one.
 pub type Query =
   | me
-  | bill_preview(id: Text, amount: Amount)
+  | bill_preview(id: Text, amount: Amount, paid_on: time.Date)
   | gift_list
   | gift(id: Text)
   | giver(gift_id: Text)
@@ -49,7 +50,8 @@ pub fn a_note_changes_no_reply(
   other = with_note(copy db, gift_id, note)
   match asked {
     :me => agree(db, other, it => account.me(user, it))
-    :bill_preview(id, amount) => agree(db, other, it => bills.preview(user, it, id, amount))
+    :bill_preview(id, amount, paid_on) =>
+      agree(db, other, it => bills.preview(user, it, id, amount, paid_on))
     :gift_list => agree(db, other, it => gifts.list(user, it))
     :gift(id) => agree(db, other, it => gifts.one(user, it, id))
     :giver(id) => agree(db, other, it => givers.note(user, it, id))

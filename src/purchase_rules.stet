@@ -61,13 +61,21 @@ pub inline fn hold(before: State, after: State, edit tx: Tx) {
       and after.gifts.all_changes(before.gifts, (id, was, now) => {
         (was, now) is not (some(earlier), some(later))
           or later.details.received_on <= earlier.details.received_on
-          or after.purchases
-            .all_with_key(it => it.gift, id)
-            .values()
-            .all(it => came_in_time(after, id, it))
+          or came_before_its_bills(after, id)
       }),
   )
   proved require kept_dates
+}
+
+fn came_before_its_bills(db: State, gift_id: Str) -> Bool {
+  claim result == every id: Text {
+    if db.purchases.row(id) is some(purchase) and purchase.draws_on(gift_id) {
+      came_in_time(db, gift_id, purchase)
+    }
+  }
+
+  users = db.purchases.all_with_key(it => it.gift, gift_id).to_map()
+  users.all((_, purchase) => came_in_time(db, gift_id, purchase))
 }
 
 fn came_in_time(db: State, gift_id: Str, purchase: Purchase) -> Bool {

@@ -51,14 +51,13 @@ pub fn save(edit db: State, edit tx: Tx, before: Book, after: Book, why: Str) {
   }
 }
 
-// Follows a payment or a withdrawal, which can only free money.
+// Follows a payment or a withdrawal, each of which leaves enough for the unpaid purchases.
 pub fn use_what_is_freed(edit db: State, edit tx: Tx, before: Book, why: Str) {
-  claim if is_sound(old db) { is_sound(db) }
+  claim if are_bills_sound(old db) { is_sound(db) }
   claim only_unpaid_moved(old db, db) and only_adds_minutes(old db, db, tx.user_id)
 
-  current = Book.of(db)
-  after = current.rearranged()
-  proof nothing_short_covers(current.pots, current.commitments)
+  after = Book.of(db).rearranged()
+  if after.shortfall() > 0 { panic("enough was left for the unpaid purchases") }
   proof nothing_short_covers(after.pots, after.commitments)
   save(edit db, edit tx, before, after, why)
 }

@@ -1,5 +1,6 @@
 // Where the treasurer marks a bill as paid.
 import calls
+import time
 import ../../share/money { Amount, pounds }
 import ../../src/bills { Bill }
 import ../../src/purchases { PurchasePage }
@@ -11,11 +12,11 @@ pub view PayButton(page: PurchasePage) {
   live decision = calls.deciding_on(Bill { id: page.id, sources: page.sources })
   live cost = page.proposal.cost
   var is_open = false
-  var today = dates.today()
+  var paid_on: time.Date? = none
   var amount: Amount? = none
 
   fn open() {
-    (@today, @amount, @is_open) = (dates.today(), some(@cost), true)
+    (@paid_on, @amount, @is_open) = (some(dates.today()), some(@cost), true)
   }
 
   <button class="primary" on.click={open()}>"Mark as paid"</button>
@@ -24,11 +25,11 @@ pub view PayButton(page: PurchasePage) {
       <form on.submit={await Server.bills.pay(@decision.seen, form)}>
         <div class="columns pair">
           <MoneyField label="Amount paid" name="amount" value={edit @amount}/>
-          <Field label="Paid on" name="paid_on" type="date" value={@today} required/>
+          <Field label="Paid on" name="paid_on" type="date" value={edit @paid_on} required/>
         </div>
         <Field label="Cheque number or reference" name="reference" autocomplete="off"/>
         if @amount is some(typed) and typed <= @cost {
-          <Outlook id={page.id} amount={typed}/>
+          if @paid_on is some(day) { <Outlook id={page.id} amount={typed} paid_on={day}/> }
           if typed < @cost { <p>"That frees the other {pounds(@cost - typed)}."</p> }
         }
         <p class="muted">"This can't be undone. A paid bill's sources stay fixed."</p>
@@ -38,11 +39,17 @@ pub view PayButton(page: PurchasePage) {
   }
 }
 
-view Outlook(id: Text, amount: Amount) {
-  live answer = Server.bills.preview(id, amount)
+view Outlook(id: Text, amount: Amount, paid_on: time.Date) {
+  live answer = Server.bills.preview(id, amount, paid_on)
 
-  if @answer is some(outlook) {
-    <Sources lines={outlook.sources}/>
-    <Squeezed cause="Paying this" proposals={outlook.squeezed}/>
+  match @answer {
+    some(some(outlook)) => {
+      <Sources lines={outlook.sources}/>
+      <Squeezed cause="Paying this" proposals={outlook.squeezed}/>
+    }
+    some(none) => <p class="alert warning">
+      "The gifts that had arrived by that date can't pay this."
+    </p>
+    none => {}
   }
 }

@@ -96,6 +96,34 @@ test "a broader fund only pays what the narrower ones can't" (
   }
 }
 
+test "a need that may only use some funds is met just if those leave enough for the others" (
+  gifts: List<(Pence, Mask, Bool)>,
+  wanted: (Pence, Which),
+  bills: List<(Pence, Which)>,
+) {
+  funds = gifts.map(it => Fund { pence: it.0, scope: scope_of(it.1) })
+  others = bills.map(it => need(it.0, names[it.1]))
+  found = shares_among(funds, gifts.map(it => it.2), need(wanted.0, names[wanted.1]), others)
+
+  // What it took has to leave enough, and by Hall's theorem nothing else could have if it's none.
+  if found is some(row) {
+    left = List.filled_by(gifts.size, f => (Pence(gifts[f].0 - row[f]), gifts[f].1))
+    expect unpayable(left, bills) == 0
+  } else {
+    overdrawn = List.filled_by(16, set => set).any(set => {
+      usable = gifts.filter(
+        it => (set != 0 and it.1 == 0)
+          or (it.1 & set) != 0
+          or (it.2 and (it.1 == 0 or in_mask(it.1, wanted.1)))
+      )
+      wanted.0 + bills.filter(it => in_mask(set, it.1)).sum(it => Int(it.0))
+        > usable.sum(it => Int(it.0))
+    })
+
+    expect overdrawn or unpayable(gifts.map(it => (it.0, it.1)), bills) > 0
+  }
+}
+
 test "the check refuses a fund that's misused, overdrawn or left idle, and a need that's overpaid" {
   (funds, needs) = ([fund(10, ["Roof"]), fund(10, ["Music"])], [need(8, "Roof"), need(8, "Roof")])
   expect is_best(funds, needs, ["Roof"], [[8, 0], [2, 0]])
