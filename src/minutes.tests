@@ -1,9 +1,11 @@
 import calls { Edit }
 import test_tabs { css }
-import server/scenarios
+import server/scenarios { TestClient }
+import ../share/office { Office }
 import ./account { signed_in }
 import ./main { play }
-import ./people { id_of, joined }
+import ./people { Account, id_of, joined, UserName }
+import ./roles { Role }
 
 test "any member can read who was given an office, newest first" with scenarios, test_tabs {
   play(() => {
@@ -49,6 +51,59 @@ test "any member can read who was shut out, let back in, or invited under a new 
       "changed the name Di to Zed.",
       "invited Zed.",
     ]
+  })
+}
+
+table Name | label: UserName {
+  ann      | "Ann"
+  bo       | "Bo"
+  di       | "Di"
+}
+
+type AdminAct =
+  | invite(Name)
+  | withdraw
+  | rename(Name)
+  | set_office(Office, Bool)
+  | set_role(Role)
+  | set_disabled(Bool)
+
+// Some of these are refused, such as an admin's disabling themselves.
+fn attempt(admin: TestClient, act: AdminAct, person: Account) {
+  _ = match act {
+    :invite(name) => admin.post_call(Server.people.invite(name.label, "di@example.com"))
+    :withdraw => admin.post_call(Server.people.withdraw(person.id))
+    :rename(name) =>
+      admin.post_call(Server.people.rename(person.id, Edit.of(person.name, name.label)))
+    :set_office(office, is_held) =>
+      admin.post_call(Server.people.set_office(person.id, office, is_held))
+    :set_role(role) => admin.post_call(Server.people.set_role(person.id, role))
+    :set_disabled(is_disabled) =>
+      admin.post_call(Server.people.set_disabled(person.id, is_disabled))
+  }
+}
+
+test "whatever an admin does to someone is minuted under both their names, and no entry changes" (
+  acts: [(AdminAct, u8); 12],
+) with scenarios {
+  set_time_limit(2m)
+  play(() => {
+    (_, admin) = (joined("Cy", [:trustee]), signed_in("admin"))
+    admin.send(Server.people.invite("Di", "di@example.com"))
+    for (act, pick) in acts {
+      everyone = admin.send(Server.people.list())
+      earlier = admin.send(Server.minutes.newest(none)).entries
+      attempt(admin, act, everyone[pick % everyone.size])
+
+      entries = admin.send(Server.minutes.newest(none)).entries
+      added = entries[..entries.size - earlier.size]
+      expect entries[added.size..] == earlier
+      expect added.all(it => it.author == everyone.first_where(one => one.is_you)?.name)
+      afterwards = admin.send(Server.people.list())
+      for person in everyone.filter(it => not afterwards.has(it)) {
+        expect added.any(it => it.text.contains(person.name))
+      }
+    }
   })
 }
 
