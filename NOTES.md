@@ -41,7 +41,7 @@ One person can hold several of these, as a treasurer who is also a trustee does.
 | An admin | Invite people, see their email addresses, rename or disable them, and appoint trustees, treasurers and admins |
 
 - Only a treasurer sees a gift's confidential note of who gave it. An admin could make themselves one, which the minute book would show. The note goes when its gift is removed.
-- The minute book is only added to, and nobody writes in it under another's name.
+- The minute book is only added to, and nobody writes in it from another's account. It records whatever an admin does to anyone's account.
 
 ## Other rules that a user would notice
 - A proposal holds no money until it's approved. Two may each be affordable when both together aren't.
@@ -55,6 +55,7 @@ One person can hold several of these, as a treasurer who is also a trustee does.
 - Only a trustee's own press decides a purchase. If it has the votes but not the money, it stays open, and a trustee confirms it once the money is there.
 - An invitation can't be withdrawn while its person is named as benefiting from an open purchase.
 - Disabling someone takes away their offices.
+- A minute keeps the name that its author had at the time. One that an earlier release wrote shows their name as it is now.
 - An open purchase counts only the votes of those who are trustees now.
 - A statement's year runs from 1 September, and counts a bill on the day that it was paid.
 - Money is in pounds, and dates are those of the UK.

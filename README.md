@@ -30,7 +30,7 @@ The last two are proved of the functions that work those figures out. That each 
 
 **Proved of the note of who gave a gift** (src/privacy.stet): only a treasurer can open or write one, saving it changes nothing else, and it goes when its gift does. For anyone else, no reply or refusal of a query that's listed there depends on a note, or on whether there is one. That's every query but the admin's list of people. That list, the mutations' replies, and that only an admin sees email addresses are only tested, by playing scenes with and without the secret.
 
-**Only tested:** that whatever is allowed gets saved, that a purchase with the votes and the money is approved, that narrower gifts are used first, the other figures and sentences on the screens, the statement, the other dates, and who may read the book.
+**Only tested:** that whatever is allowed gets saved, that a purchase with the votes and the money is approved, that narrower gifts are used first, the other figures and sentences on the screens, the statement, the other dates, what the minutes say and the names on them, and who may read the book.
 - src/book.tests plays generated histories of gifts, votes, changes of trustees and bills over several years. After each event it compares the stages, tallies, sources, forecasts and every year's statement with the plain model in src/model.tests.
 - Other tests break each of the store's rules on purpose, and cover stale screens, racing votes, lost replies and a restart.
 - test/twenty_years.py runs 1,200 gifts and 645 purchases through the built server.

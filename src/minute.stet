@@ -21,6 +21,7 @@ pub data Minute {
   text: Text,
   subjects: List<Subject> = [],  // The main one is first.
   kind: Kind = :act,
+  author_name: Text? = none,  // An earlier release didn't save this.
 }
 
 pub data MinuteIndexes { subject: store.Index<Text> }

@@ -17,7 +17,14 @@ pub fn write(
   subjects: List<Subject> = [],
   kind: Kind = :act,
 ) {
-  db.minutes.insert(tx.new_id(), Minute { at: tx.now, author_id: tx.user_id, text, subjects, kind })
+  db.minutes.insert(tx.new_id(), Minute {
+    at: tx.now,
+    author_id: tx.user_id,
+    author_name: db.name_of(tx.user_id),
+    text,
+    subjects,
+    kind,
+  })
 }
 
 export query newest(_: User, db: State, before: Text?) -> EntryPage {
@@ -41,7 +48,7 @@ fn entry(db: State, id: Str, saved: Minute) -> Entry {
   Entry {
     id,
     at: saved.at,
-    author: db.name_of(saved.author_id),
+    author: saved.author_name else db.name_of(saved.author_id),
     text: saved.text,
     subject: saved.subjects.first(),
     kind: saved.kind,

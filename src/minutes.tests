@@ -14,6 +14,7 @@ test "any member can read who was given an office, newest first" with scenarios,
     signed_in("admin").send(Server.people.set_disabled(id_of("Ann"), true))
     expect max.open_tab("/minutes").texts(css(".minutes p")) == [
       "Admin took Ann off the list of trustees.",
+      "Admin disabled Ann's account.",
       "Admin made Ann an admin.",
       "Admin made Ann a trustee.",
       "Admin invited Ann.",

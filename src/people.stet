@@ -82,10 +82,11 @@ data Invitation { name: UserName, email: Text }
 Invitation is backend.Change {
   fn save(self, admin: Staff, edit db: State, edit tx: Tx) {
     member = password_reset.invite(edit tx, @email, members.as_staff(admin), database)
-    db.people.put(member.id, Person {
-      name: @name,
-      offices: db.people.get(member.id)?.offices else [],
-    })
+    if db.people.has(member.id) {
+      change_name(edit db, edit tx, member.id, @name)
+    } else {
+      db.people.insert(member.id, Person { name: @name })
+    }
 
     minutes.write(edit db, edit tx, "invited {@name}.")
   }
@@ -112,14 +113,18 @@ export mutation rename(
   id: Text,
   change: Edit<UserName>,
 ) -> UserName {
-  person = saved_person(db, id)
-  name = change.over(person.name)
-  if name != person.name {
-    db.people.put(id, Person { ..person, name })
-    minutes.write(edit db, edit tx, "changed the name {person.name} to {name}.")
-  }
-
+  name = change.over(saved_person(db, id).name)
+  change_name(edit db, edit tx, id, name)
   name
+}
+
+fn change_name(edit db: State, edit tx: Tx, id: Str, name: UserName) {
+  person = saved_person(db, id)
+  if name == person.name { return }
+
+  // This comes first, so that an admin who renames themselves signs it with their old name.
+  minutes.write(edit db, edit tx, "changed the name {person.name} to {name}.")
+  db.people.put(id, Person { ..person, name })
 }
 
 export mutation set_office(
@@ -173,10 +178,13 @@ export mutation set_disabled(
   id: Text,
   is_disabled: Bool,
 ) {
+  if tx.members.get(id)?.disabled == is_disabled { return }
   if is_disabled {
     members.disable(edit tx, id, members.as_staff(admin), database)
+    minutes.write(edit db, edit tx, "disabled {db.name_of(id)}'s account.")
     for office in Office.all { change_office(edit db, edit tx, id, office, false) }
   } else {
     members.enable(edit tx, id, members.as_staff(admin), database)
+    minutes.write(edit db, edit tx, "enabled {db.name_of(id)}'s account.")
   }
 }
