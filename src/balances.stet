@@ -17,7 +17,7 @@ pub fn of_each_gift(db: State) -> Map<Text, Balance> {
 
   for purchase in db.purchases.all().values() {
     for source in purchase.sources {
-      edit balance = balances.get_or_insert(source.gift_id, Balance {})
+      edit balance = balances.get(source.gift_id) else panic("a gift stays while it's a source")
       if purchase.stage is :paid {
         balance.spent += source.amount
       } else {

@@ -138,7 +138,7 @@ fn commitments_of(db: State) -> List<Commitment> {
   claim are_saved(db, result)
 
   var unpaid = db.purchases_at(:approved).map((id, purchase) => (id, purchase))
-  unpaid.sort_by(((_, purchase)) => purchase.decision?.at else purchase.proposed_at)
+  unpaid.sort_by(((_, purchase)) => purchase.decision?.at else panic("an approval is a decision"))
   unpaid.map(((id, it)) => Commitment { ..Commitment(id, it.proposal), sources: it.sources })
 }
 
@@ -283,5 +283,5 @@ pub fn Book.available_for(self, purpose: Purpose) -> Pounds {
 }
 
 pub fn Book.title_of(self, gift_id: Str) -> Text {
-  @pots.first_where(pot => pot.gift_id == gift_id)?.title else "a gift that has gone"
+  @pots.first_where(pot => pot.gift_id == gift_id)?.title else panic("a source is one of the pots")
 }
