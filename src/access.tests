@@ -10,6 +10,7 @@ import ./givers
 import ./main { play }
 import ./people { id_of, joined }
 import ./proposals { Withdrawal }
+import ./purchases
 import ./purposes
 import ./scenes { approved, day, gift_of, give, motion, pay, propose, vote }
 import ./statement
@@ -27,13 +28,15 @@ test "each route refuses those who may not use it" with scenarios {
 test "only an admin can tell what a member's email address is" with scenarios {
   set_time_limit(5m)
   two_worlds.run(play_with_officers, worlds => {
-    (admin, bo) = (signed_in("admin"), busy_officer("bo"))
+    (admin, bo, visitor) = (signed_in("admin"), busy_officer("bo"), anonymous())
     _ = worlds.secretly_either(
       owner: admin,
-      outsiders: [bo, anonymous()],
+      outsiders: [bo, visitor],
       () => admin.post_call(Server.people.invite("Ann", "ann@example.com")),
       () => admin.post_call(Server.people.invite("Ann", "amy@example.com")),
     )
+
+    preview_bills([bo, visitor])
   })
 }
 
@@ -50,6 +53,8 @@ test "a trustee can't tell who gave a gift" with scenarios {
       () => officer.post_call(Server.givers.set_note(id, Edit.of("", "Mr Lumb"))),
       () => officer.post_call(Server.givers.set_note(id, Edit.of("", "Miss Holroyd"))),
     )
+
+    preview_bills([ann])
   })
 }
 
@@ -68,7 +73,17 @@ test "a trustee can't tell whether a gift has a note of who gave it" with scenar
 
     // If this were compared with the saved note before it was refused, that would tell her.
     _ = ann.post_call(Server.givers.set_note(id, Edit.of("", "A guess")))
+    preview_bills([ann])
   })
+}
+
+// This query has too many arguments for two_worlds to combine by itself.
+fn preview_bills(outsiders: [TestClient]) {
+  for purchase in outsiders[0].send(Server.purchases.list()) {
+    for outsider in outsiders {
+      _ = outsider.post_call(Server.bills.preview(purchase.id, 5, day("2027-03-01")))
+    }
+  }
 }
 
 fn play_with_officers(scene: fn()) {
