@@ -3,13 +3,18 @@
 ## Open questions
 The brief is silent on these. Each says what the app does until the owner decides otherwise.
 
-- **How many votes approve a purchase?** More than half of the trustees who may vote on it, and never fewer than two, so that nobody spends alone. A purchase that fewer than two trustees may vote on can't be approved.
+- **How many votes approve a purchase?** More than half of the trustees who may vote on it, and never fewer than two, so that no trustee spends alone. A purchase that fewer than two trustees may vote on can't be approved.
 - **Who is "everyone"?** Everyone who has been invited and has signed in. The public sees nothing.
 - **Can a purchase have two purposes?** No. One that serves two is proposed as two purchases.
 - **What if the bill isn't what was approved?** A smaller one can be paid, which frees the rest. A larger one is refused, and the difference needs a purchase of its own.
 - **What if a bill is marked late, and the gifts of its day have since been spent or promised?** That date is refused, and the treasurer has to give one by which enough had arrived. The alternative is to let a later gift repay an earlier one, which the statement would have to show as a transfer.
 - **What if a bill is marked as paid by mistake, or is refunded?** It stays paid, since its sources are fixed. The treasurer records the money that came back as a gift with the same purposes.
-- **Who checks the officers?** Everyone, by reading the minute book. An admin can change who the trustees are during a vote, and a treasurer can widen a gift's purposes or name a trustee as benefiting, each without a second person.
+- **Who checks the officers?** Everyone, by reading the minute book, but only afterwards. Each of these needs no second person, and the alternative is that it waits for one:
+  - An admin can change who the trustees are, even during a vote. By inviting two addresses of their own, one person can approve and pay anything.
+  - A treasurer can widen a gift's purposes, so that roof money buys a piano.
+  - A treasurer, or the proposer as they propose it, can name as benefiting those who would vote against. Two trustees out of five then carry it.
+- **Does being named follow a purchase that's proposed again?** No. A trustee who is named can withdraw their own proposal, propose the same thing with no names, and vote on it, unless a treasurer names them first.
+- **May two people have the same name?** Yes, and only an admin can then tell them apart. So a proposer could tick the wrong one as benefiting, and an admin could sign minutes with a trustee's name. The alternative is to refuse a name that's in use.
 - **May a treasurer pay a bill that they benefit from?** Yes, since a chapel often has only one. They can't vote on it.
 
 ## Rules that always hold
@@ -53,9 +58,9 @@ One person can hold several of these, as a treasurer who is also a trustee does.
 - A purchase is declined once half of those who may vote on it are against.
 - A vote can be changed until the purchase is decided. Amending a purchase clears its votes.
 - Only a trustee's own press decides a purchase. If it has the votes but not the money, it stays open, and a trustee confirms it once the money is there.
-- An invitation can't be withdrawn while its person is named as benefiting from an open purchase.
+- An invitation can't be withdrawn while its person is named as benefiting from an open purchase. Once it is, a closed vote lists them as "Someone who never joined", and the minutes keep their name.
 - Disabling someone takes away their offices.
 - A minute keeps the name that its author had at the time. One that an earlier release wrote shows their name as it is now.
-- An open purchase counts only the votes of those who are trustees now.
-- A statement's year runs from 1 September, and counts a bill on the day that it was paid.
+- An open purchase counts only the votes of those who are trustees now. A vote counts again if its trustee is reappointed.
+- A statement's year runs from 1 September, and counts a bill on the day that it was paid. So a bill or a gift that's entered late changes an earlier year's statement. A past year in which nothing was given or spent has none.
 - Money is in pounds, and dates are those of the UK.
