@@ -3,39 +3,32 @@
 ## Open questions
 The brief is silent on these. Each says what the app does until the owner decides otherwise.
 
-- **How many votes approve a purchase?** More than half of the trustees who may vote on it, and never fewer than two, so that no trustee spends alone. A purchase that fewer than two trustees may vote on can't be approved.
-- **Who is "everyone"?** Everyone who has been invited and has signed in. The public sees nothing.
-- **Can a purchase have two purposes?** No. One that serves two is proposed as two purchases.
 - **What if the bill isn't what was approved?** A smaller one can be paid, which frees the rest. A larger one is refused, and the difference needs a purchase of its own.
-- **What if a bill is marked late, and the gifts of its day have since been spent or promised?** That date is refused, and the treasurer has to give one by which enough had arrived. The alternative is to let a later gift repay an earlier one, which the statement would have to show as a transfer.
 - **What if a bill is marked as paid by mistake, or is refunded?** It stays paid, since its sources are fixed. The treasurer records the money that came back as a gift with the same purposes.
-- **Who checks the officers?** Everyone, by reading the minute book, but only afterwards. Each of these needs no second person, and the alternative is that it waits for one:
-  - An admin can change who the trustees are, even during a vote. By inviting two addresses of their own, one person can approve and pay anything.
-  - A treasurer can widen a gift's purposes, so that roof money buys a piano.
-  - A treasurer, or the proposer as they propose it, can name as benefiting those who would vote against. Two trustees out of five then carry it.
-- **Does being named follow a purchase that's proposed again?** No. A trustee who is named can withdraw their own proposal, propose the same thing with no names, and vote on it, unless a treasurer names them first.
-- **May two people have the same name?** Yes, and only an admin can then tell them apart. So a proposer could tick the wrong one as benefiting, and an admin could sign minutes with a trustee's name. The alternative is to refuse a name that's in use.
-- **May a treasurer pay a bill that they benefit from?** Yes, since a chapel often has only one. They can't vote on it.
 
 ## Rules that always hold
 ### Money
 - No gift is used outside its purposes.
 - No gift is used beyond its amount.
-- An approved purchase is covered to the penny, until it's paid or withdrawn.
+- An approved purchase is covered to the penny, until it's paid or withdrawn. No payment or withdrawal leaves another one short.
 - A purchase is called unaffordable only if no rearrangement of the unpaid ones covers it.
 - A paid bill never changes, and nor do its sources.
-- A bill is only paid from gifts that had arrived by its date.
+- A bill is only paid from gifts that had arrived by its date. There are no transfers between gifts.
 - No bill is paid without approval, or for more than was approved.
+- A purchase has one purpose, so one that serves two is proposed as two purchases.
 - A purpose is never renamed, and stays while a gift or a purchase names it.
 
 ### Votes
 - A trustee who is named as benefiting from a purchase can't vote on it, and a name is never taken off.
 - Only trustees vote, each in their own name, and once.
-- A purchase is approved only with enough votes, and those were cast for it as it now stands.
+- A purchase is approved only by more than half of the trustees who may vote on it, and never by fewer than two. Their votes were cast for it as it now stands.
 - Once a vote has closed, its time, its voters, its votes and who is named as benefiting never change.
 
+### Names
+- No invitation or renaming gives a person a name that another has. Capitals and extra spaces make no difference, and those who are only invited, or are disabled, count too.
+
 ### Who may see and do what
-One person can hold several of these, as a treasurer who is also a trustee does.
+Membership is by invitation. One person can hold several of these, as a treasurer who is also a trustee does.
 
 | Who | May |
 |-|-|
@@ -55,10 +48,17 @@ One person can hold several of these, as a treasurer who is also a trustee does.
 - A gift can be corrected or removed only if its paid bills still stand and every approved purchase is still covered.
 - A bill can't be dated before its approval, and neither a bill nor a gift can be dated in the future.
 - If a purchase has moved to a gift that came after its bill's date, the bill goes back to earlier gifts as it's marked as paid, and unpaid purchases move to make room. A bill that an earlier release paid from a later gift stays so, and can show that gift below zero in a statement.
+- A late bill's date is refused if the gifts of its day have since been spent or promised.
+- A treasurer may pay a bill that they benefit from.
+- The minute book is the check on the officers, and on who is named as benefiting. So changing the trustees, even during a vote, widening a gift's purposes and naming someone as benefiting don't wait for a second person.
+- Being named as benefiting doesn't follow a purchase that's proposed again.
 - A purchase is declined once half of those who may vote on it are against.
 - A vote can be changed until the purchase is decided. Amending a purchase clears its votes.
 - Only a trustee's own press decides a purchase. If it has the votes but not the money, it stays open, and a trustee confirms it once the money is there.
 - An invitation can't be withdrawn while its person is named as benefiting from an open purchase. Once it is, a closed vote lists them as "Someone who never joined", and the minutes keep their name.
+- A name that another person has is refused at the name's field. Anyone may keep their own name when they're invited again, or have its capitals or spaces changed. A withdrawn invitation frees its name, and so does a renaming.
+- Two people to whom an earlier release gave one name both keep it, until an admin renames either.
+- An admin who is added through the settings gets the first free name of "Admin", "Admin 2", "Admin 3" and so on.
 - Disabling someone takes away their offices.
 - A minute keeps the name that its author had at the time. One that an earlier release wrote shows their name as it is now.
 - An open purchase counts only the votes of those who are trustees now. A vote counts again if its trustee is reappointed.
