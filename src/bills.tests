@@ -1,9 +1,13 @@
-import test_tabs { css }
+import calls { Edit }
+import test_tabs { BrowserTab, css }
 import server/scenarios { TestClient, becomes_true, wait }
+import ../share/gift { Gift }
+import ./gift_records
 import ./gifts
 import ./main { play }
+import ./purchases
 import ./scenes {
-  approved, bill, day, give, pay, propose, sources_of, stage_of, treasurer, trustees, vote,
+  approved, bill, day, gift_of, give, pay, propose, sources_of, stage_of, treasurer, trustees, vote,
 }
 
 with scenarios
@@ -116,6 +120,108 @@ test "a bill that's marked late shows the gifts of its day, and is refused if th
     expect sources_of(ann, slates) == "£70.00 from Collections"
     expect ann.send(Server.gifts.one(collections)).history.last()?.text
       == "marked “Slates” as paid, with £70.00 from Collections."
+  })
+}
+
+// The slates were approved on 1 March. It's now the 3rd, and they've moved to a gift that came
+// today.
+fn late_slates(tess: TestClient, ann: TestClient, bo: TestClient) -> Text {
+  _ = [give(tess, "Collections", 100, []), give(tess, "Legacy", 100, [], on: "2027-02-10")]
+  slates = approved(ann, bo, "Slates", 80, "Roof")
+  wait(48h)
+  _ = give(tess, "Roof appeal", 80, ["Roof"], on: "2027-03-03")
+  expect sources_of(tess, slates) == "£80.00 from Roof appeal"
+  slates
+}
+
+fn open_late_bill(tess: TestClient, id: Text) -> BrowserTab {
+  tab = tess.open_tab("/purchases/{id}")
+  tab.click("Mark as paid")
+  tab.type("Amount paid", "80")
+  tab.type("Paid on", "2027-03-02")
+  tab
+}
+
+// Each gift in the dialog, and then its amount.
+fn shown(tab: BrowserTab) -> List<Text> { tab.texts(css("dialog .lines a, dialog .lines .number")) }
+
+// Corrects the gift that has this one's title.
+fn correct(tess: TestClient, gift: Gift) {
+  listed = tess.send(Server.gifts.list())
+  id = listed.first_where(it => it.title == gift.title)?.id else panic("not listed")
+  was = tess.send(Server.gifts.one(id)).gift
+  _ = tess.send(Server.gift_records.correct(id, Edit.of(was, gift)))
+}
+
+// The correction reaches the server while the press is on its way.
+fn press_and_correct(tab: BrowserTab, tess: TestClient, gift: Gift) {
+  tab.set_network(:late_request(1s))
+  tab.click("Record the payment")
+  correct(tess, gift)
+  wait(5s)
+}
+
+test "a late bill is refused if its gifts change while the press is on its way" with test_tabs {
+  play(() => {
+    (tess, (ann, bo, _)) = (treasurer(), trustees())
+    slates = late_slates(tess, ann, bo)
+    tab = open_late_bill(tess, slates)
+    expect shown(tab) == ["Collections", "£80.00"]
+
+    (corrected, lines, paid_with) = each(
+      (gift_of("Collections", 100, ["Music"]), "Legacy £80.00", "£80.00 from Legacy"),
+      (
+        gift_of("Collections", 50, []),
+        "Collections £50.00 Legacy £30.00",
+        "£50.00 from Collections and £30.00 from Legacy",
+      ),
+    )
+    press_and_correct(tab, tess, corrected)
+    expect stage_of(tess, slates) is :approved
+    expect tess.send(Server.purchases.one(slates)).history.all(it => not it.text.contains("paid"))
+    expect tab.screen().contains("changed since") and shown(tab).join(" ") == lines
+
+    tab.click("Record the payment")
+    expect stage_of(tess, slates) is :paid and sources_of(tess, slates) == paid_with
+  })
+}
+
+test "a late bill is paid if what was shown still stands when the press arrives" with test_tabs {
+  play(() => {
+    (tess, (ann, bo, _)) = (treasurer(), trustees())
+    slates = late_slates(tess, ann, bo)
+    press_and_correct(
+      open_late_bill(tess, slates),
+      tess,
+      gift_of("Legacy", 90, [], on: "2027-02-10"),
+    )
+    expect stage_of(tess, slates) is :paid and sources_of(tess, slates) == "£80.00 from Collections"
+  })
+}
+
+test "nothing is recorded until the sources for what's typed are on the screen" with test_tabs {
+  play(() => {
+    (tess, (ann, bo, _)) = (treasurer(), trustees())
+    slates = late_slates(tess, ann, bo)
+    tab = tess.open_tab("/purchases/{slates}")
+    typed: (Text, Text)? = each(none, ("Paid on", "2027-03-02"), ("Amount paid", "70"))
+    if typed is none { tab.set_network(:late_reply(1s), only: "bills/preview") }
+    tab.click("Mark as paid")
+    if typed is some((field, text)) {
+      tab.set_network(:late_reply(1s), only: "bills/preview")
+      tab.type(field, text)
+    }
+
+    expect shown(tab).is_empty()
+    tab.press_in("Amount paid", "enter")
+    expect stage_of(tess, slates) is :approved and tab.is_disabled("Record the payment")
+    wait(5s)
+    expect stage_of(tess, slates) is :approved and shown(tab).size == 2
+
+    lines = shown(tab)
+    tab.click("Record the payment")
+    expect stage_of(tess, slates) is :paid
+      and sources_of(tess, slates) == "{lines[1]} from {lines[0]}"
   })
 }
 
