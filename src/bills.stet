@@ -11,7 +11,7 @@ import ./forecast { Line }
 import ./minutes
 import ./money_rules { given, is_sound, may_pay_for, spent }
 import ./purchase { pence_from, Purchase, Source, total_pence }
-import ./sources
+import ./sources { are_shown_as }
 import ./state { State }
 
 // What the treasurer had in front of them. If what's set aside has moved since, they're asked
@@ -40,6 +40,14 @@ export query preview(
 
 export mutation pay(user: User, edit db: State, edit tx: Tx, seen: Seen<Bill>, payment: Payment) {
   claim if succeeds and is_sound(old db) { is_sound(db) }
+
+  // It's paid from just the gifts and amounts that the treasurer was shown.
+  claim if succeeds {
+    db.purchases.row(seen.value.id) is some(paid)
+      and paid.stage is :paid
+      and paid.payment == payment
+      and are_shown_as(paid.sources, seen.value.sources)
+  }
 
   id = seen.value.id
   purchase = access.purchase_to(db, user, id, :pay)

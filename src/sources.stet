@@ -63,6 +63,8 @@ pub fn use_what_is_freed(edit db: State, edit tx: Tx, before: Book, why: Str) {
 }
 
 pub fn lines(db: State, sources: [Source]) -> List<Line> {
+  claim are_shown_as(sources, result)
+
   sources.map(source => {
     gift = db.gifts.get(source.gift_id) else panic("a gift stays while it's a source")
     Line { id: source.gift_id, title: gift.details.title, amount: source.amount }
@@ -79,6 +81,12 @@ pub fn subjects(purchase_id: Str, gifts: [Line]) -> List<Subject> {
 }
 
 // ## Proofs
+
+pub spec fn are_shown_as(sources: [Source], shown: [Line]) -> Bool {
+  shown.size == sources.size and every at, source in sources {
+    shown[at].id == source.gift_id and shown[at].amount == source.amount
+  }
+}
 
 spec fn only_unpaid_moved(before: State, after: State) -> Bool {
   after.purchases.has_same_origin(before.purchases) and every id: Text {
