@@ -12,6 +12,7 @@ The brief is silent on these. Each says what the app does until the owner decide
 - No gift is used beyond its amount.
 - An approved purchase is covered to the penny, until it's paid or withdrawn. No payment or withdrawal leaves another one short.
 - A purchase is called unaffordable only if no rearrangement of the unpaid ones covers it.
+- A bill's sources are exactly those that the treasurer was shown when they pressed.
 - A paid bill never changes, and nor do its sources.
 - A bill is only paid from gifts that had arrived by its date. There are no transfers between gifts.
 - No bill is paid without approval, or for more than was approved.
@@ -48,6 +49,7 @@ Membership is by invitation. One person can hold several of these, as a treasure
 - A gift can be corrected or removed only if its paid bills still stand and every approved purchase is still covered.
 - A bill can't be dated before its approval, and neither a bill nor a gift can be dated in the future.
 - If a purchase has moved to a gift that came after its bill's date, the bill goes back to earlier gifts as it's marked as paid, and unpaid purchases move to make room. A bill that an earlier release paid from a later gift stays so, and can show that gift below zero in a statement.
+- A bill can't be recorded until its sources are on the screen. If those gifts, their titles or their shares have changed when the press arrives, nothing is saved, and the new ones are shown for another press.
 - A late bill's date is refused if the gifts of its day have since been spent or promised.
 - A treasurer may pay a bill that they benefit from.
 - The minute book is the check on the officers, and on who is named as benefiting. So changing the trustees, even during a vote, widening a gift's purposes and naming someone as benefiting don't wait for a second person.

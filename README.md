@@ -21,6 +21,8 @@ The proofs take Stet's store on trust, and say nothing of a call that panics, wh
 - A purpose is never renamed, and stays while a gift or a purchase names it. They only name purposes that are on the list.
 - Only a treasurer changes gifts and purposes, and only an admin gives out offices. The minute book is only added to.
 
+**Proved of marking a bill as paid** (src/bills.stet): it's saved with just the gifts and amounts that came with the press. That the dialog sends the ones that it shows, and that a bill is paid if those still stand, is only tested.
+
 **Proved of what a member is told, given a check that's made on every call.** The search (src/funding/) isn't proved. It checks its own answer, and gives an error if that fails. That it always finds an answer which passes is only tested. src/plans.stet says what "affordable" means.
 - The proposal form, a purchase's page, the list and the overview call a purchase short just when no rearrangement of the unpaid ones covers it. The proof runs from the saved gifts and purchases to the reply.
 - In a forecast, no rearrangement would be less short than it says, and the totals that explain a shortage add up to it. The gifts that it offers allow the purchase, and add up to its cost. Which lines it lists for a shortage, and its moves, are only tested.

@@ -14,9 +14,9 @@ import ./purchase { pence_from, Purchase, Source, total_pence }
 import ./sources { are_shown_as }
 import ./state { State }
 
-// What the treasurer had in front of them. If what's set aside has moved since, they're asked
-// again.
-pub data Bill { id: Text, sources: List<Line> }
+// What `preview` showed the treasurer for the amount and the date. If it would now be paid
+// otherwise, they're asked again.
+pub data Bill { id: Text, paid_from: List<Line> }
 
 // `squeezed` is the open proposals that could no longer be afforded, and by how much.
 pub data Outlook { sources: List<Line>, squeezed: List<Line> }
@@ -46,21 +46,23 @@ export mutation pay(user: User, edit db: State, edit tx: Tx, seen: Seen<Bill>, p
     db.purchases.row(seen.value.id) is some(paid)
       and paid.stage is :paid
       and paid.payment == payment
-      and are_shown_as(paid.sources, seen.value.sources)
+      and are_shown_as(paid.sources, seen.value.paid_from)
   }
 
   id = seen.value.id
   purchase = access.purchase_to(db, user, id, :pay)
-  seen.check_unchanged(Bill { id, sources: sources.lines(db, purchase.sources) })
   check_payment(purchase, payment, tx.now)
 
   used = sources_on(db, id, purchase, payment.amount, payment.paid_on)
     else fail calls.invalid(too_early(db, purchase), field: "paid_on")
 
+  gifts = sources.lines(db, used)
+  seen.check_unchanged(Bill { id, paid_from: gifts })
+
   before = Book.of(db)
   db.purchases.put(id, Purchase { ..purchase, stage: :paid, payment, sources: used })
 
-  (title, gifts) = (purchase.proposal.title, sources.lines(db, used))
+  title = purchase.proposal.title
   text = "marked “{title}” as paid, with {sources.describe(gifts)}."
   freed = sources.lines(db, purchase.sources).filter(line => gifts.all(it => it.id != line.id))
   minutes.write(edit db, edit tx, text, sources.subjects(id, gifts + freed))

@@ -64,10 +64,10 @@ test "a bill isn't paid from sources that the treasurer hasn't seen" with test_t
   play(() => {
     (tess, (ann, bo, _)) = (treasurer(), trustees())
     (hymns, toys) = hymns_and_toys(tess, ann, bo)
-    (stale, tab) = (bill(tess, hymns), tess.open_tab("/purchases/{hymns}"))
+    payment = Payment { amount: 80, paid_on: day("2027-03-01") }
+    (stale, tab) = (bill(tess, hymns, payment), tess.open_tab("/purchases/{hymns}"))
     tab.click("Mark as paid")
     for trustee in [ann, bo] { vote(trustee, toys) }
-    payment = Payment { amount: 80, paid_on: day("2027-03-01") }
     expect tess.send(Server.bills.pay(stale, payment)) fails e
       and e.message.contains("changed since")
 
@@ -84,13 +84,20 @@ test "a bill is paid once, by the treasurer, between its approval and today" {
     (tess, (ann, bo, _)) = (treasurer(), trustees())
     (hymns, toys) = hymns_and_toys(tess, ann, bo)
     wait(48h)
-    expect pay(tess, toys, 60) fails e and e.message == "This hasn't been approved yet."
-    expect pay(ann, hymns, 80) fails e and e.message == "Only a treasurer can mark a bill as paid."
+
+    // `pay` asks for a preview first, which would be refused before these were sent.
+    payment = Payment { amount: 60, paid_on: day("2027-03-01") }
+    (seen, unapproved) = (bill(tess, hymns, payment), Seen.of(Bill { id: toys, paid_from: [] }))
+    expect tess.send(Server.bills.pay(unapproved, payment)) fails e
+      and e.message == "This hasn't been approved yet."
+    expect ann.send(Server.bills.pay(seen, payment)) fails e
+      and e.message == "Only a treasurer can mark a bill as paid."
     expect pay(tess, hymns, 80, on: "2027-02-28") fails e
       and e.message.contains("before the trustees")
     expect pay(tess, hymns, 80, on: "2027-03-04") fails e and e.message.contains("still to come")
     pay(tess, hymns, 80, on: "2027-03-03")
-    expect pay(tess, hymns, 80) fails e and e.message == "This has already been paid."
+    expect tess.send(Server.bills.pay(seen, payment)) fails e
+      and e.message == "This has already been paid."
   })
 }
 
@@ -186,6 +193,21 @@ test "a late bill is refused if its gifts change while the press is on its way" 
   })
 }
 
+test "a late bill whose gifts change on the screen takes a second press" with test_tabs {
+  play(() => {
+    (tess, (ann, bo, _)) = (treasurer(), trustees())
+    slates = late_slates(tess, ann, bo)
+    tab = open_late_bill(tess, slates)
+    correct(tess, gift_of("Collections", 100, ["Music"]))
+    wait(5s)
+    expect shown(tab) == ["Legacy", "£80.00"]
+    tab.click("Record the payment")
+    expect stage_of(tess, slates) is :approved
+    tab.click("Record the payment")
+    expect stage_of(tess, slates) is :paid and sources_of(tess, slates) == "£80.00 from Legacy"
+  })
+}
+
 test "a late bill is paid if what was shown still stands when the press arrives" with test_tabs {
   play(() => {
     (tess, (ann, bo, _)) = (treasurer(), trustees())
@@ -204,7 +226,9 @@ test "nothing is recorded until the sources for what's typed are on the screen" 
     (tess, (ann, bo, _)) = (treasurer(), trustees())
     slates = late_slates(tess, ann, bo)
     tab = tess.open_tab("/purchases/{slates}")
-    typed: (Text, Text)? = each(none, ("Paid on", "2027-03-02"), ("Amount paid", "70"))
+
+    // Only one reply is held, and each digit asks for another.
+    typed: (Text, Text)? = each(none, ("Paid on", "2027-03-02"), ("Amount paid", "7"))
     if typed is none { tab.set_network(:late_reply(1s), only: "bills/preview") }
     tab.click("Mark as paid")
     if typed is some((field, text)) {

@@ -212,7 +212,8 @@ fn Run.pay(edit self, at: Int, most: Amount, paid_on: time.Date) {
   paid = ModelPurchase { ..unpaid, stage: :paid, cost, paid_on }
   preview = @tess.send(Server.bills.preview(paid.id, cost, paid_on))
   expect (preview is not none) == before.can_pay(paid)
-  paying = Server.bills.pay(bill(@tess, paid.id), Payment { amount: cost, paid_on })
+  payment = Payment { amount: cost, paid_on }
+  paying = Server.bills.pay(bill(@tess, paid.id, payment), payment)
   expect @tess.post_call(paying).status() == if before.can_pay(paid) { 200 } else { 400 }
   outlook = preview else return
 

@@ -92,11 +92,13 @@ pub fn sources_of(person: TestClient, id: Text) -> Text {
   sources.describe(person.send(Server.purchases.one(id)).sources)
 }
 
-// The bill as this person would see it now.
-pub fn bill(person: TestClient, id: Text) -> Seen<Bill> {
-  Seen.of(Bill { id, sources: person.send(Server.purchases.one(id)).sources })
+// The bill as the treasurer's dialog would show it now.
+pub fn bill(tess: TestClient, id: Text, payment: Payment) -> Seen<Bill> {
+  outlook = tess.send(Server.bills.preview(id, payment.amount, payment.paid_on))
+  Seen.of(Bill { id, paid_from: outlook?.sources else [] })
 }
 
 pub fn pay(tess: TestClient, id: Text, amount: Amount, on: Str = "2027-03-01") {
-  tess.send(Server.bills.pay(bill(tess, id), Payment { amount, paid_on: day(on) }))
+  payment = Payment { amount, paid_on: day(on) }
+  tess.send(Server.bills.pay(bill(tess, id, payment), payment))
 }

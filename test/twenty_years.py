@@ -66,7 +66,8 @@ def fill(tess, ann):
             continue
         page = tess("purchases/one", id=id)
         payment = {"amount": proposal["cost"], "paid_on": page["proposed_on"]}
-        tess("bills/pay", seen={"id": id, "sources": page["sources"]}, payment=payment)
+        shown = tess("bills/preview", id=id, **payment)["sources"]
+        tess("bills/pay", seen={"id": id, "paid_from": shown}, payment=payment)
         spent += proposal["cost"]
     return {"given": given, "spent": spent, "set_aside": set_aside}
 

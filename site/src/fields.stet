@@ -31,9 +31,9 @@ pub view FormDialog(title: Str, on.close, children: view()) {
   </dialog.Dialog>
 }
 
-pub view FormButtons(submit: Str, on.cancel) {
+pub view FormButtons(submit: Str, is_waiting: Bool = false, on.cancel) {
   <footer>
-    <button class="primary">{submit}</button>
+    <button class="primary" disabled={is_waiting}>{submit}</button>
     <button type="button" on.click={on.cancel()}>"Cancel"</button>
   </footer>
 }

@@ -2,54 +2,54 @@
 import calls
 import time
 import ../../share/money { Amount, pounds }
-import ../../src/bills { Bill }
+import ../../src/bills { Bill, Outlook }
 import ../../src/purchases { PurchasePage }
 import ./dates
 import ./fields { Field, FormButtons, FormDialog, MoneyField }
 import ./funding { Sources, Squeezed }
 
 pub view PayButton(page: PurchasePage) {
-  live decision = calls.deciding_on(Bill { id: page.id, sources: page.sources })
-  live cost = page.proposal.cost
   var is_open = false
-  var paid_on: time.Date? = none
-  var amount: Amount? = none
 
-  fn open() {
-    (@paid_on, @amount, @is_open) = (some(dates.today()), some(@cost), true)
-  }
-
-  <button class="primary" on.click={open()}>"Mark as paid"</button>
-  if @is_open {
-    <FormDialog title="The bill for “{page.proposal.title}”" on.close={@is_open = false}>
-      <form on.submit={await Server.bills.pay(@decision.seen, form)}>
-        <div class="columns pair">
-          <MoneyField label="Amount paid" name="amount" value={edit @amount}/>
-          <Field label="Paid on" name="paid_on" type="date" value={edit @paid_on} required/>
-        </div>
-        <Field label="Cheque number or reference" name="reference" autocomplete="off"/>
-        if @amount is some(typed) and typed <= @cost {
-          if @paid_on is some(day) { <Outlook id={page.id} amount={typed} paid_on={day}/> }
-          if typed < @cost { <p>"That frees the other {pounds(@cost - typed)}."</p> }
-        }
-        <p class="muted">"This can't be undone. A paid bill's sources stay fixed."</p>
-        <FormButtons submit="Record the payment" on.cancel={@is_open = false}/>
-      </form>
-    </FormDialog>
-  }
+  <button class="primary" on.click={@is_open = true}>"Mark as paid"</button>
+  if @is_open { <PayDialog page={page} on.close={@is_open = false}/> }
 }
 
-view Outlook(id: Text, amount: Amount, paid_on: time.Date) {
-  live answer = Server.bills.preview(id, amount, paid_on)
+view PayDialog(page: PurchasePage, on.close) {
+  var paid_on: time.Date? = dates.today()
+  var amount: Amount? = page.proposal.cost
+  live cost = page.proposal.cost
+  live can_preview = @paid_on is not none and @amount is some(typed) and typed <= @cost
 
-  match @answer {
-    some(some(outlook)) => {
-      <Sources lines={outlook.sources}/>
-      <Squeezed cause="Paying this" proposals={outlook.squeezed}/>
-    }
-    some(none) => <p class="alert warning">
-      "The gifts that had arrived by that date can't pay this."
-    </p>
-    none => {}
-  }
+  // A query can't be left out, so it's asked even while a field is wrong. That answer isn't shown.
+  live answer = Server.bills.preview(page.id, @amount else @cost, @paid_on else page.proposed_on)
+  live shown: Outlook? = if @can_preview and @answer is some(outlook) { outlook } else { none }
+  live decision = calls.deciding_on(Bill { id: page.id, paid_from: @shown?.sources else [] })
+
+  <FormDialog title="The bill for “{page.proposal.title}”" on.close={on.close()}>
+    <form on.submit={await Server.bills.pay(@decision.seen, form)}>
+      <div class="columns pair">
+        <MoneyField label="Amount paid" name="amount" value={edit @amount}/>
+        <Field label="Paid on" name="paid_on" type="date" value={edit @paid_on} required/>
+      </div>
+      <Field label="Cheque number or reference" name="reference" autocomplete="off"/>
+      if @shown is some(outlook) {
+        <Sources lines={outlook.sources}/>
+        <Squeezed cause="Paying this" proposals={outlook.squeezed}/>
+      } else if @can_preview and @answer is some(none) {
+        <p class="alert warning">"The gifts that had arrived by that date can't pay this."</p>
+      }
+      if @amount is some(typed) and typed < @cost {
+        <p>"That frees the other {pounds(@cost - typed)}."</p>
+      }
+      <p class="muted">"This can't be undone. A paid bill's sources stay fixed."</p>
+
+      // With no sources to wait for, a press is let through so that its refusal can say why.
+      <FormButtons
+        submit="Record the payment"
+        is_waiting={@can_preview and @answer is none}
+        on.cancel={on.close()}
+      />
+    </form>
+  </FormDialog>
 }
