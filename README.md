@@ -19,6 +19,7 @@ The proofs take Stet's store on trust, and say nothing of a call that panics, wh
 - A purchase is approved only if at least two different trustees are in favour, and they're more than half of those who may vote. Each is counted once, and only while they may vote. A trustee here is an account, and nothing stops an admin from holding two.
 - When a proposal is approved, declined or withdrawn, the book records the time and who could vote. From then on those never change, and nor do its votes or who is named as benefiting. The count that's shown for it doesn't depend on who the trustees are today.
 - A purpose is never renamed, and stays while a gift or a purchase names it. They only name purposes that are on the list.
+- Nobody is given a name that another person has, whether by an invitation, a renaming or the settings. Two who already share one may keep it. That capitals and extra spaces make no difference is only tested, and names that merely look alike count as different.
 - Only a treasurer changes gifts and purposes, and only an admin gives out offices. The minute book is only added to.
 
 **Proved of marking a bill as paid** (src/bills.stet): it's saved with just the gifts and amounts that came with the press. That the dialog sends the ones that it shows, and that a bill is paid if those still stand, is only tested.
@@ -53,5 +54,5 @@ Stet's pages are experimental. For a hosting service, run `stet release --verify
 - HOST=0.0.0.0 serves other machines, and PORT is 8080 by default. HOSTS lists the names that people call it by, separated by commas, such as notes.example.com or a router's nas.lan or nas.fritz.box. The server refuses any other, apart from an address or a local name such as localhost.
 - STET_BEHIND_PROXY=https says that a proxy in front of it handles TLS. With no proxy, as on a local network, set it to `none`. Passwords and cookies then travel unencrypted.
 - DATA is the folder that it saves in, which has to be on a disk that lasts. After the first start, set DATA_THERE=1, so that it won't start empty if that disk is missing. Back it up with `out/backup --from FOLDER --to NEW_FOLDER`, and never with cp.
-- ADMIN_EMAIL and ADMIN_PASSWORD add an admin. Use an address that's yours, since its mail can reset the password. Any admin can demote or disable another. If no admin can sign in, a new address adds another.
+- ADMIN_EMAIL and ADMIN_PASSWORD add an admin. Use an address that's yours, since its mail can reset the password. Any admin can demote or disable another. If no admin can sign in, a new address adds another, under a free name such as "Admin 2".
 - SMTP is the mail relay's HOST:PORT, and SMTP_LOGIN is user:password@HOST if it needs a login. MAIL_FROM is the sender's address, and SITE_URL is where a mail's links lead. Nobody can be invited without these, or else SMTP=log, which prints each mail.

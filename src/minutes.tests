@@ -1,10 +1,9 @@
-import calls { Edit }
 import test_tabs { css }
 import server/scenarios { TestClient }
 import ../share/office { Office }
 import ./account { signed_in }
 import ./main { play }
-import ./people { Account, id_of, joined, UserName }
+import ./people { Account, id_of, joined, rename_to, renaming, UserName }
 import ./roles { Role }
 
 test "any member can read who was given an office, newest first" with scenarios, test_tabs {
@@ -27,9 +26,11 @@ test "an admin who takes another name doesn't pass their earlier acts off as tha
     with scenarios, test_tabs {
   play(() => {
     (max, admin) = (joined("Max", [:treasurer]), signed_in("admin"))
-    _ = admin.send(Server.people.rename(id_of("Admin"), Edit.of("Admin", "Max")))
+    rename_to(admin, "Max", "Max B")
+    rename_to(admin, "Admin", "Max")
     expect max.open_tab("/minutes").texts(css(".minutes p")) == [
       "Admin changed the name Admin to Max.",
+      "Admin changed the name Max to Max B.",
       "Admin made Max a treasurer.",
       "Admin invited Max.",
     ]
@@ -75,7 +76,7 @@ fn attempt(admin: TestClient, act: AdminAct, person: Account) {
     :invite(name) => admin.post_call(Server.people.invite(name.label, "di@example.com"))
     :withdraw => admin.post_call(Server.people.withdraw(person.id))
     :rename(name) =>
-      admin.post_call(Server.people.rename(person.id, Edit.of(person.name, name.label)))
+      admin.post_call(Server.people.rename(person.id, renaming(person.name, name.label)))
     :set_office(office, is_held) =>
       admin.post_call(Server.people.set_office(person.id, office, is_held))
     :set_role(role) => admin.post_call(Server.people.set_role(person.id, role))

@@ -25,9 +25,21 @@ pub fn add_first_admin() {
     database,
     Role.admin.rank(),
     (draft, admin) => {
-      draft.state.people.insert(admin.id, Person { name: "Admin" })
+      draft.state.people.insert(admin.id, Person { name: free_admin_name(draft.state, admin.id) })
     },
   )
+}
+
+fn free_admin_name(db: State, id: Str) -> UserName {
+  claim db.may_be_called(id, result)
+
+  var name: UserName = "Admin", number = 1
+  while not db.may_be_called(id, name) {
+    number += 1
+    name = "Admin {number}"
+  }
+
+  name
 }
 
 pub type Standing = invited | active | disabled
@@ -85,6 +97,7 @@ Invitation is backend.Change {
     if db.people.has(member.id) {
       change_name(edit db, edit tx, member.id, @name)
     } else {
+      check_name(db, member.id, @name)
       db.people.insert(member.id, Person { name: @name })
     }
 
@@ -106,25 +119,38 @@ export mutation withdraw(admin: Staff, edit db: State, edit tx: Tx, id: Text) {
   db.people.remove(id)
 }
 
+// It's a record so that a refusal has a field to be shown at.
+pub data Naming { name: UserName }
+
 export mutation rename(
   _: Staff,
   edit db: State,
   edit tx: Tx,
   id: Text,
-  change: Edit<UserName>,
-) -> UserName {
-  name = change.over(saved_person(db, id).name)
-  change_name(edit db, edit tx, id, name)
-  name
+  change: Edit<Naming>,
+) -> Naming {
+  naming = change.over(Naming { name: saved_person(db, id).name })
+  change_name(edit db, edit tx, id, naming.name)
+  naming
 }
 
 fn change_name(edit db: State, edit tx: Tx, id: Str, name: UserName) {
   person = saved_person(db, id)
   if name == person.name { return }
+  check_name(db, id, name)
 
   // This comes first, so that an admin who renames themselves signs it with their old name.
   minutes.write(edit db, edit tx, "changed the name {person.name} to {name}.")
   db.people.put(id, Person { ..person, name })
+}
+
+fn check_name(db: State, id: Str, name: UserName) {
+  if not db.may_be_called(id, name) {
+    fail calls.invalid(
+      "Someone else has that name. Add something that tells them apart.",
+      field: "name",
+    )
+  }
 }
 
 export mutation set_office(

@@ -1,5 +1,6 @@
-import test_tabs { open_tab }
-import server/scenarios { TestClient, anonymous, checkpoint }
+import tasks
+import test_tabs { css, open_tab }
+import server/scenarios { TestClient, anonymous, checkpoint, start, wait }
 import ./account { mailed_code, signed_in }
 import ./main { play }
 import ./people
@@ -84,5 +85,113 @@ test "someone can't shed being named as benefiting by being invited afresh" with
     _ = propose(ann, "Slates", 80, "Roof", [id_of("Bo")])
     expect admin.send(Server.people.withdraw(id_of("Bo"))) fails e
       and e.message.contains("named as benefiting")
+  })
+}
+
+// ## Names
+
+const taken = "Someone else has that name. Add something that tells them apart."
+
+fn names(admin: TestClient) -> List<Text> {
+  admin.send(Server.people.list()).map(it => Text(it.name)).sorted()
+}
+
+pub fn renaming(was: UserName, now: UserName) -> Edit<Naming> {
+  Edit.of(Naming { name: was }, Naming { name: now })
+}
+
+pub fn rename_to(admin: TestClient, was: UserName, now: UserName) {
+  _ = admin.send(Server.people.rename(id_of(was), renaming(was, now)))
+}
+
+test "nobody is invited or renamed to another's name, even if they're disabled" with scenarios {
+  play(() => {
+    (admin, _, _) = (signed_in("admin"), joined("John Hirst", [:trustee]), joined("Ann"))
+    admin.send(Server.people.set_disabled(id_of("John Hirst"), each(false, true)))
+    (since, earlier) = (checkpoint(), admin.send(Server.minutes.newest(none)))
+    for name in ["John Hirst", " john  HIRST ", "John\u{a0}Hirst\t"] {
+      expect admin.send(Server.people.invite(name, "jack@example.com")) fails e
+        and e.message == taken
+      expect rename_to(admin, "Ann", name) fails e and e.message == taken
+    }
+
+    wait(1m)
+    expect since.outgoing_calls("MAIL").is_empty()
+    expect admin.send(Server.minutes.newest(none)) == earlier
+    admin.send(Server.people.invite("John Hirst junior", "jack@example.com"))
+    _ = mailed_code("jack", since)
+    expect names(admin) == ["Admin", "Ann", "John Hirst", "John Hirst junior"]
+  })
+}
+
+test "a name that's taken is refused at its field" with scenarios, test_tabs {
+  play(() => {
+    (_, tab) = (joined("John"), signed_in("admin").open_tab("/people"))
+    tab.click("Invite someone")
+    tab.type("Their name", "john")
+    tab.type("Their email", "jack@example.com")
+    tab.click("Send invitation")
+    expect tab.texts(css(".field-error")) == [taken]
+      and tab.attribute("Their name", "aria-invalid") == "true"
+    tab.click("Cancel")
+
+    tab.click("Rename Admin")
+    tab.type("Name", "John")
+    tab.click("Save")
+    expect tab.texts(css(".field-error")) == [taken]
+      and tab.attribute("Name", "aria-invalid") == "true"
+    tab.type("Name", "John B")
+    tab.click("Save")
+    expect names(signed_in("admin")) == ["John", "John B"]
+  })
+}
+
+test "an invitation holds its name until it's withdrawn" with scenarios {
+  play(() => {
+    admin = signed_in("admin")
+    for _ in 0..2 { admin.send(Server.people.invite("Mary", "mary@example.com")) }
+    rename_to(admin, "Mary", "MARY")
+    expect admin.send(Server.people.invite("Mary", "may@example.com")) fails e
+      and e.message == taken
+    admin.send(Server.people.withdraw(id_of("MARY")))
+    admin.send(Server.people.invite("Mary", "may@example.com"))
+    expect names(admin) == ["Admin", "Mary"]
+  })
+}
+
+test "a second invitation under another's name is refused, and the first link still works"
+    with scenarios {
+  play(() => {
+    (admin, since) = (signed_in("admin"), checkpoint())
+    admin.send(Server.people.invite("Mary", "mary@example.com"))
+    code = mailed_code("mary", since)
+    expect admin.send(Server.people.invite("admin", "mary@example.com")) fails e
+      and e.message == taken
+    anonymous().send(Server.reset.set_password(code, "a-password"))
+    expect signed_in("mary").send(Server.account.me()).name == "Mary"
+  })
+}
+
+test "when an invitation and a renaming race for a name, one gets it" with scenarios {
+  play(() => {
+    simulate(only: [], () => {
+      (admin, id) = (signed_in("admin"), id_of("Admin"))
+      replies = tasks.map_index(2, i => if i == 0 {
+        admin.post_call(Server.people.invite("John", "john@example.com"))
+      } else {
+        admin.post_call(Server.people.rename(id, renaming("Admin", "John")))
+      })
+
+      expect replies.map(it => it.status()).sorted() == [200, 400]
+      expect names(admin).count(it => it == "John") == 1
+    })
+  })
+}
+
+test "each admin who is added through the settings gets a free name" with scenarios {
+  play(() => {
+    signed_in("admin").send(Server.people.invite("admin  3", "di@example.com"))
+    for login in ["second", "second", "third"] { start(["ADMIN_EMAIL={login}@example.com"]) }
+    expect names(signed_in("third")) == ["Admin", "Admin 2", "Admin 4", "admin  3"]
   })
 }

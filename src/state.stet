@@ -22,6 +22,9 @@ import ./roles { Role }
 pub type UserName = Text
   where not it.is_blank() and it.char_count() <= 100, "Enter a name of up to 100 characters."
 
+// Capitals and extra spaces make no difference to a name.
+fn name_key(name: Str) -> Text { unicode.name_key(unicode.words(name).join(" ")) }
+
 pub data Person { name: UserName, offices: List<Office> = [] }
 
 pub data SavedGift { details: Gift }
@@ -59,6 +62,17 @@ pub fn State.holds(self, person_id: Str, office: Office) -> Bool {
 
 pub fn State.name_of(self, person_id: Str) -> Text {
   @people.get(person_id)?.name else "Someone who never joined"
+}
+
+// An earlier release let two people share a name, and each of those may keep it.
+pub fn State.may_be_called(self, person_id: Str, name: Str) -> Bool {
+  claim result == (@is_called(person_id, name) or every id: Text { not @is_called(id, name) })
+
+  @is_called(person_id, name) or not @people.all().keys().any(id => @is_called(id, name))
+}
+
+fn State.is_called(self, person_id: Str, name: Str) -> Bool {
+  @people.get(person_id) is some(person) and name_key(person.name) == name_key(name)
 }
 
 pub fn State.has_purpose(self, purpose: Str) -> Bool {
@@ -185,6 +199,19 @@ pub State is saved_state.Stored {
     kept_people =
       tx.keeps_rule("only an admin renames people or gives them an office", people_by_admin)
     proved require kept_people
+
+    // This isn't an invariant, so that a book which already has two of a name still starts.
+    kept_apart = tx.keeps_rule(
+      "nobody is given a name that another person has",
+      people.all_changes(before.people, (id, _, now) => {
+        now is not some(person)
+          or before.is_called(id, person.name)
+          or people.all()
+            .keys()
+            .all(other => other == id or not after.is_called(other, person.name))
+      }),
+    )
+    proved require kept_apart
 
     is_treasurer = before.holds(tx.user_id, :treasurer)
     kept_gifts = tx.keeps_rule(

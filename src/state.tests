@@ -43,6 +43,26 @@ test "only an admin renames people or gives them an office" {
   expect not is_allowed("ann", db => db.people.remove("bo"))
 }
 
+test "nobody is given a name that another person has, but those who share one may keep it" {
+  (id, name, is_free) = each(
+    ("new", "Tess", false),
+    ("max", " TESS ", false),
+    ("max", "a  trustee", false),
+    ("new", "Tessa", true),
+    ("max", "Atrustee", true),
+    ("ann", "A trustee", true),
+    ("ann", "A TRUSTEE", true),
+  )
+  expect broken_rule(chapel(), "root", :admin, db => db.people.put(id, Person { name }))
+    == if is_free { none } else { "nobody is given a name that another person has" }
+}
+
+test "one change can't give two people the same new name" {
+  expect not is_allowed("root", :admin, db => {
+    for id in ["max", "new"] { db.people.put(id, Person { name: "John" }) }
+  })
+}
+
 test "the minute book is only added to, by each person in their own name" {
   minute = Minute { at: Moment.epoch(), author_id: "ann", text: "said more." }
   expect is_allowed("ann", db => db.minutes.put("second", minute))

@@ -4,7 +4,7 @@ import extra/data_table
 import widgets/dialog
 import widgets/toasts
 import ../../share/office { Office }
-import ../../src/people { Account }
+import ../../src/people { Account, Naming }
 import ./fields { Field, FormButtons, FormDialog }
 import ./layout { Shell }
 
@@ -123,7 +123,7 @@ view RowButton(verb: Str, account: Account, ...button) {
 }
 
 view RenameDialog(account: Account, on.close) {
-  var draft = Draft.of(account.name)
+  var draft = Draft.of(Naming { name: account.name })
 
   <FormDialog title="Change their name" on.close={on.close()}>
     <form
@@ -134,7 +134,7 @@ view RenameDialog(account: Account, on.close) {
         on.close()
       }
     >
-      <Field label="Name" value={edit @draft} required autofocus/>
+      <Field label="Name" value={edit @draft.name} required autofocus/>
       <FormButtons submit="Save" on.cancel={on.close()}/>
     </form>
   </FormDialog>
