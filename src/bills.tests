@@ -221,6 +221,23 @@ test "a late bill is paid if what was shown still stands when the press arrives"
   })
 }
 
+test "a late bill can't take what another approved purchase needs" with test_tabs {
+  play(() => {
+    (tess, (ann, bo, _)) = (treasurer(), trustees())
+    slates = late_slates(tess, ann, bo)
+    piano = approved(ann, bo, "Piano", 130, "Music")
+    tab = open_late_bill(tess, slates)
+    tab.click("Record the payment")
+    expect tab.screen().contains("Too little had arrived by then")
+    expect pay(tess, slates, 70.01, on: "2027-03-02") fails e and e.field == "paid_on"
+
+    tab.type("Amount paid", "70")
+    tab.click("Record the payment")
+    expect stage_of(tess, slates) is :paid and sources_of(tess, slates) == "£70.00 from Collections"
+    expect sources_of(tess, piano) == "£30.00 from Collections and £100.00 from Legacy"
+  })
+}
+
 test "nothing is recorded until the sources for what's typed are on the screen" with test_tabs {
   play(() => {
     (tess, (ann, bo, _)) = (treasurer(), trustees())
