@@ -5,7 +5,7 @@ import server/backend { Tx, User }
 import ../share/money { Amount, Pounds, pounds }
 import ../share/proposal { Payment }
 import ./access
-import ./book { Book, Commitment, open_proposals }
+import ./book { Book, Commitment, is_book_of, open_proposals }
 import ./calendar
 import ./forecast { Line }
 import ./minutes
@@ -30,8 +30,8 @@ export query preview(
   paid_on: time.Date,
 ) -> Outlook? {
   purchase = access.purchase_to(db, user, id, :pay)
-  used = try sources_on(db, id, purchase, amount, paid_on)
   book = Book.of(db)
+  used = try sources_on(db, book, id, purchase, amount, paid_on)
   Outlook {
     sources: sources.lines(db, used),
     squeezed: forecast.squeezed(book, book.paying(id, used), open_proposals(db)),
@@ -53,13 +53,13 @@ export mutation pay(user: User, edit db: State, edit tx: Tx, seen: Seen<Bill>, p
   purchase = access.purchase_to(db, user, id, :pay)
   check_payment(purchase, payment, tx.now)
 
-  used = sources_on(db, id, purchase, payment.amount, payment.paid_on)
+  before = Book.of(db)
+  used = sources_on(db, before, id, purchase, payment.amount, payment.paid_on)
     else fail calls.invalid(too_early(db, purchase), field: "paid_on")
 
   gifts = sources.lines(db, used)
   seen.check_unchanged(Bill { id, paid_from: gifts })
 
-  before = Book.of(db)
   db.purchases.put(id, Purchase { ..purchase, stage: :paid, payment, sources: used })
 
   title = purchase.proposal.title
@@ -91,12 +91,14 @@ fn check_payment(purchase: Purchase, payment: Payment, now: Moment) {
 // bill then goes back to the gifts that had arrived by its date, if there's room in those.
 fn sources_on(
   db: State,
+  book: Book,
   id: Text,
   purchase: Purchase,
   amount: Amount,
   day: time.Date,
 ) -> List<Source>? {
   proved require identical(db.purchases.row(id), some(purchase)) and purchase.stage is :approved
+  proved require is_book_of(db, book)
   claim if result is some(used) {
     every source in used { db.had_arrived(source.gift_id, by: day) }
   }
@@ -109,11 +111,12 @@ fn sources_on(
       }
   }
 
+  claim if result is some(used) and is_sound(db) { book.leaves_enough(id, used) }
+
   arrived = Set.of(db.gifts.all().keys().filter(it => db.had_arrived(it, by: day)))
   set_aside = first_part(purchase.sources, amount)
   if set_aside.all(it => arrived.has(it.gift_id)) { return set_aside }
-  Book.of(db)
-    .sources_among(arrived, Commitment { ..Commitment(id, purchase.proposal), cost: amount })
+  book.sources_among(arrived, Commitment { ..Commitment(id, purchase.proposal), cost: amount })
 }
 
 fn too_early(db: State, purchase: Purchase) -> Text {

@@ -55,7 +55,7 @@ pub type Book {
   claim @pots.all_distinct(pot => pot.gift_id)
 
 pub fn Book.of(db: State) -> Book {
-  claim are_pots_of(db, result.pots) and are_commitments_of(db, result.commitments)
+  claim is_book_of(db, result)
   claim is_sound(db) == (are_bills_sound(db) and covers(result.pots, result.commitments))
 
   (pots, commitments) = (pots_of(db), commitments_of(db))
@@ -228,6 +228,8 @@ pub fn Book.sources_among(self, gift_ids: Set<Text>, bill: Commitment) -> List<S
         }
       }
   }
+
+  claim if result is some(used) { @leaves_enough(bill.purchase_id, used) }
 
   (funds, is_open) = (@pots.map(pot => pot.fund()), @pots.map(pot => gift_ids.has(pot.gift_id)))
   others = @commitments.filter(it => it.purchase_id != bill.purchase_id).map(it => it.need())

@@ -9,6 +9,20 @@ pub spec fn Book.can_afford(self, wanted: Commitment) -> Bool {
   }
 }
 
+// Whether some rearrangement covers all the other unpaid purchases, once this one has taken `used`.
+pub spec fn Book.leaves_enough(self, purchase_id: Text, used: [Source]) -> Bool {
+  any plan: List<Commitment> {
+    is_plan_for(@commitments.filter(it => it.purchase_id != purchase_id), plan)
+      and covers_beside(@pots, used, plan)
+  }
+}
+
+spec fn covers_beside(pots: [Pot], used: [Source], plan: [Commitment]) -> Bool {
+  covers(pots, plan) and every pot in pots {
+    pence_from(used, pot.gift_id) + set_aside(plan, pot.gift_id) <= pot.left.units
+  }
+}
+
 pub spec fn covers(pots: [Pot], plan: [Commitment]) -> Bool {
   is_within(pots, plan) and every it in plan { total_pence(it.sources) == it.cost.units }
 }
@@ -64,6 +78,10 @@ pub spec fn is_best_for(pots: [Pot], commitments: [Commitment], book: Book) -> B
 }
 
 // ## A book and the saved rows
+
+pub spec fn is_book_of(db: State, book: Book) -> Bool {
+  are_pots_of(db, book.pots) and are_commitments_of(db, book.commitments) and are_saved(db, book.commitments)
+}
 
 // Each gift that has anything left is a pot, with its own purposes, and there are no others.
 pub spec fn are_pots_of(db: State, pots: [Pot]) -> Bool {
