@@ -8,13 +8,18 @@ Open the address that it prints, and sign in. Under People, invite the others, a
 
 NOTES.md has the rules, who may do what, and the questions that the brief left open.
 
+## What it doesn't prevent
+- **The minute book is the only check on the officers, and on who is named as benefiting.** None of those acts waits for a second person, so someone should read it. An admin can change the trustees during a vote, or appoint two addresses of their own. A treasurer can widen a gift's purposes. A treasurer or a proposer can name as benefiting those who would vote against.
+- **Being named as benefiting doesn't follow a purchase that's proposed again.** A named trustee can withdraw their own proposal, propose it afresh with no names, and vote on it, unless a treasurer names them first.
+
 ## How sure each rule is
 The proofs take Stet's store on trust, and say nothing of a call that panics, which gives an error and saves nothing. They end at the server's reply, so what the page makes of it is only tested.
 
 **Proved for every change that the server can make** (src/state.stet, src/money_rules.stet and src/purchase_rules.stet). The store also checks each of these before it saves a change, and no change may skip its proof.
 - No gift is used outside its purposes or beyond its amount, as a treasurer has last recorded them. The sources of an approved or paid purchase add up to the penny, and no other purchase has any. This is proved from rows that already keep it, so a new release tests all the saved rows as it starts, and that test is proved to miss nothing.
 - A paid bill never changes, and nor do its sources. Only a treasurer pays one, after its approval, and for no more than was approved.
-- A bill is only paid from gifts that had arrived by its date, and a gift's date is never put later than a bill that it has paid. For a bill that's marked late, the search's choice of earlier gifts is checked on every call, and so is that any payment or withdrawal leaves enough for the unpaid purchases. That a late bill is only refused when no choice would do is only tested.
+- A bill is only paid from gifts that had arrived by its date, and a gift's date is never put later than a bill that it has paid. For a bill that's marked late, the search's choice of earlier gifts is checked on every call. That a late bill is only refused when no choice would do is only tested.
+- No payment or withdrawal leaves an approved purchase short. A withdrawal, or a bill that's paid from what was set aside, always leaves enough, and that rests on no check of what's left. For a late bill, the search checks its plan for the bill and all the other unpaid purchases on every call, and it's proved from that check that enough is left.
 - Only a trustee who isn't named as benefiting casts a vote, and only in their own name. Each name that the server is sent is saved, a name is never taken off, and amending a proposal clears its votes.
 - A purchase is approved only if at least two different trustees are in favour, and they're more than half of those who may vote. Each is counted once, and only while they may vote. A trustee here is an account, and nothing stops an admin from holding two.
 - When a proposal is approved, declined or withdrawn, the book records the time and who could vote. From then on those never change, and nor do its votes or who is named as benefiting. The count that's shown for it doesn't depend on who the trustees are today.
@@ -35,7 +40,7 @@ The last two are proved of the functions that work those figures out. That each 
 
 **Only tested:** that whatever is allowed gets saved, that a purchase with the votes and the money is approved, that narrower gifts are used first, the other figures and sentences on the screens, the statement, the other dates, what the minutes say and the names on them, and who may read the book.
 - src/book.tests plays generated histories of gifts, votes, changes of trustees and bills over several years. After each event it compares the stages, tallies, sources, forecasts and every year's statement with the plain model in src/model.tests.
-- Other tests break each of the store's rules on purpose, and cover stale screens, racing votes, lost replies and a restart.
+- Other tests break each of the store's rules on purpose, and cover stale screens, racing votes and names, lost replies, a restart, and an older book with two people of one name.
 - test/twenty_years.py runs 1,200 gifts and 645 purchases through the built server.
 
 ## The code

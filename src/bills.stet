@@ -5,13 +5,16 @@ import server/backend { Tx, User }
 import ../share/money { Amount, Pounds, pounds }
 import ../share/proposal { Payment }
 import ./access
-import ./book { Book, Commitment, is_book_of, open_proposals }
+import ./book {
+  Book, Commitment, has_enough, is_book_of, open_proposals, own_share_leaves_enough,
+  paying_leaves_enough,
+}
 import ./calendar
 import ./forecast { Line }
 import ./minutes
-import ./money_rules { given, is_sound, may_pay_for, spent }
+import ./money_rules { are_bills_sound, given, is_sound, may_pay_for, spent }
 import ./purchase { pence_from, Purchase, Source, total_pence }
-import ./sources { are_shown_as }
+import ./sources { are_shown_as, only_adds_minutes, only_moved_if_unpaid }
 import ./state { State }
 
 // What `preview` showed the treasurer for the amount and the date. If it would now be paid
@@ -49,6 +52,22 @@ export mutation pay(user: User, edit db: State, edit tx: Tx, seen: Seen<Bill>, p
       and are_shown_as(paid.sources, seen.value.paid_from)
   }
 
+  // The store's rules are proved from this account of all that it changes.
+  claim if succeeds {
+    (old db).holds(user.id, :treasurer)
+      and (old db).purchases.row(seen.value.id) is some(was)
+      and db.purchases.row(seen.value.id) is some(paid)
+      and was.stage is :approved
+      and payment.amount <= was.proposal.cost
+      and identical(paid, Purchase { ..was, stage: :paid, payment, sources: paid.sources })
+      and (every source in paid.sources { db.had_arrived(source.gift_id, by: payment.paid_on) })
+      and (every other: Text {
+        other == seen.value.id or only_moved_if_unpaid(old db, db, other)
+      })
+      and db.purchases.has_same_origin((old db).purchases)
+      and only_adds_minutes(old db, db, tx.user_id)
+  }
+
   id = seen.value.id
   purchase = access.purchase_to(db, user, id, :pay)
   check_payment(purchase, payment, tx.now)
@@ -60,12 +79,18 @@ export mutation pay(user: User, edit db: State, edit tx: Tx, seen: Seen<Bill>, p
   gifts = sources.lines(db, used)
   seen.check_unchanged(Bill { id, paid_from: gifts })
 
+  spec start = db
+  spec taken = used
   db.purchases.put(id, Purchase { ..purchase, stage: :paid, payment, sources: used })
 
   title = purchase.proposal.title
   text = "marked “{title}” as paid, with {sources.describe(gifts)}."
   freed = sources.lines(db, purchase.sources).filter(line => gifts.all(it => it.id != line.id))
   minutes.write(edit db, edit tx, text, sources.subjects(id, gifts + freed))
+  prove if is_sound(start) { are_bills_sound(db) and has_enough(db) } by {
+    paying_leaves_enough(start, db, before, id, taken)
+  }
+
   sources.use_what_is_freed(edit db, edit tx, before, "now that “{title}” is paid")
 }
 
@@ -115,6 +140,10 @@ fn sources_on(
 
   arrived = Set.of(db.gifts.all().keys().filter(it => db.had_arrived(it, by: day)))
   set_aside = first_part(purchase.sources, amount)
+  prove if is_sound(db) { book.leaves_enough(id, set_aside) } by {
+    own_share_leaves_enough(db, book, id, set_aside)
+  }
+
   if set_aside.all(it => arrived.has(it.gift_id)) { return set_aside }
   book.sources_among(arrived, Commitment { ..Commitment(id, purchase.proposal), cost: amount })
 }

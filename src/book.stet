@@ -8,7 +8,7 @@ import ../share/proposal { Proposal }
 import ../share/scope { Purpose, Scope }
 import ./funding/arrangement { Fund, Need }
 import ./funding/search
-import ./money_rules { are_bills_sound, given, is_funded, is_sound, spent }
+import ./money_rules { are_bills_sound, given, is_funded, is_sound, may_pay_for, spent }
 import ./purchase { amount_from, pence_from, Source, total_pence }
 import ./state { State }
 import ./sums
@@ -149,14 +149,7 @@ pub fn Book.rearranged(self) -> Book {
 
   (funds, needs) = (@pots.map(pot => pot.fund()), @commitments.map(it => it.need()))
   found = search.arrange(funds, needs)
-  var plan = List<Commitment>()
-  for n, it in @commitments {
-    invariant is_plan_for(@commitments[..n], plan)
-    invariant every done, made in plan { is_row_of(@pots, made.sources, found.shares[done]) }
-
-    plan.push(Commitment { ..it, sources: @sources_for(found.shares[n]) })
-  }
-
+  plan = @plan_for(@commitments, found.shares)
   proof reads_back(@pots, plan, funds, needs, found.shares)
   proof ceiling_is_overrun(@pots, @commitments, funds, needs, found.tight)
   prove plan.sum(it => it.cost.units) == @commitments.sum(it => it.cost.units)
@@ -170,6 +163,25 @@ pub fn Book.rearranged(self) -> Book {
   }
 
   Book { pots: @pots, commitments: plan, tight: found.tight }
+}
+
+fn Book.plan_for(self, commitments: [Commitment], shares: [List<Int>]) -> List<Commitment> {
+  proved require shares.size == commitments.size and every row in shares {
+    row.size == @pots.size and every pence in row { pence >= 0 }
+  }
+
+  claim is_plan_for(commitments, result)
+  claim every n, it in result { is_row_of(@pots, it.sources, shares[n]) }
+
+  var plan = List<Commitment>()
+  for n, it in commitments {
+    invariant is_plan_for(commitments[..n], plan)
+    invariant every done, made in plan { is_row_of(@pots, made.sources, shares[done]) }
+
+    plan.push(Commitment { ..it, sources: @sources_for(shares[n]) })
+  }
+
+  plan
 }
 
 fn Book.sources_for(self, shares: [Int]) -> List<Source> {
@@ -232,8 +244,16 @@ pub fn Book.sources_among(self, gift_ids: Set<Text>, bill: Commitment) -> List<S
   claim if result is some(used) { @leaves_enough(bill.purchase_id, used) }
 
   (funds, is_open) = (@pots.map(pot => pot.fund()), @pots.map(pot => gift_ids.has(pot.gift_id)))
-  others = @commitments.filter(it => it.purchase_id != bill.purchase_id).map(it => it.need())
-  @sources_for(try search.shares_among(funds, is_open, bill.need(), others))
+  others = @commitments.filter(it => it.purchase_id != bill.purchase_id)
+  unpaid = [bill] + others
+  needs = unpaid.map(it => it.need())
+  shares = try search.shares_among(funds, is_open, needs)
+  plan = @plan_for(unpaid, shares)
+  proof reads_back(@pots, plan, funds, needs, shares)
+  proof ceiling_is_overrun(@pots, plan, funds, needs, [])
+  proof nothing_short_covers(@pots, plan)
+  proof first_leaves_enough(self, bill, plan)
+  plan[0].sources
 }
 
 // The book as it would be if this commitment were paid from these sources.

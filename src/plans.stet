@@ -80,7 +80,23 @@ pub spec fn is_best_for(pots: [Pot], commitments: [Commitment], book: Book) -> B
 // ## A book and the saved rows
 
 pub spec fn is_book_of(db: State, book: Book) -> Bool {
-  are_pots_of(db, book.pots) and are_commitments_of(db, book.commitments) and are_saved(db, book.commitments)
+  are_pots_of(db, book.pots)
+    and are_commitments_of(db, book.commitments)
+    and are_saved(db, book.commitments)
+}
+
+// Whether some rearrangement covers every approved purchase, whatever sources they have now.
+pub spec fn has_enough(db: State) -> Bool {
+  any plan: List<Commitment> { is_cover_of(db, plan) }
+}
+
+spec fn is_cover_of(db: State, plan: [Commitment]) -> Bool {
+  are_commitments_of(db, plan)
+    and (every it in plan {
+      total_pence(it.sources) == it.cost.units
+        and every source in it.sources { may_pay_for(db, source.gift_id, it.purpose) }
+    })
+    and every id: Text { spent(db, id) + set_aside(plan, id) <= given(db, id) }
 }
 
 // Each gift that has anything left is a pot, with its own purposes, and there are no others.

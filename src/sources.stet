@@ -4,8 +4,8 @@ import server/backend { Tx }
 import ../share/money { pounds }
 import ../share/wording { listing }
 import ./book {
-  are_commitments_of, are_pots_of, are_saved, Book, covers, is_sound_if_covered,
-  nothing_short_covers,
+  are_commitments_of, are_pots_of, are_saved, Book, covers, has_enough, is_sound_if_covered,
+  nothing_short_covers, the_best_plan_covers,
 }
 import ./forecast { Line }
 import ./minute { Subject }
@@ -51,14 +51,23 @@ pub fn save(edit db: State, edit tx: Tx, before: Book, after: Book, why: Str) {
   }
 }
 
-// Follows a payment or a withdrawal, each of which leaves enough for the unpaid purchases.
+// Follows a payment or a withdrawal. After a late bill, unpaid purchases may have to move before
+// the rows are sound again.
 pub fn use_what_is_freed(edit db: State, edit tx: Tx, before: Book, why: Str) {
-  claim if are_bills_sound(old db) { is_sound(db) }
+  claim if is_sound(old db) or (are_bills_sound(old db) and has_enough(old db)) { is_sound(db) }
   claim only_unpaid_moved(old db, db) and only_adds_minutes(old db, db, tx.user_id)
 
-  after = Book.of(db).rearranged()
-  if after.shortfall() > 0 { panic("enough was left for the unpaid purchases") }
-  proof nothing_short_covers(after.pots, after.commitments)
+  current = Book.of(db)
+  after = current.rearranged()
+  prove if is_sound(db) { covers(after.pots, after.commitments) } by {
+    nothing_short_covers(current.pots, current.commitments)
+    nothing_short_covers(after.pots, after.commitments)
+  }
+
+  prove if has_enough(db) { covers(after.pots, after.commitments) } by {
+    the_best_plan_covers(db, current, after)
+  }
+
   save(edit db, edit tx, before, after, why)
 }
 
@@ -89,17 +98,20 @@ pub spec fn are_shown_as(sources: [Source], shown: [Line]) -> Bool {
 }
 
 spec fn only_unpaid_moved(before: State, after: State) -> Bool {
-  after.purchases.has_same_origin(before.purchases) and every id: Text {
-    if before.purchases.row(id) is some(was) and was.stage is :approved {
-      after.purchases.row(id) is some(now)
-        and identical(now, Purchase { ..was, sources: now.sources })
-    } else {
-      identical(after.purchases.row(id), before.purchases.row(id))
-    }
+  after.purchases.has_same_origin(before.purchases)
+    and every id: Text { only_moved_if_unpaid(before, after, id) }
+}
+
+pub spec fn only_moved_if_unpaid(before: State, after: State, id: Text) -> Bool {
+  if before.purchases.row(id) is some(was) and was.stage is :approved {
+    after.purchases.row(id) is some(now)
+      and identical(now, Purchase { ..was, sources: now.sources })
+  } else {
+    identical(after.purchases.row(id), before.purchases.row(id))
   }
 }
 
-spec fn only_adds_minutes(before: State, after: State, author_id: Str) -> Bool {
+pub spec fn only_adds_minutes(before: State, after: State, author_id: Str) -> Bool {
   after.minutes.has_same_origin(before.minutes) and every id: Text {
     identical(after.minutes.row(id), before.minutes.row(id))
       or (before.minutes.row(id) is none and after.minutes.row(id)?.author_id == author_id)

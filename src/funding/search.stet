@@ -46,38 +46,30 @@ pub fn arrange(funds: [Fund], needs: [Need]) -> Arrangement {
   Arrangement { shares, tight }
 }
 
-// What one need takes from each fund, if it may only use those that `is_open` marks and the other
-// needs have to be met too. That it finds a way whenever there is one is only tested.
-pub fn shares_among(funds: [Fund], is_open: [Bool], need: Need, others: [Need]) -> List<Int>? {
-  proved require is_open.size == funds.size
-  claim if result is some(row) { is_drawn_among(funds, is_open, need, row) }
+// Shares that meet every need, if the first may only use the funds that `is_open` marks. That it
+// finds a way whenever there is one is only tested.
+pub fn shares_among(funds: [Fund], is_open: [Bool], needs: [Need]) -> Shares? {
+  proved require is_open.size == funds.size and needs.size > 0
 
-  needs = [need] + others
-  var search = Search(funds, needs)
-  search.usable[0].retain(f => is_open[f])
-  for n, it in needs { search.fill(n, it) }
-  if not search.tight.is_empty() { return none }
-
-  row = copy search.shares[0]
-  if not is_drawn_among(funds, is_open, need, row) { panic("the search's answer failed its check") }
-  row
-}
-
-fn is_drawn_among(funds: [Fund], is_open: [Bool], need: Need, row: [Int]) -> Bool {
-  proved require is_open.size == funds.size
-  claim result
-    == (row.size == funds.size and row.sum() == need.pence and every f, share in row {
-      share == 0
-        or (0 < share <= funds[f].pence and is_open[f] and funds[f].scope.allows(need.purpose))
-    })
-
-  if row.size != funds.size { return false }
-  for f, share in row {
-    may_pay = is_open[f] and funds[f].scope.allows(need.purpose)
-    if share < 0 or share > funds[f].pence or (share > 0 and not may_pay) { return false }
+  // With no purpose tight, the ceiling is all that's needed.
+  claim if result is some(shares) {
+    is_allowed(funds, needs, shares)
+      and total(shares) == ceiling(funds, needs, [])
+      and every f, share in shares[0] { share == 0 or is_open[f] }
   }
 
-  row.sum() == need.pence
+  var search = Search(funds, needs)
+  search.usable[0].retain(f => is_open[f])
+  for n, need in needs { search.fill(n, need) }
+  if not search.tight.is_empty() { return none }
+
+  shares = search.shares
+  if not is_best(funds, needs, [], shares) { panic("the search's answer failed its check") }
+  for f, share in shares[0] {
+    if share != 0 and not is_open[f] { panic("the search used a fund that isn't open") }
+  }
+
+  shares
 }
 
 type Search {

@@ -103,11 +103,11 @@ test "a need that may only use some funds is met just if those leave enough for 
 ) {
   funds = gifts.map(it => Fund { pence: it.0, scope: scope_of(it.1) })
   others = bills.map(it => need(it.0, names[it.1]))
-  found = shares_among(funds, gifts.map(it => it.2), need(wanted.0, names[wanted.1]), others)
+  found = shares_among(funds, gifts.map(it => it.2), [need(wanted.0, names[wanted.1])] + others)
 
   // What it took has to leave enough, and by Hall's theorem nothing else could have if it's none.
-  if found is some(row) {
-    left = List.filled_by(gifts.size, f => (Pence(gifts[f].0 - row[f]), gifts[f].1))
+  if found is some(shares) {
+    left = List.filled_by(gifts.size, f => (Pence(gifts[f].0 - shares[0][f]), gifts[f].1))
     expect unpayable(left, bills) == 0
   } else {
     overdrawn = List.filled_by(16, set => set).any(set => {
