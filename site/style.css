@@ -55,3 +55,6 @@ label + .choices { padding-inline-start: 1.75rem }
 .sign-in-again[open] { display: grid; gap: 1rem }
 .sign-in-again > .row { order: -1 }
 .sign-in-again::backdrop { background: var(--background) }
+
+/* A dialog that's drawn in a table's cell would otherwise take that cell's layout of text. */
+td dialog { text-align: start; white-space: normal }
