@@ -19,7 +19,7 @@ The proofs take Stet's store on trust, and say nothing of a call that panics, wh
 - No gift is used outside its purposes or beyond its amount, as a treasurer has last recorded them. The sources of an approved or paid purchase add up to the penny, and no other purchase has any. This is proved from rows that already keep it, so a new release tests all the saved rows as it starts, and that test is proved to miss nothing.
 - A paid bill never changes, and nor do its sources. Only a treasurer pays one, after its approval, and for no more than was approved.
 - A bill is only paid from gifts that had arrived by its date, and a gift's date is never put later than a bill that it has paid. For a bill that's marked late, the search's choice of earlier gifts is checked on every call. That a late bill is only refused when no choice would do is only tested.
-- No payment or withdrawal leaves an approved purchase short. A withdrawal, or a bill that's paid from what was set aside, always leaves enough, and that rests on no check of what's left. For a late bill, the search checks its plan for the bill and all the other unpaid purchases on every call, and it's proved from that check that enough is left.
+- No payment or withdrawal leaves an approved purchase short. A withdrawal, or a bill that's paid from what was set aside, always leaves enough. For a late bill, the search checks its plan for the bill and all the other unpaid purchases on every call, and it's proved from that check that enough is left. The rearrangement that follows is the search's, and is checked as below.
 - Only a trustee who isn't named as benefiting casts a vote, and only in their own name. Each name that the server is sent is saved, a name is never taken off, and amending a proposal clears its votes.
 - A purchase is approved only if at least two different trustees are in favour, and they're more than half of those who may vote. Each is counted once, and only while they may vote. A trustee here is an account, and nothing stops an admin from holding two.
 - When a proposal is approved, declined or withdrawn, the book records the time and who could vote. From then on those never change, and nor do its votes or who is named as benefiting. The count that's shown for it doesn't depend on who the trustees are today.
