@@ -13,13 +13,13 @@ import ./calendar
 import ./forecast { Line }
 import ./minutes
 import ./money_rules { are_bills_sound, given, is_sound, may_pay_for, spent }
-import ./purchase { pence_from, Purchase, Source, total_pence }
+import ./purchase { Bill, pence_from, Purchase, Source, total_pence }
 import ./sources { are_shown_as, only_adds_minutes, only_moved_if_unpaid }
 import ./state { State }
 
 // What `preview` showed the treasurer for the amount and the date. If it would now be paid
 // otherwise, they're asked again.
-pub data Bill { id: Text, paid_from: List<Line> }
+pub data ShownBill { id: Text, paid_from: List<Line> }
 
 // `squeezed` is the open proposals that could no longer be afforded, and by how much.
 pub data Outlook { sources: List<Line>, squeezed: List<Line> }
@@ -41,15 +41,22 @@ export query preview(
   }
 }
 
-export mutation pay(user: User, edit db: State, edit tx: Tx, seen: Seen<Bill>, payment: Payment) {
+export mutation pay(
+  user: User,
+  edit db: State,
+  edit tx: Tx,
+  seen: Seen<ShownBill>,
+  payment: Payment,
+) {
   claim if succeeds and is_sound(old db) { is_sound(db) }
 
   // It's paid from just the gifts and amounts that the treasurer was shown.
   claim if succeeds {
     db.purchases.row(seen.value.id) is some(paid)
       and paid.stage is :paid
-      and paid.payment == payment
-      and are_shown_as(paid.sources, seen.value.paid_from)
+      and paid.bills.last() is some(bill)
+      and bill.payment == payment
+      and are_shown_as(bill.sources, seen.value.paid_from)
   }
 
   // The store's rules are proved from this account of all that it changes.
@@ -59,8 +66,10 @@ export mutation pay(user: User, edit db: State, edit tx: Tx, seen: Seen<Bill>, p
       and db.purchases.row(seen.value.id) is some(paid)
       and was.stage is :approved
       and payment.amount <= was.proposal.cost
-      and identical(paid, Purchase { ..was, stage: :paid, payment, sources: paid.sources })
-      and (every source in paid.sources { db.had_arrived(source.gift_id, by: payment.paid_on) })
+      and paid.bills.last() is some(bill)
+      and paid.bills == was.bills + [bill]
+      and identical(paid, Purchase { ..was, stage: :paid, bills: paid.bills, sources: [] })
+      and (every source in bill.sources { db.had_arrived(source.gift_id, by: payment.paid_on) })
       and (every other: Text {
         other == seen.value.id or only_moved_if_unpaid(old db, db, other)
       })
@@ -77,11 +86,12 @@ export mutation pay(user: User, edit db: State, edit tx: Tx, seen: Seen<Bill>, p
     else fail calls.invalid(too_early(db, purchase), field: "paid_on")
 
   gifts = sources.lines(db, used)
-  seen.check_unchanged(Bill { id, paid_from: gifts })
+  seen.check_unchanged(ShownBill { id, paid_from: gifts })
 
   spec start = db
   spec taken = used
-  db.purchases.put(id, Purchase { ..purchase, stage: :paid, payment, sources: used })
+  bills = purchase.bills + [Bill { payment, sources: used }]
+  db.purchases.put(id, Purchase { ..purchase, stage: :paid, bills, sources: [] })
 
   title = purchase.proposal.title
   text = "marked “{title}” as paid, with {sources.describe(gifts)}."

@@ -87,7 +87,8 @@ test "a bill is paid once, by the treasurer, between its approval and today" {
 
     // `pay` asks for a preview first, which would be refused before these were sent.
     payment = Payment { amount: 60, paid_on: day("2027-03-01") }
-    (seen, unapproved) = (bill(tess, hymns, payment), Seen.of(Bill { id: toys, paid_from: [] }))
+    (seen, unapproved) =
+      (bill(tess, hymns, payment), Seen.of(ShownBill { id: toys, paid_from: [] }))
     expect tess.send(Server.bills.pay(unapproved, payment)) fails e
       and e.message == "This hasn't been approved yet."
     expect ann.send(Server.bills.pay(seen, payment)) fails e

@@ -99,35 +99,16 @@ fn pots_of(db: State) -> List<Pot> {
 fn spent_from_each(db: State) -> Map<Text, Pounds> {
   claim every id: Text { (result.get(id) else 0).units == spent(db, id) }
 
-  bills = db.purchases_at(:paid).map((id, bill) => (id, bill))
+  purchases = db.purchases.all().to_list()
   var totals = Map<Text, Pounds>()
-  for done, (_, bill) in bills {
+  for done, (_, purchase) in purchases {
     invariant every id: Text {
-      (totals.get(id) else 0).units == bills[..done].sum(it => pence_from(it.1.sources, id))
+      (totals.get(id) else 0).units == purchases[..done].sum(it => it.1.pence_spent(id))
     }
 
-    for at, source in bill.sources {
-      invariant every id: Text {
-        (totals.get(id) else 0).units
-          == bills[..done].sum(it => pence_from(it.1.sources, id))
-            + pence_from(bill.sources[..at], id)
-      }
-
-      totals.get_or_insert(source.gift_id, 0) += source.amount
+    for gift_id in Set.of(purchase.gift_ids()) {
+      totals.get_or_insert(gift_id, 0) += purchase.spent_from(gift_id)
     }
-  }
-
-  prove every id: Text {
-    bills.sum(it => pence_from(it.1.sources, id)) == spent(db, id)
-  } by {
-    sums.equal(
-      bills,
-      it => it.0,
-      it => pence_from(it.1.sources, id),
-      db.purchases.entries(),
-      it => it.0,
-      it => if it.1.stage is :paid { pence_from(it.1.sources, id) } else { 0 },
-    )
   }
 
   totals

@@ -257,7 +257,7 @@ fn Run.compare(edit self) {
 
     // Only an unpaid purchase's sources may move.
     if purchase.stage is :approved { @model.purchases[at].sources = page.sources }
-    expect page.sources == @model.purchases[at].sources
+    expect page.sources + page.bills.flat_map(it => it.sources) == @model.purchases[at].sources
     expect (page.forecast is none) == (purchase.stage is not :open)
     if page.forecast is some(forecast) { forecasts.push((purchase, forecast)) }
   }
@@ -297,7 +297,7 @@ fn Run.compare_statements(self) {
     (shown, bills) = (@tess.send(Server.statement.for_year(year)), @model.bills_in(year))
     expect shown.years == years
     expect shown.gifts.all(it => it.brought_forward >= 0 and it.carried_forward >= 0)
-    expect shown.bills.map(it => (it.id, Pounds(it.amount))).sorted()
+    expect shown.bills.map(it => (it.purchase_id, Pounds(it.amount))).sorted()
       == bills.map(it => (it.id, it.cost))
     expect shown.bills.map(it => it.paid_on) == bills.filter_map(it => it.paid_on).sorted()
 

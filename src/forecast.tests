@@ -1,7 +1,7 @@
 import ../share/money { Amount }
 import ../share/proposal { Payment, Proposal }
 import ../share/scope { Purpose }
-import ./purchase { Purchase }
+import ./purchase { Bill, Purchase }
 import ./scenes { day, gift_of }
 import ./state { SavedGift, State }
 
@@ -17,7 +17,9 @@ fn book_of(gifts: [(Text, Amount, List<Purpose>, Text)], spent: [Source] = []) -
     proposer_id: "ann",
     proposed_at: Moment.epoch(),
     stage: :paid,
-    sources: spent.list(),
+    bills: [
+      Bill { payment: Payment { amount: 1, paid_on: day("2027-03-01") }, sources: spent.list() },
+    ],
   })
 
   Book.of(db)

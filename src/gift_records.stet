@@ -77,13 +77,13 @@ export mutation remove(user: User, edit db: State, edit tx: Tx, seen: Seen<Shown
 fn check_paid_bills(db: State, id: Str, gift: Gift) {
   claim succeeds
     == (money_rules.spent(db, id) <= gift.amount.units and every key: Text {
-      if db.purchases.row(key) is some(bill) and bill.stage is :paid and bill.draws_on(id) {
-        gift.scope.allows(bill.proposal.purpose)
+      db.purchases.row(key) is not some(purchase) or every bill in purchase.bills {
+        if bill.draws_on(id) { gift.scope.allows(purchase.proposal.purpose) }
       }
     })
 
   bills = balances.bills_of(db, id)
-  spent = bills.sum(it => it.amount)
+  spent = balances.of_gift(db, id, gift.amount).spent
   if gift.amount < spent {
     fail calls.invalid("{pounds(spent)} of this gift has already been spent.", field: "amount")
   }
@@ -95,15 +95,15 @@ fn check_paid_bills(db: State, id: Str, gift: Gift) {
 
 fn check_came_in_time(db: State, id: Str, received_on: time.Date) {
   claim succeeds == every key: Text {
-    if db.purchases.row(key) is some(bill) and bill.stage is :paid and bill.draws_on(id) {
-      bill.payment is not some(payment) or received_on <= payment.paid_on
+    db.purchases.row(key) is not some(purchase) or every bill in purchase.bills {
+      if bill.draws_on(id) { received_on <= bill.payment.paid_on }
     }
   }
 
   for bill in balances.bills_of(db, id) {
-    if bill.paid_on is some(day) and day < received_on {
+    if bill.paid_on < received_on {
       fail calls.invalid(
-        "This gift paid for “{bill.title}” on {day}, so it had arrived by then.",
+        "This gift paid for “{bill.title}” on {bill.paid_on}, so it had arrived by then.",
         field: "received_on",
       )
     }

@@ -4,6 +4,7 @@ import server/scenarios { run_command, start }
 import server/store
 import ./account { signed_in }
 import ./people { rename_to, renaming }
+import ./purchase { save_a_one_payment_book }
 import ./purchases
 import ./sample { busy_chapel }  // so that stet eval has it
 import ./scenes { approved, give, treasurer }
@@ -34,8 +35,15 @@ EarlierState is saved_state.Stored {
   fn rules(_before: EarlierState, _after: EarlierState, edit _tx: saved_state.Tx) {}
 }
 
-fn earlier_release(_name: Str) -> u8 {
-  add_a_trustee_called_john() catch e { panic("{e}") }
+fn earlier_release(name: Str) -> u8 {
+  (if name == "one payment" {
+    save_a_one_payment_book()
+  } else {
+    add_a_trustee_called_john()
+  }) catch e {
+    panic("{e}")
+  }
+
   0
 }
 

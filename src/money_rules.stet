@@ -12,19 +12,29 @@ pub spec fn is_sound(db: State) -> Bool {
   }
 }
 
-// The same, leaving out the approved purchases, whose sources may be about to move.
+// The same, leaving out what's set aside for the approved purchases, which may be about to move.
 pub spec fn are_bills_sound(db: State) -> Bool {
   (every gift_id: Text { spent(db, gift_id) <= given(db, gift_id) }) and every id: Text {
-    if db.purchases.row(id) is some(purchase) and purchase.stage is not :approved {
-      is_funded(db, purchase)
+    if db.purchases.row(id) is some(purchase) {
+      do_bills_stand(db, purchase) and (purchase.stage is :approved or purchase.sources.is_empty())
     }
   }
 }
 
 pub spec fn is_funded(db: State, purchase: Purchase) -> Bool {
-  is_covered(purchase) and every source in purchase.sources {
+  do_bills_stand(db, purchase) and is_covered(purchase) and every source in purchase.sources {
     may_pay_for(db, source.gift_id, purchase.proposal.purpose)
   }
+}
+
+pub spec fn do_bills_stand(db: State, purchase: Purchase) -> Bool {
+  do_bills_add_up(purchase) and every bill in purchase.bills {
+    every source in bill.sources { may_pay_for(db, source.gift_id, purchase.proposal.purpose) }
+  }
+}
+
+pub spec fn do_bills_add_up(purchase: Purchase) -> Bool {
+  every bill in purchase.bills { total_pence(bill.sources) == bill.payment.amount.units }
 }
 
 // A gift that isn't in the book has nothing to give.
@@ -33,13 +43,12 @@ pub spec fn given(db: State, gift_id: Text) -> Int {
 }
 
 pub spec fn drawn(db: State, gift_id: Text) -> Int {
-  db.purchases.entries().sum(((_, purchase)) => pence_from(purchase.sources, gift_id))
+  db.purchases.entries().sum(((_, it)) => it.pence_spent(gift_id) + pence_from(it.sources, gift_id))
 }
 
 // The part of that which is fixed for good.
 pub spec fn spent(db: State, gift_id: Text) -> Int {
-  db.purchases.entries()
-    .sum(((_, it)) => if it.stage is :paid { pence_from(it.sources, gift_id) } else { 0 })
+  db.purchases.entries().sum(((_, it)) => it.pence_spent(gift_id))
 }
 
 pub spec fn may_pay_for(db: State, gift_id: Text, purpose: Text) -> Bool {
@@ -64,7 +73,7 @@ pub inline fn check(before: State, after: State, edit checks: Checks) {
   // A gift can be wronged by a change to it, or to a purchase that draws on it.
   respected = after.gifts.all_changes(before.gifts, (id, _, _) => respects_gift(after, id))
     and after.purchases.all_changes(before.purchases, (_, _, now) => {
-      now is not some(purchase) or purchase.sources.all(it => respects_gift(after, it.gift_id))
+      now is not some(purchase) or purchase.gift_ids().all(id => respects_gift(after, id))
     })
 
   checks.guard_rule("no gift is used outside its purposes or beyond its amount", respected)
@@ -88,9 +97,7 @@ fn are_all_sound(db: State) -> Bool {
 
   purchases = db.purchases.all().values()
   for purchase in purchases {
-    if not adds_up(purchase) or not purchase.sources.all(it => db.gifts.has(it.gift_id)) {
-      return false
-    }
+    if not adds_up(purchase) or not purchase.gift_ids().all(id => db.gifts.has(id)) { return false }
   }
 
   gift_ids = db.gifts.all().keys()
@@ -101,7 +108,9 @@ fn are_all_sound(db: State) -> Bool {
   }
 
   prove every (_, it) in db.purchases.entries() {
-    is_covered(it) and every source in it.sources { db.gifts.row(source.gift_id) is not none }
+    is_covered(it)
+      and do_bills_add_up(it)
+      and every id: Text { not it.draws_on(id) or db.gifts.row(id) is not none }
   }
 
   prove every id: Text { db.gifts.row(id) is none or is_respected(db, id) }
@@ -110,9 +119,10 @@ fn are_all_sound(db: State) -> Bool {
 }
 
 fn adds_up(purchase: Purchase) -> Bool {
-  claim result == is_covered(purchase)
+  claim result == (is_covered(purchase) and do_bills_add_up(purchase))
 
   purchase.sources.sum(it => it.amount) == purchase.due()
+    and purchase.bills.all(bill => bill.sources.sum(it => it.amount) == bill.payment.amount)
 }
 
 // This goes by every purchase in the table, so it would notice one that the index missed.
@@ -129,12 +139,12 @@ fn respects_gift(db: State, id: Str) -> Bool {
   proof sums.equal(
     users,
     it => it.0,
-    it => pence_from(it.1.sources, id),
+    it => it.1.pence_spent(id) + pence_from(it.1.sources, id),
     db.purchases.entries(),
     it => it.0,
-    it => pence_from(it.1.sources, id),
+    it => it.1.pence_spent(id) + pence_from(it.1.sources, id),
   )
   gift = db.gifts.get(id)?.details else return users.is_empty()
   users.all(((_, it)) => gift.scope.allows(it.proposal.purpose))
-    and users.sum(((_, it)) => amount_from(it.sources, id)) <= gift.amount
+    and users.sum(((_, it)) => it.spent_from(id) + amount_from(it.sources, id)) <= gift.amount
 }

@@ -25,6 +25,13 @@ pub fn amount_from(sources: [Source], gift_id: Str) -> Pounds {
 // that the result still adds up after trustees change.
 pub data Decision { at: Moment, voters: List<Text> }
 
+pub data Bill { payment: Payment, sources: List<Source> }
+
+pub spec fn Bill.draws_on(self, gift_id: Str) -> Bool {
+  any source in @sources { source.gift_id == gift_id }
+}
+
+// In a list of sources, the gift with the fewest purposes is first.
 pub data Purchase {
   proposal: Proposal,
   proposer_id: Text,
@@ -33,25 +40,81 @@ pub data Purchase {
   votes: Map<Text, Choice> = Map(),  // by account id
   stage: Stage = :open,
   decision: Decision? = none,
-  payment: Payment? = none,
-  sources: List<Source> = [],  // The gift with the fewest purposes is first.
+  bills: List<Bill> = [],      // in the order that they were recorded
+  sources: List<Source> = [],  // what's set aside for what's left to pay
 } where beneficiaries.all(id => not votes.has(id))
 
-// What its sources have to add up to.
-pub fn Purchase.due(self) -> Pounds {
-  claim if @stage is :approved { result == @proposal.cost }
-  claim if @stage is :paid and @payment is some(bill) { result == bill.amount }
-  claim (result == 0) == (@stage is not :approved and @stage is not :paid)
+pub Purchase is store.Row {
+  version = 2
 
-  match @stage {
-    :approved => @proposal.cost
-    :paid => @payment?.amount else @proposal.cost
-    :open | :declined | :withdrawn => 0
+  fn upgrade(take old: PurchaseV1) -> Purchase {
+    Purchase {
+      proposal: old.proposal,
+      proposer_id: old.proposer_id,
+      proposed_at: old.proposed_at,
+      beneficiaries: old.beneficiaries,
+      votes: old.votes,
+      stage: old.stage,
+      decision: old.decision,
+      bills: if old.payment is some(payment) {
+        [Bill { payment, sources: old.sources }]
+      } else {
+        []
+      },
+      sources: if old.payment is none { old.sources } else { [] },
+    }
   }
 }
 
+// As it was saved when a purchase took one payment, which then had its sources.
+pub data PurchaseV1 {
+  proposal: Proposal,
+  proposer_id: Text,
+  proposed_at: Moment,
+  beneficiaries: List<Text> = [],
+  votes: Map<Text, Choice> = Map(),
+  stage: Stage = :open,
+  decision: Decision? = none,
+  payment: Payment? = none,
+  sources: List<Source> = [],
+} where beneficiaries.all(id => not votes.has(id))
+
+pub PurchaseV1 is store.Row
+
+pub fn Purchase.paid(self) -> Pounds {
+  claim result.units == @bills.sum(it => it.payment.amount.units)
+
+  @bills.sum(it => it.payment.amount)
+}
+
+// What's left to pay, which its sources have to add up to.
+pub fn Purchase.due(self) -> Pounds {
+  claim result.units == if @stage is :approved { @proposal.cost.units - @paid().units } else { 0 }
+
+  if @stage is :approved { @proposal.cost - @paid() } else { 0 }
+}
+
+// What its bills have taken from a gift.
+pub spec fn Purchase.pence_spent(self, gift_id: Str) -> Int {
+  @bills.sum(it => pence_from(it.sources, gift_id))
+}
+
+pub fn Purchase.spent_from(self, gift_id: Str) -> Pounds {
+  claim result.units == @pence_spent(gift_id)
+
+  @bills.sum(it => amount_from(it.sources, gift_id))
+}
+
 pub spec fn Purchase.draws_on(self, gift_id: Str) -> Bool {
-  any source in @sources { source.gift_id == gift_id }
+  (any source in @sources { source.gift_id == gift_id })
+    or any bill in @bills { bill.draws_on(gift_id) }
+}
+
+// The gifts that it draws on, some of them more than once.
+pub fn Purchase.gift_ids(self) -> List<Text> {
+  claim every id: Text { result.has(id) == @draws_on(id) }
+
+  (@sources + @bills.flat_map(it => it.sources)).map(it => it.gift_id)
 }
 
 // The purchase with one more person named as benefiting, and without any vote of theirs.
@@ -86,6 +149,6 @@ pub PurchaseIndexes is store.Indexes<Text, Purchase> {
     }
 
     @stage.add(purchase.stage.name)
-    for source in purchase.sources { @gift.add(source.gift_id) }
+    for gift_id in purchase.gift_ids() { @gift.add(gift_id) }
   }
 }

@@ -1,7 +1,7 @@
 // How a saved purchase may change. `State.rules` holds every change to these. In each, `db` is as
 // it was before the change, and `by` is who is making it.
 import server/saved_state { Tx }
-import ./purchase { Decision, Purchase }
+import ./purchase { Bill, Decision, Purchase }
 import ./state { State }
 
 pub inline fn hold(before: State, after: State, edit tx: Tx) {
@@ -55,8 +55,9 @@ pub inline fn hold(before: State, after: State, edit tx: Tx) {
   // of a gift whose date is put later.
   kept_dates = tx.keeps_rule(
     "a bill is only paid from gifts that had arrived by its date",
-    all_edits(before, after, (_, now) => {
-      now.sources.all(it => came_in_time(after, it.gift_id, now))
+    all_edits(before, after, (was, now) => {
+      new_bill(was, now) is not some(bill)
+        or bill.sources.all(it => after.had_arrived(it.gift_id, bill.payment.paid_on))
     })
       and after.gifts.all_changes(before.gifts, (id, was, now) => {
         (was, now) is not (some(earlier), some(later))
@@ -69,19 +70,21 @@ pub inline fn hold(before: State, after: State, edit tx: Tx) {
 
 fn came_before_its_bills(db: State, gift_id: Str) -> Bool {
   claim result == every id: Text {
-    if db.purchases.row(id) is some(purchase) and purchase.draws_on(gift_id) {
-      came_in_time(db, gift_id, purchase)
+    db.purchases.row(id) is not some(purchase) or every bill in purchase.bills {
+      if bill.draws_on(gift_id) { db.had_arrived(gift_id, bill.payment.paid_on) }
     }
   }
 
   users = db.purchases.all_with_key(it => it.gift, gift_id).to_map()
-  users.all((_, purchase) => came_in_time(db, gift_id, purchase))
+  users.all((_, purchase) => purchase.bills.all(bill => came_in_time(db, gift_id, bill)))
 }
 
-fn came_in_time(db: State, gift_id: Str, purchase: Purchase) -> Bool {
-  purchase.stage is not :paid
-    or purchase.payment is not some(bill)
-    or db.had_arrived(gift_id, bill.paid_on)
+fn came_in_time(db: State, gift_id: Str, bill: Bill) -> Bool {
+  bill.sources.all(it => it.gift_id != gift_id) or db.had_arrived(gift_id, bill.payment.paid_on)
+}
+
+fn new_bill(was: Purchase, now: Purchase) -> Bill? {
+  if now.bills.size == was.bills.size + 1 { now.bills[was.bills.size] } else { none }
 }
 
 // Tests each purchase that was edited.
@@ -97,7 +100,7 @@ fn is_fair_proposal(db: State, by: Str, added: Purchase) -> Bool {
     and added.stage is :open
     and added.votes.size == 0
     and added.decision is none
-    and added.payment is none
+    and added.bills.is_empty()
 }
 
 fn keeps_beneficiaries(db: State, by: Str, was: Purchase, now: Purchase) -> Bool {
@@ -123,7 +126,7 @@ fn keeps_proposal(by: Str, was: Purchase, now: Purchase) -> Bool {
 }
 
 fn is_fair_step(db: State, by: Str, was: Purchase, now: Purchase) -> Bool {
-  if now.stage is not :paid and now.payment != was.payment { return false }
+  if now.stage is not :paid and now.bills != was.bills { return false }
   is_treasurer = db.holds(by, :treasurer)
   match (was.stage, now.stage) {
     (:open, :approved) => db.may_vote(by, now) and db.verdict(now) is :carried
@@ -131,7 +134,7 @@ fn is_fair_step(db: State, by: Str, was: Purchase, now: Purchase) -> Bool {
     (:open, :withdrawn) => is_treasurer or by == was.proposer_id
     (:approved, :withdrawn) => is_treasurer
     (:approved, :paid) =>
-      is_treasurer and now.payment is some(bill) and bill.amount <= was.proposal.cost
+      is_treasurer and new_bill(was, now) is not none and now.paid() <= was.proposal.cost
     (from, to) => from == to
   }
 }

@@ -27,9 +27,14 @@ fn approved(supporters: [Text] = ["ann", "bo"]) -> Purchase {
   }
 }
 
-fn paid(amount: Amount) -> Purchase {
+fn paid(amount: Amount, gift_id: Str = "roof") -> Purchase {
   payment = Payment { amount, paid_on: day("2027-03-01") }
-  Purchase { ..approved(), stage: :paid, payment, sources: from("roof", amount) }
+  Purchase {
+    ..approved(),
+    stage: :paid,
+    bills: [Bill { payment, sources: from(gift_id, amount) }],
+    sources: [],
+  }
 }
 
 fn book_with(purchase: Purchase?) -> State {
@@ -57,7 +62,7 @@ test "a purchase starts as a trustee's own proposal, and is never removed" {
 
 test "an unpaid purchase's sources can move, but a paid one's can't" {
   expect objection("bo", approved(), Purchase { ..approved(), sources: from("general", 60) }) == ""
-  moved = Purchase { ..paid(60), sources: from("general", 60) }
+  moved = paid(60, "general")
   expect objection("tess", paid(60), moved).contains("never changes")
 }
 
@@ -107,9 +112,9 @@ const misrecorded: List<Decision?> = [
 ]
 
 test "a purchase has no payment until it's paid" {
-  payment = paid(60).payment
-  expect objection("ann", none, Purchase { ..proposed(), payment }).contains("own proposal")
-  expect objection("tess", approved(), Purchase { ..approved(), payment })
+  bills = paid(60).bills
+  expect objection("ann", none, Purchase { ..proposed(), bills }).contains("own proposal")
+  expect objection("tess", approved(), Purchase { ..approved(), bills })
     .contains("only a treasurer pays")
 }
 

@@ -50,10 +50,12 @@ fn summary(book: Book, id: Str, purchase: Purchase) -> PurchaseRow {
     purpose: proposal.purpose,
     proposed_on: calendar.date_at(purchase.proposed_at),
     stage: purchase.stage,
-    amount: purchase.payment?.amount else proposal.cost,
+    amount: if purchase.stage is :paid { purchase.paid() } else { proposal.cost },
     short_by: if purchase.stage is :open { book.short_by(Commitment(id, proposal)) } else { 0 },
   }
 }
+
+pub data BillLine { payment: Payment, sources: List<Line> }
 
 pub data PurchasePage {
   id: Text,
@@ -62,8 +64,8 @@ pub data PurchasePage {
   proposer: Text,
   proposed_on: time.Date,
   forecast: Forecast?,  // while it's open
-  sources: List<Line>,  // once it's approved
-  payment: Payment?,
+  sources: List<Line>,  // what's set aside
+  bills: List<BillLine>,
   ballot: Ballot,
   may: List<Step>,
   why_no_vote: Text?,
@@ -89,7 +91,10 @@ export query one(user: User, db: State, id: Text) -> PurchasePage {
       none
     },
     sources: sources.lines(db, purchase.sources),
-    payment: purchase.payment,
+    bills: purchase.bills.map(it => BillLine {
+      payment: it.payment,
+      sources: sources.lines(db, it.sources),
+    }),
     ballot: Ballot.of(db, purchase, user.id),
     may: Step.all.filter(step => access.step_refusal(db, user, purchase, step) is none),
     why_no_vote: access.step_refusal(db, user, purchase, :vote).map(it => Text(it)),

@@ -28,7 +28,7 @@ export query summaries(_: User, db: State) -> List<Summary> {
     name,
     available: book.available_for(name),
     set_aside: book.commitments.filter(it => it.purpose == name).sum(it => it.cost),
-    spent: bills.filter(it => it.proposal.purpose == name).sum(it => it.due()),
+    spent: bills.filter(it => it.proposal.purpose == name).sum(it => it.paid()),
     is_in_use: used.has(name),
   })
 }

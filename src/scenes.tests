@@ -7,7 +7,7 @@ import ../share/money { Amount }
 import ../share/proposal { Choice, Payment, Proposal, Stage }
 import ../share/scope { Purpose, Purposes, Scope }
 import ../share/wording { Title }
-import ./bills { Bill }
+import ./bills { ShownBill }
 import ./gift_records
 import ./people { joined }
 import ./proposals
@@ -88,14 +88,18 @@ pub fn stage_of(person: TestClient, id: Text) -> Stage {
   person.send(Server.purchases.one(id)).stage
 }
 
+// Those of its last bill if it's paid, and otherwise what's set aside.
 pub fn sources_of(person: TestClient, id: Text) -> Text {
-  sources.describe(person.send(Server.purchases.one(id)).sources)
+  page = person.send(Server.purchases.one(id))
+  sources.describe(
+    if page.stage is :paid { page.bills[page.bills.size - 1].sources } else { page.sources }
+  )
 }
 
 // The bill as the treasurer's dialog would show it now.
-pub fn bill(tess: TestClient, id: Text, payment: Payment) -> Seen<Bill> {
+pub fn bill(tess: TestClient, id: Text, payment: Payment) -> Seen<ShownBill> {
   outlook = tess.send(Server.bills.preview(id, payment.amount, payment.paid_on))
-  Seen.of(Bill { id, paid_from: outlook?.sources else [] })
+  Seen.of(ShownBill { id, paid_from: outlook?.sources else [] })
 }
 
 pub fn pay(tess: TestClient, id: Text, amount: Amount, on: Str = "2027-03-01") {

@@ -11,7 +11,7 @@ import ./forecast { Line }
 import ./minute { Subject }
 import ./minutes
 import ./money_rules { are_bills_sound, is_sound, spent }
-import ./purchase { pence_from, Purchase, Source }
+import ./purchase { Purchase, Source }
 import ./state { State }
 import ./sums
 
@@ -127,10 +127,10 @@ proof fn moving_keeps_the_bills(before: State, after: State) {
     sums.equal(
       after.purchases.entries(),
       it => it.0,
-      it => if it.1.stage is :paid { pence_from(it.1.sources, id) } else { 0 },
+      it => it.1.pence_spent(id),
       before.purchases.entries(),
       it => it.0,
-      it => if it.1.stage is :paid { pence_from(it.1.sources, id) } else { 0 },
+      it => it.1.pence_spent(id),
     )
   }
 }

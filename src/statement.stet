@@ -5,6 +5,7 @@ import time
 import server/backend { Now, User }
 import ../share/money { Pounds }
 import ./calendar
+import ./purchase { Bill }
 import ./sources
 import ./state { State }
 
@@ -22,6 +23,7 @@ pub GiftYear is fields.Fields
 
 pub data PaidBill {
   key id: Text,
+  purchase_id: Text,
   paid_on: time.Date,
   title: Text,
   purpose: Text,
@@ -45,10 +47,12 @@ export query for_year(_: User, db: State, now: Now, wanted: Int?) -> Statement {
   Statement { year, years, gifts: gifts_in(db, year), bills: bills_in(db, year) }
 }
 
+fn all_bills(db: State) -> List<Bill> { db.purchases.all().values().flat_map(it => it.bills) }
+
 // The newest is first.
 fn years_in_use(db: State, this_year: Int) -> List<Int> {
   received = db.gifts.all().map(row => row.value().details.received_on)
-  paid = db.purchases_at(:paid).values().filter_map(bill => bill.payment?.paid_on)
+  paid = all_bills(db).map(bill => bill.payment.paid_on)
   var years: List<Int> = [this_year]
   for day in received + paid {
     if not years.has(calendar.year_of(day)) { years.push(calendar.year_of(day)) }
@@ -69,8 +73,8 @@ fn gifts_in(db: State, year: Int) -> List<GiftYear> {
     gifts[id] = line
   }
 
-  for _, bill in db.purchases_at(:paid) {
-    paid_in = calendar.year_of(bill.payment?.paid_on else panic("a paid bill has a payment"))
+  for bill in all_bills(db) {
+    paid_in = calendar.year_of(bill.payment.paid_on)
     for source in bill.sources {
       edit line = gifts.get(source.gift_id) else panic("a gift stays while it's a source")
       if paid_in < year { line.brought_forward -= source.amount }
@@ -84,18 +88,20 @@ fn gifts_in(db: State, year: Int) -> List<GiftYear> {
 
 fn bills_in(db: State, year: Int) -> List<PaidBill> {
   var bills = List<PaidBill>()
-  for id, bill in db.purchases_at(:paid) {
-    payment = bill.payment else panic("a paid bill has a payment")
-    if calendar.year_of(payment.paid_on) != year { continue }
-    bills.push(PaidBill {
-      id,
-      paid_on: payment.paid_on,
-      title: bill.proposal.title,
-      purpose: bill.proposal.purpose,
-      reference: payment.reference,
-      sources: sources.describe(sources.lines(db, bill.sources)),
-      amount: payment.amount,
-    })
+  for purchase_id, purchase in db.purchases.all().to_map() {
+    for number, bill in purchase.bills {
+      if calendar.year_of(bill.payment.paid_on) != year { continue }
+      bills.push(PaidBill {
+        id: "{purchase_id}/{number}",
+        purchase_id,
+        paid_on: bill.payment.paid_on,
+        title: purchase.proposal.title,
+        purpose: purchase.proposal.purpose,
+        reference: bill.payment.reference,
+        sources: sources.describe(sources.lines(db, bill.sources)),
+        amount: bill.payment.amount,
+      })
+    }
   }
 
   bills.sorted_by(it => it.paid_on)

@@ -32,7 +32,7 @@ view GiftScreen(id: Text) at "/gifts/{id}" in Shell {
     <h2>"What became of it"</h2>
     if @page.uses.is_empty() { <p class="empty">"None of it has been used yet."</p> }
     <ul class="list uses">
-      for use in @page.uses { <UseRow use={use}/> }
+      for i, use in @page.uses key i { <UseRow use={use}/> }
     </ul>
   </section>
   <div class="columns">
@@ -49,10 +49,9 @@ view UseRow(use: Use) {
     <div>
       <a href="/purchases/{use.purchase_id}">{use.title}</a>
       <small>
-        if use.paid_on is some(day) {
-          "{use.purpose}, paid on {locale.date(day, :long)}"
-        } else {
-          "{use.purpose}, and may yet move to another gift"
+        match use.kind {
+          :paid(day) => "{use.purpose}, paid on {locale.date(day, :long)}"
+          :set_aside => "{use.purpose}, and may yet move to another gift"
         }
       </small>
     </div>

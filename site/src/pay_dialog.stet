@@ -2,7 +2,7 @@
 import calls
 import time
 import ../../share/money { Amount, pounds }
-import ../../src/bills { Bill, Outlook }
+import ../../src/bills { Outlook, ShownBill }
 import ../../src/purchases { PurchasePage }
 import ./dates
 import ./fields { Field, FormButtons, FormDialog, MoneyField }
@@ -24,7 +24,7 @@ view PayDialog(page: PurchasePage, on.close) {
   // A query can't be left out, so it's asked even while a field is wrong. That answer isn't shown.
   live answer = Server.bills.preview(page.id, @amount else @cost, @paid_on else page.proposed_on)
   live shown: Outlook? = if @can_preview and @answer is some(outlook) { outlook } else { none }
-  live decision = calls.deciding_on(Bill { id: page.id, paid_from: @shown?.sources else [] })
+  live decision = calls.deciding_on(ShownBill { id: page.id, paid_from: @shown?.sources else [] })
 
   <FormDialog title="The bill for “{page.proposal.title}”" on.close={on.close()}>
     <form on.submit={await Server.bills.pay(@decision.seen, form)}>

@@ -50,13 +50,14 @@ view Money(page: PurchasePage) {
       <p>"This is set aside. Until the bill is paid, it may move to other gifts that allow it."</p>
       <Sources lines={page.sources}/>
       if page.may.has(:pay) { <PayButton page={page}/> }
-    } else if page.payment is some(payment) {
+    } else if page.bills.first() is some(bill) {
+      payment = bill.payment
       <p>
         "{pounds(payment.amount)} was paid on {locale.date(payment.paid_on, :long)}"
         if not payment.reference.is_blank() { ", with the reference {payment.reference}" }
         ". Its sources are fixed."
       </p>
-      <Sources lines={page.sources}/>
+      <Sources lines={bill.sources}/>
     } else {
       <p class="muted">"No gift was used."</p>
     }

@@ -86,7 +86,7 @@ view BillTable(bills: List<PaidBill>) {
   <data_table.Table table={@table} label="Bills" empty="No bills were paid in this year.">
     view cell(bill, field) {
       match field {
-        "title" => <a class="row-link" href="/purchases/{bill.id}">{bill.title}</a>
+        "title" => <a class="row-link" href="/purchases/{bill.purchase_id}">{bill.title}</a>
         "paid_on" => "{locale.date(bill.paid_on)}"
         "amount" => <strong>{pounds(bill.amount)}</strong>
         else => "{@table.cell_text(bill, field)}"

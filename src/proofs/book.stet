@@ -277,7 +277,7 @@ pub proof fn paying_leaves_enough(was: State, now: State, book: Book, id: Text, 
   require identical(now.gifts, was.gifts), now.purchases.differs_only_at(was.purchases, id)
   require now.purchases.row(id) is some(paid)
     and paid.stage is :paid
-    and identical(paid.sources, used)
+    and paid.bills.last()?.sources == used
   claim if book.leaves_enough(id, used) and are_bills_sound(now) { has_enough(now) }
 
   if not are_bills_sound(now) { return }
