@@ -10,10 +10,14 @@ pub data Proposal { title: Title, purpose: Purpose, cost: Amount, reason: Note =
 pub table Stage | label: Str {
   open          | "Voting"
   approved      | "Approved"
+  part_paid     | "Part paid"
   paid          | "Paid"
   declined      | "Declined"
   withdrawn     | "Withdrawn"
 }
+
+// Whether money is set aside for it, and a bill may be paid.
+pub fn Stage.is_payable(self) -> Bool { self is :approved | :part_paid }
 
 pub table Choice | label: Str  | preposition: Str {
   in_favour      | "in favour" | "in favour of"

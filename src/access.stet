@@ -87,7 +87,7 @@ pub fn step_refusal(db: State, user: User, saved: Purchase, step: Step) -> Str? 
   }
 
   claim if step is :pay {
-    (result is none) == (saved.stage is :approved and db.holds(user.id, :treasurer))
+    (result is none) == (saved.stage is :approved | :part_paid and db.holds(user.id, :treasurer))
   }
 
   if not is_in_time(step, saved.stage) { return wrong_stage(saved.stage) }
@@ -113,12 +113,14 @@ table is_in_time(step: Step, stage: Stage) -> Bool {
   :comment          | _                                     => true
   :vote or :name_beneficiary or :amend or :withdraw | :open => true
   :pay or :withdraw | :approved                             => true
+  :pay              | :part_paid                            => true
   _                 | _                                     => false
 }
 
 table wrong_stage(stage: Stage) -> Str {
   :open      => "This hasn't been approved yet."
   :approved  => "This has already been approved."
+  :part_paid => "This has already been part paid."
   :paid      => "This has already been paid."
   :declined  => "This has been declined."
   :withdrawn => "This has been withdrawn."

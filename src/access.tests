@@ -81,7 +81,7 @@ test "a trustee can't tell whether a gift has a note of who gave it" with scenar
 fn preview_bills(outsiders: [TestClient]) {
   for purchase in outsiders[0].send(Server.purchases.list()) {
     for outsider in outsiders {
-      _ = outsider.post_call(Server.bills.preview(purchase.id, 5, day("2027-03-01")))
+      _ = outsider.post_call(Server.bills.preview(purchase.id, 5, day("2027-03-01"), false))
     }
   }
 }
@@ -106,7 +106,7 @@ fn busy_officer(name: Str) -> TestClient {
   vote(colleague, id)
   _ = give(officer, "Roof appeal", 500, [purpose])
   officer.send(Server.votes.confirm(motion(officer, id)))
-  _ = officer.send(Server.bills.preview(id, 100, day("2027-03-01")))
+  _ = officer.send(Server.bills.preview(id, 100, day("2027-03-01"), false))
   pay(officer, id, 100)
   _ = approved(officer, colleague, "Lead", 100, purpose)
   vote(officer, propose(officer, "Gutters", 100, purpose))

@@ -1,9 +1,9 @@
-// Paying an approved purchase, which fixes its sources for good.
+// Paying a bill for an approved purchase, which fixes that bill's sources for good.
 import calls { Seen }
 import time
 import server/backend { Tx, User }
 import ../share/money { Amount, Pounds, pounds }
-import ../share/proposal { Payment }
+import ../share/proposal { Payment, Stage }
 import ./access
 import ./book {
   Book, Commitment, has_enough, is_book_of, open_proposals, own_share_leaves_enough,
@@ -18,26 +18,31 @@ import ./sources { are_shown_as, only_adds_minutes, only_moved_if_unpaid }
 import ./state { State }
 
 // What `preview` showed the treasurer for the amount and the date. If it would now be paid
-// otherwise, they're asked again.
-pub data ShownBill { id: Text, paid_from: List<Line> }
+// otherwise, or the purchase has more `entries` than they saw, they're asked again.
+pub data ShownBill { id: Text, entries: Int, paid_from: List<Line> }
+
+pub const unseen_entry = "This purchase has changed since you looked. Check that its newest bill or refund isn't the one that you have."
 
 // `squeezed` is the open proposals that could no longer be afforded, and by how much.
 pub data Outlook { sources: List<Line>, squeezed: List<Line> }
 
-// It's none if too little had arrived by that date.
+// It's none if that much couldn't be paid on that date.
 export query preview(
   user: User,
   db: State,
   id: Text,
   amount: Amount,
   paid_on: time.Date,
+  is_more_to_come: Bool,
 ) -> Outlook? {
   purchase = access.purchase_to(db, user, id, :pay)
   book = Book.of(db)
-  used = try sources_on(db, book, id, purchase, amount, paid_on)
+  if amount > purchase.due() { return none }
+  used = try sources_on(db, book, id, purchase, Payment { amount, paid_on }, is_more_to_come)
+  after = book.paying(used, book.unpaid_after(id, amount, is_more_to_come))
   Outlook {
     sources: sources.lines(db, used),
-    squeezed: forecast.squeezed(book, book.paying(id, used), open_proposals(db)),
+    squeezed: forecast.squeezed(book, after, open_proposals(db)),
   }
 }
 
@@ -47,13 +52,14 @@ export mutation pay(
   edit tx: Tx,
   seen: Seen<ShownBill>,
   payment: Payment,
+  is_more_to_come: Bool,
 ) {
   claim if succeeds and is_sound(old db) { is_sound(db) }
 
   // It's paid from just the gifts and amounts that the treasurer was shown.
   claim if succeeds {
     db.purchases.row(seen.value.id) is some(paid)
-      and paid.stage is :paid
+      and paid.stage == (if is_more_to_come { Stage.part_paid } else { Stage.paid })
       and paid.bills.last() is some(bill)
       and bill.payment == payment
       and are_shown_as(bill.sources, seen.value.paid_from)
@@ -79,36 +85,44 @@ export mutation pay(
 
   id = seen.value.id
   purchase = access.purchase_to(db, user, id, :pay)
+  seen.check_unchanged(ShownBill { ..seen.value, entries: purchase.entries() }, unseen_entry)
   check_payment(purchase, payment, tx.now)
 
   before = Book.of(db)
-  used = sources_on(db, before, id, purchase, payment.amount, payment.paid_on)
+  used = sources_on(db, before, id, purchase, payment, is_more_to_come)
     else fail calls.invalid(too_early(db, purchase), field: "paid_on")
 
   gifts = sources.lines(db, used)
-  seen.check_unchanged(ShownBill { id, paid_from: gifts })
+  seen.check_unchanged(ShownBill { ..seen.value, paid_from: gifts })
 
   spec start = db
   spec taken = used
   bills = purchase.bills + [Bill { payment, sources: used }]
-  db.purchases.put(id, Purchase { ..purchase, stage: :paid, bills, sources: [] })
+  stage: Stage = if is_more_to_come { :part_paid } else { :paid }
+  db.purchases.put(id, Purchase { ..purchase, stage, bills, sources: [] })
 
   title = purchase.proposal.title
-  text = "marked “{title}” as paid, with {sources.describe(gifts)}."
+  state = if is_more_to_come { "part paid" } else { "paid" }
+  text = "marked “{title}” as {state}, with {sources.describe(gifts)}."
   freed = sources.lines(db, purchase.sources).filter(line => gifts.all(it => it.id != line.id))
   minutes.write(edit db, edit tx, text, sources.subjects(id, gifts + freed))
   prove if is_sound(start) { are_bills_sound(db) and has_enough(db) } by {
-    paying_leaves_enough(start, db, before, id, taken)
+    paying_leaves_enough(
+      start,
+      db,
+      before,
+      taken,
+      before.unpaid_after(id, payment.amount, is_more_to_come),
+    )
   }
 
-  sources.use_what_is_freed(edit db, edit tx, before, "now that “{title}” is paid")
+  sources.use_what_is_freed(edit db, edit tx, before, "now that “{title}” is {state}")
 }
 
 fn check_payment(purchase: Purchase, payment: Payment, now: Moment) {
-  cost = purchase.proposal.cost
-  if payment.amount > cost {
+  if payment.amount > purchase.due() {
     fail calls.invalid(
-      "The trustees approved {pounds(cost)}. The rest needs a purchase of its own.",
+      "Only {pounds(purchase.due())} is left to pay. More needs an increase, which the trustees vote on.",
       field: "amount",
     )
   }
@@ -129,33 +143,41 @@ fn sources_on(
   book: Book,
   id: Text,
   purchase: Purchase,
-  amount: Amount,
-  day: time.Date,
+  payment: Payment,
+  is_more_to_come: Bool,
 ) -> List<Source>? {
-  proved require identical(db.purchases.row(id), some(purchase)) and purchase.stage is :approved
+  proved require identical(db.purchases.row(id), some(purchase)) and purchase.stage.is_payable()
   proved require is_book_of(db, book)
   claim if result is some(used) {
-    every source in used { db.had_arrived(source.gift_id, by: day) }
+    every source in used { db.had_arrived(source.gift_id, by: payment.paid_on) }
   }
 
-  claim if result is some(used) and is_sound(db) and amount <= purchase.proposal.cost {
-    total_pence(used) == amount.units
+  claim if result is some(used) and is_sound(db) and payment.amount <= purchase.due() {
+    total_pence(used) == payment.amount.units
       and (every source in used { may_pay_for(db, source.gift_id, purchase.proposal.purpose) })
       and every gift_id: Text {
         spent(db, gift_id) + pence_from(used, gift_id) <= given(db, gift_id)
       }
   }
 
-  claim if result is some(used) and is_sound(db) { book.leaves_enough(id, used) }
+  claim if result is some(used) and is_sound(db) {
+    book.leaves_enough(book.unpaid_after(id, payment.amount, is_more_to_come), used)
+  }
 
+  (amount, day) = (payment.amount, payment.paid_on)
+  others = book.unpaid_after(id, amount, is_more_to_come)
   arrived = Set.of(db.gifts.all().keys().filter(it => db.had_arrived(it, by: day)))
   set_aside = first_part(purchase.sources, amount)
-  prove if is_sound(db) { book.leaves_enough(id, set_aside) } by {
-    own_share_leaves_enough(db, book, id, set_aside)
+  prove if is_sound(db) { book.leaves_enough(others, set_aside) } by {
+    own_share_leaves_enough(db, book, id, set_aside, others)
   }
 
   if set_aside.all(it => arrived.has(it.gift_id)) { return set_aside }
-  book.sources_among(arrived, Commitment { ..Commitment(id, purchase.proposal), cost: amount })
+  book.sources_among(
+    arrived,
+    Commitment { ..Commitment(id, purchase.proposal), cost: amount },
+    others,
+  )
 }
 
 fn too_early(db: State, purchase: Purchase) -> Text {
@@ -164,7 +186,7 @@ fn too_early(db: State, purchase: Purchase) -> Text {
   "Too little had arrived by then to pay this and cover the other purchases. “{last.title}” came on {last.received_on}."
 }
 
-// A bill that's less than was approved takes its first sources, so that the gifts with the most
+// A bill that's less than is left to pay takes its first sources, so that the gifts with the most
 // purposes get their money back.
 fn first_part(set_aside: [Source], amount: Pounds) -> List<Source> {
   proved require amount > 0

@@ -5,7 +5,10 @@ import ../share/gift { Gift }
 import ./gift_records
 import ./gifts
 import ./main { play }
+import ./people { joined }
+import ./proposals
 import ./purchases
+import ./sample { roof_approved, roof_begun }
 import ./scenes {
   approved, bill, day, gift_of, give, pay, propose, sources_of, stage_of, treasurer, trustees, vote,
 }
@@ -23,13 +26,15 @@ test "a smaller bill is paid from the narrowest gifts, and frees the rest" with 
     tab.click("Mark as paid")
     tab.type("Amount paid", "250.01")
     tab.click("Record the payment")
-    expect tab.is_visible("The trustees approved £250.00. The rest needs a purchase of its own.")
+    expect tab.is_visible(
+      "Only £250.00 is left to pay. More needs an increase, which the trustees vote on."
+    )
     tab.type("Amount paid", "130")
     expect tab.texts(css("dialog .lines .number")) == ["£100.00", "£30.00"]
     expect tab.is_visible("That frees the other £120.00.")
     tab.type("Cheque number or reference", "100231")
     tab.click("Record the payment")
-    expect tab.texts(css(".money > p"))
+    expect tab.texts(css(".money p"))
       == ["£130.00 was paid on 1 March 2027, with the reference 100231. Its sources are fixed."]
     expect sources_of(ann, id) == "£100.00 from Roof appeal and £30.00 from Collections"
     _ = approved(ann, bo, "Piano", 170, "Music")
@@ -68,7 +73,7 @@ test "a bill isn't paid from sources that the treasurer hasn't seen" with test_t
     (stale, tab) = (bill(tess, hymns, payment), tess.open_tab("/purchases/{hymns}"))
     tab.click("Mark as paid")
     for trustee in [ann, bo] { vote(trustee, toys) }
-    expect tess.send(Server.bills.pay(stale, payment)) fails e
+    expect tess.send(Server.bills.pay(stale, payment, false)) fails e
       and e.message.contains("changed since")
 
     expect becomes_true(15s, () => tab.texts(css("dialog .lines a")) == ["Legacy", "Concert"])
@@ -88,16 +93,16 @@ test "a bill is paid once, by the treasurer, between its approval and today" {
     // `pay` asks for a preview first, which would be refused before these were sent.
     payment = Payment { amount: 60, paid_on: day("2027-03-01") }
     (seen, unapproved) =
-      (bill(tess, hymns, payment), Seen.of(ShownBill { id: toys, paid_from: [] }))
-    expect tess.send(Server.bills.pay(unapproved, payment)) fails e
+      (bill(tess, hymns, payment), Seen.of(ShownBill { id: toys, entries: 0, paid_from: [] }))
+    expect tess.send(Server.bills.pay(unapproved, payment, false)) fails e
       and e.message == "This hasn't been approved yet."
-    expect ann.send(Server.bills.pay(seen, payment)) fails e
+    expect ann.send(Server.bills.pay(seen, payment, false)) fails e
       and e.message == "Only a treasurer can mark a bill as paid."
     expect pay(tess, hymns, 80, on: "2027-02-28") fails e
       and e.message.contains("before the trustees")
     expect pay(tess, hymns, 80, on: "2027-03-04") fails e and e.message.contains("still to come")
     pay(tess, hymns, 80, on: "2027-03-03")
-    expect tess.send(Server.bills.pay(seen, payment)) fails e
+    expect tess.send(Server.bills.pay(seen, payment, false)) fails e
       and e.message == "This has already been paid."
   })
 }
@@ -278,5 +283,121 @@ test "trustees are told when approving one proposal would leave another short" w
     ]
     tab = ann.open_tab("/purchases/{propose(ann, "Slates", 80, "Roof")}")
     expect tab.texts(css(".squeezed li")) == ["Piano would be £50.00 short."]
+  })
+}
+
+// ## Several bills
+
+test "a deposit leaves the rest set aside, and a last bill frees what it doesn't take"
+    with test_tabs {
+  play(() => {
+    roof = roof_approved()
+    tab = roof.tess.open_tab("/purchases/{roof.id}")
+    tab.click("Mark as paid")
+    expect not tab.is_checked("More is to come")
+    tab.type("Amount paid", "1500")
+    tab.type("Cheque number or reference", "100231")
+    tab.click("More is to come")
+    expect tab.is_visible("The other £3,500.00 stays set aside.")
+    tab.click("Record the payment")
+    expect tab.texts(css("hgroup .badge, .stats dd"))
+      == ["Part paid", "£5,000.00", "£1,500.00", "£3,500.00"]
+    expect tab.texts(css(".money > .lines a, .money > .lines .number"))
+      == ["Roof appeal", "£2,500.00", "Legacy", "£1,000.00"]
+    expect tab.texts(css(".minutes p")).reversed()[..2] == [
+      "“Re-roof” now has £3,500.00 left to pay, set aside as £2,500.00 from Roof appeal and £1,000.00 from Legacy.",
+      "Tess marked “Re-roof” as part paid, with £1,500.00 from Roof appeal.",
+    ]
+
+    expect roof.ann.send(Server.proposals.preview("Music", 2000.01)) is :short(why)
+      and why.short_by == 0.01
+    wait(24h)
+    _ = give(roof.tess, "Slate fund", 1000, ["Roof"], on: "2027-03-03")
+    expect sources_of(roof.ann, roof.id)
+      == "£2,500.00 from Roof appeal and £1,000.00 from Slate fund"
+
+    wait(24h)
+    tab.click("Mark as paid")
+    expect tab.value("Amount paid") == "3500.00" and not tab.is_checked("More is to come")
+    tab.type("Amount paid", "3200")
+    tab.click("Record the payment")
+    expect roof.figures() == "Paid: 5000.00 4700.00 0.00"
+    expect tab.texts(css(".bill p, .bill a, .bill .number")) == [
+      "£1,500.00 was paid on 2 March 2027, with the reference 100231. Its sources are fixed.",
+      "Roof appeal",
+      "£1,500.00",
+      "£3,200.00 was paid on 4 March 2027. Its sources are fixed.",
+      "Roof appeal",
+      "£2,500.00",
+      "Slate fund",
+      "£700.00",
+    ]
+    expect roof.free() == ["Roof appeal 0.00", "Legacy 3000.00", "Slate fund 300.00"]
+    expect roof.ann.send(Server.purchases.list())[0].amount == 4700
+  })
+}
+
+test "a bill can't be more than is left, and a purchase stays part paid with nothing left"
+    with test_tabs {
+  play(() => {
+    roof = roof_begun()
+    expect pay(roof.tess, roof.id, 3500.01, on: "2027-03-02") fails e
+      and e.message.contains("Only £3,500.00 is left")
+    pay(roof.tess, roof.id, 3500, on: "2027-03-02", more: true)
+    expect roof.figures() == "Part paid: 5000.00 5000.00 0.00"
+    expect pay(roof.tess, roof.id, 0.01, on: "2027-03-02") fails e and e.field == "amount"
+    expect roof.tess.open_tab("/purchases/{roof.id}")
+      .is_visible("Nothing is left to pay. A further bill would need an increase.")
+  })
+}
+
+test "a late deposit can't take what another purchase needs, and the rest can use later gifts" {
+  play(() => {
+    (tess, (ann, bo, _)) = (treasurer(), trustees())
+    slates = late_slates(tess, ann, bo)
+    _ = approved(ann, bo, "Piano", 170, "Music")
+    expect pay(tess, slates, 30.01, on: "2027-03-02", more: true) fails e and e.field == "paid_on"
+    pay(tess, slates, 30, on: "2027-03-02", more: true)
+    expect sources_of(tess, slates) == "£50.00 from Roof appeal"
+  })
+}
+
+fn open_instalment(person: TestClient, id: Text) -> BrowserTab {
+  tab = person.open_tab("/purchases/{id}")
+  tab.click("Mark as paid")
+  tab.type("Amount paid", "500")
+  tab.click("More is to come")
+  expect shown(tab) == ["Roof appeal", "£500.00"]
+  tab
+}
+
+// The second press crosses the first, or comes once the news has, or after yet more typing.
+type Timing = together | later | after_typing
+
+test "two treasurers can't enter one cheque twice" with test_tabs {
+  play(() => {
+    (roof, tom) = (roof_begun(), joined("Tom", [:treasurer]))
+    (first, second) = (open_instalment(roof.tess, roof.id), open_instalment(tom, roof.id))
+    timing = each(Timing.all)
+    if timing is :together {
+      second.set_network(:late_request(1s))
+      second.click("Record the payment")
+    }
+
+    first.click("Record the payment")
+    wait(5s)
+    if timing is :after_typing {
+      for amount in ["50", "500"] { second.type("Amount paid", amount) }
+    }
+
+    if timing is not :together { second.click("Record the payment") }
+    expect roof.figures() == "Part paid: 5000.00 2000.00 3000.00"
+    expect second.screen().contains("changed")
+    expect second.texts(css(".recorded li"))
+      == ["£1,500.00 was paid on 2 March 2027.", "£500.00 was paid on 2 March 2027."]
+
+    // It may really be another cheque.
+    second.click("Record the payment")
+    expect roof.figures() == "Part paid: 5000.00 2500.00 2500.00"
   })
 }

@@ -18,6 +18,7 @@ pub data Pot { gift_id: Text, title: Text, scope: Scope, left: Pounds }
 
 fn Pot.fund(self) -> Fund { Fund { pence: @left.units, scope: @scope } }
 
+// Once a purchase is approved, its `cost` here is what's left to pay.
 pub data Commitment {
   purchase_id: Text,
   title: Text,
@@ -119,8 +120,13 @@ fn commitments_of(db: State) -> List<Commitment> {
   claim are_saved(db, result)
 
   var unpaid = db.purchases_at(:approved).map((id, purchase) => (id, purchase))
-  unpaid.sort_by(((_, purchase)) => purchase.decision?.at else panic("an approval is a decision"))
-  unpaid.map(((id, it)) => Commitment { ..Commitment(id, it.proposal), sources: it.sources })
+    + db.purchases_at(:part_paid).map((id, purchase) => (id, purchase))
+  unpaid.sort_by(((id, it)) => (it.decision?.at else panic("an approval is a decision"), id))
+  unpaid.map(((id, it)) => Commitment {
+    ..Commitment(id, it.proposal),
+    cost: it.due(),
+    sources: it.sources,
+  })
 }
 
 // Works out every commitment's sources afresh. If they can't all be covered, the later ones go
@@ -210,8 +216,13 @@ pub fn Book.short_by(self, wanted: Commitment) -> Pounds {
   @adding(wanted).shortfall()
 }
 
-// Sources for one commitment's bill from just these gifts, which leave enough for the others.
-pub fn Book.sources_among(self, gift_ids: Set<Text>, bill: Commitment) -> List<Source>? {
+// Sources for a bill from just these gifts, which leave enough for all that will still be unpaid.
+pub fn Book.sources_among(
+  self,
+  gift_ids: Set<Text>,
+  bill: Commitment,
+  others: [Commitment],
+) -> List<Source>? {
   claim if result is some(used) {
     total_pence(used) == bill.cost.units
       and (every pot in @pots { pence_from(used, pot.gift_id) <= pot.left.units })
@@ -222,10 +233,9 @@ pub fn Book.sources_among(self, gift_ids: Set<Text>, bill: Commitment) -> List<S
       }
   }
 
-  claim if result is some(used) { @leaves_enough(bill.purchase_id, used) }
+  claim if result is some(used) { @leaves_enough(others, used) }
 
   (funds, is_open) = (@pots.map(pot => pot.fund()), @pots.map(pot => gift_ids.has(pot.gift_id)))
-  others = @commitments.filter(it => it.purchase_id != bill.purchase_id)
   unpaid = [bill] + others
   needs = unpaid.map(it => it.need())
   shares = try search.shares_among(funds, is_open, needs)
@@ -233,14 +243,40 @@ pub fn Book.sources_among(self, gift_ids: Set<Text>, bill: Commitment) -> List<S
   proof reads_back(@pots, plan, funds, needs, shares)
   proof ceiling_is_overrun(@pots, plan, funds, needs, [])
   proof nothing_short_covers(@pots, plan)
-  proof first_leaves_enough(self, bill, plan)
+  proof first_leaves_enough(self, bill, others, plan)
   plan[0].sources
 }
 
-// The book as it would be if this commitment were paid from these sources.
-pub fn Book.paying(self, purchase_id: Str, used: [Source]) -> Book {
+// The book as it would be if a bill were paid from these sources, and left `others` unpaid.
+pub fn Book.paying(self, used: [Source], others: [Commitment]) -> Book {
   pots = @pots.map(pot => Pot { ..pot, left: pot.left - amount_from(used, pot.gift_id) })
-  Book { pots, commitments: @commitments.filter(it => it.purchase_id != purchase_id) }.rearranged()
+  Book { pots, commitments: others.list() }.rearranged()
+}
+
+// What would still be unpaid after a bill for one of the commitments.
+pub fn Book.unpaid_after(
+  self,
+  purchase_id: Str,
+  amount: Pounds,
+  is_more_to_come: Bool,
+) -> List<Commitment> {
+  if is_more_to_come {
+    changed_by(@commitments, purchase_id, -amount)
+  } else {
+    @commitments.filter(it => it.purchase_id != purchase_id)
+  }
+}
+
+// The same commitments, with this much more to pay for one of them.
+fn changed_by(commitments: [Commitment], purchase_id: Str, more: Pounds) -> List<Commitment> {
+  commitments.map(it => Commitment {
+    ..it,
+    cost: if it.purchase_id == purchase_id { it.cost + more } else { it.cost },
+  })
+}
+
+pub fn Book.commitment(self, purchase_id: Str) -> Commitment? {
+  @commitments.first_where(it => it.purchase_id == purchase_id)
 }
 
 pub fn Book.newest(self) -> Commitment { @commitments.last() else panic("one has been added") }

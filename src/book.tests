@@ -210,10 +210,10 @@ fn Run.pay(edit self, at: Int, most: Amount, paid_on: time.Date) {
   (before, unpaid) = (copy @model, copy @model.purchases[at])
   cost = min(unpaid.cost, most)
   paid = ModelPurchase { ..unpaid, stage: :paid, cost, paid_on }
-  preview = @tess.send(Server.bills.preview(paid.id, cost, paid_on))
+  preview = @tess.send(Server.bills.preview(paid.id, cost, paid_on, false))
   expect (preview is not none) == before.can_pay(paid)
   payment = Payment { amount: cost, paid_on }
-  paying = Server.bills.pay(bill(@tess, paid.id, payment), payment)
+  paying = Server.bills.pay(bill(@tess, paid.id, payment), payment, false)
   expect @tess.post_call(paying).status() == if before.can_pay(paid) { 200 } else { 400 }
   outlook = preview else return
 

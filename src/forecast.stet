@@ -85,15 +85,18 @@ fn shortage(book: Book, after: Book) -> Shortage {
     short_by: after.shortfall(),
     purposes: after.tight.map(it => Text(it)),
     gifts: gifts.map(pot => Line { id: pot.gift_id, title: pot.title, amount: pot.left }),
-    rivals: rivals.map(it => Line { id: it.purchase_id, title: it.title, amount: it.cost }),
+    rivals: rivals
+      .filter(it => it.cost != 0)
+      .map(it => Line { id: it.purchase_id, title: it.title, amount: it.cost }),
   }
 }
 
-// How the sources differ for each purchase that's in both books.
+// How the sources differ for each purchase that has as much to pay in both books.
 pub fn moves(before: Book, after: Book) -> List<Move> {
   var found = List<Move>()
   for was in before.commitments {
-    now = after.commitments.first_where(it => it.purchase_id == was.purchase_id) else continue
+    now = after.commitment(was.purchase_id) else continue
+    if now.cost != was.cost { continue }
     from = excess(before, was.sources, over: now.sources)
     to = excess(after, now.sources, over: was.sources)
     if not from.is_empty() {

@@ -6,7 +6,7 @@ import ./account { signed_in }
 import ./people { rename_to, renaming }
 import ./purchase { save_a_one_payment_book }
 import ./purchases
-import ./sample { busy_chapel }  // so that stet eval has it
+import ./sample { busy_chapel, roof_begun }  // so that stet eval has them
 import ./scenes { approved, give, treasurer }
 import ./state { Person }
 

@@ -16,7 +16,7 @@ pub spec fn is_sound(db: State) -> Bool {
 pub spec fn are_bills_sound(db: State) -> Bool {
   (every gift_id: Text { spent(db, gift_id) <= given(db, gift_id) }) and every id: Text {
     if db.purchases.row(id) is some(purchase) {
-      do_bills_stand(db, purchase) and (purchase.stage is :approved or purchase.sources.is_empty())
+      do_bills_stand(db, purchase) and (purchase.stage.is_payable() or purchase.sources.is_empty())
     }
   }
 }

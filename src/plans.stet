@@ -9,11 +9,10 @@ pub spec fn Book.can_afford(self, wanted: Commitment) -> Bool {
   }
 }
 
-// Whether some rearrangement covers all the other unpaid purchases, once this one has taken `used`.
-pub spec fn Book.leaves_enough(self, purchase_id: Text, used: [Source]) -> Bool {
+// Whether some rearrangement covers all of `others`, once a bill has taken `used`.
+pub spec fn Book.leaves_enough(self, others: [Commitment], used: [Source]) -> Bool {
   any plan: List<Commitment> {
-    is_plan_for(@commitments.filter(it => it.purchase_id != purchase_id), plan)
-      and covers_beside(@pots, used, plan)
+    is_plan_for(others, plan) and covers_beside(@pots, used, plan)
   }
 }
 
@@ -112,17 +111,19 @@ pub spec fn are_pots_of(db: State, pots: [Pot]) -> Bool {
     }
 }
 
-// Each approved purchase is there once, as it was approved, and there are no others.
+// Each approved or part-paid purchase is there once, with what's left to pay, and there are no
+// others.
 pub spec fn are_commitments_of(db: State, commitments: [Commitment]) -> Bool {
   commitments.all_distinct(it => it.purchase_id)
     and (every it in commitments {
       db.purchases.row(it.purchase_id) is some(saved)
-        and saved.stage is :approved
+        and saved.stage.is_payable()
         and saved.proposal.purpose == it.purpose
-        and saved.proposal.cost == it.cost
+        and saved.due() == it.cost
     })
     and every id: Text {
-      db.purchases.row(id)?.stage != :approved or any it in commitments { it.purchase_id == id }
+      db.purchases.row(id)?.stage.is_payable() != true
+        or any it in commitments { it.purchase_id == id }
     }
 }
 

@@ -89,10 +89,14 @@ pub fn Purchase.paid(self) -> Pounds {
 
 // What's left to pay, which its sources have to add up to.
 pub fn Purchase.due(self) -> Pounds {
-  claim result.units == if @stage is :approved { @proposal.cost.units - @paid().units } else { 0 }
+  claim result.units
+    == if @stage is :approved | :part_paid { @proposal.cost.units - @paid().units } else { 0 }
 
-  if @stage is :approved { @proposal.cost - @paid() } else { 0 }
+  if @stage.is_payable() { @proposal.cost - @paid() } else { 0 }
 }
+
+// Bills are only ever added, so this tells whether someone has seen them all.
+pub fn Purchase.entries(self) -> Int { @bills.size }
 
 // What its bills have taken from a gift.
 pub spec fn Purchase.pence_spent(self, gift_id: Str) -> Int {

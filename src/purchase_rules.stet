@@ -17,9 +17,18 @@ pub inline fn hold(before: State, after: State, edit tx: Tx) {
 
   kept_closed = tx.keeps_rule(
     "a purchase that's paid, declined or withdrawn never changes, and nor do its sources",
-    after.purchases.all_old_rows(before.purchases, was => was.stage is :open | :approved),
+    after.purchases.all_old_rows(
+      before.purchases,
+      was => was.stage is :open | :approved | :part_paid,
+    ),
   )
   proved require kept_closed
+
+  kept_bills = tx.keeps_rule(
+    "a bill never changes, and nor do its sources",
+    all_edits(before, after, (was, now) => keeps_bills(was, now)),
+  )
+  proved require kept_bills
 
   kept_beneficiaries = tx.keeps_rule(
     "only they or a treasurer can name someone later as benefiting, and they stay named",
@@ -125,16 +134,24 @@ fn keeps_proposal(by: Str, was: Purchase, now: Purchase) -> Bool {
       or (by == was.proposer_id and was.stage is :open and now.stage is :open))
 }
 
+fn keeps_bills(was: Purchase, now: Purchase) -> Bool {
+  0 <= now.bills.size - was.bills.size <= 1 and now.bills[..was.bills.size] == was.bills
+}
+
 fn is_fair_step(db: State, by: Str, was: Purchase, now: Purchase) -> Bool {
-  if now.stage is not :paid and now.bills != was.bills { return false }
   is_treasurer = db.holds(by, :treasurer)
+  if now.bills.size != was.bills.size {
+    return is_treasurer
+      and was.stage.is_payable()
+      and now.stage is :part_paid | :paid
+      and now.paid() <= was.proposal.cost
+  }
+
   match (was.stage, now.stage) {
     (:open, :approved) => db.may_vote(by, now) and db.verdict(now) is :carried
     (:open, :declined) => db.may_vote(by, now) and db.verdict(now) is :lost
     (:open, :withdrawn) => is_treasurer or by == was.proposer_id
     (:approved, :withdrawn) => is_treasurer
-    (:approved, :paid) =>
-      is_treasurer and new_bill(was, now) is not none and now.paid() <= was.proposal.cost
     (from, to) => from == to
   }
 }

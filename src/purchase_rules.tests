@@ -213,3 +213,27 @@ test "a gift can't be changed under a purchase that draws on it" {
   expect broken_rule(book_with(paid(60)), "tess", db => db.gifts.put("roof", changed)) is not none
   expect broken_rule(book_with(paid(60)), "tess", db => db.gifts.remove("roof")) is not none
 }
+
+// ## Several bills
+
+// A deposit of £20 has been paid.
+fn begun() -> Purchase {
+  Purchase { ..paid(20), stage: :part_paid, sources: from("roof", 40) }
+}
+
+fn finished(amount: Amount) -> Purchase {
+  Purchase { ..paid(20), bills: begun().bills + paid(amount).bills }
+}
+
+test "only a treasurer adds a bill, for no more than is left, and the earlier ones stand" {
+  expect objection("tess", approved(), begun()) == ""
+  expect objection("tess", begun(), finished(40)) == ""
+  expect objection("ann", begun(), finished(40)).contains("only a treasurer")
+  expect objection("tess", begun(), finished(40.01)).contains("no more than")
+  rewritten = Purchase { ..begun(), bills: each([], paid(20, "general").bills) }
+  expect objection("tess", begun(), rewritten).contains("a bill never changes")
+  withdrawn = Purchase { ..begun(), stage: :withdrawn, sources: [] }
+  expect objection("tess", begun(), withdrawn).contains("only the votes")
+  short = Purchase { ..begun(), sources: from("roof", 39.99) }
+  expect objection("tess", begun(), short).contains("add up")
+}

@@ -20,7 +20,7 @@ pub data PurchaseRow {
   purpose: Text,
   proposed_on: time.Date,
   stage: Stage,
-  amount: Pounds,    // what was paid, or else what was asked for
+  amount: Pounds,    // what it cost once it's Paid, or else what's approved or asked for
   short_by: Pounds,  // 0 unless it's open and can't be afforded
 }
 
@@ -57,6 +57,8 @@ fn summary(book: Book, id: Str, purchase: Purchase) -> PurchaseRow {
 
 pub data BillLine { payment: Payment, sources: List<Line> }
 
+pub data Totals { approved: Pounds, paid: Pounds, left: Pounds }
+
 pub data PurchasePage {
   id: Text,
   proposal: Proposal,
@@ -66,6 +68,8 @@ pub data PurchasePage {
   forecast: Forecast?,  // while it's open
   sources: List<Line>,  // what's set aside
   bills: List<BillLine>,
+  totals: Totals?,  // once it's approved, unless it's withdrawn
+  entries: Int,
   ballot: Ballot,
   may: List<Step>,
   why_no_vote: Text?,
@@ -95,9 +99,16 @@ export query one(user: User, db: State, id: Text) -> PurchasePage {
       payment: it.payment,
       sources: sources.lines(db, it.sources),
     }),
+    totals: totals(purchase),
+    entries: purchase.entries(),
     ballot: Ballot.of(db, purchase, user.id),
     may: Step.all.filter(step => access.step_refusal(db, user, purchase, step) is none),
     why_no_vote: access.step_refusal(db, user, purchase, :vote).map(it => Text(it)),
     history: minutes.about(db, id),
   }
+}
+
+fn totals(purchase: Purchase) -> Totals? {
+  if purchase.stage is not :approved | :part_paid | :paid { return none }
+  Totals { approved: purchase.proposal.cost, paid: purchase.paid(), left: purchase.due() }
 }

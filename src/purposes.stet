@@ -23,12 +23,12 @@ pub data Summary {
 
 export query summaries(_: User, db: State) -> List<Summary> {
   (book, used) = (Book.of(db), db.purposes_in_use())
-  bills = db.purchases_at(:paid).values()
+  purchases = db.purchases.all().values()
   db.purposes.all().values().map(name => Summary {
     name,
     available: book.available_for(name),
     set_aside: book.commitments.filter(it => it.purpose == name).sum(it => it.cost),
-    spent: bills.filter(it => it.proposal.purpose == name).sum(it => it.paid()),
+    spent: purchases.filter(it => it.proposal.purpose == name).sum(it => it.paid()),
     is_in_use: used.has(name),
   })
 }

@@ -1,7 +1,9 @@
 // A small chapel's book, for the scenes that read figures back, and for screenshots.
-import server/scenarios { TestClient }
+import server/scenarios { TestClient, wait }
+import ./gifts
 import ./people { id_of, joined }
 import ./proposals
+import ./purchases
 import ./scenes { approved, give, pay, propose, treasurer, trustees, vote }
 
 pub data Chapel {
@@ -34,4 +36,35 @@ pub fn busy_chapel() -> Chapel {
   bo.send(Server.proposals.comment(room, "Cy's brother gave the lowest of three quotes."))
   _ = propose(cy, "Digital piano", 1800, "Music")
   Chapel { tess, ann, bo, cy, max }
+}
+
+pub data Roof { tess: TestClient, ann: TestClient, bo: TestClient, cy: TestClient, id: Text }
+
+// Re-roof is approved at £5,000 on 1 March, with Cy named as benefiting. It's now the 2nd.
+pub fn roof_approved() -> Roof {
+  (tess, (ann, bo, cy)) = (treasurer(), trustees())
+  _ = [give(tess, "Roof appeal", 4000, ["Roof"]), give(tess, "Legacy", 3000, [])]
+  id = propose(ann, "Re-roof", 5000, "Roof", [id_of("Cy")])
+  for trustee in [ann, bo] { vote(trustee, id) }
+  wait(24h)
+  Roof { tess, ann, bo, cy, id }
+}
+
+// Its deposit of £1,500 has been paid, with more to come.
+pub fn roof_begun() -> Roof {
+  roof = roof_approved()
+  pay(roof.tess, roof.id, 1500, on: "2027-03-02", more: true)
+  roof
+}
+
+// Its stage, and how much is approved, paid and left.
+pub fn Roof.figures(self) -> Text {
+  page = @tess.send(Server.purchases.one(@id))
+  totals = page.totals else return page.stage.label
+  "{page.stage.label}: {totals.approved} {totals.paid} {totals.left}"
+}
+
+// What's free of each gift, in the order that they were recorded.
+pub fn Roof.free(self) -> List<Text> {
+  @tess.send(Server.gifts.list()).reversed().map(it => "{it.title} {it.free}")
 }

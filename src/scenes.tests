@@ -97,12 +97,13 @@ pub fn sources_of(person: TestClient, id: Text) -> Text {
 }
 
 // The bill as the treasurer's dialog would show it now.
-pub fn bill(tess: TestClient, id: Text, payment: Payment) -> Seen<ShownBill> {
-  outlook = tess.send(Server.bills.preview(id, payment.amount, payment.paid_on))
-  Seen.of(ShownBill { id, paid_from: outlook?.sources else [] })
+pub fn bill(tess: TestClient, id: Text, payment: Payment, more: Bool = false) -> Seen<ShownBill> {
+  outlook = tess.send(Server.bills.preview(id, payment.amount, payment.paid_on, more))
+  entries = tess.send(Server.purchases.one(id)).entries
+  Seen.of(ShownBill { id, entries, paid_from: outlook?.sources else [] })
 }
 
-pub fn pay(tess: TestClient, id: Text, amount: Amount, on: Str = "2027-03-01") {
+pub fn pay(tess: TestClient, id: Text, amount: Amount, on: Str = "2027-03-01", more: Bool = false) {
   payment = Payment { amount, paid_on: day(on) }
-  tess.send(Server.bills.pay(bill(tess, id, payment), payment))
+  tess.send(Server.bills.pay(bill(tess, id, payment, more), payment, more))
 }

@@ -4,8 +4,8 @@ import server/backend { Tx }
 import ../share/money { pounds }
 import ../share/wording { listing }
 import ./book {
-  are_commitments_of, are_pots_of, are_saved, Book, covers, has_enough, is_sound_if_covered,
-  nothing_short_covers, the_best_plan_covers,
+  are_commitments_of, are_pots_of, are_saved, Book, Commitment, covers, has_enough,
+  is_sound_if_covered, nothing_short_covers, the_best_plan_covers,
 }
 import ./forecast { Line }
 import ./minute { Subject }
@@ -49,6 +49,26 @@ pub fn save(edit db: State, edit tx: Tx, before: Book, after: Book, why: Str) {
       kind: :outcome,
     )
   }
+
+  for now in after.commitments {
+    invariant identical(db.gifts, moved.gifts) and identical(db.purchases, moved.purchases)
+    invariant only_adds_minutes(start, db, tx.user_id)
+
+    was = before.commitment(now.purchase_id) else continue
+    if now.cost != was.cost { minute_what_is_left(edit db, edit tx, was, now) }
+  }
+}
+
+fn minute_what_is_left(edit db: State, edit tx: Tx, was: Commitment, now: Commitment) {
+  gifts = lines(db, now.sources)
+  left = if gifts.is_empty() {
+    "nothing left to pay"
+  } else {
+    "{pounds(now.cost)} left to pay, set aside as {describe(gifts)}"
+  }
+
+  about = subjects(now.purchase_id, gifts + lines(db, was.sources))
+  minutes.write(edit db, edit tx, "“{now.title}” now has {left}.", about, kind: :outcome)
 }
 
 // Follows a payment or a withdrawal. After a late bill, unpaid purchases may have to move before
@@ -103,7 +123,7 @@ spec fn only_unpaid_moved(before: State, after: State) -> Bool {
 }
 
 pub spec fn only_moved_if_unpaid(before: State, after: State, id: Text) -> Bool {
-  if before.purchases.row(id) is some(was) and was.stage is :approved {
+  if before.purchases.row(id) is some(was) and was.stage.is_payable() {
     after.purchases.row(id) is some(now)
       and identical(now, Purchase { ..was, sources: now.sources })
   } else {

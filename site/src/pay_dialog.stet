@@ -1,10 +1,11 @@
 // Where the treasurer marks a bill as paid.
 import calls
 import time
-import ../../share/money { Amount, pounds }
+import ../../share/money { Amount, Pounds, pounds }
 import ../../src/bills { Outlook, ShownBill }
 import ../../src/purchases { PurchasePage }
 import ./dates
+import ./entries { AlreadyRecorded }
 import ./fields { Field, FormButtons, FormDialog, MoneyField }
 import ./funding { Sources, Squeezed }
 
@@ -17,30 +18,54 @@ pub view PayButton(page: PurchasePage) {
 
 view PayDialog(page: PurchasePage, on.close) {
   var paid_on: time.Date? = dates.today()
-  var amount: Amount? = page.proposal.cost
-  live cost = page.proposal.cost
-  live can_preview = @paid_on is not none and @amount is some(typed) and typed <= @cost
+  var amount: Amount? = Amount.of(page.sources.sum(it => it.amount))
+  var is_more_to_come = false
+  live left: Pounds = page.sources.sum(it => it.amount)
+  live can_preview = @paid_on is not none and @amount is some(typed) and typed <= @left
 
   // A query can't be left out, so it's asked even while a field is wrong. That answer isn't shown.
-  live answer = Server.bills.preview(page.id, @amount else @cost, @paid_on else page.proposed_on)
+  live answer = Server.bills.preview(
+    page.id,
+    @amount else page.proposal.cost,
+    @paid_on else page.proposed_on,
+    @is_more_to_come,
+  )
   live shown: Outlook? = if @can_preview and @answer is some(outlook) { outlook } else { none }
-  live decision = calls.deciding_on(ShownBill { id: page.id, paid_from: @shown?.sources else [] })
+  live decision = calls.deciding_on(ShownBill {
+    id: page.id,
+    entries: page.entries,
+    paid_from: @shown?.sources else [],
+  })
 
-  <FormDialog title="The bill for “{page.proposal.title}”" on.close={on.close()}>
-    <form on.submit={await Server.bills.pay(@decision.seen, form)}>
+  <FormDialog title="A bill for “{page.proposal.title}”" on.close={on.close()}>
+    <AlreadyRecorded bills={page.bills}/>
+    <form
+      on.submit={
+        await Server.bills.pay(@decision.seen, form)
+        on.close()
+      }
+    >
       <div class="columns pair">
         <MoneyField label="Amount paid" name="amount" value={edit @amount}/>
         <Field label="Paid on" name="paid_on" type="date" value={edit @paid_on} required/>
       </div>
       <Field label="Cheque number or reference" name="reference" autocomplete="off"/>
+      <label>
+        <input type="checkbox" name="is_more_to_come" checked={edit @is_more_to_come}/>
+        "More is to come"
+      </label>
       if @shown is some(outlook) {
         <Sources lines={outlook.sources}/>
         <Squeezed cause="Paying this" proposals={outlook.squeezed}/>
       } else if @can_preview and @answer is some(none) {
         <p class="alert warning">"The gifts that had arrived by that date can't pay this."</p>
       }
-      if @amount is some(typed) and typed < @cost {
-        <p>"That frees the other {pounds(@cost - typed)}."</p>
+      if @amount is some(typed) and typed < @left {
+        if @is_more_to_come {
+          <p>"The other {pounds(@left - typed)} stays set aside."</p>
+        } else {
+          <p>"That frees the other {pounds(@left - typed)}."</p>
+        }
       }
       <p class="muted">"This can't be undone. A paid bill's sources stay fixed."</p>
 

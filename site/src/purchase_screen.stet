@@ -1,7 +1,8 @@
 // One purchase: what it is, where its money comes from, and how it was decided.
 import locale
 import ../../share/money { pounds }
-import ../../src/purchases { PurchasePage }
+import ../../src/purchases { PurchasePage, Totals }
+import ./bill_entry { BillEntry }
 import ./funding { ForecastPanel, Sources }
 import ./layout { Shell }
 import ./minute_list { MinuteList }
@@ -29,6 +30,7 @@ view PurchaseScreen(id: Text) at "/purchases/{id}" in Shell {
   if not @proposal.reason.is_blank() {
     <blockquote class="written">{@proposal.reason}</blockquote>
   }
+  if @page.totals is some(totals) { <TotalFigures totals={totals}/> }
   <div class="two-up">
     <Money page={@page}/>
     <VoteCard page={@page}/>
@@ -46,20 +48,29 @@ view Money(page: PurchasePage) {
     if page.forecast is some(forecast) {
       <ForecastPanel forecast={forecast}/>
       <small class="muted">"Nothing is set aside until it's approved."</small>
-    } else if page.stage is :approved {
-      <p>"This is set aside. Until the bill is paid, it may move to other gifts that allow it."</p>
-      <Sources lines={page.sources}/>
-      if page.may.has(:pay) { <PayButton page={page}/> }
-    } else if page.bills.first() is some(bill) {
-      payment = bill.payment
-      <p>
-        "{pounds(payment.amount)} was paid on {locale.date(payment.paid_on, :long)}"
-        if not payment.reference.is_blank() { ", with the reference {payment.reference}" }
-        ". Its sources are fixed."
-      </p>
-      <Sources lines={bill.sources}/>
-    } else {
+    } else if page.stage.is_payable() {
+      <SetAside page={page}/>
+    } else if page.bills.is_empty() {
       <p class="muted">"No gift was used."</p>
     }
+    for number, bill in page.bills key number { <BillEntry bill={bill}/> }
   </div>
+}
+
+view SetAside(page: PurchasePage) {
+  if page.sources.is_empty() {
+    <p>"Nothing is left to pay. A further bill would need an increase."</p>
+  } else {
+    <p>"This is set aside. Until it's paid, it may move to other gifts that allow it."</p>
+    <Sources lines={page.sources}/>
+    if page.may.has(:pay) { <PayButton page={page}/> }
+  }
+}
+
+view TotalFigures(totals: Totals) {
+  <dl class="stats">
+    <div><dt>"Approved"</dt><dd>{pounds(totals.approved)}</dd></div>
+    <div><dt>"Paid"</dt><dd>{pounds(totals.paid)}</dd></div>
+    <div><dt>"Left to pay"</dt><dd>{pounds(totals.left)}</dd></div>
+  </dl>
 }

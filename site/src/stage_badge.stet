@@ -2,7 +2,7 @@ import ../../share/proposal { Stage }
 
 table tone(stage: Stage) -> Literal {
   :open                   => "primary"
-  :approved               => "warning"
+  :approved or :part_paid => "warning"
   :paid                   => "success"
   :declined or :withdrawn => ""
 }

@@ -237,56 +237,55 @@ pub proof fn approving_keeps_the_book(was: State, now: State, id: Text, before: 
 
 // ## A payment or a withdrawal leaves enough
 
-// The others can stay where they are.
-pub proof fn own_share_leaves_enough(db: State, book: Book, id: Text, used: [Source]) {
+// The others can stay where they are, and the purchase keeps what the bill doesn't take.
+pub proof fn own_share_leaves_enough(
+  db: State,
+  book: Book,
+  id: Text,
+  used: [Source],
+  others: [Commitment],
+) {
   require is_book_of(db, book), is_sound(db)
-  require db.purchases.row(id) is some(saved) and saved.stage is :approved and every gift_id: Text {
+  require db.purchases.row(id) is some(saved) and saved.stage.is_payable() and every gift_id: Text {
     pence_from(used, gift_id) <= pence_from(saved.sources, gift_id)
   }
 
-  claim book.leaves_enough(id, used)
+  claim book.leaves_enough(others, used)
   claim every gift_id: Text {
     spent(db, gift_id) + pence_from(used, gift_id) <= given(db, gift_id)
   }
-
-  is_sound_if_covered(db, book.pots, book.commitments)
-  spec others = book.commitments.filter(it => it.purchase_id != id)
-  prove every gift_id: Text {
-    pence_from(used, gift_id) + set_aside(others, gift_id) <= set_aside(book.commitments, gift_id)
-  }
-
-  prove is_plan_for(others, others) and covers_beside(book.pots, used, others)
 }
 
 // The others can go where the rest of the bill's own plan puts them.
-proof fn first_leaves_enough(book: Book, bill: Commitment, plan: [Commitment]) {
-  require is_plan_for(
-    [bill] + book.commitments.filter(it => it.purchase_id != bill.purchase_id),
-    plan,
-  )
-  require covers(book.pots, plan)
-  claim book.leaves_enough(bill.purchase_id, plan[0].sources)
+proof fn first_leaves_enough(
+  book: Book,
+  bill: Commitment,
+  others: [Commitment],
+  plan: [Commitment],
+) {
+  require is_plan_for([bill] + others, plan), covers(book.pots, plan)
+  claim book.leaves_enough(others, plan[0].sources)
 
-  prove is_plan_for(book.commitments.filter(it => it.purchase_id != bill.purchase_id), plan[1..])
+  prove is_plan_for(others, plan[1..])
   prove covers_beside(book.pots, plan[0].sources, plan[1..])
 }
 
 // What the book says is left for the others is there for them once the bill is saved.
-pub proof fn paying_leaves_enough(was: State, now: State, book: Book, id: Text, used: [Source]) {
-  require is_book_of(was, book), was.purchases.row(id)?.stage == :approved
-  require identical(now.gifts, was.gifts), now.purchases.differs_only_at(was.purchases, id)
-  require now.purchases.row(id) is some(paid)
-    and paid.stage is :paid
-    and paid.bills.last()?.sources == used
-  claim if book.leaves_enough(id, used) and are_bills_sound(now) { has_enough(now) }
-
-  if not are_bills_sound(now) { return }
-  prove every gift_id: Text {
+pub proof fn paying_leaves_enough(
+  was: State,
+  now: State,
+  book: Book,
+  used: [Source],
+  others: [Commitment],
+) {
+  require is_book_of(was, book), are_commitments_of(now, others), identical(now.gifts, was.gifts)
+  require every gift_id: Text {
     spent(now, gift_id) == spent(was, gift_id) + pence_from(used, gift_id)
   }
 
-  spec others = book.commitments.filter(it => it.purchase_id != id)
-  prove are_commitments_of(now, others)
+  claim if book.leaves_enough(others, used) and are_bills_sound(now) { has_enough(now) }
+
+  if not are_bills_sound(now) { return }
   prove every plan: List<Commitment> {
     if is_plan_for(others, plan) and covers_beside(book.pots, used, plan) { is_cover_of(now, plan) }
   } by {

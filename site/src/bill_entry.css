@@ -1,0 +1,2 @@
+.bill { padding-top: 1rem; border-top: 1px solid var(--border) }
+p { overflow-wrap: anywhere }
