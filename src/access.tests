@@ -12,7 +12,7 @@ import ./people { id_of, joined }
 import ./proposals { Withdrawal }
 import ./purchases
 import ./purposes
-import ./scenes { approved, day, gift_of, give, motion, pay, propose, vote }
+import ./scenes { approved, close, closing, day, gift_of, give, motion, pay, propose, vote }
 import ./statement
 import ./votes
 
@@ -36,7 +36,7 @@ test "only an admin can tell what a member's email address is" with scenarios {
       () => admin.post_call(Server.people.invite("Ann", "amy@example.com")),
     )
 
-    preview_bills([bo, visitor])
+    try_bills([bo, visitor])
   })
 }
 
@@ -54,7 +54,7 @@ test "a trustee can't tell who gave a gift" with scenarios {
       () => officer.post_call(Server.givers.set_note(id, Edit.of("", "Miss Holroyd"))),
     )
 
-    preview_bills([ann])
+    try_bills([ann])
   })
 }
 
@@ -73,15 +73,16 @@ test "a trustee can't tell whether a gift has a note of who gave it" with scenar
 
     // If this were compared with the saved note before it was refused, that would tell her.
     _ = ann.post_call(Server.givers.set_note(id, Edit.of("", "A guess")))
-    preview_bills([ann])
+    try_bills([ann])
   })
 }
 
-// This query has too many arguments for two_worlds to combine by itself.
-fn preview_bills(outsiders: [TestClient]) {
+// These calls have too many arguments for two_worlds to combine by itself.
+fn try_bills(outsiders: [TestClient]) {
   for purchase in outsiders[0].send(Server.purchases.list()) {
     for outsider in outsiders {
       _ = outsider.post_call(Server.bills.preview(purchase.id, 5, day("2027-03-01"), false))
+      _ = outsider.post_call(Server.bills.close(closing(outsiders[0], purchase.id), "Done."))
     }
   }
 }
@@ -107,7 +108,8 @@ fn busy_officer(name: Str) -> TestClient {
   _ = give(officer, "Roof appeal", 500, [purpose])
   officer.send(Server.votes.confirm(motion(officer, id)))
   _ = officer.send(Server.bills.preview(id, 100, day("2027-03-01"), false))
-  pay(officer, id, 100)
+  pay(officer, id, 60, more: true)
+  close(officer, id)
   _ = approved(officer, colleague, "Lead", 100, purpose)
   vote(officer, propose(officer, "Gutters", 100, purpose))
   (slip, slip_id) =

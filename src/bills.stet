@@ -4,6 +4,7 @@ import time
 import server/backend { Tx, User }
 import ../share/money { Amount, Pounds, pounds }
 import ../share/proposal { Payment, Stage }
+import ../share/wording { Remark }
 import ./access
 import ./book {
   Book, Commitment, has_enough, is_book_of, open_proposals, own_share_leaves_enough,
@@ -117,6 +118,30 @@ export mutation pay(
   }
 
   sources.use_what_is_freed(edit db, edit tx, before, "now that “{title}” is {state}")
+}
+
+pub data Closing { id: Text, entries: Int }
+
+// For a part-paid purchase whose last bill turns out to have been paid already.
+export mutation close(
+  user: User,
+  edit db: State,
+  edit tx: Tx,
+  seen: Seen<Closing>,
+  reason: Remark,
+) {
+  claim if succeeds and is_sound(old db) { is_sound(db) }
+
+  id = seen.value.id
+  purchase = access.purchase_to(db, user, id, :close)
+  seen.check_unchanged(Closing { id, entries: purchase.entries() }, unseen_entry)
+  before = Book.of(db)
+  db.purchases.put(id, Purchase { ..purchase, stage: :paid, sources: [] })
+
+  (title, freed) = (purchase.proposal.title, sources.lines(db, purchase.sources))
+  text = "closed “{title}” with {pounds(purchase.due())} unspent: {reason}"
+  minutes.write(edit db, edit tx, text, sources.subjects(id, freed))
+  sources.use_what_is_freed(edit db, edit tx, before, "now that “{title}” is closed")
 }
 
 fn check_payment(purchase: Purchase, payment: Payment, now: Moment) {

@@ -6,11 +6,12 @@ import ./gift_records
 import ./gifts
 import ./main { play }
 import ./people { joined }
-import ./proposals
+import ./proposals { Withdrawal }
 import ./purchases
 import ./sample { roof_approved, roof_begun }
 import ./scenes {
-  approved, bill, day, gift_of, give, pay, propose, sources_of, stage_of, treasurer, trustees, vote,
+  approved, bill, close, closing, day, gift_of, give, pay, propose, sources_of, stage_of, treasurer,
+  trustees, vote,
 }
 
 with scenarios
@@ -399,5 +400,42 @@ test "two treasurers can't enter one cheque twice" with test_tabs {
     // It may really be another cheque.
     second.click("Record the payment")
     expect roof.figures() == "Part paid: 5000.00 2500.00 2500.00"
+  })
+}
+
+// ## Closing
+
+test "a part-paid purchase can't be withdrawn, and closing it frees the rest" with test_tabs {
+  play(() => {
+    roof = roof_begun()
+    gutters = approved(roof.ann, roof.bo, "Gutters", 200, "Roof")
+    seen = Seen.of(Withdrawal { id: roof.id, stage: :part_paid })
+    expect roof.tess.send(Server.proposals.withdraw(seen, "No")) fails e
+      and e.message == "This has already been part paid."
+    expect close(roof.ann, roof.id) fails e
+      and e.message == "Only a treasurer can close a purchase."
+    expect close(roof.tess, gutters) fails e
+      and e.message == "Nothing has been paid, so withdraw it."
+
+    tab = roof.tess.open_tab("/purchases/{roof.id}")
+    expect not tab.is_visible("Withdraw")
+    tab.click("Close the purchase")
+    expect tab.screen().contains("That frees the £3,500.00 that's left.")
+    tab.type("Reason", "The builder has retired.")
+    tab.click("Close it")
+    expect roof.figures() == "Paid: 5000.00 1500.00 0.00"
+    expect tab.is_visible("Tess closed “Re-roof” with £3,500.00 unspent: The builder has retired.")
+    expect roof.free() == ["Roof appeal 2300.00", "Legacy 3000.00"]
+    expect close(roof.tess, roof.id) fails e and e.message == "This has already been paid."
+  })
+}
+
+test "a closing is refused if there's a bill that the treasurer hadn't seen" {
+  play(() => {
+    roof = roof_begun()
+    stale = closing(roof.tess, roof.id)
+    pay(roof.tess, roof.id, 500, on: "2027-03-02", more: true)
+    expect roof.tess.send(Server.bills.close(stale, "Done.")) fails e and e.message == unseen_entry
+    expect roof.figures() == "Part paid: 5000.00 2000.00 3000.00"
   })
 }

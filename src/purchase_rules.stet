@@ -151,7 +151,7 @@ fn is_fair_step(db: State, by: Str, was: Purchase, now: Purchase) -> Bool {
     (:open, :approved) => db.may_vote(by, now) and db.verdict(now) is :carried
     (:open, :declined) => db.may_vote(by, now) and db.verdict(now) is :lost
     (:open, :withdrawn) => is_treasurer or by == was.proposer_id
-    (:approved, :withdrawn) => is_treasurer
+    (:approved, :withdrawn) | (:part_paid, :paid) => is_treasurer
     (from, to) => from == to
   }
 }

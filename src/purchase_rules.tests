@@ -237,3 +237,10 @@ test "only a treasurer adds a bill, for no more than is left, and the earlier on
   short = Purchase { ..begun(), sources: from("roof", 39.99) }
   expect objection("tess", begun(), short).contains("add up")
 }
+
+test "only a treasurer closes a purchase, and only once it's part paid" {
+  expect objection("tess", begun(), paid(20)) == ""
+  expect objection("ann", begun(), paid(20)).contains("only a treasurer")
+  expect objection("tess", approved(), Purchase { ..paid(20), bills: [] })
+    .contains("only a treasurer")
+}

@@ -7,7 +7,7 @@ import ../share/money { Amount }
 import ../share/proposal { Choice, Payment, Proposal, Stage }
 import ../share/scope { Purpose, Purposes, Scope }
 import ../share/wording { Title }
-import ./bills { ShownBill }
+import ./bills { Closing, ShownBill }
 import ./gift_records
 import ./people { joined }
 import ./proposals
@@ -106,4 +106,12 @@ pub fn bill(tess: TestClient, id: Text, payment: Payment, more: Bool = false) ->
 pub fn pay(tess: TestClient, id: Text, amount: Amount, on: Str = "2027-03-01", more: Bool = false) {
   payment = Payment { amount, paid_on: day(on) }
   tess.send(Server.bills.pay(bill(tess, id, payment, more), payment, more))
+}
+
+pub fn closing(person: TestClient, id: Text) -> Seen<Closing> {
+  Seen.of(Closing { id, entries: person.send(Server.purchases.one(id)).entries })
+}
+
+pub fn close(tess: TestClient, id: Text) {
+  tess.send(Server.bills.close(closing(tess, id), "Done."))
 }

@@ -1,7 +1,10 @@
-// Amending, withdrawing and commenting on a purchase.
+// Amending, withdrawing, closing and commenting on a purchase.
 import calls
+import ../../share/money { pounds }
+import ../../src/bills { Closing }
 import ../../src/proposals { Withdrawal }
 import ../../src/purchases { PurchasePage }
+import ./entries { AlreadyRecorded }
 import ./fields { Field, FormButtons, FormDialog }
 
 pub view PurchaseButtons(page: PurchasePage) {
@@ -11,6 +14,7 @@ pub view PurchaseButtons(page: PurchasePage) {
   if page.may.has(:amend) {
     <a class="button" href="/purchases/{page.id}/amend">"Amend"</a>
   }
+  if page.may.has(:close) { <CloseButton page={page}/> }
   if page.may.has(:withdraw) {
     <button on.click={@is_withdrawing = true}>"Withdraw"</button>
     if @is_withdrawing {
@@ -26,6 +30,31 @@ pub view PurchaseButtons(page: PurchasePage) {
       </FormDialog>
     }
   }
+}
+
+view CloseButton(page: PurchasePage) {
+  var is_open = false
+
+  <button on.click={@is_open = true}>"Close the purchase"</button>
+  if @is_open { <CloseDialog page={page} on.close={@is_open = false}/> }
+}
+
+view CloseDialog(page: PurchasePage, on.close) {
+  live decision = calls.deciding_on(Closing { id: page.id, entries: page.entries })
+
+  <FormDialog title="Close “{page.proposal.title}”?" on.close={on.close()}>
+    <AlreadyRecorded bills={page.bills}/>
+    <form on.submit={await Server.bills.close(@decision.seen, form)}>
+      <p>
+        if not page.sources.is_empty() {
+          "That frees the {pounds(page.sources.sum(it => it.amount))} that's left. "
+        }
+        "It becomes Paid, and takes no more bills. This can't be undone."
+      </p>
+      <Field label="Reason" name="reason" autocomplete="off" required autofocus/>
+      <FormButtons submit="Close it" on.cancel={on.close()}/>
+    </form>
+  </FormDialog>
 }
 
 pub view CommentForm(id: Text) {
