@@ -191,18 +191,15 @@ fn sources_on(
 
   (amount, day) = (payment.amount, payment.paid_on)
   others = book.unpaid_after(id, amount, is_more_to_come)
-  arrived = Set.of(db.gifts.all().keys().filter(it => db.had_arrived(it, by: day)))
   set_aside = first_part(purchase.sources, amount)
   prove if is_sound(db) { book.leaves_enough(others, set_aside) } by {
     own_share_leaves_enough(db, book, id, set_aside, others)
   }
 
-  if set_aside.all(it => arrived.has(it.gift_id)) { return set_aside }
-  book.sources_among(
-    arrived,
-    Commitment { ..Commitment(id, purchase.proposal), cost: amount },
-    others,
-  )
+  if set_aside.all(it => db.had_arrived(it.gift_id, by: day)) { return set_aside }
+  most: List<Pounds> =
+    book.pots.map(pot => if db.had_arrived(pot.gift_id, by: day) { pot.left } else { 0 })
+  book.sources_among(most, Commitment { ..Commitment(id, purchase.proposal), cost: amount }, others)
 }
 
 fn too_early(db: State, purchase: Purchase) -> Text {

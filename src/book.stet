@@ -216,18 +216,26 @@ pub fn Book.short_by(self, wanted: Commitment) -> Pounds {
   @adding(wanted).shortfall()
 }
 
-// Sources for a bill from just these gifts, which leave enough for all that will still be unpaid.
+// Sources for a bill which take no more from each pot than `most` says, and leave enough for all
+// that will still be unpaid.
 pub fn Book.sources_among(
   self,
-  gift_ids: Set<Text>,
+  most: [Pounds],
   bill: Commitment,
   others: [Commitment],
 ) -> List<Source>? {
+  proved require most.size == @pots.size
+  claim if result is some(used) {
+    every f, pot in @pots {
+      pence_from(used, pot.gift_id) == 0 or pence_from(used, pot.gift_id) <= most[f].units
+    }
+  }
+
   claim if result is some(used) {
     total_pence(used) == bill.cost.units
       and (every pot in @pots { pence_from(used, pot.gift_id) <= pot.left.units })
       and every source in used {
-        gift_ids.has(source.gift_id) and any pot in @pots {
+        any pot in @pots {
           pot.gift_id == source.gift_id and pot.scope.allows(bill.purpose)
         }
       }
@@ -235,10 +243,10 @@ pub fn Book.sources_among(
 
   claim if result is some(used) { @leaves_enough(others, used) }
 
-  (funds, is_open) = (@pots.map(pot => pot.fund()), @pots.map(pot => gift_ids.has(pot.gift_id)))
+  funds = @pots.map(pot => pot.fund())
   unpaid = [bill] + others
   needs = unpaid.map(it => it.need())
-  shares = try search.shares_among(funds, is_open, needs)
+  shares = try search.shares_among(funds, most.map(it => it.units), needs)
   plan = @plan_for(unpaid, shares)
   proof reads_back(@pots, plan, funds, needs, shares)
   proof ceiling_is_overrun(@pots, plan, funds, needs, [])

@@ -46,27 +46,27 @@ pub fn arrange(funds: [Fund], needs: [Need]) -> Arrangement {
   Arrangement { shares, tight }
 }
 
-// Shares that meet every need, if the first may only use the funds that `is_open` marks. That it
-// finds a way whenever there is one is only tested.
-pub fn shares_among(funds: [Fund], is_open: [Bool], needs: [Need]) -> Shares? {
-  proved require is_open.size == funds.size and needs.size > 0
+// Shares that meet every need, if the first may take no more from each fund than `most` says.
+// That it finds a way whenever there is one is only tested.
+pub fn shares_among(funds: [Fund], most: [Int], needs: [Need]) -> Shares? {
+  proved require most.size == funds.size and needs.size > 0
 
   // With no purpose tight, the ceiling is all that's needed.
   claim if result is some(shares) {
     is_allowed(funds, needs, shares)
       and total(shares) == ceiling(funds, needs, [])
-      and every f, share in shares[0] { share == 0 or is_open[f] }
+      and every f, share in shares[0] { share == 0 or share <= most[f] }
   }
 
   var search = Search(funds, needs)
-  search.usable[0].retain(f => is_open[f])
+  search.limits = most.list()
   for n, need in needs { search.fill(n, need) }
   if not search.tight.is_empty() { return none }
 
   shares = search.shares
   if not is_best(funds, needs, [], shares) { panic("the search's answer failed its check") }
   for f, share in shares[0] {
-    if share != 0 and not is_open[f] { panic("the search used a fund that isn't open") }
+    if share != 0 and share > most[f] { panic("the search took too much from a fund") }
   }
 
   shares
@@ -78,6 +78,7 @@ type Search {
   spare: List<Int>,         // by fund
   breadths: List<Int>,      // by fund
   shares: Shares,
+  limits: List<Int>? = none,  // By fund, the most that the first need may take.
   tight: List<Purpose> = [],
 }
 
@@ -125,7 +126,7 @@ fn Search.look_for_room(self, n: Int) -> (List<Visit>, Room?) {
   var is_tried = List.filled(@spare.size, false)
   while at < visits.size {
     for fund in @usable[visits[at].need] {
-      if is_tried[fund] { continue }
+      if is_tried[fund] or @allowance(visits[at].need, fund) <= 0 { continue }
       is_tried[fund] = true
       if @is_better(fund, than: best) { best = Room { fund, visit: at } }
       for other, row in @shares {
@@ -141,6 +142,11 @@ fn Search.look_for_room(self, n: Int) -> (List<Visit>, Room?) {
   (visits, best)
 }
 
+// How much more a need may take from a fund, if the fund has it.
+fn Search.allowance(self, need: Int, fund: Int) -> Int {
+  if need == 0 and @limits is some(most) { most[fund] - @shares[0][fund] } else { Int.max_value() }
+}
+
 fn Search.is_better(self, fund: Int, than: Room?) -> Bool {
   @spare[fund] > 0 and (than is not some(room) or @breadths[fund] < @breadths[room.fund])
 }
@@ -149,9 +155,11 @@ fn Search.is_better(self, fund: Int, than: Room?) -> Bool {
 // that was.
 fn Search.pass_along(edit self, visits: [Visit], room: Room, wanted: Int) -> Int {
   var amount = min(wanted, @spare[room.fund]), at = room.visit
+  amount = min(amount, @allowance(visits[at].need, room.fund))
   while visits[at].handover is some(handover) {
     amount = min(amount, @shares[visits[at].need][handover.fund])
     at = handover.to_visit
+    amount = min(amount, @allowance(visits[at].need, handover.fund))
   }
 
   at = room.visit

@@ -96,32 +96,40 @@ test "a broader fund only pays what the narrower ones can't" (
   }
 }
 
-test "a need that may only use some funds is met just if those leave enough for the others" (
-  gifts: List<(Pence, Mask, Bool)>,
+// Each gift comes with the most that the first need may take of it, or none for no limit.
+test "a need that may only use part of each fund is met just if that leaves enough for the others" (
+  gifts: List<(Pence, Mask, Pence?)>,
   wanted: (Pence, Which),
   bills: List<(Pence, Which)>,
 ) {
   funds = gifts.map(it => Fund { pence: it.0, scope: scope_of(it.1) })
+  most = gifts.map(it => Int(it.2 else it.0))
   others = bills.map(it => need(it.0, names[it.1]))
-  found = shares_among(funds, gifts.map(it => it.2), [need(wanted.0, names[wanted.1])] + others)
+  found = shares_among(funds, most, [need(wanted.0, names[wanted.1])] + others)
 
   // What it took has to leave enough, and by Hall's theorem nothing else could have if it's none.
   if found is some(shares) {
     left = List.filled_by(gifts.size, f => (Pence(gifts[f].0 - shares[0][f]), gifts[f].1))
     expect unpayable(left, bills) == 0
+    for f, share in shares[0] { expect share <= most[f] }
   } else {
     overdrawn = List.filled_by(16, set => set).any(set => {
-      usable = gifts.filter(
-        it => (set != 0 and it.1 == 0)
-          or (it.1 & set) != 0
-          or (it.2 and (it.1 == 0 or in_mask(it.1, wanted.1)))
-      )
-      wanted.0 + bills.filter(it => in_mask(set, it.1)).sum(it => Int(it.0))
-        > usable.sum(it => Int(it.0))
+      usable = gifts.sum(it => {
+        if (set != 0 and it.1 == 0) or (it.1 & set) != 0 { return Int(it.0) }
+        if it.1 == 0 or in_mask(it.1, wanted.1) { Int(min(it.0, it.2 else it.0)) } else { 0 }
+      })
+
+      wanted.0 + bills.filter(it => in_mask(set, it.1)).sum(it => Int(it.0)) > usable
     })
 
     expect overdrawn or unpayable(gifts.map(it => (it.0, it.1)), bills) > 0
   }
+}
+
+test "a need that's moved to make room keeps to its limit on the fund that it moves to" {
+  funds = [fund(10, ["Roof", "Music"]), fund(10, ["Roof", "Bells"])]
+  expect shares_among(funds, [10, 4], [need(10, "Roof"), need(4, "Music")]) == [[6, 4], [4, 0]]
+  expect shares_among(funds, [10, 4], [need(10, "Roof"), need(5, "Music")]) is none
 }
 
 test "the check refuses a fund that's misused, overdrawn or left idle, and a need that's overpaid" {
