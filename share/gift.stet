@@ -12,7 +12,8 @@ pub data Gift {
   note: Note = "",
 }
 
-// What has become of some money. `set_aside` is for purchases that are approved but not yet paid.
+// What has become of some money. `spent` is bills less their refunds, and `set_aside` is for
+// what's approved but not yet paid.
 pub data Balance { given: Pounds = 0, spent: Pounds = 0, set_aside: Pounds = 0 }
 
 pub fn Balance.free(self) -> Pounds { @given - @spent - @set_aside }

@@ -2,7 +2,7 @@
 import time
 import ./money { Amount }
 import ./scope { Purpose }
-import ./wording { Note, Title }
+import ./wording { Note, Remark, Title }
 
 // What the trustees vote on.
 pub data Proposal { title: Title, purpose: Purpose, cost: Amount, reason: Note = "" }
@@ -26,3 +26,6 @@ pub table Choice | label: Str  | preposition: Str {
 
 pub type Reference = Text where it.char_count() <= 60, "Keep this to 60 characters."
 pub data Payment { amount: Amount, paid_on: time.Date, reference: Reference = "" }
+
+// Some of a bill that has come back, or that should never have been entered.
+pub data Repayment { amount: Amount, refunded_on: time.Date, reason: Remark }

@@ -75,7 +75,7 @@ pub fn check_purpose(db: State, purpose: Str) {
 
 // ## What may be done to a purchase
 
-pub type Step = vote | name_beneficiary | amend | withdraw | pay | close | comment
+pub type Step = vote | name_beneficiary | amend | withdraw | pay | close | refund | comment
 
 // Returns why `user` may not take this step, or none if they may. A purchase's screen asks this
 // too, so it offers only what the server would allow.
@@ -94,6 +94,11 @@ pub fn step_refusal(db: State, user: User, saved: Purchase, step: Step) -> Str? 
     (result is none) == (saved.stage is :part_paid and db.holds(user.id, :treasurer))
   }
 
+  claim if step is :refund {
+    (result is none) == (saved.stage is :part_paid | :paid and db.holds(user.id, :treasurer))
+  }
+
+  if step is :refund and saved.stage is :approved { return "Nothing has been paid for this yet." }
   if step is :close and saved.stage is :approved { return "Nothing has been paid, so withdraw it." }
   if not is_in_time(step, saved.stage) { return wrong_stage(saved.stage) }
   (is_trustee, is_treasurer) = (db.holds(user.id, :trustee), db.holds(user.id, :treasurer))
@@ -111,6 +116,7 @@ pub fn step_refusal(db: State, user: User, saved: Purchase, step: Step) -> Str? 
     :comment if not is_trustee and not is_treasurer => "Only trustees and treasurers can comment."
     :pay if not is_treasurer => "Only a treasurer can mark a bill as paid."
     :close if not is_treasurer => "Only a treasurer can close a purchase."
+    :refund if not is_treasurer => "Only a treasurer can record a refund."
     else => none
   }
 }
@@ -119,6 +125,7 @@ table is_in_time(step: Step, stage: Stage) -> Bool {
   :comment          | _                                     => true
   :vote or :name_beneficiary or :amend or :withdraw | :open => true
   :pay or :withdraw | :approved                             => true
+  :refund           | :part_paid or :paid                   => true
   :pay or :close    | :part_paid                            => true
   _                 | _                                     => false
 }

@@ -12,7 +12,10 @@ import ./people { id_of, joined }
 import ./proposals { Withdrawal }
 import ./purchases
 import ./purposes
-import ./scenes { approved, close, closing, day, gift_of, give, motion, pay, propose, vote }
+import ./refunds { ShownRefund }
+import ./scenes {
+  approved, close, closing, day, gift_of, give, motion, pay, propose, refund, repayment, vote,
+}
 import ./statement
 import ./votes
 
@@ -83,6 +86,9 @@ fn try_bills(outsiders: [TestClient]) {
     for outsider in outsiders {
       _ = outsider.post_call(Server.bills.preview(purchase.id, 5, day("2027-03-01"), false))
       _ = outsider.post_call(Server.bills.close(closing(outsiders[0], purchase.id), "Done."))
+      _ = outsider.post_call(Server.refunds.preview(purchase.id, 0, 5))
+      seen = Seen.of(ShownRefund { id: purchase.id, bill: 0, entries: 1, shares: [] })
+      _ = outsider.post_call(Server.refunds.record(seen, repayment(5, on: "2027-03-01")))
     }
   }
 }
@@ -109,6 +115,7 @@ fn busy_officer(name: Str) -> TestClient {
   officer.send(Server.votes.confirm(motion(officer, id)))
   _ = officer.send(Server.bills.preview(id, 100, day("2027-03-01"), false))
   pay(officer, id, 60, more: true)
+  refund(officer, id, 0, 10, on: "2027-03-01")
   close(officer, id)
   _ = approved(officer, colleague, "Lead", 100, purpose)
   vote(officer, propose(officer, "Gutters", 100, purpose))

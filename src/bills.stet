@@ -10,13 +10,16 @@ import ./book {
   Book, Commitment, has_enough, is_book_of, open_proposals, own_share_leaves_enough,
   paying_leaves_enough,
 }
+import ./balances
 import ./calendar
 import ./forecast { Line }
 import ./minutes
-import ./money_rules { are_bills_sound, given, is_sound, may_pay_for, spent }
-import ./purchase { Bill, pence_from, Purchase, Source, total_pence }
+import ./money_rules { are_bills_sound, given, is_sound, may_pay_for, spent, spent_before }
+import ./portions { first_part }
+import ./purchase { amount_from, Bill, pence_from, Purchase, Source, total_pence }
 import ./sources { are_shown_as, only_adds_minutes, only_moved_if_unpaid }
 import ./state { State }
+import ./timeline { is_before }
 
 // What `preview` showed the treasurer for the amount and the date. If it would now be paid
 // otherwise, or the purchase has more `entries` than they saw, they're asked again.
@@ -38,7 +41,7 @@ export query preview(
 ) -> Outlook? {
   purchase = access.purchase_to(db, user, id, :pay)
   book = Book.of(db)
-  if amount > purchase.due() { return none }
+  if amount > purchase.room_from(paid_on) { return none }
   used = try sources_on(db, book, id, purchase, Payment { amount, paid_on }, is_more_to_come)
   after = book.paying(used, book.unpaid_after(id, amount, is_more_to_come))
   Outlook {
@@ -91,7 +94,7 @@ export mutation pay(
 
   before = Book.of(db)
   used = sources_on(db, before, id, purchase, payment, is_more_to_come)
-    else fail calls.invalid(too_early(db, purchase), field: "paid_on")
+    else fail calls.invalid(too_early(db, purchase, payment.paid_on), field: "paid_on")
 
   gifts = sources.lines(db, used)
   seen.check_unchanged(ShownBill { ..seen.value, paid_from: gifts })
@@ -159,10 +162,18 @@ fn check_payment(purchase: Purchase, payment: Payment, now: Moment) {
   if purchase.decision is some(decision) and payment.paid_on < calendar.date_at(decision.at) {
     fail calls.invalid("That's before the trustees approved it.", field: "paid_on")
   }
+
+  room = purchase.room_from(payment.paid_on)
+  if payment.amount > room {
+    fail calls.invalid(
+      "A bill of that date can be for {pounds(room)} at most. It can't rely on a later refund or increase.",
+      field: "paid_on",
+    )
+  }
 }
 
-// A purchase can move to a new gift after its cheque is written and before it's marked as paid. Its
-// bill then goes back to the gifts that had arrived by its date, if there's room in those.
+// A purchase can move to a new gift, or to refunded money, after its cheque is written and before
+// it's marked as paid. Its bill then goes back to what the gifts held on its date, if there's room.
 fn sources_on(
   db: State,
   book: Book,
@@ -191,40 +202,42 @@ fn sources_on(
 
   (amount, day) = (payment.amount, payment.paid_on)
   others = book.unpaid_after(id, amount, is_more_to_come)
+
+  // A smaller bill takes the first sources, so that the gifts with the most purposes are kept.
   set_aside = first_part(purchase.sources, amount)
   prove if is_sound(db) { book.leaves_enough(others, set_aside) } by {
     own_share_leaves_enough(db, book, id, set_aside, others)
   }
 
-  if set_aside.all(it => db.had_arrived(it.gift_id, by: day)) { return set_aside }
-  most: List<Pounds> =
-    book.pots.map(pot => if db.had_arrived(pot.gift_id, by: day) { pot.left } else { 0 })
+  if set_aside.all(it => amount_from(set_aside, it.gift_id) <= room_in(db, it.gift_id, day)) {
+    return set_aside
+  }
+
+  most = book.pots.map(pot => room_in(db, pot.gift_id, day))
   book.sources_among(most, Commitment { ..Commitment(id, purchase.proposal), cost: amount }, others)
 }
 
-fn too_early(db: State, purchase: Purchase) -> Text {
-  gifts = purchase.sources.map(it => access.gift(db, it.gift_id))
-  last = gifts.max_by(it => it.received_on) else panic("an approved purchase has sources")
-  "Too little had arrived by then to pay this and cover the other purchases. “{last.title}” came on {last.received_on}."
-}
-
-// A bill that's less than is left to pay takes its first sources, so that the gifts with the most
-// purposes get their money back.
-fn first_part(set_aside: [Source], amount: Pounds) -> List<Source> {
-  proved require amount > 0
-  claim total_pence(result) == min(amount.units, total_pence(set_aside))
-  claim every id: Text { pence_from(result, id) <= pence_from(set_aside, id) }
-
-  var used = List<Source>(), wanted = amount
-  for at, source in set_aside {
-    invariant total_pence(used) == min(amount.units, total_pence(set_aside[..at]))
-    invariant wanted.units == amount.units - total_pence(used)
-    invariant every id: Text { pence_from(used, id) <= pence_from(set_aside[..at], id) }
-
-    part = Amount.of(min(wanted, source.amount)) else break
-    used.push(Source { ..source, amount: part })
-    wanted -= part
+// The most that a bill of this date can take from a gift, without overdrawing it then or since.
+fn room_in(db: State, gift_id: Text, date: time.Date) -> Pounds {
+  claim result <= 0 or db.had_arrived(gift_id, by: date)
+  claim result <= 0 or every day: time.Date? {
+    if is_before(date, day) {
+      spent_before(db, gift_id, day) + result.units <= given(db, gift_id)
+    }
   }
 
-  used
+  gift = db.gifts.get(gift_id)?.details else panic("a source or a pot is one of the gifts")
+  if gift.received_on > date { 0 } else { gift.amount - balances.most_paid_out(db, gift_id, date) }
+}
+
+fn too_early(db: State, purchase: Purchase, day: time.Date) -> Text {
+  gifts = purchase.sources.map(it => access.gift(db, it.gift_id))
+  last = gifts.max_by(it => it.received_on) else panic("what's left to pay has sources")
+  why = if last.received_on > day {
+    "“{last.title}” came on {last.received_on}."
+  } else {
+    "Some of what's set aside was only refunded later."
+  }
+
+  "Too little had arrived by then to pay this and cover the other purchases. {why}"
 }

@@ -322,7 +322,7 @@ test "a deposit leaves the rest set aside, and a last bill frees what it doesn't
     expect tab.value("Amount paid") == "3500.00" and not tab.is_checked("More is to come")
     tab.type("Amount paid", "3200")
     tab.click("Record the payment")
-    expect roof.figures() == "Paid: 5000.00 4700.00 0.00"
+    expect roof.figures() == "Paid: 5000.00 4700.00 0.00 0.00"
     expect tab.texts(css(".bill p, .bill a, .bill .number")) == [
       "£1,500.00 was paid on 2 March 2027, with the reference 100231. Its sources are fixed.",
       "Roof appeal",
@@ -345,7 +345,7 @@ test "a bill can't be more than is left, and a purchase stays part paid with not
     expect pay(roof.tess, roof.id, 3500.01, on: "2027-03-02") fails e
       and e.message.contains("Only £3,500.00 is left")
     pay(roof.tess, roof.id, 3500, on: "2027-03-02", more: true)
-    expect roof.figures() == "Part paid: 5000.00 5000.00 0.00"
+    expect roof.figures() == "Part paid: 5000.00 5000.00 0.00 0.00"
     expect pay(roof.tess, roof.id, 0.01, on: "2027-03-02") fails e and e.field == "amount"
     expect roof.tess.open_tab("/purchases/{roof.id}")
       .is_visible("Nothing is left to pay. A further bill would need an increase.")
@@ -392,14 +392,14 @@ test "two treasurers can't enter one cheque twice" with test_tabs {
     }
 
     if timing is not :together { second.click("Record the payment") }
-    expect roof.figures() == "Part paid: 5000.00 2000.00 3000.00"
+    expect roof.figures() == "Part paid: 5000.00 2000.00 0.00 3000.00"
     expect second.screen().contains("changed")
     expect second.texts(css(".recorded li"))
       == ["£1,500.00 was paid on 2 March 2027.", "£500.00 was paid on 2 March 2027."]
 
     // It may really be another cheque.
     second.click("Record the payment")
-    expect roof.figures() == "Part paid: 5000.00 2500.00 2500.00"
+    expect roof.figures() == "Part paid: 5000.00 2500.00 0.00 2500.00"
   })
 }
 
@@ -423,7 +423,7 @@ test "a part-paid purchase can't be withdrawn, and closing it frees the rest" wi
     expect tab.screen().contains("That frees the £3,500.00 that's left.")
     tab.type("Reason", "The builder has retired.")
     tab.click("Close it")
-    expect roof.figures() == "Paid: 5000.00 1500.00 0.00"
+    expect roof.figures() == "Paid: 5000.00 1500.00 0.00 0.00"
     expect tab.is_visible("Tess closed “Re-roof” with £3,500.00 unspent: The builder has retired.")
     expect roof.free() == ["Roof appeal 2300.00", "Legacy 3000.00"]
     expect close(roof.tess, roof.id) fails e and e.message == "This has already been paid."
@@ -436,6 +436,6 @@ test "a closing is refused if there's a bill that the treasurer hadn't seen" {
     stale = closing(roof.tess, roof.id)
     pay(roof.tess, roof.id, 500, on: "2027-03-02", more: true)
     expect roof.tess.send(Server.bills.close(stale, "Done.")) fails e and e.message == unseen_entry
-    expect roof.figures() == "Part paid: 5000.00 2000.00 3000.00"
+    expect roof.figures() == "Part paid: 5000.00 2000.00 0.00 3000.00"
   })
 }

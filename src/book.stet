@@ -9,11 +9,11 @@ import ../share/scope { Purpose, Scope }
 import ./funding/arrangement { Fund, Need }
 import ./funding/search
 import ./money_rules { are_bills_sound, given, is_funded, is_sound, may_pay_for, spent }
-import ./purchase { amount_from, pence_from, Source, total_pence }
+import ./purchase { amount_from, pence_flowed, pence_from, Source, total_pence }
 import ./state { State }
 import ./sums
 
-// A gift, less the bills that it has paid.
+// A gift, less what it has paid of bills and not had back.
 pub data Pot { gift_id: Text, title: Text, scope: Scope, left: Pounds }
 
 fn Pot.fund(self) -> Fund { Fund { pence: @left.units, scope: @scope } }
@@ -104,11 +104,18 @@ fn spent_from_each(db: State) -> Map<Text, Pounds> {
   var totals = Map<Text, Pounds>()
   for done, (_, purchase) in purchases {
     invariant every id: Text {
-      (totals.get(id) else 0).units == purchases[..done].sum(it => it.1.pence_spent(id))
+      (totals.get(id) else 0).units == purchases[..done].sum(it => it.1.pence_spent(id, none))
     }
 
-    for gift_id in Set.of(purchase.gift_ids()) {
-      totals.get_or_insert(gift_id, 0) += purchase.spent_from(gift_id)
+    flows = purchase.flows()
+    for at, flow in flows {
+      invariant every id: Text {
+        (totals.get(id) else 0).units
+          == purchases[..done].sum(it => it.1.pence_spent(id, none))
+            + pence_flowed(flows[..at], id, none)
+      }
+
+      totals.get_or_insert(flow.gift_id, 0) += flow.amount
     }
   }
 

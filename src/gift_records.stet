@@ -73,19 +73,25 @@ export mutation remove(user: User, edit db: State, edit tx: Tx, seen: Seen<Shown
   rearrange(edit db, edit tx, before, "now that “{gift.title}” has been removed")
 }
 
-// A paid bill's sources are fixed, so the gift has to go on allowing for each.
+// A bill's sources are fixed, so the gift has to go on allowing for each, even if it's refunded.
 fn check_paid_bills(db: State, id: Str, gift: Gift) {
   claim succeeds
-    == (money_rules.spent(db, id) <= gift.amount.units and every key: Text {
-      db.purchases.row(key) is not some(purchase) or every bill in purchase.bills {
-        if bill.draws_on(id) { gift.scope.allows(purchase.proposal.purpose) }
-      }
-    })
+    == ((every day: time.Date? { money_rules.spent_before(db, id, day) <= gift.amount.units })
+      and every key: Text {
+        db.purchases.row(key) is not some(purchase) or every bill in purchase.bills {
+          if bill.draws_on(id) { gift.scope.allows(purchase.proposal.purpose) }
+        }
+      })
 
   bills = balances.bills_of(db, id)
-  spent = balances.of_gift(db, id, gift.amount).spent
+  spent = balances.most_paid_out(db, id)
   if gift.amount < spent {
-    fail calls.invalid("{pounds(spent)} of this gift has already been spent.", field: "amount")
+    is_refunded = balances.uses_of(db, id).any(it => it.kind is :refunded(_))
+    even_so = if is_refunded { ", whatever came back afterwards" } else { "" }
+    fail calls.invalid(
+      "{pounds(spent)} of this gift has already been spent{even_so}.",
+      field: "amount",
+    )
   }
 
   if bills.first_where(it => not gift.scope.allows(it.purpose)) is some(bill) {

@@ -6,12 +6,12 @@ import ./scenes { approved, gift_of, give, pay, sources_of, treasurer, trustees 
 
 with scenarios
 
-fn correct_to(tess: TestClient, id: Text, gift: Gift) {
+pub fn correct_to(tess: TestClient, id: Text, gift: Gift) {
   was = tess.send(Server.gifts.one(id)).gift
   _ = tess.send(Server.gift_records.correct(id, Edit.of(was, gift)))
 }
 
-fn remove_as(person: TestClient, id: Text) {
+pub fn remove_as(person: TestClient, id: Text) {
   gift = person.send(Server.gifts.one(id)).gift
   person.send(Server.gift_records.remove(Seen.of(ShownGift { id, gift })))
 }

@@ -47,7 +47,7 @@ export query one(_: User, db: State, id: Text) -> GiftPage {
   GiftPage {
     id,
     gift,
-    balance: balances.of_gift(db, id, gift.amount),
+    balance: balances.of_gift(gift.amount, uses),
     uses,
     history: minutes.about(db, id),
   }

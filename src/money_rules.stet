@@ -1,40 +1,65 @@
 // The brief's first rule: what it says, and the check that `State.invariants` makes of it. To a
 // proof, amounts are in pence.
+import time
 import server/saved_state { Checks }
-import ./purchase { amount_from, pence_from, Purchase, total_pence }
+import ./balances
+import ./purchase { amount_from, Bill, pence_from, Purchase, total_pence }
 import ./state { State }
-import ./sums
+import ./timeline
 
 // No gift is used beyond its amount or outside its purposes, and every purchase is covered exactly.
 pub spec fn is_sound(db: State) -> Bool {
-  (every gift_id: Text { drawn(db, gift_id) <= given(db, gift_id) }) and every id: Text {
-    if db.purchases.row(id) is some(purchase) { is_funded(db, purchase) }
-  }
+  are_bills_sound(db)
+    and (every gift_id: Text { drawn(db, gift_id) <= given(db, gift_id) })
+    and every id: Text {
+      if db.purchases.row(id) is some(purchase) { is_funded(db, purchase) }
+    }
 }
 
 // The same, leaving out what's set aside for the approved purchases, which may be about to move.
+// The bills and refunds keep to the gifts when they're counted up to any day.
 pub spec fn are_bills_sound(db: State) -> Bool {
-  (every gift_id: Text { spent(db, gift_id) <= given(db, gift_id) }) and every id: Text {
-    if db.purchases.row(id) is some(purchase) {
-      do_bills_stand(db, purchase) and (purchase.stage.is_payable() or purchase.sources.is_empty())
+  (every gift_id: Text {
+    every day: time.Date? { spent_before(db, gift_id, day) <= given(db, gift_id) }
+  })
+    and every id: Text {
+      if db.purchases.row(id) is some(purchase) {
+        do_bills_stand(db, purchase)
+          and (purchase.stage.is_payable() or purchase.sources.is_empty())
+      }
     }
-  }
 }
 
 pub spec fn is_funded(db: State, purchase: Purchase) -> Bool {
-  do_bills_stand(db, purchase) and is_covered(purchase) and every source in purchase.sources {
+  is_covered(purchase) and every source in purchase.sources {
     may_pay_for(db, source.gift_id, purchase.proposal.purpose)
   }
 }
 
 pub spec fn do_bills_stand(db: State, purchase: Purchase) -> Bool {
   do_bills_add_up(purchase) and every bill in purchase.bills {
-    every source in bill.sources { may_pay_for(db, source.gift_id, purchase.proposal.purpose) }
+    every gift_id: Text {
+      if bill.draws_on(gift_id) { may_pay_for(db, gift_id, purchase.proposal.purpose) }
+    }
   }
 }
 
+// Counted up to any day, its bills less their refunds are no more than had been approved.
 pub spec fn do_bills_add_up(purchase: Purchase) -> Bool {
-  every bill in purchase.bills { total_pence(bill.sources) == bill.payment.amount.units }
+  (every bill in purchase.bills { is_in_order(bill) })
+    and every day: time.Date? { purchase.pence_paid(day) <= purchase.proposal.cost.units }
+}
+
+// A refund follows its bill, and gives no gift more in all than that gift paid.
+pub spec fn is_in_order(bill: Bill) -> Bool {
+  total_pence(bill.sources) == bill.payment.amount.units
+    and (every it in bill.refunds {
+      total_pence(it.shares) == it.repayment.amount.units
+        and it.repayment.refunded_on >= bill.payment.paid_on
+    })
+    and every gift_id: Text {
+      bill.refunds.sum(it => pence_from(it.shares, gift_id)) <= pence_from(bill.sources, gift_id)
+    }
 }
 
 // A gift that isn't in the book has nothing to give.
@@ -43,12 +68,14 @@ pub spec fn given(db: State, gift_id: Text) -> Int {
 }
 
 pub spec fn drawn(db: State, gift_id: Text) -> Int {
-  db.purchases.entries().sum(((_, it)) => it.pence_spent(gift_id) + pence_from(it.sources, gift_id))
+  spent(db, gift_id) + db.purchases.entries().sum(((_, it)) => pence_from(it.sources, gift_id))
 }
 
-// The part of that which is fixed for good.
-pub spec fn spent(db: State, gift_id: Text) -> Int {
-  db.purchases.entries().sum(((_, it)) => it.pence_spent(gift_id))
+// The part of that which has been paid out, and hasn't come back.
+pub spec fn spent(db: State, gift_id: Text) -> Int { spent_before(db, gift_id, none) }
+
+pub spec fn spent_before(db: State, gift_id: Text, day: time.Date?) -> Int {
+  db.purchases.entries().sum(((_, it)) => it.pence_spent(gift_id, day))
 }
 
 pub spec fn may_pay_for(db: State, gift_id: Text, purpose: Text) -> Bool {
@@ -122,29 +149,41 @@ fn adds_up(purchase: Purchase) -> Bool {
   claim result == (is_covered(purchase) and do_bills_add_up(purchase))
 
   purchase.sources.sum(it => it.amount) == purchase.due()
-    and purchase.bills.all(bill => bill.sources.sum(it => it.amount) == bill.payment.amount)
+    and purchase.bills.all(bill => bill_adds_up(bill))
+    and purchase.room_from(none) >= 0
+}
+
+fn bill_adds_up(bill: Bill) -> Bool {
+  claim result == is_in_order(bill)
+
+  returned = bill.returned()
+  bill.sources.sum(it => it.amount) == bill.payment.amount
+    and bill.refunds.all(it => {
+      it.shares.sum(share => share.amount) == it.repayment.amount
+        and it.repayment.refunded_on >= bill.payment.paid_on
+    })
+    and returned.all(
+      it => amount_from(returned, it.gift_id) <= amount_from(bill.sources, it.gift_id)
+    )
 }
 
 // This goes by every purchase in the table, so it would notice one that the index missed.
 spec fn is_respected(db: State, gift_id: Text) -> Bool {
-  drawn(db, gift_id) <= given(db, gift_id) and every (_, purchase) in db.purchases.entries() {
-    if purchase.draws_on(gift_id) { may_pay_for(db, gift_id, purchase.proposal.purpose) }
-  }
+  drawn(db, gift_id) <= given(db, gift_id)
+    and (every day: time.Date? { spent_before(db, gift_id, day) <= given(db, gift_id) })
+    and every (_, purchase) in db.purchases.entries() {
+      if purchase.draws_on(gift_id) { may_pay_for(db, gift_id, purchase.proposal.purpose) }
+    }
 }
 
 fn respects_gift(db: State, id: Str) -> Bool {
   claim result == is_respected(db, id)
 
   users = db.purchases.all_with_key(it => it.gift, id).to_list()
-  proof sums.equal(
-    users,
-    it => it.0,
-    it => it.1.pence_spent(id) + pence_from(it.1.sources, id),
-    db.purchases.entries(),
-    it => it.0,
-    it => it.1.pence_spent(id) + pence_from(it.1.sources, id),
-  )
   gift = db.gifts.get(id)?.details else return users.is_empty()
+  movements = balances.movements_of(users, id)
+  set_aside = users.sum(((_, it)) => amount_from(it.sources, id))
   users.all(((_, it)) => gift.scope.allows(it.proposal.purpose))
-    and users.sum(((_, it)) => it.spent_from(id) + amount_from(it.sources, id)) <= gift.amount
+    and movements.sum(it => it.amount) + set_aside <= gift.amount
+    and timeline.peak(movements) <= gift.amount
 }

@@ -14,6 +14,7 @@ import ./overview
 import ./proposals
 import ./purchases
 import ./purposes
+import ./refunds
 import ./state { Giver, State }
 import ./statement
 
@@ -32,6 +33,7 @@ pub type Query =
   | purchase(id: Text)
   | purpose_names
   | purpose_summaries
+  | refund_preview(id: Text, bill: Size, amount: Amount)
   | statement(year: Int?)
 
 // Writing, changing or removing a note makes no difference to any reply or refusal, unless it's a
@@ -64,6 +66,8 @@ pub fn a_note_changes_no_reply(
     :purchase(id) => agree(db, other, it => purchases.one(user, it, id))
     :purpose_names => agree(db, other, it => purposes.names(user, it))
     :purpose_summaries => agree(db, other, it => purposes.summaries(user, it))
+    :refund_preview(id, bill, amount) =>
+      agree(db, other, it => refunds.preview(user, it, id, bill, amount))
     :statement(year) => agree(db, other, it => statement.for_year(user, it, now, year))
   }
 }

@@ -1,8 +1,10 @@
 // A purchase as it's saved, from its proposal to its payment.
+import time
 import server/store
 import ../share/money { Amount, Pounds }
-import ../share/proposal { Choice, Payment, Proposal, Stage }
+import ../share/proposal { Choice, Payment, Proposal, Repayment, Stage }
 import ../share/tally { Tally }
+import ./timeline { is_before, Movement, pence_before, takes_in }
 
 pub data Source { gift_id: Text, amount: Amount }
 
@@ -25,10 +27,73 @@ pub fn amount_from(sources: [Source], gift_id: Str) -> Pounds {
 // that the result still adds up after trustees change.
 pub data Decision { at: Moment, voters: List<Text> }
 
-pub data Bill { payment: Payment, sources: List<Source> }
+pub data Refund { repayment: Repayment, shares: List<Source> }
+
+// Its refunds are in the order that they were recorded.
+pub data Bill { payment: Payment, sources: List<Source>, refunds: List<Refund> = [] }
+
+pub fn Bill.refunded(self) -> Pounds {
+  claim result.units == @refunds.sum(it => it.repayment.amount.units)
+
+  @refunds.sum(it => it.repayment.amount)
+}
+
+// What has gone back to the gifts. One may be named several times.
+pub fn Bill.returned(self) -> List<Source> { @refunds.flat_map(it => it.shares) }
+
+// What it took from a gift on this day, or with a negative amount, what a refund gave back.
+pub data Flow { gift_id: Text, on: time.Date, amount: Pounds }
+
+pub fn Bill.flows(self) -> List<Flow> {
+  claim every id: Text {
+    every day: time.Date? { pence_flowed(result, id, day) == @pence_spent(id, day) }
+  }
+
+  paid = @sources.map(it => Flow { gift_id: it.gift_id, on: @payment.paid_on, amount: it.amount })
+  paid + @refunds.flat_map(refund => refund.flows())
+}
+
+fn Refund.flows(self) -> List<Flow> {
+  @shares.map(it => Flow { gift_id: it.gift_id, on: @repayment.refunded_on, amount: -it.amount })
+}
+
+pub spec fn pence_flowed(flows: [Flow], gift_id: Str, before: time.Date?) -> Int {
+  flows.sum(it => if it.gift_id == gift_id and is_before(it.on, before) {
+    it.amount.units
+  } else {
+    0
+  })
+}
+
+// What it took from a gift, less what has gone back, counting only what's dated before this day.
+pub spec fn Bill.pence_spent(self, gift_id: Str, before: time.Date?) -> Int {
+  (if is_before(@payment.paid_on, before) { pence_from(@sources, gift_id) } else { 0 })
+    - @refunds.sum(it => if is_before(it.repayment.refunded_on, before) {
+      pence_from(it.shares, gift_id)
+    } else {
+      0
+    })
+}
+
+// The same, for all its gifts together.
+pub spec fn Bill.pence_paid(self, before: time.Date?) -> Int {
+  (if is_before(@payment.paid_on, before) { @payment.amount.units } else { 0 })
+    - @refunds.sum(it => if is_before(it.repayment.refunded_on, before) {
+      it.repayment.amount.units
+    } else {
+      0
+    })
+}
+
+fn Bill.movements(self) -> List<Movement> {
+  claim every day: time.Date? { pence_before(result, day) == @pence_paid(day) }
+
+  [Movement { on: @payment.paid_on, amount: @payment.amount }]
+    + @refunds.map(it => Movement { on: it.repayment.refunded_on, amount: -it.repayment.amount })
+}
 
 pub spec fn Bill.draws_on(self, gift_id: Str) -> Bool {
-  any source in @sources { source.gift_id == gift_id }
+  pence_from(@sources, gift_id) > 0 or any it in @refunds { pence_from(it.shares, gift_id) > 0 }
 }
 
 // In a list of sources, the gift with the fewest purposes is first.
@@ -87,38 +152,65 @@ pub fn Purchase.paid(self) -> Pounds {
   @bills.sum(it => it.payment.amount)
 }
 
+pub fn Purchase.refunded(self) -> Pounds { @bills.sum(it => it.refunded()) }
+
+// Its bills, less their refunds.
+pub fn Purchase.spent(self) -> Pounds {
+  claim result.units == @pence_paid(none)
+
+  @paid() - @refunded()
+}
+
+pub spec fn Purchase.pence_paid(self, before: time.Date?) -> Int {
+  @bills.sum(it => it.pence_paid(before))
+}
+
 // What's left to pay, which its sources have to add up to.
 pub fn Purchase.due(self) -> Pounds {
   claim result.units
-    == if @stage is :approved | :part_paid { @proposal.cost.units - @paid().units } else { 0 }
+    == if @stage is :approved | :part_paid { @proposal.cost.units - @pence_paid(none) } else { 0 }
 
-  if @stage.is_payable() { @proposal.cost - @paid() } else { 0 }
+  if @stage.is_payable() { @proposal.cost - @spent() } else { 0 }
 }
 
-// Bills are only ever added, so this tells whether someone has seen them all.
-pub fn Purchase.entries(self) -> Int { @bills.size }
+// The least that has been left of what's approved, on this day or since. A bill of that date can
+// be for no more. With no day, it's the least on any.
+pub fn Purchase.room_from(self, from: time.Date?) -> Pounds {
+  claim every day: time.Date? {
+    if takes_in(day, from) { @pence_paid(day) + result.units <= @proposal.cost.units }
+  }
 
-// What its bills have taken from a gift.
-pub spec fn Purchase.pence_spent(self, gift_id: Str) -> Int {
-  @bills.sum(it => pence_from(it.sources, gift_id))
+  claim any day: time.Date? {
+    takes_in(day, from) and @pence_paid(day) + result.units == @proposal.cost.units
+  }
+
+  @proposal.cost - timeline.peak(@bills.flat_map(it => it.movements()), from)
 }
 
-pub fn Purchase.spent_from(self, gift_id: Str) -> Pounds {
-  claim result.units == @pence_spent(gift_id)
+// Bills and refunds are only ever added, so this tells whether someone has seen them all.
+pub fn Purchase.entries(self) -> Int { @bills.sum(it => 1 + it.refunds.size) }
 
-  @bills.sum(it => amount_from(it.sources, gift_id))
+pub spec fn Purchase.pence_spent(self, gift_id: Str, before: time.Date?) -> Int {
+  @bills.sum(it => it.pence_spent(gift_id, before))
+}
+
+pub fn Purchase.flows(self) -> List<Flow> {
+  claim every id: Text {
+    every day: time.Date? { pence_flowed(result, id, day) == @pence_spent(id, day) }
+  }
+
+  @bills.flat_map(it => it.flows())
 }
 
 pub spec fn Purchase.draws_on(self, gift_id: Str) -> Bool {
-  (any source in @sources { source.gift_id == gift_id })
-    or any bill in @bills { bill.draws_on(gift_id) }
+  pence_from(@sources, gift_id) > 0 or any bill in @bills { bill.draws_on(gift_id) }
 }
 
-// The gifts that it draws on, some of them more than once.
+// The gifts that it draws on.
 pub fn Purchase.gift_ids(self) -> List<Text> {
   claim every id: Text { result.has(id) == @draws_on(id) }
 
-  (@sources + @bills.flat_map(it => it.sources)).map(it => it.gift_id)
+  Set.of(@sources.map(it => it.gift_id) + @flows().map(it => it.gift_id)).keys()
 }
 
 // The purchase with one more person named as benefiting, and without any vote of theirs.

@@ -16,17 +16,14 @@ pub inline fn hold(before: State, after: State, edit tx: Tx) {
   proved require kept_proposers
 
   kept_closed = tx.keeps_rule(
-    "a purchase that's paid, declined or withdrawn never changes, and nor do its sources",
-    after.purchases.all_old_rows(
-      before.purchases,
-      was => was.stage is :open | :approved | :part_paid,
-    ),
+    "a purchase that's paid, declined or withdrawn never changes, except by a refund",
+    all_edits(before, after, (was, now) => stays_closed(was, now)),
   )
   proved require kept_closed
 
   kept_bills = tx.keeps_rule(
-    "a bill never changes, and nor do its sources",
-    all_edits(before, after, (was, now) => keeps_bills(was, now)),
+    "a bill never changes, nor does a refund, and only a treasurer adds a refund",
+    all_edits(before, after, (was, now) => keeps_bills(before, by, was, now)),
   )
   proved require kept_bills
 
@@ -134,8 +131,29 @@ fn keeps_proposal(by: Str, was: Purchase, now: Purchase) -> Bool {
       or (by == was.proposer_id and was.stage is :open and now.stage is :open))
 }
 
-fn keeps_bills(was: Purchase, now: Purchase) -> Bool {
-  0 <= now.bills.size - was.bills.size <= 1 and now.bills[..was.bills.size] == was.bills
+fn stays_closed(was: Purchase, now: Purchase) -> Bool {
+  match was.stage {
+    :open | :approved | :part_paid => true
+    :paid => now == Purchase { ..was, bills: now.bills } and now.bills.size == was.bills.size
+    :declined | :withdrawn => now == was
+  }
+}
+
+fn keeps_bills(db: State, by: Str, was: Purchase, now: Purchase) -> Bool {
+  if not 0 <= now.bills.size - was.bills.size <= 1 { return false }
+  for number, bill in was.bills {
+    if not only_gains_refunds(bill, now.bills[number]) { return false }
+    if now.bills[number] != bill and not db.holds(by, :treasurer) { return false }
+  }
+
+  true
+}
+
+fn only_gains_refunds(was: Bill, now: Bill) -> Bool {
+  now.payment == was.payment
+    and now.sources == was.sources
+    and now.refunds.size >= was.refunds.size
+    and now.refunds[..was.refunds.size] == was.refunds
 }
 
 fn is_fair_step(db: State, by: Str, was: Purchase, now: Purchase) -> Bool {
@@ -144,7 +162,7 @@ fn is_fair_step(db: State, by: Str, was: Purchase, now: Purchase) -> Bool {
     return is_treasurer
       and was.stage.is_payable()
       and now.stage is :part_paid | :paid
-      and now.paid() <= was.proposal.cost
+      and now.spent() <= was.proposal.cost
   }
 
   match (was.stage, now.stage) {

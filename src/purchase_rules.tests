@@ -2,8 +2,8 @@
 import ../share/money { Amount }
 import ../share/proposal { Choice, Payment, Proposal }
 import ../share/wording { Title }
-import ./purchase { Source }
-import ./scenes { day, gift_of }
+import ./purchase { Refund, Source }
+import ./scenes { day, gift_of, repayment }
 import ./state { broken_rule, chapel, SavedGift }
 
 const slates = Proposal { title: "Slates", purpose: "Roof", cost: 60 }
@@ -243,4 +243,59 @@ test "only a treasurer closes a purchase, and only once it's part paid" {
   expect objection("ann", begun(), paid(20)).contains("only a treasurer")
   expect objection("tess", approved(), Purchase { ..paid(20), bills: [] })
     .contains("only a treasurer")
+}
+
+// ## Refunds
+
+fn refunded(purchase: Purchase, shares: List<Source>, on: Str = "2027-03-05") -> Purchase {
+  amount = Amount.of(shares.sum(it => it.amount)) else panic("there's a share")
+  var now = copy purchase
+  now.bills[0].refunds.push(Refund { repayment: repayment(amount, on), shares })
+  now
+}
+
+test "only a treasurer adds a refund, and it then stands" {
+  once = refunded(paid(60), from("roof", 10))
+  expect objection("tess", paid(60), once) == ""
+  expect objection("ann", paid(60), once).contains("only a treasurer adds a refund")
+  changed = each(paid(60), refunded(paid(60), from("roof", 9)))
+  expect objection("tess", once, changed).contains("nor does a refund")
+  reopened = Purchase { ..once, stage: :part_paid, sources: from("roof", 10) }
+  expect objection("tess", paid(60), reopened).contains("never changes")
+}
+
+test "a refund follows its bill, and returns only what each gift paid" {
+  once = refunded(paid(60), from("roof", 10))
+  expect objection("tess", once, refunded(once, from("roof", 50), on: "2027-03-01")) == ""
+  wrong = each(
+    refunded(once, from("roof", 50.01)),
+    refunded(once, from("general", 1)),
+    refunded(once, from("roof", 1), on: "2027-02-28"),
+  )
+  expect objection("tess", once, wrong).contains("add up")
+}
+
+fn dated(purchase: Purchase, date: Str) -> Purchase {
+  var now = copy purchase
+  now.bills[purchase.bills.size - 1].payment.paid_on = day(date)
+  now
+}
+
+test "no bill relies on a later refund, for its approval or for its gift" {
+  (date, is_in_time) = each(("2027-03-05", true), ("2027-03-04", false))
+  was = Purchase { ..refunded(begun(), from("roof", 20)), sources: from("roof", 60) }
+  now = dated(Purchase { ..paid(60), bills: was.bills + paid(60).bills }, date)
+  expect (objection("tess", was, now) == "") == is_in_time
+
+  var db = book_with(approved())
+  db.purchases.put("gutters", refunded(paid(60), from("roof", 60)))
+  paying = broken_rule(db, "tess", it => it.purchases.put("slates", dated(paid(60), date)))
+  expect (paying is none) == is_in_time
+}
+
+test "a gift can't be made less than it had paid out before a refund" {
+  (amount, is_enough) = each((Amount(60), true), (Amount(59.99), false))
+  less = SavedGift { details: gift_of("Roof appeal", amount, ["Roof"]) }
+  db = book_with(refunded(paid(60), from("roof", 60)))
+  expect (broken_rule(db, "tess", it => it.gifts.put("roof", less)) is none) == is_enough
 }

@@ -50,14 +50,14 @@ fn summary(book: Book, id: Str, purchase: Purchase) -> PurchaseRow {
     purpose: proposal.purpose,
     proposed_on: calendar.date_at(purchase.proposed_at),
     stage: purchase.stage,
-    amount: if purchase.stage is :paid { purchase.paid() } else { proposal.cost },
+    amount: if purchase.stage is :paid { purchase.spent() } else { proposal.cost },
     short_by: if purchase.stage is :open { book.short_by(Commitment(id, proposal)) } else { 0 },
   }
 }
 
 pub data BillLine { payment: Payment, sources: List<Line> }
 
-pub data Totals { approved: Pounds, paid: Pounds, left: Pounds }
+pub data Totals { approved: Pounds, paid: Pounds, refunded: Pounds, left: Pounds }
 
 pub data PurchasePage {
   id: Text,
@@ -110,5 +110,10 @@ export query one(user: User, db: State, id: Text) -> PurchasePage {
 
 fn totals(purchase: Purchase) -> Totals? {
   if purchase.stage is not :approved | :part_paid | :paid { return none }
-  Totals { approved: purchase.proposal.cost, paid: purchase.paid(), left: purchase.due() }
+  Totals {
+    approved: purchase.proposal.cost,
+    paid: purchase.paid(),
+    refunded: purchase.refunded(),
+    left: purchase.due(),
+  }
 }

@@ -28,7 +28,7 @@ export query summaries(_: User, db: State) -> List<Summary> {
     name,
     available: book.available_for(name),
     set_aside: book.commitments.filter(it => it.purpose == name).sum(it => it.cost),
-    spent: purchases.filter(it => it.proposal.purpose == name).sum(it => it.paid()),
+    spent: purchases.filter(it => it.proposal.purpose == name).sum(it => it.spent()),
     is_in_use: used.has(name),
   })
 }

@@ -13,6 +13,7 @@ import ./people
 import ./proposals
 import ./purchases
 import ./purposes
+import ./refunds
 import ./reset
 import ./state { database }
 import ./statement
@@ -38,6 +39,7 @@ pub fn add(edit router: backend.Router) {
   proposals.add_routes(edit router)
   purchases.add_routes(edit router)
   purposes.add_routes(edit router)
+  refunds.add_routes(edit router)
   reset.add_routes(edit router)
   statement.add_routes(edit router)
   votes.add_routes(edit router)

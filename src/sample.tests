@@ -57,11 +57,11 @@ pub fn roof_begun() -> Roof {
   roof
 }
 
-// Its stage, and how much is approved, paid and left.
+// Its stage, and how much is approved, paid, refunded and left.
 pub fn Roof.figures(self) -> Text {
   page = @tess.send(Server.purchases.one(@id))
   totals = page.totals else return page.stage.label
-  "{page.stage.label}: {totals.approved} {totals.paid} {totals.left}"
+  "{page.stage.label}: {totals.approved} {totals.paid} {totals.refunded} {totals.left}"
 }
 
 // What's free of each gift, in the order that they were recorded.

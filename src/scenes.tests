@@ -4,7 +4,7 @@ import time
 import server/scenarios { TestClient }
 import ../share/gift { Gift }
 import ../share/money { Amount }
-import ../share/proposal { Choice, Payment, Proposal, Stage }
+import ../share/proposal { Choice, Payment, Proposal, Repayment, Stage }
 import ../share/scope { Purpose, Purposes, Scope }
 import ../share/wording { Title }
 import ./bills { Closing, ShownBill }
@@ -13,6 +13,7 @@ import ./people { joined }
 import ./proposals
 import ./purchases
 import ./purposes
+import ./refunds { ShownRefund }
 import ./sources
 import ./votes { Motion }
 
@@ -114,4 +115,19 @@ pub fn closing(person: TestClient, id: Text) -> Seen<Closing> {
 
 pub fn close(tess: TestClient, id: Text) {
   tess.send(Server.bills.close(closing(tess, id), "Done."))
+}
+
+// The refund as the treasurer's dialog would show it now. The first bill is number 0.
+pub fn refunding(tess: TestClient, id: Text, number: Size, amount: Amount) -> Seen<ShownRefund> {
+  shares = tess.send(Server.refunds.preview(id, number, amount)) else []
+  entries = tess.send(Server.purchases.one(id)).entries
+  Seen.of(ShownRefund { id, bill: number, entries, shares })
+}
+
+pub fn repayment(amount: Amount, on: Str) -> Repayment {
+  Repayment { amount, refunded_on: day(on), reason: "Overcharged." }
+}
+
+pub fn refund(tess: TestClient, id: Text, number: Size, amount: Amount, on: Str) {
+  tess.send(Server.refunds.record(refunding(tess, id, number, amount), repayment(amount, on)))
 }

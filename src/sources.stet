@@ -147,10 +147,10 @@ proof fn moving_keeps_the_bills(before: State, after: State) {
     sums.equal(
       after.purchases.entries(),
       it => it.0,
-      it => it.1.pence_spent(id),
+      it => it.1.pence_spent(id, none),
       before.purchases.entries(),
       it => it.0,
-      it => it.1.pence_spent(id),
+      it => it.1.pence_spent(id, none),
     )
   }
 }

@@ -51,11 +51,16 @@ view UseRow(use: Use) {
       <small>
         match use.kind {
           :paid(day) => "{use.purpose}, paid on {locale.date(day, :long)}"
+          :refunded(day) => "{use.purpose}, refunded on {locale.date(day, :long)}"
           :set_aside => "{use.purpose}, and may yet move to another gift"
         }
       </small>
     </div>
-    <StageBadge stage={use.stage}/>
+    if use.kind is :refunded(_) {
+      <span class="badge">"Came back"</span>
+    } else {
+      <StageBadge stage={use.stage}/>
+    }
     <strong class="number">{pounds(use.amount)}</strong>
   </li>
 }

@@ -1,0 +1,46 @@
+// Taking part of a list of sources.
+import ../share/money { Amount, Pounds }
+import ./purchase { pence_from, Source, total_pence }
+
+// As much of the first sources as makes up the amount.
+pub fn first_part(sources: [Source], amount: Pounds) -> List<Source> {
+  proved require amount > 0
+  claim total_pence(result) == min(amount.units, total_pence(sources))
+  claim every id: Text { pence_from(result, id) <= pence_from(sources, id) }
+
+  var used = List<Source>(), wanted = amount
+  for at, source in sources {
+    invariant total_pence(used) == min(amount.units, total_pence(sources[..at]))
+    invariant wanted.units == amount.units - total_pence(used)
+    invariant every id: Text { pence_from(used, id) <= pence_from(sources[..at], id) }
+
+    part = Amount.of(min(wanted, source.amount)) else break
+    used.push(Source { ..source, amount: part })
+    wanted -= part
+  }
+
+  used
+}
+
+// What's left of the sources once `taken` has gone from them.
+pub fn without(sources: [Source], taken: [Source]) -> List<Source> {
+  claim total_pence(result) >= total_pence(sources) - total_pence(taken)
+  claim every id: Text {
+    pence_from(result, id) == max(0, pence_from(sources, id) - pence_from(taken, id))
+  }
+
+  var rest = sources.list()
+  for gone in taken { rest = without_one(rest, gone) }
+  rest
+}
+
+fn without_one(sources: [Source], gone: Source) -> List<Source> {
+  var rest = List<Source>(), owed: Pounds = gone.amount
+  for source in sources {
+    part: Pounds = if source.gift_id == gone.gift_id { min(owed, source.amount) } else { 0 }
+    owed -= part
+    if Amount.of(source.amount - part) is some(amount) { rest.push(Source { ..source, amount }) }
+  }
+
+  rest
+}

@@ -1,0 +1,159 @@
+import server/scenarios { wait }
+import ../share/proposal { Payment }
+import ./gift_records { correct_to, remove_as }
+import ./gifts
+import ./main { play }
+import ./sample { Roof, roof_begun }
+import ./scenes {
+  approved, bill, closing, day, gift_of, give, pay, refund, refunding, repayment, sources_of,
+}
+
+with scenarios
+
+// The last bill of £3,500 is paid on 10 March, which is today.
+fn roof_paid() -> Roof {
+  roof = roof_begun()
+  wait(24h * 8)
+  pay(roof.tess, roof.id, 3500, on: "2027-03-10")
+  expect sources_of(roof.ann, roof.id) == "£2,500.00 from Roof appeal and £1,000.00 from Legacy"
+  roof
+}
+
+fn appeal_of(roof: Roof) -> Text { roof.tess.send(Server.gifts.list()).reversed()[0].id }
+
+test "a refunded deposit is left to pay again, but only from the refund's date" {
+  play(() => {
+    roof = roof_begun()
+    wait(72h)
+    refund(roof.tess, roof.id, 0, 1500, on: "2027-03-05")
+    expect roof.figures() == "Part paid: 5000.00 1500.00 1500.00 5000.00"
+    expect sources_of(roof.ann, roof.id) == "£4,000.00 from Roof appeal and £1,000.00 from Legacy"
+
+    for amount in [Amount(5000), Amount(3500.01)] {
+      expect pay(roof.tess, roof.id, amount, on: "2027-03-04") fails e
+        and e.message.contains("£3,500.00 at most")
+    }
+
+    pay(roof.tess, roof.id, 5000, on: "2027-03-05")
+    expect roof.figures() == "Paid: 5000.00 6500.00 1500.00 0.00"
+  })
+}
+
+test "a bill that's dated before a refund takes no more of a gift than it then held" {
+  play(() => {
+    roof = roof_begun()
+    wait(72h)
+    refund(roof.tess, roof.id, 0, 1500, on: "2027-03-05")
+    pay(roof.tess, roof.id, 3500, on: each("2027-03-01", "2027-03-04"))
+    expect sources_of(roof.ann, roof.id) == "£2,500.00 from Roof appeal and £1,000.00 from Legacy"
+  })
+}
+
+test "refunds go back to the last listed gift first, and no further than the bill" {
+  play(() => {
+    roof = roof_paid()
+    wait(24h * 10)
+    (tess, id) = (roof.tess, roof.id)
+    expect refund(tess, id, 1, 1200, on: "2027-03-09") fails e
+      and e.message == "That's before the bill was paid."
+    expect refund(tess, id, 1, 1200, on: "2027-03-21") fails e
+      and e.message.contains("still to come")
+    expect refund(tess, id, 2, 1200, on: "2027-03-20") fails e and e.kind is :not_found
+    by_ann = Server.refunds.record(refunding(tess, id, 1, 1200), repayment(1200, on: "2027-03-20"))
+    expect roof.ann.send(by_ann) fails e and e.message == "Only a treasurer can record a refund."
+
+    refund(tess, id, 1, 1200, on: "2027-03-20")
+    expect roof.free() == ["Roof appeal 200.00", "Legacy 3000.00"]
+    expect roof.figures() == "Paid: 5000.00 5000.00 1200.00 0.00"
+    expect sources_of(roof.ann, id) == "£2,500.00 from Roof appeal and £1,000.00 from Legacy"
+
+    expect refund(tess, id, 1, 2300.01, on: "2027-03-20") fails e
+      and e.message == "Only £2,300.00 of this bill is left to refund."
+    refund(tess, id, 1, 2300, on: "2027-03-20")
+    expect roof.free() == ["Roof appeal 2500.00", "Legacy 3000.00"]
+  })
+}
+
+test "refunded money is free from the refund's date, and the gift had still paid it out" {
+  play(() => {
+    roof = roof_paid()
+    wait(24h)
+    gutters = approved(roof.ann, roof.bo, "Gutters", 200, "Roof")
+    expect sources_of(roof.ann, gutters) == "£200.00 from Legacy"
+    wait(24h * 9)
+    refund(roof.tess, roof.id, 1, 1200, on: "2027-03-20")
+    expect sources_of(roof.ann, gutters) == "£200.00 from Roof appeal"
+    expect correct_to(roof.tess, appeal_of(roof), gift_of("Roof appeal", 3800, ["Roof"])) fails e
+      and e.message
+        == "£4,000.00 of this gift has already been spent, whatever came back afterwards."
+
+    (date, gift) = each(("2027-03-20", "Roof appeal"), ("2027-03-15", "Legacy"))
+    pay(roof.tess, gutters, 200, on: date)
+    expect sources_of(roof.ann, gutters) == "£200.00 from {gift}"
+  })
+}
+
+test "a late bill is refused if it could only be paid from money that was refunded since" {
+  play(() => {
+    roof = roof_paid()
+    piano = approved(roof.ann, roof.bo, "Piano", 2000, "Music")
+    pay(roof.tess, piano, 2000, on: "2027-03-10")
+    wait(24h)
+    _ = give(roof.tess, "Bequest", 100, [], on: "2027-03-11")
+    lamp = approved(roof.ann, roof.bo, "Lamp", 100, "Roof")
+    wait(48h)
+    refund(roof.tess, roof.id, 0, 100, on: "2027-03-13")
+    _ = approved(roof.ann, roof.bo, "Toys", 100, "Children")
+    expect sources_of(roof.ann, lamp) == "£100.00 from Roof appeal"
+    expect pay(roof.tess, lamp, 0.01, on: "2027-03-12") fails e
+      and e.message.contains("was only refunded later")
+  })
+}
+
+test "a bill that's refunded in full still holds its gifts to its purpose and its date" {
+  play(() => {
+    roof = roof_begun()
+    refund(roof.tess, roof.id, 0, 1500, on: "2027-03-02")
+    roof.tess.send(Server.bills.close(closing(roof.tess, roof.id), "It was never ordered."))
+    wait(24h)
+    (tess, appeal) = (roof.tess, appeal_of(roof))
+    expect remove_as(tess, appeal) fails e and e.message.contains("has to stay")
+    expect correct_to(tess, appeal, gift_of("Roof appeal", 4000, ["Music"])) fails e
+      and e.message.contains("has to allow Roof")
+    expect correct_to(tess, appeal, gift_of("Roof appeal", 4000, [], on: "2027-03-03")) fails e
+      and e.message.contains("had arrived by then")
+
+    // It was put right on the day, so on no day had the gift paid anything out.
+    correct_to(tess, appeal, gift_of("Roof appeal", 1, ["Roof"]))
+  })
+}
+
+test "a bill, a refund or a closing is stale after a bill or a refund that wasn't seen" {
+  play(() => {
+    roof = roof_begun()
+    (tess, id, payment) = (roof.tess, roof.id, Payment { amount: 5, paid_on: day("2027-03-02") })
+    (paying, repaying, ending) =
+      (bill(tess, id, payment), refunding(tess, id, 0, 5), closing(tess, id))
+    if each(true, false) {
+      refund(tess, id, 0, 5, on: "2027-03-02")
+    } else {
+      pay(tess, id, 5, on: "2027-03-02", more: true)
+    }
+
+    figures = roof.figures()
+    expect tess.send(Server.bills.pay(paying, payment, false)) fails e and e.message == unseen_entry
+    expect tess.send(Server.refunds.record(repaying, repayment(5, on: "2027-03-02"))) fails e
+      and e.message == unseen_entry
+    expect tess.send(Server.bills.close(ending, "Done.")) fails e and e.message == unseen_entry
+    expect roof.figures() == figures
+  })
+}
+
+test "a refund isn't saved with shares that weren't shown" {
+  play(() => {
+    roof = roof_paid()
+    seen = refunding(roof.tess, roof.id, 1, 1000)
+    expect roof.tess.send(Server.refunds.record(seen, repayment(1200, on: "2027-03-10"))) fails e
+      and e.message.contains("changed since")
+  })
+}
