@@ -122,7 +122,7 @@ test "a bill that's marked late shows the gifts of its day, and is refused if th
     tab.click("Mark as paid")
     expect tab.texts(css("dialog .lines a")) == ["Roof appeal"]
     tab.type("Paid on", "2027-03-02")
-    expect tab.is_visible("The gifts that had arrived by that date can't pay this.")
+    expect tab.is_visible("What had been given and approved by that date can't pay this.")
     tab.click("Record the payment")
     expect tab.is_visible(
       "Too little had arrived by then to pay this and cover the other purchases. “Roof appeal” came on 2027-03-03."
@@ -302,7 +302,7 @@ test "a deposit leaves the rest set aside, and a last bill frees what it doesn't
     expect tab.is_visible("The other £3,500.00 stays set aside.")
     tab.click("Record the payment")
     expect tab.texts(css("hgroup .badge, .stats dd"))
-      == ["Part paid", "£5,000.00", "£1,500.00", "£3,500.00"]
+      == ["Part paid", "£5,000.00", "£1,500.00", "£0.00", "£3,500.00"]
     expect tab.texts(css(".money > .lines a, .money > .lines .number"))
       == ["Roof appeal", "£2,500.00", "Legacy", "£1,000.00"]
     expect tab.texts(css(".minutes p")).reversed()[..2] == [

@@ -38,6 +38,9 @@ pub fn Bill.refunded(self) -> Pounds {
   @refunds.sum(it => it.repayment.amount)
 }
 
+// The most that could still come back.
+pub fn Bill.unrefunded(self) -> Pounds { @payment.amount - @refunded() }
+
 // What has gone back to the gifts. One may be named several times.
 pub fn Bill.returned(self) -> List<Source> { @refunds.flat_map(it => it.shares) }
 

@@ -3,14 +3,14 @@ import fields
 import time
 import server/backend { User }
 import ../share/money { Pounds }
-import ../share/proposal { Payment, Proposal, Stage }
+import ../share/proposal { Payment, Proposal, Repayment, Stage }
 import ./access { Step }
 import ./ballot { Ballot }
 import ./book { Book, Commitment, open_proposals }
 import ./calendar
 import ./forecast { Forecast, forecast, Line }
 import ./minutes { Entry }
-import ./purchase { Purchase }
+import ./purchase { Bill, Purchase }
 import ./sources
 import ./state { State }
 
@@ -55,7 +55,15 @@ fn summary(book: Book, id: Str, purchase: Purchase) -> PurchaseRow {
   }
 }
 
-pub data BillLine { payment: Payment, sources: List<Line> }
+pub data RefundLine { repayment: Repayment, shares: List<Line> }
+
+// `unrefunded` is the most that could still come back.
+pub data BillLine {
+  payment: Payment,
+  sources: List<Line>,
+  refunds: List<RefundLine>,
+  unrefunded: Pounds,
+}
 
 pub data Totals { approved: Pounds, paid: Pounds, refunded: Pounds, left: Pounds }
 
@@ -95,16 +103,25 @@ export query one(user: User, db: State, id: Text) -> PurchasePage {
       none
     },
     sources: sources.lines(db, purchase.sources),
-    bills: purchase.bills.map(it => BillLine {
-      payment: it.payment,
-      sources: sources.lines(db, it.sources),
-    }),
+    bills: purchase.bills.map(it => bill_line(db, it)),
     totals: totals(purchase),
     entries: purchase.entries(),
     ballot: Ballot.of(db, purchase, user.id),
     may: Step.all.filter(step => access.step_refusal(db, user, purchase, step) is none),
     why_no_vote: access.step_refusal(db, user, purchase, :vote).map(it => Text(it)),
     history: minutes.about(db, id),
+  }
+}
+
+fn bill_line(db: State, bill: Bill) -> BillLine {
+  BillLine {
+    payment: bill.payment,
+    sources: sources.lines(db, bill.sources),
+    refunds: bill.refunds.map(it => RefundLine {
+      repayment: it.repayment,
+      shares: sources.lines(db, it.shares),
+    }),
+    unrefunded: bill.unrefunded(),
   }
 }
 

@@ -3,7 +3,6 @@ import calls { Seen }
 import server/backend { Tx, User }
 import ../share/money { Amount, pounds }
 import ../share/proposal { Repayment }
-import ../share/wording { listing }
 import ./access
 import ./bills { unseen_entry }
 import ./book { Book }
@@ -40,7 +39,7 @@ export mutation record(
   bill = bill_of(purchase, number)
   check_date(bill, repayment, tx.now)
   shares = shares_of(bill, repayment.amount) else fail calls.invalid(
-    "Only {pounds(bill.payment.amount - bill.refunded())} of this bill is left to refund.",
+    "Only {pounds(bill.unrefunded())} of this bill is left to refund.",
     field: "amount",
   )
 
@@ -51,8 +50,7 @@ export mutation record(
   db.purchases.put(id, with_refund(purchase, number, Refund { repayment, shares }))
 
   title = purchase.proposal.title
-  returned = listing(gifts.map(it => "{pounds(it.amount)} to {it.title}"), "and")
-  text = "recorded a refund of the bill of {bill.payment.paid_on} for “{title}”, which returns {returned}: {repayment.reason}"
+  text = "recorded a refund of the bill of {bill.payment.paid_on} for “{title}”, which returns {sources.describe_return(gifts)}: {repayment.reason}"
   minutes.write(edit db, edit tx, text, sources.subjects(id, gifts))
   sources.use_what_is_freed(edit db, edit tx, before, "now that “{title}” has had a refund")
 }
@@ -73,7 +71,7 @@ fn check_date(bill: Bill, repayment: Repayment, now: Moment) {
 
 // The last listed gift is repaid first. It's the one with the most purposes.
 fn shares_of(bill: Bill, amount: Amount) -> List<Source>? {
-  if amount > bill.payment.amount - bill.refunded() { return none }
+  if amount > bill.unrefunded() { return none }
   first_part(without(bill.sources, bill.returned()).reversed(), amount)
 }
 

@@ -1,8 +1,10 @@
+import test_tabs { css }
 import server/scenarios { wait }
 import ../share/proposal { Payment }
 import ./gift_records { correct_to, remove_as }
 import ./gifts
 import ./main { play }
+import ./people { joined }
 import ./sample { Roof, roof_begun }
 import ./scenes {
   approved, bill, closing, day, gift_of, give, pay, refund, refunding, repayment, sources_of,
@@ -155,5 +157,85 @@ test "a refund isn't saved with shares that weren't shown" {
     seen = refunding(roof.tess, roof.id, 1, 1000)
     expect roof.tess.send(Server.refunds.record(seen, repayment(1200, on: "2027-03-10"))) fails e
       and e.message.contains("changed since")
+  })
+}
+
+// ## On the page
+
+test "the dialog shows the shares first, and then the purchase and the gift show the refund"
+    with test_tabs {
+  play(() => {
+    roof = roof_paid()
+    wait(24h * 10)
+    expect not roof.ann.open_tab("/purchases/{roof.id}").is_visible("Record a refund")
+    tab = roof.tess.open_tab("/purchases/{roof.id}")
+    tab.click("Record a refund of bill 2")
+    tab.type("Reason", "Slates were returned.")
+    tab.type("Amount refunded", "3500.01")
+    tab.click("Record the refund")
+    expect tab.is_visible("Only £3,500.00 of this bill is left to refund.")
+
+    tab.set_network(:late_reply(1s), only: "refunds/preview")
+    tab.type("Amount refunded", "1")
+    expect tab.is_disabled("Record the refund")
+    wait(5s)
+    tab.type("Amount refunded", "1200")
+    expect tab.texts(css("dialog .lines a, dialog .lines .number"))
+      == ["Legacy", "£1,000.00", "Roof appeal", "£200.00"]
+    tab.click("Record the refund")
+    expect tab.texts(css("hgroup .badge, .stats dd"))
+      == ["Paid", "£5,000.00", "£5,000.00", "£1,200.00", "£0.00"]
+    expect tab.texts(css(".bill p, .bill a, .bill .number"))[3..] == [
+      "£3,500.00 was paid on 10 March 2027. Its sources are fixed.",
+      "Roof appeal",
+      "£2,500.00",
+      "Legacy",
+      "£1,000.00",
+      "£1,200.00 of it was refunded on 20 March 2027: Slates were returned.",
+      "Legacy",
+      "£1,000.00",
+      "Roof appeal",
+      "£200.00",
+    ]
+
+    tab.visit("/gifts/{appeal_of(roof)}")
+    expect tab.texts(css(".stats dd")) == ["£4,000.00", "£3,800.00", "£0.00", "£200.00"]
+    expect tab.is_visible("£200.00 has come back in refunds, and isn't counted as spent.")
+    expect tab.texts(css(".uses small, .uses .number")) == [
+      "Roof, paid on 2 March 2027", "£1,500.00",
+      "Roof, paid on 10 March 2027", "£2,500.00",
+      "Roof, refunded on 20 March 2027", "-£200.00",
+    ]
+    expect tab.texts(css(".minutes p")).last()
+      == "Tess recorded a refund of the bill of 2027-03-10 for “Re-roof”, which returns £1,000.00 to Legacy and £200.00 to Roof appeal: Slates were returned."
+    tab.click("Purchases")
+    expect tab.texts(css("tbody td:last-child")) == ["£3,800.00"]
+  })
+}
+
+test "two treasurers can't enter one refund twice" with test_tabs {
+  play(() => {
+    (roof, tom) = (roof_begun(), joined("Tom", [:treasurer]))
+    (first, second) =
+      (roof.tess.open_tab("/purchases/{roof.id}"), tom.open_tab("/purchases/{roof.id}"))
+    for tab in [first, second] {
+      tab.click("Record a refund of bill 1")
+      tab.type("Amount refunded", "100")
+      tab.type("Reason", "Overcharged.")
+    }
+
+    is_crossing = each(true, false)
+    if is_crossing {
+      second.set_network(:late_request(1s))
+      second.click("Record the refund")
+    }
+
+    first.click("Record the refund")
+    wait(5s)
+    if not is_crossing { second.click("Record the refund") }
+    expect roof.figures() == "Part paid: 5000.00 1500.00 100.00 3600.00"
+    expect second.screen().contains("changed")
+      and second.texts(css(".recorded li"))
+        == ["£1,500.00 was paid on 2 March 2027. £100.00 of it was refunded on 2 March 2027."]
   })
 }

@@ -104,6 +104,10 @@ pub fn describe(gifts: [Line]) -> Text {
   listing(gifts.map(it => "{pounds(it.amount)} from {it.title}"), "and")
 }
 
+pub fn describe_return(gifts: [Line]) -> Text {
+  listing(gifts.map(it => "{pounds(it.amount)} to {it.title}"), "and")
+}
+
 // A minute about a purchase's money is in the history of its gifts too.
 pub fn subjects(purchase_id: Str, gifts: [Line]) -> List<Subject> {
   [Subject.purchase(purchase_id)] + gifts.map(it => Subject.gift(it.id))

@@ -1,12 +1,16 @@
-// A purchase's bills, in words.
+// A purchase's bills and refunds, in words.
 import locale
 import ../../share/money { pounds }
-import ../../src/purchases { BillLine }
+import ../../src/purchases { BillLine, RefundLine }
 
 pub fn describe_bill(bill: BillLine) -> Text {
   (payment, reference) = (bill.payment, bill.payment.reference)
   text = "{pounds(payment.amount)} was paid on {locale.date(payment.paid_on, :long)}"
   if reference.is_blank() { text } else { "{text}, with the reference {reference}" }
+}
+
+pub fn describe_refund(refund: RefundLine) -> Text {
+  "{pounds(refund.repayment.amount)} of it was refunded on {locale.date(refund.repayment.refunded_on, :long)}"
 }
 
 // A dialog covers the page, so it repeats these for someone who might enter one again.
@@ -15,7 +19,12 @@ pub view AlreadyRecorded(bills: List<BillLine>) {
     <div class="recorded">
       <strong>"Already recorded"</strong>
       <ul>
-        for number, bill in bills key number { <li>"{describe_bill(bill)}."</li> }
+        for number, bill in bills key number {
+          <li>
+            "{describe_bill(bill)}."
+            for at, refund in bill.refunds key at { " {describe_refund(refund)}." }
+          </li>
+        }
       </ul>
     </div>
   }

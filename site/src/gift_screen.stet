@@ -15,6 +15,7 @@ view GiftScreen(id: Text) at "/gifts/{id}" in Shell {
   live me = await Server.account.me()
   live page = await Server.gifts.one(id)
   live gift = @page.gift
+  live came_back = @page.uses.filter(it => it.kind is :refunded(_)).sum(it => -it.amount)
 
   <title>{@gift.title}</title>
   <header>
@@ -31,6 +32,9 @@ view GiftScreen(id: Text) at "/gifts/{id}" in Shell {
   <section>
     <h2>"What became of it"</h2>
     if @page.uses.is_empty() { <p class="empty">"None of it has been used yet."</p> }
+    if @came_back > 0 {
+      <p>"{pounds(@came_back)} has come back in refunds, and isn't counted as spent."</p>
+    }
     <ul class="list uses">
       for i, use in @page.uses key i { <UseRow use={use}/> }
     </ul>

@@ -58,7 +58,7 @@ view PayDialog(page: PurchasePage, on.close) {
         <Sources lines={outlook.sources}/>
         <Squeezed cause="Paying this" proposals={outlook.squeezed}/>
       } else if @can_preview and @answer is some(none) {
-        <p class="alert warning">"The gifts that had arrived by that date can't pay this."</p>
+        <p class="alert warning">"What had been given and approved by that date can't pay this."</p>
       }
       if @amount is some(typed) and typed < @left {
         if @is_more_to_come {

@@ -53,7 +53,9 @@ view Money(page: PurchasePage) {
     } else if page.bills.is_empty() {
       <p class="muted">"No gift was used."</p>
     }
-    for number, bill in page.bills key number { <BillEntry bill={bill}/> }
+    for number, bill in page.bills key number {
+      <BillEntry page={page} number={number} bill={bill}/>
+    }
   </div>
 }
 
@@ -71,6 +73,7 @@ view TotalFigures(totals: Totals) {
   <dl class="stats">
     <div><dt>"Approved"</dt><dd>{pounds(totals.approved)}</dd></div>
     <div><dt>"Paid"</dt><dd>{pounds(totals.paid)}</dd></div>
+    <div><dt>"Refunded"</dt><dd>{pounds(totals.refunded)}</dd></div>
     <div><dt>"Left to pay"</dt><dd>{pounds(totals.left)}</dd></div>
   </dl>
 }
