@@ -7,6 +7,8 @@ import ./wording { Note, Remark, Title }
 // What the trustees vote on.
 pub data Proposal { title: Title, purpose: Purpose, cost: Amount, reason: Note = "" }
 
+// An increase is `granted` in place of `approved`, since it's its purchase that then holds the
+// money.
 pub table Stage | label: Str {
   open          | "Voting"
   approved      | "Approved"
@@ -14,6 +16,7 @@ pub table Stage | label: Str {
   paid          | "Paid"
   declined      | "Declined"
   withdrawn     | "Withdrawn"
+  granted       | "Increase approved"
 }
 
 // Whether money is set aside for it, and a bill may be paid.

@@ -75,7 +75,16 @@ pub fn check_purpose(db: State, purpose: Str) {
 
 // ## What may be done to a purchase
 
-pub type Step = vote | name_beneficiary | amend | withdraw | pay | close | refund | comment
+pub type Step =
+  | vote
+  | name_beneficiary
+  | amend
+  | withdraw
+  | increase
+  | pay
+  | close
+  | refund
+  | comment
 
 // Returns why `user` may not take this step, or none if they may. A purchase's screen asks this
 // too, so it offers only what the server would allow.
@@ -84,6 +93,10 @@ pub fn step_refusal(db: State, user: User, saved: Purchase, step: Step) -> Str? 
   // through.
   claim if step is :vote {
     (result is none) == (saved.stage is :open and db.may_vote(user.id, saved))
+  }
+
+  claim if step is :increase {
+    (result is none) == (saved.stage is :approved | :part_paid and db.holds(user.id, :trustee))
   }
 
   claim if step is :pay {
@@ -114,6 +127,7 @@ pub fn step_refusal(db: State, user: User, saved: Purchase, step: Step) -> Str? 
     :withdraw if not is_treasurer and not is_proposer =>
       "Only its proposer or a treasurer can withdraw this."
     :comment if not is_trustee and not is_treasurer => "Only trustees and treasurers can comment."
+    :increase if not is_trustee => "Only a trustee can propose an increase."
     :pay if not is_treasurer => "Only a treasurer can mark a bill as paid."
     :close if not is_treasurer => "Only a treasurer can close a purchase."
     :refund if not is_treasurer => "Only a treasurer can record a refund."
@@ -122,21 +136,21 @@ pub fn step_refusal(db: State, user: User, saved: Purchase, step: Step) -> Str? 
 }
 
 table is_in_time(step: Step, stage: Stage) -> Bool {
-  :comment          | _                                     => true
+  :comment                       | _                        => true
   :vote or :name_beneficiary or :amend or :withdraw | :open => true
-  :pay or :withdraw | :approved                             => true
-  :refund           | :part_paid or :paid                   => true
-  :pay or :close    | :part_paid                            => true
-  _                 | _                                     => false
+  :increase or :pay or :withdraw | :approved                => true
+  :refund                        | :part_paid or :paid      => true
+  :increase or :pay or :close    | :part_paid               => true
+  _                              | _                        => false
 }
 
 table wrong_stage(stage: Stage) -> Str {
-  :open      => "This hasn't been approved yet."
-  :approved  => "This has already been approved."
-  :part_paid => "This has already been part paid."
-  :paid      => "This has already been paid."
-  :declined  => "This has been declined."
-  :withdrawn => "This has been withdrawn."
+  :open                 => "This hasn't been approved yet."
+  :approved or :granted => "This has already been approved."
+  :part_paid            => "This has already been part paid."
+  :paid                 => "This has already been paid."
+  :declined             => "This has been declined."
+  :withdrawn            => "This has been withdrawn."
 }
 
 pub fn purchase_to(db: State, user: User, id: Str, step: Step) -> Purchase {

@@ -7,6 +7,7 @@ import ./account { signed_in }
 import ./bills
 import ./gift_records { ShownGift }
 import ./givers
+import ./increases
 import ./main { play }
 import ./people { id_of, joined }
 import ./proposals { Withdrawal }
@@ -14,7 +15,8 @@ import ./purchases
 import ./purposes
 import ./refunds { ShownRefund }
 import ./scenes {
-  approved, close, closing, day, gift_of, give, motion, pay, propose, refund, repayment, vote,
+  approved, ask_more, close, closing, day, gift_of, give, motion, pay, propose, refund, repayment,
+  vote,
 }
 import ./statement
 import ./votes
@@ -86,6 +88,7 @@ fn try_bills(outsiders: [TestClient]) {
     for outsider in outsiders {
       _ = outsider.post_call(Server.bills.preview(purchase.id, 5, day("2027-03-01"), false))
       _ = outsider.post_call(Server.bills.close(closing(outsiders[0], purchase.id), "Done."))
+      _ = outsider.post_call(Server.increases.propose(purchase.id, 5, "More.", []))
       _ = outsider.post_call(Server.refunds.preview(purchase.id, 0, 5))
       seen = Seen.of(ShownRefund { id: purchase.id, bill: 0, entries: 1, shares: [] })
       _ = outsider.post_call(Server.refunds.record(seen, repayment(5, on: "2027-03-01")))
@@ -117,7 +120,7 @@ fn busy_officer(name: Str) -> TestClient {
   pay(officer, id, 60, more: true)
   refund(officer, id, 0, 10, on: "2027-03-01")
   close(officer, id)
-  _ = approved(officer, colleague, "Lead", 100, purpose)
+  _ = ask_more(officer, approved(officer, colleague, "Lead", 100, purpose), 10)
   vote(officer, propose(officer, "Gutters", 100, purpose))
   (slip, slip_id) =
     (gift_of("Slip", 5, ["Bells", purpose]), give(officer, "Slip", 5, ["Bells", purpose]))

@@ -13,6 +13,7 @@ import ./book {
 import ./balances
 import ./calendar
 import ./forecast { Line }
+import ./increases
 import ./minutes
 import ./money_rules { are_bills_sound, given, is_sound, may_pay_for, spent, spent_before }
 import ./portions { first_part }
@@ -44,10 +45,11 @@ export query preview(
   if amount > purchase.room_from(paid_on) { return none }
   used = try sources_on(db, book, id, purchase, Payment { amount, paid_on }, is_more_to_come)
   after = book.paying(used, book.unpaid_after(id, amount, is_more_to_come))
-  Outlook {
-    sources: sources.lines(db, used),
-    squeezed: forecast.squeezed(book, after, open_proposals(db)),
-  }
+
+  // A last bill withdraws its purchase's own increase.
+  own = db.increases_of(id)
+  proposals = open_proposals(db).filter(it => is_more_to_come or not own.has(it.purchase_id))
+  Outlook { sources: sources.lines(db, used), squeezed: forecast.squeezed(book, after, proposals) }
 }
 
 export mutation pay(
@@ -120,7 +122,9 @@ export mutation pay(
     )
   }
 
-  sources.use_what_is_freed(edit db, edit tx, before, "now that “{title}” is {state}")
+  why = "now that “{title}” is {state}"
+  if not is_more_to_come { increases.withdraw_any_open(edit db, edit tx, id, why) }
+  sources.use_what_is_freed(edit db, edit tx, before, why)
 }
 
 pub data Closing { id: Text, entries: Int }
@@ -144,7 +148,10 @@ export mutation close(
   (title, freed) = (purchase.proposal.title, sources.lines(db, purchase.sources))
   text = "closed “{title}” with {pounds(purchase.due())} unspent: {reason}"
   minutes.write(edit db, edit tx, text, sources.subjects(id, freed))
-  sources.use_what_is_freed(edit db, edit tx, before, "now that “{title}” is closed")
+
+  why = "now that “{title}” is closed"
+  increases.withdraw_any_open(edit db, edit tx, id, why)
+  sources.use_what_is_freed(edit db, edit tx, before, why)
 }
 
 fn check_payment(purchase: Purchase, payment: Payment, now: Moment) {

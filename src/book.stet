@@ -43,7 +43,8 @@ pub fn Commitment.shortfall(self) -> Pounds {
 
 // What each open proposal would commit the chapel to.
 pub fn open_proposals(db: State) -> List<Commitment> {
-  db.purchases_at(:open).map((id, purchase) => Commitment(id, purchase.proposal))
+  db.purchases_at(:open)
+    .map((id, it) => Commitment { ..Commitment(id, it.proposal), title: it.title() })
 }
 
 // Pots are in the order that they're used, and commitments in the order that they were approved.
@@ -214,6 +215,13 @@ pub fn Book.adding(self, wanted: Commitment) -> Book {
 
   proof nothing_short_covers(@pots, after.commitments)
   after
+}
+
+// The book as it would be if an increase to one of its commitments were approved.
+pub fn Book.raising(self, purchase_id: Str, more: Pounds) -> Book {
+  claim is_best_for(@pots, changed_by(@commitments, purchase_id, more), result)
+
+  Book { ..self, commitments: changed_by(@commitments, purchase_id, more) }.rearranged()
 }
 
 // How much more money this would need, after any rearranging.

@@ -47,7 +47,7 @@ pub spec fn do_bills_stand(db: State, purchase: Purchase) -> Bool {
 // Counted up to any day, its bills less their refunds are no more than had been approved.
 pub spec fn do_bills_add_up(purchase: Purchase) -> Bool {
   (every bill in purchase.bills { is_in_order(bill) })
-    and every day: time.Date? { purchase.pence_paid(day) <= purchase.proposal.cost.units }
+    and every day: time.Date? { purchase.pence_paid(day) <= purchase.pence_approved(day) }
 }
 
 // A refund follows its bill, and gives no gift more in all than that gift paid.

@@ -12,6 +12,7 @@ import ./state { State }
 
 pub data OpenVote {
   key id: Text,
+  title: Text,
   proposal: Proposal,
   tally: Tally,
   short_by: Pounds,
@@ -65,6 +66,7 @@ fn open_votes(db: State, book: Book, viewer_id: Str) -> List<OpenVote> {
 
   db.purchases_at(:open).map((id, purchase) => OpenVote {
     id,
+    title: purchase.title(),
     proposal: purchase.proposal,
     tally: purchase.tally(db.voters(purchase)),
     short_by: book.short_by(Commitment(id, purchase.proposal)),

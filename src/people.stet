@@ -110,8 +110,18 @@ export mutation withdraw(admin: Staff, edit db: State, edit tx: Tx, id: Text) {
   // Invited again, they'd have a new account, which wouldn't be named and so could vote.
   if db.purchases_at(:open).values().first_where(it => it.beneficiaries.has(id)) is some(purchase) {
     fail calls.invalid(
-      "They're named as benefiting from “{purchase.proposal.title}”. Remove them once that's decided."
+      "They're named as benefiting from “{purchase.title()}”. Remove them once that's decided."
     )
+  }
+
+  for purchase_id, purchase in db.purchases.all().to_map() {
+    if not purchase.stage.is_payable() { continue }
+    increases = db.increases_of(purchase_id).values()
+    if purchase.beneficiaries.has(id) or increases.any(it => it.beneficiaries.has(id)) {
+      fail calls.invalid(
+        "They're named as benefiting from “{purchase.title()}”, which could still be increased. Remove them once it's paid."
+      )
+    }
   }
 
   members.withdraw_invitation(edit tx, id, members.as_staff(admin), database)

@@ -8,6 +8,8 @@ import ../share/wording { listing, Remark }
 import ./access
 import ./book { Book, Commitment }
 import ./forecast { Forecast, forecast }
+import ./increases
+import ./minute { Subject }
 import ./minutes
 import ./money_rules { is_sound }
 import ./purchase { Decision, Purchase }
@@ -49,22 +51,31 @@ export mutation propose(
 
   access.permit(db, user, :propose)
   access.check_purpose(db, proposal.purpose)
-  if not beneficiaries.all(id => db.people.has(id)) {
-    fail calls.invalid("Someone you named is no longer on the list.", field: "beneficiaries")
-  }
-
-  named = db.people.all().keys().filter(id => beneficiaries.has(id))
-  id = tx.new_id()
-  db.purchases.insert(id, Purchase {
+  add(edit db, edit tx, Purchase {
     proposal,
     proposer_id: tx.user_id,
     proposed_at: tx.now,
-    beneficiaries: named,
+    beneficiaries: people_named(db, beneficiaries),
   })
+}
 
-  names = listing(named.map(it => db.name_of(it)).sorted(), "and")
-  interest = if named.is_empty() { "" } else { " It would benefit {names}." }
-  minutes.write(edit db, edit tx, "proposed {describe(proposal)}.{interest}", [:purchase(id)])
+// Each is there once.
+pub fn people_named(db: State, ids: [Text]) -> List<Text> {
+  if not ids.all(id => db.people.has(id)) {
+    fail calls.invalid("Someone you named is no longer on the list.", field: "beneficiaries")
+  }
+
+  db.people.all().keys().filter(id => ids.has(id))
+}
+
+// Saves a new proposal, and returns its id.
+pub fn add(edit db: State, edit tx: Tx, purchase: Purchase) -> Text {
+  id = tx.new_id()
+  db.purchases.insert(id, purchase)
+
+  names = listing(purchase.beneficiaries.map(it => db.name_of(it)).sorted(), "and")
+  interest = if purchase.beneficiaries.is_empty() { "" } else { " It would benefit {names}." }
+  minutes.write(edit db, edit tx, "proposed {describe(purchase)}.{interest}", purchase.subjects(id))
   id
 }
 
@@ -80,11 +91,13 @@ export mutation amend(
   proposal = change.over(purchase.proposal)
   if proposal == purchase.proposal { return proposal }
   access.check_purpose(db, proposal.purpose)
-  db.purchases.put(id, Purchase { ..purchase, proposal, votes: Map() })
+  if purchase.increase_of is not none { increases.check_amendment(purchase.proposal, proposal) }
+  amended = Purchase { ..purchase, proposal, votes: Map() }
+  db.purchases.put(id, amended)
 
-  (was, now) = (describe(purchase.proposal), describe(proposal))
+  (was, now) = (describe(purchase), describe(amended))
   what = if was == now { "the reasons for {was}" } else { "{was}, to {now}" }
-  minutes.write(edit db, edit tx, "amended {what}. The vote starts again.", [:purchase(id)])
+  minutes.write(edit db, edit tx, "amended {what}. The vote starts again.", purchase.subjects(id))
   proposal
 }
 
@@ -112,9 +125,13 @@ export mutation withdraw(
 
   db.purchases.put(id, Purchase { ..purchase, stage: :withdrawn, decision, sources: [] })
 
-  (title, freed) = (purchase.proposal.title, sources.lines(db, purchase.sources))
-  minutes.write(edit db, edit tx, "withdrew “{title}”: {reason}", sources.subjects(id, freed))
-  sources.use_what_is_freed(edit db, edit tx, before, "now that “{title}” is withdrawn")
+  (title, freed) = (purchase.title(), sources.lines(db, purchase.sources))
+  about = purchase.subjects(id) + freed.map(it => Subject.gift(it.id))
+  minutes.write(edit db, edit tx, "withdrew “{title}”: {reason}", about)
+
+  why = "now that “{title}” is withdrawn"
+  increases.withdraw_any_open(edit db, edit tx, id, why)
+  sources.use_what_is_freed(edit db, edit tx, before, why)
 }
 
 export mutation comment(user: User, edit db: State, edit tx: Tx, id: Text, remark: Remark) {
@@ -122,6 +139,6 @@ export mutation comment(user: User, edit db: State, edit tx: Tx, id: Text, remar
   minutes.write(edit db, edit tx, remark, [:purchase(id)], kind: :comment)
 }
 
-fn describe(proposal: Proposal) -> Text {
-  "“{proposal.title}”, {pounds(proposal.cost)} for {proposal.purpose}"
+fn describe(purchase: Purchase) -> Text {
+  "“{purchase.title()}”, {pounds(purchase.proposal.cost)} for {purchase.proposal.purpose}"
 }

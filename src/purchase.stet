@@ -4,6 +4,7 @@ import server/store
 import ../share/money { Amount, Pounds }
 import ../share/proposal { Choice, Payment, Proposal, Repayment, Stage }
 import ../share/tally { Tally }
+import ./minute { Subject }
 import ./timeline { is_before, Movement, pence_before, takes_in }
 
 pub data Source { gift_id: Text, amount: Amount }
@@ -99,6 +100,10 @@ pub spec fn Bill.draws_on(self, gift_id: Str) -> Bool {
   pence_from(@sources, gift_id) > 0 or any it in @refunds { pence_from(it.shares, gift_id) > 0 }
 }
 
+// An increase that the trustees have approved. `id` is that of its own proposal.
+pub data Increase { id: Text, amount: Amount, approved_on: time.Date }
+
+// A proposal to increase a purchase is saved as one of these too, and is decided in the same way.
 // In a list of sources, the gift with the fewest purposes is first.
 pub data Purchase {
   proposal: Proposal,
@@ -110,6 +115,8 @@ pub data Purchase {
   decision: Decision? = none,
   bills: List<Bill> = [],      // in the order that they were recorded
   sources: List<Source> = [],  // what's set aside for what's left to pay
+  increases: List<Increase> = [],
+  increase_of: Text? = none,  // the id of the purchase that it would add to
 } where beneficiaries.all(id => not votes.has(id))
 
 pub Purchase is store.Row {
@@ -149,6 +156,27 @@ pub data PurchaseV1 {
 
 pub PurchaseV1 is store.Row
 
+pub fn Purchase.title(self) -> Text {
+  if @increase_of is none { @proposal.title } else { "Increase to {@proposal.title}" }
+}
+
+// A minute about an increase is in its purchase's history too.
+pub fn Purchase.subjects(self, id: Str) -> List<Subject> {
+  if @increase_of is some(parent) { [:purchase(id), :purchase(parent)] } else { [:purchase(id)] }
+}
+
+// What was asked for, with any increases that have been approved.
+pub fn Purchase.cost(self) -> Pounds {
+  claim result.units == @pence_approved(none)
+
+  @proposal.cost + @increases.sum(it => it.amount)
+}
+
+pub spec fn Purchase.pence_approved(self, before: time.Date?) -> Int {
+  @proposal.cost.units
+    + @increases.sum(it => if is_before(it.approved_on, before) { it.amount.units } else { 0 })
+}
+
 pub fn Purchase.paid(self) -> Pounds {
   claim result.units == @bills.sum(it => it.payment.amount.units)
 
@@ -171,23 +199,24 @@ pub spec fn Purchase.pence_paid(self, before: time.Date?) -> Int {
 // What's left to pay, which its sources have to add up to.
 pub fn Purchase.due(self) -> Pounds {
   claim result.units
-    == if @stage is :approved | :part_paid { @proposal.cost.units - @pence_paid(none) } else { 0 }
+    == if @stage is :approved | :part_paid { @pence_approved(none) - @pence_paid(none) } else { 0 }
 
-  if @stage.is_payable() { @proposal.cost - @spent() } else { 0 }
+  if @stage.is_payable() { @cost() - @spent() } else { 0 }
 }
 
 // The least that has been left of what's approved, on this day or since. A bill of that date can
 // be for no more. With no day, it's the least on any.
 pub fn Purchase.room_from(self, from: time.Date?) -> Pounds {
   claim every day: time.Date? {
-    if takes_in(day, from) { @pence_paid(day) + result.units <= @proposal.cost.units }
+    if takes_in(day, from) { @pence_paid(day) + result.units <= @pence_approved(day) }
   }
 
   claim any day: time.Date? {
-    takes_in(day, from) and @pence_paid(day) + result.units == @proposal.cost.units
+    takes_in(day, from) and @pence_paid(day) + result.units == @pence_approved(day)
   }
 
-  @proposal.cost - timeline.peak(@bills.flat_map(it => it.movements()), from)
+  increases = @increases.map(it => Movement { on: it.approved_on, amount: -it.amount })
+  @proposal.cost - timeline.peak(@bills.flat_map(it => it.movements()) + increases, from)
 }
 
 // Bills and refunds are only ever added, so this tells whether someone has seen them all.
@@ -235,7 +264,11 @@ pub fn Purchase.tally(self, voters: [Text]) -> Tally {
   }
 }
 
-pub data PurchaseIndexes { stage: store.Index<Text>, gift: store.Index<Text> }
+pub data PurchaseIndexes {
+  stage: store.Index<Text>,
+  gift: store.Index<Text>,
+  increased: store.Index<Text>,
+}
 
 pub PurchaseIndexes is store.Indexes<Text, Purchase> {
   fn add_keys(edit self, _id: Text, purchase: Purchase) {
@@ -247,6 +280,11 @@ pub PurchaseIndexes is store.Indexes<Text, Purchase> {
       @gift.has(key) == ((old @gift).has(key) or purchase.draws_on(key))
     }
 
+    claim every key: Text {
+      @increased.has(key) == ((old @increased).has(key) or purchase.increase_of == key)
+    }
+
+    if purchase.increase_of is some(parent) { @increased.add(parent) }
     @stage.add(purchase.stage.name)
     for gift_id in purchase.gift_ids() { @gift.add(gift_id) }
   }

@@ -1,7 +1,8 @@
 // How a saved purchase may change. `State.rules` holds every change to these. In each, `db` is as
 // it was before the change, and `by` is who is making it.
 import server/saved_state { Tx }
-import ./purchase { Bill, Decision, Purchase }
+import ./calendar
+import ./purchase { Bill, Decision, Increase, Purchase }
 import ./state { State }
 
 pub inline fn hold(before: State, after: State, edit tx: Tx) {
@@ -57,6 +58,40 @@ pub inline fn hold(before: State, after: State, edit tx: Tx) {
   )
   proved require kept_decisions
 
+  kept_increases = tx.keeps_rule(
+    "an increase is the only one open, and has its purchase's purpose and all who were named",
+    after.purchases.all_changes(
+      before.purchases,
+      (id, old_row, new_row) => match (old_row, new_row) {
+        (none, some(added)) => is_fair_increase(after, id, added)
+        (some(was), some(now)) => keeps_increase(was, now)
+        _ => true
+      },
+    ),
+  )
+  proved require kept_increases
+
+  kept_approvals = tx.keeps_rule(
+    "just what's voted for is added to a purchase, from the day that it's approved",
+    after.purchases.all_changes(before.purchases, (id, old_row, new_row) => {
+      (old_row, new_row) is not (some(was), some(now))
+        or (is_added_if_granted(before, after, at, id, was, now)
+          and is_granted_if_added(before, after, id, was, now))
+    }),
+  )
+  proved require kept_approvals
+
+  kept_open = tx.keeps_rule(
+    "no increase stays open once its purchase is paid or withdrawn",
+    after.purchases.all_changes(before.purchases, (id, old_row, new_row) => {
+      (old_row, new_row) is not (some(was), some(now))
+        or not was.stage.is_payable()
+        or now.stage.is_payable()
+        or after.increases_of(id).all((_, it) => it.stage is not :open)
+    }),
+  )
+  proved require kept_open
+
   // An earlier release saved bills that break this, so it's only asked of a bill as it's paid and
   // of a gift whose date is put later.
   kept_dates = tx.keeps_rule(
@@ -107,6 +142,7 @@ fn is_fair_proposal(db: State, by: Str, added: Purchase) -> Bool {
     and added.votes.size == 0
     and added.decision is none
     and added.bills.is_empty()
+    and added.increases.is_empty()
 }
 
 fn keeps_beneficiaries(db: State, by: Str, was: Purchase, now: Purchase) -> Bool {
@@ -135,7 +171,7 @@ fn stays_closed(was: Purchase, now: Purchase) -> Bool {
   match was.stage {
     :open | :approved | :part_paid => true
     :paid => now == Purchase { ..was, bills: now.bills } and now.bills.size == was.bills.size
-    :declined | :withdrawn => now == was
+    :declined | :withdrawn | :granted => now == was
   }
 }
 
@@ -162,11 +198,13 @@ fn is_fair_step(db: State, by: Str, was: Purchase, now: Purchase) -> Bool {
     return is_treasurer
       and was.stage.is_payable()
       and now.stage is :part_paid | :paid
-      and now.spent() <= was.proposal.cost
+      and now.spent() <= was.cost()
   }
 
   match (was.stage, now.stage) {
-    (:open, :approved) => db.may_vote(by, now) and db.verdict(now) is :carried
+    (:open, :approved | :granted) => db.may_vote(by, now)
+      and db.verdict(now) is :carried
+      and (now.stage is :granted) == (now.increase_of is not none)
     (:open, :declined) => db.may_vote(by, now) and db.verdict(now) is :lost
     (:open, :withdrawn) => is_treasurer or by == was.proposer_id
     (:approved, :withdrawn) | (:part_paid, :paid) => is_treasurer
@@ -183,4 +221,54 @@ fn keeps_decision(db: State, at: Moment, was: Purchase, now: Purchase) -> Bool {
       and now.votes == was.votes
       and now.beneficiaries == was.beneficiaries
   }
+}
+
+// ## Increases
+
+fn is_fair_increase(after: State, id: Str, added: Purchase) -> Bool {
+  parent_id = added.increase_of else return true
+  parent = after.purchases.get(parent_id) else return false
+  parent.stage.is_payable()
+    and added.proposal.purpose == parent.proposal.purpose
+    and names_all(added, parent)
+    and after.increases_of(parent_id).all((other_id, other) => {
+      other_id == id or (other.stage is not :open and names_all(added, other))
+    })
+}
+
+fn names_all(increase: Purchase, earlier: Purchase) -> Bool {
+  earlier.beneficiaries.all(id => increase.beneficiaries.has(id))
+}
+
+fn keeps_increase(was: Purchase, now: Purchase) -> Bool {
+  now.increase_of == was.increase_of
+    and (was.increase_of is none or now.proposal.purpose == was.proposal.purpose)
+}
+
+// `was` and `now` are the increase.
+fn is_added_if_granted(
+  before: State,
+  after: State,
+  at: Moment,
+  id: Str,
+  was: Purchase,
+  now: Purchase,
+) -> Bool {
+  if now.stage is not :granted or was.stage is :granted { return true }
+  parent_id = now.increase_of else return false
+  earlier = before.purchases.get(parent_id) else return false
+  added = Increase { id, amount: now.proposal.cost, approved_on: calendar.date_at(at) }
+  earlier.stage.is_payable()
+    and after.purchases.get(parent_id) is some(later)
+    and later.increases == earlier.increases + [added]
+}
+
+// `was` and `now` are the purchase.
+fn is_granted_if_added(before: State, after: State, id: Str, was: Purchase, now: Purchase) -> Bool {
+  if now.increases == was.increases { return true }
+  added = now.increases.last() else return false
+  before.purchases.get(added.id)?.stage == :open
+    and after.purchases.get(added.id) is some(increase)
+    and increase.stage is :granted
+    and increase.increase_of == id
 }

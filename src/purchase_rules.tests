@@ -299,3 +299,80 @@ test "a gift can't be made less than it had paid out before a refund" {
   db = book_with(refunded(paid(60), from("roof", 60)))
   expect (broken_rule(db, "tess", it => it.gifts.put("roof", less)) is none) == is_enough
 }
+
+// ## Increases
+
+fn increase(supporters: [Text] = []) -> Purchase {
+  Purchase {
+    ..proposed(supporters),
+    proposal: Proposal { ..slates, cost: 10 },
+    increase_of: "slates",
+  }
+}
+
+// The rule that stops a change to the slates and to their increases, or "" if none does.
+fn objection_to_rows(by: Str, was: [(Text, Purchase)], now: [(Text, Purchase)]) -> Text {
+  var db = book_with(none)
+  for (id, row) in was { db.purchases.put(id, row) }
+  broken_rule(db, by, it => {
+    for (id, row) in now { it.purchases.put(id, row) }
+  }) else ""
+}
+
+test "an increase is the only one open, and has its purchase's purpose and all who were named" {
+  named = Purchase { ..increase(), beneficiaries: ["cy"] }
+  declined = Purchase { ..named, stage: :declined }
+  earlier: List<(Text, Purchase)> = each(
+    [("slates", Purchase { ..approved(), beneficiaries: ["cy"] })],
+    [("slates", begun()), ("first", declined)],
+  )
+  expect objection_to_rows("ann", earlier, [("more", named)]) == ""
+  music = Purchase { ..named, proposal: Proposal { ..slates, purpose: "Music" } }
+  wrong: List<(List<(Text, Purchase)>, Purchase)> = [
+    (earlier, increase()),
+    (earlier, music),
+    (earlier + [("more", named)], music),
+    (earlier + [("more", named)], Purchase { ..named, increase_of: none }),
+    (earlier + [("other", named)], named),
+    ([("slates", paid(60))], named),
+    ([("slates", proposed())], named),
+  ]
+  for (was, now) in wrong {
+    expect objection_to_rows("ann", was, [("more", now)]).contains("the only one open")
+  }
+}
+
+fn raised(amount: Amount, on: Str = "1970-01-01") -> (Text, Purchase) {
+  increases = [Increase { id: "more", amount, approved_on: day(on) }]
+  ("slates", Purchase { ..approved(), increases, sources: from("roof", 60) + from("roof", amount) })
+}
+
+test "just what's voted for is added to a purchase, from the day that it's approved" {
+  was: List<(Text, Purchase)> = [("slates", approved()), ("more", increase(["ann"]))]
+  carried = Purchase { ..increase(["ann", "bo"]), stage: :granted, decision: decided }
+  granted: (Text, Purchase) = ("more", carried)
+  expect objection_to_rows("bo", was, [granted, raised(10)]) == ""
+  now: List<(Text, Purchase)> =
+    each([granted], [raised(10)], [granted, raised(11)], [granted, raised(10, on: "1969-12-31")])
+  expect objection_to_rows("bo", was, now).contains("just what's voted for")
+
+  alone = Purchase { ..carried, stage: :approved, sources: from("roof", 10) }
+  expect objection_to_rows("bo", was, [("more", alone)]).contains("only the votes")
+  outvoted = Purchase { ..carried, votes: increase(["ann"]).votes }
+  expect objection_to_rows("ann", was, [("more", outvoted), raised(10)]).contains("only the votes")
+}
+
+test "no bill relies on a later increase" {
+  (date, is_in_time) = each(("2027-03-01", true), ("2027-03-02", false))
+  was = raised(10, on: date).1
+  expect (objection("tess", was, Purchase { ..paid(70), increases: was.increases }) == "")
+    == is_in_time
+}
+
+test "no increase stays open once its purchase is paid or withdrawn" {
+  was: List<(Text, Purchase)> = [("slates", approved()), ("more", increase())]
+  ended = each(paid(60), Purchase { ..approved(), stage: :withdrawn, sources: [] })
+  withdrawn = Purchase { ..increase(), stage: :withdrawn, decision: decided }
+  expect objection_to_rows("tess", was, [("slates", ended), ("more", withdrawn)]) == ""
+  expect objection_to_rows("tess", was, [("slates", ended)]).contains("stays open")
+}

@@ -46,11 +46,11 @@ fn summary(book: Book, id: Str, purchase: Purchase) -> PurchaseRow {
   proposal = purchase.proposal
   PurchaseRow {
     id,
-    title: proposal.title,
+    title: purchase.title(),
     purpose: proposal.purpose,
     proposed_on: calendar.date_at(purchase.proposed_at),
     stage: purchase.stage,
-    amount: if purchase.stage is :paid { purchase.spent() } else { proposal.cost },
+    amount: if purchase.stage is :paid { purchase.spent() } else { purchase.cost() },
     short_by: if purchase.stage is :open { book.short_by(Commitment(id, proposal)) } else { 0 },
   }
 }
@@ -128,7 +128,7 @@ fn bill_line(db: State, bill: Bill) -> BillLine {
 fn totals(purchase: Purchase) -> Totals? {
   if purchase.stage is not :approved | :part_paid | :paid { return none }
   Totals {
-    approved: purchase.proposal.cost,
+    approved: purchase.cost(),
     paid: purchase.paid(),
     refunded: purchase.refunded(),
     left: purchase.due(),

@@ -7,6 +7,7 @@ import ./bills
 import ./gift_records
 import ./gifts
 import ./givers
+import ./increases
 import ./minutes
 import ./overview
 import ./people
@@ -33,6 +34,7 @@ pub fn add(edit router: backend.Router) {
   gift_records.add_routes(edit router)
   gifts.add_routes(edit router)
   givers.add_routes(edit router)
+  increases.add_routes(edit router)
   minutes.add_routes(edit router)
   overview.add_routes(edit router)
   people.add_routes(edit router)

@@ -9,6 +9,7 @@ import ../share/scope { Purpose, Purposes, Scope }
 import ../share/wording { Title }
 import ./bills { Closing, ShownBill }
 import ./gift_records
+import ./increases
 import ./people { joined }
 import ./proposals
 import ./purchases
@@ -130,4 +131,8 @@ pub fn repayment(amount: Amount, on: Str) -> Repayment {
 
 pub fn refund(tess: TestClient, id: Text, number: Size, amount: Amount, on: Str) {
   tess.send(Server.refunds.record(refunding(tess, id, number, amount), repayment(amount, on)))
+}
+
+pub fn ask_more(trustee: TestClient, id: Text, amount: Amount, named: List<Text> = []) -> Text {
+  trustee.send(Server.increases.propose(id, amount, "It's worse than we thought.", named))
 }

@@ -113,6 +113,22 @@ pub fn State.purchases_at(self, stage: Stage) -> Map<Text, Purchase> {
   @purchases.all_with_key(it => it.stage, stage.name).to_map()
 }
 
+// Every increase that has been proposed to a purchase, by id, in the order that they were.
+pub fn State.increases_of(self, purchase_id: Str) -> Map<Text, Purchase> {
+  claim every id: Text {
+    identical(
+      result.get(id),
+      if @purchases.row(id) is some(it) and it.increase_of == purchase_id {
+        @purchases.row(id)
+      } else {
+        none
+      },
+    )
+  }
+
+  @purchases.all_with_key(it => it.increased, purchase_id).to_map()
+}
+
 pub fn State.may_vote(self, person_id: Str, purchase: Purchase) -> Bool {
   claim result
     == (@holds(person_id, :trustee) and every id in purchase.beneficiaries { id != person_id })

@@ -5,8 +5,9 @@ import ../share/money { pounds }
 import ../share/proposal { Choice, Proposal }
 import ./access
 import ./book { approving_keeps_the_book, Book, Commitment, nothing_short_covers }
+import ./calendar
 import ./minutes
-import ./purchase { Decision, Purchase }
+import ./purchase { Decision, Increase, Purchase }
 import ./sources
 import ./state { State }
 
@@ -19,9 +20,12 @@ export mutation cast(user: User, edit db: State, edit tx: Tx, seen: Seen<Motion>
   seen.check_unchanged(Motion { id, proposal: purchase.proposal })
   if purchase.votes.get(user.id) != choice {
     purchase.votes[user.id] = choice
-    minutes.write(edit db, edit tx, "voted {choice.preposition} “{purchase.proposal.title}”.", [
-      :purchase(id),
-    ])
+    minutes.write(
+      edit db,
+      edit tx,
+      "voted {choice.preposition} “{purchase.title()}”.",
+      purchase.subjects(id),
+    )
   }
 
   decide(edit db, edit tx, id, purchase)
@@ -43,9 +47,12 @@ export mutation confirm(user: User, edit db: State, edit tx: Tx, seen: Seen<Moti
     fail calls.invalid("It can't be approved while it's {pounds(short_by)} short.")
   }
 
-  minutes.write(edit db, edit tx, "confirmed the vote on “{purchase.proposal.title}”.", [
-    :purchase(id),
-  ])
+  minutes.write(
+    edit db,
+    edit tx,
+    "confirmed the vote on “{purchase.title()}”.",
+    purchase.subjects(id),
+  )
   decide(edit db, edit tx, id, purchase)
 }
 
@@ -54,8 +61,8 @@ export mutation declare_interest(user: User, edit db: State, edit tx: Tx, id: Te
 
   purchase = access.purchase_to(db, user, id, :vote)
   db.purchases.put(id, purchase.benefiting(user.id))
-  text = "declared an interest in “{purchase.proposal.title}”, and so has no vote on it."
-  minutes.write(edit db, edit tx, text, [:purchase(id)])
+  text = "declared an interest in “{purchase.title()}”, and so has no vote on it."
+  minutes.write(edit db, edit tx, text, purchase.subjects(id))
 }
 
 export mutation name_beneficiary(
@@ -73,8 +80,8 @@ export mutation name_beneficiary(
   }
 
   db.purchases.put(id, purchase.benefiting(person_id))
-  text = "named {db.name_of(person_id)} as benefiting from “{purchase.proposal.title}”."
-  minutes.write(edit db, edit tx, text, [:purchase(id)])
+  text = "named {db.name_of(person_id)} as benefiting from “{purchase.title()}”."
+  minutes.write(edit db, edit tx, text, purchase.subjects(id))
 }
 
 // Saves an open purchase, and closes its vote if that's now settled.
@@ -84,14 +91,18 @@ fn decide(edit db: State, edit tx: Tx, id: Str, purchase: Purchase) {
   decision = Decision { at: tx.now, voters: db.voters(purchase) }
   match db.verdict(purchase) {
     :undecided => db.purchases.put(id, purchase)
-    :carried => approve_if_affordable(edit db, edit tx, id, purchase, decision)
+    :carried => if purchase.increase_of is some(parent_id) {
+      grant_if_affordable(edit db, edit tx, id, purchase, parent_id, decision)
+    } else {
+      approve_if_affordable(edit db, edit tx, id, purchase, decision)
+    }
     :lost => {
       db.purchases.put(id, Purchase { ..purchase, stage: :declined, decision })
       minutes.write(
         edit db,
         edit tx,
         "{result(purchase, "declined", decision)}.",
-        [:purchase(id)],
+        purchase.subjects(id),
         kind: :outcome,
       )
     }
@@ -119,10 +130,36 @@ fn approve_if_affordable(
   db.purchases.put(id, approved)
   proof nothing_short_covers(after.pots, after.commitments)
   proof approving_keeps_the_book(start, db, id, before, after)
-  sources.save(edit db, edit tx, before, after, "to make room for “{purchase.proposal.title}”")
+  sources.save(edit db, edit tx, before, after, "to make room for “{purchase.title()}”")
+}
+
+// An increase holds no money itself. It adds to what's left to pay of its purchase.
+fn grant_if_affordable(
+  edit db: State,
+  edit tx: Tx,
+  id: Str,
+  increase: Purchase,
+  parent_id: Str,
+  decision: Decision,
+) {
+  proved require db.purchases.row(id)?.stage == :open
+
+  parent = db.purchases.get(parent_id) else panic("a purchase is never removed")
+  if not parent.stage.is_payable() { panic("an open increase is withdrawn with its purchase") }
+  before = Book.of(db)
+  after = before.raising(parent_id, increase.proposal.cost)
+  if after.shortfall() > 0 { return db.purchases.put(id, increase) }
+
+  added = Increase { id, amount: increase.proposal.cost, approved_on: calendar.date_at(tx.now) }
+  raised = Purchase { ..parent, increases: parent.increases + [added] }
+  text = "{result(increase, "approved", decision)}. That makes {pounds(raised.cost())} in all."
+  minutes.write(edit db, edit tx, text, increase.subjects(id), kind: :outcome)
+  db.purchases.put(id, Purchase { ..increase, stage: :granted, decision })
+  db.purchases.put(parent_id, raised)
+  sources.save(edit db, edit tx, before, after, "to make room for “{increase.title()}”")
 }
 
 fn result(purchase: Purchase, outcome: Str, decision: Decision) -> Text {
   tally = purchase.tally(decision.voters)
-  "“{purchase.proposal.title}” was {outcome}, with {tally.in_favour} in favour and {tally.against} against"
+  "“{purchase.title()}” was {outcome}, with {tally.in_favour} in favour and {tally.against} against"
 }

@@ -92,7 +92,7 @@ view Task(to: Href, is_yours: Bool, text: Str) {
 view VoteRow(vote: OpenVote) {
   <li>
     <div>
-      <a href="/purchases/{vote.id}">{vote.proposal.title}</a>
+      <a href="/purchases/{vote.id}">{vote.title}</a>
       <small>
         "{vote.proposal.purpose} · {vote.tally.in_favour} in favour, of {vote.tally.needed()} needed"
       </small>

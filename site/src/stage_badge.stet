@@ -3,7 +3,7 @@ import ../../share/proposal { Stage }
 table tone(stage: Stage) -> Literal {
   :open                   => "primary"
   :approved or :part_paid => "warning"
-  :paid                   => "success"
+  :paid or :granted       => "success"
   :declined or :withdrawn => ""
 }
 

@@ -127,7 +127,9 @@ view RefundTable(refunds: List<RefundedBill>) {
 
 fn download(report: Statement) {
   var sheet = csv.Writer.for_people(',')
-  sheet.write_row(["Gift", "Given for", "Brought forward", "Received", "Spent", "Refunded", "Carried forward"])
+  sheet.write_row([
+    "Gift", "Given for", "Brought forward", "Received", "Spent", "Refunded", "Carried forward",
+  ])
   for gift in report.gifts {
     figures = [gift.brought_forward, gift.received, gift.spent, gift.refunded, gift.carried_forward]
     sheet.write_row([gift.title, gift.purposes] + figures.map(it => "{it}"))
@@ -152,7 +154,14 @@ fn download(report: Statement) {
   }
 
   for it in report.refunds {
-    sheet.write_row([it.title, "{it.refunded_on}", "{it.bill_paid_on}", it.reason, it.shares, "{it.amount}"])
+    sheet.write_row([
+      it.title,
+      "{it.refunded_on}",
+      "{it.bill_paid_on}",
+      it.reason,
+      it.shares,
+      "{it.amount}",
+    ])
   }
 
   // Excel needs the mark at the start to read a pound sign.

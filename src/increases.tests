@@ -1,0 +1,143 @@
+import calls { Edit, Seen }
+import server/scenarios { wait }
+import ../share/proposal { Stage }
+import ./account { signed_in }
+import ./bills
+import ./main { play }
+import ./people { id_of, joined }
+import ./proposals { Withdrawal }
+import ./purchases
+import ./sample { Roof, roof_approved, roof_begun }
+import ./scenes { ask_more, close, day, give, motion, pay, sources_of, stage_of, vote }
+import ./votes
+
+with scenarios
+
+fn withdraw(roof: Roof, id: Text, stage: Stage) {
+  roof.tess.send(Server.proposals.withdraw(Seen.of(Withdrawal { id, stage }), "No."))
+}
+
+test "an approved increase adds to what's left to pay, from that day" {
+  play(() => {
+    roof = roof_begun()
+    wait(24h * 8)
+    expect ask_more(roof.tess, roof.id, 600) fails e and e.kind is :forbidden
+    more = ask_more(roof.ann, roof.id, 600)
+    expect vote(roof.cy, more) fails e and e.message.contains("named as benefiting")
+    expect ask_more(roof.bo, roof.id, 5) fails e and e.message.contains("already has an increase")
+    expect pay(roof.tess, roof.id, 4100, on: "2027-03-10") fails e and e.field == "amount"
+
+    for trustee in [roof.ann, roof.bo] { vote(trustee, more) }
+    expect roof.figures() == "Part paid: 5600.00 1500.00 0.00 4100.00"
+    expect motion(roof.ann, roof.id).value.proposal.cost == 5000
+    expect roof.ann.send(Server.purchases.list())
+        .map(it => "{it.title}, {it.stage.label}, {it.amount}")
+      == ["Increase to Re-roof, Increase approved, 600.00", "Re-roof, Part paid, 5600.00"]
+    expect ask_more(roof.ann, more, 5) fails e and e.kind is :forbidden
+    expect pay(roof.tess, more, 5, on: "2027-03-10") fails e and e.kind is :forbidden
+    expect withdraw(roof, more, :granted) fails e and e.kind is :forbidden
+
+    expect pay(roof.tess, roof.id, 4100, on: "2027-03-09") fails e
+      and e.message.contains("£3,500.00 at most")
+    pay(roof.tess, roof.id, 4100, on: "2027-03-10")
+    expect sources_of(roof.ann, roof.id) == "£2,500.00 from Roof appeal and £1,600.00 from Legacy"
+  })
+}
+
+test "an increase that's short stays open, and closing its purchase withdraws it" {
+  play(() => {
+    roof = roof_begun()
+    more = ask_more(roof.ann, roof.id, 2000.01)
+    for trustee in [roof.ann, roof.bo] { vote(trustee, more) }
+    expect stage_of(roof.ann, more) is :open
+    expect roof.ann.send(Server.purchases.list())[0].short_by == 0.01
+
+    close(roof.tess, roof.id)
+    expect roof.figures() == "Paid: 5000.00 1500.00 0.00 0.00"
+    expect stage_of(roof.ann, more) is :withdrawn
+    expect roof.ann.send(Server.purchases.one(roof.id)).history.last()?.text
+      == "“Increase to Re-roof” was withdrawn, now that “Re-roof” is closed."
+    expect ask_more(roof.ann, roof.id, 5) fails e and e.message == "This has already been paid."
+    expect roof.free() == ["Roof appeal 2500.00", "Legacy 3000.00"]
+  })
+}
+
+test "an increase that has the votes is confirmed once the money is there" {
+  play(() => {
+    roof = roof_approved()
+    more = ask_more(roof.cy, roof.id, 2000.01)
+    for trustee in [roof.ann, roof.bo] { vote(trustee, more) }
+    _ = give(roof.tess, "A penny", 0.01, [])
+    roof.bo.send(Server.votes.confirm(motion(roof.bo, more)))
+    expect roof.figures() == "Approved: 7000.01 0.00 0.00 7000.01"
+  })
+}
+
+test "a last bill or a withdrawal takes an open increase with it, and a deposit doesn't" {
+  play(() => {
+    roof = roof_approved()
+    more = ask_more(roof.ann, roof.id, 2000)
+    expect roof.tess.send(Server.bills.preview(roof.id, 5000, day("2027-03-02"), false))?.squeezed
+      == []
+    ending = each(Stage.paid, Stage.part_paid, Stage.withdrawn)
+    if ending is :withdrawn {
+      withdraw(roof, roof.id, :approved)
+    } else {
+      pay(roof.tess, roof.id, 10, on: "2027-03-02", more: ending is :part_paid)
+    }
+
+    expect stage_of(roof.ann, more)
+      == if ending is :part_paid { Stage.open } else { Stage.withdrawn }
+  })
+}
+
+test "whoever was named on an earlier increase is named on the next, however that one ended" {
+  play(() => {
+    (roof, di, _) = (roof_begun(), joined("Di", [:trustee]), joined("Ed", [:trustee]))
+    first = ask_more(roof.ann, roof.id, 100, [id_of("Ed"), id_of("Cy")])
+    di.send(Server.votes.declare_interest(first))
+    match each(Stage.granted, Stage.declined, Stage.withdrawn) {
+      :granted => for trustee in [roof.ann, roof.bo] { vote(trustee, first) }
+      :declined => vote(roof.ann, first, :against)
+      else => withdraw(roof, first, :open)
+    }
+
+    seats = roof.ann.send(Server.purchases.one(ask_more(roof.bo, roof.id, 100))).ballot.seats
+    expect seats.filter(it => it.position is :benefits).map(it => it.name) == ["Cy", "Di", "Ed"]
+  })
+}
+
+test "nobody sheds being named, by being invited afresh, while there could be an increase" {
+  play(() => {
+    (roof, admin) = (roof_begun(), signed_in("admin"))
+    admin.send(Server.people.invite("Di", "di@example.com"))
+    withdraw(roof, ask_more(roof.ann, roof.id, 100, [id_of("Di")]), :open)
+    expect admin.send(Server.people.withdraw(id_of("Di"))) fails e
+      and e.message.contains("could still be increased")
+    close(roof.tess, roof.id)
+    admin.send(Server.people.withdraw(id_of("Di")))
+  })
+}
+
+test "amending an increase clears its votes, and can't change its purpose or its name" {
+  play(() => {
+    roof = roof_begun()
+    more = ask_more(roof.ann, roof.id, 600)
+    vote(roof.bo, more)
+    was = motion(roof.ann, more).value.proposal
+    for wrong in [
+      Proposal { ..was, purpose: "Music" },
+      Proposal { ..was, title: "Organ" },
+      Proposal { ..was, reason: " " },
+    ] {
+      expect roof.ann.send(Server.proposals.amend(more, Edit.of(was, wrong))) fails e
+        and e.kind is :invalid
+    }
+
+    _ = roof.ann.send(Server.proposals.amend(more, Edit.of(was, Proposal { ..was, cost: 700 })))
+    vote(roof.ann, more)
+    expect stage_of(roof.ann, more) is :open
+    vote(roof.bo, more)
+    expect roof.figures() == "Part paid: 5700.00 1500.00 0.00 4200.00"
+  })
+}
