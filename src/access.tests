@@ -120,7 +120,8 @@ fn busy_officer(name: Str) -> TestClient {
   pay(officer, id, 60, more: true)
   refund(officer, id, 0, 10, on: "2027-03-01")
   close(officer, id)
-  _ = ask_more(officer, approved(officer, colleague, "Lead", 100, purpose), 10)
+  lead = approved(officer, colleague, "Lead", 100, purpose)
+  _ = (officer.send(Server.increases.preview(lead, 10)), ask_more(officer, lead, 10))
   vote(officer, propose(officer, "Gutters", 100, purpose))
   (slip, slip_id) =
     (gift_of("Slip", 5, ["Bells", purpose]), give(officer, "Slip", 5, ["Bells", purpose]))
@@ -146,7 +147,7 @@ const open_to_visitors = "/_calls/account/sign_in /_calls/reset/* /_calls/sessio
 const open_to_members = """
   {open_to_visitors} /_calls/account/* /_calls/minutes/newest /_calls/purposes/names /_calls/purposes/summaries
   /_calls/gifts/list /_calls/gifts/one /_calls/purchases/list /_calls/purchases/one
-  /_calls/proposals/trustees /_calls/proposals/preview /_calls/overview/get
+  /_calls/proposals/trustees /_calls/proposals/preview /_calls/overview/get /_calls/increases/preview
   /_calls/statement/for_year
   """
 

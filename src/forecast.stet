@@ -3,6 +3,7 @@ import ../share/money { Pounds }
 import ./book {
   Book, Commitment, covers, is_plan_for, is_within, overrun, overrun_is_short, pence_short,
 }
+import ./portions { first_part, without }
 import ./purchase { amount_from, Source }
 
 // An amount that belongs to a gift or a purchase, which `id` names.
@@ -22,28 +23,31 @@ pub data Cover { sources: List<Line>, moves: List<Move>, squeezed: List<Line> = 
 
 pub type Forecast = covered(Cover) | short(Shortage)
 
-pub fn forecast(book: Book, wanted: Commitment, proposals: [Commitment] = []) -> Forecast {
-  claim (result is :covered(_)) == book.can_afford(wanted)
-
-  // The gifts that are shown may pay for it, and add up to its cost.
-  claim if result is :covered(cover) {
-    total(cover.sources) == wanted.cost.units and every line in cover.sources {
-      any pot in book.pots { pot.gift_id == line.id and pot.scope.allows(wanted.purpose) }
-    }
-  }
-
-  // No rearrangement would be less short, and the figures that explain it add up.
-  claim if result is :short(why) {
-    every plan: List<Commitment> {
-      if is_plan_for(book.commitments + [wanted], plan) and is_within(book.pots, plan) {
-        0 < why.short_by.units <= pence_short(plan)
+// It's called covered just if it can be afforded.
+spec fn is_true_of(book: Book, wanted: Commitment, told: Forecast) -> Bool {
+  match told {
+    // The gifts that are shown may pay for it, and add up to its cost.
+    :covered(cover) => book.can_afford(wanted)
+      and total(cover.sources) == wanted.cost.units
+      and every line in cover.sources {
+        any pot in book.pots { pot.gift_id == line.id and pot.scope.allows(wanted.purpose) }
       }
-    }
-  }
 
-  claim if result is :short(why) and covers(book.pots, book.commitments) {
-    why.short_by.units == wanted.cost.units + total(why.rivals) - total(why.gifts)
+    // No rearrangement would be less short, and the figures that explain it add up.
+    :short(why) => not book.can_afford(wanted)
+      and (every plan: List<Commitment> {
+        if is_plan_for(book.commitments + [wanted], plan) and is_within(book.pots, plan) {
+          0 < why.short_by.units <= pence_short(plan)
+        }
+      })
+      and if covers(book.pots, book.commitments) {
+        why.short_by.units == wanted.cost.units + total(why.rivals) - total(why.gifts)
+      }
   }
+}
+
+pub fn forecast(book: Book, wanted: Commitment, proposals: [Commitment] = []) -> Forecast {
+  claim is_true_of(book, wanted, result)
 
   after = book.adding(wanted)
   proof if covers(book.pots, book.commitments) {
@@ -54,6 +58,32 @@ pub fn forecast(book: Book, wanted: Commitment, proposals: [Commitment] = []) ->
   sources = after.newest().sources.map(it => gift_line(book, it.gift_id, it.amount))
   others = proposals.filter(it => it.purchase_id != wanted.purchase_id)
   :covered(Cover { sources, moves: moves(book, after), squeezed: squeezed(book, after, others) })
+}
+
+// An increase is as affordable as a purchase of its own would be. But once it's approved it's
+// served along with its purchase, ahead of later ones, so its gifts and its moves may differ.
+pub fn of_increase(
+  book: Book,
+  purchase_id: Str,
+  wanted: Commitment,
+  proposals: [Commitment] = [],
+) -> Forecast {
+  claim is_true_of(book, wanted, result)
+
+  was = book.commitment(purchase_id) else panic("an open increase is withdrawn with its purchase")
+  if was.purpose != wanted.purpose { panic("an increase has its purchase's purpose") }
+  if book.short_by(wanted) > 0 { return forecast(book, wanted) }
+
+  after = book.raising(purchase_id, wanted.cost)
+  now = after.commitment(purchase_id) else panic("it's in both books")
+  added = first_part(without(now.sources, was.sources), wanted.cost)
+  own_move = move_of(book, after, was, without(now.sources, added))
+  others = proposals.filter(it => it.purchase_id != wanted.purchase_id)
+  :covered(Cover {
+    sources: added.map(it => gift_line(book, it.gift_id, it.amount)),
+    moves: if own_move is some(move) { [move] + moves(book, after) } else { moves(book, after) },
+    squeezed: squeezed(book, after, others),
+  })
 }
 
 // The proposals that can be afforded in one book but not in the next, each with its shortfall.
@@ -97,14 +127,21 @@ pub fn moves(before: Book, after: Book) -> List<Move> {
   for was in before.commitments {
     now = after.commitment(was.purchase_id) else continue
     if now.cost != was.cost { continue }
-    from = excess(before, was.sources, over: now.sources)
-    to = excess(after, now.sources, over: was.sources)
-    if not from.is_empty() {
-      found.push(Move { purchase_id: was.purchase_id, title: was.title, from, to })
-    }
+    if move_of(before, after, was, now.sources) is some(move) { found.push(move) }
   }
 
   found
+}
+
+fn move_of(before: Book, after: Book, was: Commitment, sources: [Source]) -> Move? {
+  from = excess(before, was.sources, over: sources)
+  if from.is_empty() { return none }
+  Move {
+    purchase_id: was.purchase_id,
+    title: was.title,
+    from,
+    to: excess(after, sources, over: was.sources),
+  }
 }
 
 fn excess(book: Book, sources: [Source], over: [Source]) -> List<Line> {

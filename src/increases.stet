@@ -6,10 +6,36 @@ import ../share/money { Amount }
 import ../share/proposal { Proposal }
 import ../share/wording { Remark }
 import ./access
+import ./book { Book, Commitment }
+import ./forecast { Forecast }
 import ./minutes
 import ./proposals
 import ./purchase { Decision, Purchase }
 import ./state { State }
+
+// For a form that's still being filled in. It's none if the purchase can't be increased.
+export query preview(_: User, db: State, id: Text, amount: Amount) -> Forecast? {
+  claim if succeeds and result is some(told) {
+    db.purchases.row(id) is some(saved)
+      and (told is :covered(_)) == Book.of(db).can_afford(Commitment {
+        purchase_id: "",
+        title: "",
+        purpose: saved.proposal.purpose,
+        cost: amount,
+      })
+  }
+
+  purchase = access.purchase(db, id)
+  if not purchase.stage.is_payable() { return none }
+  wanted = Commitment {
+    purchase_id: "",
+    title: "",
+    purpose: purchase.proposal.purpose,
+    cost: amount,
+  }
+
+  forecast.of_increase(Book.of(db), id, wanted)
+}
 
 export mutation propose(
   user: User,

@@ -1,4 +1,5 @@
 import calls { Edit, Seen }
+import test_tabs { css }
 import server/scenarios { wait }
 import ../share/proposal { Stage }
 import ./account { signed_in }
@@ -8,7 +9,8 @@ import ./people { id_of, joined }
 import ./proposals { Withdrawal }
 import ./purchases
 import ./sample { Roof, roof_approved, roof_begun }
-import ./scenes { ask_more, close, day, give, motion, pay, sources_of, stage_of, vote }
+import ./scenes { approved, ask_more, close, day, give, motion, pay, sources_of, stage_of, vote }
+import ./sources
 import ./votes
 
 with scenarios
@@ -139,5 +141,72 @@ test "amending an increase clears its votes, and can't change its purpose or its
     expect stage_of(roof.ann, more) is :open
     vote(roof.bo, more)
     expect roof.figures() == "Part paid: 5700.00 1500.00 0.00 4200.00"
+  })
+}
+
+// ## The forecast, and the page
+
+test "an increase is served with its purchase, and its forecast says whom that moves" {
+  play(() => {
+    roof = roof_approved()
+    _ = give(roof.tess, "Slate fund", 1300, ["Roof"])
+    gutters = approved(roof.ann, roof.bo, "Gutters", 300, "Roof")
+    more = ask_more(roof.ann, roof.id, 200)
+    some(:covered(cover)) =
+      roof.ann.send(Server.purchases.one(more)).forecast else panic("it's short")
+    expect sources.describe(cover.sources) == "£200.00 from Slate fund"
+    expect cover.moves.map(it => "{it.title}: {sources.describe(it.to)}")
+      == ["Gutters: £200.00 from Legacy"]
+
+    for trustee in [roof.ann, roof.bo] { vote(trustee, more) }
+    expect sources_of(roof.ann, gutters) == "£100.00 from Slate fund and £200.00 from Legacy"
+  })
+}
+
+test "a trustee proposes and amends an increase, and its purchase's page shows both votes"
+    with test_tabs {
+  play(() => {
+    (roof, _) = (roof_begun(), joined("Di", [:trustee]))
+    expect not roof.tess.open_tab("/purchases/{roof.id}").is_visible("Propose an increase")
+    tab = roof.ann.open_tab("/purchases/{roof.id}")
+    tab.click("Propose an increase")
+    expect tab.is_visible("Already named as benefiting: Cy.")
+    tab.type("How much more?", "2000.01")
+    expect tab.is_visible("This is £0.01 short, however the gifts are arranged.")
+    tab.type("Why is it needed?", "The rafters are rotten.")
+    tab.click("Di")
+    tab.click("Put it to the trustees")
+    expect tab.texts(css("h1, .cost")) == ["Increase to Re-roof", "£2,000.01 for Roof"]
+    expect tab.texts(css(".seats li:has(.warning) .name")) == ["Cy", "Di"]
+
+    tab.click("Amend")
+    expect not tab.is_visible("Purpose")
+    tab.type("How much more?", "600")
+    expect tab.texts(css(".lines a, .lines .number")) == ["Legacy", "£600.00"]
+    tab.click("Save")
+    tab.click("Vote in favour")
+    tab.click("See the purchase, Re-roof")
+    expect not tab.is_visible("Propose an increase")
+
+    paying = roof.tess.open_tab("/purchases/{roof.id}")
+    paying.click("Mark as paid")
+    expect paying.is_visible("The increase that's being voted on will be withdrawn.")
+
+    second = roof.bo.open_tab("/")
+    second.click("Increase to Re-roof")
+    second.click("Vote in favour")
+    second.click("See the purchase, Re-roof")
+    expect second.texts(css(".stats dd")) == ["£5,600.00", "£1,500.00", "£0.00", "£4,100.00"]
+    expect second.texts(css(".vote h2, .increase h2, .standing")) == [
+      "The vote on £5,000.00",
+      "2 in favour, 0 against.",
+      "The vote on £600.00 more",
+      "Increase approved 2 in favour, 0 against.",
+    ]
+    expect second.texts(css(".minutes p")).reversed()[..3] == [
+      "“Re-roof” now has £4,100.00 left to pay, set aside as £2,500.00 from Roof appeal and £1,600.00 from Legacy.",
+      "“Increase to Re-roof” was approved, with 2 in favour and 0 against. That makes £5,600.00 in all.",
+      "Bo voted in favour of “Increase to Re-roof”.",
+    ]
   })
 }

@@ -9,6 +9,7 @@ import ./account
 import ./bills
 import ./gifts
 import ./givers
+import ./increases
 import ./minutes
 import ./overview
 import ./proposals
@@ -25,6 +26,7 @@ pub type Query =
   | gift_list
   | gift(id: Text)
   | giver(gift_id: Text)
+  | increase_preview(id: Text, amount: Amount)
   | minutes(before: Text?)
   | overview
   | trustees
@@ -57,6 +59,7 @@ pub fn a_note_changes_no_reply(
     :gift_list => agree(db, other, it => gifts.list(user, it))
     :gift(id) => agree(db, other, it => gifts.one(user, it, id))
     :giver(id) => agree(db, other, it => givers.note(user, it, id))
+    :increase_preview(id, amount) => agree(db, other, it => increases.preview(user, it, id, amount))
     :minutes(before) => agree(db, other, it => minutes.newest(user, it, before))
     :overview => agree(db, other, it => overview.get(user, it))
     :trustees => agree(db, other, it => proposals.trustees(user, it))

@@ -8,7 +8,7 @@ import ./access { Step }
 import ./ballot { Ballot }
 import ./book { Book, Commitment, open_proposals }
 import ./calendar
-import ./forecast { Forecast, forecast, Line }
+import ./forecast { Forecast, forecast, Line, of_increase }
 import ./minutes { Entry }
 import ./purchase { Bill, Purchase }
 import ./sources
@@ -67,8 +67,11 @@ pub data BillLine {
 
 pub data Totals { approved: Pounds, paid: Pounds, refunded: Pounds, left: Pounds }
 
+pub data IncreaseLine { key id: Text, proposal: Proposal, stage: Stage, ballot: Ballot }
+
 pub data PurchasePage {
   id: Text,
+  title: Text,
   proposal: Proposal,
   stage: Stage,
   proposer: Text,
@@ -78,6 +81,8 @@ pub data PurchasePage {
   bills: List<BillLine>,
   totals: Totals?,  // once it's approved, unless it's withdrawn
   entries: Int,
+  increases: List<IncreaseLine>,
+  increase_of: Text?,
   ballot: Ballot,
   may: List<Step>,
   why_no_vote: Text?,
@@ -93,24 +98,36 @@ export query one(user: User, db: State, id: Text) -> PurchasePage {
   purchase = access.purchase(db, id)
   PurchasePage {
     id,
+    title: purchase.title(),
     proposal: purchase.proposal,
     stage: purchase.stage,
     proposer: db.name_of(purchase.proposer_id),
     proposed_on: calendar.date_at(purchase.proposed_at),
-    forecast: if purchase.stage is :open {
-      forecast(Book.of(db), Commitment(id, purchase.proposal), open_proposals(db))
-    } else {
-      none
-    },
+    forecast: if purchase.stage is :open { forecast_of(db, id, purchase) } else { none },
     sources: sources.lines(db, purchase.sources),
     bills: purchase.bills.map(it => bill_line(db, it)),
     totals: totals(purchase),
     entries: purchase.entries(),
+    increases: db.increases_of(id).map((increase_id, it) => IncreaseLine {
+      id: increase_id,
+      proposal: it.proposal,
+      stage: it.stage,
+      ballot: Ballot.of(db, it, user.id),
+    }),
+    increase_of: purchase.increase_of,
     ballot: Ballot.of(db, purchase, user.id),
     may: Step.all.filter(step => access.step_refusal(db, user, purchase, step) is none),
     why_no_vote: access.step_refusal(db, user, purchase, :vote).map(it => Text(it)),
     history: minutes.about(db, id),
   }
+}
+
+fn forecast_of(db: State, id: Str, purchase: Purchase) -> Forecast {
+  claim (result is :covered(_)) == Book.of(db).can_afford(Commitment(id, purchase.proposal))
+
+  (book, wanted) = (Book.of(db), Commitment(id, purchase.proposal))
+  parent_id = purchase.increase_of else return forecast(book, wanted, open_proposals(db))
+  of_increase(book, parent_id, wanted, open_proposals(db))
 }
 
 fn bill_line(db: State, bill: Bill) -> BillLine {

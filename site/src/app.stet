@@ -6,6 +6,7 @@ import ./account_screen
 import ./gift_form
 import ./gift_screen
 import ./gifts_screen
+import ./increase_form
 import ./layout { Doorway }
 import ./minutes_screen
 import ./overview_screen

@@ -1,7 +1,7 @@
-// A purchase's bills and refunds, in words.
+// A purchase's bills and refunds in words, and what its dialogs say of them and of its increases.
 import locale
 import ../../share/money { pounds }
-import ../../src/purchases { BillLine, RefundLine }
+import ../../src/purchases { BillLine, PurchasePage, RefundLine }
 
 pub fn describe_bill(bill: BillLine) -> Text {
   (payment, reference) = (bill.payment, bill.payment.reference)
@@ -27,5 +27,13 @@ pub view AlreadyRecorded(bills: List<BillLine>) {
         }
       </ul>
     </div>
+  }
+}
+
+pub fn has_open_increase(page: PurchasePage) -> Bool { page.increases.any(it => it.stage is :open) }
+
+pub view EndsIncrease(page: PurchasePage) {
+  if has_open_increase(page) {
+    <p>"The increase that's being voted on will be withdrawn."</p>
   }
 }

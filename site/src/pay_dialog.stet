@@ -5,7 +5,7 @@ import ../../share/money { Amount, Pounds, pounds }
 import ../../src/bills { Outlook, ShownBill }
 import ../../src/purchases { PurchasePage }
 import ./dates
-import ./entries { AlreadyRecorded }
+import ./entries { AlreadyRecorded, EndsIncrease }
 import ./fields { Field, FormButtons, FormDialog, MoneyField }
 import ./funding { Sources, Squeezed }
 
@@ -67,6 +67,7 @@ view PayDialog(page: PurchasePage, on.close) {
           <p>"That frees the other {pounds(@left - typed)}."</p>
         }
       }
+      if not @is_more_to_come { <EndsIncrease page={page}/> }
       <p class="muted">"This can't be undone. A paid bill's sources stay fixed."</p>
 
       // With no sources to wait for, a press is let through so that its refusal can say why.

@@ -10,6 +10,7 @@ import ../../src/purchases
 import ../../src/purposes
 import ./fields { Field, FormButtons, MoneyField }
 import ./funding { ForecastPanel }
+import ./increase_form { IncreasePreview }
 import ./layout { Shell }
 
 view NewPurchase() at "/purchases/new" in Shell {
@@ -54,11 +55,21 @@ view AmendPurchase(id: Text) at "/purchases/{id}/amend" in Shell {
         router.replace("/purchases/{id}")
       }
     >
-      <ProposalFields proposal={edit @draft} purposes={@names}/>
+      if @page.increase_of is none {
+        <ProposalFields proposal={edit @draft} purposes={@names}/>
+      } else {
+        <h2>{@page.title}</h2>
+        <MoneyField label="How much more?" value={edit @draft.cost} autofocus/>
+        <label>"Why is it needed?" <textarea value={edit @draft.reason} required></textarea></label>
+      }
       <p class="muted">"Any change clears the votes that have been cast."</p>
       <FormButtons submit="Save" on.cancel={router.push("/purchases/{id}")}/>
     </form>
-    <Preview purpose={@draft.purpose.value()} cost={@draft.cost.value()}/>
+    if @page.increase_of is some(purchase_id) {
+      <IncreasePreview purchase_id={purchase_id} amount={@draft.cost.value()}/>
+    } else {
+      <Preview purpose={@draft.purpose.value()} cost={@draft.cost.value()}/>
+    }
   </div>
 }
 
@@ -89,7 +100,7 @@ view ProposalFields(edit proposal: Draft<Proposal>, purposes: List<Purpose>) {
 }
 
 // A tick is either there or not, so no name can be half entered as the form is sent.
-view Beneficiaries(trustees: List<Trustee>) {
+pub view Beneficiaries(trustees: List<Trustee>) {
   <fieldset>
     <legend>"Trustees who would benefit"</legend>
     <div class="choices">

@@ -4,7 +4,7 @@ import ../../share/money { pounds }
 import ../../src/bills { Closing }
 import ../../src/proposals { Withdrawal }
 import ../../src/purchases { PurchasePage }
-import ./entries { AlreadyRecorded }
+import ./entries { AlreadyRecorded, EndsIncrease, has_open_increase }
 import ./fields { Field, FormButtons, FormDialog }
 
 pub view PurchaseButtons(page: PurchasePage) {
@@ -14,16 +14,20 @@ pub view PurchaseButtons(page: PurchasePage) {
   if page.may.has(:amend) {
     <a class="button" href="/purchases/{page.id}/amend">"Amend"</a>
   }
+  if page.may.has(:increase) and not has_open_increase(page) {
+    <a class="button" href="/purchases/{page.id}/increase">"Propose an increase"</a>
+  }
   if page.may.has(:close) { <CloseButton page={page}/> }
   if page.may.has(:withdraw) {
     <button on.click={@is_withdrawing = true}>"Withdraw"</button>
     if @is_withdrawing {
-      <FormDialog title="Withdraw {page.proposal.title}?" on.close={@is_withdrawing = false}>
+      <FormDialog title="Withdraw {page.title}?" on.close={@is_withdrawing = false}>
         <form on.submit={await Server.proposals.withdraw(@decision.seen, form)}>
           <p>
             if page.stage is :approved { "The money that's set aside for it is freed. " }
             "It stays in the book, and would have to be proposed again."
           </p>
+          <EndsIncrease page={page}/>
           <Field label="Reason" name="reason" autocomplete="off" required autofocus/>
           <FormButtons submit="Withdraw it" on.cancel={@is_withdrawing = false}/>
         </form>
@@ -51,6 +55,7 @@ view CloseDialog(page: PurchasePage, on.close) {
         }
         "It becomes Paid, and takes no more bills. This can't be undone."
       </p>
+      <EndsIncrease page={page}/>
       <Field label="Reason" name="reason" autocomplete="off" required autofocus/>
       <FormButtons submit="Close it" on.cancel={on.close()}/>
     </form>

@@ -9,16 +9,16 @@ import ./minute_list { MinuteList }
 import ./pay_dialog { PayButton }
 import ./purchase_actions { CommentForm, PurchaseButtons }
 import ./stage_badge { StageBadge }
-import ./vote_card { VoteCard }
+import ./vote_card { IncreaseCard, VoteCard }
 
 view PurchaseScreen(id: Text) at "/purchases/{id}" in Shell {
   live page = await Server.purchases.one(id)
   live proposal = @page.proposal
 
-  <title>{@proposal.title}</title>
+  <title>{@page.title}</title>
   <header>
     <hgroup>
-      <h1>{@proposal.title}</h1>
+      <h1>{@page.title}</h1>
       <p>
         <StageBadge stage={@page.stage}/>
         <strong class="cost">" {pounds(@proposal.cost)} for {@proposal.purpose}"</strong>
@@ -33,7 +33,10 @@ view PurchaseScreen(id: Text) at "/purchases/{id}" in Shell {
   if @page.totals is some(totals) { <TotalFigures totals={totals}/> }
   <div class="two-up">
     <Money page={@page}/>
-    <VoteCard page={@page}/>
+    <div class="stack">
+      <VoteCard page={@page}/>
+      for increase in @page.increases { <IncreaseCard increase={increase}/> }
+    </div>
   </div>
   <section>
     <h2>"History"</h2>
@@ -50,8 +53,13 @@ view Money(page: PurchasePage) {
       <small class="muted">"Nothing is set aside until it's approved."</small>
     } else if page.stage.is_payable() {
       <SetAside page={page}/>
+    } else if page.stage is :granted {
+      <p>"This was added to what's left to pay of its purchase."</p>
     } else if page.bills.is_empty() {
       <p class="muted">"No gift was used."</p>
+    }
+    if page.increase_of is some(purchase_id) {
+      <a href="/purchases/{purchase_id}">"See the purchase, {page.proposal.title}"</a>
     }
     for number, bill in page.bills key number {
       <BillEntry page={page} number={number} bill={bill}/>

@@ -1,12 +1,14 @@
 // How the vote on a purchase stands, and the buttons for casting one.
 import calls
 import icons { Icon }
+import ../../share/money { pounds }
 import ../../share/proposal { Choice }
 import ../../share/tally { Tally }
 import ../../src/ballot { Seat }
-import ../../src/purchases { PurchasePage }
+import ../../src/purchases { IncreaseLine, PurchasePage }
 import ../../src/votes { Motion }
 import ./interests { InterestButtons }
+import ./stage_badge { StageBadge }
 
 pub view VoteCard(page: PurchasePage) {
   live decision = calls.deciding_on(Motion { id: page.id, proposal: page.proposal })
@@ -16,7 +18,13 @@ pub view VoteCard(page: PurchasePage) {
   live is_ready = @tally.verdict() is :lost or (@tally.verdict() is :carried and not @is_short)
 
   <div class="card stack vote">
-    <h2>"The vote"</h2>
+    <h2>
+      if page.increases.is_empty() {
+        "The vote"
+      } else {
+        "The vote on {pounds(page.proposal.cost)}"
+      }
+    </h2>
     <p class="standing">
       <strong>"{@tally.in_favour} in favour, {@tally.against} against."</strong>
       if @is_open { " {outlook(@tally, @is_short)}" }
@@ -46,6 +54,26 @@ pub view VoteCard(page: PurchasePage) {
       <small class="muted">{reason}</small>
     }
     <InterestButtons page={page}/>
+  </div>
+}
+
+// On its purchase's page. Votes are cast on its own, beside its forecast.
+pub view IncreaseCard(increase: IncreaseLine) {
+  live tally = increase.ballot.tally
+  live is_open = increase.stage is :open
+
+  <div class="card stack increase">
+    <h2>"The vote on {pounds(increase.proposal.cost)} more"</h2>
+    <p class="standing">
+      <StageBadge stage={increase.stage}/>
+      <strong>" {@tally.in_favour} in favour, {@tally.against} against."</strong>
+    </p>
+    <ul class="seats">
+      for seat in increase.ballot.seats { <SeatRow seat={seat} is_open={@is_open}/> }
+    </ul>
+    <a href="/purchases/{increase.id}">
+      if @is_open { "Go to the vote" } else { "See the increase" }
+    </a>
   </div>
 }
 
