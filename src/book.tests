@@ -10,14 +10,19 @@ import ./bills
 import ./forecast { Cover, Forecast, Line, Shortage }
 import ./gift_records { ShownGift }
 import ./gifts
+import ./increases
 import ./main { play }
-import ./model { allows, drawn, is_in, Mask, Model, ModelGift, ModelPurchase, Which, Who }
+import ./model {
+  allows, drawn, Entry, is_in, refunds_of, shares_of_refund, taken, Mask, Model, ModelGift,
+  ModelPurchase, Which, Who,
+}
 import ./overview
 import ./people { id_of, joined }
 import ./proposals { Withdrawal }
-import ./purchases
+import ./purchases { BillLine }
 import ./purposes
-import ./scenes { bill, day, gift_of, motion, propose, treasurer }
+import ./refunds
+import ./scenes { bill, closing, day, gift_of, motion, propose, refunding, repayment, treasurer }
 import ./statement
 import ./votes
 
@@ -42,6 +47,17 @@ type Event =
   | mark_late(Pick, Small)  // The bill is dated on the day that it was approved.
   | withdraw(Pick)
   | wait_half_a_year
+  | stage(StageEvent)
+
+// A pick of a date counts back from today.
+type StageEvent =
+  | bill(Pick, Small, date: Pick, more: Bool)
+  | deposit(Pick, Small)  // It's dated today, and is no more than is left.
+  | refund(Pick, bill: Pick, Small, date: Pick)
+  | close(Pick)
+  | ask_more(Pick, Small)
+  | raise(Pick, Small)  // An increase is proposed, and the trustees vote for it.
+  | wait_a_day
 
 // `members` and `ids` go by Who.
 type Run {
@@ -64,7 +80,7 @@ fn play_history(events: [Event]) -> Model {
   (tess, trustees) = (treasurer(), Who.all.filter(it => it is not :di))
   members = Who.all.map(who => joined(who.name, if trustees.has(who) { [:trustee] } else { [] }))
   var run = Run {
-    model: Model { today: day("2027-03-01"), trustees },
+    model: Model { today: day("2027-03-01"), days: [day("2027-03-01")], trustees },
     tess,
     members,
     ids: Who.all.map(it => id_of(it.name)),
@@ -90,26 +106,65 @@ fn Run.apply(edit self, event: Event) {
       @correct(pick, ModelGift { ..@model.gifts[pick], received_on: @model.today })
     :remove(pick) if pick < @model.gifts.size => @remove(pick)
     :propose(count, which) => _ = @propose(money(count), which)
-    :buy(count, which) => if @propose(money(count), which) is some(at) {
-      @compare()
-      for who in copy @model.trustees { @vote(at, who, :in_favour) }
-    }
+    :buy(count, which) => if @propose(money(count), which) is some(at) { @vote_through(at) }
     :vote(pick, who, choice) => if @find(pick, [:open]) is some(at) { @vote(at, who, choice) }
     :confirm(pick, who) => if @find(pick, [:open]) is some(at) { @confirm(at, who) }
     :name_beneficiary(pick, who) => if @find(pick, [:open]) is some(at) {
       @name_beneficiary(at, who)
     }
     :appoint_or_dismiss(who) => @appoint_or_dismiss(who)
-    :pay(pick, count) => if @find(pick, [:approved]) is some(at) {
-      @pay(at, money(count), @model.today)
+    :pay(pick, count) => if @find(pick, [:approved, :part_paid]) is some(at) {
+      @pay(at, @up_to_due(at, count), @model.today)
     }
-    :mark_late(pick, count) => if @find(pick, [:approved]) is some(at) {
-      @pay(at, money(count), @model.purchases[at].decided_on else panic("it's approved"))
+    :mark_late(pick, count) => if @find(pick, [:approved, :part_paid]) is some(at) {
+      @pay(at, @up_to_due(at, count), @model.purchases[at].decided_on else panic("it's approved"))
     }
     :withdraw(pick) => if @find(pick, [:approved, :open]) is some(at) { @withdraw(at) }
-    :wait_half_a_year => @wait_half_a_year()
+    // The first ends on 1 September, as a statement's year starts.
+    :wait_half_a_year => @wait_days(184)
+    :stage(it) => @apply_stage(it)
     :correct(..) | :redate(_) | :remove(_) => {}
   }
+}
+
+fn Run.apply_stage(edit self, event: StageEvent) {
+  unpaid: List<Stage> = [:approved, :part_paid]
+  match event {
+    :bill(pick, count, date, more) => if @find(pick, unpaid) is some(at) {
+      @pay(at, money(count), @date_since(@model.purchases[at].decided_on, date), more)
+    }
+    :deposit(pick, count) => if @find(pick, unpaid) is some(at) {
+      @pay(at, @up_to_due(at, count), @model.today, more: true)
+    }
+    :refund(pick, number, count, date) => if @find(pick, [:part_paid, :paid]) is some(at) {
+      @refund(at, number % @model.purchases[at].bills.size, money(count), date)
+    }
+    :close(pick) => if @find(pick, [:part_paid]) is some(at) {
+      @tess.send(Server.bills.close(closing(@tess, @model.purchases[at].id), "Done."))
+      @finish(at, :paid)
+    }
+    :ask_more(pick, count) => if @find(pick, unpaid) is some(at) { _ = @ask_more(at, money(count)) }
+    :raise(pick, count) => if @find(pick, unpaid) is some(at)
+        and @ask_more(at, money(count)) is some(added) {
+      @vote_through(added)
+    }
+    :wait_a_day => @wait_days(1)
+  }
+}
+
+// With nothing left to pay it's a penny, which has to be refused.
+fn Run.up_to_due(self, at: Int, count: Small) -> Amount {
+  Amount.of(min(money(count), @model.due(@model.purchases[at]))) else 0.01
+}
+
+fn Run.date_since(self, first: time.Date?, pick: Pick) -> time.Date {
+  days = @model.days.filter(it => first is some(day) and it >= day)
+  days[pick % days.size]
+}
+
+fn Run.vote_through(edit self, at: Int) {
+  @compare()
+  for who in copy @model.trustees { @vote(at, who, :in_favour) }
 }
 
 fn Run.find(self, pick: Pick, stages: [Stage]) -> Int? {
@@ -146,6 +201,27 @@ fn Run.change_gifts(edit self, wanted: Model, status: Int) {
 fn Run.propose(edit self, cost: Amount, which: Which) -> Int? {
   id = propose(@members[Int(try @model.trustees.first())], "Purchase", cost, names[which])
   @model.purchases.push(ModelPurchase { id, cost, which })
+  @model.purchases.size - 1
+}
+
+// Returns its place among the purchases, unless it's refused or there's no trustee to propose it.
+fn Run.ask_more(edit self, at: Int, cost: Amount) -> Int? {
+  (purchase, trustee) = (copy @model.purchases[at], @members[Int(try @model.trustees.first())])
+  earlier = @model.increases(purchase.id)
+  asking = Server.increases.propose(purchase.id, cost, "More.", [])
+  if earlier.any(it => it.stage is :open) {
+    expect trustee.post_call(asking).status() == 400
+    return none
+  }
+
+  @model.purchases.push(ModelPurchase {
+    id: trustee.send(asking),
+    cost,
+    which: purchase.which,
+    named: purchase.named + earlier.flat_map(it => it.named),
+    increase_of: purchase.id,
+  })
+
   @model.purchases.size - 1
 }
 
@@ -189,7 +265,7 @@ fn Run.decide(edit self, at: Int) {
 
   // The approval does just what the trustees were told that it would.
   cover = @covers.get(purchase.id) else panic("it was forecast to be short")
-  for it in @model.following(purchase.id, cover) {
+  for it in @model.following(purchase.increase_of else purchase.id, cover) {
     expect amounts(@tess.send(Server.purchases.one(it.id)).sources) == amounts(it.sources)
   }
 }
@@ -206,41 +282,66 @@ fn Run.appoint_or_dismiss(edit self, who: Who) {
   if is_held { @model.trustees.push(who) } else { @model.trustees.retain(it => it != who) }
 }
 
-fn Run.pay(edit self, at: Int, most: Amount, paid_on: time.Date) {
+fn Run.pay(edit self, at: Int, amount: Amount, paid_on: time.Date, more: Bool = false) {
   (before, unpaid) = (copy @model, copy @model.purchases[at])
-  cost = min(unpaid.cost, most)
-  paid = ModelPurchase { ..unpaid, stage: :paid, cost, paid_on }
-  preview = @tess.send(Server.bills.preview(paid.id, cost, paid_on, false))
-  expect (preview is not none) == before.can_pay(paid)
-  payment = Payment { amount: cost, paid_on }
-  paying = Server.bills.pay(bill(@tess, paid.id, payment), payment, false)
-  expect @tess.post_call(paying).status() == if before.can_pay(paid) { 200 } else { 400 }
+  can_pay = before.can_pay(unpaid, amount, paid_on, more)
+  preview = @tess.send(Server.bills.preview(unpaid.id, amount, paid_on, more))
+  expect (preview is not none) == can_pay
+  payment = Payment { amount, paid_on }
+  paying = Server.bills.pay(bill(@tess, unpaid.id, payment, more), payment, more)
+  expect @tess.post_call(paying).status() == if can_pay { 200 } else { 400 }
   outlook = preview else return
 
-  @model.purchases[at] = ModelPurchase { ..paid, sources: outlook.sources }
+  @model.purchases[at].bills.push(Entry { amount, on: paid_on, lines: outlook.sources })
+  if more { @model.purchases[at].stage = :part_paid } else { @finish(at, :paid) }
   expect amounts(outlook.squeezed) == before.squeezed_by(@model)
 
   // It's paid with what was set aside for it, unless some of that came after its date.
-  set_aside = @model.gifts.filter(gift => drawn([unpaid], gift) > 0)
-  if set_aside.all(gift => gift.received_on <= paid_on) {
+  if before.gifts.all(
+    gift => drawn([unpaid], gift) <= before.could_give(gift, unpaid.which, paid_on)
+  ) {
     expect outlook.sources.all(
       used => unpaid.sources.any(it => it.id == used.id and used.amount <= it.amount)
     )
   }
 }
 
-fn Run.withdraw(edit self, at: Int) {
-  voters = @model.voters(@model.purchases[at])
-  edit purchase = @model.purchases[at]
-  seen = Seen.of(Withdrawal { id: purchase.id, stage: purchase.stage })
-  @tess.send(Server.proposals.withdraw(seen, "No"))
-  (purchase.stage, purchase.sources, purchase.decided_by) = (:withdrawn, [], voters)
+fn Run.refund(edit self, at: Int, number: Size, amount: Amount, date: Pick) {
+  (id, paid) = (copy @model.purchases[at].id, copy @model.purchases[at].bills[number])
+  (on, shares) = (@date_since(paid.on, date), shares_of_refund(paid, amount))
+  expect @tess.send(Server.refunds.preview(id, number, amount)) == shares
+  recording =
+    Server.refunds.record(refunding(@tess, id, number, amount), repayment(amount, on: "{on}"))
+  expect @tess.post_call(recording).status() == if shares is none { 400 } else { 200 }
+  if shares is some(lines) {
+    @model.purchases[at].bills[number].refunds.push(Entry { amount, on, lines })
+  }
 }
 
-// The first wait ends on 1 September, the first day of a statement's year.
-fn Run.wait_half_a_year(edit self) {
-  wait(24h * 184)
-  @model.today = @model.today.plus_days(184) else panic("that's in the calendar")
+fn Run.withdraw(edit self, at: Int) {
+  seen = Seen.of(Withdrawal { id: @model.purchases[at].id, stage: @model.purchases[at].stage })
+  @tess.send(Server.proposals.withdraw(seen, "No"))
+  @finish(at, :withdrawn)
+}
+
+// It holds no money from now on, and any open increase of it is withdrawn.
+fn Run.finish(edit self, at: Int, stage: Stage) {
+  purchase = copy @model.purchases[at]
+  @model.purchases[at] = ModelPurchase {
+    ..purchase,
+    stage,
+    sources: [],
+    decided_by: @model.voters(purchase),
+  }
+
+  open = @model.purchases.find_where(it => it.increase_of == purchase.id and it.stage is :open)
+  if open is some(increase) { @finish(increase, :withdrawn) }
+}
+
+fn Run.wait_days(edit self, count: Int) {
+  wait(24h * count)
+  @model.today = @model.today.plus_days(count) else panic("that's in the calendar")
+  @model.days.insert(0, @model.today)
   (@tess, @members) = (signed_in("tess"), Who.all.map(who => signed_in(who.name)))
 }
 
@@ -255,9 +356,19 @@ fn Run.compare(edit self) {
     expect page.ballot.tally.in_favour == @model.count(purchase, :in_favour)
     expect page.ballot.tally.against == @model.count(purchase, :against)
 
-    // Only an unpaid purchase's sources may move.
-    if purchase.stage is :approved { @model.purchases[at].sources = page.sources }
-    expect page.sources + page.bills.flat_map(it => it.sources) == @model.purchases[at].sources
+    // Only what's left to pay may move.
+    if purchase.stage is :approved | :part_paid { @model.purchases[at].sources = page.sources }
+    expect page.sources == @model.purchases[at].sources
+    expect page.bills.map(it => entry_of(it)) == purchase.bills
+    if page.totals is some(totals) {
+      expect [totals.approved, totals.paid, totals.refunded, totals.left] == [
+        @model.approved(purchase, by: @model.today),
+        purchase.bills.sum(it => it.amount),
+        refunds_of(purchase.bills).sum(it => it.amount),
+        @model.due(purchase),
+      ]
+    }
+
     expect (page.forecast is none) == (purchase.stage is not :open)
     if page.forecast is some(forecast) { forecasts.push((purchase, forecast)) }
   }
@@ -277,6 +388,16 @@ fn Run.compare(edit self) {
   }
 }
 
+fn entry_of(shown: BillLine) -> Entry {
+  refunds = shown.refunds.map(it => Entry {
+    amount: it.repayment.amount,
+    on: it.repayment.refunded_on,
+    lines: it.shares,
+  })
+
+  Entry { amount: shown.payment.amount, on: shown.payment.paid_on, lines: shown.sources, refunds }
+}
+
 fn Run.compare_lists(self) {
   shortfalls = @model.at(:open).map(it => (it.id, @model.short_by(it)))
   expect @tess.send(Server.overview.get()).votes.map(it => (it.id, it.short_by)) == shortfalls
@@ -290,27 +411,31 @@ fn Run.compare_lists(self) {
 fn Run.compare_statements(self) {
   days = [@model.today]
     + @model.gifts.map(it => it.received_on)
-    + @model.purchases.filter_map(it => it.paid_on)
+    + (@model.bills() + refunds_of(@model.bills())).map(it => it.on)
   years = List.filled_by(20, n => 2045 - n).filter(year => days.any(it => is_in(it, year)))
   expect @tess.send(Server.statement.for_year(none)).year == years[0]
   for year in years {
-    (shown, bills) = (@tess.send(Server.statement.for_year(year)), @model.bills_in(year))
+    shown = @tess.send(Server.statement.for_year(year))
+    bills = @model.entries_in(year, it => it.bills).sorted_by(it => it.1.on)
+    returns = @model.entries_in(year, it => refunds_of(it.bills)).sorted_by(it => it.1.on)
     expect shown.years == years
     expect shown.gifts.all(it => it.brought_forward >= 0 and it.carried_forward >= 0)
-    expect shown.bills.map(it => (it.purchase_id, Pounds(it.amount))).sorted()
-      == bills.map(it => (it.id, it.cost))
-    expect shown.bills.map(it => it.paid_on) == bills.filter_map(it => it.paid_on).sorted()
+    expect shown.bills.map(it => (it.purchase_id, it.paid_on, it.amount))
+      == bills.map(it => (it.0, it.1.on, it.1.amount))
+    expect shown.refunds.map(it => (it.purchase_id, it.refunded_on, it.amount))
+      == returns.map(it => (it.0, it.1.on, it.1.amount))
 
     lines = @model.gifts.map(gift => {
       received: Pounds = if is_in(gift.received_on, year) { gift.amount } else { 0 }
+      (spent, refunded) = (taken(bills.map(it => it.1), gift), taken(returns.map(it => it.1), gift))
       (
         gift.id,
-        [@model.opening(gift, year), received, drawn(bills, gift), @model.opening(gift, year + 1)],
+        [@model.opening(gift, year), received, spent, refunded, @model.opening(gift, year + 1)],
       )
     })
 
     expect shown.gifts.map(
-      it => (it.id, [it.brought_forward, it.received, it.spent, it.carried_forward])
+      it => (it.id, [it.brought_forward, it.received, it.spent, it.refunded, it.carried_forward])
     ) == lines.filter(line => line.1.any(it => it != 0))
   }
 }
@@ -323,10 +448,10 @@ fn Run.compare_shortage(self, wanted: ModelPurchase, shortage: Shortage) {
   tight = [0, 1, 2].filter(it => shortage.purposes.has(names[it]))
   gifts =
     @model.gifts.filter(gift => @model.left(gift) > 0 and tight.any(it => allows(gift.mask, it)))
-  rivals = @model.at(:approved).filter(it => tight.has(it.which))
+  rivals = @model.unpaid().filter(it => tight.has(it.which) and @model.due(it) > 0)
   expect tight.has(wanted.which) and tight.size == shortage.purposes.size
   expect amounts(shortage.gifts) == gifts.map(it => (it.id, @model.left(it)))
-  expect amounts(shortage.rivals) == rivals.map(it => (it.id, it.cost))
+  expect amounts(shortage.rivals) == rivals.map(it => (it.id, @model.due(it)))
 
   // The page calls this the most that it could cost.
   expect shortage.gifts.sum(it => it.amount) - shortage.rivals.sum(it => it.amount)
@@ -337,15 +462,17 @@ fn Run.compare_cover(self, wanted: ModelPurchase, cover: Cover) {
   expect @model.short_by(wanted) == 0
   var after = copy @model
   for edit it in after.purchases {
-    if it.id == wanted.id { it.stage = :approved }
+    if it.id != wanted.id { continue }
+    (it.stage, it.decided_on) =
+      (if it.increase_of is none { :approved } else { :granted }, @model.today)
   }
 
-  expect after.keeps_limits(after.at(:paid) + after.following(wanted.id, cover))
+  expect after.covers(after.following(wanted.increase_of else wanted.id, cover))
   expect amounts(cover.squeezed) == @model.squeezed_by(after)
 
   // Each move is of an unpaid purchase, and from some gifts to others.
   for move in cover.moves {
-    expect @model.at(:approved).any(it => it.id == move.purchase_id)
+    expect @model.unpaid().any(it => it.id == move.purchase_id)
     expect not move.from.is_empty() and move.from.all(from => move.to.all(it => it.id != from.id))
   }
 }
@@ -354,14 +481,17 @@ fn Run.compare_cover(self, wanted: ModelPurchase, cover: Cover) {
 fn amounts(lines: [Line]) -> List<(Text, Pounds)> { lines.map(it => (it.id, it.amount)).sorted() }
 
 fn Run.compare_gifts(self) {
-  unpaid = @model.at(:approved)
-  expect @model.keeps_limits(@model.at(:paid) + unpaid)
+  unpaid = @model.unpaid()
+  expect @model.do_bills_stand() and @model.covers(unpaid)
   expect @model.gifts.filter(it => it.mask == 0).sum(it => drawn(unpaid, it))
     == @model.needs_of_general_funds()
   expect @tess.send(Server.gifts.list()).reversed().map(it => (it.id, it.free))
     == @model.gifts.map(it => (it.id, @model.left(it) - drawn(unpaid, it)))
   expect @tess.send(Server.purposes.summaries()).map(it => it.available)
     == [0, 1, 2].map(it => @model.room_for(it))
+  for gift in @model.gifts {
+    expect @tess.send(Server.gifts.one(gift.id)).balance.spent == gift.amount - @model.left(gift)
+  }
 }
 
 // ## Histories
@@ -432,7 +562,7 @@ test "a forecast moves an unpaid purchase, squeezes a proposal, and explains a s
       :pay(0, 5),
     ])
     expect model.purchases.map(it => it.stage) == [:paid, :approved, :open, :open, :open]
-    expect model.purchases[0].sources.map(it => it.amount) == [2.02, 3.03]
+    expect model.purchases[0].bills[0].lines.map(it => it.amount) == [2.02, 3.03]
   })
 }
 
@@ -461,5 +591,41 @@ test "whatever has happened since its date, a bill is paid just if the gifts of 
   autumn = giving[2..] + buying[3..] + bills.map(it => Event.mark_late(it.0, it.1))
   play(() => {
     _ = play_history(spring + [Event.wait_half_a_year] + autumn + [Event.redate(redated)])
+  })
+}
+
+test "whatever the order of bills, refunds and increases, nothing is overspent on any day" (
+  gifts: [(Small, Mask); 3],
+  buys: [(Small, Which); 3],
+  rounds: [([StageEvent; 4], Event); 6],
+) {
+  set_time_limit(5m)
+  opening = [Event.give(9, 0)]
+    + gifts.map(it => Event.give(it.0, it.1))
+    + buys.map(it => Event.buy(it.0, it.1))
+  events = rounds.flat_map(
+    round => round.0.map(it => Event.stage(it)) + [round.1, Event.stage(:wait_a_day)]
+  )
+  play(() => { _ = play_history(opening + events) })
+}
+
+test "a bill that's dated before some refunds is paid just if every day since allows it" (
+  gifts: [(Small, Mask); 3],
+  buys: [(Small, Which, Small); 4],
+  returns: [(Pick, Small); 3],
+  bills: [(Pick, Small, Pick, Bool); 5],
+  corrected: (Pick, Small),
+) {
+  set_time_limit(5m)
+  opening = [Event.give(9, 0)]
+    + gifts.map(it => Event.give(it.0, it.1))
+    + buys.map(it => Event.buy(it.0, it.1))
+  deposits = buys.map(it => StageEvent.deposit(it.1, it.2))
+  refunded =
+    returns.flat_map(it => [StageEvent.wait_a_day, StageEvent.refund(it.0, 0, 1 + it.1 / 3, 0)])
+  late = bills.map(it => StageEvent.bill(it.0, 1 + it.1 / 3, it.2, it.3))
+  events = (deposits + refunded + late).map(it => Event.stage(it))
+  play(() => {
+    _ = play_history(opening + events + [Event.correct(corrected.0, corrected.1, 0)])
   })
 }

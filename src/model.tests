@@ -12,33 +12,33 @@ pub type Who = ann | bo | cy | di
 
 pub data ModelGift { id: Text, amount: Amount, mask: Mask, received_on: time.Date }
 
+// A bill or a refund. Only a bill has refunds.
+pub data Entry { amount: Pounds, on: time.Date, lines: List<Line>, refunds: List<Entry> = [] }
+
 // The model doesn't choose sources. It's told them, and judges them.
 pub data ModelPurchase {
   id: Text,
-  cost: Pounds,  // what was paid, once it has been
+  cost: Pounds,  // what was asked for
   which: Which,
   stage: Stage = :open,
   votes: List<(Who, Choice)> = [],
   named: List<Who> = [],
   decided_by: List<Who>? = none,
   decided_on: time.Date? = none,
-  paid_on: time.Date? = none,
-  sources: List<Line> = [],
+  bills: List<Entry> = [],
+  sources: List<Line> = [],  // what's set aside
+  increase_of: Text? = none,
 }
 
 pub data Model {
   today: time.Date,
+  days: List<time.Date>,  // Each day that has been played, with today first. Nothing has another date.
   trustees: List<Who>,
   gifts: List<ModelGift> = [],
   purchases: List<ModelPurchase> = [],
 }
 
 pub fn allows(mask: Int, which: Int) -> Bool { mask == 0 or ((mask >> which) & 1) == 1 }
-
-pub fn could_pay(gift: ModelGift, purchase: ModelPurchase) -> Bool {
-  allows(gift.mask, purchase.which)
-    and (purchase.paid_on is not some(day) or gift.received_on <= day)
-}
 
 fn share(lines: [Line], gift: ModelGift) -> Pounds {
   lines.filter(it => it.id == gift.id).sum(it => it.amount)
@@ -48,16 +48,59 @@ pub fn drawn(purchases: [ModelPurchase], gift: ModelGift) -> Pounds {
   purchases.sum(it => share(it.sources, gift))
 }
 
+pub fn taken(entries: [Entry], gift: ModelGift) -> Pounds { entries.sum(it => share(it.lines, gift)) }
+
+pub fn refunds_of(bills: [Entry]) -> List<Entry> { bills.flat_map(it => it.refunds) }
+
+fn up_to(entries: [Entry], day: time.Date) -> List<Entry> { entries.filter(it => it.on <= day) }
+
 pub fn Model.at(self, stage: Stage) -> List<ModelPurchase> {
   @purchases.filter(it => it.stage == stage)
 }
 
-pub fn Model.left(self, gift: ModelGift) -> Pounds { gift.amount - drawn(@at(:paid), gift) }
+pub fn Model.unpaid(self) -> List<ModelPurchase> {
+  @purchases.filter(it => it.stage is :approved | :part_paid)
+}
 
-// What the gifts that serve a set of purposes hold, less what's approved for those purposes.
+pub fn Model.bills(self) -> List<Entry> { @purchases.flat_map(it => it.bills) }
+
+pub fn Model.increases(self, id: Text) -> List<ModelPurchase> {
+  @purchases.filter(it => it.increase_of == id)
+}
+
+// What a gift held at the end of a day, going by the bills and the refunds alone.
+pub fn Model.held(self, gift: ModelGift, day: time.Date) -> Pounds {
+  gift.amount - taken(up_to(@bills(), day), gift) + taken(up_to(refunds_of(@bills()), day), gift)
+}
+
+pub fn Model.left(self, gift: ModelGift) -> Pounds { @held(gift, @today) }
+
+pub fn Model.approved(self, purchase: ModelPurchase, by: time.Date) -> Pounds {
+  granted = @increases(purchase.id).filter(it => it.stage is :granted)
+  purchase.cost + granted.filter(it => it.decided_on is some(day) and day <= by).sum(it => it.cost)
+}
+
+// What had been approved by the end of a day, less the bills, plus the refunds.
+pub fn Model.unspent(self, purchase: ModelPurchase, day: time.Date) -> Pounds {
+  @approved(purchase, by: day)
+    - up_to(purchase.bills, day).sum(it => it.amount)
+    + up_to(refunds_of(purchase.bills), day).sum(it => it.amount)
+}
+
+pub fn Model.due(self, purchase: ModelPurchase) -> Pounds {
+  if purchase.stage is :approved | :part_paid { @unspent(purchase, @today) } else { 0 }
+}
+
+// The most that a gift could give to a bill of this date.
+pub fn Model.could_give(self, gift: ModelGift, which: Which, on: time.Date) -> Pounds {
+  if not allows(gift.mask, which) or gift.received_on > on { return 0 }
+  @days.filter(day => day >= on).map(day => @held(gift, day)).min() else panic("it isn't after today")
+}
+
+// What the gifts that serve a set of purposes hold, less what's left to pay for those purposes.
 fn Model.spare(self, set: Int, gifts: [ModelGift]) -> Pounds {
   gifts.filter(it => it.mask == 0 or (it.mask & set) != 0).sum(it => @left(it))
-    - @at(:approved).filter(it => allows(set, it.which)).sum(it => it.cost)
+    - @unpaid().filter(it => allows(set, it.which)).sum(it => @due(it))
 }
 
 const sets: List<Int> = [1, 2, 3, 4, 5, 6, 7]
@@ -72,15 +115,33 @@ pub fn Model.short_by(self, wanted: ModelPurchase) -> Pounds {
   max(0, wanted.cost - @room_for(wanted.which))
 }
 
-// Whether this bill can be paid on its date, and leave the other approved purchases covered. It's
-// Hall's theorem again, for the bill together with each set of purposes.
-pub fn Model.can_pay(self, bill: ModelPurchase) -> Bool {
-  others = @at(:approved).filter(it => it.id != bill.id)
+// Whether this bill can be paid on its date, and leave all that's still to pay covered. It's Hall's
+// theorem again, for the bill together with each set of purposes.
+pub fn Model.can_pay(self, purchase: ModelPurchase, amount: Pounds, on: time.Date, more: Bool) -> Bool {
+  if @days.any(day => day >= on and @unspent(purchase, day) < amount) { return false }
+  rest: Pounds = if more { @due(purchase) - amount } else { 0 }
   (sets + [0]).all(set => {
-    rivals = others.filter(it => ((set >> it.which) & 1) == 1)
-    usable = @gifts.filter(gift => (rivals + [bill]).any(it => could_pay(gift, it)))
-    usable.sum(it => @left(it)) >= bill.cost + rivals.sum(it => it.cost)
+    rivals = @unpaid().filter(it => ((set >> it.which) & 1) == 1)
+    usable = @gifts.sum(gift => {
+      is_shared = rivals.any(it => allows(gift.mask, it.which))
+      if is_shared { @left(gift) } else { @could_give(gift, purchase.which, on) }
+    })
+
+    usable >= amount + rivals.sum(it => if it.id == purchase.id { rest } else { @due(it) })
   })
+}
+
+// What each gift gets back of a refund, the last listed first, or none if they paid less than that.
+pub fn shares_of_refund(bill: Entry, amount: Pounds) -> List<Line>? {
+  var shares = List<Line>(), rest = amount
+  for line in bill.lines.reversed() {
+    had_back = bill.refunds.flat_map(it => it.lines).filter(it => it.id == line.id)
+    part = min(rest, line.amount - had_back.sum(it => it.amount))
+    if part > 0 { shares.push(Line { ..line, amount: part }) }
+    rest -= part
+  }
+
+  if rest == 0 { shares } else { none }
 }
 
 // The open proposals that fit now but wouldn't afterwards, and how short each would be.
@@ -89,13 +150,13 @@ pub fn Model.squeezed_by(self, after: Model) -> List<(Text, Pounds)> {
   fitting.map(it => (it.id, after.short_by(it))).filter(it => it.1 > 0)
 }
 
-// The approved purchases, with the sources that this forecast for one of them says they'd have.
+// The unpaid purchases, with the sources that a forecast says they'd have. Its gifts go to `id`.
 pub fn Model.following(self, id: Text, cover: Cover) -> List<ModelPurchase> {
-  @at(:approved).map(purchase => {
-    if purchase.id == id { return ModelPurchase { ..purchase, sources: cover.sources } }
+  @unpaid().map(purchase => {
     moves = cover.moves.filter(it => it.purchase_id == purchase.id)
     sources = @gifts.map(gift => {
-      gained = moves.sum(it => share(it.to, gift) - share(it.from, gift))
+      added: Pounds = if purchase.id == id { share(cover.sources, gift) } else { 0 }
+      gained = added + moves.sum(it => share(it.to, gift) - share(it.from, gift))
       Line { id: gift.id, title: "Gift", amount: share(purchase.sources, gift) + gained }
     })
 
@@ -109,18 +170,30 @@ pub fn Model.needs_of_general_funds(self) -> Pounds {
   max(0, sets.map(set => -@spare(set, earmarked)).max() else panic("there are sets"))
 }
 
-// Whether these purchases' sources are gifts that allow them and came in time, and overdraw none.
-pub fn Model.keeps_limits(self, purchases: [ModelPurchase]) -> Bool {
-  @gifts.all(gift => drawn(purchases, gift) <= gift.amount) and purchases.all(purchase => {
-    purchase.sources.sum(it => it.amount) == purchase.cost and purchase.sources.all(source => {
-      source.amount > 0 and @gifts.any(it => it.id == source.id and could_pay(it, purchase))
-    })
+fn Model.add_up(self, lines: [Line], to: Pounds, which: Which, by: time.Date) -> Bool {
+  lines.sum(it => it.amount) == to and lines.all(line => {
+    line.amount > 0
+      and @gifts.any(it => it.id == line.id and allows(it.mask, which) and it.received_on <= by)
   })
 }
 
-// Whether the paid bills stand, and every approved purchase can be covered.
+// Whether these purchases' sources are gifts that allow them, cover what's left, and overdraw none.
+pub fn Model.covers(self, unpaid: [ModelPurchase]) -> Bool {
+  @gifts.all(gift => drawn(unpaid, gift) <= @left(gift))
+    and unpaid.all(it => @add_up(it.sources, @due(it), it.which, @today))
+}
+
+// Whether the bills' gifts allow them and came in time, and on no day was anything overspent.
+pub fn Model.do_bills_stand(self) -> Bool {
+  @purchases.all(it => it.bills.all(bill => @add_up(bill.lines, bill.amount, it.which, bill.on)))
+    and @days.all(day => {
+      @gifts.all(it => @held(it, day) >= 0) and @purchases.all(it => @unspent(it, day) >= 0)
+    })
+}
+
+// Whether the bills stand, and all that's left to pay can be covered.
 pub fn Model.is_sound(self) -> Bool {
-  @keeps_limits(@at(:paid)) and [0, 1, 2].all(which => @room_for(which) >= 0)
+  @do_bills_stand() and [0, 1, 2].all(which => @room_for(which) >= 0)
 }
 
 pub fn Model.voters(self, purchase: ModelPurchase) -> List<Who> {
@@ -135,7 +208,10 @@ pub fn Model.count(self, purchase: ModelPurchase, choice: Choice) -> Int {
 pub fn Model.outcome(self, purchase: ModelPurchase) -> Stage {
   (in_favour, against) = (@count(purchase, :in_favour), @count(purchase, :against))
   others = @voters(purchase).size - in_favour
-  if in_favour >= 2 and in_favour > others and @short_by(purchase) == 0 { return :approved }
+  if in_favour >= 2 and in_favour > others and @short_by(purchase) == 0 {
+    return if purchase.increase_of is none { :approved } else { :granted }
+  }
+
   if against > 0 and against >= @voters(purchase).size - against { :declined } else { :open }
 }
 
@@ -146,12 +222,14 @@ pub fn is_in(day: time.Date, year: Int) -> Bool {
   is_before(day, year + 1) and not is_before(day, year)
 }
 
-pub fn Model.bills_in(self, year: Int) -> List<ModelPurchase> {
-  @purchases.filter(it => it.paid_on is some(day) and is_in(day, year))
+// Those of this year, each with its purchase's id. `pick` chooses a purchase's bills or its refunds.
+pub fn Model.entries_in(self, year: Int, pick: fn(ModelPurchase) -> List<Entry>) -> List<(Text, Entry)> {
+  @purchases.flat_map(purchase => pick(purchase).filter(it => is_in(it.on, year)).map(it => (purchase.id, it)))
 }
 
-// What was left of a gift as this year began, going by the dates on the gift and on the bills.
+// What was left of a gift as this year began, going by the dates on it and on the bills and refunds.
 pub fn Model.opening(self, gift: ModelGift, year: Int) -> Pounds {
-  earlier = @purchases.filter(it => it.paid_on is some(day) and is_before(day, year))
-  (if is_before(gift.received_on, year) { gift.amount } else { 0 }) - drawn(earlier, gift)
+  (if is_before(gift.received_on, year) { gift.amount } else { 0 })
+    - taken(@bills().filter(it => is_before(it.on, year)), gift)
+    + taken(refunds_of(@bills()).filter(it => is_before(it.on, year)), gift)
 }
