@@ -3,9 +3,10 @@ import time
 import ../share/gift { Balance }
 import ../share/money { Pounds }
 import ../share/proposal { Stage }
-import ./money_rules { spent_before }
-import ./purchase { amount_from, Purchase, Source }
+import ./money_rules { drawn, spent_before }
+import ./purchase { amount_from, Bill, Flow, pence_flowed, pence_from, Purchase }
 import ./state { State }
+import ./sums
 import ./timeline { Movement, pence_before, takes_in }
 
 // By gift id.
@@ -44,8 +45,24 @@ pub fn movements_of(purchases: [(Text, Purchase)], gift_id: Str) -> List<Movemen
     pence_before(result, day) == purchases.sum(it => it.1.pence_spent(gift_id, day))
   }
 
-  flows = purchases.flat_map(it => it.1.flows()).filter(it => it.gift_id == gift_id)
-  flows.map(it => Movement { on: it.on, amount: it.amount })
+  var movements = List<Movement>()
+  for at, (_, purchase) in purchases {
+    invariant every day: time.Date? {
+      pence_before(movements, day) == purchases[..at].sum(it => it.1.pence_spent(gift_id, day))
+    }
+
+    movements.append(movements_in(purchase.flows(), gift_id))
+  }
+
+  movements
+}
+
+fn movements_in(flows: [Flow], gift_id: Str) -> List<Movement> {
+  claim every day: time.Date? {
+    pence_before(result, day) == pence_flowed(flows, gift_id, day)
+  }
+
+  flows.filter(it => it.gift_id == gift_id).map(it => Movement { on: it.on, amount: it.amount })
 }
 
 // The most that a gift has had paid out of it, on this day or since. With no day, it's on any.
@@ -59,21 +76,54 @@ pub fn most_paid_out(db: State, gift_id: Str, from: time.Date? = none) -> Pounds
   }
 
   users = db.purchases.all_with_key(it => it.gift, gift_id).to_list()
+  proof users_are_all(db, users, gift_id)
   timeline.peak(movements_of(users, gift_id), from)
 }
 
 // A bill that a gift has helped to pay.
 pub data Outlay { title: Text, purpose: Text, paid_on: time.Date }
 
+// The earliest is first.
 pub fn bills_of(db: State, gift_id: Str) -> List<Outlay> {
+  claim every it in result {
+    any id: Text {
+      db.purchases.row(id) is some(purchase)
+        and any bill in purchase.bills { bill.draws_on(gift_id) and it == outlay(purchase, bill) }
+    }
+  }
+
+  claim every id: Text {
+    db.purchases.row(id) is not some(purchase) or every bill in purchase.bills {
+      if bill.draws_on(gift_id) { result.has(outlay(purchase, bill)) }
+    }
+  }
+
   users = db.purchases.all_with_key(it => it.gift, gift_id).values()
-  users
-    .flat_map(purchase => {
-      bills = purchase.bills.filter(bill => amount_from(bill.sources, gift_id) > 0)
-      (title, purpose) = (purchase.proposal.title, purchase.proposal.purpose)
-      bills.map(bill => Outlay { title, purpose, paid_on: bill.payment.paid_on })
-    })
-    .sorted_by(it => it.paid_on)
+  all = users.flat_map(purchase => outlays(purchase, gift_id))
+  prove every purchase in users {
+    every bill in purchase.bills {
+      if bill.draws_on(gift_id) { all.has(outlay(purchase, bill)) }
+    }
+  }
+
+  all.sorted_by(it => it.paid_on)
+}
+
+fn outlays(purchase: Purchase, gift_id: Str) -> List<Outlay> {
+  claim every it: Outlay {
+    result.has(it)
+      == any bill in purchase.bills { bill.draws_on(gift_id) and it == outlay(purchase, bill) }
+  }
+
+  purchase.bills.filter(bill => bill.draws_on(gift_id)).map(bill => outlay(purchase, bill))
+}
+
+fn outlay(purchase: Purchase, bill: Bill) -> Outlay {
+  Outlay {
+    title: purchase.proposal.title,
+    purpose: purchase.proposal.purpose,
+    paid_on: bill.payment.paid_on,
+  }
 }
 
 pub type UseKind = paid(on: time.Date) | refunded(on: time.Date) | set_aside
@@ -89,30 +139,129 @@ pub data Use {
   amount: Pounds,
 }
 
-// What has been paid or refunded comes first, in the order of its dates.
-pub fn uses_of(db: State, gift_id: Str) -> List<Use> {
-  var uses = List<Use>()
-  for purchase_id, purchase in db.purchases.all_with_key(it => it.gift, gift_id).to_map() {
-    (title, purpose, stage) = (purchase.proposal.title, purchase.proposal.purpose, purchase.stage)
-    for (kind, sources) in shares_in(purchase) {
-      share = amount_from(sources, gift_id)
-      amount = if kind is :refunded(_) { -share } else { share }
-      if share > 0 {
-        uses.push(Use { purchase_id, title, purpose, stage, kind, amount })
+spec fn is_use(purchase: Purchase, gift_id: Str, it: Use) -> Bool {
+  it.stage == purchase.stage and it.purpose == purchase.proposal.purpose and match it.kind {
+    :set_aside => it.amount.units == pence_from(purchase.sources, gift_id)
+    :paid(day) => any bill in purchase.bills {
+      day == bill.payment.paid_on and it.amount.units == pence_from(bill.sources, gift_id)
+    }
+    :refunded(day) => any bill in purchase.bills {
+      any refund in bill.refunds {
+        day == refund.repayment.refunded_on
+          and it.amount.units == -pence_from(refund.shares, gift_id)
       }
     }
   }
+}
 
+// What has been paid or refunded comes first, in the order of its dates.
+pub fn uses_of(db: State, gift_id: Str) -> List<Use> {
+  claim every it in result {
+    db.purchases.row(it.purchase_id) is some(purchase) and is_use(purchase, gift_id, it)
+  }
+
+  // Nothing is left out or listed twice, so they add up to all that's spent and set aside.
+  claim result.sum(it => it.amount.units) == drawn(db, gift_id)
+
+  users = db.purchases.all_with_key(it => it.gift, gift_id).to_list()
+  var uses = List<Use>()
+  for at, (id, purchase) in users {
+    invariant every it in uses {
+      db.purchases.row(it.purchase_id) is some(saved) and is_use(saved, gift_id, it)
+    }
+
+    invariant uses.sum(it => it.amount.units)
+      == users[..at].sum(it => it.1.pence_spent(gift_id, none))
+        + users[..at].sum(it => pence_from(it.1.sources, gift_id))
+
+    uses.append(uses_in(id, purchase, gift_id))
+  }
+
+  proof users_are_all(db, users, gift_id)
+  uses.retain(it => it.amount != 0)
   uses.sorted_by(it => match it.kind {
     :paid(day) | :refunded(day) => (false, "{day}")
     :set_aside => (true, "")
   })
 }
 
-fn shares_in(purchase: Purchase) -> List<(UseKind, List<Source>)> {
-  purchase.bills.map(it => (UseKind.paid(it.payment.paid_on), it.sources))
-    + purchase.bills
-      .flat_map(it => it.refunds)
-      .map(it => (UseKind.refunded(it.repayment.refunded_on), it.shares))
-    + [(UseKind.set_aside, purchase.sources)]
+fn uses_in(purchase_id: Text, purchase: Purchase, gift_id: Str) -> List<Use> {
+  claim every it in result {
+    it.purchase_id == purchase_id and is_use(purchase, gift_id, it)
+  }
+
+  claim result.sum(it => it.amount.units)
+    == purchase.pence_spent(gift_id, none) + pence_from(purchase.sources, gift_id)
+
+  set_aside = Use {
+    purchase_id,
+    title: purchase.proposal.title,
+    purpose: purchase.proposal.purpose,
+    stage: purchase.stage,
+    kind: :set_aside,
+    amount: amount_from(purchase.sources, gift_id),
+  }
+
+  var uses: List<Use> = [set_aside]
+  for at, bill in purchase.bills {
+    invariant every it in uses {
+      it.purchase_id == purchase_id and is_use(purchase, gift_id, it)
+    }
+
+    invariant uses.sum(it => it.amount.units)
+      == set_aside.amount.units + purchase.bills[..at].sum(it => it.pence_spent(gift_id, none))
+
+    uses.push(Use {
+      ..set_aside,
+      kind: :paid(bill.payment.paid_on),
+      amount: amount_from(bill.sources, gift_id),
+    })
+
+    uses.append(bill.refunds.map(it => Use {
+      ..set_aside,
+      kind: :refunded(it.repayment.refunded_on),
+      amount: -amount_from(it.shares, gift_id),
+    }))
+  }
+
+  uses
+}
+
+// The purchases that don't draw on a gift have spent none of it.
+pub proof fn users_are_all(db: State, users: [(Text, Purchase)], gift_id: Text) {
+  require users.all_distinct(it => it.0)
+  require every (id, it) in users { identical(db.purchases.row(id), some(it)) }
+  require every (id, purchase) in db.purchases.entries() {
+    if purchase.draws_on(gift_id) {
+      any it in users { it.0 == id }
+    }
+  }
+
+  claim every day: time.Date? {
+    users.sum(it => it.1.pence_spent(gift_id, day)) == spent_before(db, gift_id, day)
+  }
+
+  claim users.sum(it => pence_from(it.1.sources, gift_id))
+    == db.purchases.entries().sum(((_, it)) => pence_from(it.sources, gift_id))
+
+  sums.equal(
+    users,
+    it => it.0,
+    it => pence_from(it.1.sources, gift_id),
+    db.purchases.entries(),
+    it => it.0,
+    it => pence_from(it.1.sources, gift_id),
+  )
+  prove every day: time.Date? {
+    users.sum(it => it.1.pence_spent(gift_id, day)) == spent_before(db, gift_id, day)
+  } by {
+    sums.equal(
+      users,
+      it => it.0,
+      it => it.1.pence_spent(gift_id, day),
+      db.purchases.entries(),
+      it => it.0,
+      it => it.1.pence_spent(gift_id, day),
+    )
+  }
 }

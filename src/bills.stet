@@ -8,14 +8,17 @@ import ../share/wording { Remark }
 import ./access
 import ./book {
   Book, Commitment, has_enough, is_book_of, open_proposals, own_share_leaves_enough,
-  paying_leaves_enough,
+  paying_keeps_the_rest, paying_leaves_enough,
 }
 import ./balances
 import ./calendar
 import ./forecast { Line }
-import ./increases
+import ./increases { follows_the_end }
 import ./minutes
-import ./money_rules { are_bills_sound, given, is_sound, may_pay_for, spent, spent_before }
+import ./money_rules {
+  are_bills_sound, given, have_room_for, paying_keeps_the_bills, releasing_keeps_it_sound, is_sound,
+  may_pay_for, spent_before,
+}
 import ./portions { first_part }
 import ./purchase { amount_from, Bill, pence_from, Purchase, Source, total_pence }
 import ./sources { are_shown_as, only_adds_minutes, only_moved_if_unpaid }
@@ -43,8 +46,9 @@ export query preview(
   purchase = access.purchase_to(db, user, id, :pay)
   book = Book.of(db)
   if amount > purchase.room_from(paid_on) { return none }
-  used = try sources_on(db, book, id, purchase, Payment { amount, paid_on }, is_more_to_come)
-  after = book.paying(used, book.unpaid_after(id, amount, is_more_to_come))
+  others = book.unpaid_after(id, amount, is_more_to_come)
+  used = try sources_on(db, book, id, purchase, Payment { amount, paid_on }, others)
+  after = book.paying(used, others)
 
   // A last bill withdraws its purchase's own increase.
   own = db.increases_of(id)
@@ -62,6 +66,11 @@ export mutation pay(
 ) {
   claim if succeeds and is_sound(old db) { is_sound(db) }
 
+  // One cheque isn't entered twice.
+  claim if succeeds {
+    (old db).purchases.row(seen.value.id)?.entries() == seen.value.entries
+  }
+
   // It's paid from just the gifts and amounts that the treasurer was shown.
   claim if succeeds {
     db.purchases.row(seen.value.id) is some(paid)
@@ -76,14 +85,24 @@ export mutation pay(
     (old db).holds(user.id, :treasurer)
       and (old db).purchases.row(seen.value.id) is some(was)
       and db.purchases.row(seen.value.id) is some(paid)
-      and was.stage is :approved
-      and payment.amount <= was.proposal.cost
+      and was.stage.is_payable()
+      and payment.amount.units <= was.pence_due()
       and paid.bills.last() is some(bill)
-      and paid.bills == was.bills + [bill]
-      and identical(paid, Purchase { ..was, stage: :paid, bills: paid.bills, sources: [] })
+      and identical(paid.bills, was.bills + [bill])
+      and identical(paid, Purchase {
+        ..was,
+        stage: paid.stage,
+        bills: paid.bills,
+        sources: paid.sources,
+      })
       and (every source in bill.sources { db.had_arrived(source.gift_id, by: payment.paid_on) })
       and (every other: Text {
-        other == seen.value.id or only_moved_if_unpaid(old db, db, other)
+        other == seen.value.id
+          or if is_more_to_come {
+            only_moved_if_unpaid(old db, db, other)
+          } else {
+            follows_the_end(old db, db, seen.value.id, other, tx.now)
+          }
       })
       and db.purchases.has_same_origin((old db).purchases)
       and only_adds_minutes(old db, db, tx.user_id)
@@ -95,7 +114,8 @@ export mutation pay(
   check_payment(purchase, payment, tx.now)
 
   before = Book.of(db)
-  used = sources_on(db, before, id, purchase, payment, is_more_to_come)
+  others = before.unpaid_after(id, payment.amount, is_more_to_come)
+  used = sources_on(db, before, id, purchase, payment, others)
     else fail calls.invalid(too_early(db, purchase, payment.paid_on), field: "paid_on")
 
   gifts = sources.lines(db, used)
@@ -113,18 +133,14 @@ export mutation pay(
   freed = sources.lines(db, purchase.sources).filter(line => gifts.all(it => it.id != line.id))
   minutes.write(edit db, edit tx, text, sources.subjects(id, gifts + freed))
   prove if is_sound(start) { are_bills_sound(db) and has_enough(db) } by {
-    paying_leaves_enough(
-      start,
-      db,
-      before,
-      taken,
-      before.unpaid_after(id, payment.amount, is_more_to_come),
-    )
+    paying_keeps_the_bills(start, db, id, Bill { payment, sources: taken })
+    paying_keeps_the_rest(start, db, before, id, Bill { payment, sources: taken }, others)
+    paying_leaves_enough(start, db, before, taken, others)
   }
 
   why = "now that “{title}” is {state}"
-  if not is_more_to_come { increases.withdraw_any_open(edit db, edit tx, id, why) }
   sources.use_what_is_freed(edit db, edit tx, before, why)
+  if not is_more_to_come { increases.withdraw_any_open(edit db, edit tx, id, why) }
 }
 
 pub data Closing { id: Text, entries: Int }
@@ -138,23 +154,32 @@ export mutation close(
   reason: Remark,
 ) {
   claim if succeeds and is_sound(old db) { is_sound(db) }
+  claim if succeeds {
+    (old db).purchases.row(seen.value.id)?.entries() == seen.value.entries
+  }
 
   id = seen.value.id
   purchase = access.purchase_to(db, user, id, :close)
   seen.check_unchanged(Closing { id, entries: purchase.entries() }, unseen_entry)
   before = Book.of(db)
+  spec start = db
   db.purchases.put(id, Purchase { ..purchase, stage: :paid, sources: [] })
+  proof releasing_keeps_it_sound(start, db, id)
 
   (title, freed) = (purchase.proposal.title, sources.lines(db, purchase.sources))
   text = "closed “{title}” with {pounds(purchase.due())} unspent: {reason}"
   minutes.write(edit db, edit tx, text, sources.subjects(id, freed))
 
   why = "now that “{title}” is closed"
-  increases.withdraw_any_open(edit db, edit tx, id, why)
   sources.use_what_is_freed(edit db, edit tx, before, why)
+  increases.withdraw_any_open(edit db, edit tx, id, why)
 }
 
 fn check_payment(purchase: Purchase, payment: Payment, now: Moment) {
+  claim if succeeds {
+    payment.amount.units <= purchase.pence_due() and purchase.has_room_for(payment)
+  }
+
   if payment.amount > purchase.due() {
     fail calls.invalid(
       "Only {pounds(purchase.due())} is left to pay. More needs an increase, which the trustees vote on.",
@@ -187,33 +212,39 @@ fn sources_on(
   id: Text,
   purchase: Purchase,
   payment: Payment,
-  is_more_to_come: Bool,
+  others: [Commitment],
 ) -> List<Source>? {
   proved require identical(db.purchases.row(id), some(purchase)) and purchase.stage.is_payable()
-  proved require is_book_of(db, book)
+  proved require is_book_of(db, book) and any is_more_to_come: Bool {
+    book.is_left_after(id, payment.amount.units, is_more_to_come, others)
+  }
+
   claim if result is some(used) {
     every source in used { db.had_arrived(source.gift_id, by: payment.paid_on) }
   }
 
-  claim if result is some(used) and is_sound(db) and payment.amount <= purchase.due() {
+  claim if result is some(used) and is_sound(db) and payment.amount.units <= purchase.pence_due() {
     total_pence(used) == payment.amount.units
       and (every source in used { may_pay_for(db, source.gift_id, purchase.proposal.purpose) })
-      and every gift_id: Text {
-        spent(db, gift_id) + pence_from(used, gift_id) <= given(db, gift_id)
-      }
-  }
-
-  claim if result is some(used) and is_sound(db) {
-    book.leaves_enough(book.unpaid_after(id, payment.amount, is_more_to_come), used)
+      and have_room_for(db, used, payment.paid_on)
+      and book.leaves_enough(others, used)
   }
 
   (amount, day) = (payment.amount, payment.paid_on)
-  others = book.unpaid_after(id, amount, is_more_to_come)
 
   // A smaller bill takes the first sources, so that the gifts with the most purposes are kept.
   set_aside = first_part(purchase.sources, amount)
-  prove if is_sound(db) { book.leaves_enough(others, set_aside) } by {
-    own_share_leaves_enough(db, book, id, set_aside, others)
+  prove if is_sound(db) and amount.units <= purchase.pence_due() {
+    book.leaves_enough(others, set_aside)
+  } by {
+    own_share_leaves_enough(
+      db,
+      book,
+      id,
+      set_aside,
+      book.is_left_after(id, amount.units, true, others),
+      others,
+    )
   }
 
   if set_aside.all(it => amount_from(set_aside, it.gift_id) <= room_in(db, it.gift_id, day)) {

@@ -3,13 +3,17 @@
 part plans
 part proofs/book
 
+import time
 import ../share/money { Pounds }
 import ../share/proposal { Proposal }
 import ../share/scope { Purpose, Scope }
 import ./funding/arrangement { Fund, Need }
 import ./funding/search
 import ./money_rules { are_bills_sound, given, is_funded, is_sound, may_pay_for, spent }
-import ./purchase { amount_from, pence_flowed, pence_from, Source, total_pence }
+import ./portions
+import ./purchase {
+  amount_from, Bill, Increase, pence_flowed, pence_from, Purchase, Source, total_pence,
+}
 import ./state { State }
 import ./sums
 
@@ -127,14 +131,31 @@ fn commitments_of(db: State) -> List<Commitment> {
   claim are_commitments_of(db, result)
   claim are_saved(db, result)
 
-  var unpaid = db.purchases_at(:approved).map((id, purchase) => (id, purchase))
-    + db.purchases_at(:part_paid).map((id, purchase) => (id, purchase))
-  unpaid.sort_by(((id, it)) => (it.decision?.at else panic("an approval is a decision"), id))
-  unpaid.map(((id, it)) => Commitment {
-    ..Commitment(id, it.proposal),
-    cost: it.due(),
-    sources: it.sources,
-  })
+  var unpaid = db.payable_purchases().map((id, purchase) => (id, purchase))
+  unpaid.sort_by(((_, purchase)) => purchase.decision?.at else panic("an approval is a decision"))
+  prove unpaid.all_distinct(it => it.0)
+  prove every (id, it) in unpaid {
+    identical(db.purchases.row(id), some(it)) and it.stage.is_payable()
+  }
+
+  prove every id: Text {
+    db.purchases.row(id)?.stage.is_payable() != true or any it in unpaid { it.0 == id }
+  }
+
+  commitments = unpaid.map(((id, it)) => commitment_of(id, it))
+  prove every n, it in unpaid { commitments[n].purchase_id == it.0 }
+  commitments
+}
+
+fn commitment_of(id: Text, purchase: Purchase) -> Commitment {
+  claim result.purchase_id == id and result.purpose == purchase.proposal.purpose
+  claim result.cost.units == purchase.pence_due() and identical(result.sources, purchase.sources)
+
+  Commitment {
+    ..Commitment(id, purchase.proposal),
+    cost: purchase.due(),
+    sources: purchase.sources,
+  }
 }
 
 // Works out every commitment's sources afresh. If they can't all be covered, the later ones go
@@ -219,7 +240,9 @@ pub fn Book.adding(self, wanted: Commitment) -> Book {
 
 // The book as it would be if an increase to one of its commitments were approved.
 pub fn Book.raising(self, purchase_id: Str, more: Pounds) -> Book {
-  claim is_best_for(@pots, changed_by(@commitments, purchase_id, more), result)
+  claim identical(result.pots, @pots) and is_within(@pots, result.commitments)
+  claim is_changed_by(@commitments, purchase_id, more.units, result.commitments)
+  claim pence_short(result.commitments) == overrun(@pots, result.commitments, result.tight)
 
   Book { ..self, commitments: changed_by(@commitments, purchase_id, more) }.rearranged()
 }
@@ -283,6 +306,8 @@ pub fn Book.unpaid_after(
   amount: Pounds,
   is_more_to_come: Bool,
 ) -> List<Commitment> {
+  claim @is_left_after(purchase_id, amount.units, is_more_to_come, result)
+
   if is_more_to_come {
     changed_by(@commitments, purchase_id, -amount)
   } else {
@@ -292,6 +317,9 @@ pub fn Book.unpaid_after(
 
 // The same commitments, with this much more to pay for one of them.
 fn changed_by(commitments: [Commitment], purchase_id: Str, more: Pounds) -> List<Commitment> {
+  claim is_changed_by(commitments, purchase_id, more.units, result)
+  claim every n, it in commitments { identical(result[n].sources, it.sources) }
+
   commitments.map(it => Commitment {
     ..it,
     cost: if it.purchase_id == purchase_id { it.cost + more } else { it.cost },

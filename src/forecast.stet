@@ -1,10 +1,11 @@
 // What approving a purchase would do, as it's explained to the trustees before they vote.
 import ../share/money { Pounds }
 import ./book {
-  Book, Commitment, covers, is_plan_for, is_within, overrun, overrun_is_short, pence_short,
+  Book, Commitment, covers, is_plan_for, is_within, nothing_short_covers, overrun, overrun_is_short,
+  pence_short, raising_is_like_adding, suits,
 }
 import ./portions { first_part, without }
-import ./purchase { amount_from, Source }
+import ./purchase { amount_from, pence_from, Source, total_pence }
 
 // An amount that belongs to a gift or a purchase, which `id` names.
 pub data Line { key id: Text, title: Text, amount: Pounds }
@@ -68,15 +69,24 @@ pub fn of_increase(
   wanted: Commitment,
   proposals: [Commitment] = [],
 ) -> Forecast {
-  claim is_true_of(book, wanted, result)
+  proved require book.commitments.all_distinct(it => it.purchase_id) and wanted.cost > 0
+  claim (result is :covered(_)) == book.can_afford(wanted)
+  claim if covers(book.pots, book.commitments) { is_true_of(book, wanted, result) }
 
   was = book.commitment(purchase_id) else panic("an open increase is withdrawn with its purchase")
   if was.purpose != wanted.purpose { panic("an increase has its purchase's purpose") }
-  if book.short_by(wanted) > 0 { return forecast(book, wanted) }
+  alone = book.adding(wanted)
+  if alone.shortfall() > 0 { return forecast(book, wanted) }
 
   after = book.raising(purchase_id, wanted.cost)
+  proof raising_is_like_adding(book, purchase_id, wanted, alone, after)
+  proof nothing_short_covers(after.pots, after.commitments)
   now = after.commitment(purchase_id) else panic("it's in both books")
   added = first_part(without(now.sources, was.sources), wanted.cost)
+  prove now.purpose == wanted.purpose and now.cost.units == was.cost.units + wanted.cost.units
+  prove total_pence(now.sources) == now.cost.units and suits(book.pots, now)
+  prove every source in added { pence_from(now.sources, source.gift_id) > 0 }
+  prove if covers(book.pots, book.commitments) { total_pence(added) == wanted.cost.units }
   own_move = move_of(book, after, was, without(now.sources, added))
   others = proposals.filter(it => it.purchase_id != wanted.purchase_id)
   :covered(Cover {

@@ -12,7 +12,7 @@ import ./book { Book, nothing_short_covers }
 import ./calendar
 import ./minutes
 import ./money_rules { are_bills_sound, is_sound }
-import ./sources
+import ./sources { only_adds_minutes, only_unpaid_moved }
 import ./state { SavedGift, State }
 
 export mutation record(user: User, edit db: State, edit tx: Tx, gift: Gift) -> Text {
@@ -36,6 +36,21 @@ export mutation correct(
   change: Edit<Gift>,
 ) -> Gift {
   claim if succeeds and is_sound(old db) { is_sound(db) }
+
+  // The store's rule of dates is proved from this.
+  claim if succeeds
+      and db.gifts.row(id) is some(saved)
+      and (old db).gifts.row(id) is some(earlier) {
+    saved.details.received_on <= earlier.details.received_on or every key: Text {
+      db.purchases.row(key) is not some(purchase) or every bill in purchase.bills {
+        if bill.draws_on(id) { saved.details.received_on <= bill.payment.paid_on }
+      }
+    }
+  }
+
+  claim if succeeds {
+    only_unpaid_moved(old db, db) and db.gifts.differs_only_at((old db).gifts, id)
+  }
 
   access.permit(db, user, :keep_gifts)
   was = access.gift(db, id)
@@ -67,6 +82,11 @@ export mutation remove(user: User, edit db: State, edit tx: Tx, seen: Seen<Shown
   }
 
   before = Book.of(db)
+  prove every (_, it) in db.purchases.entries() {
+    every bill in it.bills { not bill.draws_on(id) }
+  }
+
+  prove every day: time.Date? { money_rules.spent_before(db, id, day) == 0 }
   db.gifts.remove(id)
   db.givers.remove(id)
   minutes.write(edit db, edit tx, "removed the gift {describe(gift)}.")
@@ -119,6 +139,9 @@ fn check_came_in_time(db: State, id: Str, received_on: time.Date) {
 // Follows a change to the gifts. Failing here undoes that change.
 fn rearrange(edit db: State, edit tx: Tx, before: Book, why: Str) {
   claim if succeeds and are_bills_sound(old db) { is_sound(db) }
+  claim if succeeds {
+    only_unpaid_moved(old db, db) and only_adds_minutes(old db, db, tx.user_id)
+  }
 
   after = Book.of(db).rearranged()
   proof nothing_short_covers(after.pots, after.commitments)

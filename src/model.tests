@@ -32,7 +32,8 @@ pub data ModelPurchase {
 
 pub data Model {
   today: time.Date,
-  days: List<time.Date>,  // Each day that has been played, with today first. Nothing has another date.
+  // Each day that has been played, with today first. Nothing has another date.
+  days: List<time.Date>,
   trustees: List<Who>,
   gifts: List<ModelGift> = [],
   purchases: List<ModelPurchase> = [],
@@ -48,7 +49,9 @@ pub fn drawn(purchases: [ModelPurchase], gift: ModelGift) -> Pounds {
   purchases.sum(it => share(it.sources, gift))
 }
 
-pub fn taken(entries: [Entry], gift: ModelGift) -> Pounds { entries.sum(it => share(it.lines, gift)) }
+pub fn taken(entries: [Entry], gift: ModelGift) -> Pounds {
+  entries.sum(it => share(it.lines, gift))
+}
 
 pub fn refunds_of(bills: [Entry]) -> List<Entry> { bills.flat_map(it => it.refunds) }
 
@@ -94,7 +97,8 @@ pub fn Model.due(self, purchase: ModelPurchase) -> Pounds {
 // The most that a gift could give to a bill of this date.
 pub fn Model.could_give(self, gift: ModelGift, which: Which, on: time.Date) -> Pounds {
   if not allows(gift.mask, which) or gift.received_on > on { return 0 }
-  @days.filter(day => day >= on).map(day => @held(gift, day)).min() else panic("it isn't after today")
+  @days.filter(day => day >= on).map(day => @held(gift, day)).min()
+    else panic("it isn't after today")
 }
 
 // What the gifts that serve a set of purposes hold, less what's left to pay for those purposes.
@@ -117,7 +121,13 @@ pub fn Model.short_by(self, wanted: ModelPurchase) -> Pounds {
 
 // Whether this bill can be paid on its date, and leave all that's still to pay covered. It's Hall's
 // theorem again, for the bill together with each set of purposes.
-pub fn Model.can_pay(self, purchase: ModelPurchase, amount: Pounds, on: time.Date, more: Bool) -> Bool {
+pub fn Model.can_pay(
+  self,
+  purchase: ModelPurchase,
+  amount: Pounds,
+  on: time.Date,
+  more: Bool,
+) -> Bool {
   if @days.any(day => day >= on and @unspent(purchase, day) < amount) { return false }
   rest: Pounds = if more { @due(purchase) - amount } else { 0 }
   (sets + [0]).all(set => {
@@ -222,12 +232,20 @@ pub fn is_in(day: time.Date, year: Int) -> Bool {
   is_before(day, year + 1) and not is_before(day, year)
 }
 
-// Those of this year, each with its purchase's id. `pick` chooses a purchase's bills or its refunds.
-pub fn Model.entries_in(self, year: Int, pick: fn(ModelPurchase) -> List<Entry>) -> List<(Text, Entry)> {
-  @purchases.flat_map(purchase => pick(purchase).filter(it => is_in(it.on, year)).map(it => (purchase.id, it)))
+// Those of this year, each with its purchase's id. `pick` chooses a purchase's bills or its
+// refunds.
+pub fn Model.entries_in(
+  self,
+  year: Int,
+  pick: fn(ModelPurchase) -> List<Entry>,
+) -> List<(Text, Entry)> {
+  @purchases.flat_map(
+    purchase => pick(purchase).filter(it => is_in(it.on, year)).map(it => (purchase.id, it))
+  )
 }
 
-// What was left of a gift as this year began, going by the dates on it and on the bills and refunds.
+// What was left of a gift as this year began, going by the dates on it and on the bills and
+// refunds.
 pub fn Model.opening(self, gift: ModelGift, year: Int) -> Pounds {
   (if is_before(gift.received_on, year) { gift.amount } else { 0 })
     - taken(@bills().filter(it => is_before(it.on, year)), gift)

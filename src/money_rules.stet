@@ -1,11 +1,14 @@
 // The brief's first rule: what it says, and the check that `State.invariants` makes of it. To a
 // proof, amounts are in pence.
+part proofs/money_rules
+
 import time
 import server/saved_state { Checks }
 import ./balances
-import ./purchase { amount_from, Bill, pence_from, Purchase, total_pence }
+import ./purchase { amount_from, Bill, pence_from, Purchase, Refund, Source, total_pence }
 import ./state { State }
-import ./timeline
+import ./sums
+import ./timeline { is_before, pence_before }
 
 // No gift is used beyond its amount or outside its purposes, and every purchase is covered exactly.
 pub spec fn is_sound(db: State) -> Bool {
@@ -46,7 +49,8 @@ pub spec fn do_bills_stand(db: State, purchase: Purchase) -> Bool {
 
 // Counted up to any day, its bills less their refunds are no more than had been approved.
 pub spec fn do_bills_add_up(purchase: Purchase) -> Bool {
-  (every bill in purchase.bills { is_in_order(bill) })
+  (purchase.bills.is_empty() or purchase.stage is :part_paid | :paid)
+    and (every bill in purchase.bills { is_in_order(bill) })
     and every day: time.Date? { purchase.pence_paid(day) <= purchase.pence_approved(day) }
 }
 
@@ -83,7 +87,18 @@ pub spec fn may_pay_for(db: State, gift_id: Text, purpose: Text) -> Bool {
 }
 
 spec fn is_covered(purchase: Purchase) -> Bool {
-  total_pence(purchase.sources) == purchase.due().units
+  total_pence(purchase.sources) == purchase.pence_due()
+}
+
+// A bill of this date would overdraw none of its gifts, then or since.
+pub spec fn have_room_for(db: State, used: [Source], paid_on: time.Date) -> Bool {
+  every gift_id: Text {
+    every day: time.Date? {
+      if is_before(paid_on, day) {
+        spent_before(db, gift_id, day) + pence_from(used, gift_id) <= given(db, gift_id)
+      }
+    }
+  }
 }
 
 pub proof fn a_new_book_is_sound() { claim is_sound(State {}) }
@@ -149,6 +164,7 @@ fn adds_up(purchase: Purchase) -> Bool {
   claim result == (is_covered(purchase) and do_bills_add_up(purchase))
 
   purchase.sources.sum(it => it.amount) == purchase.due()
+    and (purchase.bills.is_empty() or purchase.stage is :part_paid | :paid)
     and purchase.bills.all(bill => bill_adds_up(bill))
     and purchase.room_from(none) >= 0
 }
@@ -180,9 +196,13 @@ fn respects_gift(db: State, id: Str) -> Bool {
   claim result == is_respected(db, id)
 
   users = db.purchases.all_with_key(it => it.gift, id).to_list()
+  proof balances.users_are_all(db, users, id)
   gift = db.gifts.get(id)?.details else return users.is_empty()
   movements = balances.movements_of(users, id)
   set_aside = users.sum(((_, it)) => amount_from(it.sources, id))
+  prove every day: time.Date? { pence_before(movements, day) == spent_before(db, id, day) }
+  prove movements.sum(it => it.amount.units) == pence_before(movements, none)
+  prove movements.sum(it => it.amount.units) + set_aside.units == drawn(db, id)
   users.all(((_, it)) => gift.scope.allows(it.proposal.purpose))
     and movements.sum(it => it.amount) + set_aside <= gift.amount
     and timeline.peak(movements) <= gift.amount

@@ -114,8 +114,7 @@ export mutation withdraw(admin: Staff, edit db: State, edit tx: Tx, id: Text) {
     )
   }
 
-  for purchase_id, purchase in db.purchases.all().to_map() {
-    if not purchase.stage.is_payable() { continue }
+  for purchase_id, purchase in db.payable_purchases() {
     increases = db.increases_of(purchase_id).values()
     if purchase.beneficiaries.has(id) or increases.any(it => it.beneficiaries.has(id)) {
       fail calls.invalid(

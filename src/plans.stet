@@ -16,6 +16,37 @@ pub spec fn Book.leaves_enough(self, others: [Commitment], used: [Source]) -> Bo
   }
 }
 
+// `changed` is the same commitments in the same order, with this much more to pay for one of them.
+pub spec fn is_changed_by(
+  commitments: [Commitment],
+  purchase_id: Text,
+  pence: Int,
+  changed: [Commitment],
+) -> Bool {
+  changed.size == commitments.size and every n, it in commitments {
+    changed[n].purchase_id == it.purchase_id
+      and changed[n].purpose == it.purpose
+      and changed[n].cost.units
+        == it.cost.units + if it.purchase_id == purchase_id { pence } else { 0 }
+  }
+}
+
+// `others` is what's still unpaid after a bill for one of the commitments, with the sources it had.
+pub spec fn Book.is_left_after(
+  self,
+  purchase_id: Text,
+  pence: Int,
+  is_more_to_come: Bool,
+  others: [Commitment],
+) -> Bool {
+  if is_more_to_come {
+    is_changed_by(@commitments, purchase_id, -pence, others)
+      and every n, it in @commitments { identical(others[n].sources, it.sources) }
+  } else {
+    identical(others, @commitments.filter(it => it.purchase_id != purchase_id))
+  }
+}
+
 spec fn covers_beside(pots: [Pot], used: [Source], plan: [Commitment]) -> Bool {
   covers(pots, plan) and every pot in pots {
     pence_from(used, pot.gift_id) + set_aside(plan, pot.gift_id) <= pot.left.units
@@ -119,7 +150,7 @@ pub spec fn are_commitments_of(db: State, commitments: [Commitment]) -> Bool {
       db.purchases.row(it.purchase_id) is some(saved)
         and saved.stage.is_payable()
         and saved.proposal.purpose == it.purpose
-        and saved.due() == it.cost
+        and saved.pence_due() == it.cost.units
     })
     and every id: Text {
       db.purchases.row(id)?.stage.is_payable() != true

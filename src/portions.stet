@@ -29,14 +29,44 @@ pub fn without(sources: [Source], taken: [Source]) -> List<Source> {
     pence_from(result, id) == max(0, pence_from(sources, id) - pence_from(taken, id))
   }
 
+  claim if every id: Text { pence_from(taken, id) <= pence_from(sources, id) } {
+    total_pence(result) == total_pence(sources) - total_pence(taken)
+  }
+
   var rest = sources.list()
-  for gone in taken { rest = without_one(rest, gone) }
+  for at, gone in taken {
+    invariant total_pence(rest) >= total_pence(sources) - total_pence(taken[..at])
+    invariant every id: Text {
+      pence_from(rest, id) == max(0, pence_from(sources, id) - pence_from(taken[..at], id))
+    }
+
+    invariant if every id: Text { pence_from(taken[..at], id) <= pence_from(sources, id) } {
+      total_pence(rest) == total_pence(sources) - total_pence(taken[..at])
+    }
+
+    rest = without_one(rest, gone)
+  }
+
   rest
 }
 
 fn without_one(sources: [Source], gone: Source) -> List<Source> {
+  spec lost = min(gone.amount.units, pence_from(sources, gone.gift_id))
+  claim total_pence(result) == total_pence(sources) - lost
+  claim every id: Text {
+    pence_from(result, id) == pence_from(sources, id) - if id == gone.gift_id { lost } else { 0 }
+  }
+
   var rest = List<Source>(), owed: Pounds = gone.amount
-  for source in sources {
+  for at, source in sources {
+    invariant owed.units == max(0, gone.amount.units - pence_from(sources[..at], gone.gift_id))
+    invariant total_pence(rest) == total_pence(sources[..at]) - (gone.amount.units - owed.units)
+    invariant every id: Text {
+      pence_from(rest, id)
+        == pence_from(sources[..at], id)
+          - if id == gone.gift_id { gone.amount.units - owed.units } else { 0 }
+    }
+
     part: Pounds = if source.gift_id == gone.gift_id { min(owed, source.amount) } else { 0 }
     owed -= part
     if Amount.of(source.amount - part) is some(amount) { rest.push(Source { ..source, amount }) }

@@ -43,7 +43,14 @@ pub fn Bill.refunded(self) -> Pounds {
 pub fn Bill.unrefunded(self) -> Pounds { @payment.amount - @refunded() }
 
 // What has gone back to the gifts. One may be named several times.
-pub fn Bill.returned(self) -> List<Source> { @refunds.flat_map(it => it.shares) }
+pub fn Bill.returned(self) -> List<Source> {
+  claim total_pence(result) == @refunds.sum(it => total_pence(it.shares))
+  claim every id: Text {
+    pence_from(result, id) == @refunds.sum(it => pence_from(it.shares, id))
+  }
+
+  @refunds.flat_map(it => it.shares)
+}
 
 // What it took from a gift on this day, or with a negative amount, what a refund gave back.
 pub data Flow { gift_id: Text, on: time.Date, amount: Pounds }
@@ -53,11 +60,30 @@ pub fn Bill.flows(self) -> List<Flow> {
     every day: time.Date? { pence_flowed(result, id, day) == @pence_spent(id, day) }
   }
 
-  paid = @sources.map(it => Flow { gift_id: it.gift_id, on: @payment.paid_on, amount: it.amount })
-  paid + @refunds.flat_map(refund => refund.flows())
+  var flows =
+    @sources.map(it => Flow { gift_id: it.gift_id, on: @payment.paid_on, amount: it.amount })
+  for at, refund in @refunds {
+    invariant every id: Text {
+      every day: time.Date? {
+        pence_flowed(flows, id, day)
+          == pence_dated(@sources, @payment.paid_on, id, day)
+            - @refunds[..at].sum(it => pence_dated(it.shares, it.repayment.refunded_on, id, day))
+      }
+    }
+
+    flows.append(refund.flows())
+  }
+
+  flows
 }
 
 fn Refund.flows(self) -> List<Flow> {
+  claim every id: Text {
+    every day: time.Date? {
+      pence_flowed(result, id, day) == -pence_dated(@shares, @repayment.refunded_on, id, day)
+    }
+  }
+
   @shares.map(it => Flow { gift_id: it.gift_id, on: @repayment.refunded_on, amount: -it.amount })
 }
 
@@ -71,12 +97,14 @@ pub spec fn pence_flowed(flows: [Flow], gift_id: Str, before: time.Date?) -> Int
 
 // What it took from a gift, less what has gone back, counting only what's dated before this day.
 pub spec fn Bill.pence_spent(self, gift_id: Str, before: time.Date?) -> Int {
-  (if is_before(@payment.paid_on, before) { pence_from(@sources, gift_id) } else { 0 })
-    - @refunds.sum(it => if is_before(it.repayment.refunded_on, before) {
-      pence_from(it.shares, gift_id)
-    } else {
-      0
-    })
+  claim result == 0 or @draws_on(gift_id)
+
+  pence_dated(@sources, @payment.paid_on, gift_id, before)
+    - @refunds.sum(it => pence_dated(it.shares, it.repayment.refunded_on, gift_id, before))
+}
+
+spec fn pence_dated(shares: [Source], on: time.Date, gift_id: Str, before: time.Date?) -> Int {
+  if is_before(on, before) { pence_from(shares, gift_id) } else { 0 }
 }
 
 // The same, for all its gifts together.
@@ -96,8 +124,13 @@ fn Bill.movements(self) -> List<Movement> {
     + @refunds.map(it => Movement { on: it.repayment.refunded_on, amount: -it.repayment.amount })
 }
 
-pub spec fn Bill.draws_on(self, gift_id: Str) -> Bool {
-  pence_from(@sources, gift_id) > 0 or any it in @refunds { pence_from(it.shares, gift_id) > 0 }
+pub fn Bill.draws_on(self, gift_id: Str) -> Bool {
+  claim result
+    == (pence_from(@sources, gift_id) > 0
+      or any it in @refunds { pence_from(it.shares, gift_id) > 0 })
+
+  @sources.any(it => it.gift_id == gift_id)
+    or @refunds.any(refund => refund.shares.any(it => it.gift_id == gift_id))
 }
 
 // An increase that the trustees have approved. `id` is that of its own proposal.
@@ -198,10 +231,13 @@ pub spec fn Purchase.pence_paid(self, before: time.Date?) -> Int {
 
 // What's left to pay, which its sources have to add up to.
 pub fn Purchase.due(self) -> Pounds {
-  claim result.units
-    == if @stage is :approved | :part_paid { @pence_approved(none) - @pence_paid(none) } else { 0 }
+  claim result.units == @pence_due()
 
   if @stage.is_payable() { @cost() - @spent() } else { 0 }
+}
+
+pub spec fn Purchase.pence_due(self) -> Int {
+  if @stage is :approved | :part_paid { @pence_approved(none) - @pence_paid(none) } else { 0 }
 }
 
 // The least that has been left of what's approved, on this day or since. A bill of that date can
@@ -215,14 +251,47 @@ pub fn Purchase.room_from(self, from: time.Date?) -> Pounds {
     takes_in(day, from) and @pence_paid(day) + result.units == @pence_approved(day)
   }
 
-  increases = @increases.map(it => Movement { on: it.approved_on, amount: -it.amount })
-  @proposal.cost - timeline.peak(@bills.flat_map(it => it.movements()) + increases, from)
+  movements = @movements()
+  prove every day: time.Date? {
+    @proposal.cost.units - pence_before(movements, day) == @pence_approved(day) - @pence_paid(day)
+  }
+
+  @proposal.cost - timeline.peak(movements, from)
+}
+
+// Its bills take the total up, and its refunds and increases take it down.
+fn Purchase.movements(self) -> List<Movement> {
+  claim every day: time.Date? {
+    pence_before(result, day) == @pence_paid(day) - @pence_approved(day) + @proposal.cost.units
+  }
+
+  var movements = @increases.map(it => Movement { on: it.approved_on, amount: -it.amount })
+  for at, bill in @bills {
+    invariant every day: time.Date? {
+      pence_before(movements, day)
+        == @bills[..at].sum(it => it.pence_paid(day)) - @pence_approved(day) + @proposal.cost.units
+    }
+
+    movements.append(bill.movements())
+  }
+
+  movements
+}
+
+pub spec fn Purchase.has_room_for(self, payment: Payment) -> Bool {
+  every day: time.Date? {
+    if is_before(payment.paid_on, day) {
+      @pence_paid(day) + payment.amount.units <= @pence_approved(day)
+    }
+  }
 }
 
 // Bills and refunds are only ever added, so this tells whether someone has seen them all.
 pub fn Purchase.entries(self) -> Int { @bills.sum(it => 1 + it.refunds.size) }
 
 pub spec fn Purchase.pence_spent(self, gift_id: Str, before: time.Date?) -> Int {
+  claim result == 0 or any bill in @bills { bill.draws_on(gift_id) }
+
   @bills.sum(it => it.pence_spent(gift_id, before))
 }
 
@@ -231,7 +300,18 @@ pub fn Purchase.flows(self) -> List<Flow> {
     every day: time.Date? { pence_flowed(result, id, day) == @pence_spent(id, day) }
   }
 
-  @bills.flat_map(it => it.flows())
+  var flows = List<Flow>()
+  for at, bill in @bills {
+    invariant every id: Text {
+      every day: time.Date? {
+        pence_flowed(flows, id, day) == @bills[..at].sum(it => it.pence_spent(id, day))
+      }
+    }
+
+    flows.append(bill.flows())
+  }
+
+  flows
 }
 
 pub spec fn Purchase.draws_on(self, gift_id: Str) -> Bool {
@@ -242,7 +322,38 @@ pub spec fn Purchase.draws_on(self, gift_id: Str) -> Bool {
 pub fn Purchase.gift_ids(self) -> List<Text> {
   claim every id: Text { result.has(id) == @draws_on(id) }
 
-  Set.of(@sources.map(it => it.gift_id) + @flows().map(it => it.gift_id)).keys()
+  var ids = Set.of(@sources.map(it => it.gift_id))
+  for at, bill in @bills {
+    invariant every id: Text {
+      ids.has(id) == (pence_from(@sources, id) > 0 or any it in @bills[..at] { it.draws_on(id) })
+    }
+
+    shares = bill.sources + bill.returned()
+    prove every id: Text { (pence_from(shares, id) > 0) == bill.draws_on(id) }
+    spec earlier = ids
+    for done, share in shares {
+      invariant every id: Text {
+        ids.has(id) == (earlier.has(id) or pence_from(shares[..done], id) > 0)
+      }
+
+      ids.add(share.gift_id)
+    }
+  }
+
+  ids.keys()
+}
+
+// While it's part paid, what comes back stays set aside for it.
+pub fn Purchase.with_refund(self, number: Size, refund: Refund) -> Purchase {
+  proved require number < @bills.size
+
+  var bills = copy @bills
+  bills[number].refunds.push(refund)
+  Purchase {
+    ..self,
+    bills,
+    sources: if @stage is :part_paid { @sources + refund.shares } else { @sources },
+  }
 }
 
 // The purchase with one more person named as benefiting, and without any vote of theirs.

@@ -121,7 +121,7 @@ fn came_before_its_bills(db: State, gift_id: Str) -> Bool {
 }
 
 fn came_in_time(db: State, gift_id: Str, bill: Bill) -> Bool {
-  bill.sources.all(it => it.gift_id != gift_id) or db.had_arrived(gift_id, bill.payment.paid_on)
+  not bill.draws_on(gift_id) or db.had_arrived(gift_id, bill.payment.paid_on)
 }
 
 fn new_bill(was: Purchase, now: Purchase) -> Bill? {

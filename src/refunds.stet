@@ -9,10 +9,10 @@ import ./book { Book }
 import ./calendar
 import ./forecast { Line }
 import ./minutes
-import ./money_rules { is_sound }
+import ./money_rules { is_in_order, is_sound, refunding_keeps_it_sound }
 import ./portions { first_part, without }
-import ./purchase { Bill, Purchase, Refund, Source }
-import ./sources
+import ./purchase { Bill, pence_from, Purchase, Refund, Source, total_pence }
+import ./sources { are_shown_as, only_adds_minutes, only_moved_if_unpaid }
 import ./state { State }
 
 // What `preview` showed the treasurer. `bill` is its place among the purchase's bills.
@@ -33,6 +33,37 @@ export mutation record(
 ) {
   claim if succeeds and is_sound(old db) { is_sound(db) }
 
+  // The treasurer had seen every bill and refund, and it goes to just the gifts that were shown.
+  claim if succeeds {
+    (old db).purchases.row(seen.value.id)?.entries() == seen.value.entries
+      and db.purchases.row(seen.value.id) is some(now)
+      and now.bills.get(seen.value.bill) is some(bill)
+      and bill.refunds.last() is some(refund)
+      and refund.repayment == repayment
+      and are_shown_as(refund.shares, seen.value.shares)
+  }
+
+  // The store's rules are proved from this account of all that it changes.
+  claim if succeeds {
+    (old db).holds(user.id, :treasurer)
+      and (old db).purchases.row(seen.value.id) is some(was)
+      and db.purchases.row(seen.value.id) is some(now)
+      and was.stage is :part_paid | :paid
+      and identical(now, Purchase { ..was, bills: now.bills, sources: now.sources })
+      and (was.stage is :part_paid or identical(now.sources, was.sources))
+      and now.bills.size == was.bills.size
+      and (every number, bill in was.bills {
+        identical(now.bills[number], Bill { ..bill, refunds: now.bills[number].refunds })
+          and now.bills[number].refunds.size >= bill.refunds.size
+          and identical(now.bills[number].refunds[..bill.refunds.size], bill.refunds)
+      })
+      and (every other: Text {
+        other == seen.value.id or only_moved_if_unpaid(old db, db, other)
+      })
+      and db.purchases.has_same_origin((old db).purchases)
+      and only_adds_minutes(old db, db, tx.user_id)
+  }
+
   (id, number) = (seen.value.id, seen.value.bill)
   purchase = access.purchase_to(db, user, id, :refund)
   seen.check_unchanged(ShownRefund { ..seen.value, entries: purchase.entries() }, unseen_entry)
@@ -47,7 +78,10 @@ export mutation record(
   seen.check_unchanged(ShownRefund { ..seen.value, shares: gifts })
 
   before = Book.of(db)
-  db.purchases.put(id, with_refund(purchase, number, Refund { repayment, shares }))
+  spec start = db
+  refund = Refund { repayment, shares }
+  db.purchases.put(id, purchase.with_refund(number, refund))
+  proof if is_sound(start) { refunding_keeps_it_sound(start, db, id, number, refund) }
 
   title = purchase.proposal.title
   text = "recorded a refund of the bill of {bill.payment.paid_on} for “{title}”, which returns {sources.describe_return(gifts)}: {repayment.reason}"
@@ -71,16 +105,14 @@ fn check_date(bill: Bill, repayment: Repayment, now: Moment) {
 
 // The last listed gift is repaid first. It's the one with the most purposes.
 fn shares_of(bill: Bill, amount: Amount) -> List<Source>? {
+  claim (result is none) == (amount > bill.unrefunded())
+  claim if result is some(shares) and is_in_order(bill) {
+    total_pence(shares) == amount.units and every id: Text {
+      bill.refunds.sum(it => pence_from(it.shares, id)) + pence_from(shares, id)
+        <= pence_from(bill.sources, id)
+    }
+  }
+
   if amount > bill.unrefunded() { return none }
   first_part(without(bill.sources, bill.returned()).reversed(), amount)
-}
-
-// While it's part paid, what comes back stays set aside for it.
-fn with_refund(purchase: Purchase, number: Size, refund: Refund) -> Purchase {
-  proved require number < purchase.bills.size
-
-  var refunded = copy purchase
-  if purchase.stage is :part_paid { refunded.sources += refund.shares }
-  refunded.bills[number].refunds.push(refund)
-  refunded
 }

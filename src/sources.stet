@@ -10,10 +10,9 @@ import ./book {
 import ./forecast { Line }
 import ./minute { Subject }
 import ./minutes
-import ./money_rules { are_bills_sound, is_sound, spent }
+import ./money_rules { are_bills_sound, is_sound, same_bills_spend_the_same, spent }
 import ./purchase { Purchase, Source }
 import ./state { State }
-import ./sums
 
 // Gives each unpaid purchase its sources in `after`, and minutes those that differ from `before`.
 // `why` ends each minute, as in "to make room for “Toys”".
@@ -121,7 +120,7 @@ pub spec fn are_shown_as(sources: [Source], shown: [Line]) -> Bool {
   }
 }
 
-spec fn only_unpaid_moved(before: State, after: State) -> Bool {
+pub spec fn only_unpaid_moved(before: State, after: State) -> Bool {
   after.purchases.has_same_origin(before.purchases)
     and every id: Text { only_moved_if_unpaid(before, after, id) }
 }
@@ -147,14 +146,5 @@ proof fn moving_keeps_the_bills(before: State, after: State) {
   claim every id: Text { spent(after, id) == spent(before, id) }
   claim are_bills_sound(after) == are_bills_sound(before)
 
-  prove every id: Text { spent(after, id) == spent(before, id) } by {
-    sums.equal(
-      after.purchases.entries(),
-      it => it.0,
-      it => it.1.pence_spent(id, none),
-      before.purchases.entries(),
-      it => it.0,
-      it => it.1.pence_spent(id, none),
-    )
-  }
+  same_bills_spend_the_same(before, after)
 }

@@ -113,6 +113,24 @@ pub fn State.purchases_at(self, stage: Stage) -> Map<Text, Purchase> {
   @purchases.all_with_key(it => it.stage, stage.name).to_map()
 }
 
+// Those that are approved or part paid, by id, in the order that they were proposed.
+pub fn State.payable_purchases(self) -> Map<Text, Purchase> {
+  claim every id: Text {
+    identical(
+      result.get(id),
+      if @purchases.row(id) is some(it) and it.stage.is_payable() {
+        @purchases.row(id)
+      } else {
+        none
+      },
+    )
+  }
+
+  var found = @purchases.all().to_map()
+  found.retain((_, it) => it.stage.is_payable())
+  found
+}
+
 // Every increase that has been proposed to a purchase, by id, in the order that they were.
 pub fn State.increases_of(self, purchase_id: Str) -> Map<Text, Purchase> {
   claim every id: Text {

@@ -29,6 +29,7 @@ view NewIncrease(id: Text) at "/purchases/{id}/increase" in Shell {
     }
   </hgroup>
   <div class="two-up">
+    // allow(unchecked-edit): it adds a proposal, and its fields start empty.
     <form
       class="card"
       on.submit={

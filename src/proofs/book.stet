@@ -157,9 +157,6 @@ pub proof fn is_sound_if_covered(db: State, pots: [Pot], plan: [Commitment]) {
   require are_pots_of(db, pots), are_commitments_of(db, plan), are_saved(db, plan)
   claim is_sound(db) == (are_bills_sound(db) and covers(pots, plan))
 
-  prove every id: Text { 0 <= spent(db, id) <= money_rules.drawn(db, id) }
-  prove if is_sound(db) { are_bills_sound(db) }
-
   if not are_bills_sound(db) { return }
   prove every id: Text {
     money_rules.drawn(db, id) == spent(db, id) + set_aside(plan, id)
@@ -196,7 +193,7 @@ proof fn is_spent_or_set_aside(db: State, plan: [Commitment], gift_id: Text) {
   claim money_rules.drawn(db, gift_id) == spent(db, gift_id) + set_aside(plan, gift_id)
 
   prove every (_, it) in db.purchases.entries() {
-    it.stage is :approved | :paid or pence_from(it.sources, gift_id) == 0
+    it.stage.is_payable() or pence_from(it.sources, gift_id) == 0
   }
 
   sums.equal(
@@ -205,7 +202,7 @@ proof fn is_spent_or_set_aside(db: State, plan: [Commitment], gift_id: Text) {
     it => pence_from(it.sources, gift_id),
     db.purchases.entries(),
     it => it.0,
-    it => if it.1.stage is :approved { pence_from(it.1.sources, gift_id) } else { 0 },
+    it => pence_from(it.1.sources, gift_id),
   )
 }
 
@@ -220,7 +217,11 @@ pub proof fn approving_keeps_the_book(was: State, now: State, id: Text, before: 
   require are_pots_of(was, before.pots), are_commitments_of(was, before.commitments)
   require identical(now.gifts, was.gifts), now.purchases.differs_only_at(was.purchases, id)
   require was.purchases.row(id)?.stage == :open, identical(after.pots, before.pots)
-  require now.purchases.row(id) is some(saved)
+  require was.purchases.row(id) is some(open)
+    and now.purchases.row(id) is some(saved)
+    and identical(saved.bills, open.bills)
+    and saved.bills.is_empty()
+    and saved.increases.is_empty()
     and saved.stage is :approved
     and is_plan_for(before.commitments + [Commitment(id, saved.proposal)], after.commitments)
   claim are_pots_of(now, after.pots) and are_commitments_of(now, after.commitments)
@@ -235,6 +236,92 @@ pub proof fn approving_keeps_the_book(was: State, now: State, id: Text, before: 
   prove after.commitments.all_distinct(it => it.purchase_id)
 }
 
+// The same, once an increase is saved as granted and added to its purchase.
+pub proof fn granting_keeps_the_book(
+  was: State,
+  now: State,
+  id: Text,
+  parent_id: Text,
+  added: Increase,
+  before: Book,
+  after: Book,
+) {
+  require is_book_of(was, before),
+    identical(now.gifts, was.gifts),
+    identical(after.pots, before.pots)
+  require is_changed_by(before.commitments, parent_id, added.amount.units, after.commitments)
+  require every other: Text {
+    other == id
+      or other == parent_id
+      or identical(now.purchases.row(other), was.purchases.row(other))
+  }
+
+  require was.purchases.row(id) is some(open)
+    and now.purchases.row(id) is some(granted)
+    and open.stage is :open
+    and identical(granted, Purchase {
+      ..open,
+      stage: :granted,
+      decision: granted.decision,
+      votes: granted.votes,
+    })
+
+  require was.purchases.row(parent_id) is some(parent)
+    and now.purchases.row(parent_id) is some(raised)
+    and parent.stage.is_payable()
+    and identical(raised, Purchase { ..parent, increases: raised.increases })
+    and identical(raised.increases, parent.increases + [added])
+  claim are_pots_of(now, after.pots) and are_commitments_of(now, after.commitments)
+  claim if are_bills_sound(was) { are_bills_sound(now) }
+
+  money_rules.same_bills_spend_the_same(was, now)
+  parent = was.purchases.row(parent_id) else return
+  raised = now.purchases.row(parent_id) else return
+  prove every day: time.Date? { raised.pence_approved(day) >= parent.pence_approved(day) }
+  prove raised.pence_due() == parent.pence_due() + added.amount.units
+  changing_keeps_the_commitments(
+    was, now, parent_id, added.amount.units, before.commitments, after.commitments,
+  )
+}
+
+// An increase overruns any set of purposes just as a purchase of its own would.
+pub proof fn raising_is_like_adding(
+  book: Book,
+  purchase_id: Text,
+  wanted: Commitment,
+  added: Book,
+  raised: Book,
+) {
+  require book.commitments.all_distinct(it => it.purchase_id)
+  require any it in book.commitments {
+    it.purchase_id == purchase_id and it.purpose == wanted.purpose
+  }
+
+  require is_best_for(book.pots, book.commitments + [wanted], added)
+  require is_changed_by(book.commitments, purchase_id, wanted.cost.units, raised.commitments)
+  require pence_short(raised.commitments) == overrun(book.pots, raised.commitments, raised.tight)
+  claim pence_short(raised.commitments) <= pence_short(added.commitments)
+
+  overrun_is_short(book.pots, book.commitments + [wanted], added.commitments, raised.tight)
+  at = book.commitments.find_where(it => it.purchase_id == purchase_id) else return
+  prove every n, it in book.commitments { (it.purchase_id == purchase_id) == (n == at) }
+  prove every count in 0..=book.commitments.size {
+    raised.commitments[..count].sum(it => if raised.tight.has(it.purpose) {
+      it.cost.units
+    } else {
+      0
+    })
+      == book.commitments[..count].sum(it => if raised.tight.has(it.purpose) {
+        it.cost.units
+      } else {
+        0
+      }) + if at < count and raised.tight.has(wanted.purpose) { wanted.cost.units } else { 0 }
+  }
+
+  prove overrun(book.pots, raised.commitments, raised.tight)
+    == overrun(book.pots, book.commitments + [wanted], raised.tight)
+}
+
 // ## A payment or a withdrawal leaves enough
 
 // The others can stay where they are, and the purchase keeps what the bill doesn't take.
@@ -243,6 +330,7 @@ pub proof fn own_share_leaves_enough(
   book: Book,
   id: Text,
   used: [Source],
+  is_more_to_come: Bool,
   others: [Commitment],
 ) {
   require is_book_of(db, book), is_sound(db)
@@ -250,10 +338,125 @@ pub proof fn own_share_leaves_enough(
     pence_from(used, gift_id) <= pence_from(saved.sources, gift_id)
   }
 
+  require book.is_left_after(id, total_pence(used), is_more_to_come, others)
   claim book.leaves_enough(others, used)
-  claim every gift_id: Text {
-    spent(db, gift_id) + pence_from(used, gift_id) <= given(db, gift_id)
+
+  is_sound_if_covered(db, book.pots, book.commitments)
+  saved = db.purchases.row(id) else return
+  if is_more_to_come {
+    kept = portions.without(saved.sources, used)
+    the_rest_stays(book, id, saved.sources, used, kept, others)
+  } else {
+    prove every gift_id: Text {
+      pence_from(used, gift_id) + set_aside(others, gift_id) <= set_aside(book.commitments, gift_id)
+    }
+
+    prove is_plan_for(others, others) and covers_beside(book.pots, used, others)
   }
+}
+
+proof fn the_rest_stays(
+  book: Book,
+  id: Text,
+  sources: [Source],
+  used: [Source],
+  kept: List<Source>,
+  others: [Commitment],
+) {
+  require covers(book.pots, book.commitments),
+    book.is_left_after(id, total_pence(used), true, others)
+  require book.commitments.all_distinct(it => it.purchase_id)
+  require any it in book.commitments { it.purchase_id == id and identical(it.sources, sources) }
+  require total_pence(kept) == total_pence(sources) - total_pence(used),
+    every gift_id: Text {
+      pence_from(kept, gift_id) == pence_from(sources, gift_id) - pence_from(used, gift_id)
+    }
+
+  claim book.leaves_enough(others, used)
+
+  at = book.commitments.find_where(it => it.purchase_id == id) else return
+  spec plan = others.with_item_at(at, Commitment { ..others[at], sources: kept })
+  prove every gift_id: Text {
+    set_aside(others, gift_id) == set_aside(book.commitments, gift_id)
+  }
+
+  prove every gift_id: Text {
+    pence_from(used, gift_id) + set_aside(plan, gift_id) == set_aside(others, gift_id)
+  }
+
+  prove every source in kept { pence_from(sources, source.gift_id) > 0 }
+  prove suits(book.pots, book.commitments[at])
+  prove suits(book.pots, plan[at])
+  prove every it in plan {
+    total_pence(it.sources) == it.cost.units and suits(book.pots, it)
+  }
+
+  prove is_plan_for(others, plan) and covers_beside(book.pots, used, plan)
+}
+
+// Once a bill is saved, the commitments are those that the book said would be left.
+pub proof fn paying_keeps_the_rest(
+  was: State,
+  now: State,
+  book: Book,
+  id: Text,
+  bill: Bill,
+  others: [Commitment],
+) {
+  require is_book_of(was, book), now.purchases.differs_only_at(was.purchases, id)
+  require was.purchases.row(id) is some(earlier)
+    and now.purchases.row(id) is some(later)
+    and earlier.stage.is_payable()
+    and identical(later, Purchase {
+      ..earlier,
+      stage: later.stage,
+      bills: later.bills,
+      sources: [],
+    })
+    and identical(later.bills, earlier.bills + [bill])
+    and book.is_left_after(id, bill.payment.amount.units, later.stage.is_payable(), others)
+  require bill.refunds.is_empty()
+  claim are_commitments_of(now, others)
+
+  earlier = was.purchases.row(id) else return
+  later = now.purchases.row(id) else return
+  if later.stage.is_payable() {
+    prove later.pence_due() == earlier.pence_due() - bill.payment.amount.units
+    changing_keeps_the_commitments(
+      was,
+      now,
+      id,
+      -bill.payment.amount.units,
+      book.commitments,
+      others,
+    )
+  }
+}
+
+proof fn changing_keeps_the_commitments(
+  was: State,
+  now: State,
+  id: Text,
+  pence: Int,
+  commitments: [Commitment],
+  changed: [Commitment],
+) {
+  require are_commitments_of(was, commitments), is_changed_by(commitments, id, pence, changed)
+  require every other: Text {
+    if was.purchases.row(other) is some(earlier) and earlier.stage.is_payable() {
+      now.purchases.row(other) is some(later)
+        and later.stage.is_payable()
+        and later.proposal.purpose == earlier.proposal.purpose
+        and later.pence_due() == earlier.pence_due() + if other == id { pence } else { 0 }
+    } else {
+      now.purchases.row(other)?.stage.is_payable() != true
+    }
+  }
+
+  claim are_commitments_of(now, changed)
+
+  prove every n, it in commitments { changed[n].purchase_id == it.purchase_id }
+  prove changed.all_distinct(it => it.purchase_id)
 }
 
 // The others can go where the rest of the bill's own plan puts them.
