@@ -5,6 +5,7 @@ import json, os, random, re, subprocess, tempfile, time, urllib.error, urllib.re
 URL, PASSWORD = os.environ["URL"], "a-long-enough-password"
 PURPOSES = ["Roof", "Music", "Children", "Mission", "Flowers", "Heating", "Garden", "Youth"]
 GIFTS, PAID, UNPAID, OPEN = 1200, 600, 30, 15
+INSTALMENTS = 200  # of one more purchase, which has an increase and a refund for every fourth
 
 
 def new_browser():
@@ -41,6 +42,42 @@ def appoint_officers(log):
     return tess, ann
 
 
+def approve(trustees, id):
+    proposal = trustees[0]("purchases/one", id=id)["proposal"]
+    for trustee in trustees:
+        trustee("votes/cast", seen={"id": id, "proposal": proposal}, choice="in_favour")
+
+
+def pay(tess, id, amount, is_more_to_come):
+    page = tess("purchases/one", id=id)
+    payment = {"amount": amount, "paid_on": page["proposed_on"]}
+    shown = tess("bills/preview", id=id, is_more_to_come=is_more_to_come, **payment)["sources"]
+    seen = {"id": id, "entries": page["entries"], "paid_from": shown}
+    tess("bills/pay", seen=seen, payment=payment, is_more_to_come=is_more_to_come)
+
+
+def refund(tess, id, bill, amount):
+    page = tess("purchases/one", id=id)
+    shares = tess("refunds/preview", id=id, bill=bill, amount=amount)
+    repayment = {"amount": amount, "refunded_on": page["bills"][bill]["payment"]["paid_on"], "reason": "Overcharged."}
+    tess("refunds/record", seen={"id": id, "bill": bill, "entries": page["entries"], "shares": shares}, repayment=repayment)
+
+
+def build_in_stages(tess, ann):
+    """Returns what was spent, and what's still set aside."""
+    approved, spent = 100 * INSTALMENTS, 0
+    id = ann("proposals/propose", proposal={"title": "Re-roof", "purpose": "Roof", "cost": approved}, beneficiaries=[])
+    approve([tess, ann], id)
+    for number in range(INSTALMENTS):
+        pay(tess, id, 100, True)
+        spent += 100
+        if number % 4 == 0:
+            refund(tess, id, number, 30)
+            approve([tess, ann], ann("increases/propose", id=id, amount=7, reason="More rot.", beneficiaries=[]))
+            approved, spent = approved + 7, spent - 30
+    return spent, approved - spent
+
+
 def fill(tess, ann):
     """Returns what was given, spent and set aside."""
     chance, given, spent, set_aside = random.Random(1), 0, 0, 0
@@ -59,17 +96,14 @@ def fill(tess, ann):
         id = ann("proposals/propose", proposal=proposal, beneficiaries=[])
         if number >= PAID + UNPAID:
             continue
-        for trustee in [tess, ann]:
-            trustee("votes/cast", seen={"id": id, "proposal": proposal}, choice="in_favour")
+        approve([tess, ann], id)
         if number >= PAID:
             set_aside += proposal["cost"]
             continue
-        page = tess("purchases/one", id=id)
-        payment = {"amount": proposal["cost"], "paid_on": page["proposed_on"]}
-        shown = tess("bills/preview", id=id, **payment)["sources"]
-        tess("bills/pay", seen={"id": id, "paid_from": shown}, payment=payment)
+        pay(tess, id, proposal["cost"], False)
         spent += proposal["cost"]
-    return {"given": given, "spent": spent, "set_aside": set_aside}
+    staged, left = build_in_stages(tess, ann)
+    return {"given": given, "spent": spent + staged, "set_aside": set_aside + left}
 
 
 def read_back(member, expected):
