@@ -81,3 +81,50 @@ test "an empty book can pay for nothing" {
   expect book_of([]).available_for("Roof") == 0
   expect forecast(book_of([]), wanting("Slates", 5, "Roof")) is :short(why) and why.short_by == 5
 }
+
+type Units = Int where 1 <= it <= 9
+type Which = Int where 0 <= it < 4
+
+const names: List<Purpose> = ["Roof", "Music", "Children", "Mission"]
+
+// Each gift allows two purposes, so that an increase sets off long chains of moves.
+test "an increase's gifts and moves are just what its approval would change" (
+  gifts: [(Units, Which, Which); 8],
+  approvals: [(Units, Which); 4],
+  more: Units,
+) {
+  var book = book_of(
+    List.filled_by(
+      8,
+      n => (
+        "Gift {n}",
+        Amount(Pounds.units(gifts[n].0 * 2)),
+        List.filled_by(2, at => names[if at == 0 { gifts[n].1 } else { gifts[n].2 }]),
+        Text("2027-02-01"),
+      ),
+    )
+  )
+  for n, (cost, which) in approvals {
+    added = book.adding(wanting("Purchase {n}", Pounds.units(cost * 2), names[which]))
+    if added.shortfall() == 0 { book = added }
+  }
+
+  for raised in book.commitments {
+    wanted = wanting("More", Pounds.units(more), raised.purpose)
+    :covered(cover) = of_increase(book, raised.purchase_id, wanted) else continue
+    for n, now in book.raising(raised.purchase_id, wanted.cost).commitments {
+      moves = cover.moves.filter(it => it.purchase_id == now.purchase_id)
+      gained = moves.flat_map(it => it.to)
+        + if now.purchase_id == raised.purchase_id { cover.sources } else { [] }
+      for pot in book.pots {
+        expect amount_from(now.sources, pot.gift_id)
+            - amount_from(book.commitments[n].sources, pot.gift_id)
+          == share_of(gained, pot.gift_id) - share_of(moves.flat_map(it => it.from), pot.gift_id)
+      }
+    }
+  }
+}
+
+fn share_of(lines: [Line], id: Str) -> Pounds {
+  lines.filter(it => it.id == id).sum(it => it.amount)
+}
