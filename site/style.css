@@ -58,3 +58,9 @@ label + .choices { padding-inline-start: 1.75rem }
 
 /* A dialog that's drawn in a table's cell would otherwise take that cell's layout of text. */
 td dialog { text-align: start; white-space: normal }
+
+/* On paper, the statement's seven columns have to fit across an upright sheet. */
+@media print {
+  .by-gift table { font-size: 0.8rem }
+  .by-gift :is(th, th *, .wrap) { min-width: 0; white-space: normal }
+}

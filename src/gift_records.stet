@@ -148,7 +148,7 @@ fn rearrange(edit db: State, edit tx: Tx, before: Book, why: Str) {
   if after.shortfall() > 0 {
     titles = after.commitments.filter(it => after.tight.has(it.purpose)).map(it => "“{it.title}”")
     fail calls.invalid(
-      "That would leave the chapel {pounds(after.shortfall())} short of what's approved for {listing(titles, "and")}. Withdraw a purchase first."
+      "That would leave the chapel {pounds(after.shortfall())} short of what's approved for {listing(titles, "and")}. Withdraw or close a purchase first."
     )
   }
 

@@ -206,6 +206,7 @@ test "the dialog shows the shares first, and then the purchase and the gift show
       "Roof, paid on 10 March 2027", "£2,500.00",
       "Roof, refunded on 20 March 2027", "-£200.00",
     ]
+    expect tab.texts(css(".uses .badge")) == ["Paid", "Paid", "Came back"]
     expect tab.texts(css(".minutes p")).last()
       == "Tess recorded a refund of the bill of 2027-03-10 for “Re-roof”, which returns £1,000.00 to Legacy and £200.00 to Roof appeal: Slates were returned."
     tab.click("Purchases")

@@ -60,10 +60,10 @@ view UseRow(use: Use) {
         }
       </small>
     </div>
-    if use.kind is :refunded(_) {
-      <span class="badge">"Came back"</span>
-    } else {
-      <StageBadge stage={use.stage}/>
+    match use.kind {
+      :paid(_) => <StageBadge stage={:paid}/>
+      :refunded(_) => <span class="badge">"Came back"</span>
+      :set_aside => <StageBadge stage={use.stage}/>
     }
     <strong class="number">{pounds(use.amount)}</strong>
   </li>

@@ -1,5 +1,6 @@
 // Where the treasurer records that some of a bill has come back.
 import calls
+import locale
 import time
 import ../../share/money { Amount, pounds }
 import ../../src/forecast { Line }
@@ -26,7 +27,10 @@ pub view RefundDialog(page: PurchasePage, number: Size, bill: BillLine, on.close
     shares: @shares,
   })
 
-  <FormDialog title="A refund of the bill for {pounds(bill.payment.amount)}" on.close={on.close()}>
+  <FormDialog
+    title="A refund of the {pounds(bill.payment.amount)} paid on {locale.date(bill.payment.paid_on)}"
+    on.close={on.close()}
+  >
     <AlreadyRecorded bills={page.bills}/>
     <form
       on.submit={
