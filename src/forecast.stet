@@ -57,6 +57,10 @@ pub fn forecast(book: Book, wanted: Commitment, proposals: [Commitment] = []) ->
 
   if after.shortfall() > 0 { return :short(shortage(book, after)) }
   sources = after.newest().sources.map(it => gift_line(book, it.gift_id, it.amount))
+  proof nothing_short_covers(after.pots, after.commitments)
+  spec newest = after.commitments[book.commitments.size]
+  prove total_pence(newest.sources) == wanted.cost.units and newest.purpose == wanted.purpose
+  prove total(sources) == total_pence(newest.sources) and suits(book.pots, newest)
   others = proposals.filter(it => it.purchase_id != wanted.purchase_id)
   :covered(Cover { sources, moves: moves(book, after), squeezed: squeezed(book, after, others) })
 }
