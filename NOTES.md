@@ -3,8 +3,7 @@
 ## Open questions
 Each says what the app does until the owner decides otherwise.
 
-- **Should a refund that was entered as a gift be put right?** Those that an earlier release recorded stay as gifts, so that every figure stays as it was. A treasurer can record the refund and then remove the gift, but only if that gift hasn't paid a bill.
-- **What if a refund is recorded by mistake?** It stays, since no refund ever changes. While the purchase is part paid, a further bill puts the figures right. Once it's Paid, that takes a new purchase.
+- **Should a chosen gift pay what it can, if it can't pay its full part?** Its part is the whole bill, or all that's unspent of it. That may be money that an approved purchase can't do without, or that the gift didn't hold on the bill's date. The bill is then refused, and the dialog says why. The treasurer can choose again, or enter the bill in two parts.
 
 ## Rules that always hold
 ### Money
@@ -12,7 +11,7 @@ Each says what the app does until the owner decides otherwise.
 - No gift is used beyond its amount. Counted up to any day, the bills that it has paid, less their refunds, never exceed it.
 - What's left to pay of every approved or part-paid purchase is covered to the penny. No bill, refund, closing or withdrawal leaves another one short.
 - A purchase is called unaffordable only if no rearrangement of the unpaid ones covers it.
-- A bill's sources are exactly those that the treasurer was shown when they pressed.
+- A bill's sources are exactly those that the treasurer was shown for their choice of gift when they pressed.
 - No bill or refund ever changes, and nor do its gifts.
 - A refund returns only to the gifts that paid its bill, and never more in all than each paid.
 - A bill, a refund or a closing is refused if the purchase has a bill or a refund that the treasurer hadn't seen.
@@ -50,6 +49,11 @@ Membership is by invitation. One person can hold several of these, as a treasure
 - A proposal holds no money until it's approved. Two may each be affordable when both together aren't.
 - The gifts with the fewest purposes are used first, and of those the oldest, so that general funds are kept for last. Unpaid purchases are moved if that spares a broader gift.
 - Unpaid purchases move by themselves to a narrower gift when one arrives or is freed.
+- A treasurer may choose a gift for one bill to be paid first from. With none chosen, the book decides. They're offered each gift that allows the purpose and has money unspent, in the order that the book uses them, whatever the bill's date. Unspent is what was given, less bills, plus refunds, whether or not it's set aside.
+- The chosen gift pays the whole bill, or all that's unspent of it if that's less. It's listed first on the bill, so a refund reaches it last, and the bill's minute names it.
+- The other gifts pay any remainder, narrowest and then oldest first. Unpaid purchases move to make room, even to a broader gift. A gift is only passed over for money that an approved purchase can't do without, or that it didn't hold on the bill's date.
+- A refused bill's dialog says why, and keeps what was entered. A chosen gift stays chosen even if it's no longer on offer, and the bill is refused until the treasurer chooses again.
+- A gift's page marks money that's set aside as "Set aside", whether its purchase is approved or part paid.
 - A bill is its purchase's last unless the treasurer says that more is to come. The last makes it Paid, and frees the rest.
 - With more to come it's Part paid, even with nothing left. The rest stays set aside, moves like any unpaid purchase's money, and keeps its place in the order of approval.
 - A part-paid purchase can't be withdrawn, even if all its bills are refunded. A treasurer can close it with a reason, which makes it Paid and frees the rest.
@@ -57,11 +61,12 @@ Membership is by invitation. One person can hold several of these, as a treasure
 - An open increase is withdrawn when its purchase becomes Paid or is withdrawn. One that was approved stays so.
 - A refund is of one bill, with a reason and a date from the bill's to today. It goes back to that bill's gifts, the last listed first, in the order that refunds are recorded. The shares are shown before the press, and are those that are saved.
 - A refund adds to what's left to pay while its purchase is part paid. Once it's Paid, it stays so, and the money is freed.
+- A refund that an earlier release recorded as a gift stays a gift.
 - A bill and a refund of the same date count together, whichever was recorded first.
 - What a gift, a purpose or the chapel has spent is its bills less their refunds, and so is a Paid purchase's amount in the list. Any other purchase is listed at what's approved or asked for. The statement alone keeps the two apart, and never counts a refund as received.
 - A gift can be corrected or removed only if its bills still stand, even those that were refunded in full, and every approved purchase is still covered. It can't be made less than it had paid out on any day.
 - A bill can't be dated before its approval, and neither a bill nor a gift can be dated in the future.
-- If a purchase has moved to a gift that came after its bill's date, or to money that was refunded after it, the bill goes back to what the gifts held on its day as it's recorded, and unpaid purchases move to make room. A bill that an earlier release paid from a later gift stays so, and can show that gift below zero in a statement.
+- With no gift chosen, if a purchase has moved to a gift that came after its bill's date, or to money that was refunded after it, the bill goes back to what the gifts held on its day as it's recorded, and unpaid purchases move to make room. A bill that an earlier release paid from a later gift stays so, and can show that gift below zero in a statement.
 - A bill can't be recorded until its sources are on the screen. If those gifts, their titles or their shares have changed when the press arrives, nothing is saved, and the new ones are shown for another press.
 - A stale bill or closing for a purchase that has meanwhile become Paid is told that it has already been paid.
 - A late bill's date is refused if the gifts of its day have since been spent or promised.
