@@ -2,7 +2,6 @@
 import time
 import ../share/gift { Balance }
 import ../share/money { Pounds }
-import ../share/proposal { Stage }
 import ./money_rules { drawn, spent_before }
 import ./purchase { amount_from, Bill, Flow, pence_flowed, pence_from, Purchase }
 import ./state { State }
@@ -134,13 +133,12 @@ pub data Use {
   purchase_id: Text,
   title: Text,
   purpose: Text,
-  stage: Stage,
   kind: UseKind,
   amount: Pounds,
 }
 
 spec fn is_use(purchase: Purchase, gift_id: Str, it: Use) -> Bool {
-  it.stage == purchase.stage and it.purpose == purchase.proposal.purpose and match it.kind {
+  it.purpose == purchase.proposal.purpose and match it.kind {
     :set_aside => it.amount.units == pence_from(purchase.sources, gift_id)
     :paid(day) => any bill in purchase.bills {
       day == bill.payment.paid_on and it.amount.units == pence_from(bill.sources, gift_id)
@@ -197,7 +195,6 @@ fn uses_in(purchase_id: Text, purchase: Purchase, gift_id: Str) -> List<Use> {
     purchase_id,
     title: purchase.proposal.title,
     purpose: purchase.proposal.purpose,
-    stage: purchase.stage,
     kind: :set_aside,
     amount: amount_from(purchase.sources, gift_id),
   }

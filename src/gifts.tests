@@ -3,7 +3,7 @@ import server/scenarios
 import ./main { play }
 import ./people { joined }
 import ./purposes
-import ./sample { busy_chapel }
+import ./sample { busy_chapel, roof_begun }
 import ./scenes { gift_of, give, treasurer }
 
 with scenarios
@@ -77,9 +77,18 @@ test "a member sees what became of each gift" with test_tabs {
     tab.click("Roof appeal")
     expect tab.texts(css(".stats dd")) == ["£4,200.00", "£3,150.50", "£900.00", "£149.50"]
     expect tab.texts(css(".uses a, .uses .badge, .uses .number"))
-      == ["Re-slate the vestry", "Paid", "£3,150.50", "New gutters", "Approved", "£900.00"]
+      == ["Re-slate the vestry", "Paid", "£3,150.50", "New gutters", "Set aside", "£900.00"]
     for (stripe, pence) in [("spent", 315050), ("set-aside", 90000), ("free", 14950)] {
       expect (tab.attribute(css(".bar .{stripe}"), "style") else "").contains("flex-grow: {pence}")
     }
+  })
+}
+
+test "what's left to pay of a part-paid purchase is marked as set aside" with test_tabs {
+  play(() => {
+    tab = roof_begun().ann.open_tab("/gifts")
+    tab.click("Roof appeal")
+    expect tab.texts(css(".uses .badge, .uses .number"))
+      == ["Paid", "£1,500.00", "Set aside", "£2,500.00"]
   })
 }

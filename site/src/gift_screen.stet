@@ -63,7 +63,7 @@ view UseRow(use: Use) {
     match use.kind {
       :paid(_) => <StageBadge stage={:paid}/>
       :refunded(_) => <span class="badge">"Came back"</span>
-      :set_aside => <StageBadge stage={use.stage}/>
+      :set_aside => <span class="badge warning">"Set aside"</span>
     }
     <strong class="number">{pounds(use.amount)}</strong>
   </li>
