@@ -50,20 +50,48 @@ pub fn arrange(funds: [Fund], needs: [Need]) -> Arrangement {
 // That it finds a way whenever there is one is only tested.
 pub fn shares_among(funds: [Fund], most: [Int], needs: [Need]) -> Shares? {
   proved require most.size == funds.size and needs.size > 0
-
-  // With no purpose tight, the ceiling is all that's needed.
-  claim if result is some(shares) {
-    is_allowed(funds, needs, shares)
-      and total(shares) == ceiling(funds, needs, [])
-      and every f, share in shares[0] { share == 0 or share <= most[f] }
-  }
+  claim if result is some(shares) { meets_all(funds, most, needs, shares) }
 
   var search = Search(funds, needs)
   search.limits = most.list()
   for n, need in needs { search.fill(n, need) }
   if not search.tight.is_empty() { return none }
+  checked(funds, most, needs, search.shares)
+}
 
-  shares = search.shares
+// The same, but the first need takes from one fund at a time: `first`, and then the rest in their
+// order. Each gives all that the other needs can do without.
+pub fn shares_in_turn(funds: [Fund], most: [Int], needs: [Need], first: Int) -> Shares? {
+  proved require most.size == funds.size and needs.size > 0
+  claim if result is some(shares) { meets_all(funds, most, needs, shares) }
+
+  var search = Search(funds, needs)
+  search.limits = most.list()
+  for n in 1..needs.size { search.fill(n, needs[n]) }
+  if not search.tight.is_empty() { return none }
+
+  var wanted = needs[0].pence
+  for fund in usable_funds(funds, needs[0]).sorted_by(it => it != first) {
+    search.usable[0] = [fund]
+    search.fill(0, Need { ..needs[0], pence: wanted })
+    wanted -= search.shares[0][fund]
+  }
+
+  if wanted > 0 { return none }
+  checked(funds, most, needs, search.shares)
+}
+
+// With no purpose tight, the ceiling is all that's needed.
+spec fn meets_all(funds: [Fund], most: [Int], needs: [Need], shares: [List<Int>]) -> Bool {
+  is_allowed(funds, needs, shares)
+    and total(shares) == ceiling(funds, needs, [])
+    and every f, share in shares[0] { share == 0 or share <= most[f] }
+}
+
+fn checked(funds: [Fund], most: [Int], needs: [Need], take shares: Shares) -> Shares {
+  proved require most.size == funds.size and needs.size > 0
+  claim meets_all(funds, most, needs, result)
+
   if not is_best(funds, needs, [], shares) { panic("the search's answer failed its check") }
   for f, share in shares[0] {
     if share != 0 and share > most[f] { panic("the search took too much from a fund") }

@@ -132,6 +132,50 @@ test "a need that's moved to make room keeps to its limit on the fund that it mo
   expect shares_among(funds, [10, 4], [need(10, "Roof"), need(5, "Music")]) is none
 }
 
+test "funds that are taken in turn keep their order, even if that puts another need on a broader one" {
+  funds = [
+    fund(100, ["Children", "Music"]),
+    fund(100, ["Music", "Roof"]),
+    fund(20, ["Music", "Roof", "Bells"]),
+    Fund { pence: 70, scope: :anything },
+  ]
+  needs = [need(100, "Music"), need(100, "Children")]
+  expect shares_in_turn(funds, [100, 100, 20, 70], needs, first: 2)
+    == [[70, 10, 20, 0], [30, 0, 0, 70]]
+}
+
+test "each fund in turn gives every penny that the other needs can do without" (
+  gifts: [(Pence, Mask, Pence?); 6],
+  wanted: (Pence, Which),
+  bills: [(Pence, Which); 4],
+  first: Which,
+) {
+  // A penny at a time, for as long as Hall's theorem says that the others are still covered.
+  var left = gifts.map(it => (it.0, it.1)), taken = List.filled(gifts.size, 0)
+  for f in [Int(first)] + [0, 1, 2, 3, 4, 5].filter(it => it != first) {
+    (pence, mask, limit) = gifts[f]
+    if mask != 0 and not in_mask(mask, wanted.1) { continue }
+    while taken.sum() < wanted.0 and taken[f] < min(pence, limit else pence) {
+      var less = copy left
+      less[f].0 -= 1
+      if unpayable(less, bills) > 0 { break }
+      left = less
+      taken[f] += 1
+    }
+  }
+
+  funds = gifts.map(it => Fund { pence: it.0, scope: scope_of(it.1) })
+  most = gifts.map(it => Int(it.2 else it.0))
+  needs = [need(wanted.0, names[wanted.1])] + bills.map(it => need(it.0, names[it.1]))
+  found = shares_in_turn(funds, most, needs, first)
+  is_met = taken.sum() == wanted.0 and unpayable(left, bills) == 0
+  expect (found is not none) == is_met
+  if found is some(shares) { expect shares[0] == taken }
+
+  // Keeping to an order never makes it fail.
+  expect (shares_among(funds, most, needs) is not none) == is_met
+}
+
 test "the check refuses a fund that's misused, overdrawn or left idle, and a need that's overpaid" {
   (funds, needs) = ([fund(10, ["Roof"]), fund(10, ["Music"])], [need(8, "Roof"), need(8, "Roof")])
   expect is_best(funds, needs, ["Roof"], [[8, 0], [2, 0]])
