@@ -86,7 +86,7 @@ test "a trustee can't tell whether a gift has a note of who gave it" with scenar
 fn try_bills(outsiders: [TestClient]) {
   for purchase in outsiders[0].send(Server.purchases.list()) {
     for outsider in outsiders {
-      _ = outsider.post_call(Server.bills.preview(purchase.id, 5, day("2027-03-01"), false))
+      _ = outsider.post_call(Server.bills.preview(purchase.id, 5, day("2027-03-01"), false, none))
       _ = outsider.post_call(Server.bills.close(closing(outsiders[0], purchase.id), "Done."))
       _ = outsider.post_call(Server.increases.propose(purchase.id, 5, "More.", []))
       _ = outsider.post_call(Server.refunds.preview(purchase.id, 0, 5))
@@ -116,7 +116,7 @@ fn busy_officer(name: Str) -> TestClient {
   vote(colleague, id)
   _ = give(officer, "Roof appeal", 500, [purpose])
   officer.send(Server.votes.confirm(motion(officer, id)))
-  _ = officer.send(Server.bills.preview(id, 100, day("2027-03-01"), false))
+  _ = officer.send(Server.bills.preview(id, 100, day("2027-03-01"), false, none))
   pay(officer, id, 60, more: true)
   refund(officer, id, 0, 10, on: "2027-03-01")
   close(officer, id)

@@ -4,7 +4,7 @@ import time
 import server/backend { Tx, User }
 import ../share/money { Amount, Pounds, pounds }
 import ../share/proposal { Payment, Stage }
-import ../share/wording { Remark }
+import ../share/wording { listing, Remark }
 import ./access
 import ./book {
   Book, Commitment, has_enough, is_book_of, open_proposals, own_share_leaves_enough,
@@ -25,16 +25,20 @@ import ./sources { are_shown_as, only_adds_minutes, only_moved_if_unpaid }
 import ./state { State }
 import ./timeline { is_before }
 
-// What `preview` showed the treasurer for the amount and the date. If it would now be paid
-// otherwise, or the purchase has more `entries` than they saw, they're asked again.
-pub data ShownBill { id: Text, entries: Int, paid_from: List<Line> }
+// What `preview` showed the treasurer for the amount, the date and the gift that they chose to pay
+// first from, if any. If it would now be paid otherwise, or the purchase has more `entries` than
+// they saw, they're asked again.
+pub data ShownBill { id: Text, entries: Int, first_gift: Text? = none, paid_from: List<Line> }
 
 pub const unseen_entry = "This purchase has changed since you looked. Check that its newest bill or refund isn't the one that you have."
 
 // `squeezed` is the open proposals that could no longer be afforded, and by how much.
 pub data Outlook { sources: List<Line>, squeezed: List<Line> }
 
-// It's none if that much couldn't be paid on that date.
+pub type Preview = payable(Outlook) | refused(why: Text)
+
+const too_little = "What had been given and approved by that date can't pay this."
+
 export query preview(
   user: User,
   db: State,
@@ -42,18 +46,23 @@ export query preview(
   amount: Amount,
   paid_on: time.Date,
   is_more_to_come: Bool,
-) -> Outlook? {
+  first_gift: Text?,
+) -> Preview {
   purchase = access.purchase_to(db, user, id, :pay)
   book = Book.of(db)
-  if amount > purchase.room_from(paid_on) { return none }
+  if amount > purchase.room_from(paid_on) { return :refused(too_little) }
   others = book.unpaid_after(id, amount, is_more_to_come)
-  used = try sources_on(db, book, id, purchase, Payment { amount, paid_on }, others)
+  payment = Payment { amount, paid_on }
+  used = sources_on(db, book, id, purchase, payment, others, first_gift)
+    else return :refused(objection(db, book, purchase, payment, others, first_gift) else too_little)
+
   after = book.paying(used, others)
 
   // A last bill withdraws its purchase's own increase.
   own = db.increases_of(id)
   proposals = open_proposals(db).filter(it => is_more_to_come or not own.has(it.purchase_id))
-  Outlook { sources: sources.lines(db, used), squeezed: forecast.squeezed(book, after, proposals) }
+  squeezed = forecast.squeezed(book, after, proposals)
+  :payable(Outlook { sources: sources.lines(db, used), squeezed })
 }
 
 export mutation pay(
@@ -108,15 +117,20 @@ export mutation pay(
       and only_adds_minutes(old db, db, tx.user_id)
   }
 
-  id = seen.value.id
+  (id, first_gift) = (seen.value.id, seen.value.first_gift)
   purchase = access.purchase_to(db, user, id, :pay)
   seen.check_unchanged(ShownBill { ..seen.value, entries: purchase.entries() }, unseen_entry)
   check_payment(purchase, payment, tx.now)
 
   before = Book.of(db)
   others = before.unpaid_after(id, payment.amount, is_more_to_come)
-  used = sources_on(db, before, id, purchase, payment, others)
-    else fail calls.invalid(too_early(db, purchase, payment.paid_on), field: "paid_on")
+  used = sources_on(db, before, id, purchase, payment, others, first_gift) else {
+    if objection(db, before, purchase, payment, others, first_gift) is some(why) {
+      fail calls.invalid(why)
+    }
+
+    fail calls.invalid(too_early(db, purchase, payment.paid_on), field: "paid_on")
+  }
 
   gifts = sources.lines(db, used)
   seen.check_unchanged(ShownBill { ..seen.value, paid_from: gifts })
@@ -129,7 +143,11 @@ export mutation pay(
 
   title = purchase.proposal.title
   state = if is_more_to_come { "part paid" } else { "paid" }
-  text = "marked “{title}” as {state}, with {sources.describe(gifts)}."
+  var text = "marked “{title}” as {state}, with {sources.describe(gifts)}."
+  if first_gift is some(gift_id) {
+    text += " The treasurer chose {before.title_of(gift_id)} to pay first."
+  }
+
   freed = sources.lines(db, purchase.sources).filter(line => gifts.all(it => it.id != line.id))
   minutes.write(edit db, edit tx, text, sources.subjects(id, gifts + freed))
   prove if is_sound(start) { are_bills_sound(db) and has_enough(db) } by {
@@ -206,6 +224,7 @@ fn check_payment(purchase: Purchase, payment: Payment, now: Moment) {
 
 // A purchase can move to a new gift, or to refunded money, after its cheque is written and before
 // it's marked as paid. Its bill then goes back to what the gifts held on its date, if there's room.
+// With a `first_gift`, what was set aside makes no difference.
 fn sources_on(
   db: State,
   book: Book,
@@ -213,6 +232,7 @@ fn sources_on(
   purchase: Purchase,
   payment: Payment,
   others: [Commitment],
+  first_gift: Text?,
 ) -> List<Source>? {
   proved require identical(db.purchases.row(id), some(purchase)) and purchase.stage.is_payable()
   proved require is_book_of(db, book) and any is_more_to_come: Bool {
@@ -247,12 +267,14 @@ fn sources_on(
     )
   }
 
-  if set_aside.all(it => amount_from(set_aside, it.gift_id) <= room_in(db, it.gift_id, day)) {
+  if first_gift is none
+      and set_aside.all(it => amount_from(set_aside, it.gift_id) <= room_in(db, it.gift_id, day)) {
     return set_aside
   }
 
   most = book.pots.map(pot => room_in(db, pot.gift_id, day))
-  book.sources_among(most, Commitment { ..Commitment(id, purchase.proposal), cost: amount }, others)
+  bill = Commitment { ..Commitment(id, purchase.proposal), cost: amount }
+  book.sources_among(most, bill, others, first_gift)
 }
 
 // The most that a bill of this date can take from a gift, without overdrawing it then or since.
@@ -266,6 +288,38 @@ fn room_in(db: State, gift_id: Text, date: time.Date) -> Pounds {
 
   gift = db.gifts.get(gift_id)?.details else panic("a source or a pot is one of the gifts")
   if gift.received_on > date { 0 } else { gift.amount - balances.most_paid_out(db, gift_id, date) }
+}
+
+// Why the chosen gift can't pay its part of a bill. It's none if the choice isn't at fault.
+fn objection(
+  db: State,
+  book: Book,
+  purchase: Purchase,
+  payment: Payment,
+  others: [Commitment],
+  first_gift: Text?,
+) -> Text? {
+  gift_id = try first_gift
+  gift = db.gifts.get(gift_id)?.details else return "The gift that you chose isn't in the book."
+  (title, purpose) = (gift.title, purchase.proposal.purpose)
+  if not gift.scope.allows(purpose) { return "“{title}” doesn't allow {purpose}." }
+  pot = book.pots.first_where(it => it.gift_id == gift_id)
+    else return "All of “{title}” has been spent."
+
+  if gift.received_on > payment.paid_on {
+    return "“{title}” came on {gift.received_on}, so it can't pay a bill of an earlier date."
+  }
+
+  (part, room) = (min(payment.amount, pot.left), room_in(db, gift_id, payment.paid_on))
+  if part > room {
+    return "“{title}” has only {pounds(room)} for a bill of that date. The rest of it was refunded later."
+  }
+
+  after = book.paying([Source { gift_id, amount: part }], others)
+  if after.shortfall() == 0 { return none }
+  rivals = others.filter(it => it.cost > 0 and after.tight.has(it.purpose))
+  titles = listing(rivals.map(it => "“{it.title}”"), "and")
+  "Paying {pounds(part)} from “{title}” would leave the chapel {pounds(after.shortfall())} short of what's approved for {titles}."
 }
 
 fn too_early(db: State, purchase: Purchase, day: time.Date) -> Text {

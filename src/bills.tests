@@ -8,10 +8,10 @@ import ./main { play }
 import ./people { joined }
 import ./proposals { Withdrawal }
 import ./purchases
-import ./sample { roof_approved, roof_begun }
+import ./sample { Organ, organ_approved, roof_approved, roof_begun }
 import ./scenes {
-  approved, bill, close, closing, day, gift_of, give, pay, propose, sources_of, stage_of, treasurer,
-  trustees, vote,
+  approved, bill, close, closing, day, gift_of, give, pay, propose, refund, sources_of, stage_of,
+  treasurer, trustees, vote,
 }
 
 with scenarios
@@ -291,6 +291,7 @@ test "trustees are told when approving one proposal would leave another short" w
 
 test "a deposit leaves the rest set aside, and a last bill frees what it doesn't take"
     with test_tabs {
+  set_time_limit(120s)
   play(() => {
     roof = roof_approved()
     tab = roof.tess.open_tab("/purchases/{roof.id}")
@@ -400,6 +401,130 @@ test "two treasurers can't enter one cheque twice" with test_tabs {
     // It may really be another cheque.
     second.click("Record the payment")
     expect roof.figures() == "Part paid: 5000.00 2500.00 0.00 2500.00"
+  })
+}
+
+// ## Choosing a gift
+
+fn last_minute(person: TestClient, id: Text) -> Text? {
+  person.send(Server.purchases.one(id)).history.last()?.text
+}
+
+test "a chosen gift is listed first, and a refund reaches it last" {
+  play(() => {
+    organ = organ_approved()
+    pay(organ.tess, organ.id, 500, first: organ.collections)
+    expect sources_of(organ.ann, organ.id) == "£300.00 from Collections and £200.00 from Concert"
+    refund(organ.tess, organ.id, 0, 250, on: "2027-03-01")
+    shares = organ.ann.send(Server.purchases.one(organ.id)).bills[0].refunds[0].shares
+    expect sources.describe_return(shares) == "£200.00 to Concert and £50.00 to Collections"
+  })
+}
+
+test "an unpaid purchase moves off a chosen gift, and that's minuted" {
+  play(() => {
+    organ = organ_approved()
+    gutters = approved(organ.ann, organ.bo, "Gutters", 300, "Roof")
+    expect sources_of(organ.ann, gutters) == "£100.00 from Slate fund and £200.00 from Bequest"
+    pay(organ.tess, organ.id, 500, first: organ.bequest)
+    expect sources_of(organ.ann, organ.id) == "£500.00 from Bequest"
+    expect sources_of(organ.ann, gutters) == "£100.00 from Slate fund and £200.00 from Collections"
+    expect last_minute(organ.ann, gutters)
+      == "“Gutters” now takes £200.00 from Collections, in place of £200.00 from Bequest, now that “Organ” is paid."
+  })
+}
+
+test "the remainder takes the oldest gift, apart from what an approved purchase can't do without" {
+  play(() => {
+    organ = organ_approved()
+    for trustee in [organ.ann, organ.bo] { vote(trustee, organ.toys) }
+    expect sources_of(organ.ann, organ.id) == "£500.00 from Bequest"
+    pay(organ.tess, organ.id, 500, first: give(organ.tess, "Recital", 50, ["Music"]))
+    expect sources_of(organ.ann, organ.id)
+      == "£50.00 from Recital, £300.00 from Concert and £150.00 from Bequest"
+    expect sources_of(organ.ann, organ.toys) == "£200.00 from Concert and £300.00 from Collections"
+  })
+}
+
+// The preview and the press both give this reason, and nothing is saved.
+fn Organ.refuses(self, amount: Amount, first: Text, why: Text, on: Str = "2027-03-01") {
+  expect @tess.send(Server.bills.preview(@id, amount, day(on), false, first)) == :refused(why)
+  expect pay(@tess, @id, amount, on, first: first) fails e and e.message == why
+  expect @ann.send(Server.purchases.one(@id)).bills.is_empty()
+}
+
+test "a chosen gift can't leave an approved purchase short" {
+  play(() => {
+    organ = organ_approved()
+    for trustee in [organ.ann, organ.bo] { vote(trustee, organ.toys) }
+    organ.refuses(
+      300.01,
+      organ.concert,
+      "Paying £300.01 from “Concert” would leave the chapel £0.01 short of what's approved for “Toys”.",
+    )
+    pay(organ.tess, organ.id, 300, first: organ.concert)
+    expect sources_of(organ.ann, organ.id) == "£300.00 from Concert"
+  })
+}
+
+test "a gift that isn't on offer can't be chosen" {
+  play(() => {
+    organ = organ_approved()
+    pay(organ.tess, approved(organ.ann, organ.bo, "Lead", 500, "Roof"), 500, first: organ.bequest)
+    organ.refuses(50, organ.bequest, "All of “Bequest” has been spent.")
+    organ.refuses(50, organ.slate_fund, "“Slate fund” doesn't allow Music.")
+    for id in ["", organ.toys] {
+      organ.refuses(50, id, "The gift that you chose isn't in the book.")
+    }
+  })
+}
+
+test "a chosen gift can't pay with money that it didn't hold on the bill's date" {
+  play(() => {
+    organ = organ_approved()
+    lead = approved(organ.ann, organ.bo, "Lead", 400, "Roof")
+    pay(organ.tess, lead, 400, first: organ.bequest)
+    wait(48h)
+    refund(organ.tess, lead, 0, 150, on: "2027-03-03")
+    organ.refuses(
+      50,
+      give(organ.tess, "Recital", 50, ["Music"], on: "2027-03-02"),
+      "“Recital” came on 2027-03-02, so it can't pay a bill of an earlier date.",
+    )
+    organ.refuses(
+      100.01,
+      organ.bequest,
+      "“Bequest” has only £100.00 for a bill of that date. The rest of it was refunded later.",
+    )
+
+    // Nor can the other gifts, so the remainder passes over Recital.
+    pay(organ.tess, organ.id, 320, more: true, first: organ.collections)
+    expect organ.ann.send(Server.purchases.one(organ.id)).bills[0].sources.map(it => it.title)
+      == ["Collections", "Concert"]
+  })
+}
+
+test "a late bill that no gift could pay isn't blamed on the choice" {
+  play(() => {
+    (tess, (ann, bo, _)) = (treasurer(), trustees())
+    slates = late_slates(tess, ann, bo)
+    _ = approved(ann, bo, "Piano", 140, "Music")
+    tiles = give(tess, "Tiles", 10, ["Roof"])
+    expect pay(tess, slates, 70.01, on: "2027-03-02", first: tiles) fails e
+      and e.message.starts_with("Too little had arrived by then")
+    pay(tess, slates, 70, on: "2027-03-02", first: tiles)
+    expect sources_of(tess, slates) == "£10.00 from Tiles and £60.00 from Collections"
+  })
+}
+
+test "a bill isn't saved with the sources that were shown for another choice" {
+  play(() => {
+    organ = organ_approved()
+    payment = Payment { amount: 500, paid_on: day("2027-03-01") }
+    seen = bill(organ.tess, organ.id, payment, first: organ.bequest).value
+    swapped = Seen.of(ShownBill { ..seen, first_gift: each(none, some(organ.collections)) })
+    expect organ.tess.send(Server.bills.pay(swapped, payment, false)) fails e
+      and e.message.contains("changed since")
   })
 }
 

@@ -255,12 +255,14 @@ pub fn Book.short_by(self, wanted: Commitment) -> Pounds {
 }
 
 // Sources for a bill which take no more from each pot than `most` says, and leave enough for all
-// that will still be unpaid.
+// that will still be unpaid. If there's a `first_gift`, it pays all of the bill that it has the
+// money for, and the other pots follow in their order.
 pub fn Book.sources_among(
   self,
   most: [Pounds],
   bill: Commitment,
   others: [Commitment],
+  first_gift: Text?,
 ) -> List<Source>? {
   proved require most.size == @pots.size
   claim if result is some(used) {
@@ -284,13 +286,22 @@ pub fn Book.sources_among(
   funds = @pots.map(pot => pot.fund())
   unpaid = [bill] + others
   needs = unpaid.map(it => it.need())
-  shares = try search.shares_among(funds, most.map(it => it.units), needs)
+  limits = most.map(it => it.units)
+  shares = if first_gift is some(gift_id) {
+    first = try @pots.find_where(pot => pot.gift_id == gift_id)
+    found = try search.shares_in_turn(funds, limits, needs, first)
+    if found[0][first] < min(bill.cost, @pots[first].left).units { return none }
+    found
+  } else {
+    try search.shares_among(funds, limits, needs)
+  }
+
   plan = @plan_for(unpaid, shares)
   proof reads_back(@pots, plan, funds, needs, shares)
   proof ceiling_is_overrun(@pots, plan, funds, needs, [])
   proof nothing_short_covers(@pots, plan)
   proof first_leaves_enough(self, bill, others, plan)
-  plan[0].sources
+  plan[0].sources.sorted_by(it => it.gift_id != first_gift)
 }
 
 // The book as it would be if a bill were paid from these sources, and left `others` unpaid.

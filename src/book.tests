@@ -22,7 +22,9 @@ import ./proposals { Withdrawal }
 import ./purchases { BillLine }
 import ./purposes
 import ./refunds
-import ./scenes { bill, closing, day, gift_of, motion, propose, refunding, repayment, treasurer }
+import ./scenes {
+  bill, closing, day, gift_of, motion, outlook_of, propose, refunding, repayment, treasurer,
+}
 import ./statement
 import ./votes
 
@@ -285,9 +287,9 @@ fn Run.appoint_or_dismiss(edit self, who: Who) {
 fn Run.pay(edit self, at: Int, amount: Amount, paid_on: time.Date, more: Bool = false) {
   (before, unpaid) = (copy @model, copy @model.purchases[at])
   can_pay = before.can_pay(unpaid, amount, paid_on, more)
-  preview = @tess.send(Server.bills.preview(unpaid.id, amount, paid_on, more))
-  expect (preview is not none) == can_pay
   payment = Payment { amount, paid_on }
+  preview = outlook_of(@tess, unpaid.id, payment, more)
+  expect (preview is not none) == can_pay
   paying = Server.bills.pay(bill(@tess, unpaid.id, payment, more), payment, more)
   expect @tess.post_call(paying).status() == if can_pay { 200 } else { 400 }
   outlook = preview else return

@@ -1,7 +1,7 @@
 import calls { Edit, Seen }
 import test_tabs { css }
 import server/scenarios { wait }
-import ../share/proposal { Stage }
+import ../share/proposal { Payment, Stage }
 import ./account { signed_in }
 import ./bills
 import ./main { play }
@@ -9,7 +9,9 @@ import ./people { id_of, joined }
 import ./proposals { Withdrawal }
 import ./purchases
 import ./sample { Roof, roof_approved, roof_begun }
-import ./scenes { approved, ask_more, close, day, give, motion, pay, sources_of, stage_of, vote }
+import ./scenes {
+  approved, ask_more, close, day, give, motion, outlook_of, pay, sources_of, stage_of, vote,
+}
 import ./sources
 import ./votes
 
@@ -79,8 +81,8 @@ test "a last bill or a withdrawal takes an open increase with it, and a deposit 
   play(() => {
     roof = roof_approved()
     more = ask_more(roof.ann, roof.id, 2000)
-    expect roof.tess.send(Server.bills.preview(roof.id, 5000, day("2027-03-02"), false))?.squeezed
-      == []
+    payment = Payment { amount: 5000, paid_on: day("2027-03-02") }
+    expect outlook_of(roof.tess, roof.id, payment)?.squeezed == []
     ending = each(Stage.paid, Stage.part_paid, Stage.withdrawn)
     if ending is :withdrawn {
       withdraw(roof, roof.id, :approved)

@@ -137,7 +137,8 @@ pub fn Bill.draws_on(self, gift_id: Str) -> Bool {
 pub data Increase { id: Text, amount: Amount, approved_on: time.Date }
 
 // A proposal to increase a purchase is saved as one of these too, and is decided in the same way.
-// In a list of sources, the gift with the fewest purposes is first.
+// In a list of sources, the gift with the fewest purposes is first, after any that the treasurer
+// chose for a bill.
 pub data Purchase {
   proposal: Proposal,
   proposer_id: Text,

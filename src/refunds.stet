@@ -103,7 +103,7 @@ fn check_date(bill: Bill, repayment: Repayment, now: Moment) {
   }
 }
 
-// The last listed gift is repaid first. It's the one with the most purposes.
+// The last listed gift is repaid first, so one that the treasurer chose is repaid last.
 fn shares_of(bill: Bill, amount: Amount) -> List<Source>? {
   claim (result is none) == (amount > bill.unrefunded())
   claim if result is some(shares) and is_in_order(bill) {

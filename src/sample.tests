@@ -68,3 +68,27 @@ pub fn Roof.figures(self) -> Text {
 pub fn Roof.free(self) -> List<Text> {
   @tess.send(Server.gifts.list()).reversed().map(it => "{it.title} {it.free}")
 }
+
+// The last six are ids.
+pub data Organ {
+  tess: TestClient,
+  ann: TestClient,
+  bo: TestClient,
+  id: Text,
+  toys: Text,
+  concert: Text,
+  bequest: Text,
+  slate_fund: Text,
+  collections: Text,
+}
+
+// Organ is approved at £500, which is set aside from Concert. Toys is still open.
+pub fn organ_approved() -> Organ {
+  (tess, (ann, bo, _)) = (treasurer(), trustees())
+  concert = give(tess, "Concert", 500, ["Music", "Children"], on: "2027-01-01")
+  bequest = give(tess, "Bequest", 500, ["Music", "Roof"])
+  slate_fund = give(tess, "Slate fund", 100, ["Roof"])
+  collections = give(tess, "Collections", 300, [])
+  (id, toys) = (approved(ann, bo, "Organ", 500, "Music"), propose(ann, "Toys", 500, "Children"))
+  Organ { tess, ann, bo, id, toys, concert, bequest, slate_fund, collections }
+}

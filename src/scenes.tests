@@ -7,7 +7,7 @@ import ../share/money { Amount }
 import ../share/proposal { Choice, Payment, Proposal, Repayment, Stage }
 import ../share/scope { Purpose, Purposes, Scope }
 import ../share/wording { Title }
-import ./bills { Closing, ShownBill }
+import ./bills { Closing, Outlook, ShownBill }
 import ./gift_records
 import ./increases
 import ./people { joined }
@@ -98,16 +98,28 @@ pub fn sources_of(person: TestClient, id: Text) -> Text {
   )
 }
 
-// The bill as the treasurer's dialog would show it now.
-pub fn bill(tess: TestClient, id: Text, payment: Payment, more: Bool = false) -> Seen<ShownBill> {
-  outlook = tess.send(Server.bills.preview(id, payment.amount, payment.paid_on, more))
-  entries = tess.send(Server.purchases.one(id)).entries
-  Seen.of(ShownBill { id, entries, paid_from: outlook?.sources else [] })
+// It's none if the bill would be refused. `first` is the id of the gift that's chosen.
+pub fn outlook_of(
+  tess: TestClient,
+  id: Text,
+  payment: Payment,
+  more: Bool = false,
+  first: Text? = none,
+) -> Outlook? {
+  answer = tess.send(Server.bills.preview(id, payment.amount, payment.paid_on, more, first))
+  if answer is :payable(outlook) { outlook } else { none }
 }
 
-pub fn pay(tess: TestClient, id: Text, amount: Amount, on: Str = "2027-03-01", more: Bool = false) {
+// The bill as the treasurer's dialog would show it now.
+pub fn bill(tess: TestClient, id: Text, payment: Payment, more: Bool = false, first: Text? = none) -> Seen<ShownBill> {
+  paid_from = outlook_of(tess, id, payment, more, first)?.sources else []
+  entries = tess.send(Server.purchases.one(id)).entries
+  Seen.of(ShownBill { id, entries, first_gift: first, paid_from })
+}
+
+pub fn pay(tess: TestClient, id: Text, amount: Amount, on: Str = "2027-03-01", more: Bool = false, first: Text? = none) {
   payment = Payment { amount, paid_on: day(on) }
-  tess.send(Server.bills.pay(bill(tess, id, payment, more), payment, more))
+  tess.send(Server.bills.pay(bill(tess, id, payment, more, first), payment, more))
 }
 
 pub fn closing(person: TestClient, id: Text) -> Seen<Closing> {

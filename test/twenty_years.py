@@ -51,7 +51,7 @@ def approve(trustees, id):
 def pay(tess, id, amount, is_more_to_come):
     page = tess("purchases/one", id=id)
     payment = {"amount": amount, "paid_on": page["proposed_on"]}
-    shown = tess("bills/preview", id=id, is_more_to_come=is_more_to_come, **payment)["sources"]
+    shown = tess("bills/preview", id=id, is_more_to_come=is_more_to_come, **payment)["payable"]["sources"]
     seen = {"id": id, "entries": page["entries"], "paid_from": shown}
     tess("bills/pay", seen=seen, payment=payment, is_more_to_come=is_more_to_come)
 

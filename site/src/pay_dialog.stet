@@ -29,8 +29,9 @@ view PayDialog(page: PurchasePage, on.close) {
     @amount else page.proposal.cost,
     @paid_on else page.proposed_on,
     @is_more_to_come,
+    none,
   )
-  live shown: Outlook? = if @can_preview and @answer is some(outlook) { outlook } else { none }
+  live shown: Outlook? = if @can_preview and @answer is some(:payable(outlook)) { outlook } else { none }
   live decision = calls.deciding_on(ShownBill {
     id: page.id,
     entries: page.entries,
@@ -57,8 +58,8 @@ view PayDialog(page: PurchasePage, on.close) {
       if @shown is some(outlook) {
         <Sources lines={outlook.sources}/>
         <Squeezed cause="Paying this" proposals={outlook.squeezed}/>
-      } else if @can_preview and @answer is some(none) {
-        <p class="alert warning">"What had been given and approved by that date can't pay this."</p>
+      } else if @can_preview and @answer is some(:refused(why)) {
+        <p class="alert warning">{why}</p>
       }
       if @amount is some(typed) and typed < @left {
         if @is_more_to_come {
