@@ -117,7 +117,8 @@ fn busy_officer(name: Str) -> TestClient {
   _ = give(officer, "Roof appeal", 500, [purpose])
   officer.send(Server.votes.confirm(motion(officer, id)))
   _ = officer.send(Server.bills.preview(id, 100, day("2027-03-01"), false, none))
-  pay(officer, id, 60, more: true)
+  offered = officer.send(Server.bills.gifts_on_offer(id))
+  pay(officer, id, 60, more: true, first: offered[0].id)
   refund(officer, id, 0, 10, on: "2027-03-01")
   close(officer, id)
   lead = approved(officer, colleague, "Lead", 100, purpose)

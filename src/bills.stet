@@ -32,6 +32,14 @@ pub data ShownBill { id: Text, entries: Int, first_gift: Text? = none, paid_from
 
 pub const unseen_entry = "This purchase has changed since you looked. Check that its newest bill or refund isn't the one that you have."
 
+// The gifts that a bill may be paid first from, each with what's unspent of it, in the order that
+// the book uses them.
+export query gifts_on_offer(user: User, db: State, id: Text) -> List<Line> {
+  purpose = access.purchase_to(db, user, id, :pay).proposal.purpose
+  pots = Book.of(db).pots.filter(pot => pot.scope.allows(purpose))
+  pots.map(pot => Line { id: pot.gift_id, title: pot.title, amount: pot.left })
+}
+
 // `squeezed` is the open proposals that could no longer be afforded, and by how much.
 pub data Outlook { sources: List<Line>, squeezed: List<Line> }
 
@@ -126,7 +134,7 @@ export mutation pay(
   others = before.unpaid_after(id, payment.amount, is_more_to_come)
   used = sources_on(db, before, id, purchase, payment, others, first_gift) else {
     if objection(db, before, purchase, payment, others, first_gift) is some(why) {
-      fail calls.invalid(why)
+      fail calls.invalid(why, field: "first_gift")
     }
 
     fail calls.invalid(too_early(db, purchase, payment.paid_on), field: "paid_on")

@@ -373,8 +373,8 @@ fn open_instalment(person: TestClient, id: Text) -> BrowserTab {
   tab
 }
 
-// The second press crosses the first, or comes once the news has, or after yet more typing.
-type Timing = together | later | after_typing
+// The second press crosses the first, or comes once the news has, or after yet more entries.
+type Timing = together | later | after_typing | after_choosing
 
 test "two treasurers can't enter one cheque twice" with test_tabs {
   play(() => {
@@ -392,6 +392,7 @@ test "two treasurers can't enter one cheque twice" with test_tabs {
       for amount in ["50", "500"] { second.type("Amount paid", amount) }
     }
 
+    if timing is :after_choosing { second.type("Pay first from", "Legacy (£3,000.00)") }
     if timing is not :together { second.click("Record the payment") }
     expect roof.figures() == "Part paid: 5000.00 2000.00 0.00 3000.00"
     expect second.screen().contains("changed")
@@ -408,6 +409,138 @@ test "two treasurers can't enter one cheque twice" with test_tabs {
 
 fn last_minute(person: TestClient, id: Text) -> Text? {
   person.send(Server.purchases.one(id)).history.last()?.text
+}
+
+fn Organ.open_bill(self) -> BrowserTab {
+  tab = @tess.open_tab("/purchases/{@id}")
+  tab.click("Mark as paid")
+  tab
+}
+
+fn offered(tab: BrowserTab) -> List<Text> { tab.texts(css("dialog option")) }
+
+test "the dialog offers the gifts that could pay, and opens on the book's choice" with test_tabs {
+  play(() => {
+    organ = organ_approved()
+    tab = organ.open_bill()
+    expect offered(tab)
+      == ["Let the book decide", "Concert (£500.00)", "Bequest (£500.00)", "Collections (£300.00)"]
+    expect tab.value("Pay first from") == ""
+    if each(false, true) {
+      for label in ["Bequest (£500.00)", "Let the book decide"] {
+        tab.type("Pay first from", label)
+      }
+    }
+
+    expect shown(tab) == ["Concert", "£500.00"]
+    expect tab.texts(css(".squeezed li")) == ["Toys would be £200.00 short."]
+    tab.click("Record the payment")
+    expect sources_of(organ.ann, organ.id) == "£500.00 from Concert"
+    expect last_minute(organ.ann, organ.id) == "marked “Organ” as paid, with £500.00 from Concert."
+  })
+}
+
+test "the sources and the warning follow the choice, and the minute names it" with test_tabs {
+  play(() => {
+    organ = organ_approved()
+    tab = organ.open_bill()
+    tab.set_network(:late_reply(1s), only: "bills/preview")
+    tab.type("Pay first from", "Bequest (£500.00)")
+    expect shown(tab).is_empty() and tab.is_disabled("Record the payment")
+    wait(5s)
+    expect shown(tab) == ["Bequest", "£500.00"] and tab.count(css(".squeezed")) == 0
+    tab.click("Record the payment")
+    expect stage_of(organ.ann, organ.id) is :paid
+    expect organ.ann.send(Server.gifts.list()).last()?.free == 500
+    expect organ.ann.send(Server.purchases.one(organ.toys)).forecast is some(:covered(_))
+    expect tab.texts(css(".minutes p")).last()
+      == "Tess marked “Organ” as paid, with £500.00 from Bequest. The treasurer chose Bequest to pay first."
+  })
+}
+
+test "a choice is for one bill alone" with test_tabs {
+  play(() => {
+    organ = organ_approved()
+    tab = organ.open_bill()
+    tab.type("Pay first from", "Bequest (£500.00)")
+    tab.click("Cancel")
+    tab.click("Mark as paid")
+    expect tab.value("Pay first from") == ""
+    tab.type("Amount paid", "200")
+    tab.type("Pay first from", "Collections (£300.00)")
+    tab.click("More is to come")
+    tab.click("Record the payment")
+
+    tab.click("Mark as paid")
+    expect tab.value("Pay first from") == "" and offered(tab).last() == "Collections (£100.00)"
+    expect shown(tab) == ["Concert", "£300.00"]
+    tab.visit("/gifts/{organ.concert}")
+    expect tab.texts(css(".uses a, .uses .badge, .uses .number"))
+      == ["Organ", "Set aside", "£300.00"]
+  })
+}
+
+test "a bill is refused if the chosen gift is corrected, and a second press saves it"
+    with test_tabs {
+  play(() => {
+    (organ, tom) = (organ_approved(), joined("Tom", [:treasurer]))
+    (tab, corrected) = (organ.open_bill(), gift_of("Collections", 250, []))
+    tab.type("Pay first from", "Collections (£300.00)")
+    expect shown(tab) == ["Collections", "£300.00", "Concert", "£200.00"]
+    if each(true, false) {
+      press_and_correct(tab, tom, corrected)
+    } else {
+      correct(tom, corrected)
+      wait(5s)
+      tab.click("Record the payment")
+    }
+
+    expect stage_of(tom, organ.id) is :approved and tab.screen().contains("changed")
+    expect tab.value("Pay first from") == organ.collections
+    expect shown(tab) == ["Collections", "£250.00", "Concert", "£250.00"]
+    tab.click("Record the payment")
+    expect sources_of(tom, organ.id) == "£250.00 from Collections and £250.00 from Concert"
+  })
+}
+
+test "the dialog says why a choice is refused, and keeps what was entered" with test_tabs {
+  play(() => {
+    organ = organ_approved()
+    for trustee in [organ.ann, organ.bo] { vote(trustee, organ.toys) }
+    tab = organ.open_bill()
+    tab.type("Amount paid", "450")
+    tab.type("Cheque number or reference", "100231")
+    tab.type("Pay first from", "Concert (£500.00)")
+    why = "Paying £450.00 from “Concert” would leave the chapel £150.00 short of what's approved for “Toys”."
+    expect tab.is_visible(why) and shown(tab).is_empty()
+    tab.click("Record the payment")
+    expect stage_of(organ.ann, organ.id) is :approved and tab.texts(css(".field-error")) == [why]
+    expect ["Amount paid", "Cheque number or reference", "Pay first from"].map(it => tab.value(it))
+      == ["450", "100231", organ.concert]
+
+    tab.type("Pay first from", "Bequest (£500.00)")
+    expect not tab.is_visible(why)
+    tab.click("Record the payment")
+    expect sources_of(organ.ann, organ.id) == "£450.00 from Bequest"
+  })
+}
+
+test "a chosen gift that goes off offer isn't swapped for the book's choice" with test_tabs {
+  play(() => {
+    organ = organ_approved()
+    tab = organ.open_bill()
+    tab.type("Pay first from", "Bequest (£500.00)")
+    press_and_correct(tab, organ.tess, gift_of("Bequest", 500, ["Roof"]))
+    tab.click("Record the payment")
+    expect stage_of(organ.ann, organ.id) is :approved
+    expect tab.is_visible("“Bequest” doesn't allow Music.")
+    expect tab.value("Pay first from") == organ.bequest
+      and offered(tab).last() == "Bequest (no longer on offer)"
+
+    correct(organ.tess, gift_of("Bequest", 500, ["Music"]))
+    wait(5s)
+    expect tab.value("Pay first from") == organ.bequest and shown(tab) == ["Bequest", "£500.00"]
+  })
 }
 
 test "a chosen gift is listed first, and a refund reaches it last" {

@@ -3,6 +3,7 @@ import calls
 import time
 import ../../share/money { Amount, Pounds, pounds }
 import ../../src/bills { Outlook, ShownBill }
+import ../../src/forecast { Line }
 import ../../src/purchases { PurchasePage }
 import ./dates
 import ./entries { AlreadyRecorded, EndsIncrease }
@@ -20,6 +21,7 @@ view PayDialog(page: PurchasePage, on.close) {
   var paid_on: time.Date? = dates.today()
   var amount: Amount? = Amount.of(page.sources.sum(it => it.amount))
   var is_more_to_come = false
+  var first_gift: Text? = none
   live left: Pounds = page.sources.sum(it => it.amount)
   live can_preview = @paid_on is not none and @amount is some(typed) and typed <= @left
 
@@ -29,12 +31,18 @@ view PayDialog(page: PurchasePage, on.close) {
     @amount else page.proposal.cost,
     @paid_on else page.proposed_on,
     @is_more_to_come,
-    none,
+    @first_gift,
   )
-  live shown: Outlook? = if @can_preview and @answer is some(:payable(outlook)) { outlook } else { none }
+  live shown: Outlook? = if @can_preview and @answer is some(:payable(outlook)) {
+    outlook
+  } else {
+    none
+  }
+
   live decision = calls.deciding_on(ShownBill {
     id: page.id,
     entries: page.entries,
+    first_gift: @first_gift,
     paid_from: @shown?.sources else [],
   })
 
@@ -51,6 +59,7 @@ view PayDialog(page: PurchasePage, on.close) {
         <Field label="Paid on" name="paid_on" type="date" value={edit @paid_on} required/>
       </div>
       <Field label="Cheque number or reference" name="reference" autocomplete="off"/>
+      <GiftChoice purchase_id={page.id} chosen={edit @first_gift}/>
       <label>
         <input type="checkbox" name="is_more_to_come" checked={edit @is_more_to_come}/>
         "More is to come"
@@ -79,4 +88,31 @@ view PayDialog(page: PurchasePage, on.close) {
       />
     </form>
   </FormDialog>
+}
+
+view GiftChoice(purchase_id: Text, edit chosen: Text?) {
+  live answer = Server.bills.gifts_on_offer(purchase_id)
+  live offered: List<Line> = @answer else []
+
+  // Someone else may spend, correct or remove the gift once it's chosen, and it has to stay listed.
+  var picked: Line? = none
+
+  <div>
+    <label>
+      "Pay first from"
+      <select
+        name="first_gift"
+        value={edit @chosen}
+        on.change={@picked = @offered.first_where(it => it.id == @chosen)}
+      >
+        <option value="">"Let the book decide"</option>
+        for gift in @offered {
+          <option value={gift.id}>"{gift.title} ({pounds(gift.amount)})"</option>
+        }
+        if @picked is some(gift) and @offered.all(it => it.id != gift.id) {
+          <option value={gift.id}>"{gift.title} (no longer on offer)"</option>
+        }
+      </select>
+    </label>
+  </div>
 }
