@@ -54,6 +54,7 @@ type Event =
 // A pick of a date counts back from today.
 type StageEvent =
   | bill(Pick, Small, date: Pick, more: Bool)
+  | bill_from(gift: Pick, Pick, Small, date: Pick, more: Bool)  // The gift may not be on offer.
   | deposit(Pick, Small)  // It's dated today, and is no more than is left.
   | refund(Pick, bill: Pick, Small, date: Pick)
   | close(Pick)
@@ -134,6 +135,12 @@ fn Run.apply_stage(edit self, event: StageEvent) {
   match event {
     :bill(pick, count, date, more) => if @find(pick, unpaid) is some(at) {
       @pay(at, money(count), @date_since(@model.purchases[at].decided_on, date), more)
+    }
+    :bill_from(gift, pick, count, date, more) => if @find(pick, unpaid) is some(at)
+        and not @model.gifts.is_empty() {
+      chosen = copy @model.gifts[gift % @model.gifts.size]
+      on = @date_since(@model.purchases[at].decided_on, date)
+      @pay(at, @up_to_due(at, count), on, more, chosen)
     }
     :deposit(pick, count) => if @find(pick, unpaid) is some(at) {
       @pay(at, @up_to_due(at, count), @model.today, more: true)
@@ -284,24 +291,39 @@ fn Run.appoint_or_dismiss(edit self, who: Who) {
   if is_held { @model.trustees.push(who) } else { @model.trustees.retain(it => it != who) }
 }
 
-fn Run.pay(edit self, at: Int, amount: Amount, paid_on: time.Date, more: Bool = false) {
+fn Run.pay(
+  edit self,
+  at: Int,
+  amount: Amount,
+  paid_on: time.Date,
+  more: Bool = false,
+  chosen: ModelGift? = none,
+) {
   (before, unpaid) = (copy @model, copy @model.purchases[at])
-  can_pay = before.can_pay(unpaid, amount, paid_on, more)
+  expect @tess.send(Server.bills.gifts_on_offer(unpaid.id)).map(it => (it.id, it.amount))
+    == before.on_offer(unpaid.which).map(it => (it.id, before.left(it)))
+
   payment = Payment { amount, paid_on }
-  preview = outlook_of(@tess, unpaid.id, payment, more)
-  expect (preview is not none) == can_pay
-  paying = Server.bills.pay(bill(@tess, unpaid.id, payment, more), payment, more)
-  expect @tess.post_call(paying).status() == if can_pay { 200 } else { 400 }
+  preview = outlook_of(@tess, unpaid.id, payment, more, chosen?.id)
+  if chosen is some(gift) {
+    expect preview?.sources == before.paid_first_from(gift, unpaid, amount, paid_on, more)
+  } else {
+    expect (preview is not none) == before.can_pay(unpaid, amount, paid_on, more)
+  }
+
+  paying = Server.bills.pay(bill(@tess, unpaid.id, payment, more, chosen?.id), payment, more)
+  expect @tess.post_call(paying).status() == if preview is none { 400 } else { 200 }
   outlook = preview else return
 
   @model.purchases[at].bills.push(Entry { amount, on: paid_on, lines: outlook.sources })
   if more { @model.purchases[at].stage = :part_paid } else { @finish(at, :paid) }
   expect amounts(outlook.squeezed) == before.squeezed_by(@model)
 
-  // It's paid with what was set aside for it, unless some of that came after its date.
-  if before.gifts.all(
-    gift => drawn([unpaid], gift) <= before.could_give(gift, unpaid.which, paid_on)
-  ) {
+  // Left to the book, it's paid with what was set aside, unless some of that came after its date.
+  if chosen is none
+      and before.gifts.all(
+        gift => drawn([unpaid], gift) <= before.could_give(gift, unpaid.which, paid_on)
+      ) {
     expect outlook.sources.all(
       used => unpaid.sources.any(it => it.id == used.id and used.amount <= it.amount)
     )
@@ -630,4 +652,19 @@ test "a bill that's dated before some refunds is paid just if every day since al
   play(() => {
     _ = play_history(opening + events + [Event.correct(corrected.0, corrected.1, 0)])
   })
+}
+
+test "a chosen gift pays its part and the rest follow in order, or else the bill is refused" (
+  gifts: [(Small, Mask); 5],
+  buys: [(Small, Which); 5],
+  bills: [(Pick, Pick, Small, Pick, Bool); 8],
+  returns: [(Pick, Small); 2],
+) {
+  set_time_limit(5m)
+  giving = gifts.map(it => Event.give(it.0, it.1))
+  paying = bills.map(it => Event.stage(:bill_from(it.0, it.1, it.2, it.3, it.4)))
+  first_day = [Event.give(9, 0)] + giving[..4] + buys.map(it => Event.buy(it.0, it.1)) + paying[..3]
+  refunded = returns.map(it => Event.stage(:refund(it.0, 0, 1 + it.1 / 3, 0)))
+  next_day = [Event.stage(:wait_a_day)] + giving[4..] + refunded + paying[3..]
+  play(() => { _ = play_history(first_day + next_day) })
 }

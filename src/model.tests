@@ -15,7 +15,8 @@ pub data ModelGift { id: Text, amount: Amount, mask: Mask, received_on: time.Dat
 // A bill or a refund. Only a bill has refunds.
 pub data Entry { amount: Pounds, on: time.Date, lines: List<Line>, refunds: List<Entry> = [] }
 
-// The model doesn't choose sources. It's told them, and judges them.
+// The model only works out the sources of a bill whose first gift was chosen. It's told the others,
+// and judges them.
 pub data ModelPurchase {
   id: Text,
   cost: Pounds,  // what was asked for
@@ -139,6 +140,44 @@ pub fn Model.can_pay(
 
     usable >= amount + rivals.sum(it => if it.id == purchase.id { rest } else { @due(it) })
   })
+}
+
+// The gifts that a treasurer may choose from, narrowest and then oldest first.
+pub fn Model.on_offer(self, which: Which) -> List<ModelGift> {
+  @gifts.filter(gift => allows(gift.mask, which) and @left(gift) > 0).sorted_by(gift => (
+    if gift.mask == 0 { 4 } else { [0, 1, 2].count(it => allows(gift.mask, it)) },
+    gift.received_on,
+  ))
+}
+
+// The sources of a bill that's paid first from this gift, or none if it has to be refused.
+pub fn Model.paid_first_from(
+  self,
+  chosen: ModelGift,
+  purchase: ModelPurchase,
+  amount: Pounds,
+  on: time.Date,
+  more: Bool,
+) -> List<Line>? {
+  offered = @on_offer(purchase.which)
+  if not offered.has(chosen) or not @can_pay(purchase, amount, on, more) { return none }
+  released = if more { amount } else { @due(purchase) }
+  var lines = List<Line>()
+  for gift in [chosen] + offered.filter(it => it != chosen) {
+    // Every set of purposes that the gift serves has to stay covered.
+    spares = sets.filter(set => gift.mask == 0 or (gift.mask & set) != 0).map(set => {
+      serving = @gifts.filter(it => it.mask == 0 or (it.mask & set) != 0)
+      spare = @spare(set, @gifts) - serving.sum(it => share(lines, it))
+      if allows(set, purchase.which) { spare + released } else { spare }
+    })
+
+    limits = [amount - lines.sum(it => it.amount), @could_give(gift, purchase.which, on)] + spares
+    part = limits.min() else panic("there are limits")
+    if gift == chosen and part < min(amount, @left(gift)) { return none }
+    if part > 0 { lines.push(Line { id: gift.id, title: "Gift", amount: part }) }
+  }
+
+  lines
 }
 
 // What each gift gets back of a refund, the last listed first, or none if they paid less than that.
