@@ -129,13 +129,7 @@ pub type UseKind = paid(on: time.Date) | refunded(on: time.Date) | set_aside
 
 // A gift's share of one bill or refund, or of what's set aside for one purchase. A refund's amount
 // is negative.
-pub data Use {
-  purchase_id: Text,
-  title: Text,
-  purpose: Text,
-  kind: UseKind,
-  amount: Pounds,
-}
+pub data Use { purchase_id: Text, title: Text, purpose: Text, kind: UseKind, amount: Pounds }
 
 spec fn is_use(purchase: Purchase, gift_id: Str, it: Use) -> Bool {
   it.purpose == purchase.proposal.purpose and match it.kind {

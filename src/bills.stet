@@ -17,10 +17,10 @@ import ./increases { follows_the_end }
 import ./minutes
 import ./money_rules {
   are_bills_sound, given, have_room_for, paying_keeps_the_bills, releasing_keeps_it_sound, is_sound,
-  may_pay_for, spent_before,
+  may_pay_for, spent, spent_before,
 }
 import ./portions { first_part }
-import ./purchase { amount_from, Bill, pence_from, Purchase, Source, total_pence }
+import ./purchase { amount_from, Bill, pence_from, Purchase, Source, starts_with_gift, total_pence }
 import ./sources { are_shown_as, only_adds_minutes, only_moved_if_unpaid }
 import ./state { State }
 import ./timeline { is_before }
@@ -35,10 +35,19 @@ pub const unseen_entry = "This purchase has changed since you looked. Check that
 // The gifts that a bill may be paid first from, each with what's unspent of it, in the order that
 // the book uses them.
 export query gifts_on_offer(user: User, db: State, id: Text) -> List<Line> {
+  claim if succeeds and db.purchases.row(id) is some(saved) {
+    (every line in result { line.amount.units == unspent(db, line.id) }) and every gift_id: Text {
+      (any line in result { line.id == gift_id })
+        == (may_pay_for(db, gift_id, saved.proposal.purpose) and unspent(db, gift_id) != 0)
+    }
+  }
+
   purpose = access.purchase_to(db, user, id, :pay).proposal.purpose
   pots = Book.of(db).pots.filter(pot => pot.scope.allows(purpose))
   pots.map(pot => Line { id: pot.gift_id, title: pot.title, amount: pot.left })
 }
+
+spec fn unspent(db: State, gift_id: Text) -> Int { given(db, gift_id) - spent(db, gift_id) }
 
 // `squeezed` is the open proposals that could no longer be afforded, and by how much.
 pub data Outlook { sources: List<Line>, squeezed: List<Line> }
@@ -95,6 +104,17 @@ export mutation pay(
       and paid.bills.last() is some(bill)
       and bill.payment == payment
       and are_shown_as(bill.sources, seen.value.paid_from)
+  }
+
+  // A chosen gift is listed first, and pays the whole bill or all that was unspent of it.
+  claim if succeeds and seen.value.first_gift is some(gift_id) {
+    db.purchases.row(seen.value.id) is some(paid)
+      and paid.bills.last() is some(bill)
+      and starts_with_gift(
+        bill.sources,
+        gift_id,
+        min(payment.amount.units, unspent(old db, gift_id)),
+      )
   }
 
   // The store's rules are proved from this account of all that it changes.
@@ -256,6 +276,10 @@ fn sources_on(
       and (every source in used { may_pay_for(db, source.gift_id, purchase.proposal.purpose) })
       and have_room_for(db, used, payment.paid_on)
       and book.leaves_enough(others, used)
+  }
+
+  claim if result is some(used) and first_gift is some(gift_id) {
+    starts_with_gift(used, gift_id, min(payment.amount.units, unspent(db, gift_id)))
   }
 
   (amount, day) = (payment.amount, payment.paid_on)

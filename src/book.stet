@@ -12,7 +12,8 @@ import ./funding/search
 import ./money_rules { are_bills_sound, given, is_funded, is_sound, may_pay_for, spent }
 import ./portions
 import ./purchase {
-  amount_from, Bill, Increase, pence_flowed, pence_from, Purchase, Source, total_pence,
+  amount_from, Bill, Increase, pence_flowed, pence_from, Purchase, Source, starts_with_gift,
+  total_pence,
 }
 import ./state { State }
 import ./sums
@@ -282,15 +283,21 @@ pub fn Book.sources_among(
   }
 
   claim if result is some(used) { @leaves_enough(others, used) }
+  claim if result is some(used) and first_gift is some(gift_id) and bill.cost > 0 {
+    any pot in @pots {
+      pot.gift_id == gift_id
+        and starts_with_gift(used, gift_id, min(bill.cost.units, pot.left.units))
+    }
+  }
 
   funds = @pots.map(pot => pot.fund())
   unpaid = [bill] + others
   needs = unpaid.map(it => it.need())
   limits = most.map(it => it.units)
   shares = if first_gift is some(gift_id) {
-    first = try @pots.find_where(pot => pot.gift_id == gift_id)
+    first = try @pots.find_where(pot => pot.gift_id == gift_id and pot.left > 0)
     found = try search.shares_in_turn(funds, limits, needs, first)
-    if found[0][first] < min(bill.cost, @pots[first].left).units { return none }
+    if found[0][first] != min(bill.cost, @pots[first].left).units { return none }
     found
   } else {
     try search.shares_among(funds, limits, needs)

@@ -3,7 +3,6 @@ import test_tabs { css }
 import server/scenarios { wait }
 import ../share/proposal { Payment, Stage }
 import ./account { signed_in }
-import ./bills
 import ./main { play }
 import ./people { id_of, joined }
 import ./proposals { Withdrawal }

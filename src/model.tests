@@ -144,10 +144,14 @@ pub fn Model.can_pay(
 
 // The gifts that a treasurer may choose from, narrowest and then oldest first.
 pub fn Model.on_offer(self, which: Which) -> List<ModelGift> {
-  @gifts.filter(gift => allows(gift.mask, which) and @left(gift) > 0).sorted_by(gift => (
-    if gift.mask == 0 { 4 } else { [0, 1, 2].count(it => allows(gift.mask, it)) },
-    gift.received_on,
-  ))
+  @gifts
+    .filter(gift => allows(gift.mask, which) and @left(gift) > 0)
+    .sorted_by(
+      gift => (
+        if gift.mask == 0 { 4 } else { [0, 1, 2].count(it => allows(gift.mask, it)) },
+        gift.received_on,
+      )
+    )
 }
 
 // The sources of a bill that's paid first from this gift, or none if it has to be refused.
@@ -174,7 +178,9 @@ pub fn Model.paid_first_from(
     limits = [amount - lines.sum(it => it.amount), @could_give(gift, purchase.which, on)] + spares
     part = limits.min() else panic("there are limits")
     if gift == chosen and part < min(amount, @left(gift)) { return none }
-    if part > 0 { lines.push(Line { id: gift.id, title: "Gift", amount: part }) }
+    if part > 0 {
+      lines.push(Line { id: gift.id, title: "Gift", amount: part })
+    }
   }
 
   lines

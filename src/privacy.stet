@@ -22,7 +22,13 @@ import ./statement
 // Every query that's given the State. Add a case for each new one.
 pub type Query =
   | me
-  | bill_preview(id: Text, amount: Amount, paid_on: time.Date, is_more_to_come: Bool, first_gift: Text?)
+  | bill_preview(
+    id: Text,
+    amount: Amount,
+    paid_on: time.Date,
+    is_more_to_come: Bool,
+    first_gift: Text?,
+  )
   | gifts_on_offer(id: Text)
   | gift_list
   | gift(id: Text)
@@ -55,8 +61,11 @@ pub fn a_note_changes_no_reply(
   other = with_note(copy db, gift_id, note)
   match asked {
     :me => agree(db, other, it => account.me(user, it))
-    :bill_preview(id, amount, paid_on, is_more_to_come, first_gift) =>
-      agree(db, other, it => bills.preview(user, it, id, amount, paid_on, is_more_to_come, first_gift))
+    :bill_preview(id, amount, paid_on, is_more_to_come, first_gift) => agree(
+      db,
+      other,
+      it => bills.preview(user, it, id, amount, paid_on, is_more_to_come, first_gift),
+    )
     :gifts_on_offer(id) => agree(db, other, it => bills.gifts_on_offer(user, it, id))
     :gift_list => agree(db, other, it => gifts.list(user, it))
     :gift(id) => agree(db, other, it => gifts.one(user, it, id))

@@ -18,6 +18,11 @@ pub spec fn pence_from(sources: [Source], gift_id: Str) -> Int {
   sources.sum(it => if it.gift_id == gift_id { it.amount.units } else { 0 })
 }
 
+// This gift is listed first, and pays just this much in all.
+pub spec fn starts_with_gift(sources: [Source], gift_id: Str, pence: Int) -> Bool {
+  sources.size > 0 and sources[0].gift_id == gift_id and pence_from(sources, gift_id) == pence
+}
+
 pub fn amount_from(sources: [Source], gift_id: Str) -> Pounds {
   claim result.units == pence_from(sources, gift_id)
 

@@ -111,13 +111,26 @@ pub fn outlook_of(
 }
 
 // The bill as the treasurer's dialog would show it now.
-pub fn bill(tess: TestClient, id: Text, payment: Payment, more: Bool = false, first: Text? = none) -> Seen<ShownBill> {
+pub fn bill(
+  tess: TestClient,
+  id: Text,
+  payment: Payment,
+  more: Bool = false,
+  first: Text? = none,
+) -> Seen<ShownBill> {
   paid_from = outlook_of(tess, id, payment, more, first)?.sources else []
   entries = tess.send(Server.purchases.one(id)).entries
   Seen.of(ShownBill { id, entries, first_gift: first, paid_from })
 }
 
-pub fn pay(tess: TestClient, id: Text, amount: Amount, on: Str = "2027-03-01", more: Bool = false, first: Text? = none) {
+pub fn pay(
+  tess: TestClient,
+  id: Text,
+  amount: Amount,
+  on: Str = "2027-03-01",
+  more: Bool = false,
+  first: Text? = none,
+) {
   payment = Payment { amount, paid_on: day(on) }
   tess.send(Server.bills.pay(bill(tess, id, payment, more, first), payment, more))
 }
