@@ -48,11 +48,11 @@ def approve(trustees, id):
         trustee("votes/cast", seen={"id": id, "proposal": proposal}, choice="in_favour")
 
 
-def pay(tess, id, amount, is_more_to_come):
+def pay(tess, id, amount, is_more_to_come, first_gift=None):
     page = tess("purchases/one", id=id)
     payment = {"amount": amount, "paid_on": page["proposed_on"]}
-    shown = tess("bills/preview", id=id, is_more_to_come=is_more_to_come, **payment)["payable"]["sources"]
-    seen = {"id": id, "entries": page["entries"], "paid_from": shown}
+    shown = tess("bills/preview", id=id, is_more_to_come=is_more_to_come, first_gift=first_gift, **payment)["payable"]["sources"]
+    seen = {"id": id, "entries": page["entries"], "first_gift": first_gift, "paid_from": shown}
     tess("bills/pay", seen=seen, payment=payment, is_more_to_come=is_more_to_come)
 
 
@@ -76,6 +76,20 @@ def build_in_stages(tess, ann):
             approve([tess, ann], ann("increases/propose", id=id, amount=7, reason="More rot.", beneficiaries=[]))
             approved, spent = approved + 7, spent - 30
     return spent, approved - spent
+
+
+def drain_music(tess, ann):
+    """Spends all that Music could, starting from the gift that the book would use last. Returns how much."""
+    most = next(it["available"] for it in tess("purposes/summaries") if it["name"] == "Music")
+    id = ann("proposals/propose", proposal={"title": "Organ", "purpose": "Music", "cost": most}, beneficiaries=[])
+    approve([tess, ann], id)
+    start = time.monotonic()
+    offered = tess("bills/gifts_on_offer", id=id)
+    pay(tess, id, most, False, first_gift=offered[-1]["id"])
+    paid = tess("purchases/one", id=id)["bills"][0]["sources"]
+    assert paid[0] == offered[-1], (paid[0], offered[-1])
+    print(f"a bill from {len(paid)} gifts, with one chosen: {(time.monotonic() - start) * 1000:.0f} ms")
+    return most
 
 
 def fill(tess, ann):
@@ -103,7 +117,8 @@ def fill(tess, ann):
         pay(tess, id, proposal["cost"], False)
         spent += proposal["cost"]
     staged, left = build_in_stages(tess, ann)
-    return {"given": given, "spent": spent + staged, "set_aside": set_aside + left}
+    organ = drain_music(tess, ann)
+    return {"given": given, "spent": spent + staged + organ, "set_aside": set_aside + left}
 
 
 def read_back(member, expected):
