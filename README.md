@@ -1,6 +1,6 @@
 # Chapel Spending Book
 
-A small chapel's spending book. The treasurer records each gift and the purposes that it allows. Trustees propose purchases, and see before they vote which gifts would pay, which unpaid purchases would move to make room, or exactly why there isn't enough. The treasurer records each purchase's bills and any refunds, the trustees vote on an increase if it overruns, and every member can see what became of each gift, read the minute book, and print the year's statement.
+A small chapel's spending book. The treasurer records each gift and the purposes that it allows. Trustees propose purchases, and see before they vote which gifts would pay, which unpaid purchases would move to make room, or exactly why there isn't enough. The treasurer records each purchase's bills and any refunds, and may choose the gift that a bill is paid first from. The trustees vote on an increase if a purchase overruns, and every member can see what became of each gift, read the minute book, and print the year's statement.
 
     ADMIN_EMAIL=you@example.com ADMIN_PASSWORD=a-long-password stet run
 
@@ -22,8 +22,8 @@ The proofs take Stet's store on trust, and say nothing of a call that panics, wh
 - Counted up to any day, bills less refunds never exceed the amount of a gift that paid them, or what was approved for their purchase. An increase counts from the day that it was approved. That a bill isn't dated before the purchase's first approval is only tested.
 - A refund is dated no earlier than its bill, returns only to that bill's gifts, and never more in all than each paid. That the last listed gift comes first is only tested. These first three are proved from rows that already keep them, so a new release tests all the saved rows as it starts, and that test is proved to miss nothing.
 - No bill or refund ever changes, and nor do its gifts. Only a treasurer adds either, or closes a purchase. A bill is only added while its purchase is approved or part paid. A part-paid purchase is never withdrawn, and a Paid one only gains refunds.
-- A bill is only paid from gifts that had arrived by its date, and a gift's date is never put later than a bill that it has paid. For a bill that's marked late, the search's choice among what the gifts held on its day is checked on every call. That a late bill is only refused when no choice would do is only tested.
-- No bill, refund, closing or withdrawal leaves an approved or part-paid purchase short. A refund, a closing, a withdrawal, or a bill that's paid from what was set aside, always leaves enough. For a late bill, the search checks its plan for the bill and all that's still to pay on every call, and it's proved from that check that enough is left. The rearrangement that follows is the search's, and is checked as below.
+- A bill is only paid from gifts that had arrived by its date, and a gift's date is never put later than a bill that it has paid. For a bill that's marked late or has a chosen gift, the search's choice among what the gifts held on its day is checked on every call. That such a bill is only refused when no sources would do is only tested.
+- No bill, refund, closing or withdrawal leaves an approved or part-paid purchase short. A refund, a closing, a withdrawal, or a bill that's paid from what was set aside, always leaves enough. For a late bill, or one with a chosen gift, the search checks its plan for the bill and all that's still to pay on every call, and it's proved from that check that enough is left. The rearrangement that follows is the search's, and is checked as below.
 - Only a trustee who isn't named as benefiting casts a vote, and only in their own name. Each name that the server is sent is saved, a name is never taken off, and amending a proposal clears its votes.
 - A purchase is approved only if at least two different trustees are in favour, and they're more than half of those who may vote. Each is counted once, and only while they may vote. A trustee here is an account, and nothing stops an admin from holding two.
 - An increase is decided by those same rules, and a purchase only gains the amount that was voted for. It has its purchase's purpose, and names everyone who was named on the purchase or on an earlier increase. It's only proposed while the purchase is approved or part paid and has no other open, and doesn't stay open once the purchase is Paid or withdrawn.
@@ -33,6 +33,8 @@ The proofs take Stet's store on trust, and say nothing of a call that panics, wh
 - Only a treasurer changes gifts and purposes, and only an admin gives out offices. The minute book is only added to.
 
 **Proved of recording a bill or a refund** (src/bills.stet and src/refunds.stet): it's saved with just the gifts and amounts that came with the press. It, or a closing, is only saved if the press came with the purchase's present count of bills and refunds. That the count goes up with each, that the dialog sends what it shows, and that a press succeeds if that still stands, is only tested.
+
+**Proved of choosing a bill's gift** (src/bills.stet): the gifts on offer are just those that allow the purpose and have money unspent, each with that amount. A bill is only saved with a chosen gift if that gift is listed first, and pays the whole bill or all that was unspent of it. The search's answer is checked for that amount on every call. The order of the offer and of the remainder, the reason that's given for a refusal, and that a bill with no gift chosen is paid as it was before, are only tested.
 
 **Proved of what a member is told, given a check that's made on every call.** The search (src/funding/) isn't proved. It checks its own answer, and gives an error if that fails. That it always finds an answer which passes is only tested. src/plans.stet says what "affordable" means.
 - The proposal form, a purchase's page, the list and the overview call a purchase or an increase short just when no rearrangement of the unpaid ones covers it. The proof runs from the saved gifts and purchases to the reply.
@@ -44,9 +46,9 @@ The last two are proved of the functions that work those figures out. That each 
 **Proved of the note of who gave a gift** (src/privacy.stet): only a treasurer can open or write one, saving it changes nothing else, and it goes when its gift does. For anyone else, no reply or refusal of a query that's listed there depends on a note, or on whether there is one. That's every query but the admin's list of people. That list, the mutations' replies, and that only an admin sees email addresses are only tested, by playing scenes with and without the secret.
 
 **Only tested:** that whatever is allowed gets saved, that a purchase or an increase with the votes and the money is approved, that narrower gifts are used first, the other figures and sentences on the screens, the statement, the other dates, what the minutes say and the names on them, and who may read the book.
-- src/book.tests plays generated histories of gifts, votes, changes of trustees, bills, refunds and increases over several years. After each event it compares the stages, tallies, sources, forecasts and every year's statement with the plain model in src/model.tests.
+- src/book.tests plays generated histories of gifts, votes, changes of trustees, bills with and without a chosen gift, refunds and increases over several years. After each event it compares the stages, tallies, sources, forecasts and every year's statement with the plain model in src/model.tests.
 - Other tests break each of the store's rules on purpose, and cover stale screens, racing votes, names, bills and refunds, lost replies, a restart, and older books, with two people of one name or one payment to a purchase.
-- test/twenty_years.py runs 1,200 gifts, 645 purchases, and one more with 200 bills, 50 refunds and 50 increases, through the built server.
+- test/twenty_years.py runs 1,200 gifts, 645 purchases, one more with 200 bills, 50 refunds and 50 increases, and a bill from some 300 gifts with one chosen, through the built server.
 
 ## The code
     stet test                                                   # needs Node 22.15 or later, and Chromium
@@ -57,7 +59,7 @@ The last two are proved of the functions that work those figures out. That each 
 - site/ is the page, with a file for each screen, and share/ is what both use.
 - package.stet limits what the server and the page can reach.
 
-The page uses Stet's look, data tables, dialogs, toasts, icons and avatars. Two parts were left. A gift's purposes and the trustees who would benefit are checkboxes and not a MultiSelect. There are few of each, those that aren't ticked should be seen too, and a MultiSelect leaves out a name that's typed but not picked. Purchases are narrowed by the table's Status filter and not by tabs, so that one search covers them all.
+The page uses Stet's look, data tables, dialogs, toasts, icons and avatars. Three parts were left. A gift's purposes and the trustees who would benefit are checkboxes and not a MultiSelect. There are few of each, those that aren't ticked should be seen too, and a MultiSelect leaves out a name that's typed but not picked. Purchases are narrowed by the table's Status filter and not by tabs, so that one search covers them all. "Pay first from" is a plain select and not a SearchableSelect, which goes by an option's label, since two gifts can have the same name and amount.
 
 ## Putting it online
 Stet's pages are experimental. For a hosting service, run `stet release --verify --target x86_64-linux-gnu` and then `stet deploy docker`, which adds a Dockerfile and out/backup. Ship everything in out/, and give it these settings. `stet doc DEPLOY BACKUPS` has the rest.
