@@ -9,43 +9,59 @@ Open the address that it prints, and sign in. Under People, invite the others, a
 NOTES.md has the rules, who may do what, and the questions that are still open.
 
 ## What it doesn't prevent
-- **The minute book is the only check on the officers, and on who is named as benefiting.** None of those acts waits for a second person, so someone should read it. An admin can change the trustees during a vote, or appoint two addresses of their own. A treasurer can widen a gift's purposes. A treasurer or a proposer can name as benefiting those who would vote against.
+- **The minute book is the only check on the officers, and on who is named as benefiting.** None of those acts waits for a second person, so someone should read it. An admin can change the trustees during a vote, appoint two addresses of their own, or become a treasurer and read who gave each gift. A treasurer can widen a gift's purposes. A treasurer or a proposer can name as benefiting those who would vote against.
 - **Being named as benefiting doesn't follow a purchase that's proposed again.** A named trustee can withdraw their own proposal, propose it afresh with no names, and vote on it, unless a treasurer names them first.
 - **A cheque can still be entered twice on purpose, or by someone who doesn't read.** A press is refused after a bill or a refund that the treasurer hadn't been shown, and the dialog lists those already recorded. References aren't compared.
 - **A refund that's recorded by mistake can't be undone.** While the purchase is part paid, a further bill puts the figures right. Once it's Paid, that takes a new purchase.
 
 ## How sure each rule is
-The proofs take Stet's store on trust, and say nothing of a call that panics, which gives an error and saves nothing. They end at the server's reply, so what the page makes of it is only tested.
+Four limits apply throughout.
+- The proofs take Stet's store on trust, and say nothing of a call that panics, which gives an error and saves nothing.
+- They end at the server's reply. What the page shows, and that it sends what it shows, is only tested.
+- They say what can't be saved, and not that whatever is allowed will be. That's only tested, and so is that a gift, an amendment or a vote is saved just as it was entered.
+- The search that picks the gifts (src/funding/) isn't proved. Its answer is checked on every call, and the call gives an error if the check fails. The rules on which gifts pay and what can be afforded rest on that check. That the search always passes it is only tested.
 
-**Proved for every change that the server can make** (src/state.stet, src/money_rules.stet and src/purchase_rules.stet). The store also checks each of these before it saves a change, and no change may skip its proof.
-- No gift is used outside its purposes or beyond its amount, as a treasurer has last recorded them. What's set aside for an approved or part-paid purchase adds up to what's left to pay, to the penny, and no other purchase has anything set aside. Each bill's sources and each refund's shares add up to it.
-- Counted up to any day, bills less refunds never exceed the amount of a gift that paid them, or what was approved for their purchase. An increase counts from the day that it was approved. That a bill isn't dated before the purchase's first approval is only tested.
-- A refund is dated no earlier than its bill, returns only to that bill's gifts, and never more in all than each paid. That the last listed gift comes first is only tested. These first three are proved from rows that already keep them, so a new release tests all the saved rows as it starts, and that test is proved to miss nothing.
-- No bill or refund ever changes, and nor do its gifts. Only a treasurer adds either, or closes a purchase. A bill is only added while its purchase is approved or part paid. A part-paid purchase is never withdrawn, and a Paid one only gains refunds.
-- A bill is only paid from gifts that had arrived by its date, and a gift's date is never put later than a bill that it has paid. For a bill that's marked late or has a chosen gift, the search's choice among what the gifts held on its day is checked on every call. That such a bill is only refused when no sources would do is only tested.
-- No bill, refund, closing or withdrawal leaves an approved or part-paid purchase short. A refund, a closing, a withdrawal, or a bill that's paid from what was set aside, always leaves enough. For a late bill, or one with a chosen gift, the search checks its plan for the bill and all that's still to pay on every call, and it's proved from that check that enough is left. The rearrangement that follows is the search's, and is checked as below.
-- Only a trustee who isn't named as benefiting casts a vote, and only in their own name. Each name that the server is sent is saved, a name is never taken off, and amending a proposal clears its votes.
-- A purchase is approved only if at least two different trustees are in favour, and they're more than half of those who may vote. Each is counted once, and only while they may vote. A trustee here is an account, and nothing stops an admin from holding two.
-- An increase is decided by those same rules, and a purchase only gains the amount that was voted for. It has its purchase's purpose, and names everyone who was named on the purchase or on an earlier increase. It's only proposed while the purchase is approved or part paid and has no other open, and doesn't stay open once the purchase is Paid or withdrawn.
-- When a proposal is approved, declined or withdrawn, the book records the time and who could vote. From then on those never change, and nor do its votes or who is named as benefiting. The count that's shown for it doesn't depend on who the trustees are today.
-- A purpose is never renamed, and stays while a gift or a purchase names it. They only name purposes that are on the list.
-- Nobody is given a name that another person has, whether by an invitation, a renaming or the settings. Two who already share one may keep it. That capitals and extra spaces make no difference is only tested, and names that merely look alike count as different.
-- Only a treasurer changes gifts and purposes, and only an admin gives out offices. The minute book is only added to.
+**Proved of the money, for every change that the server can make** (src/money_rules.stet and src/purchase_rules.stet). A new release checks that the saved book keeps the first four rules as it starts, and that check is proved to miss nothing.
+- No gift is used outside its purposes or beyond its amount, as a treasurer has last recorded them.
+- What's set aside for an approved or part-paid purchase is what's left to pay, to the penny, so no bill, refund, closing or withdrawal leaves one short. No other purchase has anything set aside.
+- Counted up to any day, bills less refunds never exceed a gift that paid them, or what was approved for their purchase. An increase counts from the day that it was approved. That a bill isn't dated before the purchase's first approval is only tested.
+- What the gifts pay of a bill, or get back of a refund, adds up to it. A refund is dated no earlier than its bill, returns only to that bill's gifts, and never more in all than each paid. That the last listed gift is repaid first is only tested.
+- A saved bill or refund never changes, and nor does each gift's share of it. Only a treasurer adds either, or closes a purchase.
+- A bill is only added while its purchase is approved or part paid. A part-paid purchase is never withdrawn, and a Paid one only gains refunds.
+- A new bill is only paid from gifts that had arrived by its date, and a gift's date is never put later than a bill that it has paid.
 
-**Proved of recording a bill or a refund** (src/bills.stet and src/refunds.stet): it's saved with just the gifts and amounts that came with the press. It, or a closing, is only saved if the press came with the purchase's present count of bills and refunds. That the count goes up with each, that the dialog sends what it shows, and that a press succeeds if that still stands, is only tested.
+**Proved of votes and people, for every change** (src/purchase_rules.stet and src/state.stet).
+- Only a trustee who isn't named as benefiting casts a vote, and only in their own name. Each name that the server is sent is saved, and is never taken off.
+- Amending a proposal clears its votes. That a vote on the old wording is refused if it arrives afterwards is only tested.
+- A purchase is approved only if at least two trustees are in favour, and they're more than half of those who may vote. Each is counted once, and only while they may vote. A trustee here is an account, and nothing stops an admin from holding two.
+- An increase is decided by the same rules, and its purchase gains just the amount that was voted for. It has its purchase's purpose, and names everyone who was named on the purchase or on an earlier increase. A purchase has one open at most, and only while it's approved or part paid.
+- When a vote closes, the book records the time and who could vote. Those never change, and nor do its votes or who is named as benefiting. Its count doesn't depend on who the trustees are today.
+- Gifts and purchases only name purposes that are on the list. A purpose is never renamed, and stays while one of them names it.
+- Nobody is given a name that another person has, though two who already share one may keep it. That capitals and extra spaces make no difference is only tested, and names that merely look alike count as different.
+- Only a treasurer changes gifts and purposes, and only an admin appoints trustees and treasurers.
+- The minute book is only added to. That each act gets a minute, and what it says, is only tested.
 
-**Proved of choosing a bill's gift** (src/bills.stet): the gifts on offer are just those that allow the purpose and have money unspent, each with that amount. A bill is only saved with a chosen gift if that gift is listed first, and pays the whole bill or all that was unspent of it. The search's answer is checked for that amount on every call. The order of the offer and of the remainder, the reason that's given for a refusal, and that a bill with no gift chosen is paid as it was before, are only tested.
+**Proved of recording a bill or a refund** (src/bills.stet and src/refunds.stet).
+- It's saved with just the gifts and amounts that the dialog sent.
+- A bill, a refund or a closing is refused unless the dialog sent the purchase's present count of bills and refunds. That this count goes up with each, and so catches one that the treasurer hadn't seen, is only tested.
+- "Pay first from" offers just the gifts that allow the purpose and have money unspent, each with that amount. Their order is only tested.
+- If a gift is chosen, the bill is only saved with that gift listed first, and paying the whole bill or all that was unspent of it. That's checked on every call. Which gifts pay the remainder, and when and why a bill is refused, are only tested.
 
-**Proved of what a member is told, given a check that's made on every call.** The search (src/funding/) isn't proved. It checks its own answer, and gives an error if that fails. That it always finds an answer which passes is only tested. src/plans.stet says what "affordable" means.
-- The proposal form, a purchase's page, the list and the overview call a purchase or an increase short just when no rearrangement of the unpaid ones covers it. The proof runs from the saved gifts and purchases to the reply.
-- In a forecast, no rearrangement would be less short than it says, and the totals that explain a shortage add up to it. The gifts that it offers allow the purchase, and add up to its cost. For an increase, all this rests on the approved purchases' being covered, as above. Which lines it lists for a shortage, and its moves, are only tested.
-- The most that a purpose could spend is worked out to the penny, and a warning names just those proposals that fit in one book and not in the next.
+**Proved of what can be afforded** (src/plans.stet says what that means).
+- The proposal form, a purchase's page, the list and the overview call a purchase or an increase short just when no rearrangement of the unpaid ones covers it.
+- A forecast never overstates a shortfall, and the totals that explain it add up. That it never understates one is only tested, and so are the shortfalls in the list, the overview and the warnings.
+- The gifts that a forecast offers allow the purchase, and add up to its cost. That each has that much to spare, and which purchases would move, are only tested.
+- The most that a purpose could spend is right to the penny.
+- A warning names just those proposals that can be afforded now, and couldn't be afterwards.
 
-The last two are proved of the functions that work those figures out. That each screen hands them the right purpose, proposals and books is only tested.
+The first of these is proved from the saved book to the server's reply. The rest are proved of the calculations, and that each screen gives them the right figures is only tested.
 
-**Proved of the note of who gave a gift** (src/privacy.stet): only a treasurer can open or write one, saving it changes nothing else, and it goes when its gift does. For anyone else, no reply or refusal of a query that's listed there depends on a note, or on whether there is one. That's every query but the admin's list of people. That list, the mutations' replies, and that only an admin sees email addresses are only tested, by playing scenes with and without the secret.
+**Proved of the note of who gave a gift** (src/privacy.stet).
+- Only a treasurer can open or write one, and saving it changes nothing else.
+- It leaves the book when its gift does. Its text can stay in the data folder and in backups.
+- Nothing that anyone else reads in the book depends on a note, or on whether there is one. That doesn't cover the admin's list of people, the replies to changes, or a treasurer's other acts copying a note to where others can read it. Those are only tested, by playing scenes with and without the note.
 
-**Only tested:** that whatever is allowed gets saved, that a purchase or an increase with the votes and the money is approved, that narrower gifts are used first, the other figures and sentences on the screens, the statement, the other dates, what the minutes say and the names on them, and who may read the book.
+**Only tested:** that a purchase or an increase with the votes and the money is approved, that narrower and older gifts are used first, the other figures and sentences on the screens, the statement, the other dates, who may read the book, and that only an admin sees email addresses.
 - src/book.tests plays generated histories of gifts, votes, changes of trustees, bills with and without a chosen gift, refunds and increases over several years. After each event it compares the stages, tallies, sources, forecasts and every year's statement with the plain model in src/model.tests.
 - Other tests break each of the store's rules on purpose, and cover stale screens, racing votes, names, bills and refunds, lost replies, a restart, and older books, with two people of one name or one payment to a purchase.
 - test/twenty_years.py runs 1,200 gifts, 645 purchases, one more with 200 bills, 50 refunds and 50 increases, and a bill from some 300 gifts with one chosen, through the built server.
