@@ -1,8 +1,10 @@
 import test_tabs { css }
-import server/scenarios { TestClient, wait }
+import server/scenarios { TestClient, kill, start, wait }
 import ./gifts
 import ./main { play }
-import ./scenes { approved, gift_of, give, pay, sources_of, treasurer, trustees }
+import ./proposals
+import ./scenes { approved, gift_of, give, pay, refund, sources_of, treasurer, trustees }
+import ./purchases
 
 with scenarios
 
@@ -90,5 +92,67 @@ test "only the treasurer removes a gift, and its unpaid purchases go elsewhere" 
     expect tab.address() == "/gifts"
     expect sources_of(ann, slates) == "£80.00 from Collections"
     expect remove_as(tess, other) fails e and e.message.contains("£80.00 short")
+  })
+}
+
+// ## A gift that has had its money back
+
+fn roof_only() -> Gift { gift_of("Roof appeal", 1000, ["Roof"], on: "2027-01-01") }
+
+test "a bill holds its gift to its purpose until the last penny has come back" {
+  play(() => {
+    (tess, (ann, bo, _)) = (treasurer(), trustees())
+    appeal = give(tess, "Roof appeal", 1000, [], on: "2027-01-01")
+    _ = give(tess, "Collections", 500, [])
+    toys = approved(ann, bo, "Toys", 200, "Children")
+    pay(tess, toys, 200)
+    refund(tess, toys, 0, 199, on: "2027-03-01")
+    expect correct_to(tess, appeal, roof_only()) fails e
+      and e.message == "This gift has paid for “Toys”, so it has to allow Children."
+
+    wait(24h)
+    refund(tess, toys, 0, 1, on: "2027-03-02")
+    correct_to(tess, appeal, roof_only())
+    if each(false, true) {
+      kill()
+      start([])
+    }
+
+    expect tess.send(Server.gifts.one(appeal)).gift == roof_only()
+    expect sources_of(ann, toys) == "£200.00 from Roof appeal"
+    expect remove_as(tess, appeal) fails e and e.message.contains("has to stay")
+    expect ann.send(Server.proposals.preview("Children", 600)) is :short(why)
+      and why.short_by == 100
+    expect ann.send(Server.proposals.preview("Children", 300)) is :covered(cover)
+      and sources.describe(cover.sources) == "£300.00 from Collections"
+
+    // It had paid out £1 at the end of 1 March.
+    expect correct_to(tess, appeal, Gift { ..roof_only(), amount: 0.99 }) fails e
+      and e.field == "amount"
+  })
+}
+
+test "a refund lets go of just the gifts that it repays, and what's left to pay stays covered" {
+  play(() => {
+    (tess, (ann, bo, _)) = (treasurer(), trustees())
+    appeal = give(tess, "Roof appeal", 1000, [], on: "2027-01-01")
+    school = give(tess, "Sunday school", 100, ["Children", "Music"])
+    toys = approved(ann, bo, "Toys", 300, "Children")
+    pay(tess, toys, 300, more: true)
+    expect sources.describe(ann.send(Server.purchases.one(toys)).bills[0].sources)
+      == "£100.00 from Sunday school and £200.00 from Roof appeal"
+    refund(tess, toys, 0, 200, on: "2027-03-01")
+    expect correct_to(tess, appeal, roof_only()) fails e
+      and e.message.contains("£200.00 short of what's approved for “Toys”")
+
+    _ = give(tess, "Collections", 500, [])
+    correct_to(tess, appeal, roof_only())
+    expect sources_of(ann, toys) == "£200.00 from Collections"
+    expect correct_to(tess, school, gift_of("Sunday school", 100, ["Music"])) fails e
+      and e.message.contains("has to allow Children")
+
+    // The rest of the bill can still come back, and none of it goes to the appeal.
+    refund(tess, toys, 0, 100, on: "2027-03-01")
+    expect sources_of(ann, toys) == "£100.00 from Sunday school and £200.00 from Collections"
   })
 }
