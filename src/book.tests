@@ -38,6 +38,7 @@ type Event =
   | give(Small, Mask)
   | correct(Pick, Small, Mask)
   | redate(Pick)  // The gift is said to have come today.
+  | repurpose(Pick, Mask)
   | remove(Pick)
   | propose(Small, Which)
   | buy(Small, Which)  // It's proposed, and the trustees vote for it.
@@ -107,6 +108,8 @@ fn Run.apply(edit self, event: Event) {
       @correct(pick, ModelGift { ..@model.gifts[pick], amount: money(count), mask })
     :redate(pick) if pick < @model.gifts.size =>
       @correct(pick, ModelGift { ..@model.gifts[pick], received_on: @model.today })
+    :repurpose(pick, mask) if pick < @model.gifts.size =>
+      @correct(pick, ModelGift { ..@model.gifts[pick], mask })
     :remove(pick) if pick < @model.gifts.size => @remove(pick)
     :propose(count, which) => _ = @propose(money(count), which)
     :buy(count, which) => if @propose(money(count), which) is some(at) { @vote_through(at) }
@@ -126,7 +129,7 @@ fn Run.apply(edit self, event: Event) {
     // The first ends on 1 September, as a statement's year starts.
     :wait_half_a_year => @wait_days(184)
     :stage(it) => @apply_stage(it)
-    :correct(..) | :redate(_) | :remove(_) => {}
+    :correct(..) | :redate(_) | :repurpose(..) | :remove(_) => {}
   }
 }
 
@@ -667,4 +670,20 @@ test "a chosen gift pays its part and the rest follow in order, or else the bill
   refunded = returns.map(it => Event.stage(:refund(it.0, 0, 1 + it.1 / 3, 0)))
   next_day = [Event.stage(:wait_a_day)] + giving[4..] + refunded + paying[3..]
   play(() => { _ = play_history(first_day + next_day) })
+}
+
+test "a gift can lose a purpose just if none of its money is still spent on that, or needed" (
+  gifts: [(Small, Mask); 2],
+  buys: [(Small, Which, Bool); 3],
+  rounds: [(Pick, Small, Pick, Mask, StageEvent); 6],
+) {
+  set_time_limit(5m)
+  opening = [Event.give(9, 0), Event.give(9, 0)] + gifts.map(it => Event.give(it.0, it.1))
+  paying = buys.flat_map(it => [Event.buy(it.0, it.1), Event.stage(:bill(0, it.0, 0, it.2))])
+  events = rounds.flat_map(it => [
+    Event.stage(:refund(it.0, 0, it.1, 0)),
+    Event.repurpose(it.2 % 4, it.3),
+    Event.stage(it.4),
+  ])
+  play(() => { _ = play_history(opening + paying + events) })
 }

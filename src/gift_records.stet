@@ -99,7 +99,7 @@ fn check_paid_bills(db: State, id: Str, gift: Gift) {
     == ((every day: time.Date? { money_rules.spent_before(db, id, day) <= gift.amount.units })
       and every key: Text {
         db.purchases.row(key) is not some(purchase) or every bill in purchase.bills {
-          if bill.draws_on(id) { gift.scope.allows(purchase.proposal.purpose) }
+          if bill.pence_spent(id, none) > 0 { gift.scope.allows(purchase.proposal.purpose) }
         }
       })
 

@@ -225,22 +225,29 @@ pub fn Model.needs_of_general_funds(self) -> Pounds {
   max(0, sets.map(set => -@spare(set, earmarked)).max() else panic("there are sets"))
 }
 
-fn Model.add_up(self, lines: [Line], to: Pounds, which: Which, by: time.Date) -> Bool {
+fn Model.add_up(self, lines: [Line], to: Pounds, by: time.Date) -> Bool {
   lines.sum(it => it.amount) == to and lines.all(line => {
-    line.amount > 0
-      and @gifts.any(it => it.id == line.id and allows(it.mask, which) and it.received_on <= by)
+    line.amount > 0 and @gifts.any(it => it.id == line.id and it.received_on <= by)
   })
 }
 
 // Whether these purchases' sources are gifts that allow them, cover what's left, and overdraw none.
 pub fn Model.covers(self, unpaid: [ModelPurchase]) -> Bool {
   @gifts.all(gift => drawn(unpaid, gift) <= @left(gift))
-    and unpaid.all(it => @add_up(it.sources, @due(it), it.which, @today))
+    and @gifts.all(gift => drawn(unpaid.filter(it => not allows(gift.mask, it.which)), gift) == 0)
+    and unpaid.all(it => @add_up(it.sources, @due(it), @today))
 }
 
-// Whether the bills' gifts allow them and came in time, and on no day was anything overspent.
+// What a gift has paid for purposes that it doesn't allow, and not had back.
+fn Model.misspent(self, gift: ModelGift) -> Pounds {
+  bills = @purchases.filter(it => not allows(gift.mask, it.which)).flat_map(it => it.bills)
+  taken(bills, gift) - taken(refunds_of(bills), gift)
+}
+
+// Whether the bills' gifts came in time, nothing is misspent, and on no day was anything overspent.
 pub fn Model.do_bills_stand(self) -> Bool {
-  @purchases.all(it => it.bills.all(bill => @add_up(bill.lines, bill.amount, it.which, bill.on)))
+  @bills().all(bill => @add_up(bill.lines, bill.amount, bill.on))
+    and @gifts.all(it => @misspent(it) == 0)
     and @days.all(day => {
       @gifts.all(it => @held(it, day) >= 0) and @purchases.all(it => @unspent(it, day) >= 0)
     })
