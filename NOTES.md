@@ -7,7 +7,7 @@ Each says what the app does until the owner decides otherwise.
 
 ## Rules that always hold
 ### Money
-- No gift is used outside its purposes.
+- No gift is used outside its purposes. Every penny that it has paid and not had back, or that's set aside from it, is for a purpose that it allows.
 - No gift is used beyond its amount. Counted up to any day, the bills that it has paid, less their refunds, never exceed it.
 - What's left to pay of every approved or part-paid purchase is covered to the penny. No bill, refund, closing or withdrawal leaves another one short.
 - A purchase is called unaffordable only if no rearrangement of the unpaid ones covers it.
@@ -64,7 +64,8 @@ Membership is by invitation. One person can hold several of these, as a treasure
 - A refund that an earlier release recorded as a gift stays a gift.
 - A bill and a refund of the same date count together, whichever was recorded first.
 - What a gift, a purpose or the chapel has spent is its bills less their refunds, and so is a Paid purchase's amount in the list. Any other purchase is listed at what's approved or asked for. The statement alone keeps the two apart, and never counts a refund as received.
-- A gift can be corrected or removed only if its bills still stand, even those that were refunded in full, and every approved purchase is still covered. It can't be made less than it had paid out on any day.
+- A gift can be corrected or removed only if every approved purchase is still covered. It has to allow a bill's purpose until it has had back all that it paid of that bill, whenever that is.
+- A gift that a bill lists can't be removed or dated after that bill, even if it's refunded in full. It can't be made less than it had paid out on any day.
 - A bill can't be dated before its approval, and neither a bill nor a gift can be dated in the future.
 - With no gift chosen, if a purchase has moved to a gift that came after its bill's date, or to money that was refunded after it, the bill goes back to what the gifts held on its day as it's recorded, and unpaid purchases move to make room. A bill that an earlier release paid from a later gift stays so, and can show that gift below zero in a statement.
 - A bill can't be recorded until its sources are on the screen. If those gifts, their titles or their shares have changed when the press arrives, nothing is saved, and the new ones are shown for another press.

@@ -22,7 +22,7 @@ Four limits apply throughout.
 - The search that picks the gifts (src/funding/) isn't proved. Its answer is checked on every call, and the call gives an error if the check fails. The rules on which gifts pay and what can be afforded rest on that check. That the search always passes it is only tested.
 
 **Proved of the money, for every change that the server can make** (src/money_rules.stet and src/purchase_rules.stet). A new release checks that the saved book keeps the first four rules as it starts, and that check is proved to miss nothing.
-- No gift is used outside its purposes or beyond its amount, as a treasurer has last recorded them.
+- No gift is used outside its purposes or beyond its amount, as a treasurer has last recorded them. What it has paid of a bill only has to be for one of its purposes until it has had that back.
 - What's set aside for an approved or part-paid purchase is what's left to pay, to the penny, so no bill, refund, closing or withdrawal leaves one short. No other purchase has anything set aside.
 - Counted up to any day, bills less refunds never exceed a gift that paid them, or what was approved for their purchase. An increase counts from the day that it was approved. That a bill isn't dated before the purchase's first approval is only tested.
 - What the gifts pay of a bill, or get back of a refund, adds up to it. A refund is dated no earlier than its bill, returns only to that bill's gifts, and never more in all than each paid. That the last listed gift is repaid first is only tested.

@@ -80,7 +80,7 @@ pub fn most_paid_out(db: State, gift_id: Str, from: time.Date? = none) -> Pounds
 }
 
 // A bill that a gift has helped to pay.
-pub data Outlay { title: Text, purpose: Text, paid_on: time.Date }
+pub data Outlay { title: Text, purpose: Text, bill: Bill }
 
 // The earliest is first.
 pub fn bills_of(db: State, gift_id: Str) -> List<Outlay> {
@@ -105,7 +105,7 @@ pub fn bills_of(db: State, gift_id: Str) -> List<Outlay> {
     }
   }
 
-  all.sorted_by(it => it.paid_on)
+  all.sorted_by(it => it.bill.payment.paid_on)
 }
 
 fn outlays(purchase: Purchase, gift_id: Str) -> List<Outlay> {
@@ -118,11 +118,7 @@ fn outlays(purchase: Purchase, gift_id: Str) -> List<Outlay> {
 }
 
 fn outlay(purchase: Purchase, bill: Bill) -> Outlay {
-  Outlay {
-    title: purchase.proposal.title,
-    purpose: purchase.proposal.purpose,
-    paid_on: bill.payment.paid_on,
-  }
+  Outlay { title: purchase.proposal.title, purpose: purchase.proposal.purpose, bill }
 }
 
 pub type UseKind = paid(on: time.Date) | refunded(on: time.Date) | set_aside

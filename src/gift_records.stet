@@ -93,7 +93,8 @@ export mutation remove(user: User, edit db: State, edit tx: Tx, seen: Seen<Shown
   rearrange(edit db, edit tx, before, "now that “{gift.title}” has been removed")
 }
 
-// A bill's sources are fixed, so the gift has to go on allowing for each, even if it's refunded.
+// A bill's sources are fixed, so the gift has to cover what it paid on each day, and to allow the
+// purpose of whatever hasn't come back.
 fn check_paid_bills(db: State, id: Str, gift: Gift) {
   claim succeeds
     == ((every day: time.Date? { money_rules.spent_before(db, id, day) <= gift.amount.units })
@@ -114,7 +115,8 @@ fn check_paid_bills(db: State, id: Str, gift: Gift) {
     )
   }
 
-  if bills.first_where(it => not gift.scope.allows(it.purpose)) is some(bill) {
+  if bills.first_where(it => not gift.scope.allows(it.purpose) and it.bill.has_spent(id))
+      is some(bill) {
     fail calls.invalid("This gift has paid for “{bill.title}”, so it has to allow {bill.purpose}.")
   }
 }
@@ -126,10 +128,11 @@ fn check_came_in_time(db: State, id: Str, received_on: time.Date) {
     }
   }
 
-  for bill in balances.bills_of(db, id) {
-    if bill.paid_on < received_on {
+  for outlay in balances.bills_of(db, id) {
+    paid_on = outlay.bill.payment.paid_on
+    if paid_on < received_on {
       fail calls.invalid(
-        "This gift paid for “{bill.title}” on {bill.paid_on}, so it had arrived by then.",
+        "This gift paid for “{outlay.title}” on {paid_on}, so it had arrived by then.",
         field: "received_on",
       )
     }

@@ -39,10 +39,14 @@ pub spec fn is_funded(db: State, purchase: Purchase) -> Bool {
   }
 }
 
+// A bill's gifts stay in the book, and each allows its purpose until it has had back all it paid.
 pub spec fn do_bills_stand(db: State, purchase: Purchase) -> Bool {
   do_bills_add_up(purchase) and every bill in purchase.bills {
     every gift_id: Text {
-      if bill.draws_on(gift_id) { may_pay_for(db, gift_id, purchase.proposal.purpose) }
+      (if bill.draws_on(gift_id) { db.gifts.row(gift_id) is not none })
+        and if bill.pence_spent(gift_id, none) > 0 {
+          may_pay_for(db, gift_id, purchase.proposal.purpose)
+        }
     }
   }
 }
@@ -157,6 +161,13 @@ fn are_all_sound(db: State) -> Bool {
 
   prove every id: Text { db.gifts.row(id) is none or is_respected(db, id) }
   prove every id: Text { db.gifts.row(id) is not none or drawn(db, id) == 0 }
+  prove every (_, it) in db.purchases.entries() {
+    every id: Text {
+      if it.relies_on(id) { may_pay_for(db, id, it.proposal.purpose) }
+    }
+  }
+
+  prove every (_, it) in db.purchases.entries() { do_bills_stand(db, it) and is_funded(db, it) }
   true
 }
 
@@ -188,7 +199,8 @@ spec fn is_respected(db: State, gift_id: Text) -> Bool {
   drawn(db, gift_id) <= given(db, gift_id)
     and (every day: time.Date? { spent_before(db, gift_id, day) <= given(db, gift_id) })
     and every (_, purchase) in db.purchases.entries() {
-      if purchase.draws_on(gift_id) { may_pay_for(db, gift_id, purchase.proposal.purpose) }
+      (if purchase.draws_on(gift_id) { db.gifts.row(gift_id) is not none })
+        and if purchase.relies_on(gift_id) { may_pay_for(db, gift_id, purchase.proposal.purpose) }
     }
 }
 
@@ -203,7 +215,14 @@ fn respects_gift(db: State, id: Str) -> Bool {
   prove every day: time.Date? { pence_before(movements, day) == spent_before(db, id, day) }
   prove movements.sum(it => it.amount.units) == pence_before(movements, none)
   prove movements.sum(it => it.amount.units) + set_aside.units == drawn(db, id)
-  users.all(((_, it)) => gift.scope.allows(it.proposal.purpose))
+  users.all(((_, it)) => gift.scope.allows(it.proposal.purpose) or is_clear_of(it, id))
     and movements.sum(it => it.amount) + set_aside <= gift.amount
     and timeline.peak(movements) <= gift.amount
+}
+
+fn is_clear_of(purchase: Purchase, gift_id: Str) -> Bool {
+  claim result == not purchase.relies_on(gift_id)
+
+  amount_from(purchase.sources, gift_id) == 0
+    and not purchase.bills.any(it => it.has_spent(gift_id))
 }

@@ -138,6 +138,13 @@ pub fn Bill.draws_on(self, gift_id: Str) -> Bool {
     or @refunds.any(refund => refund.shares.any(it => it.gift_id == gift_id))
 }
 
+// Whether a gift has paid some of it, and not had that back.
+pub fn Bill.has_spent(self, gift_id: Str) -> Bool {
+  claim result == (@pence_spent(gift_id, none) > 0)
+
+  amount_from(@sources, gift_id) > amount_from(@returned(), gift_id)
+}
+
 // An increase that the trustees have approved. `id` is that of its own proposal.
 pub data Increase { id: Text, amount: Amount, approved_on: time.Date }
 
@@ -322,6 +329,11 @@ pub fn Purchase.flows(self) -> List<Flow> {
 
 pub spec fn Purchase.draws_on(self, gift_id: Str) -> Bool {
   pence_from(@sources, gift_id) > 0 or any bill in @bills { bill.draws_on(gift_id) }
+}
+
+// Whether some of a gift is set aside for it or is still spent on it, and so has to allow it.
+pub spec fn Purchase.relies_on(self, gift_id: Str) -> Bool {
+  pence_from(@sources, gift_id) > 0 or any bill in @bills { bill.pence_spent(gift_id, none) > 0 }
 }
 
 // The gifts that it draws on.

@@ -300,6 +300,18 @@ test "a gift can't be made less than it had paid out before a refund" {
   expect (broken_rule(db, "tess", it => it.gifts.put("roof", less)) is none) == is_enough
 }
 
+test "a gift has to allow a bill until it has had all of it back, and even then it stays" {
+  (amount, is_repaid) = each((Amount(60), true), (Amount(59.99), false))
+  other = SavedGift { details: gift_of("Roof appeal", 100, ["Music"]) }
+  db = book_with(refunded(paid(60), from("roof", amount)))
+  expect (broken_rule(db, "tess", it => it.gifts.put("roof", other)) is none) == is_repaid
+  expect broken_rule(db, "tess", it => it.gifts.remove("roof")) is not none
+
+  // What's set aside again holds it too.
+  unpaid = book_with(Purchase { ..refunded(begun(), from("roof", 20)), sources: from("roof", 60) })
+  expect broken_rule(unpaid, "tess", it => it.gifts.put("roof", other)) is not none
+}
+
 // ## Increases
 
 fn increase(supporters: [Text] = []) -> Purchase {

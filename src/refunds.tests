@@ -112,7 +112,7 @@ test "a late bill is refused if it could only be paid from money that was refund
   })
 }
 
-test "a bill that's refunded in full still holds its gifts to its purpose and its date" {
+test "a bill that's refunded in full still holds its gifts to its date, but not to its purpose" {
   play(() => {
     roof = roof_begun()
     refund(roof.tess, roof.id, 0, 1500, on: "2027-03-02")
@@ -120,8 +120,7 @@ test "a bill that's refunded in full still holds its gifts to its purpose and it
     wait(24h)
     (tess, appeal) = (roof.tess, appeal_of(roof))
     expect remove_as(tess, appeal) fails e and e.message.contains("has to stay")
-    expect correct_to(tess, appeal, gift_of("Roof appeal", 4000, ["Music"])) fails e
-      and e.message.contains("has to allow Roof")
+    correct_to(tess, appeal, gift_of("Roof appeal", 4000, ["Music"]))
     expect correct_to(tess, appeal, gift_of("Roof appeal", 4000, [], on: "2027-03-03")) fails e
       and e.message.contains("had arrived by then")
 

@@ -98,7 +98,9 @@ pub proof fn refunding_keeps_it_sound(
   prove is_in_order(later.bills[number])
   prove do_bills_add_up(later)
   prove every gift_id: Text {
-    if pence_from(refund.shares, gift_id) > 0 { earlier.bills[number].draws_on(gift_id) }
+    if pence_from(refund.shares, gift_id) > 0 {
+      earlier.bills[number].pence_spent(gift_id, none) > 0
+    }
   }
 
   prove do_bills_stand(now, later)
