@@ -1,11 +1,12 @@
 import tasks
-import test_tabs { css, open_tab }
+import test_tabs { BrowserTab, css, open_tab }
 import server/scenarios { TestClient, anonymous, checkpoint, start, wait }
 import ./account { mailed_code, signed_in }
 import ./main { play }
 import ./people
 import ./reset
-import ./scenes { propose, treasurer }
+import ./purchases
+import ./scenes { give, pay, propose, treasurer, trustees, vote }
 
 // Returns someone whom the admin has invited and given these offices.
 pub fn joined(name: Str, offices: [Office] = []) -> TestClient {
@@ -85,6 +86,72 @@ test "someone can't shed being named as benefiting by being invited afresh" with
     _ = propose(ann, "Slates", 80, "Roof", [id_of("Bo")])
     expect admin.send(Server.people.withdraw(id_of("Bo"))) fails e
       and e.message.contains("named as benefiting")
+  })
+}
+
+// ## Disabling
+
+// What's said when Disable is pressed, which is then still waiting for an answer.
+fn ask_to_disable(tab: BrowserTab, name: Str) -> Text {
+  tab.click("Disable {name}")
+  tab.texts(css("dialog p")).join(" ")
+}
+
+fn lets_in(code: Text) -> Bool {
+  anonymous().post_call(Server.reset.set_password(code, "a-password")).status() == 200
+}
+
+test "an invitation that can't be removed is disabled, which ends its link for good"
+    with scenarios, test_tabs {
+  play(() => {
+    (admin, _, ann) = (signed_in("admin"), treasurer(), joined("Ann", [:trustee]))
+    invited_at = checkpoint()
+    admin.send(Server.people.invite("Di", "di@example.com"))
+    code = mailed_code("di", invited_at)
+    admin.send(Server.people.set_office(id_of("Di"), :trustee, true))
+    fence = propose(ann, "Fence", 80, "Roof", [id_of("Di")])
+
+    tab = admin.open_tab("/people")
+    tab.click("Remove Di")
+    expect tab.screen().contains("Remove them once that's decided.")
+    expect ask_to_disable(tab, "Di")
+      == "Their link will stop working, and they'll lose their offices. They stay named as benefiting from “Fence”. A new account for them would have to be named afresh."
+    expect tab.texts(css(".person .badge")) == ["Invited"]
+    tab.click("Disable")
+    expect tab.texts(css(".person .badge")) == ["Disabled"]
+      and not tab.is_checked("Di is a trustee")
+    seats = ann.send(Server.purchases.one(fence)).ballot.seats
+    expect seats.filter(it => it.position is :benefits).map(it => it.name) == ["Di"]
+
+    since = checkpoint()
+    wait(15m)
+    anonymous().send(Server.reset.send_link("di@example.com"))
+    wait(1m)
+    expect since.outgoing_calls("MAIL").is_empty() and not lets_in(code)
+
+    tab.click("Enable Di")
+    expect tab.texts(css(".person .badge")) == ["Invited"] and not lets_in(code)
+    admin.send(Server.people.invite("Di", "di@example.com"))
+    expect lets_in(mailed_code("di", since))
+  })
+}
+
+test "Disable lists a purchase that names someone until it can't be increased"
+    with scenarios, test_tabs {
+  play(() => {
+    (tess, (ann, bo, _), tab) = (treasurer(), trustees(), signed_in("admin").open_tab("/people"))
+    _ = give(tess, "Collections", 100, [])
+    gutters = propose(ann, "Gutters", 80, "Roof", [id_of("Cy")])
+    for trustee in [ann, bo] { vote(trustee, gutters) }
+    wait(5s)
+    usual = "They'll be signed out and lose their offices. What they did stays in the book."
+    expect ask_to_disable(tab, "Cy")
+      == "{usual} They stay named as benefiting from “Gutters”. A new account for them would have to be named afresh."
+    tab.click("Cancel")
+
+    pay(tess, gutters, 80)
+    wait(5s)
+    expect ask_to_disable(tab, "Cy") == usual
   })
 }
 
