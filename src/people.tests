@@ -1,12 +1,13 @@
 import tasks
 import test_tabs { BrowserTab, css, open_tab }
 import server/scenarios { TestClient, anonymous, checkpoint, start, wait }
+import ../share/proposal { Stage }
 import ./account { mailed_code, signed_in }
 import ./main { play }
 import ./people
 import ./reset
 import ./purchases
-import ./scenes { give, pay, propose, treasurer, trustees, vote }
+import ./scenes { ask_more, give, pay, propose, stage_of, treasurer, trustees, vote, withdraw_as }
 
 // Returns someone whom the admin has invited and given these offices.
 pub fn joined(name: Str, offices: [Office] = []) -> TestClient {
@@ -152,6 +153,67 @@ test "Disable lists a purchase that names someone until it can't be increased"
     pay(tess, gutters, 80)
     wait(5s)
     expect ask_to_disable(tab, "Cy") == usual
+  })
+}
+
+type NamedOn = nothing | purchase | open_increase | granted_increase | declined_increase
+
+// Returns the title of a purchase that has reached this stage, or none if there can't be one.
+fn purchase_at(stage: Stage, named_on: NamedOn, person_id: Text) -> Text? {
+  if stage is :granted or (stage is :open | :declined and named_on is not :nothing | :purchase) {
+    return none
+  }
+
+  (tess, ann, bo) = (signed_in("tess"), signed_in("ann"), signed_in("bo"))
+  title = "{stage.name} {named_on.name}"
+  id = propose(ann, title, 10, "Roof", if named_on is :purchase { [person_id] } else { [] })
+  if stage is :open { return title }
+  for trustee in [ann, bo] {
+    vote(trustee, id, if stage is :declined { :against } else { :in_favour })
+  }
+
+  if stage is :declined { return title }
+  if named_on is not :nothing {
+    more = ask_more(ann, id, 5, [person_id])
+    for trustee in [ann, bo] {
+      if named_on is :granted_increase { vote(trustee, more) }
+      if named_on is :declined_increase { vote(trustee, more, :against) }
+    }
+  }
+
+  if stage is :part_paid | :paid { pay(tess, id, 5, more: stage is :part_paid) }
+  if stage is :withdrawn { withdraw_as(tess, id) }
+  expect stage_of(tess, id) == stage
+  title
+}
+
+test "whoever could get in can be shut out, and the admin is first told of each naming that counts"
+    with scenarios, test_tabs {
+  set_time_limit(2m)
+  play(() => {
+    (tess, _, admin, since) = (treasurer(), trustees(), signed_in("admin"), checkpoint())
+    _ = give(tess, "Collections", 1000, [])
+    admin.send(Server.people.invite("Di", "di@example.com"))
+    (id, code) = (id_of("Di"), mailed_code("di", since))
+    if each(false, true) { expect lets_in(code) }
+
+    var counting = List<Text>()
+    for stage in Stage.all {
+      for named_on in NamedOn.all {
+        title = purchase_at(stage, named_on, id) else continue
+        if named_on is not :nothing and stage is :open | :approved | :part_paid {
+          counting.push(title)
+        }
+      }
+    }
+
+    tab = admin.open_tab("/people")
+    listed =
+      ask_to_disable(tab, "Di").split_text("“").list()[1..].map(it => Text(it.cut_text("”").0))
+    expect listed == counting
+    tab.click("Disable")
+    signing_in = Server.account.sign_in("di@example.com", "a-password")
+    expect not lets_in(code) and anonymous().post_call(signing_in).status() != 200
   })
 }
 

@@ -11,7 +11,7 @@ import ./bills { Closing, Outlook, ShownBill }
 import ./gift_records
 import ./increases
 import ./people { joined }
-import ./proposals
+import ./proposals { Withdrawal }
 import ./purchases
 import ./purposes
 import ./refunds { ShownRefund }
@@ -141,6 +141,15 @@ pub fn closing(person: TestClient, id: Text) -> Seen<Closing> {
 
 pub fn close(tess: TestClient, id: Text) {
   tess.send(Server.bills.close(closing(tess, id), "Done."))
+}
+
+// The withdrawal as its dialog would show it now.
+pub fn withdrawal(person: TestClient, id: Text) -> Seen<Withdrawal> {
+  Seen.of(Withdrawal { id, stage: stage_of(person, id) })
+}
+
+pub fn withdraw_as(person: TestClient, id: Text) {
+  person.send(Server.proposals.withdraw(withdrawal(person, id), "No."))
 }
 
 // The refund as the treasurer's dialog would show it now. The first bill is number 0.
