@@ -81,7 +81,9 @@ Membership is by invitation. One person can hold several of these, as a treasure
 - A name that another person has is refused at the name's field. Anyone may keep their own name when they're invited again, or have its capitals or spaces changed. A withdrawn invitation frees its name, and so does a renaming.
 - Two people to whom an earlier release gave one name both keep it, until an admin renames either.
 - An admin who is added through the settings gets the first free name of "Admin", "Admin 2", "Admin 3" and so on.
-- Disabling someone takes away their offices.
+- Disabling someone takes away their offices, and they stay named as benefiting. An admin's tick stays, and counts again if they're enabled.
+- Someone who is only invited can be disabled too, which ends their link for good. Once enabled they're Invited, and have no link until they're invited again.
+- Disable's confirmation lists each purchase that's open or could still be increased, if they're named on it or on any of its increases, however that ended. It then says that a new account would have to be named afresh.
 - A minute keeps the name that its author had at the time. One that an earlier release wrote shows their name as it is now.
 - An open purchase counts only the votes of those who are trustees now. A vote counts again if its trustee is reappointed.
 - A statement's year runs from 1 September, and counts each bill and refund on its own date. So a bill, a refund or a gift that's entered late changes an earlier year's statement. A past year in which nothing was given, spent or refunded has none.

@@ -11,6 +11,7 @@ NOTES.md has the rules, who may do what, and the questions that are still open.
 ## What it doesn't prevent
 - **The minute book is the only check on the officers, and on who is named as benefiting.** None of those acts waits for a second person, so someone should read it. An admin can change the trustees during a vote, appoint two addresses of their own, or become a treasurer and read who gave each gift. A treasurer can widen a gift's purposes. A treasurer or a proposer can name as benefiting those who would vote against.
 - **Being named as benefiting doesn't follow a purchase that's proposed again.** A named trustee can withdraw their own proposal, propose it afresh with no names, and vote on it, unless a treasurer names them first.
+- **Being named as benefiting doesn't follow a person to a new account,** since the book can't tell whose that is. Someone who is disabled and invited at another address can vote until they're named afresh. Disable lists the purchases to see to: a treasurer names the new account on whatever is open, and a proposer ticks it on any later increase.
 - **A cheque can still be entered twice on purpose, or by someone who doesn't read.** A press is refused after a bill or a refund that the treasurer hadn't been shown, and the dialog lists those already recorded. References aren't compared.
 - **A refund that's recorded by mistake can't be undone.** While the purchase is part paid, a further bill puts the figures right. Once it's Paid, that takes a new purchase.
 

@@ -52,11 +52,13 @@ pub data Account {
   role: Role,
   standing: Standing,
   is_you: Bool,
+  named_on: List<Text>,  // the titles of purchases that are open, or could still be increased
 }
 
 pub Account is fields.Fields
 
 export query list(admin: Staff) -> List<Account> {
+  interests = live_interests(database.state())
   database.members().list().items.map(member => {
     person = saved_person(database.state(), member.id)
     Account {
@@ -73,7 +75,23 @@ export query list(admin: Staff) -> List<Account> {
         :active
       },
       is_you: member.id == admin.id,
+      named_on: interests.filter(it => it.named.has(member.id)).map(it => it.title),
     }
+  })
+}
+
+// A purchase, and everyone who is named as benefiting from it or from any of its increases.
+data Interests { title: Text, named: List<Text> }
+
+// Those of each purchase that may yet be voted on, in the order that they were proposed.
+fn live_interests(db: State) -> List<Interests> {
+  var purchases = db.purchases.all().to_map()
+  purchases.retain(
+    (_, it) => it.increase_of is none and (it.stage is :open or it.stage.is_payable())
+  )
+  purchases.map((id, purchase) => Interests {
+    title: purchase.title(),
+    named: purchase.beneficiaries + db.increases_of(id).values().flat_map(it => it.beneficiaries),
   })
 }
 
@@ -204,8 +222,9 @@ export mutation set_role(admin: Staff, edit db: State, edit tx: Tx, id: Text, ro
   minutes.write(edit db, edit tx, text)
 }
 
-// For someone who has left. They're signed out, and lose their offices so that no vote waits for
-// them. What they did stays in the book.
+// For someone who has left, or whose invitation went astray. They're signed out, any link of theirs
+// ends for good, and they lose their offices so that no vote waits for them. What they did stays in
+// the book.
 export mutation set_disabled(
   admin: Staff,
   edit db: State,

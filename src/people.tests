@@ -111,6 +111,7 @@ test "an invitation that can't be removed is disabled, which ends its link for g
     code = mailed_code("di", invited_at)
     admin.send(Server.people.set_office(id_of("Di"), :trustee, true))
     fence = propose(ann, "Fence", 80, "Roof", [id_of("Di")])
+    wait(15m)  // so that a request for a new link isn't dropped for coming too soon
 
     tab = admin.open_tab("/people")
     tab.click("Remove Di")
@@ -125,9 +126,8 @@ test "an invitation that can't be removed is disabled, which ends its link for g
     expect seats.filter(it => it.position is :benefits).map(it => it.name) == ["Di"]
 
     since = checkpoint()
-    wait(15m)
     anonymous().send(Server.reset.send_link("di@example.com"))
-    wait(1m)
+    wait(20s)
     expect since.outgoing_calls("MAIL").is_empty() and not lets_in(code)
 
     tab.click("Enable Di")

@@ -4,6 +4,7 @@ import extra/data_table
 import widgets/dialog
 import widgets/toasts
 import ../../share/office { Office }
+import ../../share/wording { listing }
 import ../../src/people { Account, Naming }
 import ./fields { Field, FormButtons, FormDialog }
 import ./layout { Shell }
@@ -15,7 +16,7 @@ view PeopleScreen() at "/people" in Shell {
     data_table.column("trustee", "Trustee", width: 120, has_data: false),
     data_table.column("treasurer", "Treasurer", width: 120, has_data: false),
     data_table.column("admin", "Admin", width: 120, has_data: false),
-    data_table.actions_column("Actions", width: 190),
+    data_table.actions_column("Actions", width: 270),
   ]
   live table =
     data_table.table(@everyone, it => it.id, @columns, default_sort: "name", is_paged: false)
@@ -88,34 +89,40 @@ view Buttons(account: Account) {
   var is_renaming = false
 
   fn disable() {
-    detail = "They'll be signed out and lose their offices. What they did stays in the book."
+    detail = what_disabling_does(account)
     if await dialog.confirm("Disable {account.name}?", detail, "Disable", is_destructive: true) {
       await Server.people.set_disabled(account.id, true)
     }
   }
 
   <RowButton verb="Rename" account={account} on.click={@is_renaming = true}/>
-  match account.standing {
-    :invited => <RowButton
-      verb="Remove"
-      account={account}
-      on.click={await Server.people.withdraw(account.id)}
-    />
-    :disabled => <RowButton
+  if account.standing is :invited {
+    <RowButton verb="Remove" account={account} on.click={await Server.people.withdraw(account.id)}/>
+  }
+  if account.standing is :disabled {
+    <RowButton
       verb="Enable"
       account={account}
       on.click={await Server.people.set_disabled(account.id, false)}
     />
-    :active => <RowButton
-      verb="Disable"
-      account={account}
-      disabled={account.is_you}
-      on.click={await disable()}
-    />
+  } else {
+    <RowButton verb="Disable" account={account} disabled={account.is_you} on.click={await disable()}/>
   }
   if @is_renaming {
     <RenameDialog account={account} on.close={@is_renaming = false}/>
   }
+}
+
+fn what_disabling_does(account: Account) -> Text {
+  effect = if account.standing is :invited {
+    "Their link will stop working, and they'll lose their offices."
+  } else {
+    "They'll be signed out and lose their offices. What they did stays in the book."
+  }
+
+  if account.named_on.is_empty() { return effect }
+  titles = listing(account.named_on.map(it => "“{it}”"), "and")
+  "{effect} They stay named as benefiting from {titles}. A new account for them would have to be named afresh."
 }
 
 view RowButton(verb: Str, account: Account, ...button) {
