@@ -301,6 +301,44 @@ test "a second invitation under another's name is refused, and the first link st
   })
 }
 
+test "an invitation isn't replaced by another person's at its address" with scenarios, test_tabs {
+  play(() => {
+    (admin, invited_at) = (signed_in("admin"), checkpoint())
+    admin.send(Server.people.invite("John Pugh", "pughs@example.com"))
+    code = mailed_code("pughs", invited_at)
+    for office in Office.all {
+      admin.send(Server.people.set_office(id_of("John Pugh"), office, true))
+    }
+
+    (everyone, earlier) =
+      (admin.send(Server.people.list()), admin.send(Server.minutes.newest(none)))
+
+    (tab, since) = (admin.open_tab("/people"), checkpoint())
+    tab.click("Invite someone")
+    tab.type("Their name", "Mary Pugh")
+    tab.type("Their email", "pughs@example.com")
+    tab.click("Send invitation")
+    expect tab.texts(css(".field-error")) == [
+      "John Pugh's invitation has that address. Use another, or Rename if it's the same person.",
+    ]
+    expect tab.attribute("Their email", "aria-invalid") == "true"
+    wait(20s)
+    expect admin.send(Server.people.list()) == everyone
+    expect admin.send(Server.minutes.newest(none)) == earlier
+    expect since.outgoing_calls("MAIL").is_empty()
+
+    if each(false, true) {
+      tab.type("Their name", "john  pugh")
+      tab.click("Send invitation")
+      expect not lets_in(code) and lets_in(mailed_code("pughs", since))
+    } else {
+      expect lets_in(code)
+    }
+
+    expect signed_in("pughs").send(Server.account.me()).offices == [:trustee, :treasurer]
+  })
+}
+
 test "when an invitation and a renaming race for a name, one gets it" with scenarios {
   play(() => {
     simulate(only: [], () => {
