@@ -111,6 +111,17 @@ data Invitation { name: UserName, email: Text }
 
 Invitation is backend.Change {
   fn save(self, admin: Staff, edit db: State, edit tx: Tx) {
+    // Nobody gets another's place or offices. Everyone is still who they were, and a newcomer has
+    // no office.
+    claim if succeeds {
+      every id: Text {
+        match (old db).people.row(id) {
+          some(was) => db.is_called(id, was.name) and db.people.row(id)?.offices == was.offices
+          none => db.people.row(id) is not some(added) or added.offices.is_empty()
+        }
+      }
+    }
+
     member = password_reset.invite(edit tx, @email, members.as_staff(admin), database)
     if db.people.has(member.id) {
       change_name(edit db, edit tx, member.id, @name)

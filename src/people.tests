@@ -355,6 +355,22 @@ test "when an invitation and a renaming race for a name, one gets it" with scena
   })
 }
 
+test "when two people are invited at one address at once, one gets it, however it's written"
+    with scenarios {
+  play(() => {
+    simulate(only: [], () => {
+      admin = signed_in("admin")
+      invitations = [("John", "pughs@example.com"), ("Mary", "Pughs@Example.com")]
+      replies = tasks.map_index(
+        2,
+        i => admin.post_call(Server.people.invite(invitations[i].0, invitations[i].1)),
+      )
+      expect replies.map(it => it.status()).sorted() == [200, 400]
+      expect names(admin) == ["Admin", if replies[0].status() == 200 { "John" } else { "Mary" }]
+    })
+  })
+}
+
 test "each admin who is added through the settings gets a free name" with scenarios {
   play(() => {
     signed_in("admin").send(Server.people.invite("admin  3", "di@example.com"))

@@ -71,7 +71,7 @@ pub fn State.may_be_called(self, person_id: Str, name: Str) -> Bool {
   @is_called(person_id, name) or not @people.all().keys().any(id => @is_called(id, name))
 }
 
-fn State.is_called(self, person_id: Str, name: Str) -> Bool {
+pub fn State.is_called(self, person_id: Str, name: Str) -> Bool {
   @people.get(person_id) is some(person) and name_key(person.name) == name_key(name)
 }
 
