@@ -30,6 +30,7 @@ Each says what the app does until the owner decides otherwise.
 
 ### Names
 - No invitation or renaming gives a person a name that another has. Capitals and extra spaces make no difference, and those who are only invited, or are disabled, count too.
+- An invitation never gives one person another's place or offices.
 
 ### Who may see and do what
 Membership is by invitation. One person can hold several of these, as a treasurer who is also a trustee does.
@@ -79,6 +80,7 @@ Membership is by invitation. One person can hold several of these, as a treasure
 - Only a trustee's own press decides a purchase. If it has the votes but not the money, it stays open, and a trustee confirms it once the money is there.
 - An invitation can't be withdrawn while its person is named as benefiting from a purchase that's open or could still be increased, or from an increase of one. Once it is, a closed vote lists them as "Someone who never joined", and the minutes keep their name.
 - A name that another person has is refused at the name's field. Anyone may keep their own name when they're invited again, or have its capitals or spaces changed. A withdrawn invitation frees its name, and so does a renaming.
+- Inviting someone at an address that another's invitation has is refused at the email field, which says whose it is. The same name gets a new link, and any other change of name takes Rename. A disabled invitation keeps its address, and nobody can be invited there until it's enabled.
 - Two people to whom an earlier release gave one name both keep it, until an admin renames either.
 - An admin who is added through the settings gets the first free name of "Admin", "Admin 2", "Admin 3" and so on.
 - Disabling someone takes away their offices, and they stay named as benefiting. An admin's tick stays, and counts again if they're enabled.

@@ -39,6 +39,7 @@ Four limits apply throughout.
 - When a vote closes, the book records the time and who could vote. Those never change, and nor do its votes or who is named as benefiting. Its count doesn't depend on who the trustees are today.
 - Gifts and purchases only name purposes that are on the list. A purpose is never renamed, and stays while one of them names it.
 - Nobody is given a name that another person has, though two who already share one may keep it. That capitals and extra spaces make no difference is only tested, and names that merely look alike count as different.
+- An invitation changes nobody's offices, gives a newcomer none, and leaves everyone else their name, but for capitals and spaces (src/people.stet). That a refused one leaves the earlier link working is only tested.
 - Only a treasurer changes gifts and purposes, and only an admin appoints trustees and treasurers.
 - The minute book is only added to. That each act gets a minute, and what it says, is only tested.
 

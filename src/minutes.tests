@@ -37,7 +37,7 @@ test "an admin who takes another name doesn't pass their earlier acts off as tha
   })
 }
 
-test "any member can read who was shut out, let back in, or invited under a new name"
+test "any member can read who was shut out, let back in, or invited with other capitals"
     with scenarios {
   play(() => {
     (max, _, admin) = (joined("Max"), joined("Ann"), signed_in("admin"))
@@ -45,13 +45,13 @@ test "any member can read who was shut out, let back in, or invited under a new 
       admin.send(Server.people.set_disabled(id_of("Ann"), is_disabled))
     }
 
-    for name in ["Di", "Zed"] { admin.send(Server.people.invite(name, "di@example.com")) }
+    for name in ["Di", "DI"] { admin.send(Server.people.invite(name, "di@example.com")) }
     expect max.send(Server.minutes.newest(none)).entries.reversed().map(it => it.text)[2..] == [
       "disabled Ann's account.",
       "enabled Ann's account.",
       "invited Di.",
-      "changed the name Di to Zed.",
-      "invited Zed.",
+      "changed the name Di to DI.",
+      "invited DI.",
     ]
   })
 }

@@ -12,7 +12,7 @@ import ../share/office { Office }
 import ./account_mail
 import ./minutes
 import ./roles { Role }
-import ./state { database, Person, State }
+import ./state { database, name_key, Person, State }
 
 pub type UserName = state.UserName
 
@@ -99,7 +99,8 @@ fn saved_person(db: State, id: Str) -> Person {
   db.people.get(id) else fail calls.not_found("That person is no longer on the list.")
 }
 
-// Adds a member, and mails them a link. Until they've used it, inviting them again sends a new one.
+// Adds a member, and mails them a link. Until they've used it, inviting them again by the same name
+// sends a new one.
 // Checking the mail settings needs a port, which a transaction can't use. So this returns `After`,
 // and Invitation's `save` is the transaction.
 export mutation invite(_: Staff, name: UserName, email: Text) -> After<Invitation, ()> {
@@ -116,18 +117,26 @@ Invitation is backend.Change {
     claim if succeeds {
       every id: Text {
         match (old db).people.row(id) {
-          some(was) => db.is_called(id, was.name) and db.people.row(id)?.offices == was.offices
+          some(was) => db.people.row(id) is some(now)
+            and name_key(now.name) == name_key(was.name)
+            and now.offices == was.offices
           none => db.people.row(id) is not some(added) or added.offices.is_empty()
         }
       }
     }
 
     member = password_reset.invite(edit tx, @email, members.as_staff(admin), database)
-    if db.people.has(member.id) {
+    check_name(db, member.id, @name)
+    if not db.people.has(member.id) {
+      db.people.insert(member.id, Person { name: @name })
+    } else if db.is_called(member.id, @name) {
       change_name(edit db, edit tx, member.id, @name)
     } else {
-      check_name(db, member.id, @name)
-      db.people.insert(member.id, Person { name: @name })
+      // Failing undoes the new link too, so theirs still works.
+      fail calls.invalid(
+        "{db.name_of(member.id)}'s invitation has that address. Use another, or Rename if it's the same person.",
+        field: "email",
+      )
     }
 
     minutes.write(edit db, edit tx, "invited {@name}.")
