@@ -661,6 +661,88 @@ test "a bill isn't saved with the sources that were shown for another choice" {
   })
 }
 
+// ## Two cheques of one date
+
+// Organ is approved on 1 March, and so is Toys unless it's late. It's now the 2nd, and Toys has
+// moved to a gift that came today. Returns the treasurer and the two ids.
+fn two_cheques(is_toys_late: Bool = false) -> (TestClient, Text, Text) {
+  (tess, (ann, bo, _)) = (treasurer(), trustees())
+  _ = give(tess, "Concert", 100, ["Music", "Children"], on: "2027-01-01")
+  _ = give(tess, "Bequest", 100, ["Music", "Roof"])
+  organ = approved(ann, bo, "Organ", 100, "Music")
+  if is_toys_late { wait(24h) }
+  toys = approved(ann, bo, "Toys", 100, "Children")
+  if not is_toys_late { wait(24h) }
+  _ = give(tess, "Sunday school", 100, ["Children"], on: "2027-03-02")
+  (tess, organ, toys)
+}
+
+fn open_dated(tess: TestClient, id: Text, date: Str) -> BrowserTab {
+  tab = tess.open_tab("/purchases/{id}")
+  tab.click("Mark as paid")
+  tab.type("Paid on", date)
+  tab
+}
+
+fn warned_of(tab: BrowserTab) -> List<Text> { tab.texts(css(".crowded-out li")) }
+
+test "the dialog warns of a cheque that would lose its date, and a press still saves the bill"
+    with test_tabs {
+  play(() => {
+    (tess, organ, toys) = two_cheques()
+    tab = open_dated(tess, organ, "2027-03-01")
+    expect shown(tab) == ["Concert", "£100.00"]
+    expect warned_of(tab) == ["Toys has £100.00 left to pay."]
+    expect tab.has_text(css(".crowded-out"), "enter that cheque first, or choose another gift")
+    tab.click("Record the payment")
+    expect stage_of(tess, organ) is :paid and sources_of(tess, organ) == "£100.00 from Concert"
+    expect pay(tess, toys, 100) fails e and e.message.starts_with("Too little had arrived by then")
+  })
+}
+
+test "the warning follows the amount, the date and the choice" with test_tabs {
+  play(() => {
+    (tess, organ, _) = two_cheques()
+    _ = give(tess, "Pennies", 40, ["Children"])
+    tab = open_dated(tess, organ, "2027-03-01")
+    for (field, typed, is_warned) in [
+      ("Amount paid", "40", false),
+      ("Amount paid", "40.01", true),
+      ("Paid on", "2027-03-02", false),
+      ("Paid on", "2027-03-01", true),
+      ("Pay first from", "Bequest (£100.00)", false),
+    ] {
+      tab.type(field, typed)
+      expect not shown(tab).is_empty() and warned_of(tab).is_empty() != is_warned
+    }
+  })
+}
+
+test "either of the warning's suggestions saves both cheques at their date" with test_tabs {
+  play(() => {
+    (tess, organ, toys) = two_cheques()
+    is_toys_first = each(false, true)
+    for id in if is_toys_first { [toys, organ] } else { [organ, toys] } {
+      tab = open_dated(tess, id, "2027-03-01")
+      if id == organ and not is_toys_first { tab.type("Pay first from", "Bequest (£100.00)") }
+      expect not shown(tab).is_empty() and tab.count(css(".crowded-out")) == 0
+      tab.click("Record the payment")
+    }
+
+    expect sources_of(tess, organ) == "£100.00 from Bequest" and stage_of(tess, organ) is :paid
+    expect sources_of(tess, toys) == "£100.00 from Concert" and stage_of(tess, toys) is :paid
+  })
+}
+
+test "there's no warning of a purchase that hadn't been approved by the bill's date"
+    with test_tabs {
+  play(() => {
+    (tess, organ, _) = two_cheques(is_toys_late: true)
+    tab = open_dated(tess, organ, "2027-03-01")
+    expect shown(tab) == ["Concert", "£100.00"] and tab.count(css(".crowded-out")) == 0
+  })
+}
+
 // ## Closing
 
 test "a part-paid purchase can't be withdrawn, and closing it frees the rest" with test_tabs {
