@@ -49,8 +49,10 @@ export query gifts_on_offer(user: User, db: State, id: Text) -> List<Line> {
 
 spec fn unspent(db: State, gift_id: Text) -> Int { given(db, gift_id) - spent(db, gift_id) }
 
-// `squeezed` is the open proposals that could no longer be afforded, and by how much.
-pub data Outlook { sources: List<Line>, squeezed: List<Line> }
+// `squeezed` is the open proposals that could no longer be afforded, and by how much. `crowded_out`
+// is the other purchases that one bill of this date could no longer finish, and what's left of
+// each.
+pub data Outlook { sources: List<Line>, squeezed: List<Line>, crowded_out: List<Line> = [] }
 
 pub type Preview = payable(Outlook) | refused(why: Text)
 

@@ -321,6 +321,9 @@ fn Run.pay(
   @model.purchases[at].bills.push(Entry { amount, on: paid_on, lines: outlook.sources })
   if more { @model.purchases[at].stage = :part_paid } else { @finish(at, :paid) }
   expect amounts(outlook.squeezed) == before.squeezed_by(@model)
+  still = @model.finishable_on(paid_on)
+  expect amounts(outlook.crowded_out)
+    == before.finishable_on(paid_on).filter(it => it.0 != unpaid.id and not still.has(it))
 
   // Left to the book, it's paid with what was set aside, unless some of that came after its date.
   if chosen is none
@@ -686,4 +689,31 @@ test "a gift can lose a purpose just if none of its money is still spent on that
     Event.stage(it.4),
   ])
   play(() => { _ = play_history(opening + paying + events) })
+}
+
+// On the first day each purchase comes with a gift of its size, which others may be able to use, so
+// there's nothing to spare. More then comes for each, by a gift, and there's a refund.
+test "a late bill warns of just the purchases that it stops being paid on its date" (
+  buys: [(Small, Which, Mask, Small); 5],
+  raised: (Pick, Small),
+  bills: [(Pick, Pick, Small, Bool); 6],
+) {
+  set_time_limit(5m)
+  var events = List<Event>(), later = List<Event>()
+  for (count, which, mask, more) in buys {
+    events += [Event.give(count, Mask(mask | (1 << which))), Event.buy(count, which)]
+    later.push(:give(more, Mask(1 << which)))
+  }
+
+  events += [Event.stage(:deposit(0, 2)), Event.stage(:wait_a_day)] + later[..4]
+  events += [Event.buy(1, 0), Event.stage(:wait_a_day), Event.stage(:refund(0, 0, 1, 0))]
+  events += later[4..] + [Event.stage(:raise(raised.0, raised.1))]
+  for at, (gift, pick, count, more) in bills {
+    // Most are dated on the first day, and some on the second.
+    date: Pick = if at % 3 == 2 { 1 } else { 2 }
+    events.push(:stage(:bill_from(gift, pick, count, date, more)))
+    events.push(:stage(:bill(gift, 1 + count / 3, date, more)))
+  }
+
+  play(() => { _ = play_history(events) })
 }

@@ -142,6 +142,12 @@ pub fn Model.can_pay(
   })
 }
 
+// The purchases that one bill of this date could finish, each with what's left to pay.
+pub fn Model.finishable_on(self, on: time.Date) -> List<(Text, Pounds)> {
+  waiting = @unpaid().filter(it => @due(it) > 0 and it.decided_on is some(day) and day <= on)
+  waiting.filter(it => @can_pay(it, @due(it), on, more: false)).map(it => (it.id, @due(it)))
+}
+
 // The gifts that a treasurer may choose from, narrowest and then oldest first.
 pub fn Model.on_offer(self, which: Which) -> List<ModelGift> {
   @gifts

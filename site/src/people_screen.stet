@@ -106,7 +106,12 @@ view Buttons(account: Account) {
       on.click={await Server.people.set_disabled(account.id, false)}
     />
   } else {
-    <RowButton verb="Disable" account={account} disabled={account.is_you} on.click={await disable()}/>
+    <RowButton
+      verb="Disable"
+      account={account}
+      disabled={account.is_you}
+      on.click={await disable()}
+    />
   }
   if @is_renaming {
     <RenameDialog account={account} on.close={@is_renaming = false}/>
