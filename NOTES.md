@@ -72,6 +72,7 @@ Membership is by invitation. One person can hold several of these, as a treasure
 - A bill can't be recorded until its sources are on the screen. If those gifts, their titles or their shares have changed when the press arrives, nothing is saved, and the new ones are shown for another press.
 - A stale bill or closing for a purchase that has meanwhile become Paid is told that it has already been paid.
 - A late bill's date is refused if the gifts of its day have since been spent or promised.
+- The payment dialog names each other purchase whose whole remainder could be paid by one bill of the entered date now, but couldn't afterwards. It suggests entering that cheque first, or choosing another gift. The warning follows the amount, the date and the choice, and never changes the sources or stops a press.
 - A treasurer may pay a bill that they benefit from.
 - The minute book is the check on the officers, and on who is named as benefiting. So changing the trustees, even during a vote, widening a gift's purposes and naming someone as benefiting don't wait for a second person.
 - Being named as benefiting doesn't follow a purchase that's proposed again.

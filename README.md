@@ -13,6 +13,7 @@ NOTES.md has the rules, who may do what, and the questions that are still open.
 - **Being named as benefiting doesn't follow a purchase that's proposed again.** A named trustee can withdraw their own proposal, propose it afresh with no names, and vote on it, unless a treasurer names them first.
 - **Being named as benefiting doesn't follow a person to a new account,** since the book can't tell whose that is. Someone who is disabled and invited at another address can vote until they're named afresh. Disable lists the purchases to see to: a treasurer names the new account on whatever is open, and a proposer ticks it on any later increase.
 - **A cheque can still be entered twice on purpose, or by someone who doesn't read.** A press is refused after a bill or a refund that the treasurer hadn't been shown, and the dialog lists those already recorded. References aren't compared.
+- **Entering one late cheque can still cost another its date,** since the book can't know which have been written. The payment dialog warns of each purchase whose whole remainder could then no longer be paid by one bill of the same date. It doesn't look at cheques of other dates, at part payments, or at several cheques together.
 - **A refund that's recorded by mistake can't be undone.** While the purchase is part paid, a further bill puts the figures right. Once it's Paid, that takes a new purchase.
 
 ## How sure each rule is
@@ -54,7 +55,7 @@ Four limits apply throughout.
 - A forecast never overstates a shortfall, and the totals that explain it add up. That it never understates one is only tested, and so are the shortfalls in the list, the overview and the warnings.
 - The gifts that a forecast offers allow the purchase, and add up to its cost. That each has that much to spare, and which purchases would move, are only tested.
 - The most that a purpose could spend is right to the penny.
-- A warning names just those proposals that can be afforded now, and couldn't be afterwards.
+- A warning about open proposals names just those that can be afforded now, and couldn't be afterwards. The warning that a bill would cost another its date is only tested.
 
 The first of these is proved from the saved book to the server's reply. The rest are proved of the calculations, and that each screen gives them the right figures is only tested.
 
@@ -64,7 +65,7 @@ The first of these is proved from the saved book to the server's reply. The rest
 - Nothing that anyone else reads in the book depends on a note, or on whether there is one. That doesn't cover the admin's list of people, the replies to changes, or a treasurer's other acts copying a note to where others can read it. Those are only tested, by playing scenes with and without the note.
 
 **Only tested:** that a purchase or an increase with the votes and the money is approved, that narrower and older gifts are used first, the other figures and sentences on the screens, the statement, the other dates, who may read the book, and that only an admin sees email addresses.
-- src/book.tests plays generated histories of gifts, votes, changes of trustees, bills with and without a chosen gift, refunds and increases over several years. After each event it compares the stages, tallies, sources, forecasts and every year's statement with the plain model in src/model.tests.
+- src/book.tests plays generated histories of gifts, votes, changes of trustees, bills with and without a chosen gift, refunds and increases over several years. After each event it compares the stages, tallies, sources, forecasts, warnings and every year's statement with the plain model in src/model.tests.
 - Other tests break each of the store's rules on purpose, and cover stale screens, racing votes, names, bills and refunds, lost replies, a restart, and older books, with two people of one name or one payment to a purchase.
 - test/twenty_years.py runs 1,200 gifts, 645 purchases, one more with 200 bills, 50 refunds and 50 increases, and a bill from some 300 gifts with one chosen, through the built server.
 

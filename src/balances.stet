@@ -79,6 +79,19 @@ pub fn most_paid_out(db: State, gift_id: Str, from: time.Date? = none) -> Pounds
   timeline.peak(movements_of(users, gift_id), from)
 }
 
+// The same for each gift that has paid a bill, by id. It reads each purchase once, where asking
+// gift by gift would read a large bill again for every gift that it lists.
+pub fn most_paid_out_of_each(db: State, from: time.Date) -> Map<Text, Pounds> {
+  var movements = Map<Text, List<Movement>>()
+  for purchase in db.purchases.all().values() {
+    for flow in purchase.flows() {
+      movements.get_or_insert(flow.gift_id, []).push(Movement { on: flow.on, amount: flow.amount })
+    }
+  }
+
+  Map.of(movements.keys(), id => (id, timeline.peak(movements[id], from)))
+}
+
 // A bill that a gift has helped to pay.
 pub data Outlay { title: Text, purpose: Text, bill: Bill }
 

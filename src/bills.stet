@@ -12,6 +12,7 @@ import ./book {
 }
 import ./balances
 import ./calendar
+import ./crowding
 import ./forecast { Line }
 import ./increases { follows_the_end }
 import ./minutes
@@ -52,7 +53,7 @@ spec fn unspent(db: State, gift_id: Text) -> Int { given(db, gift_id) - spent(db
 // `squeezed` is the open proposals that could no longer be afforded, and by how much. `crowded_out`
 // is the other purchases that one bill of this date could no longer finish, and what's left of
 // each.
-pub data Outlook { sources: List<Line>, squeezed: List<Line>, crowded_out: List<Line> = [] }
+pub data Outlook { sources: List<Line>, squeezed: List<Line>, crowded_out: List<Line> }
 
 pub type Preview = payable(Outlook) | refused(why: Text)
 
@@ -81,7 +82,8 @@ export query preview(
   own = db.increases_of(id)
   proposals = open_proposals(db).filter(it => is_more_to_come or not own.has(it.purchase_id))
   squeezed = forecast.squeezed(book, after, proposals)
-  :payable(Outlook { sources: sources.lines(db, used), squeezed })
+  crowded_out = crowding.crowded_out(db, book, after, id, paid_on)
+  :payable(Outlook { sources: sources.lines(db, used), squeezed, crowded_out })
 }
 
 export mutation pay(

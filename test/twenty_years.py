@@ -92,6 +92,17 @@ def drain_music(tess, ann):
     return most
 
 
+def preview_a_late_bill(tess):
+    """Much of the money came after its date, so its warning has to try every unpaid purchase."""
+    page = tess("purchases/one", id=tess("overview/get")["bills"][0]["id"])
+    for name in PURPOSES:
+        tess("gift_records/record", gift={"title": "Late", "amount": 50_000, "received_on": page["proposed_on"], "scope": {"only": [name]}})
+    start = time.monotonic()
+    answer = tess("bills/preview", id=page["id"], amount=1, paid_on="2025-01-01", is_more_to_come=False, first_gift=None)
+    assert answer["payable"]["crowded_out"] == [], answer  # None had been approved by then.
+    print(f"a late bill's preview: {(time.monotonic() - start) * 1000:.0f} ms")
+
+
 def fill(tess, ann):
     """Returns what was given, spent and set aside."""
     chance, given, spent, set_aside = random.Random(1), 0, 0, 0
@@ -142,6 +153,7 @@ with tempfile.TemporaryDirectory() as folder:
         wait_for(log, "listening")
         tess, ann = appoint_officers(log)
         read_back(ann, fill(tess, ann))
+        preview_a_late_bill(tess)
     finally:
         server.terminate()
         server.wait()

@@ -53,6 +53,25 @@ pub view Squeezed(cause: Str, proposals: List<Line>) {
   }
 }
 
+pub view CrowdedOut(purchases: List<Line>) {
+  if not purchases.is_empty() {
+    <div class="alert warning crowded-out">
+      <div>
+        <strong>"After this, another purchase couldn't be paid in full on this date."</strong>
+        <ul class="plain-list">
+          for line in purchases {
+            <li>
+              <a href="/purchases/{line.id}">{line.title}</a>
+              " has {pounds(line.amount)} left to pay."
+            </li>
+          }
+        </ul>
+        "If one was paid by then, enter that cheque first, or choose another gift."
+      </div>
+    </div>
+  }
+}
+
 fn amounts(lines: [Line]) -> Text {
   listing(lines.map(it => "{pounds(it.amount)} from {it.title}"), "and")
 }

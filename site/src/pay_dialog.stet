@@ -8,7 +8,7 @@ import ../../src/purchases { PurchasePage }
 import ./dates
 import ./entries { AlreadyRecorded, EndsIncrease }
 import ./fields { Field, FormButtons, FormDialog, MoneyField }
-import ./funding { Sources, Squeezed }
+import ./funding { CrowdedOut, Sources, Squeezed }
 
 pub view PayButton(page: PurchasePage) {
   var is_open = false
@@ -66,6 +66,7 @@ view PayDialog(page: PurchasePage, on.close) {
       </label>
       if @shown is some(outlook) {
         <Sources lines={outlook.sources}/>
+        <CrowdedOut purchases={outlook.crowded_out}/>
         <Squeezed cause="Paying this" proposals={outlook.squeezed}/>
       } else if @can_preview and @answer is some(:refused(why)) {
         <p class="alert warning">{why}</p>
