@@ -1,5 +1,5 @@
 import calls { Edit, Seen }
-import test_tabs { css }
+import test_tabs { BrowserTab, css }
 import server/scenarios { wait }
 import ../share/proposal { Payment, Stage }
 import ./account { signed_in }
@@ -209,5 +209,102 @@ test "a trustee proposes and amends an increase, and its purchase's page shows b
       "“Increase to Re-roof” was approved, with 2 in favour and 0 against. That makes £5,600.00 in all.",
       "Bo voted in favour of “Increase to Re-roof”.",
     ]
+  })
+}
+
+// ## Ending a purchase as its increase is approved
+
+table Ending | opened_by: Str       | saved_by: Str        | stage: Stage {
+  closing    | "Close the purchase" | "Close it"           | :paid
+  last_bill  | "Mark as paid"       | "Record the payment" | :paid
+  withdrawal | "Withdraw"           | "Withdraw it"        | :withdrawn
+}
+
+// An increase of £1,000 lacks only Bo's vote. Returns its id too.
+fn about_to_grow(ending: Ending) -> (Roof, Text) {
+  roof = if ending is :withdrawal { roof_approved() } else { roof_begun() }
+  more = ask_more(roof.ann, roof.id, 1000)
+  vote(roof.ann, more)
+  (roof, more)
+}
+
+// Returns the field that it typed in.
+fn fill_in(tab: BrowserTab, ending: Ending) -> Text {
+  tab.click(ending.opened_by)
+  field = if ending is :last_bill { "Cheque number or reference" } else { "Reason" }
+  tab.type(field, "Finished")
+  field
+}
+
+fn says(tab: BrowserTab, text: Str) -> Bool { tab.has_text(css("dialog"), text) }
+
+test "a closing, a last bill or a withdrawal takes a second press if an increase is approved first"
+    with test_tabs {
+  set_time_limit(2m)
+  play(() => {
+    ending = each(Ending.all)
+    (roof, more) = about_to_grow(ending)
+    (was, tab) = (stage_of(roof.tess, roof.id), roof.tess.open_tab("/purchases/{roof.id}"))
+    field = fill_in(tab, ending)
+    expect says(tab, "The increase that's being voted on will be withdrawn.")
+    if ending is :closing { expect says(tab, "That frees the £3,500.00 that's left.") }
+
+    // The press crosses the vote, or comes once the news has.
+    is_crossing = each(true, false)
+    if is_crossing {
+      tab.set_network(:late_request(1s))
+      tab.click(ending.saved_by)
+    }
+
+    vote(roof.bo, more)
+    history = roof.tess.send(Server.purchases.one(roof.id)).history
+    wait(5s)
+    if not is_crossing { tab.click(ending.saved_by) }
+    expect stage_of(roof.tess, roof.id) == was
+    expect roof.tess.send(Server.purchases.one(roof.id)).history == history
+    expect says(tab, "An increase of £1,000.00 has just been approved")
+    expect not says(tab, "will be withdrawn") and tab.value(field) == "Finished"
+    expect says(tab, match ending {
+      :closing => "That frees the £4,500.00 that's left."
+      :last_bill => "That frees the other £1,000.00."
+      :withdrawal => "The £6,000.00 that's set aside for it is freed."
+    })
+
+    tab.click(ending.saved_by)
+    expect stage_of(roof.tess, roof.id) == ending.stage
+    if ending is :last_bill { expect roof.figures() == "Paid: 6000.00 5000.00 0.00 0.00" }
+  })
+}
+
+test "an increase that was approved before the dialog opened stops nothing" with test_tabs {
+  play(() => {
+    ending = each(Ending.all)
+    (roof, more) = about_to_grow(ending)
+    tab = roof.tess.open_tab("/purchases/{roof.id}")
+    vote(roof.bo, more)
+    wait(5s)
+    _ = fill_in(tab, ending)
+    expect not says(tab, "has just been approved")
+    tab.click(ending.saved_by)
+    expect stage_of(roof.tess, roof.id) == ending.stage
+  })
+}
+
+test "a bill with more to come frees nothing, so an increase doesn't stop it" with test_tabs {
+  play(() => {
+    (roof, more) = about_to_grow(:last_bill)
+    (tab, is_crossing) = (roof.tess.open_tab("/purchases/{roof.id}"), each(true, false))
+    tab.click("Mark as paid")
+    tab.type("Amount paid", "500")
+    tab.click("More is to come")
+    if is_crossing {
+      tab.set_network(:late_request(1s))
+      tab.click("Record the payment")
+    }
+
+    vote(roof.bo, more)
+    wait(5s)
+    if not is_crossing { tab.click("Record the payment") }
+    expect roof.figures() == "Part paid: 6000.00 2000.00 0.00 4000.00"
   })
 }
