@@ -1,15 +1,19 @@
 import calls { Edit, Seen }
 import test_tabs { BrowserTab, css }
 import server/scenarios { wait }
+import ../share/money { Pounds }
 import ../share/proposal { Payment, Stage }
 import ./account { signed_in }
+import ./bills
+import ./gifts
 import ./main { play }
 import ./people { id_of, joined }
 import ./proposals { Withdrawal }
 import ./purchases
 import ./sample { Roof, roof_approved, roof_begun }
 import ./scenes {
-  approved, ask_more, close, day, give, motion, outlook_of, pay, sources_of, stage_of, vote,
+  approved, ask_more, bill, close, closing, day, give, motion, outlook_of, pay, refund, sources_of,
+  stage_of, vote, withdrawal,
 }
 import ./sources
 import ./votes
@@ -306,5 +310,54 @@ test "a bill with more to come frees nothing, so an increase doesn't stop it" wi
     wait(5s)
     if not is_crossing { tab.click("Record the payment") }
     expect roof.figures() == "Part paid: 6000.00 2000.00 0.00 4000.00"
+  })
+}
+
+type Meanwhile = ask_more | grant | decline | deposit | refund | buy_gutters
+
+fn let_happen(roof: Roof, act: Meanwhile) {
+  page = roof.tess.send(Server.purchases.one(roof.id))
+  open = page.increases.first_where(it => it.stage is :open)?.id
+  match (act, open) {
+    (:ask_more, none) => _ = ask_more(roof.ann, roof.id, 100)
+    (:grant, some(id)) => for trustee in [roof.ann, roof.bo] { vote(trustee, id) }
+    (:decline, some(id)) => vote(roof.bo, id, :against)
+    (:deposit, _) => pay(roof.tess, roof.id, 100, on: "2027-03-02", more: true)
+    (:refund, _) if not page.bills.is_empty() => refund(roof.tess, roof.id, 0, 10, on: "2027-03-02")
+    (:buy_gutters, _) => _ = approved(roof.ann, roof.bo, "Gutters", 10, "Roof")
+    else => {}
+  }
+}
+
+fn free_in_all(roof: Roof) -> Pounds { roof.tess.send(Server.gifts.list()).sum(it => it.free) }
+
+test "whatever happens between looking and pressing, an ending frees what it said or is refused" (
+  ending: Ending,
+  earlier: [Bool; 2],
+  meanwhile: [Meanwhile; 3],
+) {
+  set_time_limit(2m)
+  play(() => {
+    roof = if ending is :withdrawal { roof_approved() } else { roof_begun() }
+    (tess, id, payment) = (roof.tess, roof.id, Payment { amount: 50, paid_on: day("2027-03-02") })
+    for is_granted in earlier {
+      let_happen(roof, :ask_more)
+      if is_granted { let_happen(roof, :grant) }
+    }
+
+    (page, figures) = (tess.send(Server.purchases.one(id)), roof.figures())
+    (closed, paid, withdrawn) = (closing(tess, id), bill(tess, id, payment), withdrawal(tess, id))
+    for act in meanwhile { let_happen(roof, act) }
+
+    (free, is_unchanged) = (free_in_all(roof), roof.figures() == figures)
+    reply = match ending {
+      :closing => tess.post_call(Server.bills.close(closed, "Done."))
+      :last_bill => tess.post_call(Server.bills.pay(paid, payment, false))
+      :withdrawal => tess.post_call(Server.proposals.withdraw(withdrawn, "No."))
+    }
+
+    said = page.sources.sum(it => it.amount) - if ending is :last_bill { payment.amount } else { 0 }
+    expect free_in_all(roof) - free == if reply.status() == 200 { said } else { 0 }
+    expect (reply.status() == 200) == is_unchanged
   })
 }
