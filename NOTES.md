@@ -15,6 +15,7 @@ Each says what the app does until the owner decides otherwise.
 - No bill or refund ever changes, and nor do its gifts.
 - A refund returns only to the gifts that paid its bill, and never more in all than each paid.
 - A bill, a refund or a closing is refused if the purchase has a bill or a refund that the treasurer hadn't seen.
+- A closing, a last bill or a withdrawal is refused if an increase has been approved that the treasurer hadn't been shown.
 - A bill is only paid from gifts that had arrived by its date. There are no transfers between gifts.
 - No bill is paid without approval. Counted up to any day, a purchase's bills less its refunds never exceed what had been approved for it. A refund counts from its date, and an increase from the day that it's approved.
 - A purchase has one purpose, so one that serves two is proposed as two purchases. An increase always has its purchase's purpose.
@@ -70,6 +71,7 @@ Membership is by invitation. One person can hold several of these, as a treasure
 - A bill can't be dated before its approval, and neither a bill nor a gift can be dated in the future.
 - With no gift chosen, if a purchase has moved to a gift that came after its bill's date, or to money that was refunded after it, the bill goes back to what the gifts held on its day as it's recorded, and unpaid purchases move to make room. A bill that an earlier release paid from a later gift stays so, and can show that gift below zero in a statement.
 - A bill can't be recorded until its sources are on the screen. If those gifts, their titles or their shares have changed when the press arrives, nothing is saved, and the new ones are shown for another press.
+- If an increase is approved while the dialog for a closing, a last bill or a withdrawal is open, the next press saves nothing. The dialog says so, keeps what was entered, and shows the new figures for another press. A bill with more to come isn't stopped by that.
 - A stale bill or closing for a purchase that has meanwhile become Paid is told that it has already been paid.
 - A late bill's date is refused if the gifts of its day have since been spent or promised.
 - The payment dialog names each other purchase whose whole remainder could be paid by one bill of the entered date now, but couldn't afterwards. It suggests entering that cheque first, or choosing another gift. The warning follows the amount, the date and the choice, and never changes the sources or stops a press.

@@ -47,6 +47,7 @@ Four limits apply throughout.
 **Proved of recording a bill or a refund** (src/bills.stet and src/refunds.stet).
 - It's saved with just the gifts and amounts that the dialog sent.
 - A bill, a refund or a closing is refused unless the dialog sent the purchase's present count of bills and refunds. That this count goes up with each, and so catches one that the treasurer hadn't seen, is only tested.
+- A closing, a last bill or a withdrawal (src/proposals.stet) is refused unless the dialog sent the total of the purchase's approved increases. That the dialog then says what would be freed is only tested.
 - "Pay first from" offers just the gifts that allow the purpose and have money unspent, each with that amount. Their order is only tested.
 - If a gift is chosen, the bill is only saved with that gift listed first, and paying the whole bill or all that was unspent of it. That's checked on every call. Which gifts pay the remainder, and when and why a bill is refused, are only tested.
 

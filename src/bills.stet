@@ -14,7 +14,7 @@ import ./balances
 import ./calendar
 import ./crowding
 import ./forecast { Line }
-import ./increases { follows_the_end }
+import ./increases { follows_the_end, unseen_increase }
 import ./minutes
 import ./money_rules {
   are_bills_sound, given, have_room_for, paying_keeps_the_bills, releasing_keeps_it_sound, is_sound,
@@ -28,8 +28,14 @@ import ./timeline { is_before }
 
 // What `preview` showed the treasurer for the amount, the date and the gift that they chose to pay
 // first from, if any. If it would now be paid otherwise, or the purchase has more `entries` than
-// they saw, they're asked again.
-pub data ShownBill { id: Text, entries: Int, first_gift: Text? = none, paid_from: List<Line> }
+// they saw, they're asked again. So they are for a last bill, if it has been `increased_by` more.
+pub data ShownBill {
+  id: Text,
+  entries: Int,
+  increased_by: Pounds = 0,
+  first_gift: Text? = none,
+  paid_from: List<Line>,
+}
 
 pub const unseen_entry = "This purchase has changed since you looked. Check that its newest bill or refund isn't the one that you have."
 
@@ -101,6 +107,11 @@ export mutation pay(
     (old db).purchases.row(seen.value.id)?.entries() == seen.value.entries
   }
 
+  // A last bill ends no increase that the treasurer hadn't been shown.
+  claim if succeeds and not is_more_to_come {
+    (old db).purchases.row(seen.value.id)?.increased_by() == seen.value.increased_by
+  }
+
   // It's paid from just the gifts and amounts that the treasurer was shown.
   claim if succeeds {
     db.purchases.row(seen.value.id) is some(paid)
@@ -152,6 +163,13 @@ export mutation pay(
   (id, first_gift) = (seen.value.id, seen.value.first_gift)
   purchase = access.purchase_to(db, user, id, :pay)
   seen.check_unchanged(ShownBill { ..seen.value, entries: purchase.entries() }, unseen_entry)
+  if not is_more_to_come {
+    seen.check_unchanged(
+      ShownBill { ..seen.value, increased_by: purchase.increased_by() },
+      unseen_increase,
+    )
+  }
+
   check_payment(purchase, payment, tx.now)
 
   before = Book.of(db)
@@ -193,7 +211,7 @@ export mutation pay(
   if not is_more_to_come { increases.withdraw_any_open(edit db, edit tx, id, why) }
 }
 
-pub data Closing { id: Text, entries: Int }
+pub data Closing { id: Text, entries: Int, increased_by: Pounds = 0 }
 
 // For a part-paid purchase whose last bill turns out to have been paid already.
 export mutation close(
@@ -206,11 +224,16 @@ export mutation close(
   claim if succeeds and is_sound(old db) { is_sound(db) }
   claim if succeeds {
     (old db).purchases.row(seen.value.id)?.entries() == seen.value.entries
+      and (old db).purchases.row(seen.value.id)?.increased_by() == seen.value.increased_by
   }
 
   id = seen.value.id
   purchase = access.purchase_to(db, user, id, :close)
-  seen.check_unchanged(Closing { id, entries: purchase.entries() }, unseen_entry)
+  seen.check_unchanged(Closing { ..seen.value, entries: purchase.entries() }, unseen_entry)
+  seen.check_unchanged(
+    Closing { ..seen.value, increased_by: purchase.increased_by() },
+    unseen_increase,
+  )
   before = Book.of(db)
   spec start = db
   db.purchases.put(id, Purchase { ..purchase, stage: :paid, sources: [] })

@@ -18,12 +18,12 @@ import ./model {
 }
 import ./overview
 import ./people { id_of, joined }
-import ./proposals { Withdrawal }
 import ./purchases { BillLine }
 import ./purposes
 import ./refunds
 import ./scenes {
   bill, closing, day, gift_of, motion, outlook_of, propose, refunding, repayment, treasurer,
+  withdraw_as,
 }
 import ./statement
 import ./votes
@@ -349,8 +349,7 @@ fn Run.refund(edit self, at: Int, number: Size, amount: Amount, date: Pick) {
 }
 
 fn Run.withdraw(edit self, at: Int) {
-  seen = Seen.of(Withdrawal { id: @model.purchases[at].id, stage: @model.purchases[at].stage })
-  @tess.send(Server.proposals.withdraw(seen, "No"))
+  withdraw_as(@tess, @model.purchases[at].id)
   @finish(at, :withdrawn)
 }
 

@@ -294,6 +294,20 @@ test "an increase that was approved before the dialog opened stops nothing" with
   })
 }
 
+test "after an increase, More is to come can be ticked and unticked without a second press"
+    with test_tabs {
+  play(() => {
+    (roof, more) = about_to_grow(:last_bill)
+    vote(roof.bo, more)
+    (tab, ticks) = (roof.tess.open_tab("/purchases/{roof.id}"), each(1, 2))
+    tab.click("Mark as paid")
+    for _ in 0..ticks { tab.click("More is to come") }
+    tab.click("Record the payment")
+    expect roof.figures()
+      == "{if ticks == 1 { "Part paid" } else { "Paid" }}: 6000.00 6000.00 0.00 0.00"
+  })
+}
+
 test "a bill with more to come frees nothing, so an increase doesn't stop it" with test_tabs {
   play(() => {
     (roof, more) = about_to_grow(:last_bill)

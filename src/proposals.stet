@@ -1,14 +1,14 @@
 // Proposing a purchase, and amending, withdrawing or discussing it.
 import calls { Edit, Seen }
 import server/backend { Tx, User }
-import ../share/money { Amount, pounds }
+import ../share/money { Amount, Pounds, pounds }
 import ../share/proposal { Proposal, Stage }
 import ../share/scope { Purpose }
 import ../share/wording { listing, Remark }
 import ./access
 import ./book { Book, Commitment }
 import ./forecast { Forecast, forecast }
-import ./increases { follows_the_end }
+import ./increases { follows_the_end, unseen_increase }
 import ./minute { Subject }
 import ./minutes
 import ./money_rules { is_sound, releasing_keeps_it_sound }
@@ -118,8 +118,9 @@ export mutation amend(
   proposal
 }
 
-// Someone who meant to withdraw an open proposal is asked again if it has just been approved.
-pub data Withdrawal { id: Text, stage: Stage }
+// Someone who meant to withdraw a purchase is asked again if it, or an increase to it, has just
+// been approved.
+pub data Withdrawal { id: Text, stage: Stage, increased_by: Pounds = 0 }
 
 export mutation withdraw(
   user: User,
@@ -129,6 +130,11 @@ export mutation withdraw(
   reason: Remark,
 ) {
   claim if succeeds and is_sound(old db) { is_sound(db) }
+
+  // It ends no increase that the treasurer hadn't been shown.
+  claim if succeeds {
+    (old db).purchases.row(seen.value.id)?.increased_by() == seen.value.increased_by
+  }
 
   // The store's rules are proved from this account of all that it changes.
   claim if succeeds {
@@ -155,7 +161,11 @@ export mutation withdraw(
 
   id = seen.value.id
   purchase = access.purchase_to(db, user, id, :withdraw)
-  seen.check_unchanged(Withdrawal { id, stage: purchase.stage })
+  seen.check_unchanged(Withdrawal { ..seen.value, stage: purchase.stage })
+  seen.check_unchanged(
+    Withdrawal { ..seen.value, increased_by: purchase.increased_by() },
+    unseen_increase,
+  )
   before = Book.of(db)
   decision = if purchase.stage is :open {
     some(Decision { at: tx.now, voters: db.voters(purchase) })

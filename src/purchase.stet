@@ -218,6 +218,13 @@ pub fn Purchase.cost(self) -> Pounds {
   @proposal.cost + @increases.sum(it => it.amount)
 }
 
+// Increases are only ever added, so this tells whether someone has seen them all.
+pub fn Purchase.increased_by(self) -> Pounds {
+  claim result.units == @pence_approved(none) - @proposal.cost.units
+
+  @increases.sum(it => it.amount)
+}
+
 pub spec fn Purchase.pence_approved(self, before: time.Date?) -> Int {
   @proposal.cost.units
     + @increases.sum(it => if is_before(it.approved_on, before) { it.amount.units } else { 0 })

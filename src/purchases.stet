@@ -81,6 +81,7 @@ pub data PurchasePage {
   bills: List<BillLine>,
   totals: Totals?,  // once it's approved, unless it's withdrawn
   entries: Int,
+  increased_by: Pounds,
   increases: List<IncreaseLine>,
   increase_of: Text?,
   ballot: Ballot,
@@ -108,6 +109,7 @@ export query one(user: User, db: State, id: Text) -> PurchasePage {
     bills: purchase.bills.map(it => bill_line(db, it)),
     totals: totals(purchase),
     entries: purchase.entries(),
+    increased_by: purchase.increased_by(),
     increases: db.increases_of(id).map((increase_id, it) => IncreaseLine {
       id: increase_id,
       proposal: it.proposal,

@@ -119,8 +119,14 @@ pub fn bill(
   first: Text? = none,
 ) -> Seen<ShownBill> {
   paid_from = outlook_of(tess, id, payment, more, first)?.sources else []
-  entries = tess.send(Server.purchases.one(id)).entries
-  Seen.of(ShownBill { id, entries, first_gift: first, paid_from })
+  page = tess.send(Server.purchases.one(id))
+  Seen.of(ShownBill {
+    id,
+    entries: page.entries,
+    increased_by: page.increased_by,
+    first_gift: first,
+    paid_from,
+  })
 }
 
 pub fn pay(
@@ -136,7 +142,8 @@ pub fn pay(
 }
 
 pub fn closing(person: TestClient, id: Text) -> Seen<Closing> {
-  Seen.of(Closing { id, entries: person.send(Server.purchases.one(id)).entries })
+  page = person.send(Server.purchases.one(id))
+  Seen.of(Closing { id, entries: page.entries, increased_by: page.increased_by })
 }
 
 pub fn close(tess: TestClient, id: Text) {
@@ -145,7 +152,8 @@ pub fn close(tess: TestClient, id: Text) {
 
 // The withdrawal as its dialog would show it now.
 pub fn withdrawal(person: TestClient, id: Text) -> Seen<Withdrawal> {
-  Seen.of(Withdrawal { id, stage: stage_of(person, id) })
+  page = person.send(Server.purchases.one(id))
+  Seen.of(Withdrawal { id, stage: page.stage, increased_by: page.increased_by })
 }
 
 pub fn withdraw_as(person: TestClient, id: Text) {

@@ -30,6 +30,17 @@ pub view AlreadyRecorded(bills: List<BillLine>) {
   }
 }
 
+// For a dialog, which says so if an increase is approved while it's open.
+pub view NewIncrease(page: PurchasePage) {
+  var at_first = page.increased_by
+
+  if page.increased_by > @at_first {
+    <p class="alert warning" role="status">
+      "An increase of {pounds(page.increased_by - @at_first)} has just been approved, and is counted here."
+    </p>
+  }
+}
+
 pub fn has_open_increase(page: PurchasePage) -> Bool { page.increases.any(it => it.stage is :open) }
 
 pub view EndsIncrease(page: PurchasePage) {

@@ -6,7 +6,7 @@ import ../../src/bills { Outlook, ShownBill }
 import ../../src/forecast { Line }
 import ../../src/purchases { PurchasePage }
 import ./dates
-import ./entries { AlreadyRecorded, EndsIncrease }
+import ./entries { AlreadyRecorded, EndsIncrease, NewIncrease }
 import ./fields { Field, FormButtons, FormDialog, MoneyField }
 import ./funding { CrowdedOut, Sources, Squeezed }
 
@@ -42,6 +42,8 @@ view PayDialog(page: PurchasePage, on.close) {
   live decision = calls.deciding_on(ShownBill {
     id: page.id,
     entries: page.entries,
+    // With more to come nothing is freed, so an increase is no reason to stop a press.
+    increased_by: if @is_more_to_come { 0 } else { page.increased_by },
     first_gift: @first_gift,
     paid_from: @shown?.sources else [],
   })
@@ -71,6 +73,7 @@ view PayDialog(page: PurchasePage, on.close) {
       } else if @can_preview and @answer is some(:refused(why)) {
         <p class="alert warning">{why}</p>
       }
+      <NewIncrease page={page}/>
       if @amount is some(typed) and typed < @left {
         if @is_more_to_come {
           <p>"The other {pounds(@left - typed)} stays set aside."</p>

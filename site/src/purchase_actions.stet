@@ -4,12 +4,19 @@ import ../../share/money { pounds }
 import ../../src/bills { Closing }
 import ../../src/proposals { Withdrawal }
 import ../../src/purchases { PurchasePage }
-import ./entries { AlreadyRecorded, EndsIncrease, has_open_increase }
+import ./entries { AlreadyRecorded, EndsIncrease, has_open_increase, NewIncrease }
 import ./fields { Field, FormButtons, FormDialog }
 
 pub view PurchaseButtons(page: PurchasePage) {
-  live decision = calls.deciding_on(Withdrawal { id: page.id, stage: page.stage })
   var is_withdrawing = false
+
+  // The dialog shows any increase that came before it was opened, so only a later one stops a
+  // press.
+  live decision = calls.deciding_on(Withdrawal {
+    id: page.id,
+    stage: page.stage,
+    increased_by: if @is_withdrawing { page.increased_by } else { 0 },
+  })
 
   if page.may.has(:amend) {
     <a class="button" href="/purchases/{page.id}/amend">"Amend"</a>
@@ -23,8 +30,11 @@ pub view PurchaseButtons(page: PurchasePage) {
     if @is_withdrawing {
       <FormDialog title="Withdraw {page.title}?" on.close={@is_withdrawing = false}>
         <form on.submit={await Server.proposals.withdraw(@decision.seen, form)}>
+          <NewIncrease page={page}/>
           <p>
-            if page.stage is :approved { "The money that's set aside for it is freed. " }
+            if page.stage is :approved {
+              "The {pounds(page.sources.sum(it => it.amount))} that's set aside for it is freed. "
+            }
             "It stays in the book, and would have to be proposed again."
           </p>
           <EndsIncrease page={page}/>
@@ -44,11 +54,16 @@ view CloseButton(page: PurchasePage) {
 }
 
 view CloseDialog(page: PurchasePage, on.close) {
-  live decision = calls.deciding_on(Closing { id: page.id, entries: page.entries })
+  live decision = calls.deciding_on(Closing {
+    id: page.id,
+    entries: page.entries,
+    increased_by: page.increased_by,
+  })
 
   <FormDialog title="Close “{page.proposal.title}”?" on.close={on.close()}>
     <AlreadyRecorded bills={page.bills}/>
     <form on.submit={await Server.bills.close(@decision.seen, form)}>
+      <NewIncrease page={page}/>
       <p>
         if not page.sources.is_empty() {
           "That frees the {pounds(page.sources.sum(it => it.amount))} that's left. "
