@@ -1,9 +1,7 @@
 # Notes
 
 ## Open questions
-Each says what the app does until the owner decides otherwise.
-
-- **Should a chosen gift pay what it can, if it can't pay its full part?** Its part is the whole bill, or all that's unspent of it. That may be money that an approved purchase can't do without, or that the gift didn't hold on the bill's date. The bill is then refused, and the dialog says why. The treasurer can choose again, or enter the bill in two parts.
+There are none.
 
 ## Rules that always hold
 ### Money
@@ -53,6 +51,7 @@ Membership is by invitation. One person can hold several of these, as a treasure
 - Unpaid purchases move by themselves to a narrower gift when one arrives or is freed.
 - A treasurer may choose a gift for one bill to be paid first from. With none chosen, the book decides. They're offered each gift that allows the purpose and has money unspent, in the order that the book uses them, whatever the bill's date. Unspent is what was given, less bills, plus refunds, whether or not it's set aside.
 - The chosen gift pays the whole bill, or all that's unspent of it if that's less. It's listed first on the bill, so a refund reaches it last, and the bill's minute names it.
+- If the chosen gift can't pay that full part, the bill is refused. That may be money that an approved purchase can't do without, or that the gift didn't hold on the bill's date. The treasurer can choose again, or enter the bill in two parts.
 - The other gifts pay any remainder, narrowest and then oldest first. Unpaid purchases move to make room, even to a broader gift. A gift is only passed over for money that an approved purchase can't do without, or that it didn't hold on the bill's date.
 - A refused bill's dialog says why, and keeps what was entered. A chosen gift stays chosen even if it's no longer on offer, and the bill is refused until the treasurer chooses again.
 - A gift's page marks money that's set aside as "Set aside", whether its purchase is approved or part paid.

@@ -6,7 +6,7 @@ A small chapel's spending book. The treasurer records each gift and the purposes
 
 Open the address that it prints, and sign in. Under People, invite the others, and tick a treasurer and at least two trustees. `stet run` prints each invitation's link in place of mailing it. The overview lists what's left to set up. The server also starts with no settings, but then has nobody who can sign in.
 
-NOTES.md has the rules, who may do what, and the questions that are still open.
+NOTES.md has the rules, and who may do what.
 
 ## What it doesn't prevent
 - **The minute book is the only check on the officers, and on who is named as benefiting.** None of those acts waits for a second person, so someone should read it. An admin can change the trustees during a vote, appoint two addresses of their own, or become a treasurer and read who gave each gift. A treasurer can widen a gift's purposes. A treasurer or a proposer can name as benefiting those who would vote against.
@@ -40,7 +40,7 @@ Four limits apply throughout.
 - When a vote closes, the book records the time and who could vote. Those never change, and nor do its votes or who is named as benefiting. Its count doesn't depend on who the trustees are today.
 - Gifts and purchases only name purposes that are on the list. A purpose is never renamed, and stays while one of them names it.
 - Nobody is given a name that another person has, though two who already share one may keep it. That capitals and extra spaces make no difference is only tested, and names that merely look alike count as different.
-- An invitation changes nobody's offices, gives a newcomer none, and leaves everyone else their name, but for capitals and spaces (src/people.stet). That a refused one leaves the earlier link working is only tested.
+- An invitation changes nobody's offices, gives a newcomer none, and leaves everyone their name, but for capitals and spaces (src/people.stet). That a refused one leaves the earlier link working is only tested.
 - Only a treasurer changes gifts and purposes, and only an admin appoints trustees and treasurers.
 - The minute book is only added to. That each act gets a minute, and what it says, is only tested.
 
@@ -87,5 +87,6 @@ Stet's pages are experimental. For a hosting service, run `stet release --verify
 - STET_BEHIND_PROXY=https says that a proxy in front of it handles TLS. With no proxy, as on a local network, set it to `none`. Passwords and cookies then travel unencrypted.
 - DATA is the folder that it saves in, which has to be on a disk that lasts. After the first start, set DATA_THERE=1, so that it won't start empty if that disk is missing. Back it up with `out/backup --from FOLDER --to NEW_FOLDER`, and never with cp.
 - A book that was saved when a purchase took one payment is upgraded as it's read. The release that saved it can't start on it afterwards, so take a backup first.
+- Once a gift has lost the purpose of a bill that it had back, a release that didn't allow that can't start on the book.
 - ADMIN_EMAIL and ADMIN_PASSWORD add an admin. Use an address that's yours, since its mail can reset the password. Any admin can demote or disable another. If no admin can sign in, a new address adds another, under a free name such as "Admin 2".
 - SMTP is the mail relay's HOST:PORT, and SMTP_LOGIN is user:password@HOST if it needs a login. MAIL_FROM is the sender's address, and SITE_URL is where a mail's links lead. Nobody can be invited without these, or else SMTP=log, which prints each mail.

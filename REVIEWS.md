@@ -1,4 +1,5 @@
 # Reviews
+The owner has since dealt with gaps 1, 4, 5 and 11 to 14, as NOTES.md and README.md say. The others stay as they are, and so does a refunded gift's having to stay in the book.
 
 ## 9 January 2027, at bbee05f
 **No bug was found.**
