@@ -101,6 +101,7 @@ fn saved_person(db: State, id: Str) -> Person {
 
 // Adds a member, and mails them a link. Until they've used it, inviting them again by the same name
 // sends a new one.
+//
 // Checking the mail settings needs a port, which a transaction can't use. So this returns `After`,
 // and Invitation's `save` is the transaction.
 export mutation invite(_: Staff, name: UserName, email: Text) -> After<Invitation, ()> {

@@ -57,7 +57,9 @@ pub view CrowdedOut(purchases: List<Line>) {
   if not purchases.is_empty() {
     <div class="alert warning crowded-out">
       <div>
-        <strong>"After this, another purchase couldn't be paid in full on this date."</strong>
+        <strong>
+          "After this, another purchase couldn't be paid in full by a cheque of this date."
+        </strong>
         <ul class="plain-list">
           for line in purchases {
             <li>
@@ -66,7 +68,7 @@ pub view CrowdedOut(purchases: List<Line>) {
             </li>
           }
         </ul>
-        "If one was paid by then, enter that cheque first, or choose another gift."
+        "If one is already written, enter that cheque first, or choose another gift."
       </div>
     </div>
   }
