@@ -3,6 +3,7 @@ import server/scenarios { TestClient, kill, start, wait }
 import ./gifts
 import ./main { play }
 import ./proposals
+import ./sample { Slates, slates_proposed }
 import ./scenes { approved, gift_of, give, pay, refund, sources_of, treasurer, trustees }
 import ./purchases
 
@@ -49,6 +50,17 @@ test "a correction moves unpaid purchases, and is refused if they'd be left shor
     tab.click("Save")
     expect sources_of(ann, slates) == "£100.00 from Roof appeal and £20.00 from Collections"
     expect tab.is_visible("Tess corrected the gift “Roof appeal”: it's £100.00, not £1,000.00.")
+  })
+}
+
+test "a correction's minute gives each thing that changed" {
+  play(() => {
+    Slates { tess, appeal, .. } = slates_proposed()
+    correct_to(tess, appeal, Gift { ..gift_of("Roof fund", 1000, ["Roof"]), note: "For slates." })
+    expect tess.send(Server.gifts.one(appeal)).history.last() is some(minute)
+      and minute.author == "Tess"
+      and minute.text
+        == "corrected the gift “Roof appeal”: it's now called “Roof fund”; its notes have changed."
   })
 }
 

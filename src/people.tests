@@ -7,6 +7,7 @@ import ./main { play }
 import ./people
 import ./reset
 import ./purchases
+import ./sample { slates_proposed }
 import ./scenes { ask_more, give, pay, propose, stage_of, treasurer, trustees, vote, withdraw_as }
 
 // Returns someone whom the admin has invited and given these offices.
@@ -134,6 +135,21 @@ test "an invitation that can't be removed is disabled, which ends its link for g
     expect tab.texts(css(".person .badge")) == ["Invited"] and not lets_in(code)
     admin.send(Server.people.invite("Di", "di@example.com"))
     expect lets_in(mailed_code("di", since))
+  })
+}
+
+test "a disabled admin can't sign in, and is enabled as an admin but not as a trustee"
+    with scenarios, test_tabs {
+  play(() => {
+    (_, admin) = (slates_proposed(), signed_in("admin"))
+    admin.send(Server.people.set_role(id_of("Cy"), :admin))
+    admin.send(Server.people.set_disabled(id_of("Cy"), true))
+    expect anonymous().send(Server.account.sign_in("cy@example.com", "a-password")) fails _
+    expect admin.open_tab("/people").is_checked("Cy is an admin")
+
+    admin.send(Server.people.set_disabled(id_of("Cy"), false))
+    tab = signed_in("cy").open_tab("/people")
+    expect tab.is_checked("Cy is an admin") and not tab.is_checked("Cy is a trustee")
   })
 }
 
@@ -336,6 +352,24 @@ test "an invitation isn't replaced by another person's at its address" with scen
     }
 
     expect signed_in("pughs").send(Server.account.me()).offices == [:trustee, :treasurer]
+  })
+}
+
+test "a disabled invitation keeps its address, and is its own person's again once it's enabled"
+    with scenarios {
+  play(() => {
+    (_, admin) = (slates_proposed(), signed_in("admin"))
+    admin.send(Server.people.invite("Di", "di@example.com"))
+    admin.send(Server.people.set_disabled(id_of("Di"), true))
+    for name in ["Di", "Eve"] {
+      expect admin.send(Server.people.invite(name, "di@example.com")) fails e
+        and e.message == "That name or email address already has an account."
+    }
+
+    admin.send(Server.people.set_disabled(id_of("Di"), false))
+    expect admin.send(Server.people.invite("Ann", "di@example.com")) fails e and e.field == "name"
+    expect admin.send(Server.people.invite("Eve", "di@example.com")) fails e and e.field == "email"
+    expect admin.send(Server.people.invite("Di", "di@example.com")) succeeds
   })
 }
 

@@ -4,6 +4,7 @@ import ./main { play }
 import ./people { joined }
 import ./purchases
 import ./purposes
+import ./sample { Slates, slates_proposed }
 import ./scenes { approved, give, motion, propose, sources_of, stage_of, treasurer, trustees, vote }
 import ./votes
 
@@ -136,6 +137,21 @@ test "amending clears the votes, and a vote on the old proposal is refused" with
       == "Ann amended “Slates”, £80.00 for Roof, to “Slates”, £8,000.00 for Roof. The vote starts again."
     expect cy.send(Server.votes.cast(stale, :in_favour)) fails e
       and e.message.contains("changed since")
+  })
+}
+
+test "amending only the reason clears the votes too, and is minuted as that" {
+  play(() => {
+    Slates { ann, bo, id, .. } = slates_proposed()
+    vote(bo, id)
+    was = motion(ann, id).value.proposal
+    _ = ann.send(Server.proposals.amend(id, Edit.of(was, Proposal { ..was, reason: "It drips." })))
+    page = ann.send(Server.purchases.one(id))
+    expect page.ballot.tally.in_favour == 0
+    expect page.history.last() is some(minute)
+      and minute.author == "Ann"
+      and minute.text
+        == "amended the reasons for “Slates”, £300.00 for Roof. The vote starts again."
   })
 }
 

@@ -1,13 +1,15 @@
 import test_tabs { css }
 import server/scenarios { wait }
 import ../share/proposal { Payment }
+import ./bills { ShownBill }
 import ./gift_records { correct_to, remove_as }
 import ./gifts
 import ./main { play }
 import ./people { joined }
-import ./sample { Roof, roof_begun }
+import ./sample { Roof, roof_begun, Slates, slates_proposed }
 import ./scenes {
-  approved, bill, closing, day, gift_of, give, pay, refund, refunding, repayment, sources_of,
+  approved, ask_more, bill, closing, day, gift_of, give, pay, refund, refunding, repayment,
+  sources_of, stage_of, vote,
 }
 
 with scenarios
@@ -126,6 +128,26 @@ test "a bill that's refunded in full still holds its gifts to its date, but not 
 
     // It was put right on the day, so on no day had the gift paid anything out.
     correct_to(tess, appeal, gift_of("Roof appeal", 1, ["Roof"]))
+  })
+}
+
+test "a purchase stays Paid when its last bill is refunded in full, and takes nothing more" {
+  play(() => {
+    Slates { tess, ann, bo, id, .. } = slates_proposed()
+    for trustee in [ann, bo] { vote(trustee, id) }
+    pay(tess, id, 100)
+    refund(tess, id, 0, 100, on: "2027-03-01")
+    expect stage_of(ann, id) is :paid
+    expect ann.send(Server.gifts.list()).map(it => it.free) == [1000]
+
+    // `pay` asks for a preview first, which would be refused before this was sent.
+    (seen, payment) = (
+      Seen.of(ShownBill { id, entries: 2, paid_from: [] }),
+      Payment { amount: 100, paid_on: day("2027-03-01") },
+    )
+    expect tess.send(Server.bills.pay(seen, payment, false)) fails e
+      and e.message == "This has already been paid."
+    expect ask_more(ann, id, 100) fails e and e.message == "This has already been paid."
   })
 }
 

@@ -38,6 +38,23 @@ pub fn busy_chapel() -> Chapel {
   Chapel { tess, ann, bo, cy, max }
 }
 
+// The last two are ids.
+pub data Slates {
+  tess: TestClient,
+  ann: TestClient,
+  bo: TestClient,
+  cy: TestClient,
+  id: Text,
+  appeal: Text,
+}
+
+// Roof appeal is £1,000 for Roof, and Ann has proposed Slates at £300.
+pub fn slates_proposed() -> Slates {
+  (tess, (ann, bo, cy)) = (treasurer(), trustees())
+  appeal = give(tess, "Roof appeal", 1000, ["Roof"])
+  Slates { tess, ann, bo, cy, id: propose(ann, "Slates", 300, "Roof"), appeal }
+}
+
 pub data Roof { tess: TestClient, ann: TestClient, bo: TestClient, cy: TestClient, id: Text }
 
 // Re-roof is approved at £5,000 on 1 March, with Cy named as benefiting. It's now the 2nd.

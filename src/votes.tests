@@ -6,7 +6,10 @@ import ./main { play }
 import ./people { id_of, joined }
 import ./proposals { Withdrawal }
 import ./purchases
-import ./scenes { approved, give, motion, propose, sources_of, stage_of, treasurer, trustees, vote }
+import ./sample { Slates, slates_proposed }
+import ./scenes {
+  approved, give, motion, pay, propose, sources_of, stage_of, treasurer, trustees, vote,
+}
 
 with scenarios
 
@@ -111,6 +114,15 @@ test "a former trustee's vote stops counting, but not in a vote that has closed"
     vote(bo, piano)
     expect stage_of(cy, piano) is :open
     expect cy.send(Server.purchases.one(slates)).ballot.tally.in_favour == 2
+  })
+}
+
+test "a declined purchase takes no more votes, and no bill" {
+  play(() => {
+    Slates { tess, ann, bo, cy, id, .. } = slates_proposed()
+    for trustee in [ann, bo] { vote(trustee, id, :against) }
+    expect vote(cy, id) fails e and e.message == "This has been declined."
+    expect pay(tess, id, 300) fails e and e.message == "This has been declined."
   })
 }
 
