@@ -1,30 +1,24 @@
-// Paying a bill for an approved purchase, which fixes that bill's sources for good.
+// Paying an approved purchase's bills, and closing it. A bill's sources are then fixed for good.
 import calls { Seen }
 import time
 import server/backend { Tx, User }
 import ../share/money { Amount, Pounds, pounds }
 import ../share/proposal { Payment, Stage }
-import ../share/wording { listing, Remark }
+import ../share/wording { Remark }
 import ./access
-import ./book {
-  Book, Commitment, has_enough, is_book_of, open_proposals, own_share_leaves_enough,
-  paying_keeps_the_rest, paying_leaves_enough,
-}
-import ./balances
+import ./bill_sources { NewBill, why_too_early }
+import ./book { Book, has_enough, open_proposals, paying_keeps_the_rest, paying_leaves_enough }
 import ./calendar
 import ./crowding
 import ./forecast { Line }
 import ./increases { follows_the_end, unseen_increase }
 import ./minutes
 import ./money_rules {
-  are_bills_sound, given, have_room_for, paying_keeps_the_bills, releasing_keeps_it_sound, is_sound,
-  may_pay_for, spent, spent_before,
+  are_bills_sound, is_sound, may_pay_for, paying_keeps_the_bills, releasing_keeps_it_sound, unspent,
 }
-import ./portions { first_part }
-import ./purchase { amount_from, Bill, pence_from, Purchase, Source, starts_with_gift, total_pence }
+import ./purchase { Bill, Purchase, starts_with_gift }
 import ./sources { are_shown_as, only_adds_minutes, only_moved_if_unpaid }
 import ./state { State }
-import ./timeline { is_before }
 
 // What `preview` showed the treasurer for the amount, the date and the gift that they chose to pay
 // first from, if any. If it would now be paid otherwise, or the purchase has more `entries` than
@@ -54,8 +48,6 @@ export query gifts_on_offer(user: User, db: State, id: Text) -> List<Line> {
   pots.map(pot => Line { id: pot.gift_id, title: pot.title, amount: pot.left })
 }
 
-spec fn unspent(db: State, gift_id: Text) -> Int { given(db, gift_id) - spent(db, gift_id) }
-
 // `squeezed` is the open proposals that could no longer be afforded, and by how much. `crowded_out`
 // is the other purchases that one bill of this date could no longer finish, and what's left of
 // each.
@@ -77,12 +69,20 @@ export query preview(
   purchase = access.purchase_to(db, user, id, :pay)
   book = Book.of(db)
   if amount > purchase.room_from(paid_on) { return :refused(too_little) }
-  others = book.unpaid_after(id, amount, is_more_to_come)
-  payment = Payment { amount, paid_on }
-  used = sources_on(db, book, id, purchase, payment, others, first_gift)
-    else return :refused(objection(db, book, purchase, payment, others, first_gift) else too_little)
+  bill = NewBill {
+    purchase_id: id,
+    payment: Payment { amount, paid_on },
+    is_more_to_come,
+    first_gift,
+  }
 
-  after = book.paying(used, others)
+  (used, unpaid) = match bill_sources.find(db, book, purchase, bill) {
+    :found(used, unpaid) => (used, unpaid)
+    :bad_choice(why) => return :refused(why)
+    :too_early => return :refused(too_little)
+  }
+
+  after = book.paying(used, unpaid)
 
   // A last bill withdraws its purchase's own increase.
   own = db.increases_of(id)
@@ -173,13 +173,11 @@ export mutation pay(
   check_payment(purchase, payment, tx.now)
 
   before = Book.of(db)
-  others = before.unpaid_after(id, payment.amount, is_more_to_come)
-  used = sources_on(db, before, id, purchase, payment, others, first_gift) else {
-    if objection(db, before, purchase, payment, others, first_gift) is some(why) {
-      fail calls.invalid(why, field: "first_gift")
-    }
-
-    fail calls.invalid(too_early(db, purchase, payment.paid_on), field: "paid_on")
+  bill = NewBill { purchase_id: id, payment, is_more_to_come, first_gift }
+  (used, unpaid) = match bill_sources.find(db, before, purchase, bill) {
+    :found(used, unpaid) => (used, unpaid)
+    :bad_choice(why) => fail calls.invalid(why, field: "first_gift")
+    :too_early => fail calls.invalid(why_too_early(db, purchase, payment.paid_on), field: "paid_on")
   }
 
   gifts = sources.lines(db, used)
@@ -202,8 +200,8 @@ export mutation pay(
   minutes.write(edit db, edit tx, text, sources.subjects(id, gifts + freed))
   prove if is_sound(start) { are_bills_sound(db) and has_enough(db) } by {
     paying_keeps_the_bills(start, db, id, Bill { payment, sources: taken })
-    paying_keeps_the_rest(start, db, before, id, Bill { payment, sources: taken }, others)
-    paying_leaves_enough(start, db, before, taken, others)
+    paying_keeps_the_rest(start, db, before, id, Bill { payment, sources: taken }, unpaid)
+    paying_leaves_enough(start, db, before, taken, unpaid)
   }
 
   why = "now that “{title}” is {state}"
@@ -275,120 +273,4 @@ fn check_payment(purchase: Purchase, payment: Payment, now: Moment) {
       field: "paid_on",
     )
   }
-}
-
-// A purchase can move to a new gift, or to refunded money, after its cheque is written and before
-// it's marked as paid. Its bill then goes back to what the gifts held on its date, if there's room.
-// With a `first_gift`, what was set aside makes no difference.
-fn sources_on(
-  db: State,
-  book: Book,
-  id: Text,
-  purchase: Purchase,
-  payment: Payment,
-  others: [Commitment],
-  first_gift: Text?,
-) -> List<Source>? {
-  proved require identical(db.purchases.row(id), some(purchase)) and purchase.stage.is_payable()
-  proved require is_book_of(db, book) and any is_more_to_come: Bool {
-    book.is_left_after(id, payment.amount.units, is_more_to_come, others)
-  }
-
-  claim if result is some(used) {
-    every source in used { db.had_arrived(source.gift_id, by: payment.paid_on) }
-  }
-
-  claim if result is some(used) and is_sound(db) and payment.amount.units <= purchase.pence_due() {
-    total_pence(used) == payment.amount.units
-      and (every source in used { may_pay_for(db, source.gift_id, purchase.proposal.purpose) })
-      and have_room_for(db, used, payment.paid_on)
-      and book.leaves_enough(others, used)
-  }
-
-  claim if result is some(used) and first_gift is some(gift_id) {
-    starts_with_gift(used, gift_id, min(payment.amount.units, unspent(db, gift_id)))
-  }
-
-  (amount, day) = (payment.amount, payment.paid_on)
-
-  // A smaller bill takes the first sources, so that the gifts with the most purposes are kept.
-  set_aside = first_part(purchase.sources, amount)
-  prove if is_sound(db) and amount.units <= purchase.pence_due() {
-    book.leaves_enough(others, set_aside)
-  } by {
-    own_share_leaves_enough(
-      db,
-      book,
-      id,
-      set_aside,
-      book.is_left_after(id, amount.units, true, others),
-      others,
-    )
-  }
-
-  if first_gift is none
-      and set_aside.all(it => amount_from(set_aside, it.gift_id) <= room_in(db, it.gift_id, day)) {
-    return set_aside
-  }
-
-  most = book.pots.map(pot => room_in(db, pot.gift_id, day))
-  bill = Commitment { ..Commitment(id, purchase.proposal), cost: amount }
-  book.sources_among(most, bill, others, first_gift)
-}
-
-// The most that a bill of this date can take from a gift, without overdrawing it then or since.
-fn room_in(db: State, gift_id: Text, date: time.Date) -> Pounds {
-  claim result <= 0 or db.had_arrived(gift_id, by: date)
-  claim result <= 0 or every day: time.Date? {
-    if is_before(date, day) {
-      spent_before(db, gift_id, day) + result.units <= given(db, gift_id)
-    }
-  }
-
-  gift = db.gifts.get(gift_id)?.details else panic("a source or a pot is one of the gifts")
-  if gift.received_on > date { 0 } else { gift.amount - balances.most_paid_out(db, gift_id, date) }
-}
-
-// Why the chosen gift can't pay its part of a bill. It's none if the choice isn't at fault.
-fn objection(
-  db: State,
-  book: Book,
-  purchase: Purchase,
-  payment: Payment,
-  others: [Commitment],
-  first_gift: Text?,
-) -> Text? {
-  gift_id = try first_gift
-  gift = db.gifts.get(gift_id)?.details else return "The gift that you chose isn't in the book."
-  (title, purpose) = (gift.title, purchase.proposal.purpose)
-  if not gift.scope.allows(purpose) { return "“{title}” doesn't allow {purpose}." }
-  pot = book.pots.first_where(it => it.gift_id == gift_id)
-    else return "All of “{title}” has been spent."
-
-  if gift.received_on > payment.paid_on {
-    return "“{title}” came on {gift.received_on}, so it can't pay a bill of an earlier date."
-  }
-
-  (part, room) = (min(payment.amount, pot.left), room_in(db, gift_id, payment.paid_on))
-  if part > room {
-    return "“{title}” has only {pounds(room)} for a bill of that date. The rest of it was refunded later."
-  }
-
-  after = book.paying([Source { gift_id, amount: part }], others)
-  if after.shortfall() == 0 { return none }
-  rivals = others.filter(it => it.cost > 0 and after.tight.has(it.purpose))
-  titles = listing(rivals.map(it => "“{it.title}”"), "and")
-  "Paying {pounds(part)} from “{title}” would leave the chapel {pounds(after.shortfall())} short of what's approved for {titles}."
-}
-
-fn too_early(db: State, purchase: Purchase, day: time.Date) -> Text {
-  gifts = purchase.sources.map(it => access.gift(db, it.gift_id))
-  last = gifts.max_by(it => it.received_on) else panic("what's left to pay has sources")
-  why = if last.received_on > day {
-    "“{last.title}” came on {last.received_on}."
-  } else {
-    "Some of what's set aside was only refunded later."
-  }
-
-  "Too little had arrived by then to pay this and cover the other purchases. {why}"
 }

@@ -86,6 +86,8 @@ pub spec fn spent_before(db: State, gift_id: Text, day: time.Date?) -> Int {
   db.purchases.entries().sum(((_, it)) => it.pence_spent(gift_id, day))
 }
 
+pub spec fn unspent(db: State, gift_id: Text) -> Int { given(db, gift_id) - spent(db, gift_id) }
+
 pub spec fn may_pay_for(db: State, gift_id: Text, purpose: Text) -> Bool {
   db.gifts.row(gift_id) is some(gift) and gift.details.scope.allows(purpose)
 }
