@@ -1,16 +1,15 @@
 // Finding the gifts that would pay a bill, or why there are none. Nothing here saves anything.
 import time
-import ../share/money { Pounds, pounds }
+import ../share/money { pounds }
 import ../share/proposal { Payment }
 import ../share/wording { listing }
 import ./access
-import ./balances
+import ./bill_limits { room_in }
 import ./book { Book, Commitment, is_book_of, own_share_leaves_enough }
-import ./money_rules { given, have_room_for, is_sound, may_pay_for, spent_before, unspent }
+import ./money_rules { have_room_for, is_sound, may_pay_for, unspent }
 import ./portions { first_part }
 import ./purchase { amount_from, Purchase, Source, starts_with_gift, total_pence }
 import ./state { State }
-import ./timeline { is_before }
 
 // A bill as the treasurer has entered it. `first_gift` is the one that they chose to pay first.
 pub data NewBill { purchase_id: Text, payment: Payment, is_more_to_come: Bool, first_gift: Text? }
@@ -71,21 +70,14 @@ pub fn find(db: State, book: Book, purchase: Purchase, bill: NewBill) -> Finding
   :bad_choice(objection(db, book, purchase, bill, unpaid) else return :too_early)
 }
 
-// The most that a bill of this date can take from a gift, without overdrawing it then or since.
-fn room_in(db: State, gift_id: Text, date: time.Date) -> Pounds {
-  claim result <= 0 or db.had_arrived(gift_id, by: date)
-  claim result <= 0 or every day: time.Date? {
-    if is_before(date, day) {
-      spent_before(db, gift_id, day) + result.units <= given(db, gift_id)
-    }
-  }
-
-  gift = db.gifts.get(gift_id)?.details else panic("a source or a pot is one of the gifts")
-  if gift.received_on > date { 0 } else { gift.amount - balances.most_paid_out(db, gift_id, date) }
-}
-
 // Why the chosen gift can't pay its part of a bill. It's none if the choice isn't at fault.
-fn objection(db: State, book: Book, purchase: Purchase, bill: NewBill, unpaid: [Commitment]) -> Text? {
+fn objection(
+  db: State,
+  book: Book,
+  purchase: Purchase,
+  bill: NewBill,
+  unpaid: [Commitment],
+) -> Text? {
   (gift_id, payment) = (try bill.first_gift, bill.payment)
   gift = db.gifts.get(gift_id)?.details else return "The gift that you chose isn't in the book."
   (title, purpose) = (gift.title, purchase.proposal.purpose)

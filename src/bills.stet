@@ -6,6 +6,7 @@ import ../share/money { Amount, Pounds, pounds }
 import ../share/proposal { Payment, Stage }
 import ../share/wording { Remark }
 import ./access
+import ./bill_limits { approval_refusal }
 import ./bill_sources { NewBill, why_too_early }
 import ./book { Book, has_enough, open_proposals, paying_keeps_the_rest, paying_leaves_enough }
 import ./calendar
@@ -67,8 +68,10 @@ export query preview(
   first_gift: Text?,
 ) -> Preview {
   purchase = access.purchase_to(db, user, id, :pay)
-  book = Book.of(db)
+
+  // A date before the approval, or after today, is left for the press to refuse.
   if amount > purchase.room_from(paid_on) { return :refused(too_little) }
+  book = Book.of(db)
   bill = NewBill {
     purchase_id: id,
     payment: Payment { amount, paid_on },
@@ -262,15 +265,7 @@ fn check_payment(purchase: Purchase, payment: Payment, now: Moment) {
     fail calls.invalid("That date is still to come.", field: "paid_on")
   }
 
-  if purchase.decision is some(decision) and payment.paid_on < calendar.date_at(decision.at) {
-    fail calls.invalid("That's before the trustees approved it.", field: "paid_on")
-  }
-
-  room = purchase.room_from(payment.paid_on)
-  if payment.amount > room {
-    fail calls.invalid(
-      "A bill of that date can be for {pounds(room)} at most. It can't rely on a later refund or increase.",
-      field: "paid_on",
-    )
+  if approval_refusal(purchase, payment.amount, payment.paid_on) is some(why) {
+    fail calls.invalid(why, field: "paid_on")
   }
 }

@@ -3,12 +3,12 @@
 import time
 import ../share/money { Pounds }
 import ../share/scope { Purpose }
-import ./balances
+import ./bill_limits { approval_refusal, room_in_each }
 import ./book { Book, Commitment }
-import ./calendar
 import ./forecast { Line }
 import ./funding/arrangement { Fund, Need }
 import ./funding/search
+import ./purchase { Purchase }
 import ./state { State }
 
 // The other purchases that could be finished on this date in `before` but not in `after`, which is
@@ -20,9 +20,10 @@ pub fn crowded_out(
   purchase_id: Str,
   date: time.Date,
 ) -> List<Line> {
-  // The bill takes none of this, so it's the same in both books. If there's none, then whatever is
-  // covered can be paid.
-  too_late = too_late_for(db, before, date)
+  // This much of each pot was given or refunded after the date. The bill takes none of it, so it's
+  // the same in both books. If there's none, then whatever is covered can be paid.
+  room = room_in_each(db, before.pots.map(it => it.gift_id), date)
+  too_late = List.filled_by(room.size, f => before.pots[f].left - room[f])
   if too_late.all(it => it == 0) { return [] }
 
   (now, later) = (Pool(before, too_late), Pool(after, too_late))
@@ -30,28 +31,14 @@ pub fn crowded_out(
     it.purchase_id != purchase_id
       and not later.can_finish(it)
       and now.can_finish(it)
-      and was_approved_by(db, it, date)
+      and approval_refusal(saved(db, it), it.cost, date) is none
   })
 
   lost.map(it => Line { id: it.purchase_id, title: it.title, amount: it.cost })
 }
 
-// How much of each pot a bill of this date can't have, since it was given or refunded afterwards.
-fn too_late_for(db: State, book: Book, date: time.Date) -> List<Pounds> {
-  paid_out = balances.most_paid_out_of_each(db, date)
-  book.pots.map(pot => {
-    gift = db.gifts.get(pot.gift_id)?.details else panic("a pot is one of the gifts")
-    room = gift.amount - (paid_out.get(pot.gift_id) else 0)
-    if gift.received_on > date { pot.left } else { pot.left - room }
-  })
-}
-
-// Whether all that's left to pay could be billed then, without a later increase or refund.
-fn was_approved_by(db: State, unpaid: Commitment, date: time.Date) -> Bool {
-  purchase = db.purchases.get(unpaid.purchase_id) else panic("the book came from these rows")
-  purchase.decision is some(decision)
-    and calendar.date_at(decision.at) <= date
-    and unpaid.cost <= purchase.room_from(date)
+fn saved(db: State, unpaid: Commitment) -> Purchase {
+  db.purchases.get(unpaid.purchase_id) else panic("the book came from these rows")
 }
 
 // A book with the gifts of each scope added together, and the purchases of each purpose. That
