@@ -7,8 +7,10 @@ import ./main { play }
 import ./people
 import ./reset
 import ./purchases
-import ./sample { slates_proposed }
-import ./scenes { ask_more, give, pay, propose, stage_of, treasurer, trustees, vote, withdraw_as }
+import ./sample { Slates, slates_proposed }
+import ./scenes {
+  ask_more, close, give, pay, propose, stage_of, treasurer, trustees, vote, withdraw_as,
+}
 
 // Returns someone whom the admin has invited and given these offices.
 pub fn joined(name: Str, offices: [Office] = []) -> TestClient {
@@ -88,6 +90,38 @@ test "someone can't shed being named as benefiting by being invited afresh" with
     _ = propose(ann, "Slates", 80, "Roof", [id_of("Bo")])
     expect admin.send(Server.people.withdraw(id_of("Bo"))) fails e
       and e.message.contains("named as benefiting")
+  })
+}
+
+test "Remove's refusal names the earliest open vote, or else the earliest unpaid purchase"
+    with scenarios {
+  play(() => {
+    (Slates { tess, ann, bo, id: slates, .. }, admin) = (slates_proposed(), signed_in("admin"))
+    admin.send(Server.people.invite("Di", "di@example.com"))
+    di = id_of("Di")
+    lead = propose(ann, "Lead", 10, "Roof", [di])
+    for id in [lead, slates] {
+      for trustee in [ann, bo] { vote(trustee, id) }
+    }
+
+    pay(tess, slates, 10, more: true)
+    (fence, more) = (propose(ann, "Fence", 10, "Roof", [di]), ask_more(ann, slates, 5, [di]))
+    (voting, unpaid) = (
+      ". Remove them once that's decided.",
+      ", which could still be increased. Remove them once it's paid.",
+    )
+    for (id, title, why) in [
+      (fence, "Fence", voting),
+      (more, "Increase to Slates", voting),
+      (slates, "Slates", unpaid),
+      (lead, "Lead", unpaid),
+    ] {
+      expect admin.send(Server.people.withdraw(di)) fails e
+        and e.message == "They're named as benefiting from “{title}”{why}"
+      if id == slates { close(tess, id) } else { withdraw_as(tess, id) }
+    }
+
+    expect admin.send(Server.people.withdraw(di)) succeeds
   })
 }
 
