@@ -8,6 +8,7 @@ import ../share/wording { Remark }
 import ./access
 import ./book { Book, Commitment }
 import ./forecast { Forecast }
+import ./interests
 import ./minutes
 import ./money_rules { is_sound, releasing_keeps_it_sound }
 import ./proposals
@@ -84,26 +85,14 @@ export mutation propose(
     fail calls.invalid("This already has an increase that's being voted on.")
   }
 
-  named = all_named(purchase, earlier, proposals.people_named(db, beneficiaries))
+  named = interests.named_on(purchase, earlier) + proposals.people_named(db, beneficiaries)
   proposals.add(edit db, edit tx, Purchase {
     proposal: Proposal { ..purchase.proposal, cost: amount, reason },
     proposer_id: tx.user_id,
     proposed_at: tx.now,
-    beneficiaries: named,
+    beneficiaries: Set.of(named).keys(),
     increase_of: id,
   })
-}
-
-// Each is there once.
-fn all_named(purchase: Purchase, earlier: [Purchase], added: [Text]) -> List<Text> {
-  claim every id: Text {
-    result.has(id)
-      == (purchase.beneficiaries.has(id)
-        or added.has(id)
-        or any it in earlier { it.beneficiaries.has(id) })
-  }
-
-  Set.of(purchase.beneficiaries + earlier.flat_map(it => it.beneficiaries) + added).keys()
 }
 
 // Only its amount and its reason can be amended.

@@ -10,6 +10,7 @@ import server/members
 import server/password_reset
 import ../share/office { Office }
 import ./account_mail
+import ./interests
 import ./minutes
 import ./roles { Role }
 import ./state { database, name_key, Person, State }
@@ -58,7 +59,7 @@ pub data Account {
 pub Account is fields.Fields
 
 export query list(admin: Staff) -> List<Account> {
-  interests = live_interests(database.state())
+  named_on = interests.still_counting(database.state())
   database.members().list().items.map(member => {
     person = saved_person(database.state(), member.id)
     Account {
@@ -75,23 +76,8 @@ export query list(admin: Staff) -> List<Account> {
         :active
       },
       is_you: member.id == admin.id,
-      named_on: interests.filter(it => it.named.has(member.id)).map(it => it.title),
+      named_on: named_on.get(member.id) else [],
     }
-  })
-}
-
-// A purchase, and everyone who is named as benefiting from it or from any of its increases.
-data Interests { title: Text, named: List<Text> }
-
-// Those of each purchase that may yet be voted on, in the order that they were proposed.
-fn live_interests(db: State) -> List<Interests> {
-  var purchases = db.purchases.all().to_map()
-  purchases.retain(
-    (_, it) => it.increase_of is none and (it.stage is :open or it.stage.is_payable())
-  )
-  purchases.map((id, purchase) => Interests {
-    title: purchase.title(),
-    named: purchase.beneficiaries + db.increases_of(id).values().flat_map(it => it.beneficiaries),
   })
 }
 
@@ -146,25 +132,26 @@ Invitation is backend.Change {
 
 // Removes someone who hasn't accepted, which ends their link and frees their address.
 export mutation withdraw(admin: Staff, edit db: State, edit tx: Tx, id: Text) {
-  // Invited again, they'd have a new account, which wouldn't be named and so could vote.
-  if db.purchases_at(:open).values().first_where(it => it.beneficiaries.has(id)) is some(purchase) {
-    fail calls.invalid(
-      "They're named as benefiting from “{purchase.title()}”. Remove them once that's decided."
-    )
-  }
-
-  for purchase_id, purchase in db.payable_purchases() {
-    increases = db.increases_of(purchase_id).values()
-    if purchase.beneficiaries.has(id) or increases.any(it => it.beneficiaries.has(id)) {
-      fail calls.invalid(
-        "They're named as benefiting from “{purchase.title()}”, which could still be increased. Remove them once it's paid."
-      )
-    }
-  }
-
+  check_not_named(db, id)
   members.withdraw_invitation(edit tx, id, members.as_staff(admin), database)
   minutes.write(edit db, edit tx, "withdrew the invitation to {db.name_of(id)}.")
   db.people.remove(id)
+}
+
+// Invited again, they'd have a new account, which wouldn't be named and so could vote.
+fn check_not_named(db: State, id: Str) {
+  earliest = interests.still_counting(db).get(id)?.first() else return
+
+  // A vote that's under way is mentioned first, and an increase then goes by its own title.
+  if db.purchases_at(:open).values().first_where(it => it.beneficiaries.has(id)) is some(open) {
+    fail calls.invalid(
+      "They're named as benefiting from “{open.title()}”. Remove them once that's decided."
+    )
+  }
+
+  fail calls.invalid(
+    "They're named as benefiting from “{earliest}”, which could still be increased. Remove them once it's paid."
+  )
 }
 
 // It's a record so that a refusal has a field to be shown at.
