@@ -12,7 +12,7 @@ import ./book { Book, has_enough, open_proposals, paying_keeps_the_rest, paying_
 import ./calendar
 import ./crowding
 import ./forecast { Line }
-import ./increases { follows_the_end, unseen_increase }
+import ./increases { follows_the_end }
 import ./minutes
 import ./money_rules {
   are_bills_sound, is_sound, may_pay_for, paying_keeps_the_bills, releasing_keeps_it_sound, unspent,
@@ -20,6 +20,7 @@ import ./money_rules {
 import ./purchase { Bill, Purchase, starts_with_gift }
 import ./sources { are_shown_as, only_adds_minutes, only_moved_if_unpaid }
 import ./state { State }
+import ./unseen
 
 // What `preview` showed the treasurer for the amount, the date and the gift that they chose to pay
 // first from, if any. If it would now be paid otherwise, or the purchase has more `entries` than
@@ -31,8 +32,6 @@ pub data ShownBill {
   first_gift: Text? = none,
   paid_from: List<Line>,
 }
-
-pub const unseen_entry = "This purchase has changed since you looked. Check that its newest bill or refund isn't the one that you have."
 
 // The gifts that a bill may be paid first from, each with what's unspent of it, in the order that
 // the book uses them.
@@ -165,14 +164,8 @@ export mutation pay(
 
   (id, first_gift) = (seen.value.id, seen.value.first_gift)
   purchase = access.purchase_to(db, user, id, :pay)
-  seen.check_unchanged(ShownBill { ..seen.value, entries: purchase.entries() }, unseen_entry)
-  if not is_more_to_come {
-    seen.check_unchanged(
-      ShownBill { ..seen.value, increased_by: purchase.increased_by() },
-      unseen_increase,
-    )
-  }
-
+  unseen.check_entries(purchase, seen.value.entries)
+  if not is_more_to_come { unseen.check_increases(purchase, seen.value.increased_by) }
   check_payment(purchase, payment, tx.now)
 
   before = Book.of(db)
@@ -230,11 +223,8 @@ export mutation close(
 
   id = seen.value.id
   purchase = access.purchase_to(db, user, id, :close)
-  seen.check_unchanged(Closing { ..seen.value, entries: purchase.entries() }, unseen_entry)
-  seen.check_unchanged(
-    Closing { ..seen.value, increased_by: purchase.increased_by() },
-    unseen_increase,
-  )
+  unseen.check_entries(purchase, seen.value.entries)
+  unseen.check_increases(purchase, seen.value.increased_by)
   before = Book.of(db)
   spec start = db
   db.purchases.put(id, Purchase { ..purchase, stage: :paid, sources: [] })

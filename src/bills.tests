@@ -13,6 +13,7 @@ import ./scenes {
   approved, bill, close, closing, day, gift_of, give, pay, propose, refund, sources_of, stage_of,
   treasurer, trustees, vote,
 }
+import ./unseen { unseen_entry }
 
 with scenarios
 

@@ -16,9 +16,6 @@ import ./purchase { Decision, Purchase }
 import ./sources { only_adds_minutes, only_moved_if_unpaid }
 import ./state { State }
 
-pub const unseen_increase =
-  "An increase was approved after you looked, so nothing was saved. Check the new figures."
-
 // For a form that's still being filled in. It's none if the purchase can't be increased.
 export query preview(_: User, db: State, id: Text, amount: Amount) -> Forecast? {
   claim if succeeds and result is some(told) {

@@ -8,13 +8,14 @@ import ../share/wording { listing, Remark }
 import ./access
 import ./book { Book, Commitment }
 import ./forecast { Forecast, forecast }
-import ./increases { follows_the_end, unseen_increase }
+import ./increases { follows_the_end }
 import ./minute { Subject }
 import ./minutes
 import ./money_rules { is_sound, releasing_keeps_it_sound }
 import ./purchase { Decision, Purchase }
 import ./sources { only_adds_minutes, only_moved_if_unpaid }
 import ./state { State }
+import ./unseen
 
 pub data Trustee { key id: Text, name: Text }
 
@@ -162,10 +163,7 @@ export mutation withdraw(
   id = seen.value.id
   purchase = access.purchase_to(db, user, id, :withdraw)
   seen.check_unchanged(Withdrawal { ..seen.value, stage: purchase.stage })
-  seen.check_unchanged(
-    Withdrawal { ..seen.value, increased_by: purchase.increased_by() },
-    unseen_increase,
-  )
+  unseen.check_increases(purchase, seen.value.increased_by)
   before = Book.of(db)
   decision = if purchase.stage is :open {
     some(Decision { at: tx.now, voters: db.voters(purchase) })

@@ -4,7 +4,6 @@ import server/backend { Tx, User }
 import ../share/money { Amount, pounds }
 import ../share/proposal { Repayment }
 import ./access
-import ./bills { unseen_entry }
 import ./book { Book }
 import ./calendar
 import ./forecast { Line }
@@ -14,6 +13,7 @@ import ./portions { first_part, without }
 import ./purchase { Bill, pence_from, Purchase, Refund, Source, total_pence }
 import ./sources { are_shown_as, only_adds_minutes, only_moved_if_unpaid }
 import ./state { State }
+import ./unseen
 
 // What `preview` showed the treasurer. `bill` is its place among the purchase's bills.
 pub data ShownRefund { id: Text, bill: Size, entries: Int, shares: List<Line> }
@@ -66,7 +66,7 @@ export mutation record(
 
   (id, number) = (seen.value.id, seen.value.bill)
   purchase = access.purchase_to(db, user, id, :refund)
-  seen.check_unchanged(ShownRefund { ..seen.value, entries: purchase.entries() }, unseen_entry)
+  unseen.check_entries(purchase, seen.value.entries)
   bill = bill_of(purchase, number)
   check_date(bill, repayment, tx.now)
   shares = shares_of(bill, repayment.amount) else fail calls.invalid(

@@ -11,6 +11,7 @@ import ./scenes {
   approved, ask_more, bill, closing, day, gift_of, give, pay, refund, refunding, repayment,
   sources_of, stage_of, vote,
 }
+import ./unseen { unseen_entry }
 
 with scenarios
 
