@@ -294,6 +294,23 @@ test "an increase that was approved before the dialog opened stops nothing" with
   })
 }
 
+test "an increase that came while a withdrawal's dialog was open stops a press even after Cancel"
+    with test_tabs {
+  play(() => {
+    (roof, more) = about_to_grow(:withdrawal)
+    tab = roof.tess.open_tab("/purchases/{roof.id}")
+    tab.click("Withdraw")
+    vote(roof.bo, more)
+    wait(5s)
+    tab.click("Cancel")
+    _ = fill_in(tab, :withdrawal)
+    for stage in [Stage.approved, Stage.withdrawn] {
+      tab.click("Withdraw it")
+      expect stage_of(roof.tess, roof.id) == stage
+    }
+  })
+}
+
 test "after an increase, More is to come can be ticked and unticked without a second press"
     with test_tabs {
   play(() => {

@@ -1,5 +1,5 @@
 import test_tabs { BrowserTab, css }
-import server/scenarios
+import server/scenarios { wait }
 import ./main { play }
 import ./people { joined }
 import ./purchases
@@ -175,6 +175,37 @@ test "withdrawing an approved purchase frees its money for another" with test_ta
     tab.click("Withdraw it")
     expect tab.is_visible("Withdrawn") and tab.is_visible("No gift was used.")
     expect sources_of(ann, lead) == "£70.00 from Roof appeal"
+  })
+}
+
+test "a withdrawal takes a second press if the proposal is approved, even before the dialog opens"
+    with test_tabs {
+  play(() => {
+    Slates { tess, ann, bo, id, .. } = slates_proposed()
+    (tab, is_opened_first) = (tess.open_tab("/purchases/{id}"), each(true, false))
+    if is_opened_first { tab.click("Withdraw") }
+    for trustee in [ann, bo] { vote(trustee, id) }
+    wait(5s)
+    if not is_opened_first { tab.click("Withdraw") }
+    tab.type("Reason", "Too dear.")
+    tab.click("Withdraw it")
+    expect stage_of(tess, id) is :approved and tab.has_text(css("dialog"), "changed since")
+    tab.click("Withdraw it")
+    expect stage_of(tess, id) is :withdrawn
+  })
+}
+
+test "a treasurer whose own vote approved a purchase withdraws it with one press" with test_tabs {
+  play(() => {
+    (Slates { ann, bo, id, .. }, tom) = (slates_proposed(), joined("Tom", [:trustee, :treasurer]))
+    for trustee in [ann, bo] { vote(trustee, id) }
+    tab = tom.open_tab("/purchases/{id}")
+    tab.click("Vote in favour")
+    expect stage_of(tom, id) is :approved
+    tab.click("Withdraw")
+    tab.type("Reason", "Too dear.")
+    tab.click("Withdraw it")
+    expect stage_of(tom, id) is :withdrawn
   })
 }
 
