@@ -1,7 +1,10 @@
-// A purchase's bills and refunds in words, and what its dialogs say of them and of its increases.
+// A purchase's bills and refunds in words, and what they leave to pay.
 import locale
-import ../../share/money { pounds }
+import ../../share/money { Pounds, pounds }
 import ../../src/purchases { BillLine, PurchasePage, RefundLine }
+
+// A purchase with no totals isn't approved, so it has nothing to pay.
+pub fn left_to_pay(page: PurchasePage) -> Pounds { page.totals?.left else 0 }
 
 pub fn describe_bill(bill: BillLine) -> Text {
   (payment, reference) = (bill.payment, bill.payment.reference)
@@ -27,24 +30,5 @@ pub view AlreadyRecorded(bills: List<BillLine>) {
         }
       </ul>
     </div>
-  }
-}
-
-// For a dialog, which says so if an increase is approved while it's open.
-pub view NewIncrease(page: PurchasePage) {
-  var at_first = page.increased_by
-
-  if page.increased_by > @at_first {
-    <p class="alert warning" role="status">
-      "An increase of {pounds(page.increased_by - @at_first)} has just been approved, and is counted here."
-    </p>
-  }
-}
-
-pub fn has_open_increase(page: PurchasePage) -> Bool { page.increases.any(it => it.stage is :open) }
-
-pub view EndsIncrease(page: PurchasePage) {
-  if has_open_increase(page) {
-    <p>"The increase that's being voted on will be withdrawn."</p>
   }
 }

@@ -1,14 +1,15 @@
 // Where the treasurer marks a bill as paid.
 import calls
 import time
-import ../../share/money { Amount, Pounds, pounds }
+import ../../share/money { Amount, pounds }
 import ../../src/bills { Outlook, ShownBill }
 import ../../src/forecast { Line }
 import ../../src/purchases { PurchasePage }
 import ./dates
-import ./entries { AlreadyRecorded, EndsIncrease, NewIncrease }
+import ./entries { AlreadyRecorded, left_to_pay }
 import ./fields { Field, FormButtons, FormDialog, MoneyField }
 import ./funding { CrowdedOut, Sources, Squeezed }
+import ./increase_notices { EndsIncrease, JustIncreased }
 
 pub view PayButton(page: PurchasePage) {
   var is_open = false
@@ -19,10 +20,10 @@ pub view PayButton(page: PurchasePage) {
 
 view PayDialog(page: PurchasePage, on.close) {
   var paid_on: time.Date? = dates.today()
-  var amount: Amount? = Amount.of(page.sources.sum(it => it.amount))
+  var amount: Amount? = Amount.of(left_to_pay(page))
   var is_more_to_come = false
   var first_gift: Text? = none
-  live left: Pounds = page.sources.sum(it => it.amount)
+  live left = left_to_pay(page)
   live can_preview = @paid_on is not none and @amount is some(typed) and typed <= @left
 
   // A query can't be left out, so it's asked even while a field is wrong. That answer isn't shown.
@@ -73,7 +74,7 @@ view PayDialog(page: PurchasePage, on.close) {
       } else if @can_preview and @answer is some(:refused(why)) {
         <p class="alert warning">{why}</p>
       }
-      <NewIncrease page={page}/>
+      <JustIncreased page={page}/>
       if @amount is some(typed) and typed < @left {
         if @is_more_to_come {
           <p>"The other {pounds(@left - typed)} stays set aside."</p>

@@ -4,20 +4,11 @@ import ../../share/money { pounds }
 import ../../src/bills { Closing }
 import ../../src/proposals { Withdrawal }
 import ../../src/purchases { PurchasePage }
-import ./entries { AlreadyRecorded, EndsIncrease, has_open_increase, NewIncrease }
+import ./entries { AlreadyRecorded, left_to_pay }
 import ./fields { Field, FormButtons, FormDialog }
+import ./increase_notices { EndsIncrease, has_open_increase, JustIncreased }
 
 pub view PurchaseButtons(page: PurchasePage) {
-  var is_withdrawing = false
-
-  // The dialog shows any increase that came before it was opened, so only a later one stops a
-  // press.
-  live decision = calls.deciding_on(Withdrawal {
-    id: page.id,
-    stage: page.stage,
-    increased_by: if @is_withdrawing { page.increased_by } else { 0 },
-  })
-
   if page.may.has(:amend) {
     <a class="button" href="/purchases/{page.id}/amend">"Amend"</a>
   }
@@ -25,24 +16,53 @@ pub view PurchaseButtons(page: PurchasePage) {
     <a class="button" href="/purchases/{page.id}/increase">"Propose an increase"</a>
   }
   if page.may.has(:close) { <CloseButton page={page}/> }
-  if page.may.has(:withdraw) {
-    <button on.click={@is_withdrawing = true}>"Withdraw"</button>
-    if @is_withdrawing {
-      <FormDialog title="Withdraw {page.title}?" on.close={@is_withdrawing = false}>
-        <form on.submit={await Server.proposals.withdraw(@decision.seen, form)}>
-          <NewIncrease page={page}/>
-          <p>
-            if page.stage is :approved {
-              "The {pounds(page.sources.sum(it => it.amount))} that's set aside for it is freed. "
-            }
-            "It stays in the book, and would have to be proposed again."
-          </p>
-          <EndsIncrease page={page}/>
-          <Field label="Reason" name="reason" autocomplete="off" required autofocus/>
-          <FormButtons submit="Withdraw it" on.cancel={@is_withdrawing = false}/>
-        </form>
-      </FormDialog>
-    }
+  if page.may.has(:withdraw) { <WithdrawButton page={page}/> }
+}
+
+// Someone who meant to withdraw a proposal is asked again if it's approved, even before they open
+// the dialog. So that's drawn while it's shut too, and its decision sees every change. An increase
+// from while it was shut is in the figures that it opens with, so it then starts afresh.
+view WithdrawButton(page: PurchasePage) {
+  var is_open = false
+  var increased_when_shut = page.increased_by
+  var fresh_starts = 0
+
+  fn open() {
+    if page.increased_by != @increased_when_shut { @fresh_starts += 1 }
+    @is_open = true
+  }
+
+  fn shut() {
+    @increased_when_shut = page.increased_by
+    @is_open = false
+  }
+
+  <button on.click={open()}>"Withdraw"</button>
+  <WithdrawDialog key={@fresh_starts} page={page} is_open={@is_open} on.close={shut()}/>
+}
+
+view WithdrawDialog(page: PurchasePage, is_open: Bool, on.close) {
+  live decision = calls.deciding_on(Withdrawal {
+    id: page.id,
+    stage: page.stage,
+    increased_by: page.increased_by,
+  })
+
+  if is_open {
+    <FormDialog title="Withdraw {page.title}?" on.close={on.close()}>
+      <form on.submit={await Server.proposals.withdraw(@decision.seen, form)}>
+        <JustIncreased page={page}/>
+        <p>
+          if page.stage is :approved {
+            "The {pounds(left_to_pay(page))} that's set aside for it is freed. "
+          }
+          "It stays in the book, and would have to be proposed again."
+        </p>
+        <EndsIncrease page={page}/>
+        <Field label="Reason" name="reason" autocomplete="off" required autofocus/>
+        <FormButtons submit="Withdraw it" on.cancel={on.close()}/>
+      </form>
+    </FormDialog>
   }
 }
 
@@ -63,11 +83,9 @@ view CloseDialog(page: PurchasePage, on.close) {
   <FormDialog title="Close “{page.proposal.title}”?" on.close={on.close()}>
     <AlreadyRecorded bills={page.bills}/>
     <form on.submit={await Server.bills.close(@decision.seen, form)}>
-      <NewIncrease page={page}/>
+      <JustIncreased page={page}/>
       <p>
-        if not page.sources.is_empty() {
-          "That frees the {pounds(page.sources.sum(it => it.amount))} that's left. "
-        }
+        if left_to_pay(page) > 0 { "That frees the {pounds(left_to_pay(page))} that's left. " }
         "It becomes Paid, and takes no more bills. This can't be undone."
       </p>
       <EndsIncrease page={page}/>
