@@ -4,7 +4,7 @@ import ./money { Amount }
 import ./scope { Purpose }
 import ./wording { Note, Remark, Title }
 
-// What the trustees vote on.
+// What the trustees vote on. `cost` is what's asked for, and no increase or bill changes it.
 pub data Proposal { title: Title, purpose: Purpose, cost: Amount, reason: Note = "" }
 
 // An increase is `granted` in place of `approved`, since it's its purchase that then holds the

@@ -62,7 +62,7 @@ pub fn find(db: State, book: Book, purchase: Purchase, bill: NewBill) -> Finding
   // it's marked as paid. Its bill then goes back to what the gifts held on its date, if there's
   // room. With a chosen gift, what was set aside makes no difference.
   most = book.pots.map(pot => room_in(db, pot.gift_id, day))
-  wanted = Commitment { ..Commitment(id, purchase.proposal), cost: amount }
+  wanted = Commitment { ..Commitment(id, purchase.proposal), due: amount }
   if book.sources_among(most, wanted, unpaid, bill.first_gift) is some(used) {
     return :found(used, unpaid)
   }
@@ -96,7 +96,7 @@ fn objection(
 
   after = book.paying([Source { gift_id, amount: part }], unpaid)
   if after.shortfall() == 0 { return none }
-  rivals = unpaid.filter(it => it.cost > 0 and after.tight.has(it.purpose))
+  rivals = unpaid.filter(it => it.due > 0 and after.tight.has(it.purpose))
   titles = listing(rivals.map(it => "“{it.title}”"), "and")
   "Paying {pounds(part)} from “{title}” would leave the chapel {pounds(after.shortfall())} short of what's approved for {titles}."
 }

@@ -23,27 +23,35 @@ pub data Pot { gift_id: Text, title: Text, scope: Scope, left: Pounds }
 
 fn Pot.fund(self) -> Fund { Fund { pence: @left.units, scope: @scope } }
 
-// Once a purchase is approved, its `cost` here is what's left to pay.
+// `due` is what's left to pay of a purchase, or would be if it were approved.
 pub data Commitment {
   purchase_id: Text,
   title: Text,
   purpose: Purpose,
-  cost: Pounds,
+  due: Pounds,
   sources: List<Source> = [],
 }
 
 pub fn Commitment.new(purchase_id: Str, proposal: Proposal) -> Commitment {
-  claim result.purpose == proposal.purpose and result.cost == proposal.cost
+  claim result.purpose == proposal.purpose and result.due == proposal.cost
 
-  Commitment { purchase_id, title: proposal.title, purpose: proposal.purpose, cost: proposal.cost }
+  Commitment { purchase_id, title: proposal.title, purpose: proposal.purpose, due: proposal.cost }
 }
 
-fn Commitment.need(self) -> Need { Need { pence: @cost.units, purpose: @purpose } }
+// One that hasn't been proposed, for asking what the book could afford. It has no id or title yet,
+// and needs neither, since only its purpose and its amount decide that.
+pub fn Commitment.supposed(purpose: Purpose, due: Pounds) -> Commitment {
+  claim result.purpose == purpose and result.due == due
+
+  Commitment { purchase_id: "", title: "", purpose, due }
+}
+
+fn Commitment.need(self) -> Need { Need { pence: @due.units, purpose: @purpose } }
 
 pub fn Commitment.shortfall(self) -> Pounds {
-  claim result.units == @cost.units - total_pence(@sources)
+  claim result.units == @due.units - total_pence(@sources)
 
-  @cost - @sources.sum(it => it.amount)
+  @due - @sources.sum(it => it.amount)
 }
 
 // What each open proposal would commit the chapel to.
@@ -150,13 +158,9 @@ fn commitments_of(db: State) -> List<Commitment> {
 
 fn commitment_of(id: Text, purchase: Purchase) -> Commitment {
   claim result.purchase_id == id and result.purpose == purchase.proposal.purpose
-  claim result.cost.units == purchase.pence_due() and identical(result.sources, purchase.sources)
+  claim result.due.units == purchase.pence_due() and identical(result.sources, purchase.sources)
 
-  Commitment {
-    ..Commitment(id, purchase.proposal),
-    cost: purchase.due(),
-    sources: purchase.sources,
-  }
+  Commitment { ..Commitment(id, purchase.proposal), due: purchase.due(), sources: purchase.sources }
 }
 
 // Works out every commitment's sources afresh. If they can't all be covered, the later ones go
@@ -169,7 +173,7 @@ pub fn Book.rearranged(self) -> Book {
   plan = @plan_for(@commitments, found.shares)
   proof reads_back(@pots, plan, funds, needs, found.shares)
   proof ceiling_is_overrun(@pots, @commitments, funds, needs, found.tight)
-  prove plan.sum(it => it.cost.units) == @commitments.sum(it => it.cost.units)
+  prove plan.sum(it => it.due.units) == @commitments.sum(it => it.due.units)
   prove pence_short(plan) == overrun(@pots, @commitments, found.tight)
   prove every other: List<Commitment> {
     if is_plan_for(@commitments, other) and is_within(@pots, other) {
@@ -273,7 +277,7 @@ pub fn Book.sources_among(
   }
 
   claim if result is some(used) {
-    total_pence(used) == bill.cost.units
+    total_pence(used) == bill.due.units
       and (every pot in @pots { pence_from(used, pot.gift_id) <= pot.left.units })
       and every source in used {
         any pot in @pots {
@@ -283,10 +287,10 @@ pub fn Book.sources_among(
   }
 
   claim if result is some(used) { @leaves_enough(others, used) }
-  claim if result is some(used) and first_gift is some(gift_id) and bill.cost > 0 {
+  claim if result is some(used) and first_gift is some(gift_id) and bill.due > 0 {
     any pot in @pots {
       pot.gift_id == gift_id
-        and starts_with_gift(used, gift_id, min(bill.cost.units, pot.left.units))
+        and starts_with_gift(used, gift_id, min(bill.due.units, pot.left.units))
     }
   }
 
@@ -297,7 +301,7 @@ pub fn Book.sources_among(
   shares = if first_gift is some(gift_id) {
     first = try @pots.find_where(pot => pot.gift_id == gift_id and pot.left > 0)
     found = try search.shares_in_turn(funds, limits, needs, first)
-    if found[0][first] != min(bill.cost, @pots[first].left).units { return none }
+    if found[0][first] != min(bill.due, @pots[first].left).units { return none }
     found
   } else {
     try search.shares_among(funds, limits, needs)
@@ -340,7 +344,7 @@ fn changed_by(commitments: [Commitment], purchase_id: Str, more: Pounds) -> List
 
   commitments.map(it => Commitment {
     ..it,
-    cost: if it.purchase_id == purchase_id { it.cost + more } else { it.cost },
+    due: if it.purchase_id == purchase_id { it.due + more } else { it.due },
   })
 }
 
@@ -363,24 +367,24 @@ pub fn Book.available_for(self, purpose: Purpose) -> Pounds {
     every after: Book {
       if covers(@pots, @commitments)
           and wanted.purpose == purpose
-          and wanted.cost > 0
+          and wanted.due > 0
           and is_best_for(@pots, @commitments + [wanted], after) {
-        (pence_short(after.commitments) == 0) == (wanted.cost <= result)
+        (pence_short(after.commitments) == 0) == (wanted.due <= result)
       }
     }
   }
 
   everything = @pots.sum(pot => pot.left)
-  greedy = Commitment { purchase_id: "", title: "", purpose, cost: everything }
+  greedy = Commitment.supposed(purpose, everything)
   drained = @adding(greedy)
   most = everything - drained.shortfall()
   prove every wanted: Commitment {
     every after: Book {
       if covers(@pots, @commitments)
           and wanted.purpose == purpose
-          and wanted.cost > 0
+          and wanted.due > 0
           and is_best_for(@pots, @commitments + [wanted], after) {
-        (pence_short(after.commitments) == 0) == (wanted.cost <= most)
+        (pence_short(after.commitments) == 0) == (wanted.due <= most)
       }
     }
   } by {

@@ -31,10 +31,10 @@ pub fn crowded_out(
     it.purchase_id != purchase_id
       and not later.can_finish(it)
       and now.can_finish(it)
-      and approval_refusal(saved(db, it), it.cost, date) is none
+      and approval_refusal(saved(db, it), it.due, date) is none
   })
 
-  lost.map(it => Line { id: it.purchase_id, title: it.title, amount: it.cost })
+  lost.map(it => Line { id: it.purchase_id, title: it.title, amount: it.due })
 }
 
 fn saved(db: State, unpaid: Commitment) -> Purchase {
@@ -58,14 +58,14 @@ fn Pool.new(book: Book, too_late: [Pounds]) -> Pool {
     totals.1 += (pot.left - too_late[f]).units
   }
 
-  for it in book.commitments { due.get_or_insert(it.purpose, 0) += it.cost.units }
+  for it in book.commitments { due.get_or_insert(it.purpose, 0) += it.due.units }
   totals = pooled.values()
   Pool { funds: totals.map(it => it.0), in_time: totals.map(it => it.1), due }
 }
 
 // Whether what came in time can pay all of this commitment, and leave the others covered.
 fn Pool.can_finish(self, unpaid: Commitment) -> Bool {
-  bill = Need { pence: unpaid.cost.units, purpose: unpaid.purpose }
+  bill = Need { pence: unpaid.due.units, purpose: unpaid.purpose }
   others = @due.map((purpose, pence) => Need {
     pence: if purpose == bill.purpose { pence - bill.pence } else { pence },
     purpose,

@@ -29,7 +29,7 @@ spec fn is_true_of(book: Book, wanted: Commitment, told: Forecast) -> Bool {
   match told {
     // The gifts that are shown may pay for it, and add up to its cost.
     :covered(cover) => book.can_afford(wanted)
-      and total(cover.sources) == wanted.cost.units
+      and total(cover.sources) == wanted.due.units
       and every line in cover.sources {
         any pot in book.pots { pot.gift_id == line.id and pot.scope.allows(wanted.purpose) }
       }
@@ -42,7 +42,7 @@ spec fn is_true_of(book: Book, wanted: Commitment, told: Forecast) -> Bool {
         }
       })
       and if covers(book.pots, book.commitments) {
-        why.short_by.units == wanted.cost.units + total(why.rivals) - total(why.gifts)
+        why.short_by.units == wanted.due.units + total(why.rivals) - total(why.gifts)
       }
   }
 }
@@ -59,7 +59,7 @@ pub fn forecast(book: Book, wanted: Commitment, proposals: [Commitment] = []) ->
   sources = after.newest().sources.map(it => gift_line(book, it.gift_id, it.amount))
   proof nothing_short_covers(after.pots, after.commitments)
   spec newest = after.commitments[book.commitments.size]
-  prove total_pence(newest.sources) == wanted.cost.units and newest.purpose == wanted.purpose
+  prove total_pence(newest.sources) == wanted.due.units and newest.purpose == wanted.purpose
   prove total(sources) == total_pence(newest.sources) and suits(book.pots, newest)
   others = proposals.filter(it => it.purchase_id != wanted.purchase_id)
   :covered(Cover { sources, moves: moves(book, after), squeezed: squeezed(book, after, others) })
@@ -73,7 +73,7 @@ pub fn of_increase(
   wanted: Commitment,
   proposals: [Commitment] = [],
 ) -> Forecast {
-  proved require book.commitments.all_distinct(it => it.purchase_id) and wanted.cost > 0
+  proved require book.commitments.all_distinct(it => it.purchase_id) and wanted.due > 0
   claim (result is :covered(_)) == book.can_afford(wanted)
   claim if covers(book.pots, book.commitments) { is_true_of(book, wanted, result) }
 
@@ -82,15 +82,15 @@ pub fn of_increase(
   alone = book.adding(wanted)
   if alone.shortfall() > 0 { return forecast(book, wanted) }
 
-  after = book.raising(purchase_id, wanted.cost)
+  after = book.raising(purchase_id, wanted.due)
   proof raising_is_like_adding(book, purchase_id, wanted, alone, after)
   proof nothing_short_covers(after.pots, after.commitments)
   now = after.commitment(purchase_id) else panic("it's in both books")
-  added = first_part(without(now.sources, was.sources), wanted.cost)
-  prove now.purpose == wanted.purpose and now.cost.units == was.cost.units + wanted.cost.units
-  prove total_pence(now.sources) == now.cost.units and suits(book.pots, now)
+  added = first_part(without(now.sources, was.sources), wanted.due)
+  prove now.purpose == wanted.purpose and now.due.units == was.due.units + wanted.due.units
+  prove total_pence(now.sources) == now.due.units and suits(book.pots, now)
   prove every source in added { pence_from(now.sources, source.gift_id) > 0 }
-  prove if covers(book.pots, book.commitments) { total_pence(added) == wanted.cost.units }
+  prove if covers(book.pots, book.commitments) { total_pence(added) == wanted.due.units }
   own_move = move_of(book, after, was, without(now.sources, added))
   others = proposals.filter(it => it.purchase_id != wanted.purchase_id)
   :covered(Cover {
@@ -130,8 +130,8 @@ fn shortage(book: Book, after: Book) -> Shortage {
     purposes: after.tight.map(it => Text(it)),
     gifts: gifts.map(pot => Line { id: pot.gift_id, title: pot.title, amount: pot.left }),
     rivals: rivals
-      .filter(it => it.cost != 0)
-      .map(it => Line { id: it.purchase_id, title: it.title, amount: it.cost }),
+      .filter(it => it.due != 0)
+      .map(it => Line { id: it.purchase_id, title: it.title, amount: it.due }),
   }
 }
 
@@ -140,7 +140,7 @@ pub fn moves(before: Book, after: Book) -> List<Move> {
   var found = List<Move>()
   for was in before.commitments {
     now = after.commitment(was.purchase_id) else continue
-    if now.cost != was.cost { continue }
+    if now.due != was.due { continue }
     if move_of(before, after, was, now.sources) is some(move) { found.push(move) }
   }
 

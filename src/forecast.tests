@@ -26,7 +26,7 @@ fn book_of(gifts: [(Text, Amount, List<Purpose>, Text)], spent: [Source] = []) -
 }
 
 fn wanting(title: Str, cost: Pounds, purpose: Purpose) -> Commitment {
-  Commitment { purchase_id: title, title, purpose, cost }
+  Commitment { purchase_id: title, title, purpose, due: cost }
 }
 
 fn line(title: Str, amount: Pounds) -> Line { Line { id: title, title, amount } }
@@ -112,7 +112,7 @@ test "an increase's gifts and moves are just what its approval would change" (
   for raised in book.commitments {
     wanted = wanting("More", Pounds.units(more), raised.purpose)
     :covered(cover) = of_increase(book, raised.purchase_id, wanted) else continue
-    for n, now in book.raising(raised.purchase_id, wanted.cost).commitments {
+    for n, now in book.raising(raised.purchase_id, wanted.due).commitments {
       moves = cover.moves.filter(it => it.purchase_id == now.purchase_id)
       gained = moves.flat_map(it => it.to)
         + if now.purchase_id == raised.purchase_id { cover.sources } else { [] }

@@ -20,23 +20,13 @@ import ./state { State }
 export query preview(_: User, db: State, id: Text, amount: Amount) -> Forecast? {
   claim if succeeds and result is some(told) {
     db.purchases.row(id) is some(saved)
-      and (told is :covered(_)) == Book.of(db).can_afford(Commitment {
-        purchase_id: "",
-        title: "",
-        purpose: saved.proposal.purpose,
-        cost: amount,
-      })
+      and (told is :covered(_))
+        == Book.of(db).can_afford(Commitment.supposed(saved.proposal.purpose, amount))
   }
 
   purchase = access.purchase(db, id)
   if not purchase.stage.is_payable() { return none }
-  wanted = Commitment {
-    purchase_id: "",
-    title: "",
-    purpose: purchase.proposal.purpose,
-    cost: amount,
-  }
-
+  wanted = Commitment.supposed(purchase.proposal.purpose, amount)
   forecast.of_increase(Book.of(db), id, wanted)
 }
 

@@ -19,7 +19,9 @@ pub data OpenVote {
   awaits_you: Bool,
 }
 
-pub data UnpaidBill { key id: Text, title: Text, purpose: Text, cost: Pounds }
+// One that's approved or part paid. `cost` is what's left to pay, and keeps its name because the
+// call sends it, as does `Overview.bills`.
+pub data UnpaidPurchase { key id: Text, title: Text, purpose: Text, cost: Pounds }
 
 // What a new chapel has to do before it can approve anything.
 pub type Chore = appoint_treasurer | appoint_trustees | add_purposes | record_gift
@@ -27,7 +29,7 @@ pub type Chore = appoint_treasurer | appoint_trustees | add_purposes | record_gi
 pub data Overview {
   balance: Balance,
   votes: List<OpenVote>,
-  bills: List<UnpaidBill>,
+  bills: List<UnpaidPurchase>,
   latest: List<Entry>,
   chores: List<Chore>,
 }
@@ -47,11 +49,11 @@ export query get(user: User, db: State) -> Overview {
       set_aside: gifts.sum(it => it.set_aside),
     },
     votes: open_votes(db, book, user.id),
-    bills: book.commitments.map(it => UnpaidBill {
+    bills: book.commitments.map(it => UnpaidPurchase {
       id: it.purchase_id,
       title: it.title,
       purpose: it.purpose,
-      cost: it.cost,
+      cost: it.due,
     }),
     latest: minutes.latest(db, 5),
     chores: Chore.all.filter(chore => not is_done(db, chore)),

@@ -26,8 +26,8 @@ pub spec fn is_changed_by(
   changed.size == commitments.size and every n, it in commitments {
     changed[n].purchase_id == it.purchase_id
       and changed[n].purpose == it.purpose
-      and changed[n].cost.units
-        == it.cost.units + if it.purchase_id == purchase_id { pence } else { 0 }
+      and changed[n].due.units
+        == it.due.units + if it.purchase_id == purchase_id { pence } else { 0 }
   }
 }
 
@@ -54,7 +54,7 @@ spec fn covers_beside(pots: [Pot], used: [Source], plan: [Commitment]) -> Bool {
 }
 
 pub spec fn covers(pots: [Pot], plan: [Commitment]) -> Bool {
-  is_within(pots, plan) and every it in plan { total_pence(it.sources) == it.cost.units }
+  is_within(pots, plan) and every it in plan { total_pence(it.sources) == it.due.units }
 }
 
 // A plan is the same commitments in the same order, with any sources at all.
@@ -62,13 +62,13 @@ pub spec fn is_plan_for(commitments: [Commitment], plan: [Commitment]) -> Bool {
   plan.size == commitments.size and every n, it in commitments {
     plan[n].purchase_id == it.purchase_id
       and plan[n].purpose == it.purpose
-      and plan[n].cost == it.cost
+      and plan[n].due == it.due
   }
 }
 
 // No pot is used outside its purposes or beyond what's left of it, and nothing is overpaid.
 pub spec fn is_within(pots: [Pot], plan: [Commitment]) -> Bool {
-  (every it in plan { total_pence(it.sources) <= it.cost.units and suits(pots, it) })
+  (every it in plan { total_pence(it.sources) <= it.due.units and suits(pots, it) })
     and every pot in pots { set_aside(plan, pot.gift_id) <= pot.left.units }
 }
 
@@ -85,12 +85,12 @@ pub spec fn set_aside(plan: [Commitment], gift_id: Text) -> Int {
 }
 
 pub spec fn pence_short(plan: [Commitment]) -> Int {
-  plan.sum(it => it.cost.units - total_pence(it.sources))
+  plan.sum(it => it.due.units - total_pence(it.sources))
 }
 
 // How much more these purposes ask for than all the pots that could pay for them hold.
 pub spec fn overrun(pots: [Pot], commitments: [Commitment], purposes: [Purpose]) -> Int {
-  commitments.sum(it => if purposes.has(it.purpose) { it.cost.units } else { 0 })
+  commitments.sum(it => if purposes.has(it.purpose) { it.due.units } else { 0 })
     - pots.sum(pot => if purposes.any(it => pot.scope.allows(it)) { pot.left.units } else { 0 })
 }
 
@@ -123,7 +123,7 @@ pub spec fn has_enough(db: State) -> Bool {
 spec fn is_cover_of(db: State, plan: [Commitment]) -> Bool {
   are_commitments_of(db, plan)
     and (every it in plan {
-      total_pence(it.sources) == it.cost.units
+      total_pence(it.sources) == it.due.units
         and every source in it.sources { may_pay_for(db, source.gift_id, it.purpose) }
     })
     and every id: Text { spent(db, id) + set_aside(plan, id) <= given(db, id) }
@@ -150,7 +150,7 @@ pub spec fn are_commitments_of(db: State, commitments: [Commitment]) -> Bool {
       db.purchases.row(it.purchase_id) is some(saved)
         and saved.stage.is_payable()
         and saved.proposal.purpose == it.purpose
-        and saved.pence_due() == it.cost.units
+        and saved.pence_due() == it.due.units
     })
     and every id: Text {
       db.purchases.row(id)?.stage.is_payable() != true

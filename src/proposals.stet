@@ -27,12 +27,11 @@ export query trustees(_: User, db: State) -> List<Trustee> {
 // For a form that's still being filled in.
 export query preview(_: User, db: State, purpose: Purpose, cost: Amount) -> Forecast {
   claim if succeeds {
-    (result is :covered(_))
-      == Book.of(db).can_afford(Commitment { purchase_id: "", title: "", purpose, cost })
+    (result is :covered(_)) == Book.of(db).can_afford(Commitment.supposed(purpose, cost))
   }
 
   access.check_purpose(db, purpose)
-  forecast(Book.of(db), Commitment { purchase_id: "", title: "", purpose, cost })
+  forecast(Book.of(db), Commitment.supposed(purpose, cost))
 }
 
 // One that can't be afforded may still be proposed, since a gift may be on its way.

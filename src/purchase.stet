@@ -1,4 +1,4 @@
-// A purchase as it's saved, from its proposal to its payment.
+// A purchase as it's saved, with its proposal, its votes, its increases, and its bills and refunds.
 import time
 import server/store
 import ../share/money { Amount, Pounds }
@@ -211,8 +211,9 @@ pub fn Purchase.subjects(self, id: Str) -> List<Subject> {
   if @increase_of is some(parent) { [:purchase(id), :purchase(parent)] } else { [:purchase(id)] }
 }
 
-// What was asked for, with any increases that have been approved.
-pub fn Purchase.cost(self) -> Pounds {
+// What was proposed, with any increases that have been approved. Until its own vote is carried,
+// that's only what is asked for.
+pub fn Purchase.approved(self) -> Pounds {
   claim result.units == @pence_approved(none)
 
   @proposal.cost + @increases.sum(it => it.amount)
@@ -253,7 +254,7 @@ pub spec fn Purchase.pence_paid(self, before: time.Date?) -> Int {
 pub fn Purchase.due(self) -> Pounds {
   claim result.units == @pence_due()
 
-  if @stage.is_payable() { @cost() - @spent() } else { 0 }
+  if @stage.is_payable() { @approved() - @spent() } else { 0 }
 }
 
 pub spec fn Purchase.pence_due(self) -> Int {

@@ -198,7 +198,7 @@ fn is_fair_step(db: State, by: Str, was: Purchase, now: Purchase) -> Bool {
     return is_treasurer
       and was.stage.is_payable()
       and now.stage is :part_paid | :paid
-      and now.spent() <= was.cost()
+      and now.spent() <= was.approved()
   }
 
   match (was.stage, now.stage) {

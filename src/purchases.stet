@@ -50,7 +50,7 @@ fn summary(book: Book, id: Str, purchase: Purchase) -> PurchaseRow {
     purpose: proposal.purpose,
     proposed_on: calendar.date_at(purchase.proposed_at),
     stage: purchase.stage,
-    amount: if purchase.stage is :paid { purchase.spent() } else { purchase.cost() },
+    amount: if purchase.stage is :paid { purchase.spent() } else { purchase.approved() },
     short_by: if purchase.stage is :open { book.short_by(Commitment(id, proposal)) } else { 0 },
   }
 }
@@ -147,7 +147,7 @@ fn bill_line(db: State, bill: Bill) -> BillLine {
 fn totals(purchase: Purchase) -> Totals? {
   if purchase.stage is not :approved | :part_paid | :paid { return none }
   Totals {
-    approved: purchase.cost(),
+    approved: purchase.approved(),
     paid: purchase.paid(),
     refunded: purchase.refunded(),
     left: purchase.due(),

@@ -27,7 +27,7 @@ export query summaries(_: User, db: State) -> List<Summary> {
   db.purposes.all().values().map(name => Summary {
     name,
     available: book.available_for(name),
-    set_aside: book.commitments.filter(it => it.purpose == name).sum(it => it.cost),
+    set_aside: book.commitments.filter(it => it.purpose == name).sum(it => it.due),
     spent: purchases.filter(it => it.proposal.purpose == name).sum(it => it.spent()),
     is_in_use: used.has(name),
   })

@@ -54,7 +54,7 @@ pub fn save(edit db: State, edit tx: Tx, before: Book, after: Book, why: Str) {
     invariant only_adds_minutes(start, db, tx.user_id)
 
     was = before.commitment(now.purchase_id) else continue
-    if now.cost != was.cost { minute_what_is_left(edit db, edit tx, was, now) }
+    if now.due != was.due { minute_what_is_left(edit db, edit tx, was, now) }
   }
 }
 
@@ -63,15 +63,15 @@ fn minute_what_is_left(edit db: State, edit tx: Tx, was: Commitment, now: Commit
   left = if gifts.is_empty() {
     "nothing left to pay"
   } else {
-    "{pounds(now.cost)} left to pay, set aside as {describe(gifts)}"
+    "{pounds(now.due)} left to pay, set aside as {describe(gifts)}"
   }
 
   about = subjects(now.purchase_id, gifts + lines(db, was.sources))
   minutes.write(edit db, edit tx, "“{now.title}” now has {left}.", about, kind: :outcome)
 }
 
-// Follows a payment or a withdrawal. After a late bill, unpaid purchases may have to move before
-// the rows are sound again.
+// Follows a bill, a refund, a closing or a withdrawal. After a late bill, or one from a chosen
+// gift, unpaid purchases may have to move before the rows are sound again.
 pub fn use_what_is_freed(edit db: State, edit tx: Tx, before: Book, why: Str) {
   claim if is_sound(old db) or (are_bills_sound(old db) and has_enough(old db)) { is_sound(db) }
   claim only_unpaid_moved(old db, db) and only_adds_minutes(old db, db, tx.user_id)

@@ -189,7 +189,7 @@ fn grant_if_affordable(
   added = Increase { id, amount: increase.proposal.cost, approved_on: calendar.date_at(tx.now) }
   spec granted = added
   raised = Purchase { ..parent, increases: parent.increases + [added] }
-  text = "{result(increase, "approved", decision)}. That makes {pounds(raised.cost())} in all."
+  text = "{result(increase, "approved", decision)}. That makes {pounds(raised.approved())} in all."
   minutes.write(edit db, edit tx, text, increase.subjects(id), kind: :outcome)
   db.purchases.put(id, Purchase { ..increase, stage: :granted, decision })
   db.purchases.put(parent_id, raised)

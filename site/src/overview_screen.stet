@@ -2,7 +2,7 @@
 import ../../share/money { Pounds, pounds }
 import ../../src/access { Viewer }
 import ../../src/account
-import ../../src/overview { Chore, OpenVote, UnpaidBill }
+import ../../src/overview { Chore, OpenVote, UnpaidPurchase }
 import ../../src/purposes { Summary }
 import ./balance { BalanceFigures }
 import ./layout { Shell }
@@ -35,7 +35,7 @@ view OverviewScreen() at "/" in Shell {
       <h2>"Approved, and yet to be paid"</h2>
       if @book.bills.is_empty() { <p class="empty">"There's nothing to pay."</p> }
       <ul class="list bills">
-        for bill in @book.bills { <BillRow bill={bill}/> }
+        for purchase in @book.bills { <UnpaidRow purchase={purchase}/> }
       </ul>
     </section>
     <Available summaries={@summaries} free={@book.balance.free()}/>
@@ -111,10 +111,12 @@ view VoteRow(vote: OpenVote) {
   </li>
 }
 
-view BillRow(bill: UnpaidBill) {
+view UnpaidRow(purchase: UnpaidPurchase) {
   <li>
-    <div><a href="/purchases/{bill.id}">{bill.title}</a><small>{bill.purpose}</small></div>
-    <strong class="number">{pounds(bill.cost)}</strong>
+    <div>
+      <a href="/purchases/{purchase.id}">{purchase.title}</a><small>{purchase.purpose}</small>
+    </div>
+    <strong class="number">{pounds(purchase.cost)}</strong>
   </li>
 }
 

@@ -9,7 +9,7 @@ spec fn stand_for(funds: [Fund], needs: [Need], pots: [Pot], plan: [Commitment])
       funds[f].pence == pot.left.units and identical(funds[f].scope, pot.scope)
     })
     and every n, it in plan {
-      needs[n].pence == it.cost.units and needs[n].purpose == it.purpose
+      needs[n].pence == it.due.units and needs[n].purpose == it.purpose
     }
 }
 
@@ -33,9 +33,9 @@ proof fn reads_back(
   require stand_for(funds, needs, pots, plan), arrangement.is_allowed(funds, needs, shares)
   require every n, it in plan { is_row_of(pots, it.sources, shares[n]) }
   claim is_within(pots, plan)
-  claim pence_short(plan) == plan.sum(it => it.cost.units) - arrangement.total(shares)
+  claim pence_short(plan) == plan.sum(it => it.due.units) - arrangement.total(shares)
 
-  prove every it in plan { total_pence(it.sources) <= it.cost.units }
+  prove every it in plan { total_pence(it.sources) <= it.due.units }
   prove every it in plan {
     every pot in pots {
       pence_from(it.sources, pot.gift_id) == 0 or pot.scope.allows(it.purpose)
@@ -58,7 +58,7 @@ proof fn ceiling_is_overrun(
   tight: [Purpose],
 ) {
   require stand_for(funds, needs, pots, plan)
-  claim plan.sum(it => it.cost.units) - arrangement.ceiling(funds, needs, tight)
+  claim plan.sum(it => it.due.units) - arrangement.ceiling(funds, needs, tight)
     == overrun(pots, plan, tight)
 }
 
@@ -72,8 +72,8 @@ pub proof fn overrun_is_short(
   require is_plan_for(commitments, plan), is_within(pots, plan)
   claim overrun(pots, commitments, purposes) <= pence_short(plan)
 
-  prove commitments.sum(it => if purposes.has(it.purpose) { it.cost.units } else { 0 })
-    == plan.sum(it => if purposes.has(it.purpose) { it.cost.units } else { 0 })
+  prove commitments.sum(it => if purposes.has(it.purpose) { it.due.units } else { 0 })
+    == plan.sum(it => if purposes.has(it.purpose) { it.due.units } else { 0 })
 
   // Add up what's taken from the pots that serve them, first by commitment and then by pot.
   spec serving = pots.filter(pot => purposes.any(it => pot.scope.allows(it)))
@@ -86,13 +86,13 @@ pub proof fn overrun_is_short(
   )
   prove serving.sum(pot => set_aside(plan, pot.gift_id)) <= serving.sum(pot => pot.left.units)
   prove every it in plan {
-    (if purposes.has(it.purpose) { it.cost.units } else { 0 })
-      <= taken_from(serving, it.sources) + it.cost.units - total_pence(it.sources)
+    (if purposes.has(it.purpose) { it.due.units } else { 0 })
+      <= taken_from(serving, it.sources) + it.due.units - total_pence(it.sources)
   } by {
     if purposes.has(it.purpose) { all_taken_from(serving, it.sources) }
   }
 
-  prove plan.sum(it => if purposes.has(it.purpose) { it.cost.units } else { 0 })
+  prove plan.sum(it => if purposes.has(it.purpose) { it.due.units } else { 0 })
     <= plan.sum(it => taken_from(serving, it.sources)) + pence_short(plan)
 }
 
@@ -130,12 +130,12 @@ proof fn fits_what_is_left(
   wanted: Commitment,
   after: Book,
 ) {
-  require covers(book.pots, book.commitments), wanted.purpose == greedy.purpose, wanted.cost > 0
-  require greedy.cost.units == book.pots.sum(pot => pot.left.units)
+  require covers(book.pots, book.commitments), wanted.purpose == greedy.purpose, wanted.due > 0
+  require greedy.due.units == book.pots.sum(pot => pot.left.units)
   require is_best_for(book.pots, book.commitments + [greedy], drained)
   require is_best_for(book.pots, book.commitments + [wanted], after)
   claim (pence_short(after.commitments) == 0)
-    == (wanted.cost.units <= greedy.cost.units - pence_short(drained.commitments))
+    == (wanted.due.units <= greedy.due.units - pence_short(drained.commitments))
 
   // Each answer is bound by the purposes that ran out in the other.
   overrun_is_short(book.pots, book.commitments, book.commitments, after.tight)
@@ -146,7 +146,7 @@ proof fn fits_what_is_left(
   // And nothing can cost more than everything.
   overrun_is_short(book.pots, book.commitments + [wanted], after.commitments, [wanted.purpose])
   prove every pot in book.pots { pot.left.units >= 0 }
-  prove overrun(book.pots, book.commitments, [wanted.purpose]) >= -greedy.cost.units
+  prove overrun(book.pots, book.commitments, [wanted.purpose]) >= -greedy.due.units
   prove pence_short(book.commitments) == 0
     and pence_short(after.commitments) >= 0
     and pence_short(drained.commitments) >= 0
@@ -169,7 +169,7 @@ pub proof fn is_sound_if_covered(db: State, pots: [Pot], plan: [Commitment]) {
   }
 
   if is_sound(db) {
-    prove every it in plan { total_pence(it.sources) == it.cost.units }
+    prove every it in plan { total_pence(it.sources) == it.due.units }
     prove every it in plan { suits(pots, it) }
     prove covers(pots, plan)
   }
@@ -298,7 +298,7 @@ pub proof fn raising_is_like_adding(
   }
 
   require is_best_for(book.pots, book.commitments + [wanted], added)
-  require is_changed_by(book.commitments, purchase_id, wanted.cost.units, raised.commitments)
+  require is_changed_by(book.commitments, purchase_id, wanted.due.units, raised.commitments)
   require pence_short(raised.commitments) == overrun(book.pots, raised.commitments, raised.tight)
   claim pence_short(raised.commitments) <= pence_short(added.commitments)
 
@@ -307,22 +307,22 @@ pub proof fn raising_is_like_adding(
   prove every n, it in book.commitments { (it.purchase_id == purchase_id) == (n == at) }
   prove every count in 0..=book.commitments.size {
     raised.commitments[..count].sum(it => if raised.tight.has(it.purpose) {
-      it.cost.units
+      it.due.units
     } else {
       0
     })
       == book.commitments[..count].sum(it => if raised.tight.has(it.purpose) {
-        it.cost.units
+        it.due.units
       } else {
         0
-      }) + if at < count and raised.tight.has(wanted.purpose) { wanted.cost.units } else { 0 }
+      }) + if at < count and raised.tight.has(wanted.purpose) { wanted.due.units } else { 0 }
   }
 
   prove overrun(book.pots, raised.commitments, raised.tight)
     == overrun(book.pots, book.commitments + [wanted], raised.tight)
 }
 
-// ## A payment or a withdrawal leaves enough
+// ## A bill leaves enough
 
 // The others can stay where they are, and the purchase keeps what the bill doesn't take.
 pub proof fn own_share_leaves_enough(
@@ -388,7 +388,7 @@ proof fn the_rest_stays(
   prove suits(book.pots, book.commitments[at])
   prove suits(book.pots, plan[at])
   prove every it in plan {
-    total_pence(it.sources) == it.cost.units and suits(book.pots, it)
+    total_pence(it.sources) == it.due.units and suits(book.pots, it)
   }
 
   prove is_plan_for(others, plan) and covers_beside(book.pots, used, plan)
@@ -517,10 +517,10 @@ pub proof fn the_best_plan_covers(db: State, book: Book, best: Book) {
     sums.equal(
       plan,
       it => it.purchase_id,
-      it => if best.tight.has(it.purpose) { it.cost.units } else { 0 },
+      it => if best.tight.has(it.purpose) { it.due.units } else { 0 },
       book.commitments,
       it => it.purchase_id,
-      it => if best.tight.has(it.purpose) { it.cost.units } else { 0 },
+      it => if best.tight.has(it.purpose) { it.due.units } else { 0 },
     )
   }
 
