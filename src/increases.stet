@@ -72,14 +72,22 @@ export mutation propose(
     fail calls.invalid("This already has an increase that's being voted on.")
   }
 
-  named = interests.named_on(purchase, earlier) + proposals.people_named(db, beneficiaries)
+  named =
+    with_added(interests.named_on(purchase, earlier), proposals.people_named(db, beneficiaries))
   proposals.add(edit db, edit tx, Purchase {
     proposal: Proposal { ..purchase.proposal, cost: amount, reason },
     proposer_id: tx.user_id,
     proposed_at: tx.now,
-    beneficiaries: Set.of(named).keys(),
+    beneficiaries: named,
     increase_of: id,
   })
+}
+
+// Each is there once.
+fn with_added(named: [Text], added: [Text]) -> List<Text> {
+  claim every id: Text { result.has(id) == (named.has(id) or added.has(id)) }
+
+  Set.of(named + added).keys()
 }
 
 // Only its amount and its reason can be amended.
