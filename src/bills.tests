@@ -1,8 +1,6 @@
-import calls { Edit }
 import test_tabs { BrowserTab, css }
 import server/scenarios { TestClient, becomes_true, wait }
 import ../share/gift { Gift }
-import ./gift_records
 import ./gifts
 import ./main { play }
 import ./people { joined }
@@ -10,8 +8,8 @@ import ./proposals { Withdrawal }
 import ./purchases
 import ./sample { Organ, organ_approved, roof_approved, roof_begun }
 import ./scenes {
-  approved, bill, close, closing, day, gift_of, give, pay, propose, refund, sources_of, stage_of,
-  treasurer, trustees, vote,
+  approved, bill, close, closing, correct_to, day, gift_of, give, id_of_gift, open_bill, pay,
+  propose, refund, sources_of, stage_of, treasurer, trustees, vote,
 }
 import ./unseen { unseen_entry }
 
@@ -24,9 +22,7 @@ test "a smaller bill is paid from the narrowest gifts, and frees the rest" with 
     id = approved(ann, bo, "Slates", 250, "Roof")
     expect not ann.open_tab("/purchases/{id}").is_visible("Mark as paid")
 
-    tab = tess.open_tab("/purchases/{id}")
-    tab.click("Mark as paid")
-    tab.type("Amount paid", "250.01")
+    tab = open_bill(tess, id, "250.01")
     tab.click("Record the payment")
     expect tab.is_visible(
       "Only £250.00 is left to pay. More needs an increase, which the trustees vote on."
@@ -56,8 +52,7 @@ test "a paid bill doesn't move to make room, and the treasurer is warned of that
   play(() => {
     (tess, (ann, bo, _)) = (treasurer(), trustees())
     (hymns, toys) = hymns_and_toys(tess, ann, bo)
-    tab = tess.open_tab("/purchases/{hymns}")
-    tab.click("Mark as paid")
+    tab = open_bill(tess, hymns)
     expect tab.texts(css(".squeezed li")) == ["Toys would be £40.00 short."]
     tab.click("Record the payment")
 
@@ -72,8 +67,7 @@ test "a bill isn't paid from sources that the treasurer hasn't seen" with test_t
     (tess, (ann, bo, _)) = (treasurer(), trustees())
     (hymns, toys) = hymns_and_toys(tess, ann, bo)
     payment = Payment { amount: 80, paid_on: day("2027-03-01") }
-    (stale, tab) = (bill(tess, hymns, payment), tess.open_tab("/purchases/{hymns}"))
-    tab.click("Mark as paid")
+    (stale, tab) = (bill(tess, hymns, payment), open_bill(tess, hymns))
     for trustee in [ann, bo] { vote(trustee, toys) }
     expect tess.send(Server.bills.pay(stale, payment, false)) fails e
       and e.message.contains("changed since")
@@ -119,8 +113,7 @@ test "a bill that's marked late shows the gifts of its day, and is refused if th
     _ = give(tess, "Roof appeal", 80, ["Roof"], on: "2027-03-03")
     _ = approved(ann, bo, "Piano", 30, "Music")
 
-    tab = tess.open_tab("/purchases/{slates}")
-    tab.click("Mark as paid")
+    tab = open_bill(tess, slates)
     expect tab.texts(css("dialog .lines a")) == ["Roof appeal"]
     tab.type("Paid on", "2027-03-02")
     expect tab.is_visible("What had been given and approved by that date can't pay this.")
@@ -149,30 +142,14 @@ fn late_slates(tess: TestClient, ann: TestClient, bo: TestClient) -> Text {
   slates
 }
 
-fn open_late_bill(tess: TestClient, id: Text) -> BrowserTab {
-  tab = tess.open_tab("/purchases/{id}")
-  tab.click("Mark as paid")
-  tab.type("Amount paid", "80")
-  tab.type("Paid on", "2027-03-02")
-  tab
-}
-
 // Each gift in the dialog, and then its amount.
 fn shown(tab: BrowserTab) -> List<Text> { tab.texts(css("dialog .lines a, dialog .lines .number")) }
 
-// Corrects the gift that has this one's title.
-fn correct(tess: TestClient, gift: Gift) {
-  listed = tess.send(Server.gifts.list())
-  id = listed.first_where(it => it.title == gift.title)?.id else panic("not listed")
-  was = tess.send(Server.gifts.one(id)).gift
-  _ = tess.send(Server.gift_records.correct(id, Edit.of(was, gift)))
-}
-
 // The correction reaches the server while the press is on its way.
-fn press_and_correct(tab: BrowserTab, tess: TestClient, gift: Gift) {
+fn press_and_correct(tab: BrowserTab, tess: TestClient, id: Text, gift: Gift) {
   tab.set_network(:late_request(1s))
   tab.click("Record the payment")
-  correct(tess, gift)
+  correct_to(tess, id, gift)
   wait(5s)
 }
 
@@ -180,7 +157,7 @@ test "a late bill is refused if its gifts change while the press is on its way" 
   play(() => {
     (tess, (ann, bo, _)) = (treasurer(), trustees())
     slates = late_slates(tess, ann, bo)
-    tab = open_late_bill(tess, slates)
+    tab = open_bill(tess, slates, "80", on: "2027-03-02")
     expect shown(tab) == ["Collections", "£80.00"]
 
     (corrected, lines, paid_with) = each(
@@ -191,7 +168,7 @@ test "a late bill is refused if its gifts change while the press is on its way" 
         "£50.00 from Collections and £30.00 from Legacy",
       ),
     )
-    press_and_correct(tab, tess, corrected)
+    press_and_correct(tab, tess, id_of_gift(tess, "Collections"), corrected)
     expect stage_of(tess, slates) is :approved
     expect tess.send(Server.purchases.one(slates)).history.all(it => not it.text.contains("paid"))
     expect tab.screen().contains("changed since") and shown(tab).join(" ") == lines
@@ -205,8 +182,8 @@ test "a late bill whose gifts change on the screen takes a second press" with te
   play(() => {
     (tess, (ann, bo, _)) = (treasurer(), trustees())
     slates = late_slates(tess, ann, bo)
-    tab = open_late_bill(tess, slates)
-    correct(tess, gift_of("Collections", 100, ["Music"]))
+    tab = open_bill(tess, slates, "80", on: "2027-03-02")
+    correct_to(tess, id_of_gift(tess, "Collections"), gift_of("Collections", 100, ["Music"]))
     wait(5s)
     expect shown(tab) == ["Legacy", "£80.00"]
     tab.click("Record the payment")
@@ -220,11 +197,8 @@ test "a late bill is paid if what was shown still stands when the press arrives"
   play(() => {
     (tess, (ann, bo, _)) = (treasurer(), trustees())
     slates = late_slates(tess, ann, bo)
-    press_and_correct(
-      open_late_bill(tess, slates),
-      tess,
-      gift_of("Legacy", 90, [], on: "2027-02-10"),
-    )
+    (tab, legacy) = (open_bill(tess, slates, "80", on: "2027-03-02"), id_of_gift(tess, "Legacy"))
+    press_and_correct(tab, tess, legacy, gift_of("Legacy", 90, [], on: "2027-02-10"))
     expect stage_of(tess, slates) is :paid and sources_of(tess, slates) == "£80.00 from Collections"
   })
 }
@@ -234,7 +208,7 @@ test "a late bill can't take what another approved purchase needs" with test_tab
     (tess, (ann, bo, _)) = (treasurer(), trustees())
     slates = late_slates(tess, ann, bo)
     piano = approved(ann, bo, "Piano", 130, "Music")
-    tab = open_late_bill(tess, slates)
+    tab = open_bill(tess, slates, "80", on: "2027-03-02")
     tab.click("Record the payment")
     expect tab.screen().contains("Too little had arrived by then")
     expect pay(tess, slates, 70.01, on: "2027-03-02") fails e and e.field == "paid_on"
@@ -252,7 +226,8 @@ test "nothing is recorded until the sources for what's typed are on the screen" 
     slates = late_slates(tess, ann, bo)
     tab = tess.open_tab("/purchases/{slates}")
 
-    // Only one reply is held, and each digit asks for another.
+    // The dialog is opened by hand, so that its first reply can be held. Only one reply is, and
+    // each digit asks for another.
     typed: (Text, Text)? = each(none, ("Paid on", "2027-03-02"), ("Amount paid", "7"))
     if typed is none { tab.set_network(:late_reply(1s), only: "bills/preview") }
     tab.click("Mark as paid")
@@ -295,8 +270,7 @@ test "a deposit leaves the rest set aside, and a last bill frees what it doesn't
   set_time_limit(120s)
   play(() => {
     roof = roof_approved()
-    tab = roof.tess.open_tab("/purchases/{roof.id}")
-    tab.click("Mark as paid")
+    tab = open_bill(roof.tess, roof.id)
     expect not tab.is_checked("More is to come")
     tab.type("Amount paid", "1500")
     tab.type("Cheque number or reference", "100231")
@@ -365,22 +339,15 @@ test "a late deposit can't take what another purchase needs, and the rest can us
   })
 }
 
-fn open_instalment(person: TestClient, id: Text) -> BrowserTab {
-  tab = person.open_tab("/purchases/{id}")
-  tab.click("Mark as paid")
-  tab.type("Amount paid", "500")
-  tab.click("More is to come")
-  expect shown(tab) == ["Roof appeal", "£500.00"]
-  tab
-}
-
 // The second press crosses the first, or comes once the news has, or after yet more entries.
 type Timing = together | later | after_typing | after_choosing
 
 test "two treasurers can't enter one cheque twice" with test_tabs {
   play(() => {
     (roof, tom) = (roof_begun(), joined("Tom", [:treasurer]))
-    (first, second) = (open_instalment(roof.tess, roof.id), open_instalment(tom, roof.id))
+    first = open_bill(roof.tess, roof.id, "500", more: true)
+    second = open_bill(tom, roof.id, "500", more: true)
+    for tab in [first, second] { expect shown(tab) == ["Roof appeal", "£500.00"] }
     timing = each(Timing.all)
     if timing is :together {
       second.set_network(:late_request(1s))
@@ -412,18 +379,12 @@ fn last_minute(person: TestClient, id: Text) -> Text? {
   person.send(Server.purchases.one(id)).history.last()?.text
 }
 
-fn Organ.open_bill(self) -> BrowserTab {
-  tab = @tess.open_tab("/purchases/{@id}")
-  tab.click("Mark as paid")
-  tab
-}
-
 fn offered(tab: BrowserTab) -> List<Text> { tab.texts(css("dialog option")) }
 
 test "the dialog offers the gifts that could pay, and opens on the book's choice" with test_tabs {
   play(() => {
     organ = organ_approved()
-    tab = organ.open_bill()
+    tab = open_bill(organ.tess, organ.id)
     expect offered(tab)
       == ["Let the book decide", "Concert (£500.00)", "Bequest (£500.00)", "Collections (£300.00)"]
     expect tab.value("Pay first from") == ""
@@ -444,7 +405,7 @@ test "the dialog offers the gifts that could pay, and opens on the book's choice
 test "the sources and the warning follow the choice, and the minute names it" with test_tabs {
   play(() => {
     organ = organ_approved()
-    tab = organ.open_bill()
+    tab = open_bill(organ.tess, organ.id)
     tab.set_network(:late_reply(1s), only: "bills/preview")
     tab.type("Pay first from", "Bequest (£500.00)")
     expect shown(tab).is_empty() and tab.is_disabled("Record the payment")
@@ -462,7 +423,7 @@ test "the sources and the warning follow the choice, and the minute names it" wi
 test "a choice is for one bill alone" with test_tabs {
   play(() => {
     organ = organ_approved()
-    tab = organ.open_bill()
+    tab = open_bill(organ.tess, organ.id)
     tab.type("Pay first from", "Bequest (£500.00)")
     tab.click("Cancel")
     tab.click("Mark as paid")
@@ -485,13 +446,13 @@ test "a bill is refused if the chosen gift is corrected, and a second press save
     with test_tabs {
   play(() => {
     (organ, tom) = (organ_approved(), joined("Tom", [:treasurer]))
-    (tab, corrected) = (organ.open_bill(), gift_of("Collections", 250, []))
+    (tab, corrected) = (open_bill(organ.tess, organ.id), gift_of("Collections", 250, []))
     tab.type("Pay first from", "Collections (£300.00)")
     expect shown(tab) == ["Collections", "£300.00", "Concert", "£200.00"]
     if each(true, false) {
-      press_and_correct(tab, tom, corrected)
+      press_and_correct(tab, tom, organ.collections, corrected)
     } else {
-      correct(tom, corrected)
+      correct_to(tom, organ.collections, corrected)
       wait(5s)
       tab.click("Record the payment")
     }
@@ -508,8 +469,7 @@ test "the dialog says why a choice is refused, and keeps what was entered" with 
   play(() => {
     organ = organ_approved()
     for trustee in [organ.ann, organ.bo] { vote(trustee, organ.toys) }
-    tab = organ.open_bill()
-    tab.type("Amount paid", "450")
+    tab = open_bill(organ.tess, organ.id, "450")
     tab.type("Cheque number or reference", "100231")
     tab.type("Pay first from", "Concert (£500.00)")
     why = "Paying £450.00 from “Concert” would leave the chapel £150.00 short of what's approved for “Toys”."
@@ -529,16 +489,16 @@ test "the dialog says why a choice is refused, and keeps what was entered" with 
 test "a chosen gift that goes off offer isn't swapped for the book's choice" with test_tabs {
   play(() => {
     organ = organ_approved()
-    tab = organ.open_bill()
+    tab = open_bill(organ.tess, organ.id)
     tab.type("Pay first from", "Bequest (£500.00)")
-    press_and_correct(tab, organ.tess, gift_of("Bequest", 500, ["Roof"]))
+    press_and_correct(tab, organ.tess, organ.bequest, gift_of("Bequest", 500, ["Roof"]))
     tab.click("Record the payment")
     expect stage_of(organ.ann, organ.id) is :approved
     expect tab.is_visible("“Bequest” doesn't allow Music.")
     expect tab.value("Pay first from") == organ.bequest
       and offered(tab).last() == "Bequest (no longer on offer)"
 
-    correct(organ.tess, gift_of("Bequest", 500, ["Music"]))
+    correct_to(organ.tess, organ.bequest, gift_of("Bequest", 500, ["Music"]))
     wait(5s)
     expect tab.value("Pay first from") == organ.bequest and shown(tab) == ["Bequest", "£500.00"]
   })
@@ -678,20 +638,13 @@ fn two_cheques(is_toys_late: Bool = false) -> (TestClient, Text, Text) {
   (tess, organ, toys)
 }
 
-fn open_dated(tess: TestClient, id: Text, date: Str) -> BrowserTab {
-  tab = tess.open_tab("/purchases/{id}")
-  tab.click("Mark as paid")
-  tab.type("Paid on", date)
-  tab
-}
-
 fn warned_of(tab: BrowserTab) -> List<Text> { tab.texts(css(".crowded-out li")) }
 
 test "the dialog warns of a cheque that would lose its date, and a press still saves the bill"
     with test_tabs {
   play(() => {
     (tess, organ, toys) = two_cheques()
-    tab = open_dated(tess, organ, "2027-03-01")
+    tab = open_bill(tess, organ, on: "2027-03-01")
     expect shown(tab) == ["Concert", "£100.00"]
     expect warned_of(tab) == ["Toys has £100.00 left to pay."]
     expect tab.has_text(css(".crowded-out"), "enter that cheque first, or choose another gift")
@@ -705,7 +658,7 @@ test "the warning follows the amount, the date and the choice" with test_tabs {
   play(() => {
     (tess, organ, _) = two_cheques()
     _ = give(tess, "Pennies", 40, ["Children"])
-    tab = open_dated(tess, organ, "2027-03-01")
+    tab = open_bill(tess, organ, on: "2027-03-01")
     for (field, typed, is_warned) in [
       ("Amount paid", "40", false),
       ("Amount paid", "40.01", true),
@@ -724,7 +677,7 @@ test "either of the warning's suggestions saves both cheques at their date" with
     (tess, organ, toys) = two_cheques()
     is_toys_first = each(false, true)
     for id in if is_toys_first { [toys, organ] } else { [organ, toys] } {
-      tab = open_dated(tess, id, "2027-03-01")
+      tab = open_bill(tess, id, on: "2027-03-01")
       if id == organ and not is_toys_first { tab.type("Pay first from", "Bequest (£100.00)") }
       expect not shown(tab).is_empty() and tab.count(css(".crowded-out")) == 0
       tab.click("Record the payment")
@@ -739,7 +692,7 @@ test "there's no warning of a purchase that hadn't been approved by the bill's d
     with test_tabs {
   play(() => {
     (tess, organ, _) = two_cheques(is_toys_late: true)
-    tab = open_dated(tess, organ, "2027-03-01")
+    tab = open_bill(tess, organ, on: "2027-03-01")
     expect shown(tab) == ["Concert", "£100.00"] and tab.count(css(".crowded-out")) == 0
   })
 }

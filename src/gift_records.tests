@@ -4,15 +4,12 @@ import ./gifts
 import ./main { play }
 import ./proposals
 import ./sample { Slates, slates_proposed }
-import ./scenes { approved, gift_of, give, pay, refund, sources_of, treasurer, trustees }
+import ./scenes {
+  approved, correct_to, gift_of, give, pay, refund, sources_of, treasurer, trustees,
+}
 import ./purchases
 
 with scenarios
-
-pub fn correct_to(tess: TestClient, id: Text, gift: Gift) {
-  was = tess.send(Server.gifts.one(id)).gift
-  _ = tess.send(Server.gift_records.correct(id, Edit.of(was, gift)))
-}
 
 pub fn remove_as(person: TestClient, id: Text) {
   gift = person.send(Server.gifts.one(id)).gift

@@ -12,8 +12,8 @@ import ./proposals { Withdrawal }
 import ./purchases
 import ./sample { Roof, roof_approved, roof_begun }
 import ./scenes {
-  approved, ask_more, bill, close, closing, day, give, motion, outlook_of, pay, refund, sources_of,
-  stage_of, vote, withdrawal,
+  approved, ask_more, bill, close, closing, day, give, motion, open_bill, outlook_of, pay, refund,
+  sources_of, stage_of, vote, withdrawal,
 }
 import ./sources
 import ./votes
@@ -193,8 +193,7 @@ test "a trustee proposes and amends an increase, and its purchase's page shows b
     tab.click("See the purchase, Re-roof")
     expect not tab.is_visible("Propose an increase")
 
-    paying = roof.tess.open_tab("/purchases/{roof.id}")
-    paying.click("Mark as paid")
+    paying = open_bill(roof.tess, roof.id)
     expect paying.is_visible("The increase that's being voted on will be withdrawn.")
 
     second = roof.bo.open_tab("/")
@@ -316,8 +315,7 @@ test "after an increase, More is to come can be ticked and unticked without a se
   play(() => {
     (roof, more) = about_to_grow(:last_bill)
     vote(roof.bo, more)
-    (tab, ticks) = (roof.tess.open_tab("/purchases/{roof.id}"), each(1, 2))
-    tab.click("Mark as paid")
+    (tab, ticks) = (open_bill(roof.tess, roof.id), each(1, 2))
     for _ in 0..ticks { tab.click("More is to come") }
     tab.click("Record the payment")
     expect roof.figures()
@@ -328,10 +326,7 @@ test "after an increase, More is to come can be ticked and unticked without a se
 test "a bill with more to come frees nothing, so an increase doesn't stop it" with test_tabs {
   play(() => {
     (roof, more) = about_to_grow(:last_bill)
-    (tab, is_crossing) = (roof.tess.open_tab("/purchases/{roof.id}"), each(true, false))
-    tab.click("Mark as paid")
-    tab.type("Amount paid", "500")
-    tab.click("More is to come")
+    (tab, is_crossing) = (open_bill(roof.tess, roof.id, "500", more: true), each(true, false))
     if is_crossing {
       tab.set_network(:late_request(1s))
       tab.click("Record the payment")

@@ -2,14 +2,14 @@ import test_tabs { css }
 import server/scenarios { wait }
 import ../share/proposal { Payment }
 import ./bills { ShownBill }
-import ./gift_records { correct_to, remove_as }
+import ./gift_records { remove_as }
 import ./gifts
 import ./main { play }
 import ./people { joined }
 import ./sample { Roof, roof_begun, Slates, slates_proposed }
 import ./scenes {
-  approved, ask_more, bill, closing, day, gift_of, give, pay, refund, refunding, repayment,
-  sources_of, stage_of, vote,
+  approved, ask_more, bill, closing, correct_to, day, gift_of, give, id_of_gift, pay, refund,
+  refunding, repayment, sources_of, stage_of, vote,
 }
 import ./unseen { unseen_entry }
 
@@ -23,8 +23,6 @@ fn roof_paid() -> Roof {
   expect sources_of(roof.ann, roof.id) == "£2,500.00 from Roof appeal and £1,000.00 from Legacy"
   roof
 }
-
-fn appeal_of(roof: Roof) -> Text { roof.tess.send(Server.gifts.list()).reversed()[0].id }
 
 test "a refunded deposit is left to pay again, but only from the refund's date" {
   play(() => {
@@ -88,7 +86,11 @@ test "refunded money is free from the refund's date, and the gift had still paid
     wait(24h * 9)
     refund(roof.tess, roof.id, 1, 1200, on: "2027-03-20")
     expect sources_of(roof.ann, gutters) == "£200.00 from Roof appeal"
-    expect correct_to(roof.tess, appeal_of(roof), gift_of("Roof appeal", 3800, ["Roof"])) fails e
+    expect correct_to(
+      roof.tess,
+      id_of_gift(roof.tess, "Roof appeal"),
+      gift_of("Roof appeal", 3800, ["Roof"]),
+    ) fails e
       and e.message
         == "£4,000.00 of this gift has already been spent, whatever came back afterwards."
 
@@ -121,7 +123,7 @@ test "a bill that's refunded in full still holds its gifts to its date, but not 
     refund(roof.tess, roof.id, 0, 1500, on: "2027-03-02")
     roof.tess.send(Server.bills.close(closing(roof.tess, roof.id), "It was never ordered."))
     wait(24h)
-    (tess, appeal) = (roof.tess, appeal_of(roof))
+    (tess, appeal) = (roof.tess, id_of_gift(roof.tess, "Roof appeal"))
     expect remove_as(tess, appeal) fails e and e.message.contains("has to stay")
     correct_to(tess, appeal, gift_of("Roof appeal", 4000, ["Music"]))
     expect correct_to(tess, appeal, gift_of("Roof appeal", 4000, [], on: "2027-03-03")) fails e
@@ -220,7 +222,7 @@ test "the dialog shows the shares first, and then the purchase and the gift show
       "£200.00",
     ]
 
-    tab.visit("/gifts/{appeal_of(roof)}")
+    tab.visit("/gifts/{id_of_gift(roof.tess, "Roof appeal")}")
     expect tab.texts(css(".stats dd")) == ["£4,000.00", "£3,800.00", "£0.00", "£200.00"]
     expect tab.is_visible("£200.00 has come back in refunds, and isn't counted as spent.")
     expect tab.texts(css(".uses small, .uses .number")) == [

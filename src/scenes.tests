@@ -1,5 +1,6 @@
 // The steps that scenes share. A scene starts on Monday 1 March 2027.
-import calls { Seen }
+import calls { Edit, Seen }
+import test_tabs { BrowserTab }
 import time
 import server/scenarios { TestClient }
 import ../share/gift { Gift }
@@ -9,6 +10,7 @@ import ../share/scope { Purpose, Purposes, Scope }
 import ../share/wording { Title }
 import ./bills { Closing, Outlook, ShownBill }
 import ./gift_records
+import ./gifts
 import ./increases
 import ./people { joined }
 import ./proposals { Withdrawal }
@@ -46,6 +48,15 @@ pub fn give(
   on: Str = "2027-02-01",
 ) -> Text {
   tess.send(Server.gift_records.record(gift_of(title, amount, allowed, on)))
+}
+
+pub fn id_of_gift(person: TestClient, title: Str) -> Text {
+  person.send(Server.gifts.list()).first_where(it => it.title == title)?.id else panic("not listed")
+}
+
+pub fn correct_to(tess: TestClient, id: Text, gift: Gift) {
+  was = tess.send(Server.gifts.one(id)).gift
+  _ = tess.send(Server.gift_records.correct(id, Edit.of(was, gift)))
 }
 
 pub fn propose(
@@ -139,6 +150,22 @@ pub fn pay(
 ) {
   payment = Payment { amount, paid_on: day(on) }
   tess.send(Server.bills.pay(bill(tess, id, payment, more, first), payment, more))
+}
+
+// Opens the payment dialog in a new tab. Whatever isn't given is left as the dialog has it.
+pub fn open_bill(
+  tess: TestClient,
+  id: Text,
+  amount: Str? = none,
+  on: Str? = none,
+  more: Bool = false,
+) -> BrowserTab {
+  tab = tess.open_tab("/purchases/{id}")
+  tab.click("Mark as paid")
+  if amount is some(typed) { tab.type("Amount paid", typed) }
+  if on is some(date) { tab.type("Paid on", date) }
+  if more { tab.click("More is to come") }
+  tab
 }
 
 pub fn closing(person: TestClient, id: Text) -> Seen<Closing> {
