@@ -10,13 +10,13 @@ import ./givers
 import ./increases
 import ./main { play }
 import ./people { id_of, joined }
-import ./proposals { Withdrawal }
+import ./proposals
 import ./purchases
 import ./purposes
 import ./refunds { ShownRefund }
 import ./scenes {
   approved, ask_more, close, closing, day, gift_of, give, motion, pay, propose, refund, repayment,
-  vote,
+  vote, withdraw_as,
 }
 import ./statement
 import ./votes
@@ -137,7 +137,7 @@ fn busy_officer(name: Str) -> TestClient {
   officer.send(Server.votes.declare_interest(paint))
   terms = motion(officer, paint).value.proposal
   _ = officer.send(Server.proposals.amend(paint, Edit.of(terms, terms)))
-  officer.send(Server.proposals.withdraw(Seen.of(Withdrawal { id: paint, stage: :open }), "No."))
+  withdraw_as(officer, paint)
   _ = propose(officer, "Ladder", 100, purpose, [id_of("officer"), id_of("colleague")])
   officer
 }

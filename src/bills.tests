@@ -4,12 +4,12 @@ import ../share/gift { Gift }
 import ./gifts
 import ./main { play }
 import ./people { joined }
-import ./proposals { Withdrawal }
+import ./proposals
 import ./purchases
 import ./sample { Organ, organ_approved, roof_approved, roof_begun }
 import ./scenes {
   approved, bill, close, closing, correct_to, day, gift_of, give, id_of_gift, open_bill, pay,
-  propose, refund, sources_of, stage_of, treasurer, trustees, vote,
+  propose, refund, sources_of, stage_of, treasurer, trustees, vote, withdraw_as,
 }
 import ./unseen { unseen_entry }
 
@@ -703,8 +703,7 @@ test "a part-paid purchase can't be withdrawn, and closing it frees the rest" wi
   play(() => {
     roof = roof_begun()
     gutters = approved(roof.ann, roof.bo, "Gutters", 200, "Roof")
-    seen = Seen.of(Withdrawal { id: roof.id, stage: :part_paid })
-    expect roof.tess.send(Server.proposals.withdraw(seen, "No")) fails e
+    expect withdraw_as(roof.tess, roof.id) fails e
       and e.message == "This has already been part paid."
     expect close(roof.ann, roof.id) fails e
       and e.message == "Only a treasurer can close a purchase."

@@ -1,4 +1,4 @@
-import calls { Edit, Seen }
+import calls { Edit }
 import test_tabs { BrowserTab, css }
 import server/scenarios { wait }
 import ../share/money { Pounds }
@@ -8,21 +8,17 @@ import ./bills
 import ./gifts
 import ./main { play }
 import ./people { id_of, joined }
-import ./proposals { Withdrawal }
+import ./proposals
 import ./purchases
 import ./sample { Roof, roof_approved, roof_begun }
 import ./scenes {
   approved, ask_more, bill, close, closing, day, give, motion, open_bill, outlook_of, pay, refund,
-  sources_of, stage_of, vote, withdrawal,
+  sources_of, stage_of, vote, withdraw_as, withdrawal,
 }
 import ./sources
 import ./votes
 
 with scenarios
-
-fn withdraw(roof: Roof, id: Text, stage: Stage) {
-  roof.tess.send(Server.proposals.withdraw(Seen.of(Withdrawal { id, stage }), "No."))
-}
 
 test "an approved increase adds to what's left to pay, from that day" {
   play(() => {
@@ -42,7 +38,7 @@ test "an approved increase adds to what's left to pay, from that day" {
       == ["Increase to Re-roof, Increase approved, 600.00", "Re-roof, Part paid, 5600.00"]
     expect ask_more(roof.ann, more, 5) fails e and e.kind is :forbidden
     expect pay(roof.tess, more, 5, on: "2027-03-10") fails e and e.kind is :forbidden
-    expect withdraw(roof, more, :granted) fails e and e.kind is :forbidden
+    expect withdraw_as(roof.tess, more) fails e and e.kind is :forbidden
 
     expect pay(roof.tess, roof.id, 4100, on: "2027-03-09") fails e
       and e.message.contains("£3,500.00 at most")
@@ -88,7 +84,7 @@ test "a last bill or a withdrawal takes an open increase with it, and a deposit 
     expect outlook_of(roof.tess, roof.id, payment)?.squeezed == []
     ending = each(Stage.paid, Stage.part_paid, Stage.withdrawn)
     if ending is :withdrawn {
-      withdraw(roof, roof.id, :approved)
+      withdraw_as(roof.tess, roof.id)
     } else {
       pay(roof.tess, roof.id, 10, on: "2027-03-02", more: ending is :part_paid)
     }
@@ -106,7 +102,7 @@ test "whoever was named on an earlier increase is named on the next, however tha
     match each(Stage.granted, Stage.declined, Stage.withdrawn) {
       :granted => for trustee in [roof.ann, roof.bo] { vote(trustee, first) }
       :declined => vote(roof.ann, first, :against)
-      else => withdraw(roof, first, :open)
+      else => withdraw_as(roof.tess, first)
     }
 
     seats = roof.ann.send(Server.purchases.one(ask_more(roof.bo, roof.id, 100))).ballot.seats
@@ -118,7 +114,7 @@ test "nobody sheds being named, by being invited afresh, while there could be an
   play(() => {
     (roof, admin) = (roof_begun(), signed_in("admin"))
     admin.send(Server.people.invite("Di", "di@example.com"))
-    withdraw(roof, ask_more(roof.ann, roof.id, 100, [id_of("Di")]), :open)
+    withdraw_as(roof.tess, ask_more(roof.ann, roof.id, 100, [id_of("Di")]))
     expect admin.send(Server.people.withdraw(id_of("Di"))) fails e
       and e.message.contains("could still be increased")
     close(roof.tess, roof.id)

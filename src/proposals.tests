@@ -5,7 +5,10 @@ import ./people { joined }
 import ./purchases
 import ./purposes
 import ./sample { Slates, slates_proposed }
-import ./scenes { approved, give, motion, propose, sources_of, stage_of, treasurer, trustees, vote }
+import ./scenes {
+  approved, give, motion, propose, sources_of, stage_of, treasurer, trustees, vote, withdraw_as,
+  withdrawal,
+}
 import ./votes
 
 with scenarios
@@ -45,8 +48,6 @@ fn fill_in_slates(tab: BrowserTab) {
   tab.type("Purpose", "Roof")
   tab.type("Cost", "300")
 }
-
-fn enter_as_benefiting(tab: BrowserTab, name: Str) { tab.type("Trustees who would benefit", name) }
 
 test "a trustee who is entered as benefiting just before the form is sent has no vote"
     with test_tabs {
@@ -159,15 +160,14 @@ test "withdrawing an approved purchase frees its money for another" with test_ta
   play(() => {
     (tess, (ann, bo, _)) = (treasurer(), trustees())
     _ = [give(tess, "Collections", 100, []), give(tess, "Roof appeal", 100, ["Roof"])]
-    (slates, lead) =
-      (approved(ann, bo, "Slates", 100, "Roof"), approved(ann, bo, "Lead", 70, "Roof"))
+    slates = propose(ann, "Slates", 100, "Roof")
+    stale = withdrawal(tess, slates)
+    for trustee in [ann, bo] { vote(trustee, slates) }
+    lead = approved(ann, bo, "Lead", 70, "Roof")
     expect sources_of(ann, lead) == "£70.00 from Collections"
-    expect ann.send(
-      Server.proposals.withdraw(Seen.of(Withdrawal { id: slates, stage: :approved }), "No")
-    ) fails e and e.message.contains("Only a treasurer")
-    expect tess.send(
-      Server.proposals.withdraw(Seen.of(Withdrawal { id: slates, stage: :open }), "No")
-    ) fails e and e.message.contains("changed since")
+    expect withdraw_as(ann, slates) fails e and e.message.contains("Only a treasurer")
+    expect tess.send(Server.proposals.withdraw(stale, "No.")) fails e
+      and e.message.contains("changed since")
 
     tab = tess.open_tab("/purchases/{slates}")
     tab.click("Withdraw")
@@ -213,9 +213,8 @@ test "a trustee withdraws their own open proposal, but not another's" {
   play(() => {
     (_, (ann, bo, _)) = (treasurer(), trustees())
     id = propose(ann, "Slates", 80, "Roof")
-    withdrawing = Server.proposals.withdraw(Seen.of(Withdrawal { id, stage: :open }), "Too dear.")
-    expect bo.send(withdrawing) fails e and e.kind is :forbidden
-    ann.send(withdrawing)
+    expect withdraw_as(bo, id) fails e and e.kind is :forbidden
+    withdraw_as(ann, id)
     expect stage_of(ann, id) is :withdrawn
     expect vote(bo, id) fails e and e.message == "This has been withdrawn."
   })

@@ -177,12 +177,13 @@ pub fn close(tess: TestClient, id: Text) {
   tess.send(Server.bills.close(closing(tess, id), "Done."))
 }
 
-// The withdrawal as its dialog would show it now.
+// The withdrawal as its dialog would show it now. Keep one, and send it later, for a stale press.
 pub fn withdrawal(person: TestClient, id: Text) -> Seen<Withdrawal> {
   page = person.send(Server.purchases.one(id))
   Seen.of(Withdrawal { id, stage: page.stage, increased_by: page.increased_by })
 }
 
+// This looks just before it presses, so it's never stale.
 pub fn withdraw_as(person: TestClient, id: Text) {
   person.send(Server.proposals.withdraw(withdrawal(person, id), "No."))
 }

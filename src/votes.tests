@@ -4,11 +4,11 @@ import server/scenarios { becomes_true, kill, start, wait }
 import ./account { signed_in }
 import ./main { play }
 import ./people { id_of, joined }
-import ./proposals { Withdrawal }
 import ./purchases
 import ./sample { Slates, slates_proposed }
 import ./scenes {
   approved, give, motion, pay, propose, sources_of, stage_of, treasurer, trustees, vote,
+  withdraw_as,
 }
 
 with scenarios
@@ -131,7 +131,7 @@ test "a withdrawn proposal's ballot stays as it was when the trustees change" wi
     (tess, (ann, bo, _)) = (treasurer(), trustees())
     id = propose(ann, "Slates", 80, "Roof")
     vote(bo, id, :against)
-    ann.send(Server.proposals.withdraw(Seen.of(Withdrawal { id, stage: :open }), "Too dear."))
+    withdraw_as(ann, id)
     signed_in("admin").send(Server.people.set_office(id_of("Bo"), :trustee, false))
     _ = joined("Di", [:trustee])
     expect tess.open_tab("/purchases/{id}").texts(css(".standing, .seats li"))
