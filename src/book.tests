@@ -22,7 +22,7 @@ import ./purchases { BillLine }
 import ./purposes
 import ./refunds
 import ./scenes {
-  bill, closing, day, gift_of, motion, outlook_of, propose, refunding, repayment, treasurer,
+  bill, close, day, gift_of, motion, outlook_of, propose, refunding, repayment, treasurer,
   withdraw_as,
 }
 import ./statement
@@ -30,38 +30,74 @@ import ./votes
 
 const names: List<Purpose> = ["Children", "Music", "Roof"]
 
-// A pick chooses among the rows that an event could apply to.
+// A pick chooses among the rows that an event could apply to. One of a date counts back from today.
 type Small = Int where 1 <= it <= 9
 type Pick = Int where 0 <= it < 6
 
+// All that can happen in a history. Add a new event under its subject, and the compiler then asks
+// for its `weights` and for what `apply` does with it.
 type Event =
+  // Gifts
   | give(Small, Mask)
   | correct(Pick, Small, Mask)
   | redate(Pick)  // The gift is said to have come today.
   | repurpose(Pick, Mask)
   | remove(Pick)
+
+  // Proposals and votes
   | propose(Small, Which)
   | buy(Small, Which)  // It's proposed, and the trustees vote for it.
+  | ask_more(Pick, Small)
+  | raise(Pick, Small)  // An increase is proposed, and the trustees vote for it.
   | vote(Pick, Who, Choice)
   | confirm(Pick, Who)
   | name_beneficiary(Pick, Who)
   | appoint_or_dismiss(Who)
-  | pay(Pick, Small)
-  | mark_late(Pick, Small)  // The bill is dated on the day that it was approved.
-  | withdraw(Pick)
-  | wait_half_a_year
-  | stage(StageEvent)
 
-// A pick of a date counts back from today.
-type StageEvent =
-  | bill(Pick, Small, date: Pick, more: Bool)
-  | bill_from(gift: Pick, Pick, Small, date: Pick, more: Bool)  // The gift may not be on offer.
-  | deposit(Pick, Small)  // It's dated today, and is no more than is left.
+  // Bills, each of which is `Run.enter_bill` on some terms
+  | pay(Pick, Small)
+  | pay_deposit(Pick, Small)
+  | pay_late(Pick, Small)
+  | pay_dated(Pick, Small, date: Pick, more: Bool)
+  | pay_from(gift: Pick, Pick, Small, date: Pick, more: Bool)
+
+  // Refunds and endings
   | refund(Pick, bill: Pick, Small, date: Pick)
   | close(Pick)
-  | ask_more(Pick, Small)
-  | raise(Pick, Small)  // An increase is proposed, and the trustees vote for it.
+  | withdraw(Pick)
+
+  // Time
   | wait_a_day
+  | wait_half_a_year
+
+// How often each is generated, from 0 to 8: first as an AnyEvent, and then as a BillingEvent.
+table weights(event: Event) -> (Int, Int) {
+  :give(..) or :correct(..) or :redate(_) or :repurpose(..) or :remove(_) => (8, 0)
+  :propose(..) or :buy(..) or :vote(..) or :confirm(..) => (8, 0)
+  :name_beneficiary(..) or :appoint_or_dismiss(_)     => (8, 0)
+  :ask_more(..) or :raise(..)                         => (1, 8)
+  :pay(..) or :pay_late(..)                           => (8, 0)
+  :pay_deposit(..) or :pay_dated(..) or :pay_from(..) => (1, 8)
+  :refund(..) or :close(_)                            => (1, 8)
+  :withdraw(_)                                        => (8, 0)
+  :wait_a_day                                         => (1, 8)
+  :wait_half_a_year                                   => (8, 0)
+}
+
+// Stet draws a variant's cases about evenly, so an event is kept if its die falls below its weight.
+// A BillingEvent is for a history that dwells on a few purchases once they're approved.
+type Die = d0 | d1 | d2 | d3 | d4 | d5 | d6 | d7
+type AnyEvent { event: Event, die: Die } where Int(die) < weights(event).0
+type BillingEvent { event: Event, die: Die } where Int(die) < weights(event).1
+
+// How a bill is entered. As they stand, it's the last, it's dated today, and the book picks its
+// gifts.
+type Terms {
+  date: Pick? = 0,  // With none, it's the day that its purchase was approved.
+  more: Bool = false,
+  gift: Pick? = none,         // It may not be on offer.
+  may_overrun: Bool = false,  // Otherwise it's cut to what's left to pay.
+}
 
 // `members` and `ids` go by Who.
 type Run {
@@ -100,77 +136,61 @@ fn play_history(events: [Event]) -> Model {
 
 // ## Events
 
+const payable: List<Stage> = [:approved, :part_paid]
+
+// An event does nothing if there's no row that it could apply to.
 fn Run.apply(edit self, event: Event) {
   match event {
     :give(count, mask) =>
       @give(ModelGift { id: "", amount: money(count), mask, received_on: @model.today })
-    :correct(pick, count, mask) if pick < @model.gifts.size =>
+    :correct(pick, count, mask) => if pick < @model.gifts.size {
       @correct(pick, ModelGift { ..@model.gifts[pick], amount: money(count), mask })
-    :redate(pick) if pick < @model.gifts.size =>
+    }
+    :redate(pick) => if pick < @model.gifts.size {
       @correct(pick, ModelGift { ..@model.gifts[pick], received_on: @model.today })
-    :repurpose(pick, mask) if pick < @model.gifts.size =>
+    }
+    :repurpose(pick, mask) => if pick < @model.gifts.size {
       @correct(pick, ModelGift { ..@model.gifts[pick], mask })
-    :remove(pick) if pick < @model.gifts.size => @remove(pick)
+    }
+    :remove(pick) => if pick < @model.gifts.size { @remove(pick) }
+
     :propose(count, which) => _ = @propose(money(count), which)
     :buy(count, which) => if @propose(money(count), which) is some(at) { @vote_through(at) }
+    :ask_more(pick, count) => if @find(pick, payable) is some(at) {
+      _ = @ask_more(at, money(count))
+    }
+    :raise(pick, count) => if @find(pick, payable) is some(at)
+        and @ask_more(at, money(count)) is some(added) {
+      @vote_through(added)
+    }
     :vote(pick, who, choice) => if @find(pick, [:open]) is some(at) { @vote(at, who, choice) }
     :confirm(pick, who) => if @find(pick, [:open]) is some(at) { @confirm(at, who) }
     :name_beneficiary(pick, who) => if @find(pick, [:open]) is some(at) {
       @name_beneficiary(at, who)
     }
     :appoint_or_dismiss(who) => @appoint_or_dismiss(who)
-    :pay(pick, count) => if @find(pick, [:approved, :part_paid]) is some(at) {
-      @pay(at, @up_to_due(at, count), @model.today)
-    }
-    :mark_late(pick, count) => if @find(pick, [:approved, :part_paid]) is some(at) {
-      @pay(at, @up_to_due(at, count), @model.purchases[at].decided_on else panic("it's approved"))
-    }
-    :withdraw(pick) => if @find(pick, [:approved, :open]) is some(at) { @withdraw(at) }
-    // The first ends on 1 September, as a statement's year starts.
-    :wait_half_a_year => @wait_days(184)
-    :stage(it) => @apply_stage(it)
-    :correct(..) | :redate(_) | :repurpose(..) | :remove(_) => {}
-  }
-}
 
-fn Run.apply_stage(edit self, event: StageEvent) {
-  unpaid: List<Stage> = [:approved, :part_paid]
-  match event {
-    :bill(pick, count, date, more) => if @find(pick, unpaid) is some(at) {
-      @pay(at, money(count), @date_since(@model.purchases[at].decided_on, date), more)
-    }
-    :bill_from(gift, pick, count, date, more) => if @find(pick, unpaid) is some(at)
-        and not @model.gifts.is_empty() {
-      chosen = copy @model.gifts[gift % @model.gifts.size]
-      on = @date_since(@model.purchases[at].decided_on, date)
-      @pay(at, @up_to_due(at, count), on, more, chosen)
-    }
-    :deposit(pick, count) => if @find(pick, unpaid) is some(at) {
-      @pay(at, @up_to_due(at, count), @model.today, more: true)
-    }
+    :pay(pick, count) => @enter_bill(pick, count, Terms {})
+    :pay_deposit(pick, count) => @enter_bill(pick, count, Terms { more: true })
+    :pay_late(pick, count) => @enter_bill(pick, count, Terms { date: none })
+    :pay_dated(pick, count, date, more) =>
+      @enter_bill(pick, count, Terms { date, more, may_overrun: true })
+    :pay_from(gift, pick, count, date, more) => @enter_bill(pick, count, Terms { date, more, gift })
+
     :refund(pick, number, count, date) => if @find(pick, [:part_paid, :paid]) is some(at) {
       @refund(at, number % @model.purchases[at].bills.size, money(count), date)
     }
-    :close(pick) => if @find(pick, [:part_paid]) is some(at) {
-      @tess.send(Server.bills.close(closing(@tess, @model.purchases[at].id), "Done."))
-      @finish(at, :paid)
-    }
-    :ask_more(pick, count) => if @find(pick, unpaid) is some(at) { _ = @ask_more(at, money(count)) }
-    :raise(pick, count) => if @find(pick, unpaid) is some(at)
-        and @ask_more(at, money(count)) is some(added) {
-      @vote_through(added)
-    }
+    :close(pick) => if @find(pick, [:part_paid]) is some(at) { @close(at) }
+    :withdraw(pick) => if @find(pick, [:approved, :open]) is some(at) { @withdraw(at) }
+
     :wait_a_day => @wait_days(1)
+    // The first ends on 1 September, as a statement's year starts.
+    :wait_half_a_year => @wait_days(184)
   }
 }
 
-// With nothing left to pay it's a penny, which has to be refused.
-fn Run.up_to_due(self, at: Int, count: Small) -> Amount {
-  Amount.of(min(money(count), @model.due(@model.purchases[at]))) else 0.01
-}
-
-fn Run.date_since(self, first: time.Date?, pick: Pick) -> time.Date {
-  days = @model.days.filter(it => first is some(day) and it >= day)
+fn Run.date_since(self, first: time.Date, pick: Pick) -> time.Date {
+  days = @model.days.filter(it => it >= first)
   days[pick % days.size]
 }
 
@@ -294,14 +314,22 @@ fn Run.appoint_or_dismiss(edit self, who: Who) {
   if is_held { @model.trustees.push(who) } else { @model.trustees.retain(it => it != who) }
 }
 
-fn Run.pay(
-  edit self,
-  at: Int,
-  amount: Amount,
-  paid_on: time.Date,
-  more: Bool = false,
-  chosen: ModelGift? = none,
-) {
+fn Run.enter_bill(edit self, pick: Pick, count: Small, terms: Terms) {
+  at = @find(pick, payable) else return
+  if terms.gift is not none and @model.gifts.is_empty() { return }
+  approved_on = @model.purchases[at].decided_on else panic("it's approved")
+  paid_on = if terms.date is some(date) { @date_since(approved_on, date) } else { approved_on }
+  amount = if terms.may_overrun { money(count) } else { @up_to_due(at, count) }
+  chosen = terms.gift.map(it => copy @model.gifts[it % @model.gifts.size])
+  @pay(at, amount, paid_on, terms.more, chosen)
+}
+
+// With nothing left to pay it's a penny, which has to be refused.
+fn Run.up_to_due(self, at: Int, count: Small) -> Amount {
+  Amount.of(min(money(count), @model.due(@model.purchases[at]))) else 0.01
+}
+
+fn Run.pay(edit self, at: Int, amount: Amount, paid_on: time.Date, more: Bool, chosen: ModelGift?) {
   (before, unpaid) = (copy @model, copy @model.purchases[at])
   expect @tess.send(Server.bills.gifts_on_offer(unpaid.id)).map(it => (it.id, it.amount))
     == before.on_offer(unpaid.which).map(it => (it.id, before.left(it)))
@@ -346,6 +374,11 @@ fn Run.refund(edit self, at: Int, number: Size, amount: Amount, date: Pick) {
   if shares is some(lines) {
     @model.purchases[at].bills[number].refunds.push(Entry { amount, on, lines })
   }
+}
+
+fn Run.close(edit self, at: Int) {
+  close(@tess, @model.purchases[at].id)
+  @finish(at, :paid)
 }
 
 fn Run.withdraw(edit self, at: Int) {
@@ -530,12 +563,12 @@ with scenarios
 test "whatever happens, gifts keep their limits, paid bills stay put, and what fits is approved" (
   first_gifts: [(Small, Mask); 3],
   first_buys: [(Small, Which); 3],
-  events: [Event; 20],
+  events: [AnyEvent; 20],
 ) {
   set_time_limit(5m)
   opening =
     first_gifts.map(it => Event.give(it.0, it.1)) + first_buys.map(it => Event.buy(it.0, it.1))
-  play(() => { _ = play_history(opening + events) })
+  play(() => { _ = play_history(opening + events.map(it => it.event)) })
 }
 
 // A generated history seldom lines up as many events as these need.
@@ -600,7 +633,7 @@ test "a bill that's marked two years late takes nothing from a gift that came si
     model = play_history([
       :give(9, 0), :buy(5, 2), :buy(2, 1),
       :wait_half_a_year, :pay(1, 2), :wait_half_a_year, :wait_half_a_year,
-      :give(3, 4), :mark_late(0, 4),
+      :give(3, 4), :pay_late(0, 4),
     ])
     expect [2026, 2027, 2028, 2029].map(year => model.opening(model.gifts[1], year))
       == [0, 0, 0, 3.03]
@@ -617,7 +650,7 @@ test "whatever has happened since its date, a bill is paid just if the gifts of 
   giving = gifts.map(it => Event.give(it.0, it.1))
   buying = buys.map(it => Event.buy(it.0, it.1))
   spring = [Event.give(9, 0)] + giving[..2] + buying[..3]
-  autumn = giving[2..] + buying[3..] + bills.map(it => Event.mark_late(it.0, it.1))
+  autumn = giving[2..] + buying[3..] + bills.map(it => Event.pay_late(it.0, it.1))
   play(() => {
     _ = play_history(spring + [Event.wait_half_a_year] + autumn + [Event.redate(redated)])
   })
@@ -626,15 +659,13 @@ test "whatever has happened since its date, a bill is paid just if the gifts of 
 test "whatever the order of bills, refunds and increases, nothing is overspent on any day" (
   gifts: [(Small, Mask); 3],
   buys: [(Small, Which); 3],
-  rounds: [([StageEvent; 4], Event); 6],
+  rounds: [([BillingEvent; 4], AnyEvent); 6],
 ) {
   set_time_limit(5m)
   opening = [Event.give(9, 0)]
     + gifts.map(it => Event.give(it.0, it.1))
     + buys.map(it => Event.buy(it.0, it.1))
-  events = rounds.flat_map(
-    round => round.0.map(it => Event.stage(it)) + [round.1, Event.stage(:wait_a_day)]
-  )
+  events = rounds.flat_map(round => round.0.map(it => it.event) + [round.1.event, Event.wait_a_day])
   play(() => { _ = play_history(opening + events) })
 }
 
@@ -649,11 +680,10 @@ test "a bill that's dated before some refunds is paid just if every day since al
   opening = [Event.give(9, 0)]
     + gifts.map(it => Event.give(it.0, it.1))
     + buys.map(it => Event.buy(it.0, it.1))
-  deposits = buys.map(it => StageEvent.deposit(it.1, it.2))
-  refunded =
-    returns.flat_map(it => [StageEvent.wait_a_day, StageEvent.refund(it.0, 0, 1 + it.1 / 3, 0)])
-  late = bills.map(it => StageEvent.bill(it.0, 1 + it.1 / 3, it.2, it.3))
-  events = (deposits + refunded + late).map(it => Event.stage(it))
+  deposits = buys.map(it => Event.pay_deposit(it.1, it.2))
+  refunded = returns.flat_map(it => [Event.wait_a_day, Event.refund(it.0, 0, 1 + it.1 / 3, 0)])
+  late = bills.map(it => Event.pay_dated(it.0, 1 + it.1 / 3, it.2, it.3))
+  events = deposits + refunded + late
   play(() => {
     _ = play_history(opening + events + [Event.correct(corrected.0, corrected.1, 0)])
   })
@@ -667,25 +697,25 @@ test "a chosen gift pays its part and the rest follow in order, or else the bill
 ) {
   set_time_limit(5m)
   giving = gifts.map(it => Event.give(it.0, it.1))
-  paying = bills.map(it => Event.stage(:bill_from(it.0, it.1, it.2, it.3, it.4)))
+  paying = bills.map(it => Event.pay_from(it.0, it.1, it.2, it.3, it.4))
   first_day = [Event.give(9, 0)] + giving[..4] + buys.map(it => Event.buy(it.0, it.1)) + paying[..3]
-  refunded = returns.map(it => Event.stage(:refund(it.0, 0, 1 + it.1 / 3, 0)))
-  next_day = [Event.stage(:wait_a_day)] + giving[4..] + refunded + paying[3..]
+  refunded = returns.map(it => Event.refund(it.0, 0, 1 + it.1 / 3, 0))
+  next_day = [Event.wait_a_day] + giving[4..] + refunded + paying[3..]
   play(() => { _ = play_history(first_day + next_day) })
 }
 
 test "a gift can lose a purpose just if none of its money is still spent on that, or needed" (
   gifts: [(Small, Mask); 2],
   buys: [(Small, Which, Bool); 3],
-  rounds: [(Pick, Small, Pick, Mask, StageEvent); 6],
+  rounds: [(Pick, Small, Pick, Mask, BillingEvent); 6],
 ) {
   set_time_limit(5m)
   opening = [Event.give(9, 0), Event.give(9, 0)] + gifts.map(it => Event.give(it.0, it.1))
-  paying = buys.flat_map(it => [Event.buy(it.0, it.1), Event.stage(:bill(0, it.0, 0, it.2))])
+  paying = buys.flat_map(it => [Event.buy(it.0, it.1), Event.pay_dated(0, it.0, 0, it.2)])
   events = rounds.flat_map(it => [
-    Event.stage(:refund(it.0, 0, it.1, 0)),
+    Event.refund(it.0, 0, it.1, 0),
     Event.repurpose(it.2 % 4, it.3),
-    Event.stage(it.4),
+    it.4.event,
   ])
   play(() => { _ = play_history(opening + paying + events) })
 }
@@ -704,14 +734,14 @@ test "a late bill warns of just the purchases that it stops being paid on its da
     later.push(:give(more, Mask(1 << which)))
   }
 
-  events += [Event.stage(:deposit(0, 2)), Event.stage(:wait_a_day)] + later[..4]
-  events += [Event.buy(1, 0), Event.stage(:wait_a_day), Event.stage(:refund(0, 0, 1, 0))]
-  events += later[4..] + [Event.stage(:raise(raised.0, raised.1))]
+  events += [Event.pay_deposit(0, 2), Event.wait_a_day] + later[..4]
+  events += [Event.buy(1, 0), Event.wait_a_day, Event.refund(0, 0, 1, 0)]
+  events += later[4..] + [Event.raise(raised.0, raised.1)]
   for at, (gift, pick, count, more) in bills {
     // Most are dated on the first day, and some on the second.
     date: Pick = if at % 3 == 2 { 1 } else { 2 }
-    events.push(:stage(:bill_from(gift, pick, count, date, more)))
-    events.push(:stage(:bill(gift, 1 + count / 3, date, more)))
+    events.push(:pay_from(gift, pick, count, date, more))
+    events.push(:pay_dated(gift, 1 + count / 3, date, more))
   }
 
   play(() => { _ = play_history(events) })
