@@ -1,8 +1,9 @@
 // Scenes run the real main on a simulated network, disk and clock.
+import test_tabs { BrowserTab, css, open_tab }
 import server/members
-import server/scenarios { run_command, start }
+import server/scenarios { checkpoint, run_command, start }
 import server/store
-import ./account { signed_in }
+import ./account { mailed_code, sign_in_by_form, signed_in }
 import ./people { rename_to, renaming }
 import ./purchase { save_a_one_payment_book }
 import ./purchases
@@ -79,5 +80,88 @@ test "a book that already has two Johns starts, both can vote, and either can be
     rename_to(admin, "JOHN", "John B")
     expect rename_to(admin, "John B", "John") fails e
       and e.message.contains("Someone else has that name")
+  })
+}
+
+// ## The example in README.md
+
+// Returns Ann's tab.
+fn appoint_officers(admin: BrowserTab) -> BrowserTab {
+  since = checkpoint()
+  admin.click("People")
+  admin.click("Invite someone")
+  admin.type("Their name", "Ann")
+  admin.type("Their email", "ann@example.com")
+  admin.click("Send invitation")
+  for box in ["Admin is a trustee", "Ann is a trustee", "Admin is a treasurer"] { admin.click(box) }
+
+  ann = open_tab("/reset#{mailed_code("ann", since)}", browser: "private")
+  ann.type("Password", "a-password")
+  ann.click("Set password")
+  ann.click("Sign in with it")
+  sign_in_by_form(ann, "ann", "a-password")
+  ann
+}
+
+fn record_gift(tab: BrowserTab, title: Str, allowed: [Str]) {
+  tab.click("Gifts")
+  tab.click("Record a gift")
+  tab.type("Name of the gift", title)
+  tab.type("Amount", "500")
+  tab.click("Only certain purposes")
+  for purpose in allowed { tab.click(purpose) }
+  tab.click("Record gift")
+}
+
+fn fill_in_proposal(tab: BrowserTab, title: Str, cost: Str, purpose: Str) {
+  tab.click("Purchases")
+  tab.click("Propose a purchase")
+  tab.type("What would be bought?", title)
+  tab.type("Purpose", purpose)
+  tab.type("Cost", cost)
+}
+
+fn vote_through(admin: BrowserTab, ann: BrowserTab, title: Str) {
+  admin.click("Put it to the trustees")
+  admin.click("Vote in favour")
+  ann.click("Overview")
+  ann.click(css(".votes a", text: title))
+  ann.click("Vote in favour")
+  expect ann.texts(css("hgroup .badge")) == ["Approved"]
+}
+
+test "the example in README.md goes as it says" with scenarios, test_tabs {
+  set_time_limit(2m)
+  play(() => {
+    (admin, sources) = (open_tab("/"), css(".lines a, .lines .number"))
+    sign_in_by_form(admin, "admin", "a-password")
+    ann = appoint_officers(admin)
+    admin.click("Purposes")
+    for purpose in ["Roof", "Music", "Children"] { admin.click("Add {purpose}") }
+    record_gift(admin, "Concert", ["Music", "Children"])
+    record_gift(admin, "Bequest", ["Music", "Roof"])
+
+    fill_in_proposal(admin, "Organ", "400", "Music")
+    expect admin.texts(sources) == ["Concert", "£400.00"]
+    vote_through(admin, ann, "Organ")
+
+    fill_in_proposal(admin, "Toys", "300", "Children")
+    expect admin.texts(sources) == ["Concert", "£300.00"]
+    expect admin.texts(css(".moves li"))
+      == ["Organ would take £200.00 from Bequest, in place of £200.00 from Concert."]
+    vote_through(admin, ann, "Toys")
+
+    admin.click("Purchases")
+    admin.click("Organ")
+    expect admin.texts(sources) == ["Concert", "£200.00", "Bequest", "£200.00"]
+    admin.click("Mark as paid")
+    admin.type("Amount paid", "350")
+    expect admin.texts(css("dialog .lines a, dialog .lines .number"))
+      == ["Concert", "£200.00", "Bequest", "£150.00"]
+    expect admin.is_visible("That frees the other £50.00.")
+    admin.click("Record the payment")
+    expect admin.texts(css("hgroup .badge")) == ["Paid"]
+    admin.click("Overview")
+    expect admin.texts(css(".stats dd")) == ["£1,000.00", "£350.00", "£300.00", "£350.00"]
   })
 }
