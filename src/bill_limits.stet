@@ -2,6 +2,7 @@
 import time
 import ../share/money { Pounds, pounds }
 import ./balances
+import ./book { Pot }
 import ./calendar
 import ./money_rules { given, spent_before }
 import ./purchase { Purchase }
@@ -20,10 +21,10 @@ pub fn room_in(db: State, gift_id: Text, date: time.Date) -> Pounds {
   room(db, gift_id, date, () => balances.most_paid_out(db, gift_id, date))
 }
 
-// The same for many gifts, in one reading of the bills.
-pub fn room_in_each(db: State, gift_ids: [Text], date: time.Date) -> List<Pounds> {
+// The same for the gift of each pot, in one reading of the bills.
+pub fn room_in_each(db: State, pots: [Pot], date: time.Date) -> List<Pounds> {
   paid_out = balances.most_paid_out_of_each(db, date)
-  gift_ids.map(id => room(db, id, date, () => paid_out.get(id) else 0))
+  pots.map(pot => room(db, pot.gift_id, date, () => paid_out.get(pot.gift_id) else 0))
 }
 
 inline fn room(db: State, gift_id: Text, date: time.Date, most_paid_out: fn() -> Pounds) -> Pounds {

@@ -22,7 +22,7 @@ pub fn crowded_out(
 ) -> List<Line> {
   // This much of each pot was given or refunded after the date. The bill takes none of it, so it's
   // the same in both books. If there's none, then whatever is covered can be paid.
-  room = room_in_each(db, before.pots.map(it => it.gift_id), date)
+  room = room_in_each(db, before.pots, date)
   too_late = List.filled_by(room.size, f => before.pots[f].left - room[f])
   if too_late.all(it => it == 0) { return [] }
 

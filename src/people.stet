@@ -140,18 +140,19 @@ export mutation withdraw(admin: Staff, edit db: State, edit tx: Tx, id: Text) {
 
 // Invited again, they'd have a new account, which wouldn't be named and so could vote.
 fn check_not_named(db: State, id: Str) {
-  earliest = interests.still_counting(db).get(id)?.first() else return
-
-  // A vote that's under way is mentioned first, and an increase then goes by its own title.
+  // This only picks the words, since whatever is open is one of the purchases that still count, or
+  // an increase of one.
   if db.purchases_at(:open).values().first_where(it => it.beneficiaries.has(id)) is some(open) {
     fail calls.invalid(
       "They're named as benefiting from “{open.title()}”. Remove them once that's decided."
     )
   }
 
-  fail calls.invalid(
-    "They're named as benefiting from “{earliest}”, which could still be increased. Remove them once it's paid."
-  )
+  if interests.still_counting(db).get(id)?.first() is some(title) {
+    fail calls.invalid(
+      "They're named as benefiting from “{title}”, which could still be increased. Remove them once it's paid."
+    )
+  }
 }
 
 // It's a record so that a refusal has a field to be shown at.
