@@ -48,6 +48,7 @@ Membership is by invitation. One person can hold several of these, as a treasure
 - A vote can be changed until the purchase is decided. It's declined once half of those who may vote on it are against.
 - An open purchase counts only the votes of those who are trustees now. A vote counts again if its trustee is reappointed.
 - Only a trustee's own press decides a purchase. If it has the votes but not the money, it stays open, and a trustee confirms it once the money is there.
+- If someone else's vote approves a proposal while its page is open, withdrawing it takes a second press, even if the dialog wasn't open yet.
 - An increase has a page and a line in the list of its own, and goes by its purchase's name. Amending one changes only its amount or its reason, which can't be blank.
 - An approved increase adds to what's left to pay. When its purchase becomes Paid or is withdrawn, an open increase is withdrawn, and an approved one stays so.
 
